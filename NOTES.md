@@ -1,0 +1,15 @@
+# Notes
+
+## Open questions
+- **Is a variant's layout just its size?** We take it to be. Stet reads a number from any byte offset, so a slot needs no alignment, and padding would only add waste. A caller who wants 8-byte steps can round the sizes up.
+- **Is "a limited number of slot sizes" a maximum?** We take it to be. A plan has fewer groups than were allowed only when the kinds have fewer different sizes.
+- **Are 256 kinds enough?** The spec asks for compact tags, so a tag is one byte, and a plan for more kinds is refused.
+
+## Rules that must always hold
+1. My sequence reads like a plain list that was given the same edits.
+2. Changing one event never moves or alters another.
+3. No other choice of slot sizes wastes fewer bytes, for my counts and my number of groups.
+4. Every kind fits its slot, and there are never more groups than I allowed.
+5. A walk over one kind gives me every event of that kind, once, in order, and no others.
+6. Large events don't inflate the small ones, even after they've come and gone.
+7. An edit that's refused changes nothing.
