@@ -71,14 +71,14 @@ test "no set of slot sizes wastes less" (kinds: FewKinds, extra_groups: Small) {
   layouts = kinds.map(((size, count)) => Layout { size, count })
   plan = Plan(layouts, extra_groups + 1)
 
-  var waste = 0
+  var padding = 0
   for kind, layout in layouts {
     slot_size = plan.slot_sizes[plan.groups[kind]]
     expect slot_size >= layout.size
-    waste += (slot_size - layout.size) * layout.count
+    padding += (slot_size - layout.size) * layout.count
   }
 
-  expect plan.wasted_bytes == waste
-  expect least_waste_by_trying_all(layouts, extra_groups + 1) == waste
+  expect plan.wasted_bytes == padding
+  expect least_waste_by_trying_all(layouts, extra_groups + 1) == padding
   expect plan.slot_sizes.size == min(extra_groups + 1, Set.of(kinds.map(kind => kind.0)).size)
 }
