@@ -1,0 +1,75 @@
+// A sequence of values that are each a kind and a payload of that kind's size.
+
+import ./page { Page }
+import ./plan { Kind, Plan }
+
+// A value in a ByteList. The payload is borrowed from the list.
+pub data Item { kind: Kind, payload: [u8] }
+
+// Why a value can't be stored.
+pub type Misfit = unknown_kind | wrong_size
+
+Misfit is Shown {
+  fn text(self) -> Text {
+    match self {
+      :unknown_kind => "the plan has no such kind"
+      :wrong_size => "the payload isn't the size of its kind"
+    }
+  }
+}
+
+// A page holds 1 << page_bits values. Only tests use less than the most that a locator allows.
+type PageBits = Int where 0 <= it <= 16
+
+// Every page but the last is full, and none is empty, so a position's high bits are its page.
+pub type ByteList {
+  pub readonly plan: Plan,
+  pub readonly size: Size = 0,
+  pages: List<Page> = [],
+  page_bits: PageBits = 16,
+}
+
+pub fn ByteList.new(take plan: Plan) -> ByteList { ByteList { plan } }
+
+pub fn ByteList.is_empty(self) -> Bool { @size == 0 }
+
+pub inline fn ByteList.get(self, index: Int) -> Item? {
+  if not (0 <= index < @size) { return none }
+  page = @pages[@page_of(index)]
+  at = @place_in_page(index)
+  Item { kind: page.tags[at], payload: page.payload(@plan, at) }
+}
+
+// Visits every value in order, with its position. It stops at the first visit that fails.
+pub fn ByteList.each<E>(self, visit: fn(Int, Item) fails E) fails E {
+  for number, page in @pages {
+    first = number << @page_bits
+    for at, kind in page.tags {
+      visit(first + at, Item { kind, payload: page.payload(@plan, at) })
+    }
+  }
+}
+
+pub fn ByteList.push(edit self, kind: Kind, payload: [u8]) fails Misfit {
+  @check_fit(kind, payload)
+  @push_slot(kind).copy_from(payload)
+}
+
+// Adds a value of a known kind, and returns its payload for the caller to overwrite.
+internal inline fn ByteList.push_slot(edit self, kind: Kind) -> edit [u8] {
+  at = @place_in_page(@size)
+  if at == 0 { @pages.push(Page(@plan)) }
+  edit page = @pages[@pages.size - 1]
+  page.push(@plan, kind)
+  @size += 1
+  page.payload(@plan, at)
+}
+
+fn ByteList.check_fit(self, kind: Kind, payload: [u8]) fails Misfit {
+  layout = @plan.layouts.get(kind) else fail :unknown_kind
+  if payload.size != layout.size { fail :wrong_size }
+}
+
+fn ByteList.page_of(self, index: Size) -> Size { index >> @page_bits }
+
+fn ByteList.place_in_page(self, index: Size) -> Size { index & ((1 << @page_bits) - 1) }

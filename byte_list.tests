@@ -1,0 +1,76 @@
+import ./plan { Layout }
+
+// Kinds 0 to 4. One has no payload, and two have the same size.
+const sizes: List<Size> = [3, 0, 40, 8, 3]
+
+fn list_with(max_groups: Int, page_bits: PageBits) -> ByteList {
+  ByteList { plan: Plan(sizes.map(size => Layout { size, count: 1 }), max_groups), page_bits }
+}
+
+data Value { kind: Kind, payload: List<u8> }
+
+// Values with different serial numbers differ in their payloads, if they have any.
+fn value_of(kind: Kind, serial: Int) -> Value {
+  Value { kind, payload: List.filled_by(sizes[kind], at => u8.wrap((serial >> (at % 3 * 8)) + at)) }
+}
+
+fn owned(item: Item) -> Value { Value { kind: item.kind, payload: copy item.payload } }
+
+fn expect_same(list: ByteList, model: [Value]) {
+  expect list.size == model.size and list.is_empty() == model.is_empty()
+  for index, value in model { expect list.get(index).map(item => owned(item)) == value }
+  expect list.get(-1) is none and list.get(model.size) is none
+
+  var visited = List<Value>()
+  list.each((index, item) => {
+    expect index == visited.size
+    visited.push(owned(item))
+  })
+
+  expect visited == model
+}
+
+type KnownKind = u8 where it < 5
+type Groups = Int where 1 <= it <= 4
+type FewBits = Int where 0 <= it <= 3
+
+type Step = push(KnownKind)
+
+fn take_step(edit list: ByteList, edit model: List<Value>, step: Step, serial: Int) {
+  match step {
+    :push(kind) => {
+      value = value_of(kind, serial)
+      list.push(kind, value.payload)
+      model.push(value)
+    }
+  }
+}
+
+test "it reads like a plain list given the same edits" (
+  groups: Groups,
+  bits: FewBits,
+  steps: List<Step>,
+) {
+  var list = list_with(groups, bits), model = List<Value>()
+  for serial, step in steps {
+    take_step(edit list, edit model, step, serial)
+    expect_same(list, model)
+  }
+}
+
+test "a value that doesn't fit its kind is refused, and changes nothing" {
+  var list = list_with(2, 1)
+  list.push(0, "abc")
+  list.push(1, "")
+  before = copy list
+  expect list.push(5, "abc") fails :unknown_kind
+  expect list.push(0, each("ab", "abcd")) fails :wrong_size
+  expect list == before
+}
+
+test "a full page can have all of its values in one group" {
+  var list = ByteList(list_with(1, 0).plan), model = List<Value>()
+  for serial in 0..65_540 { take_step(edit list, edit model, :push(0), serial) }
+  expect list.pages.size == 2
+  expect_same(list, model)
+}

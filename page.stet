@@ -1,0 +1,24 @@
+// A stretch of the sequence, with a slab of its own for each size group. A page holds at most
+// 65,536 values, which is what lets a locator be two bytes however long the sequence is.
+
+import ./plan { Kind, Plan }
+import ./slab { Locator, Slab }
+
+// The tags and locators are in the sequence's order, and the slots are in any order. Each method
+// has to be given the plan that the page was made with.
+pub type Page { pub readonly tags: List<Kind>, locators: List<Locator>, slabs: List<Slab> }
+
+pub fn Page.new(plan: Plan) -> Page {
+  Page { tags: [], locators: [], slabs: plan.slot_sizes.map(size => Slab(size)) }
+}
+
+pub inline fn Page.payload(self, plan: Plan, at: Int) -> edit [u8] {
+  kind = @tags[at]
+  @slabs[plan.groups[kind]].payload(@locators[at], plan.layouts[kind].size)
+}
+
+// Adds a value, whose payload the caller then has to write.
+pub inline fn Page.push(edit self, plan: Plan, kind: Kind) {
+  @locators.push(@slabs[plan.groups[kind]].allocate())
+  @tags.push(kind)
+}
