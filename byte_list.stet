@@ -55,13 +55,30 @@ pub fn ByteList.push(edit self, kind: Kind, payload: [u8]) fails Misfit {
   @push_slot(kind).copy_from(payload)
 }
 
-// Adds a value of a known kind, and returns its payload for the caller to overwrite.
+// Replaces a value with one of any kind. No other value's position changes.
+pub fn ByteList.set(edit self, index: Int, kind: Kind, payload: [u8]) fails Misfit {
+  require 0 <= index < @size
+
+  @check_fit(kind, payload)
+  @set_slot(index, kind).copy_from(payload)
+}
+
+// Each method that ends in _slot takes a known kind, and returns the new value's payload. That may
+// hold an earlier value's bytes, so the caller has to overwrite all of it.
+
 internal inline fn ByteList.push_slot(edit self, kind: Kind) -> edit [u8] {
   at = @place_in_page(@size)
   if at == 0 { @pages.push(Page(@plan)) }
   edit page = @pages[@pages.size - 1]
   page.push(@plan, kind)
   @size += 1
+  page.payload(@plan, at)
+}
+
+internal inline fn ByteList.set_slot(edit self, index: Size, kind: Kind) -> edit [u8] {
+  at = @place_in_page(index)
+  edit page = @pages[@page_of(index)]
+  page.set(@plan, at, kind)
   page.payload(@plan, at)
 }
 

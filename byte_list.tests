@@ -34,7 +34,8 @@ type KnownKind = u8 where it < 5
 type Groups = Int where 1 <= it <= 4
 type FewBits = Int where 0 <= it <= 3
 
-type Step = push(KnownKind)
+// A step's number picks a position, modulo the number of those that it could use.
+type Step = push(KnownKind) | set(u16, KnownKind)
 
 fn take_step(edit list: ByteList, edit model: List<Value>, step: Step, serial: Int) {
   match step {
@@ -42,6 +43,11 @@ fn take_step(edit list: ByteList, edit model: List<Value>, step: Step, serial: I
       value = value_of(kind, serial)
       list.push(kind, value.payload)
       model.push(value)
+    }
+    :set(pick, kind) => if not model.is_empty() {
+      index = Int(pick) % model.size
+      model[index] = value_of(kind, serial)
+      list.set(index, kind, model[index].payload)
     }
   }
 }
@@ -65,6 +71,8 @@ test "a value that doesn't fit its kind is refused, and changes nothing" {
   before = copy list
   expect list.push(5, "abc") fails :unknown_kind
   expect list.push(0, each("ab", "abcd")) fails :wrong_size
+  expect list.set(1, 5, "abc") fails :unknown_kind
+  expect list.set(1, 2, "abc") fails :wrong_size
   expect list == before
 }
 
@@ -72,5 +80,27 @@ test "a full page can have all of its values in one group" {
   var list = ByteList(list_with(1, 0).plan), model = List<Value>()
   for serial in 0..65_540 { take_step(edit list, edit model, :push(0), serial) }
   expect list.pages.size == 2
+  expect_same(list, model)
+}
+
+test "a change of kind leaves every other value where it was" {
+  var list = list_with(each(1, 2, 4), 2), model = List<Value>()
+  for serial in 0..10 {
+    take_step(edit list, edit model, :push(Kind(serial % 5)), serial)
+  }
+
+  index = each(0..10)
+  changed = value_of(Kind(each(0..5)), 99)
+  list.set(index, changed.kind, changed.payload)
+  expect_same(list, model[..index] + [changed] + model[index + 1..])
+}
+
+test "a value can change kind more often than a page has locators" {
+  var list = ByteList(list_with(4, 0).plan), model = List<Value>()
+  for serial in 0..2 { take_step(edit list, edit model, :push(0), serial) }
+  for serial in 0..140_000 {
+    take_step(edit list, edit model, :set(0, Kind(serial % 2)), serial)
+  }
+
   expect_same(list, model)
 }

@@ -22,3 +22,15 @@ pub inline fn Page.push(edit self, plan: Plan, kind: Kind) {
   @locators.push(@slabs[plan.groups[kind]].allocate())
   @tags.push(kind)
 }
+
+// Changes a value's kind. The caller then has to write its payload.
+pub inline fn Page.set(edit self, plan: Plan, at: Int, kind: Kind) {
+  from = plan.groups[@tags[at]]
+  to = plan.groups[kind]
+  if from != to {
+    @slabs[from].release(@locators[at])
+    @locators[at] = @slabs[to].allocate()
+  }
+
+  @tags[at] = kind
+}
