@@ -63,6 +63,39 @@ pub fn ByteList.set(edit self, index: Int, kind: Kind, payload: [u8]) fails Misf
   @set_slot(index, kind).copy_from(payload)
 }
 
+// Adds a value before the one at index, or at the end. Of the values after it, only the tags and
+// locators move, and one payload for each page.
+pub fn ByteList.insert(edit self, index: Int, kind: Kind, payload: [u8]) fails Misfit {
+  require 0 <= index <= @size
+
+  @check_fit(kind, payload)
+  @insert_slot(index, kind).copy_from(payload)
+}
+
+// Removes a value and closes the gap, which costs as much as inserting it there.
+pub fn ByteList.remove(edit self, index: Int) {
+  require 0 <= index < @size
+
+  first = @page_of(index)
+  @pages[first].remove(@plan, @place_in_page(index))
+  for number in first + 1..@pages.size {
+    @pages[number].hand_over(@plan, 0, edit @pages[number - 1], @page_size() - 1)
+  }
+
+  @size -= 1
+  if @place_in_page(@size) == 0 { @pages.pop() }
+}
+
+// Keeps at most the first size values.
+pub fn ByteList.truncate(edit self, size: Int) {
+  require size >= 0
+
+  if size >= @size { return }
+  @pages.truncate(size.ceil_div(@page_size()))
+  @size = min(@size, @pages.size << @page_bits)
+  while @size > size { @remove(@size - 1) }
+}
+
 // Each method that ends in _slot takes a known kind, and returns the new value's payload. That may
 // hold an earlier value's bytes, so the caller has to overwrite all of it.
 
@@ -82,11 +115,29 @@ internal inline fn ByteList.set_slot(edit self, index: Size, kind: Kind) -> edit
   page.payload(@plan, at)
 }
 
+internal fn ByteList.insert_slot(edit self, index: Size, kind: Kind) -> edit [u8] {
+  if @place_in_page(@size) == 0 { @pages.push(Page(@plan)) }
+
+  // This starts from the end, so that each page has made room before it's handed a value.
+  first = @page_of(index)
+  for number in reverse first + 1..@pages.size {
+    @pages[number - 1].hand_over(@plan, @page_size() - 1, edit @pages[number], 0)
+  }
+
+  at = @place_in_page(index)
+  edit page = @pages[first]
+  page.insert(@plan, at, kind)
+  @size += 1
+  page.payload(@plan, at)
+}
+
 fn ByteList.check_fit(self, kind: Kind, payload: [u8]) fails Misfit {
   layout = @plan.layouts.get(kind) else fail :unknown_kind
   if payload.size != layout.size { fail :wrong_size }
 }
 
+fn ByteList.page_size(self) -> Size { 1 << @page_bits }
+
 fn ByteList.page_of(self, index: Size) -> Size { index >> @page_bits }
 
-fn ByteList.place_in_page(self, index: Size) -> Size { index & ((1 << @page_bits) - 1) }
+fn ByteList.place_in_page(self, index: Size) -> Size { index & (@page_size() - 1) }

@@ -1,3 +1,4 @@
+import random
 import ./plan { Layout }
 
 // Kinds 0 to 4. One has no payload, and two have the same size.
@@ -35,7 +36,12 @@ type Groups = Int where 1 <= it <= 4
 type FewBits = Int where 0 <= it <= 3
 
 // A step's number picks a position, modulo the number of those that it could use.
-type Step = push(KnownKind) | set(u16, KnownKind)
+type Step =
+  | push(KnownKind)
+  | set(u32, KnownKind)
+  | insert(u32, KnownKind)
+  | remove(u32)
+  | cut_off(u8)
 
 fn take_step(edit list: ByteList, edit model: List<Value>, step: Step, serial: Int) {
   match step {
@@ -48,6 +54,22 @@ fn take_step(edit list: ByteList, edit model: List<Value>, step: Step, serial: I
       index = Int(pick) % model.size
       model[index] = value_of(kind, serial)
       list.set(index, kind, model[index].payload)
+    }
+    :insert(pick, kind) => {
+      index = Int(pick) % (model.size + 1)
+      model.insert(index, value_of(kind, serial))
+      list.insert(index, kind, model[index].payload)
+    }
+    :remove(pick) => if not model.is_empty() {
+      index = Int(pick) % model.size
+      model.remove(index)
+      list.remove(index)
+    }
+    :cut_off(count) => {
+      // Sometimes this asks to keep more values than there are.
+      size = max(model.size + 1 - Int(count) % 12, 0)
+      model.truncate(size)
+      list.truncate(size)
     }
   }
 }
@@ -64,6 +86,35 @@ test "it reads like a plain list given the same edits" (
   }
 }
 
+// Generated lists of steps stay short, so this one grows to many pages, and then shrinks again.
+test "it reads like a plain list through a long run of edits" (
+  groups: Groups,
+  bits: FewBits,
+  seed: u32,
+) {
+  var list = list_with(groups, bits + 1), model = List<Value>(), rng = random.new(seed)
+  for serial in 0..600 {
+    pick = u32(rng.below(1000))
+    kind = Kind(rng.below(5))
+    step: Step = match rng.below(10) {
+      0..=2 => :set(pick, kind)
+      3 => :push(kind)
+      4 => :insert(pick, kind)
+      5 => :remove(pick)
+      else => if serial < 400 {
+        :insert(pick, kind)
+      } else if pick < 50 {
+        :cut_off(u8(pick))
+      } else {
+        :remove(pick)
+      }
+    }
+
+    take_step(edit list, edit model, step, serial)
+    if serial % 50 == 49 { expect_same(list, model) }
+  }
+}
+
 test "a value that doesn't fit its kind is refused, and changes nothing" {
   var list = list_with(2, 1)
   list.push(0, "abc")
@@ -73,6 +124,8 @@ test "a value that doesn't fit its kind is refused, and changes nothing" {
   expect list.push(0, each("ab", "abcd")) fails :wrong_size
   expect list.set(1, 5, "abc") fails :unknown_kind
   expect list.set(1, 2, "abc") fails :wrong_size
+  expect list.insert(1, 5, "abc") fails :unknown_kind
+  expect list.insert(1, 1, "abc") fails :wrong_size
   expect list == before
 }
 
@@ -80,6 +133,15 @@ test "a full page can have all of its values in one group" {
   var list = ByteList(list_with(1, 0).plan), model = List<Value>()
   for serial in 0..65_540 { take_step(edit list, edit model, :push(0), serial) }
   expect list.pages.size == 2
+
+  steps: List<Step> = [
+    :insert(7, 0),
+    :set(65_535, 2),
+    :insert(65_535, 3),
+    :remove(65_536),
+    :remove(0),
+  ]
+  for serial, step in steps { take_step(edit list, edit model, step, 70_000 + serial) }
   expect_same(list, model)
 }
 

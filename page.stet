@@ -34,3 +34,21 @@ pub inline fn Page.set(edit self, plan: Plan, at: Int, kind: Kind) {
 
   @tags[at] = kind
 }
+
+// Adds a value before the one at this place. The caller then has to write its payload.
+pub fn Page.insert(edit self, plan: Plan, at: Int, kind: Kind) {
+  @locators.insert(at, @slabs[plan.groups[kind]].allocate())
+  @tags.insert(at, kind)
+}
+
+pub fn Page.remove(edit self, plan: Plan, at: Int) {
+  kind = @tags.remove(at)
+  @slabs[plan.groups[kind]].release(@locators.remove(at))
+}
+
+// Moves one of this page's values to a place in another page, which must have room for it.
+pub fn Page.hand_over(edit self, plan: Plan, at: Int, edit other: Page, other_at: Int) {
+  other.insert(plan, other_at, @tags[at])
+  other.payload(plan, other_at).copy_from(@payload(plan, at))
+  @remove(plan, at)
+}
