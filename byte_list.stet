@@ -50,6 +50,23 @@ pub fn ByteList.each<E>(self, visit: fn(Int, Item) fails E) fails E {
   }
 }
 
+// Visits the payloads of one kind in order, with their positions. It skips each page that has none.
+pub fn ByteList.each_of<E>(self, kind: Kind, visit: fn(Int, [u8]) fails E) fails E {
+  require kind < @plan.layouts.size
+
+  for number, page in @pages {
+    if page.counts[kind] == 0 { continue }
+    first = number << @page_bits
+    page.each_of(@plan, kind, (at, payload) => visit(first + at, payload))
+  }
+}
+
+pub fn ByteList.count_of(self, kind: Kind) -> Size {
+  require kind < @plan.layouts.size
+
+  @pages.sum(page => page.counts[kind])
+}
+
 pub fn ByteList.push(edit self, kind: Kind, payload: [u8]) fails Misfit {
   @check_fit(kind, payload)
   @push_slot(kind).copy_from(payload)

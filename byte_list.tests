@@ -29,6 +29,16 @@ fn expect_same(list: ByteList, model: [Value]) {
   })
 
   expect visited == model
+
+  for kind in 0..sizes.size {
+    var expected = List<(Int, List<u8>)>(), walked = List<(Int, List<u8>)>()
+    for index, value in model {
+      if value.kind == kind { expected.push((index, value.payload)) }
+    }
+
+    list.each_of(Kind(kind), (index, payload) => walked.push((index, copy payload)))
+    expect walked == expected and list.count_of(Kind(kind)) == expected.size
+  }
 }
 
 type KnownKind = u8 where it < 5
@@ -92,7 +102,7 @@ test "it reads like a plain list through a long run of edits" (
   bits: FewBits,
   seed: u32,
 ) {
-  var list = list_with(groups, bits + 1), model = List<Value>(), rng = random.new(seed)
+  var list = list_with(groups, 2 * bits + 1), model = List<Value>(), rng = random.new(seed)
   for serial in 0..600 {
     pick = u32(rng.below(1000))
     kind = Kind(rng.below(5))
@@ -165,4 +175,40 @@ test "a value can change kind more often than a page has locators" {
   }
 
   expect_same(list, model)
+}
+
+test "a walk finds a lone value at either edge of a block of tags or a page" {
+  var list = list_with(1, 7), model = List<Value>()
+  lone = each(0, 63, 64, 127, 128, 191, 192, 199)
+  for index in 0..200 {
+    take_step(edit list, edit model, :push(if index == lone { 2 } else { 0 }), index)
+  }
+
+  expect_same(list, model)
+}
+
+data Found { index: Int }
+
+test "a walk stops at its closure's first failure" {
+  var list = list_with(2, 7)
+  for _ in 0..200 { list.push(0, "abc") }
+  stop = each(5, 195)
+  var visits = 0
+  expect list.each_of(0, (index, _) => {
+    visits += 1
+    if index >= stop { fail Found { index } }
+  }) fails Found { .. }
+
+  expect visits == stop + 1
+  expect list.each((index, _) => if index >= 5 { fail Found { index } }) fails Found { index: 5 }
+}
+
+test "all 256 kinds can be stored" {
+  var list = ByteList(Plan(List.filled_by(256, size => Layout { size, count: 1 }), 4))
+  for kind in 0..256 { list.push(Kind(kind), List.filled(kind, u8(kind))) }
+  for kind in 0..256 {
+    var walked = List<(Int, List<u8>)>()
+    list.each_of(Kind(kind), (index, payload) => walked.push((index, copy payload)))
+    expect walked == [(kind, List.filled(kind, u8(kind)))]
+  }
 }
