@@ -67,6 +67,10 @@ pub fn ByteList.count_of(self, kind: Kind) -> Size {
   @pages.sum(page => page.counts[kind])
 }
 
+// The memory in its slots, tags and locators, including vacant slots and room for more. It leaves
+// out each page's header, and the spare room in the lists of tags and locators.
+pub fn ByteList.held_bytes(self) -> Size { @pages.sum(page => page.held_bytes()) }
+
 pub fn ByteList.push(edit self, kind: Kind, payload: [u8]) fails Misfit {
   @check_fit(kind, payload)
   @push_slot(kind).copy_from(payload)
@@ -118,7 +122,7 @@ pub fn ByteList.truncate(edit self, size: Int) {
 
 internal inline fn ByteList.push_slot(edit self, kind: Kind) -> edit [u8] {
   at = @place_in_page(@size)
-  if at == 0 { @pages.push(Page(@plan)) }
+  if at == 0 { @pages.push(Page(@plan, @page_size())) }
   edit page = @pages[@pages.size - 1]
   page.push(@plan, kind)
   @size += 1
@@ -133,7 +137,7 @@ internal inline fn ByteList.set_slot(edit self, index: Size, kind: Kind) -> edit
 }
 
 internal fn ByteList.insert_slot(edit self, index: Size, kind: Kind) -> edit [u8] {
-  if @place_in_page(@size) == 0 { @pages.push(Page(@plan)) }
+  if @place_in_page(@size) == 0 { @pages.push(Page(@plan, @page_size())) }
 
   // This starts from the end, so that each page has made room before it's handed a value.
   first = @page_of(index)

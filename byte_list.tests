@@ -41,6 +41,16 @@ fn expect_same(list: ByteList, model: [Value]) {
   }
 }
 
+// However the list was edited, its full pages hold under one and a half times what their values
+// need.
+fn expect_compact(list: ByteList, model: [Value]) {
+  for number in 0..model.size / list.page_size() {
+    values = model.chunk(number, list.page_size())
+    needed = values.sum(value => list.plan.slot_sizes[list.plan.groups[value.kind]] + 3)
+    expect 2 * list.pages[number].held_bytes() < 3 * needed
+  }
+}
+
 type KnownKind = u8 where it < 5
 type Groups = Int where 1 <= it <= 4
 type FewBits = Int where 0 <= it <= 3
@@ -93,6 +103,7 @@ test "it reads like a plain list given the same edits" (
   for serial, step in steps {
     take_step(edit list, edit model, step, serial)
     expect_same(list, model)
+    expect_compact(list, model)
   }
 }
 
@@ -121,6 +132,7 @@ test "it reads like a plain list through a long run of edits" (
     }
 
     take_step(edit list, edit model, step, serial)
+    if serial % 10 == 9 { expect_compact(list, model) }
     if serial % 50 == 49 { expect_same(list, model) }
   }
 }
@@ -211,4 +223,38 @@ test "all 256 kinds can be stored" {
     list.each_of(Kind(kind), (index, payload) => walked.push((index, copy payload)))
     expect walked == [(kind, List.filled(kind, u8(kind)))]
   }
+}
+
+test "full pages that were only pushed to hold their slots and three bytes for each value" {
+  var list = list_with(4, 7), model = List<Value>()
+  for serial in 0..1024 {
+    take_step(edit list, edit model, :push(if serial % 64 == 0 { 2 } else { 0 }), serial)
+  }
+
+  expect list.held_bytes() == 16 * 40 + 1008 * 3 + 1024 * 3
+}
+
+test "large values that have come and gone leave little behind" {
+  var list = list_with(4, 7), model = List<Value>()
+  for serial in 0..1000 { take_step(edit list, edit model, :push(0), serial) }
+  for kind in [Kind(2), 0] {
+    for index in 0..1000 {
+      take_step(edit list, edit model, :set(u32(index), kind), index)
+    }
+  }
+
+  expect list.held_bytes() < 1000 * (3 + 3) * 3 / 2
+  expect_same(list, model)
+}
+
+test "large values that pass through a page leave little behind" {
+  var list = list_with(4, 5), model = List<Value>()
+  for serial in 0..32 { take_step(edit list, edit model, :push(2), serial) }
+  for serial in 0..128 { take_step(edit list, edit model, :insert(0, 0), serial) }
+  expect_compact(list, model)
+  for _ in 0..96 { take_step(edit list, edit model, :remove(0), 0) }
+  for serial in 0..128 { take_step(edit list, edit model, :push(0), serial) }
+  for _ in 0..64 { take_step(edit list, edit model, :remove(0), 0) }
+  expect_compact(list, model)
+  expect_same(list, model)
 }

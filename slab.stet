@@ -3,20 +3,33 @@
 // A slot's position in its slab.
 pub type Locator = u16
 
+pub const locator_size = 2
+
 pub type Slab {
   pub readonly slot_size: Size,
-  bytes: List<u8>,        // Room for the slots that were handed out, and for some more.
-  used: Size,             // How many slots were handed out.
-  vacant: List<Locator>,  // Those of them that were given back.
+  bytes: List<u8> = [],        // Room for the slots that were handed out, and for some more.
+  used: Size = 0,              // How many slots were handed out.
+  vacant: List<Locator> = [],  // Those of them that were given back.
+  is_settled: Bool = false,    // Whether it has reached about the size that it will stay.
 }
 
-pub fn Slab.new(slot_size: Size) -> Slab { Slab { slot_size, bytes: [], used: 0, vacant: [] } }
+pub fn Slab.new(slot_size: Size) -> Slab { Slab { slot_size } }
+
+// An empty slab with just enough room for this one's values.
+pub fn Slab.replacement(self) -> Slab {
+  bytes = List.filled((@used - @vacant.size) * @slot_size, u8(0))
+  Slab { slot_size: @slot_size, bytes, is_settled: true }
+}
 
 // The first size bytes of a slot.
 pub inline fn Slab.payload(self, locator: Locator, size: Size) -> edit [u8] {
   start = Int(locator) * @slot_size
   @bytes[start..start + size]
 }
+
+pub fn Slab.has_vacancy(self) -> Bool { not @vacant.is_empty() }
+
+pub fn Slab.held_bytes(self) -> Size { @bytes.size + @vacant.size * locator_size }
 
 // Returns a slot that nothing else uses. It may hold any bytes.
 pub inline fn Slab.allocate(edit self) -> Locator {
@@ -28,8 +41,17 @@ pub inline fn Slab.allocate(edit self) -> Locator {
 
 pub fn Slab.release(edit self, locator: Locator) { @vacant.push(locator) }
 
+// Frees the room that was left from doubling. Only the first call does anything, so that pushing
+// and popping at the end of a page doesn't copy the slab each time.
+pub fn Slab.settle(edit self) {
+  if @is_settled { return }
+  @bytes.truncate(@used * @slot_size)
+  @bytes.shrink_to_fit()
+  @is_settled = true
+}
+
 fn Slab.grow(edit self) {
-  extra = max(@bytes.size, @slot_size)
+  extra = max(if @is_settled { @bytes.size / 8 } else { @bytes.size }, @slot_size)
   @bytes.reserve_exact(extra)
   @bytes.grow_by(extra, 0)
 }
