@@ -1,5 +1,8 @@
 // Stores a sequence of differently sized variants in a few size groups, so that rare large values
 // don't inflate all the small ones.
+//
+// An UnevenList holds a type of your own, which says how it's packed. A ByteList holds plain bytes,
+// for layouts that are only known as the program runs. A Plan has the slot sizes for either.
 
 pub module
 
@@ -14,3 +17,123 @@ pub type PlanError = plan.PlanError
 pub type ByteList = byte_list.ByteList
 pub type Item = byte_list.Item
 pub type Misfit = byte_list.Misfit
+
+// A variant whose cases can each be written in a fixed number of bytes.
+pub trait Packed: Owned {
+  // The size in bytes of each kind's payload, starting with kind 0.
+  const sizes: List<Size>
+
+  // The value's position in sizes.
+  kind(self) -> Kind
+
+  // Writes the value over a payload of its kind's size, which starts as zeros.
+  pack(self, edit payload: [u8])
+
+  // Returns the value that pack wrote.
+  unpack(kind: Kind, payload: [u8]) -> Self
+}
+
+pub type UnevenList<T: Packed> { bytes: ByteList }
+
+// An empty list, with the best slot sizes for these counts, of which there's one for each kind.
+// Only their proportions matter, and the list takes any number of any kind.
+pub fn UnevenList.new(counts: [Size], max_groups: Int) -> UnevenList<T> fails PlanError {
+  require counts.size == T.sizes.size
+
+  layouts = List.filled_by(counts.size, kind => Layout { size: T.sizes[kind], count: counts[kind] })
+  UnevenList { bytes: ByteList(Plan(layouts, max_groups)) }
+}
+
+// A list of these values, with the best slot sizes for them.
+pub fn UnevenList.of(values: [T], max_groups: Int) -> UnevenList<T> fails PlanError {
+  var counts = List.filled(T.sizes.size, Size(0))
+  for value in values { counts[value.kind()] += 1 }
+
+  var list = UnevenList<T>.new(counts, max_groups)
+  for value in values { list.push(value) }
+  list
+}
+
+pub fn UnevenList.plan(self) -> read Plan { @bytes.plan }
+
+pub fn UnevenList.size(self) -> Size { @bytes.size }
+
+pub fn UnevenList.is_empty(self) -> Bool { @bytes.is_empty() }
+
+pub fn UnevenList.count_of(self, kind: Kind) -> Size {
+  require kind < T.sizes.size
+
+  @bytes.count_of(kind)
+}
+
+// The memory in its slots, tags and locators, as ByteList.held_bytes counts it.
+pub fn UnevenList.held_bytes(self) -> Size { @bytes.held_bytes() }
+
+pub inline fn UnevenList.get(self, index: Int) -> T? {
+  item = try @bytes.get(index)
+  T.unpack(item.kind, item.payload)
+}
+
+// Visits every value in order, with its position. It stops at the first visit that fails.
+pub fn UnevenList.each<T: Packed, E>(self, visit: fn(Int, T) fails E) fails E {
+  @bytes.each((index, item) => visit(index, T.unpack(item.kind, item.payload)))
+}
+
+// Like each, for the values of one kind. It unpacks no others.
+pub fn UnevenList.each_of<T: Packed, E>(self, kind: Kind, visit: fn(Int, T) fails E) fails E {
+  require kind < T.sizes.size
+
+  @bytes.each_of(kind, (index, payload) => visit(index, T.unpack(kind, payload)))
+}
+
+pub fn UnevenList.push(edit self, value: T) {
+  overwrite(edit @bytes.push_slot(kind_of(value)), value)
+}
+
+// Replaces a value with one of any kind. No other value's position changes.
+pub fn UnevenList.set(edit self, index: Int, value: T) {
+  require 0 <= index < @size()
+
+  overwrite(edit @bytes.set_slot(index, kind_of(value)), value)
+}
+
+// Adds a value before the one at index, or at the end.
+pub fn UnevenList.insert(edit self, index: Int, value: T) {
+  require 0 <= index <= @size()
+
+  overwrite(edit @bytes.insert_slot(index, kind_of(value)), value)
+}
+
+pub fn UnevenList.remove(edit self, index: Int) -> ignorable T {
+  require 0 <= index < @size()
+
+  value = @get(index) else panic("the index is in range")
+  @bytes.remove(index)
+  value
+}
+
+pub fn UnevenList.pop(edit self) -> ignorable T? {
+  if @is_empty() { none } else { @remove(@size() - 1) }
+}
+
+// Keeps at most the first size values.
+pub fn UnevenList.truncate(edit self, size: Int) {
+  require size >= 0
+
+  @bytes.truncate(size)
+}
+
+inline fn kind_of<T: Packed>(value: T) -> Kind {
+  kind = value.kind()
+  if kind >= T.sizes.size {
+    panic("a Packed type's kind has to be a position in its sizes")
+  }
+
+  kind
+}
+
+// The slot may hold an earlier value, which would show through wherever pack writes nothing.
+inline fn overwrite<T: Packed>(edit payload: [u8], value: T) {
+  payload.fill(0)
+  value.pack(edit payload)
+}

@@ -1,0 +1,120 @@
+type Note = List<u8> where it.size <= 20 and not it.has(0)
+type Event = closed | scanned(u16) | weighed(u32) | noted(Note)
+
+Event is Packed {
+  sizes = [0, 2, 4, 20]
+
+  fn kind(self) -> Kind {
+    match self {
+      :closed => 0
+      :scanned(_) => 1
+      :weighed(_) => 2
+      :noted(_) => 3
+    }
+  }
+
+  // A short note relies on the zeros after it.
+  fn pack(self, edit payload: [u8]) {
+    match self {
+      :closed => {}
+      :scanned(station) => payload.store_le16(0, station)
+      :weighed(grams) => payload.store_le32(0, grams)
+      :noted(note) => payload[..note.size].copy_from(note)
+    }
+  }
+
+  fn unpack(kind: Kind, payload: [u8]) -> Event {
+    match kind {
+      0 => :closed
+      1 => :scanned(payload.load_le16(0))
+      2 => :weighed(payload.load_le32(0))
+      else => :noted(copy payload[..payload.find_or_end(0)])
+    }
+  }
+}
+
+fn expect_same(list: UnevenList<Event>, model: [Event]) {
+  expect list.size() == model.size and list.is_empty() == model.is_empty()
+  for index in -1..=model.size { expect list.get(index) == model.get(index) }
+
+  numbered = List.filled_by(model.size, index => (index, model[index]))
+  var visited = List<(Int, Event)>()
+  list.each((index, event) => visited.push((index, event)))
+  expect visited == numbered
+
+  for kind in [Kind(0), 1, 2, 3] {
+    visited.clear()
+    list.each_of(kind, (index, event) => visited.push((index, event)))
+    expect visited == numbered.filter(((_, event)) => event.kind() == kind)
+    expect list.count_of(kind) == visited.size
+  }
+}
+
+type Groups = Int where 1 <= it <= 4
+type Step = push(Event) | set(u8, Event) | insert(u8, Event) | remove(u8) | pop | truncate(u8)
+
+test "it reads like a plain list given the same edits" (
+  groups: Groups,
+  start: List<Event>,
+  steps: List<Step>,
+) {
+  var list = UnevenList.of(start, groups), model = copy start
+  expect_same(list, model)
+  for step in steps {
+    match step {
+      :push(event) => {
+        list.push(event)
+        model.push(event)
+      }
+      :set(pick, event) => if not model.is_empty() {
+        list.set(Int(pick) % model.size, event)
+        model[Int(pick) % model.size] = event
+      }
+      :insert(pick, event) => {
+        list.insert(Int(pick) % (model.size + 1), event)
+        model.insert(Int(pick) % (model.size + 1), event)
+      }
+      :remove(pick) => if not model.is_empty() {
+        index = Int(pick) % model.size
+        expect list.remove(index) == model.remove(index)
+      }
+      :pop => expect list.pop() == model.pop()
+      :truncate(size) => {
+        list.truncate(size)
+        model.truncate(size)
+      }
+    }
+
+    expect_same(list, model)
+  }
+}
+
+test "the slot sizes follow the counts, whether they're given or counted" {
+  expect UnevenList<Event>.new([1000, 1, 1, 1], 2).plan().slot_sizes == [0, 20]
+
+  events: List<Event> = [:closed, :scanned(1), :scanned(2), :weighed(3)]
+  list = UnevenList.of(events, 3)
+  expect list.plan().layouts.map(layout => layout.count) == [1, 2, 1, 0]
+  expect list.plan().slot_sizes == [2, 4, 20] and list.plan().wasted_bytes == 2
+  expect UnevenList.of(events, 0) fails :no_groups
+}
+
+test "an earlier value never shows through the one that takes its slot" {
+  var list = UnevenList<Event>.new([1, 1, 1, 1], 1)
+  long = Event.noted(copy "leave at the door".bytes)
+  short = Event.noted(copy "hold".bytes)
+  list.push(long)
+  match each(0..3) {
+    0 => list.set(0, short)
+    1 => {
+      list.pop()
+      list.push(short)
+    }
+    else => {
+      list.pop()
+      list.insert(0, short)
+    }
+  }
+
+  expect_same(list, [short])
+}
