@@ -86,12 +86,12 @@ pub fn UnevenList.each_of<T: Packed, E>(self, kind: Kind, visit: fn(Int, T) fail
   @bytes.each_of(kind, (index, payload) => visit(index, T.unpack(kind, payload)))
 }
 
-pub fn UnevenList.push(edit self, value: T) {
+pub inline fn UnevenList.push(edit self, value: T) {
   overwrite(edit @bytes.push_slot(kind_of(value)), value)
 }
 
 // Replaces a value with one of any kind. No other value's position changes.
-pub fn UnevenList.set(edit self, index: Int, value: T) {
+pub inline fn UnevenList.set(edit self, index: Int, value: T) {
   require 0 <= index < @size()
 
   overwrite(edit @bytes.set_slot(index, kind_of(value)), value)
