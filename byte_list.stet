@@ -72,6 +72,9 @@ pub fn ByteList.count_of(self, kind: Kind) -> Size {
 pub fn ByteList.held_bytes(self) -> Size { @pages.sum(page => page.held_bytes()) }
 
 pub fn ByteList.push(edit self, kind: Kind, payload: [u8]) fails Misfit {
+  claim fails == not (old self).fits(kind, payload)
+  claim if fails { identical(self, old self) }
+
   @check_fit(kind, payload)
   @push_slot(kind).copy_from(payload)
 }
@@ -79,6 +82,8 @@ pub fn ByteList.push(edit self, kind: Kind, payload: [u8]) fails Misfit {
 // Replaces a value with one of any kind. No other value's position changes.
 pub fn ByteList.set(edit self, index: Int, kind: Kind, payload: [u8]) fails Misfit {
   require 0 <= index < @size
+  claim fails == not (old self).fits(kind, payload)
+  claim if fails { identical(self, old self) }
 
   @check_fit(kind, payload)
   @set_slot(index, kind).copy_from(payload)
@@ -88,6 +93,8 @@ pub fn ByteList.set(edit self, index: Int, kind: Kind, payload: [u8]) fails Misf
 // locators move, and one payload for each page.
 pub fn ByteList.insert(edit self, index: Int, kind: Kind, payload: [u8]) fails Misfit {
   require 0 <= index <= @size
+  claim fails == not (old self).fits(kind, payload)
+  claim if fails { identical(self, old self) }
 
   @check_fit(kind, payload)
   @insert_slot(index, kind).copy_from(payload)
@@ -162,3 +169,7 @@ fn ByteList.page_size(self) -> Size { 1 << @page_bits }
 fn ByteList.page_of(self, index: Size) -> Size { index >> @page_bits }
 
 fn ByteList.place_in_page(self, index: Size) -> Size { index & (@page_size() - 1) }
+
+pub spec fn ByteList.fits(self, kind: Kind, payload: [u8]) -> Bool {
+  kind < @plan.layouts.size and payload.size == @plan.layouts[kind].size
+}
