@@ -13,3 +13,10 @@
 5. A walk over one kind gives me every event of that kind, once, in order, and no others.
 6. Large events don't inflate the small ones, even after they've come and gone.
 7. An edit that's refused changes nothing.
+
+## Other rules
+- A list keeps its slot sizes for life, however far its contents drift from the counts. To plan again, make a new list from `count_of`.
+- A kind whose count is 0 still gets a slot that fits it, so it can enlarge the slot of the kinds that share its group.
+- A kind may have a size of 0, and a plan may have no kinds.
+- The last page, like a List, may keep its memory when values are removed from it. An empty page is freed.
+- A single edit may repack a page, which copies up to 65,536 values. An insert or a removal may do that for each later page.

@@ -1,3 +1,92 @@
 # uneven
 
-A package that stores a sequence of differently sized variants in a few size groups, so that rare large values don't inflate all the small ones.
+A package that stores a sequence of differently sized variants in a few size groups, so that rare large values don't inflate all the small ones. You give it each kind's size and expected count, and it chooses the slot sizes that waste the fewest bytes. The sequence then reads like a plain list.
+
+In the demo, order events are mostly 8-byte scans, with a rare 124-byte address change. Ten million of them take 120 MB, where a plain List takes about 1.3 GB.
+
+## Using it
+Add it to your program with `stet add PATH/TO/THIS/FOLDER shop/uneven`, and say how your type is packed.
+
+```stet
+import shop/uneven { Kind, Packed, UnevenList }
+
+type Event = scanned(u32) | readdressed([u8; 120])
+
+Event is Packed {
+  sizes = [4, 120]  // The bytes that each kind takes.
+
+  fn kind(self) -> Kind { if self is :scanned(_) { 0 } else { 1 } }
+
+  fn pack(self, edit payload: [u8]) {
+    match self {
+      :scanned(station) => payload.store_le32(0, station)
+      :readdressed(address) => payload.copy_from(address)
+    }
+  }
+
+  fn unpack(kind: Kind, payload: [u8]) -> Event {
+    if kind == 0 { return :scanned(payload.load_le32(0)) }
+    var address = [u8(0); 120]
+    address.copy_from(payload)
+    :readdressed(address)
+  }
+}
+
+fn main() {
+  // We expect 1,000 scans for each address change, and allow two slot sizes.
+  var log = UnevenList<Event>.new([1000, 1], 2)
+  for station in 0..3 { log.push(:scanned(u32(station))) }
+  log.set(1, :readdressed([u8('x'); 120]))
+
+  Console.print("{log.plan().slot_sizes}")                        // [4, 120]
+  Console.print("{log.get(2) == :scanned(2)}")                    // true
+  log.each_of(0, (index, _) => Console.print("scan at {index}"))  // 0, and then 2
+}
+```
+
+demo/ is a fuller program, which `stet build demo/main.stet -o tmp/demo && tmp/demo` builds and runs.
+
+| Call | What it does |
+|-|-|
+| `new(counts, max_groups)` | Makes an empty list. The counts only guide the slot sizes, and limit nothing. It fails with no groups, or more than 256 kinds. |
+| `of(values, max_groups)` | Counts the values, and makes a list of them. |
+| `get(index)` | Returns a value, or none if the index is out of range. |
+| `set(index, value)` | Replaces a value with one of any kind, in the same position. |
+| `push(value)`, `pop()`, `truncate(size)` | Work at the end, as on a List. |
+| `insert(index, value)`, `remove(index)` | Work anywhere, as on a List, but shift about 3 bytes for each later value. |
+| `each(visit)`, `each_of(kind, visit)` | Visit all the values, or those of one kind, in order and with their positions. They stop if `visit` fails. |
+| `size()`, `is_empty()`, `count_of(kind)` | Count the values. |
+| `plan()`, `held_bytes()` | Give the slot sizes and their waste, and the memory in slots, tags and locators. |
+
+`get` takes constant time, as do `set`, `push` and `pop` (amortized).
+
+If your layouts are only known as the program runs, make a `ByteList(Plan(layouts, max_groups))`, where each layout is a `Layout { size, count }`. It stores a kind and its bytes, as in `push(kind, payload)`, and `get` borrows them without a copy. It has the same methods apart from `pop`, though `size` and `plan` are fields and `remove` returns nothing. It refuses an unknown kind, or a payload of the wrong size.
+
+## How it works
+plan.stet sorts the kinds by size, and finds where to cut them into groups by dynamic programming. The sequence is kept in pages of 65,536 values. A page has a one-byte tag and a two-byte locator for each value, in the sequence's order, and a slab of slots for each group. A change of kind moves the payload to another slab, and rewrites just that tag and locator. A page reuses its vacant slots, and repacks itself when it has too many. A walk over one kind compares 64 tags at a time.
+
+These times are for ten million of the demo's events in three groups, from bench/main.stet on one x86-64 core. Random access is the price of the saving, since it has to fetch a tag and a locator before the payload.
+
+| | UnevenList | List |
+|-|-:|-:|
+| Push | 12 ns | 10 to 80 ns |
+| Read at random | 50 ns | 13 ns |
+| Change at random | 80 ns | 21 ns |
+| Walk all | 43 ms | 63 ms |
+| Walk the address changes | 1.3 ms | 47 ms |
+| Insert or remove at random | 0.3 ms | 20 ms |
+
+## What's proved
+- No other choice of slot sizes wastes fewer bytes than a Plan's, for the same layouts, counts and number of groups. Waste is the padding in the slots, and the Plan reports it exactly.
+- A Plan puts every kind in the smallest of its slots that holds it, and has no more groups than were allowed.
+- Planning always ends, never panics, and fails only with no groups or more than 256 kinds.
+- A ByteList refuses a value only if its kind is unknown or its size is wrong, and a refusal changes nothing.
+
+## What's only tested
+The storage is compared with a plain list, on generated edits with tiny pages and on three million events with real ones. That covers:
+- that the sequence reads like a plain list given the same edits, and that changing one value leaves the others where they were
+- that walks and counts of one kind are complete and in order
+- that an UnevenList passes the right sizes and counts to its Plan
+- that a full page holds under 1.5 times the bytes that its slots, tags and locators need, whatever it held before.
+
+An edit's index, and the kind that's given to `each_of` or `count_of` or returned by your `kind`, are checked at run time, and one that's out of range panics. Nothing checks that your `unpack` undoes your `pack`, so test that, as demo/events.tests does.
