@@ -121,7 +121,7 @@ pub fn ByteList.truncate(edit self, size: Int) {
   if size >= @size { return }
   @pages.truncate(size.ceil_div(@page_size()))
   @size = min(@size, @pages.size << @page_bits)
-  while @size > size { @remove(@size - 1) }
+  for index in reverse size..@size { @remove(index) }
 }
 
 // Each method that ends in _slot takes a known kind, and returns the new value's payload. That may
