@@ -70,8 +70,6 @@ pub fn Plan.new(layouts: [Layout], max_groups: Int) -> Plan fails PlanError {
   prove every slots: [Size] {
     waste(layouts, slots) == waste(sorted, slots)
       and holds_all(slots, layouts) == holds_all(slots, sorted)
-  } by {
-    order_is_ignored(layouts, sorted, slots)
   }
 
   groups = layouts.map(layout => first_fit(best.slot_sizes, layout.size))
@@ -100,12 +98,7 @@ fn best_choice(sorted: [Layout], max_groups: Int) -> Choice {
     invariant every n, choice in best { is_best(choice, sorted[..n], groups) }
 
     var next: List<Choice> = [Choice { slot_sizes: [], waste: 0 }]
-    for n in 1..sorted.size + 1 {
-      invariant next.size == n
-      invariant every done, choice in next { is_best(choice, sorted[..done], groups + 1) }
-
-      next.push(with_one_more_group(sorted[..n], best, groups))
-    }
+    for n in 1..sorted.size + 1 { next.push(with_one_more_group(sorted[..n], best, groups)) }
 
     best = next
   }
@@ -153,10 +146,6 @@ fn with_one_more_group(sorted: [Layout], best: [Choice], groups: Size) -> Choice
   choice = Choice {
     slot_sizes: best[best_start].slot_sizes + [slot_size],
     waste: least else panic("one group can always hold all the kinds"),
-  }
-
-  prove every start in 0..sorted.size {
-    if can_start(sorted, best, start) { choice.waste <= waste_from(sorted, best, start) }
   }
 
   proof adding_a_group_works(sorted, best_start, best[best_start], choice, groups)

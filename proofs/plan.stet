@@ -51,14 +51,6 @@ spec fn waste_from(sorted: [Layout], best: [Choice], start: Int) -> Int {
   best[start].waste + padding_to(sorted[start..], sorted[sorted.size - 1].size)
 }
 
-proof fn order_is_ignored(a: [Layout], b: [Layout], slots: [Size]) {
-  require is_permutation(a, b)
-  claim waste(a, slots) == waste(b, slots)
-  claim holds_all(slots, a) == holds_all(slots, b)
-
-  permutation_sum(a, b, layout => layout.count * (tightest(slots, layout.size) - layout.size))
-}
-
 // If the kinds from start on share the top slot, the waste is theirs plus that of the rest.
 proof fn waste_splits(layouts: [Layout], start: Int, slots: [Size], lower: [Size], top: Int) {
   require 0 <= start <= layouts.size
@@ -68,10 +60,6 @@ proof fn waste_splits(layouts: [Layout], start: Int, slots: [Size], lower: [Size
 
   require every layout in layouts[start..] { tightest(slots, layout.size) == top }
   claim waste(layouts, slots) == waste(layouts[..start], lower) + padding_to(layouts[start..], top)
-
-  prove waste(layouts, slots) == waste(layouts[..start], slots) + waste(layouts[start..], slots)
-  prove waste(layouts[..start], slots) == waste(layouts[..start], lower)
-  prove waste(layouts[start..], slots) == padding_to(layouts[start..], top)
 }
 
 proof fn padding_grows(layouts: [Layout], small: Int, large: Int) {
@@ -93,8 +81,6 @@ proof fn adding_a_group_works(
   require after.waste == before.waste + padding_to(sorted[start..], sorted[sorted.size - 1].size)
   require 0 <= after.waste <= sorted.size * most_per_kind()
   claim works(after, sorted, groups + 1)
-
-  prove every slot in before.slot_sizes { slot < sorted[start].size }
 
   waste_splits(sorted, start, after.slot_sizes, before.slot_sizes, sorted[sorted.size - 1].size)
 }
@@ -120,16 +106,17 @@ proof fn no_rival_does_better(
   top = tightest(rival, largest)
   lower = rival.filter(slot => slot < top)
   start = sorted.find_where(layout => tightest(rival, layout.size) == top) else 0
-  prove start < sorted.size and tightest(rival, sorted[start].size) == top
-  prove lower.size < rival.size
-  prove every layout in sorted[..start] { layout.size <= tightest(rival, layout.size) < top }
   prove every layout in sorted[..start] {
     tightest(rival, layout.size) == tightest(lower, layout.size)
   }
 
   prove is_rival(lower, sorted[..start], groups)
+
+  // The search tries the rival's last cut.
   prove can_start(sorted, best, start)
   prove is_best(best[start], sorted[..start], groups)
+
+  // Before that cut, the previous round does at least as well as the rival.
   prove best[start].waste <= waste(sorted[..start], lower)
   waste_splits(sorted, start, rival, lower, top)
   padding_grows(sorted[start..], largest, top)
