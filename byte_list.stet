@@ -2,6 +2,7 @@
 
 import ./page { Page }
 import ./plan { Kind, Plan }
+import ./ring { PageBits }
 
 // A value in a ByteList. The payload is borrowed from the list.
 pub data Item { kind: Kind, payload: [u8] }
@@ -17,9 +18,6 @@ Misfit is Shown {
     }
   }
 }
-
-// A page holds 1 << page_bits values. Only tests use less than the most that a locator allows.
-type PageBits = Int where 0 <= it <= 16
 
 // Every page but the last is full, and none is empty, so a position's high bits are its page.
 pub type ByteList {
@@ -37,15 +35,15 @@ pub inline fn ByteList.get(self, index: Int) -> Item? {
   if not (0 <= index < @size) { return none }
   page = @pages[@page_of(index)]
   at = @place_in_page(index)
-  Item { kind: page.tags[at], payload: page.payload(@plan, at) }
+  Item { kind: page.kind(at), payload: page.payload(@plan, at) }
 }
 
 // Visits every value in order, with its position. It stops at the first visit that fails.
 pub fn ByteList.each<E>(self, visit: fn(Int, Item) fails E) fails E {
   for number, page in @pages {
     first = number << @page_bits
-    for at, kind in page.tags {
-      visit(first + at, Item { kind, payload: page.payload(@plan, at) })
+    for at in 0..page.ring.size {
+      visit(first + at, Item { kind: page.kind(at), payload: page.payload(@plan, at) })
     }
   }
 }
@@ -89,8 +87,8 @@ pub fn ByteList.set(edit self, index: Int, kind: Kind, payload: [u8]) fails Misf
   @set_slot(index, kind).copy_from(payload)
 }
 
-// Adds a value before the one at index, or at the end. Of the values after it, only the tags and
-// locators move, and one payload for each page.
+// Adds a value before the one at index, or at the end. It shifts up to half of that page, and hands
+// one value on from each page to the next.
 pub fn ByteList.insert(edit self, index: Int, kind: Kind, payload: [u8]) fails Misfit {
   require 0 <= index <= @size
   claim fails == not (old self).fits(kind, payload)
@@ -129,7 +127,7 @@ pub fn ByteList.truncate(edit self, size: Int) {
 
 internal inline fn ByteList.push_slot(edit self, kind: Kind) -> edit [u8] {
   at = @place_in_page(@size)
-  if at == 0 { @pages.push(Page(@plan, @page_size())) }
+  if at == 0 { @add_page() }
   edit page = @pages[@pages.size - 1]
   page.push(@plan, kind)
   @size += 1
@@ -144,7 +142,7 @@ internal inline fn ByteList.set_slot(edit self, index: Size, kind: Kind) -> edit
 }
 
 internal fn ByteList.insert_slot(edit self, index: Size, kind: Kind) -> edit [u8] {
-  if @place_in_page(@size) == 0 { @pages.push(Page(@plan, @page_size())) }
+  if @place_in_page(@size) == 0 { @add_page() }
 
   // This starts from the end, so that each page has made room before it's handed a value.
   first = @page_of(index)
@@ -157,6 +155,11 @@ internal fn ByteList.insert_slot(edit self, index: Size, kind: Kind) -> edit [u8
   page.insert(@plan, at, kind)
   @size += 1
   page.payload(@plan, at)
+}
+
+// A list that has filled a page will probably fill the next, so that one grows in fewer steps.
+fn ByteList.add_page(edit self) {
+  @pages.push(Page(@plan, @page_bits, if @pages.is_empty() { 2 } else { 16 }))
 }
 
 fn ByteList.check_fit(self, kind: Kind, payload: [u8]) fails Misfit {

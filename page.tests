@@ -1,7 +1,7 @@
 import ./plan { Layout }
 
 fn page_of_small_values(plan: Plan) -> Page {
-  var page = Page(plan, 64)
+  var page = Page(plan, 6, 2)
   for _ in 0..64 { page.push(plan, 0) }
   page
 }

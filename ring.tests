@@ -1,0 +1,49 @@
+// A ring of eight spots that holds size values, starting at this spot.
+fn ring_at(start: Int, size: Int) -> Ring { Ring { ..Ring(3), start: Spot(start), size } }
+
+// Each spot holds its value's place.
+fn numbered(ring: Ring) -> List<Int> {
+  var spots = List.filled(8, -1)
+  for place in 0..ring.size { spots[ring.spot(place)] = place }
+  spots
+}
+
+fn in_order(ring: Ring, spots: [Int]) -> List<Int> {
+  var values = List<Int>()
+  for stretch in ring.stretches() {
+    for spot in stretch.start..stretch.end {
+      expect spot + stretch.offset == values.size
+      values.push(spots[spot])
+    }
+  }
+
+  values
+}
+
+test "opening a place moves the values on its shorter side" {
+  size = each(0..8)
+  place = each(0..=size)
+  var ring = ring_at(each(0..8), size), spots = numbered(ring), model = in_order(ring, spots)
+  shift = ring.open(place)
+  ring.each_move(shift, (from, to, count) => spots.copy_items(from, to, count))
+  spots[ring.spot(place)] = 99
+  model.insert(place, 99)
+  expect in_order(ring, spots) == model and shift.count == min(place, size - place)
+}
+
+test "closing a place moves the values on its shorter side" {
+  size = each(1..=8)
+  place = each(0..size)
+  var ring = ring_at(each(0..8), size), spots = numbered(ring), model = in_order(ring, spots)
+  shift = ring.close(place)
+  ring.each_move(shift, (from, to, count) => spots.copy_items(from, to, count))
+  model.remove(place)
+  expect in_order(ring, spots) == model and shift.count == min(place, size - 1 - place)
+}
+
+test "a ring doesn't turn until it has room for every spot" {
+  var ring = Ring(16)
+  for _ in 0..10 { _ = ring.open(0) }
+  _ = ring.close(0)
+  expect ring.spot(0) == 0
+}
