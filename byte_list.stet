@@ -1,5 +1,6 @@
 // A sequence of values that are each a kind and a payload of that kind's size.
 
+import ./cells { Width, best_width }
 import ./page { Page }
 import ./plan { Kind, Plan }
 import ./ring { PageBits }
@@ -24,26 +25,35 @@ pub type ByteList {
   pub readonly plan: Plan,
   pub readonly size: Size = 0,
   pages: List<Page> = [],
-  page_bits: PageBits = 16,
+  page_bits: PageBits,
+  first_width: Width,  // What the plan's counts suggest for the first page.
 }
 
-pub fn ByteList.new(take plan: Plan) -> ByteList { ByteList { plan } }
+pub fn ByteList.new(take plan: Plan) -> ByteList { ByteList.with_pages(plan, 16) }
+
+fn ByteList.with_pages(take plan: Plan, page_bits: PageBits) -> ByteList {
+  first_width = best_width(plan, plan.layouts.map(layout => layout.count))
+  ByteList { plan, page_bits, first_width }
+}
 
 pub fn ByteList.is_empty(self) -> Bool { @size == 0 }
 
 pub inline fn ByteList.get(self, index: Int) -> Item? {
   if not (0 <= index < @size) { return none }
   page = @pages[@page_of(index)]
-  at = @place_in_page(index)
-  Item { kind: page.kind(at), payload: page.payload(@plan, at) }
+  spot = page.ring.spot(index)
+  kind = page.kind(spot)
+  Item { kind, payload: page.payload(@plan, spot, kind, @size_of(kind)) }
 }
 
 // Visits every value in order, with its position. It stops at the first visit that fails.
 pub fn ByteList.each<E>(self, visit: fn(Int, Item) fails E) fails E {
   for number, page in @pages {
     first = number << @page_bits
-    for at in 0..page.ring.size {
-      visit(first + at, Item { kind: page.kind(at), payload: page.payload(@plan, at) })
+    for place in 0..page.ring.size {
+      spot = page.ring.spot(place)
+      kind = page.kind(spot)
+      visit(first + place, Item { kind, payload: page.payload(@plan, spot, kind, @size_of(kind)) })
     }
   }
 }
@@ -126,19 +136,19 @@ pub fn ByteList.truncate(edit self, size: Int) {
 // hold an earlier value's bytes, so the caller has to overwrite all of it.
 
 internal inline fn ByteList.push_slot(edit self, kind: Kind) -> edit [u8] {
-  at = @place_in_page(@size)
-  if at == 0 { @add_page() }
+  if @place_in_page(@size) == 0 { @add_page() }
+  size = @size_of(kind)
   edit page = @pages[@pages.size - 1]
-  page.push(@plan, kind)
+  spot = page.push(@plan, kind)
   @size += 1
-  page.payload(@plan, at)
+  page.payload(@plan, spot, kind, size)
 }
 
 internal inline fn ByteList.set_slot(edit self, index: Size, kind: Kind) -> edit [u8] {
-  at = @place_in_page(index)
+  size = @size_of(kind)
   edit page = @pages[@page_of(index)]
-  page.set(@plan, at, kind)
-  page.payload(@plan, at)
+  spot = page.set(@plan, index, kind)
+  page.payload(@plan, spot, kind, size)
 }
 
 internal fn ByteList.insert_slot(edit self, index: Size, kind: Kind) -> edit [u8] {
@@ -150,22 +160,31 @@ internal fn ByteList.insert_slot(edit self, index: Size, kind: Kind) -> edit [u8
     @pages[number - 1].hand_over(@plan, @page_size() - 1, edit @pages[number], 0)
   }
 
-  at = @place_in_page(index)
+  place = @place_in_page(index)
+  size = @size_of(kind)
   edit page = @pages[first]
-  page.insert(@plan, at, kind)
+  spot = page.insert(@plan, place, kind)
   @size += 1
-  page.payload(@plan, at)
+  page.payload(@plan, spot, kind, size)
 }
 
-// A list that has filled a page will probably fill the next, so that one grows in fewer steps.
+// A list that has filled a page will probably fill the next, and with similar values.
 fn ByteList.add_page(edit self) {
-  @pages.push(Page(@plan, @page_bits, if @pages.is_empty() { 2 } else { 16 }))
+  page = if @pages.last() is some(last) {
+    Page(@plan, @page_bits, last.width, growth: 16)
+  } else {
+    Page(@plan, @page_bits, @first_width, growth: 2)
+  }
+
+  @pages.push(page)
 }
 
 fn ByteList.check_fit(self, kind: Kind, payload: [u8]) fails Misfit {
   layout = @plan.layouts.get(kind) else fail :unknown_kind
   if payload.size != layout.size { fail :wrong_size }
 }
+
+fn ByteList.size_of(self, kind: Kind) -> Size { @plan.layouts[kind].size }
 
 fn ByteList.page_size(self) -> Size { 1 << @page_bits }
 

@@ -5,7 +5,7 @@ import ./plan { Layout }
 const sizes: List<Size> = [3, 0, 40, 8, 3]
 
 fn list_with(max_groups: Int, page_bits: PageBits) -> ByteList {
-  ByteList { plan: Plan(sizes.map(size => Layout { size, count: 1 }), max_groups), page_bits }
+  ByteList.with_pages(Plan(sizes.map(size => Layout { size, count: 1 }), max_groups), page_bits)
 }
 
 data Value { kind: Kind, payload: List<u8> }
@@ -137,6 +137,33 @@ test "it reads like a plain list through a long run of edits" (
   }
 }
 
+// A page stores its values differently when most are of one kind. Here that kind keeps changing, so
+// the pages have to keep up.
+test "it reads like a plain list while the usual kind changes" (
+  groups: Groups,
+  bits: FewBits,
+  favorites: [KnownKind; 3],
+  seed: u32,
+) {
+  var list = list_with(groups, bits + 5), model = List<Value>(), rng = random.new(seed)
+  for phase, favorite in favorites {
+    for turn in 0..400 {
+      pick = u32(rng.below(1000))
+      kind = if rng.below(10) == 0 { Kind(rng.below(5)) } else { favorite }
+      step: Step = match rng.below(10) {
+        0 => :insert(pick, kind)
+        1 => :remove(pick)
+        else => if phase == 0 { :push(kind) } else { :set(u32(turn), kind) }
+      }
+
+      take_step(edit list, edit model, step, phase * 400 + turn)
+      if turn % 20 == 19 { expect_compact(list, model) }
+    }
+
+    expect_same(list, model)
+  }
+}
+
 test "a value that doesn't fit its kind is refused, and changes nothing" {
   var list = list_with(2, 1)
   list.push(0, "abc")
@@ -225,13 +252,13 @@ test "all 256 kinds can be stored" {
   }
 }
 
-test "full pages that were only pushed to hold their slots and three bytes for each value" {
+test "full pages that were only pushed to hold a tag and a cell for each value, and the larger slots" {
   var list = list_with(4, 7), model = List<Value>()
   for serial in 0..1024 {
     take_step(edit list, edit model, :push(if serial % 64 == 0 { 2 } else { 0 }), serial)
   }
 
-  expect list.held_bytes() == 16 * 40 + 1008 * 3 + 1024 * 3
+  expect list.held_bytes() == 16 * 40 + 1024 * (1 + 3)
 }
 
 test "large values that have come and gone leave little behind" {

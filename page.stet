@@ -1,50 +1,52 @@
 // A stretch of the sequence, with a slab of its own for each size group. A page holds at most
 // 65,536 values, which is what lets a locator be two bytes however long the sequence is.
 
+import hint
 import masks
+import ./cells { Width, best_width, bytes_needed, fits, slot_size }
 import ./plan { Kind, Plan }
 import ./ring { PageBits, Ring, Shift, Spot }
-import ./slab { Locator, Slab, locator_size }
+import ./slab { Slab, locator_size }
 
-// What each value takes beside its slot: a tag and a locator.
-const overhead = 1 + locator_size
-
-// The tags and locators are in the ring's spots, and the slots are in any order. Each method has to
-// be given the plan that the page was made with.
+// The tags and cells are in the ring's spots, and a slab's slots are in any order. Each method has
+// to be given the plan that the page was made with, and a size has to be that of the value's kind.
 pub type Page {
   pub readonly ring: Ring,
   pub readonly counts: List<Size>,  // How many values it has of each kind.
+  pub readonly width: Width,
   tags: List<Kind>,
-  locators: List<Locator>,
+  cells: List<u8>,
   slabs: List<Slab>,
-  growth: Int,             // What its room is multiplied by when it runs out.
-  needed_bytes: Size = 0,  // Its values' slots, tags and locators.
-  vacant_bytes: Size = 0,  // The vacant slots, and their locators.
+  growth: Int,               // What its room is multiplied by when it runs out.
+  credit: Int = 0,           // How many more bytes may be vacated before its next review.
+  is_settled: Bool = false,  // Whether it was full at its last review.
 }
 
-pub fn Page.new(plan: Plan, bits: PageBits, growth: Int) -> Page {
+pub fn Page.new(plan: Plan, bits: PageBits, width: Width, growth: Int) -> Page {
   ring = Ring(bits)
   Page {
     ring,
     counts: List.filled(plan.layouts.size, Size(0)),
+    width,
     tags: List.filled(ring.room, Kind(0)),
-    locators: List.filled(ring.room, Locator(0)),
+    cells: List.filled(ring.room * width, u8(0)),
     slabs: plan.slot_sizes.map(size => Slab(size)),
     growth,
+    credit: allowance(ring),
   }
 }
 
-pub inline fn Page.kind(self, place: Int) -> Kind { @tags[@ring.spot(place)] }
+pub inline fn Page.kind(self, spot: Spot) -> Kind { @tags[spot] }
 
-pub inline fn Page.payload(self, plan: Plan, place: Int) -> edit [u8] {
-  kind = @kind(place)
-  @slabs[plan.groups[kind]].payload(@locators[@ring.spot(place)], plan.layouts[kind].size)
+pub inline fn Page.payload(self, plan: Plan, spot: Spot, kind: Kind, size: Size) -> edit [u8] {
+  cell = Int(spot) * @width
+  if size <= @width { return @cells[cell..cell + size] }
+  @slabs[plan.groups[kind]].payload(@cells.load_le16(cell), size)
 }
 
 // Visits the values of one kind in order. It compares 64 tags at a time, and reads no other kind's
-// locator or payload.
+// cell.
 pub simd fn Page.each_of<E>(self, plan: Plan, kind: Kind, visit: fn(Int, [u8]) fails E) fails E {
-  slab = @slabs[plan.groups[kind]]
   size = plan.layouts[kind].size
   for stretch in @ring.stretches() {
     var start: Int = stretch.start
@@ -53,7 +55,7 @@ pub simd fn Page.each_of<E>(self, plan: Plan, kind: Kind, visit: fn(Int, [u8]) f
       var found = masks.bitmask_x64(lane => block[lane] == kind)
       while found != 0 {
         spot = start + masks.first_set_bit(found)
-        visit(spot + stretch.offset, slab.payload(@locators[spot], size))
+        visit(spot + stretch.offset, @payload(plan, Spot(spot), kind, size))
         found = masks.clear_first_set_bit(found)
       }
 
@@ -62,39 +64,44 @@ pub simd fn Page.each_of<E>(self, plan: Plan, kind: Kind, visit: fn(Int, [u8]) f
 
     for spot in start..stretch.end {
       if @tags[spot] == kind {
-        visit(spot + stretch.offset, slab.payload(@locators[spot], size))
+        visit(spot + stretch.offset, @payload(plan, Spot(spot), kind, size))
       }
     }
   }
 }
 
 pub fn Page.held_bytes(self) -> Size {
-  @ring.size * overhead + @slabs.sum(slab => slab.held_bytes())
+  @ring.size + @ring.room * @width + @slabs.sum(slab => slab.held_bytes())
 }
 
-// Adds a value, whose payload the caller then has to write.
-pub inline fn Page.push(edit self, plan: Plan, kind: Kind) {
-  if @ring.size == @ring.room { @grow() }
-  @occupy(plan, @ring.push(), kind)
-  if @ring.is_full() { @settle(plan) }
-}
+// Push, set and insert return the value's spot, and the caller then has to write its payload.
 
-// Changes a value's kind. The caller then has to write its payload.
-pub inline fn Page.set(edit self, plan: Plan, place: Int, kind: Kind) {
-  spot = @ring.spot(place)
-  if @tags[spot] == kind { return }
-
-  @vacate(plan, spot)
+pub inline fn Page.push(edit self, plan: Plan, kind: Kind) -> Spot {
+  if @ring.size == @ring.room { @grow(plan) }
+  spot = @ring.push()
   @occupy(plan, spot, kind)
-  if @is_loose() { @repack(plan) }
+  if @ring.is_full() { @settle(plan) }
+  spot
 }
 
-// Adds a value before the one at this place. The caller then has to write its payload.
-pub fn Page.insert(edit self, plan: Plan, place: Int, kind: Kind) {
-  if @ring.size == @ring.room { @grow() }
+pub inline fn Page.set(edit self, plan: Plan, place: Int, kind: Kind) -> Spot {
+  spot = @ring.spot(place)
+  if @tags[spot] != kind {
+    @vacate(plan, spot)
+    @occupy(plan, spot, kind)
+    if @credit < 0 { @review(plan) }
+  }
+
+  spot
+}
+
+pub fn Page.insert(edit self, plan: Plan, place: Int, kind: Kind) -> Spot {
+  if @ring.size == @ring.room { @grow(plan) }
   @shift(@ring.open(place))
-  @occupy(plan, @ring.spot(place), kind)
+  spot = @ring.spot(place)
+  @occupy(plan, spot, kind)
   if @ring.is_full() { @settle(plan) }
+  spot
 }
 
 // This frees no memory. Any page but the last is filled again at once, and frees it then.
@@ -105,73 +112,99 @@ pub fn Page.remove(edit self, plan: Plan, place: Int) {
 
 // Moves one of this page's values to a place in another page, which mustn't be full.
 pub fn Page.hand_over(edit self, plan: Plan, place: Int, edit other: Page, other_place: Int) {
-  other.insert(plan, other_place, @kind(place))
-  other.payload(plan, other_place).copy_from(@payload(plan, place))
+  spot = @ring.spot(place)
+  kind = @kind(spot)
+  size = plan.layouts[kind].size
+  other_spot = other.insert(plan, other_place, kind)
+  other.payload(plan, other_spot, kind, size).copy_from(@payload(plan, spot, kind, size))
   @remove(plan, place)
 }
 
 inline fn Page.occupy(edit self, plan: Plan, spot: Spot, kind: Kind) {
-  @locators[spot] = @allocate(plan.groups[kind])
   @tags[spot] = kind
   @counts[kind] += 1
+  if not fits(plan, kind, @width) {
+    @cells.store_le16(Int(spot) * @width, @slabs[plan.groups[kind]].allocate())
+  }
 }
 
 inline fn Page.vacate(edit self, plan: Plan, spot: Spot) {
-  kind = @tags[spot]
+  kind = @kind(spot)
   @counts[kind] -= 1
-  @release(plan.groups[kind], @locators[spot])
+  @credit -= slot_size(plan, kind) + locator_size
+  if not fits(plan, kind, @width) {
+    @slabs[plan.groups[kind]].release(@cells.load_le16(Int(spot) * @width))
+  }
 }
 
 fn Page.shift(edit self, shift: Shift) {
   @ring.each_move(shift, (from, to, count) => {
     @tags.copy_items(from, to, count)
-    @locators.copy_items(from, to, count)
+    @cells.copy_items(from * @width, to * @width, count * @width)
   })
 }
 
-fn Page.grow(edit self) {
+// The review comes first, so that cells of the wrong width aren't multiplied.
+fn Page.grow(edit self, plan: Plan) {
+  hint.no_inline()
+  @review(plan)
   @ring.grow(@growth)
   @tags.grow_to(@ring.room, 0)
-  @locators.grow_to(@ring.room, 0)
+  @cells.grow_to(@ring.room * @width, 0)
 }
 
-inline fn Page.allocate(edit self, group: Size) -> Locator {
-  edit slab = @slabs[group]
-  @needed_bytes += slab.slot_size + overhead
-  if slab.has_vacancy() { @vacant_bytes -= slab.slot_size + locator_size }
-  slab.allocate()
+// Frees what a full page has no use for. A page that's only handed a value skips this.
+inline fn Page.settle(edit self, plan: Plan) {
+  if @credit < 0 or not @is_settled { @review(plan) }
 }
 
-inline fn Page.release(edit self, group: Size, locator: Locator) {
-  edit slab = @slabs[group]
-  @needed_bytes -= slab.slot_size + overhead
-  @vacant_bytes += slab.slot_size + locator_size
-  slab.release(locator)
+// Repacks the page if it spends a sixth more than its values need, whether on vacant slots or on
+// cells of the wrong width. The credit then lets it go unchecked until a sixteenth of it has been
+// vacated. With a slab's spare eighth, that keeps it under one and a half times what it needs.
+fn Page.review(edit self, plan: Plan) {
+  hint.no_inline()
+  width = best_width(plan, @counts)
+  needed = bytes_needed(plan, @counts, width)
+  spent = @ring.size * @width + @slabs.sum(slab => slab.spent_bytes())
+  if spent > needed + needed / 6 + allowance(@ring) { @repack(plan, width) }
+
+  @credit = needed / 16 + allowance(@ring)
+  @is_settled = @ring.is_full()
+  if @is_settled {
+    for edit slab in @slabs { slab.settle() }
+  }
 }
 
-// Frees what a full page has no use for.
-fn Page.settle(edit self, plan: Plan) {
-  if @is_loose() { @repack(plan) }
-  for edit slab in @slabs { slab.settle() }
-}
+// These few bytes spare a short list a review or a repack on every change.
+fn allowance(ring: Ring) -> Int { ring.capacity() / 16 }
 
-// Waiting for a quarter means that a repack copies at most four bytes for each that was vacated.
-// The fixed allowance spares a short list a repack on every change.
-fn Page.is_loose(self) -> Bool { @vacant_bytes > @needed_bytes / 4 + @ring.capacity() / 16 }
-
-// Moves the values to new slabs with no vacant slots. Their places in the page don't change.
-fn Page.repack(edit self, plan: Plan) {
-  var packed = @slabs.map(slab => slab.replacement())
-  for place in 0..@ring.size {
-    spot = @ring.spot(place)
-    kind = @tags[spot]
-    group = plan.groups[kind]
-    size = plan.layouts[kind].size
-    locator = packed[group].allocate()
-    packed[group].payload(locator, size).copy_from(@slabs[group].payload(@locators[spot], size))
-    @locators[spot] = locator
+// Moves the values to new cells, and to new slabs with no vacant slots. Their spots don't change.
+fn Page.repack(edit self, plan: Plan, width: Width) {
+  var in_slabs = List.filled(@slabs.size, 0)
+  for kind, count in @counts {
+    if not fits(plan, kind, width) { in_slabs[plan.groups[kind]] += count }
   }
 
-  @slabs = packed
-  @vacant_bytes = 0
+  var packed = Page {
+    ring: @ring,
+    counts: List.filled(@counts.size, Size(0)),
+    width,
+    tags: List.filled(@ring.room, Kind(0)),
+    cells: List.filled(@ring.room * width, u8(0)),
+    slabs: List.filled_by(
+      @slabs.size,
+      group => Slab.with_room(plan.slot_sizes[group], in_slabs[group]),
+    ),
+    growth: @growth,
+  }
+
+  for place in 0..@ring.size {
+    spot = @ring.spot(place)
+    kind = @kind(spot)
+    size = plan.layouts[kind].size
+    packed.occupy(plan, spot, kind)
+    packed.payload(plan, spot, kind, size).copy_from(@payload(plan, spot, kind, size))
+  }
+
+  self = packed
 }

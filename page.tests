@@ -1,8 +1,8 @@
 import ./plan { Layout }
 
-fn page_of_small_values(plan: Plan) -> Page {
-  var page = Page(plan, 6, 2)
-  for _ in 0..64 { page.push(plan, 0) }
+fn page_of_small_values(plan: Plan, width: Width) -> Page {
+  var page = Page(plan, 10, width, 2)
+  for _ in 0..1024 { _ = page.push(plan, 0) }
   page
 }
 
@@ -14,23 +14,34 @@ fn two_groups() -> Plan {
 // often.
 test "a slot that's reused no longer counts as vacant" {
   plan = two_groups()
-  var page = page_of_small_values(plan)
+  var page = page_of_small_values(plan, 4)
   for _ in 0..100 {
-    page.set(plan, 9, 1)
-    expect page.vacant_bytes == 4 + 2
-    page.set(plan, 9, 0)
-    expect page.vacant_bytes == 30 + 2 and page.needed_bytes == 64 * (4 + 3)
+    _ = page.set(plan, 9, 1)
+    expect page.slabs.map(slab => slab.spent_bytes()) == [0, 30]
+    _ = page.set(plan, 9, 0)
+    expect page.slabs.map(slab => slab.spent_bytes()) == [0, 30 + 2]
   }
 }
 
 test "a repack leaves nothing vacant" {
   plan = two_groups()
-  var page = page_of_small_values(plan)
+  var page = page_of_small_values(plan, 4)
   for kind in [Kind(1), 0] {
-    for at in 0..3 { page.set(plan, at, kind) }
+    for place in 0..3 { _ = page.set(plan, place, kind) }
   }
 
-  expect page.vacant_bytes == 3 * (30 + 2)
-  page.repack(plan)
-  expect page.vacant_bytes == 0 and page.held_bytes() == 64 * (4 + 3)
+  expect page.slabs[1].spent_bytes() == 3 * (30 + 2)
+  page.repack(plan, 4)
+  expect page.slabs[1].spent_bytes() == 0 and page.held_bytes() == 1024 * (4 + 1)
+}
+
+test "a page's cells come to suit its values, whatever width they start with" {
+  // Four bytes for a locator are more than the sixth that a page tolerates on a slot of twelve.
+  plan = Plan([Layout { size: 4, count: 1 }, Layout { size: 12, count: 1 }], 2)
+  var page = page_of_small_values(plan, each(2, 4, 12))
+  expect page.width == 4
+  for place in 0..1024 { _ = page.set(plan, place, 1) }
+  expect page.width != 4
+  for place in 0..1024 { _ = page.set(plan, place, 0) }
+  expect page.width == 4
 }

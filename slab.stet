@@ -6,7 +6,7 @@ pub type Locator = u16
 pub const locator_size = 2
 
 pub type Slab {
-  pub readonly slot_size: Size,
+  slot_size: Size,
   bytes: List<u8> = [],        // Room for the slots that were handed out, and for some more.
   used: Size = 0,              // How many slots were handed out.
   vacant: List<Locator> = [],  // Those of them that were given back.
@@ -15,10 +15,9 @@ pub type Slab {
 
 pub fn Slab.new(slot_size: Size) -> Slab { Slab { slot_size } }
 
-// An empty slab with just enough room for this one's values.
-pub fn Slab.replacement(self) -> Slab {
-  bytes = List.filled((@used - @vacant.size) * @slot_size, u8(0))
-  Slab { slot_size: @slot_size, bytes, is_settled: true }
+// An empty slab with just enough room for this many slots.
+pub fn Slab.with_room(slot_size: Size, count: Int) -> Slab {
+  Slab { slot_size, bytes: List.filled(count * slot_size, u8(0)), is_settled: true }
 }
 
 // The first size bytes of a slot.
@@ -27,7 +26,8 @@ pub inline fn Slab.payload(self, locator: Locator, size: Size) -> edit [u8] {
   @bytes[start..start + size]
 }
 
-pub fn Slab.has_vacancy(self) -> Bool { not @vacant.is_empty() }
+// The slots that were handed out, and the locators of the vacant ones.
+pub fn Slab.spent_bytes(self) -> Size { @used * @slot_size + @vacant.size * locator_size }
 
 pub fn Slab.held_bytes(self) -> Size { @bytes.size + @vacant.size * locator_size }
 

@@ -1,0 +1,51 @@
+// A page has one cell for each value, in the sequence's order. A payload that fits is stored in its
+// cell, which is then its slot. Any other is stored in a slab, and its cell holds the locator. This
+// module chooses how wide a page's cells are.
+
+import ./plan { Plan }
+import ./slab { locator_size }
+
+// Larger slots stay in slabs, since a locator adds little to them, and a new page's spare cells
+// would be large.
+const max_width = 64
+
+// The size of a locator, or one of the plan's slot sizes.
+pub type Width = Int where locator_size <= it <= max_width
+
+// The width that holds this many values of each kind in the fewest bytes.
+pub fn best_width(plan: Plan, counts: [Size]) -> Width {
+  var best: Width = locator_size, most_saved = bytes_saved(plan, counts, locator_size)
+  for slot_size in plan.slot_sizes {
+    width = Width.of(slot_size) else continue
+    saved = bytes_saved(plan, counts, width)
+    if saved > most_saved { (best, most_saved) = (width, saved) }
+  }
+
+  best
+}
+
+// The bytes that these values take in cells and slabs, with no slot vacant.
+pub fn bytes_needed(plan: Plan, counts: [Size], width: Width) -> Int {
+  var needed = 0
+  for kind, count in counts {
+    needed += count * (width + if fits(plan, kind, width) { 0 } else { slot_size(plan, kind) })
+  }
+
+  needed
+}
+
+pub fn fits(plan: Plan, kind: Int, width: Width) -> Bool { plan.layouts[kind].size <= width }
+
+pub fn slot_size(plan: Plan, kind: Int) -> Size { plan.slot_sizes[plan.groups[kind]] }
+
+// The slabs' slots that cells would replace, less the cells themselves. A plan's counts can be far
+// more than would fit in memory, so this takes more than an Int.
+fn bytes_saved(plan: Plan, counts: [Size], width: Width) -> i128 {
+  var saved: i128 = 0
+  for kind, count in counts {
+    replaced = if fits(plan, kind, width) { slot_size(plan, kind) } else { 0 }
+    saved += i128(count) * i128(replaced - width)
+  }
+
+  saved
+}
