@@ -1,6 +1,6 @@
 // A sequence of values that are each a kind and a payload of that kind's size.
 
-import ./cells { Width, best_width }
+import ./cells { Shape, best_shape }
 import ./page { Page }
 import ./plan { Kind, Plan }
 import ./ring { PageBits }
@@ -26,14 +26,14 @@ pub type ByteList {
   pub readonly size: Size = 0,
   pages: List<Page> = [],
   page_bits: PageBits,
-  first_width: Width,  // What the plan's counts suggest for the first page.
+  first_shape: Shape,  // What the plan's counts suggest for the first page.
 }
 
 pub fn ByteList.new(take plan: Plan) -> ByteList { ByteList.with_pages(plan, 16) }
 
 fn ByteList.with_pages(take plan: Plan, page_bits: PageBits) -> ByteList {
-  first_width = best_width(plan, plan.layouts.map(layout => layout.count))
-  ByteList { plan, page_bits, first_width }
+  first_shape = best_shape(plan, plan.layouts.map(layout => layout.count))
+  ByteList { plan, page_bits, first_shape }
 }
 
 pub fn ByteList.is_empty(self) -> Bool { @size == 0 }
@@ -42,7 +42,7 @@ pub inline fn ByteList.get(self, index: Int) -> Item? {
   if not (0 <= index < @size) { return none }
   page = @pages[@page_of(index)]
   spot = page.ring.spot(index)
-  kind = page.kind(spot)
+  kind = page.kind(@plan, spot)
   Item { kind, payload: page.payload(@plan, spot, kind, @size_of(kind)) }
 }
 
@@ -52,7 +52,7 @@ pub fn ByteList.each<E>(self, visit: fn(Int, Item) fails E) fails E {
     first = number << @page_bits
     for place in 0..page.ring.size {
       spot = page.ring.spot(place)
-      kind = page.kind(spot)
+      kind = page.kind(@plan, spot)
       visit(first + place, Item { kind, payload: page.payload(@plan, spot, kind, @size_of(kind)) })
     }
   }
@@ -77,7 +77,7 @@ pub fn ByteList.count_of(self, kind: Kind) -> Size {
 
 // The memory in its slots, tags and locators, including vacant slots and room for more. It leaves
 // out each page's header, and the spare room in the lists of tags and locators.
-pub fn ByteList.held_bytes(self) -> Size { @pages.sum(page => page.held_bytes()) }
+pub fn ByteList.held_bytes(self) -> Size { @pages.sum(page => page.held_bytes(@plan)) }
 
 pub fn ByteList.push(edit self, kind: Kind, payload: [u8]) fails Misfit {
   claim fails == not (old self).fits(kind, payload)
@@ -171,9 +171,9 @@ internal fn ByteList.insert_slot(edit self, index: Size, kind: Kind) -> edit [u8
 // A list that has filled a page will probably fill the next, and with similar values.
 fn ByteList.add_page(edit self) {
   page = if @pages.last() is some(last) {
-    Page(@plan, @page_bits, last.width, growth: 16)
+    Page(@plan, @page_bits, last.shape(), growth: 16)
   } else {
-    Page(@plan, @page_bits, @first_width, growth: 2)
+    Page(@plan, @page_bits, @first_shape, growth: 2)
   }
 
   @pages.push(page)

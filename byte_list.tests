@@ -47,7 +47,7 @@ fn expect_compact(list: ByteList, model: [Value]) {
   for number in 0..model.size / list.page_size() {
     values = model.chunk(number, list.page_size())
     needed = values.sum(value => list.plan.slot_sizes[list.plan.groups[value.kind]] + 3)
-    expect 2 * list.pages[number].held_bytes() < 3 * needed
+    expect 2 * list.pages[number].held_bytes(list.plan) < 3 * needed
   }
 }
 
@@ -252,13 +252,13 @@ test "all 256 kinds can be stored" {
   }
 }
 
-test "full pages that were only pushed to hold a tag and a cell for each value, and the larger slots" {
+test "full pages that were only pushed to hold four bits and a cell for each value, and the larger slots" {
   var list = list_with(4, 7), model = List<Value>()
   for serial in 0..1024 {
     take_step(edit list, edit model, :push(if serial % 64 == 0 { 2 } else { 0 }), serial)
   }
 
-  expect list.held_bytes() == 16 * 40 + 1024 * (1 + 3)
+  expect list.held_bytes() == 16 * 40 + 1024 / 2 + 1024 * 3
 }
 
 test "large values that have come and gone leave little behind" {

@@ -1,9 +1,10 @@
 // A page has one cell for each value, in the sequence's order. A payload that fits is stored in its
 // cell, which is then its slot. Any other is stored in a slab, and its cell holds the locator. This
-// module chooses how wide a page's cells are.
+// module chooses how wide a page's cells are, and which kind is its common one.
 
 import ./plan { Plan }
 import ./slab { locator_size }
+import ./tags { Common, no_common }
 
 // Larger slots stay in slabs, since a locator adds little to them, and a new page's spare cells
 // would be large.
@@ -12,8 +13,22 @@ const max_width = 64
 // The size of a locator, or one of the plan's slot sizes.
 pub type Width = Int where locator_size <= it <= max_width
 
-// The width that holds this many values of each kind in the fewest bytes.
-pub fn best_width(plan: Plan, counts: [Size]) -> Width {
+// The common kind always fits in a cell.
+pub data Shape { width: Width, common: Common }
+
+// The shape for this many values of each kind.
+pub fn best_shape(plan: Plan, counts: [Size]) -> Shape {
+  width = best_width(plan, counts)
+  var common: Common = no_common
+  for kind, count in counts {
+    if fits(plan, kind, width) and (common == no_common or count > counts[common]) { common = kind }
+  }
+
+  Shape { width, common }
+}
+
+// The width that holds the values in the fewest bytes.
+fn best_width(plan: Plan, counts: [Size]) -> Width {
   var best: Width = locator_size, most_saved = bytes_saved(plan, counts, locator_size)
   for slot_size in plan.slot_sizes {
     width = Width.of(slot_size) else continue

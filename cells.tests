@@ -11,6 +11,12 @@ test "cells are as wide as the slots of most values, and otherwise just hold loc
   expect best_width(plan, [0, 0, 0]) == 2
 }
 
+test "the common kind is the most frequent of those that fit in a cell" {
+  expect best_shape(plan_for([4, 8, 124]), [5, 900, 2]) == Shape { width: 8, common: 1 }
+  expect best_shape(plan_for([124, 0, 1]), [900, 5, 6]) == Shape { width: 2, common: 2 }
+  expect best_shape(plan_for([124, 8]), [900, 5]) == Shape { width: 2, common: no_common }
+}
+
 test "the largest counts and sizes don't overflow" {
   expect best_width(plan_for([8, 1 << 56]), [1 << 56, 1 << 50]) == 8
 }

@@ -1,7 +1,7 @@
 import ./plan { Layout }
 
 fn page_of_small_values(plan: Plan, width: Width) -> Page {
-  var page = Page(plan, 10, width, 2)
+  var page = Page(plan, 10, Shape { width, common: if width < 4 { no_common } else { 0 } }, 2)
   for _ in 0..1024 { _ = page.push(plan, 0) }
   page
 }
@@ -31,8 +31,8 @@ test "a repack leaves nothing vacant" {
   }
 
   expect page.slabs[1].spent_bytes() == 3 * (30 + 2)
-  page.repack(plan, 4)
-  expect page.slabs[1].spent_bytes() == 0 and page.held_bytes() == 1024 * (4 + 1)
+  page.repack(plan, page.shape())
+  expect page.slabs[1].spent_bytes() == 0 and page.held_bytes(plan) == 1024 * 4 + 1024 / 4
 }
 
 test "a page's cells come to suit its values, whatever width they start with" {
@@ -44,4 +44,11 @@ test "a page's cells come to suit its values, whatever width they start with" {
   expect page.width != 4
   for place in 0..1024 { _ = page.set(plan, place, 0) }
   expect page.width == 4
+}
+
+test "a kind that takes over a page becomes its common one" {
+  plan = Plan([Layout { size: 4, count: 1 }, Layout { size: 4, count: 1 }], 2)
+  var page = page_of_small_values(plan, 4)
+  for place in 0..1024 { _ = page.set(plan, place, 1) }
+  expect page.shape() == Shape { width: 4, common: 1 }
 }
