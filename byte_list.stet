@@ -1,6 +1,8 @@
 // A sequence of values that are each a kind and a payload of that kind's size.
 
+import hint
 import ./cells { Shape, best_shape }
+import ./kinds { Kinds }
 import ./page { Page }
 import ./plan { Kind, Plan }
 import ./ring { PageBits }
@@ -42,8 +44,8 @@ pub inline fn ByteList.get(self, index: Int) -> Item? {
   if not (0 <= index < @size) { return none }
   page = @pages[@page_of(index)]
   spot = page.ring.spot(index)
-  kind = page.kind(@plan, spot)
-  Item { kind, payload: page.payload(@plan, spot, kind, @size_of(kind)) }
+  kind = page.kind(Kinds(@plan), spot)
+  Item { kind, payload: page.payload(Kinds(@plan), spot, kind) }
 }
 
 // Visits every value in order, with its position. It stops at the first visit that fails.
@@ -52,8 +54,8 @@ pub fn ByteList.each<E>(self, visit: fn(Int, Item) fails E) fails E {
     first = number << @page_bits
     for place in 0..page.ring.size {
       spot = page.ring.spot(place)
-      kind = page.kind(@plan, spot)
-      visit(first + place, Item { kind, payload: page.payload(@plan, spot, kind, @size_of(kind)) })
+      kind = page.kind(Kinds(@plan), spot)
+      visit(first + place, Item { kind, payload: page.payload(Kinds(@plan), spot, kind) })
     }
   }
 }
@@ -63,7 +65,7 @@ pub fn ByteList.each_of<E>(self, kind: Kind, visit: fn(Int, [u8]) fails E) fails
   require kind < @plan.layouts.size
 
   for number, page in @pages {
-    if page.counts[kind] == 0 { continue }
+    if page.count_of(kind) == 0 { continue }
     first = number << @page_bits
     page.each_of(@plan, kind, (at, payload) => visit(first + at, payload))
   }
@@ -72,7 +74,7 @@ pub fn ByteList.each_of<E>(self, kind: Kind, visit: fn(Int, [u8]) fails E) fails
 pub fn ByteList.count_of(self, kind: Kind) -> Size {
   require kind < @plan.layouts.size
 
-  @pages.sum(page => page.counts[kind])
+  @pages.sum(page => page.count_of(kind))
 }
 
 // The memory in its slots, tags and locators, including vacant slots and room for more. It leaves
@@ -84,7 +86,7 @@ pub fn ByteList.push(edit self, kind: Kind, payload: [u8]) fails Misfit {
   claim if fails { identical(self, old self) }
 
   @check_fit(kind, payload)
-  @push_slot(kind).copy_from(payload)
+  @push_slot([], kind).copy_from(payload)
 }
 
 // Replaces a value with one of any kind. No other value's position changes.
@@ -94,7 +96,7 @@ pub fn ByteList.set(edit self, index: Int, kind: Kind, payload: [u8]) fails Misf
   claim if fails { identical(self, old self) }
 
   @check_fit(kind, payload)
-  @set_slot(index, kind).copy_from(payload)
+  @set_slot([], index, kind).copy_from(payload)
 }
 
 // Adds a value before the one at index, or at the end. It shifts up to half of that page, and hands
@@ -113,9 +115,9 @@ pub fn ByteList.remove(edit self, index: Int) {
   require 0 <= index < @size
 
   first = @page_of(index)
-  @pages[first].remove(@plan, @place_in_page(index))
+  @pages[first].remove(Kinds(@plan), @place_in_page(index))
   for number in first + 1..@pages.size {
-    @pages[number].hand_over(@plan, 0, edit @pages[number - 1], @page_size() - 1)
+    @pages[number].hand_over(Kinds(@plan), 0, edit @pages[number - 1], @page_size() - 1)
   }
 
   @size -= 1
@@ -132,40 +134,46 @@ pub fn ByteList.truncate(edit self, size: Int) {
   for index in reverse size..@size { @remove(index) }
 }
 
+// The internal methods are for an UnevenList, which passes its constant sizes (see kinds.stet).
+
+// Returns f of a value's kind and payload, or none if the index is out of range.
+internal inline fn ByteList.read<R>(self, sizes: [Size], index: Int, f: fn(Kind, [u8]) -> R) -> R? {
+  page = try @pages.get(index >> @page_bits)
+  page.read(Kinds(@plan, sizes), index, f)
+}
+
 // Each method that ends in _slot takes a known kind, and returns the new value's payload. That may
 // hold an earlier value's bytes, so the caller has to overwrite all of it.
 
-internal inline fn ByteList.push_slot(edit self, kind: Kind) -> edit [u8] {
-  if @place_in_page(@size) == 0 { @add_page() }
-  size = @size_of(kind)
-  edit page = @pages[@pages.size - 1]
-  spot = page.push(@plan, kind)
+internal inline fn ByteList.push_slot(edit self, sizes: [Size], kind: Kind) -> edit [u8] {
+  last = @pages.size - 1
+  if last < 0 or not @pages[last].ring.has_spare_room() { return @insert_slot(@size, kind) }
   @size += 1
-  page.payload(@plan, spot, kind, size)
+  @pages[last].push(Kinds(@plan, sizes), kind)
 }
 
-internal inline fn ByteList.set_slot(edit self, index: Size, kind: Kind) -> edit [u8] {
-  size = @size_of(kind)
-  edit page = @pages[@page_of(index)]
-  spot = page.set(@plan, index, kind)
-  page.payload(@plan, spot, kind, size)
+internal inline fn ByteList.set_slot(
+  edit self,
+  sizes: [Size],
+  index: Size,
+  kind: Kind,
+) -> edit [u8] {
+  @pages[@page_of(index)].set(Kinds(@plan, sizes), index, kind)
 }
 
 internal fn ByteList.insert_slot(edit self, index: Size, kind: Kind) -> edit [u8] {
+  hint.no_inline()
   if @place_in_page(@size) == 0 { @add_page() }
 
   // This starts from the end, so that each page has made room before it's handed a value.
   first = @page_of(index)
   for number in reverse first + 1..@pages.size {
-    @pages[number - 1].hand_over(@plan, @page_size() - 1, edit @pages[number], 0)
+    @pages[number - 1].hand_over(Kinds(@plan), @page_size() - 1, edit @pages[number], 0)
   }
 
   place = @place_in_page(index)
-  size = @size_of(kind)
-  edit page = @pages[first]
-  spot = page.insert(@plan, place, kind)
   @size += 1
-  page.payload(@plan, spot, kind, size)
+  @pages[first].insert(Kinds(@plan), place, kind)
 }
 
 // A list that has filled a page will probably fill the next, and with similar values.
@@ -183,8 +191,6 @@ fn ByteList.check_fit(self, kind: Kind, payload: [u8]) fails Misfit {
   layout = @plan.layouts.get(kind) else fail :unknown_kind
   if payload.size != layout.size { fail :wrong_size }
 }
-
-fn ByteList.size_of(self, kind: Kind) -> Size { @plan.layouts[kind].size }
 
 fn ByteList.page_size(self) -> Size { 1 << @page_bits }
 

@@ -51,7 +51,7 @@ pub fn bytes_needed(plan: Plan, counts: [Size], width: Width) -> Int {
 
 pub fn fits(plan: Plan, kind: Int, width: Width) -> Bool { plan.layouts[kind].size <= width }
 
-pub fn slot_size(plan: Plan, kind: Int) -> Size { plan.slot_sizes[plan.groups[kind]] }
+fn slot_size(plan: Plan, kind: Int) -> Size { plan.slot_sizes[plan.groups[kind]] }
 
 // The slabs' slots that cells would replace, less the cells themselves. A plan's counts can be far
 // more than would fit in memory, so this takes more than an Int.

@@ -3,17 +3,18 @@
 
 import hint
 import masks
-import ./cells { Shape, Width, best_shape, bytes_needed, fits, slot_size }
+import ./cells { Shape, Width, best_shape, bytes_needed, fits }
+import ./kinds { Kinds, with_constant }
 import ./plan { Kind, Plan }
 import ./ring { PageBits, Ring, Shift, Spot }
 import ./slab { Slab, locator_size }
-import ./tags { Common, TagBits, Tags, bits_for, block_size, lanes_between, no_common }
+import ./tags { Common, Tags, block_size, lanes_between, no_common }
 
 // The tags and cells are in the ring's spots, and a slab's slots are in any order. Each method has
-// to be given the plan that the page was made with, and a size has to be that of the value's kind.
+// to be given the plan that the page was made with.
 pub type Page {
   pub readonly ring: Ring,
-  pub readonly counts: List<Size>,  // How many values it has of each kind.
+  counts: List<u32>,  // How many values it has of each kind, but 0 for the common one.
   width: Width,
   tags: Tags,
   cells: List<u8>,
@@ -27,9 +28,9 @@ pub fn Page.new(plan: Plan, bits: PageBits, shape: Shape, growth: Int) -> Page {
   ring = Ring(bits)
   Page {
     ring,
-    counts: List.filled(plan.layouts.size, Size(0)),
+    counts: List.filled(plan.layouts.size, u32(0)),
     width: shape.width,
-    tags: Tags(tag_bits(plan), shape.common, ring.room),
+    tags: Tags(Kinds(plan).tag_bits(), shape.common, ring.room),
     cells: List.filled(ring.room * shape.width, u8(0)),
     slabs: plan.slot_sizes.map(size => Slab(size)),
     growth,
@@ -39,103 +40,146 @@ pub fn Page.new(plan: Plan, bits: PageBits, shape: Shape, growth: Int) -> Page {
 
 pub fn Page.shape(self) -> Shape { Shape { width: @width, common: @tags.common } }
 
-pub inline fn Page.kind(self, plan: Plan, spot: Spot) -> Kind { @tags.kind(tag_bits(plan), spot) }
+pub inline fn Page.kind(self, kinds: Kinds, spot: Spot) -> Kind {
+  @tags.kind(kinds.tag_bits(), spot)
+}
 
-pub inline fn Page.payload(self, plan: Plan, spot: Spot, kind: Kind, size: Size) -> edit [u8] {
-  cell = Int(spot) * @width
-  if size <= @width { return @cells[cell..cell + size] }
-  @slabs[plan.groups[kind]].payload(@cells.load_le16(cell), size)
+pub inline fn Page.payload(self, kinds: Kinds, spot: Spot, kind: Kind) -> edit [u8] {
+  size = kinds.size_of(kind)
+  if size <= @width { return @cell(spot, size) }
+  @slabs[kinds.plan.groups[kind]].payload(@cell(spot, locator_size).load_le16(0), size)
+}
+
+// Returns f of the kind and payload at a place, or none if the page doesn't reach that far. Reads
+// at random overlap their waits for memory, and the fewer instructions each takes, the more of them
+// do.
+pub inline fn Page.read<R>(self, kinds: Kinds, place: Int, f: fn(Kind, [u8]) -> R) -> R? {
+  spot = @ring.spot(place)
+  count = kinds.constant_sizes.size
+  if @tags.is_common(spot) {
+    return with_constant(@tags.common, count, kind => f(kind, @cell(spot, kinds.size_of(kind))))
+  }
+
+  if @ring.place(spot) >= @ring.size { return none }
+  @cells.prefetch(spot * @width)
+  other = @tags.other_kind(kinds.tag_bits(), spot)
+  with_constant(other, count, kind => f(kind, @payload(kinds, spot, kind)))
 }
 
 // Visits the values of one kind in order. It compares 64 tags at a time, and reads no other kind's
 // cell.
 pub simd fn Page.each_of<E>(self, plan: Plan, kind: Kind, visit: fn(Int, [u8]) fails E) fails E {
-  size = plan.layouts[kind].size
+  kinds = Kinds(plan)
   for stretch in @ring.stretches() {
     for block in stretch.start / block_size..stretch.end.ceil_div(block_size) {
       lanes = lanes_between(block, stretch.start, stretch.end)
-      var found = @tags.matches(tag_bits(plan), block, kind) & lanes
+      var found = @tags.matches(kinds.tag_bits(), block, kind) & lanes
       while found != 0 {
         spot = block * block_size + masks.first_set_bit(found)
-        visit(spot + stretch.offset, @payload(plan, Spot(spot), kind, size))
+        visit(spot + stretch.offset, @payload(kinds, spot, kind))
         found = masks.clear_first_set_bit(found)
       }
     }
   }
 }
 
+pub fn Page.count_of(self, kind: Common) -> Size {
+  if kind == no_common { return 0 }
+  if kind == @tags.common { @ring.size - @counts.sum(count => Int(count)) } else { @counts[kind] }
+}
+
 pub fn Page.held_bytes(self, plan: Plan) -> Size {
-  tag_bytes = (@ring.size * (1 + tag_bits(plan))).ceil_div(8)
+  tag_bytes = (@ring.size * (1 + Kinds(plan).tag_bits())).ceil_div(8)
   tag_bytes + @ring.room * @width + @slabs.sum(slab => slab.held_bytes())
 }
 
-// Push, set and insert return the value's spot, and the caller then has to write its payload.
+// Push, set and insert return the new value's payload. That may hold an earlier value's bytes, so
+// the caller has to overwrite all of it.
 
-pub inline fn Page.push(edit self, plan: Plan, kind: Kind) -> Spot {
-  if @ring.size == @ring.room { @grow(plan) }
-  spot = @ring.push()
-  @occupy(plan, spot, kind)
-  if @ring.is_full() { @settle(plan) }
-  spot
+// The page has to have room to spare, so that this needn't grow or settle it.
+pub inline fn Page.push(edit self, kinds: Kinds, kind: Kind) -> edit [u8] {
+  @occupy(kinds, @ring.push(), kind)
 }
 
-pub inline fn Page.set(edit self, plan: Plan, place: Int, kind: Kind) -> Spot {
+pub inline fn Page.set(edit self, kinds: Kinds, place: Int, kind: Kind) -> edit [u8] {
+  // The flag says whether the planes are needed, but waiting for it would mean two waits in a row.
   spot = @ring.spot(place)
-  if @kind(plan, spot) != kind {
-    @vacate(plan, spot)
-    @occupy(plan, spot, kind)
-    if @credit < 0 { @review(plan) }
-  }
+  @cells.prefetch(spot * @width)
+  @tags.prefetch_planes(kinds.tag_bits(), spot)
+  if kind == @tags.common and @tags.is_common(spot) { return @cell(spot, kinds.size_of(kind)) }
 
-  spot
+  @vacate(kinds, spot)
+  _ = @occupy(kinds, spot, kind)
+  if @credit < 0 { @review(kinds.plan) }
+  @payload(kinds, spot, kind)
 }
 
-pub fn Page.insert(edit self, plan: Plan, place: Int, kind: Kind) -> Spot {
-  if @ring.size == @ring.room { @grow(plan) }
-  @shift(plan, @ring.open(place))
+pub fn Page.insert(edit self, kinds: Kinds, place: Int, kind: Kind) -> edit [u8] {
+  if @ring.size == @ring.room { @grow(kinds.plan) }
+  @shift(kinds, @ring.open(place))
   spot = @ring.spot(place)
-  @occupy(plan, spot, kind)
-  if @ring.is_full() { @settle(plan) }
-  spot
+  _ = @occupy(kinds, spot, kind)
+  if @ring.is_full() { @settle(kinds.plan) }
+  @payload(kinds, spot, kind)
 }
 
 // This frees no memory. Any page but the last is filled again at once, and frees it then.
-pub fn Page.remove(edit self, plan: Plan, place: Int) {
-  @vacate(plan, @ring.spot(place))
-  @shift(plan, @ring.close(place))
+pub fn Page.remove(edit self, kinds: Kinds, place: Int) {
+  @vacate(kinds, @ring.spot(place))
+  @shift(kinds, @ring.close(place))
 }
 
 // Moves one of this page's values to a place in another page, which mustn't be full.
-pub fn Page.hand_over(edit self, plan: Plan, place: Int, edit other: Page, other_place: Int) {
+pub fn Page.hand_over(edit self, kinds: Kinds, place: Int, edit other: Page, other_place: Int) {
   spot = @ring.spot(place)
-  kind = @kind(plan, spot)
-  size = plan.layouts[kind].size
-  other_spot = other.insert(plan, other_place, kind)
-  other.payload(plan, other_spot, kind, size).copy_from(@payload(plan, spot, kind, size))
-  @remove(plan, place)
+  kind = @kind(kinds, spot)
+  other.insert(kinds, other_place, kind).copy_from(@payload(kinds, spot, kind))
+  @remove(kinds, place)
 }
 
-inline fn Page.occupy(edit self, plan: Plan, spot: Spot, kind: Kind) {
-  @tags.put(tag_bits(plan), spot, kind)
+// The first size bytes of a cell.
+inline fn Page.cell(self, spot: Spot, size: Size) -> edit [u8] {
+  start = Int(u32(spot) * u32(@width))  // Being unsigned, it needs no guard against a negative.
+  @cells[start..start + size]
+}
+
+// Puts a value in a spot that's not in use, and returns its payload.
+inline fn Page.occupy(edit self, kinds: Kinds, spot: Spot, kind: Kind) -> edit [u8] {
+  size = kinds.size_of(kind)
+  is_common = kind == @tags.common
+  @tags.put(kinds.tag_bits(), spot, kind)
+  if is_common { return @cell(spot, size) }
+
   @counts[kind] += 1
-  if not fits(plan, kind, @width) {
-    @cells.store_le16(Int(spot) * @width, @slabs[plan.groups[kind]].allocate())
-  }
+  if size <= @width { return @cell(spot, size) }
+
+  group = kinds.plan.groups[kind]
+  locator = @slabs[group].allocate()
+  @cell(spot, locator_size).store_le16(0, locator)
+  @slabs[group].payload(locator, size)
 }
 
-inline fn Page.vacate(edit self, plan: Plan, spot: Spot) {
-  kind = @kind(plan, spot)
-  @tags.clear(spot)
+inline fn Page.vacate(edit self, kinds: Kinds, spot: Spot) {
+  if @tags.is_common(spot) {
+    @tags.clear(spot)
+    @credit -= @width
+    return
+  }
+
+  kind = @tags.other_kind(kinds.tag_bits(), spot)
   @counts[kind] -= 1
-  @credit -= slot_size(plan, kind) + locator_size
-  if not fits(plan, kind, @width) {
-    @slabs[plan.groups[kind]].release(@cells.load_le16(Int(spot) * @width))
+  @credit -= @width
+  if kinds.size_of(kind) > @width {
+    locator = @cell(spot, locator_size).load_le16(0)
+    edit slab = @slabs[kinds.plan.groups[kind]]
+    slab.release(locator)
+    @credit -= slab.slot_size
   }
 }
 
-fn Page.shift(edit self, plan: Plan, shift: Shift) {
+fn Page.shift(edit self, kinds: Kinds, shift: Shift) {
   @ring.each_move(shift, (from, to, count) => {
-    @tags.move(tag_bits(plan), Spot(from), Spot(to), count)
+    @tags.move(kinds.tag_bits(), from, to, count)
     @cells.copy_items(from * @width, to * @width, count * @width)
   })
 }
@@ -145,7 +189,7 @@ fn Page.grow(edit self, plan: Plan) {
   hint.no_inline()
   @review(plan)
   @ring.grow(@growth)
-  @tags.grow(tag_bits(plan), @ring.room)
+  @tags.grow(Kinds(plan).tag_bits(), @ring.room)
   @cells.grow_to(@ring.room * @width, 0)
 }
 
@@ -160,8 +204,9 @@ inline fn Page.settle(edit self, plan: Plan) {
 // under one and a half times what it needs.
 fn Page.review(edit self, plan: Plan) {
   hint.no_inline()
-  best = best_shape(plan, @counts)
-  needed = bytes_needed(plan, @counts, best.width)
+  counts = List.filled_by(@counts.size, kind => @count_of(kind))
+  best = best_shape(plan, counts)
+  needed = bytes_needed(plan, counts, best.width)
   spent = @ring.size * @width + @slabs.sum(slab => slab.spent_bytes())
   is_loose = spent > needed + needed / 6 + allowance(@ring)
   is_outnumbered = @count_of(best.common) > @count_of(@tags.common) + @ring.size / 2
@@ -174,27 +219,21 @@ fn Page.review(edit self, plan: Plan) {
   }
 }
 
-fn Page.count_of(self, common: Common) -> Size {
-  if common == no_common { 0 } else { @counts[common] }
-}
-
-inline fn tag_bits(plan: Plan) -> TagBits { bits_for(plan.layouts.size) }
-
 // These few bytes spare a short list a review or a repack on every change.
 fn allowance(ring: Ring) -> Int { ring.capacity() / 16 }
 
 // Moves the values to new cells, and to new slabs with no vacant slots. Their spots don't change.
 fn Page.repack(edit self, plan: Plan, shape: Shape) {
   var in_slabs = List.filled(@slabs.size, 0)
-  for kind, count in @counts {
-    if not fits(plan, kind, shape.width) { in_slabs[plan.groups[kind]] += count }
+  for kind in 0..@counts.size {
+    if not fits(plan, kind, shape.width) { in_slabs[plan.groups[kind]] += @count_of(kind) }
   }
 
   var packed = Page {
     ring: @ring,
-    counts: List.filled(@counts.size, Size(0)),
+    counts: List.filled(@counts.size, u32(0)),
     width: shape.width,
-    tags: Tags(tag_bits(plan), shape.common, @ring.room),
+    tags: Tags(Kinds(plan).tag_bits(), shape.common, @ring.room),
     cells: List.filled(@ring.room * shape.width, u8(0)),
     slabs: List.filled_by(
       @slabs.size,
@@ -203,12 +242,11 @@ fn Page.repack(edit self, plan: Plan, shape: Shape) {
     growth: @growth,
   }
 
+  kinds = Kinds(plan)
   for place in 0..@ring.size {
     spot = @ring.spot(place)
-    kind = @kind(plan, spot)
-    size = plan.layouts[kind].size
-    packed.occupy(plan, spot, kind)
-    packed.payload(plan, spot, kind, size).copy_from(@payload(plan, spot, kind, size))
+    kind = @kind(kinds, spot)
+    packed.occupy(kinds, spot, kind).copy_from(@payload(kinds, spot, kind))
   }
 
   self = packed

@@ -2,7 +2,7 @@ import ./plan { Layout }
 
 fn page_of_small_values(plan: Plan, width: Width) -> Page {
   var page = Page(plan, 10, Shape { width, common: if width < 4 { no_common } else { 0 } }, 2)
-  for _ in 0..1024 { _ = page.push(plan, 0) }
+  for place in 0..1024 { _ = page.insert(Kinds(plan), place, 0) }
   page
 }
 
@@ -16,9 +16,9 @@ test "a slot that's reused no longer counts as vacant" {
   plan = two_groups()
   var page = page_of_small_values(plan, 4)
   for _ in 0..100 {
-    _ = page.set(plan, 9, 1)
+    _ = page.set(Kinds(plan), 9, 1)
     expect page.slabs.map(slab => slab.spent_bytes()) == [0, 30]
-    _ = page.set(plan, 9, 0)
+    _ = page.set(Kinds(plan), 9, 0)
     expect page.slabs.map(slab => slab.spent_bytes()) == [0, 30 + 2]
   }
 }
@@ -27,7 +27,7 @@ test "a repack leaves nothing vacant" {
   plan = two_groups()
   var page = page_of_small_values(plan, 4)
   for kind in [Kind(1), 0] {
-    for place in 0..3 { _ = page.set(plan, place, kind) }
+    for place in 0..3 { _ = page.set(Kinds(plan), place, kind) }
   }
 
   expect page.slabs[1].spent_bytes() == 3 * (30 + 2)
@@ -40,15 +40,15 @@ test "a page's cells come to suit its values, whatever width they start with" {
   plan = Plan([Layout { size: 4, count: 1 }, Layout { size: 12, count: 1 }], 2)
   var page = page_of_small_values(plan, each(2, 4, 12))
   expect page.width == 4
-  for place in 0..1024 { _ = page.set(plan, place, 1) }
+  for place in 0..1024 { _ = page.set(Kinds(plan), place, 1) }
   expect page.width != 4
-  for place in 0..1024 { _ = page.set(plan, place, 0) }
+  for place in 0..1024 { _ = page.set(Kinds(plan), place, 0) }
   expect page.width == 4
 }
 
 test "a kind that takes over a page becomes its common one" {
   plan = Plan([Layout { size: 4, count: 1 }, Layout { size: 4, count: 1 }], 2)
   var page = page_of_small_values(plan, 4)
-  for place in 0..1024 { _ = page.set(plan, place, 1) }
+  for place in 0..1024 { _ = page.set(Kinds(plan), place, 1) }
   expect page.shape() == Shape { width: 4, common: 1 }
 }

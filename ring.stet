@@ -2,7 +2,7 @@
 // its spot is its position in the page's memory. The spots wrap around, so a value can be added or
 // removed at either end without moving the rest.
 
-pub type Spot = u16
+pub type Spot = Int where 0 <= it < 1 << 16
 
 // A ring has 1 << page_bits spots. Only tests use less than the most that a Spot allows.
 pub type PageBits = Int where 0 <= it <= 16
@@ -28,19 +28,24 @@ pub data Shift { from: Int, to: Int, count: Int }
 pub data Stretch { start: Span, end: Span, offset: Int }
 
 pub fn Ring.new(bits: PageBits) -> Ring {
-  Ring { room: min(first_room, 1 << bits), last_spot: Spot((1 << bits) - 1) }
+  Ring { room: min(first_room, 1 << bits), last_spot: (1 << bits) - 1 }
 }
 
-pub fn Ring.capacity(self) -> Span { Int(@last_spot) + 1 }
+pub fn Ring.capacity(self) -> Span { @last_spot + 1 }
 
 pub fn Ring.is_full(self) -> Bool { @size == @capacity() }
 
+// Whether a value can be added and still leave room.
+pub inline fn Ring.has_spare_room(self) -> Bool { @size + 1 < @room }
+
 // A place wraps around too, so a position in the whole sequence can stand for its place.
-pub inline fn Ring.spot(self, place: Int) -> Spot { (Spot.wrap(place) +% @start) & @last_spot }
+pub inline fn Ring.spot(self, place: Int) -> Spot { (place +% @start) & @last_spot }
+
+pub inline fn Ring.place(self, spot: Spot) -> Span { (spot - @start) & @last_spot }
 
 // The spots that are in use, in order. The second stretch is empty unless they wrap around.
 pub fn Ring.stretches(self) -> [Stretch; 2] {
-  start = Int(@start)
+  start = @start
   end = min(start + @size, @capacity())
   [
     Stretch { start, end, offset: -start },
@@ -83,14 +88,14 @@ pub inline fn Ring.each_move(self, shift: Shift, move: fn(Int, Int, Int)) {
   var left = shift.count
   while left > 0 {
     if shift.to > shift.from {
-      from_end = Int(@spot(shift.from + left - 1)) + 1
-      to_end = Int(@spot(shift.to + left - 1)) + 1
+      from_end = @spot(shift.from + left - 1) + 1
+      to_end = @spot(shift.to + left - 1) + 1
       count = min(left, min(from_end, to_end))
       move(from_end - count, to_end - count, count)
       left -= count
     } else {
-      from = Int(@spot(shift.from + shift.count - left))
-      to = Int(@spot(shift.to + shift.count - left))
+      from = @spot(shift.from + shift.count - left)
+      to = @spot(shift.to + shift.count - left)
       count = min(left, @capacity() - max(from, to))
       move(from, to, count)
       left -= count

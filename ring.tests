@@ -1,5 +1,5 @@
 // A ring of eight spots that holds size values, starting at this spot.
-fn ring_at(start: Int, size: Int) -> Ring { Ring { ..Ring(3), start: Spot(start), size } }
+fn ring_at(start: Int, size: Int) -> Ring { Ring { ..Ring(3), start: start, size } }
 
 // Each spot holds its value's place.
 fn numbered(ring: Ring) -> List<Int> {

@@ -6,7 +6,7 @@ pub type Locator = u16
 pub const locator_size = 2
 
 pub type Slab {
-  slot_size: Size,
+  pub readonly slot_size: Size,
   bytes: List<u8> = [],        // Room for the slots that were handed out, and for some more.
   used: Size = 0,              // How many slots were handed out.
   vacant: List<Locator> = [],  // Those of them that were given back.

@@ -59,6 +59,10 @@ pub inline fn Tags.planes_of(self, bits: TagBits, block: Block) -> edit [u64] {
   @planes[block * bits..block * bits + bits]
 }
 
+pub inline fn Tags.prefetch_planes(self, bits: TagBits, spot: Spot) {
+  @planes.prefetch(block_of(spot) * bits)
+}
+
 pub inline fn kind_in(planes: [u64], lane: Int) -> Kind {
   var kind: u64 = 0
   for bit, plane in planes { kind |= ((plane >> lane) & 1) << bit }
@@ -93,7 +97,7 @@ pub inline fn Tags.clear(edit self, spot: Spot) { @flags[block_of(spot)] &= ~bit
 
 // Moves one tag anywhere, or several by one spot. The spot that they leave has no flag.
 pub fn Tags.move(edit self, bits: TagBits, from: Spot, to: Spot, count: Int) {
-  require count == 1 or (count > 1 and (Int(to) - from).abs() == 1)
+  require count == 1 or (count > 1 and (to - from).abs() == 1)
 
   if count == 1 {
     kind = @kind(bits, from)
@@ -103,7 +107,7 @@ pub fn Tags.move(edit self, bits: TagBits, from: Spot, to: Spot, count: Int) {
 
   slide(edit @flags, 1, 0, from, to, count)
   for plane in 0..bits { slide(edit @planes, bits, plane, from, to, count) }
-  @clear(if to > from { from } else { Spot(Int(from) + count - 1) })
+  @clear(if to > from { from } else { from + count - 1 })
 }
 
 // The bits of a block's spots that are from start up to end.

@@ -16,7 +16,7 @@ test "tags that are moved read like a plain list of kinds" (
   var model =
     List.filled_by(room, _ => Kind(if rng.below(2) == 0 { common } else { rng.below(1 << bits) }))
   var tags = Tags(bits, if has_common { common } else { no_common }, room)
-  for spot, kind in model { tags.put(bits, Spot(spot), kind) }
+  for spot, kind in model { tags.put(bits, spot, kind) }
 
   for _ in 0..20 {
     low = rng.below(room - 1)
@@ -27,18 +27,17 @@ test "tags that are moved read like a plain list of kinds" (
       (low + 1, low, low + count)
     }
 
-    tags.clear(Spot(to + (if to > from { count - 1 } else { 0 })))
-    tags.move(bits, Spot(from), Spot(to), count)
+    tags.clear(if to > from { to + count - 1 } else { to })
+    tags.move(bits, from, to, count)
     model.copy_items(from, to, count)
-    expect not tags.is_common(Spot(left))
-    tags.put(bits, Spot(left), model[left])
-    expect List.filled_by(room, spot => tags.kind(bits, Spot(spot))) == model
+    expect not tags.is_common(left)
+    tags.put(bits, left, model[left])
+    expect List.filled_by(room, spot => tags.kind(bits, spot)) == model
   }
 
   for kind in [Kind(common), model[0]] {
     for spot in 0..room {
-      expect (tags.matches(bits, spot / 64, kind) & bit_of(Spot(spot)) != 0)
-        == (model[spot] == kind)
+      expect (tags.matches(bits, spot / 64, kind) & bit_of(spot) != 0) == (model[spot] == kind)
     }
   }
 }

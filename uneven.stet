@@ -7,6 +7,7 @@
 pub module
 
 import ./byte_list
+import ./kinds { with_constant }
 import ./plan
 
 pub type Kind = plan.Kind
@@ -70,8 +71,7 @@ pub fn UnevenList.count_of(self, kind: Kind) -> Size {
 pub fn UnevenList.held_bytes(self) -> Size { @bytes.held_bytes() }
 
 pub inline fn UnevenList.get(self, index: Int) -> T? {
-  item = try @bytes.get(index)
-  T.unpack(item.kind, item.payload)
+  @bytes.read(T.sizes, index, (kind, payload) => T.unpack(kind, payload))
 }
 
 // Visits every value in order, with its position. It stops at the first visit that fails.
@@ -87,14 +87,22 @@ pub fn UnevenList.each_of<T: Packed, E>(self, kind: Kind, visit: fn(Int, T) fail
 }
 
 pub inline fn UnevenList.push(edit self, value: T) {
-  overwrite(edit @bytes.push_slot(kind_of(value)), value)
+  with_constant(
+    kind_of(value),
+    T.sizes.size,
+    kind => overwrite(edit @bytes.push_slot(T.sizes, kind), value),
+  )
 }
 
 // Replaces a value with one of any kind. No other value's position changes.
 pub inline fn UnevenList.set(edit self, index: Int, value: T) {
   require 0 <= index < @size()
 
-  overwrite(edit @bytes.set_slot(index, kind_of(value)), value)
+  with_constant(
+    kind_of(value),
+    T.sizes.size,
+    kind => overwrite(edit @bytes.set_slot(T.sizes, index, kind), value),
+  )
 }
 
 // Adds a value before the one at index, or at the end.
