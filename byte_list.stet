@@ -5,7 +5,7 @@ import ./cells { Shape, best_shape }
 import ./kinds { Kinds }
 import ./page { Page }
 import ./plan { Kind, Plan }
-import ./ring { PageBits }
+import ./ring { PageBits, Spot }
 
 // A value in a ByteList. The payload is borrowed from the list.
 pub data Item { kind: Kind, payload: [u8] }
@@ -49,26 +49,15 @@ pub inline fn ByteList.get(self, index: Int) -> Item? {
 }
 
 // Visits every value in order, with its position. It stops at the first visit that fails.
-pub fn ByteList.each<E>(self, visit: fn(Int, Item) fails E) fails E {
-  for number, page in @pages {
-    first = number << @page_bits
-    for place in 0..page.ring.size {
-      spot = page.ring.spot(place)
-      kind = page.kind(Kinds(@plan), spot)
-      visit(first + place, Item { kind, payload: page.payload(Kinds(@plan), spot, kind) })
-    }
-  }
+pub simd fn ByteList.each<E>(self, visit: fn(Int, Item) fails E) fails E {
+  @walk([], (index, kind, payload) => visit(index, Item { kind, payload }))
 }
 
 // Visits the payloads of one kind in order, with their positions. It skips each page that has none.
-pub fn ByteList.each_of<E>(self, kind: Kind, visit: fn(Int, [u8]) fails E) fails E {
+pub simd fn ByteList.each_of<E>(self, kind: Kind, visit: fn(Int, [u8]) fails E) fails E {
   require kind < @plan.layouts.size
 
-  for number, page in @pages {
-    if page.count_of(kind) == 0 { continue }
-    first = number << @page_bits
-    page.each_of(@plan, kind, (at, payload) => visit(first + at, payload))
-  }
+  @walk_of([], kind, visit)
 }
 
 pub fn ByteList.count_of(self, kind: Kind) -> Size {
@@ -107,7 +96,7 @@ pub fn ByteList.insert(edit self, index: Int, kind: Kind, payload: [u8]) fails M
   claim if fails { identical(self, old self) }
 
   @check_fit(kind, payload)
-  @insert_slot(index, kind).copy_from(payload)
+  @insert_slot([], index, kind).copy_from(payload)
 }
 
 // Removes a value and closes the gap, which costs as much as inserting it there.
@@ -142,12 +131,32 @@ internal inline fn ByteList.read<R>(self, sizes: [Size], index: Int, f: fn(Kind,
   page.read(Kinds(@plan, sizes), index, f)
 }
 
+internal inline fn ByteList.walk<E>(self, sizes: [Size], visit: fn(Int, Kind, [u8]) fails E)
+    fails E {
+  for number, page in @pages {
+    page.each(Kinds(@plan, sizes), number << @page_bits, @page_after(number), visit)
+  }
+}
+
+internal inline fn ByteList.walk_of<E>(
+  self,
+  sizes: [Size],
+  kind: Kind,
+  visit: fn(Int, [u8]) fails E,
+) fails E {
+  for number, page in @pages {
+    if page.count_of(kind) == 0 { continue }
+    page.each_of(Kinds(@plan, sizes), kind, number << @page_bits, @page_after(number), visit)
+  }
+}
+
 // Each method that ends in _slot takes a known kind, and returns the new value's payload. That may
 // hold an earlier value's bytes, so the caller has to overwrite all of it.
 
 internal inline fn ByteList.push_slot(edit self, sizes: [Size], kind: Kind) -> edit [u8] {
   last = @pages.size - 1
-  if last < 0 or not @pages[last].ring.has_spare_room() { return @insert_slot(@size, kind) }
+  if last < 0 or not @pages[last].ring.has_spare_room() { return @insert_slot(sizes, @size, kind) }
+
   @size += 1
   @pages[last].push(Kinds(@plan, sizes), kind)
 }
@@ -161,7 +170,18 @@ internal inline fn ByteList.set_slot(
   @pages[@page_of(index)].set(Kinds(@plan, sizes), index, kind)
 }
 
-internal fn ByteList.insert_slot(edit self, index: Size, kind: Kind) -> edit [u8] {
+internal inline fn ByteList.insert_slot(
+  edit self,
+  sizes: [Size],
+  index: Size,
+  kind: Kind,
+) -> edit [u8] {
+  spot = @add_value(index, kind)
+  @pages[@page_of(index)].payload(Kinds(@plan, sizes), spot, kind)
+}
+
+// Returns the new value's spot. A method that returned its payload would always be inlined.
+fn ByteList.add_value(edit self, index: Size, kind: Kind) -> Spot {
   hint.no_inline()
   if @place_in_page(@size) == 0 { @add_page() }
 
@@ -190,6 +210,11 @@ fn ByteList.add_page(edit self) {
 fn ByteList.check_fit(self, kind: Kind, payload: [u8]) fails Misfit {
   layout = @plan.layouts.get(kind) else fail :unknown_kind
   if payload.size != layout.size { fail :wrong_size }
+}
+
+// The page for a walk to prefetch. The last page stands for itself.
+inline fn ByteList.page_after(self, number: Size) -> read Page {
+  @pages[min(number + 1, @pages.size - 1)]
 }
 
 fn ByteList.page_size(self) -> Size { 1 << @page_bits }

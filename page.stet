@@ -1,6 +1,8 @@
 // A stretch of the sequence, with a slab of its own for each size group. A page holds at most
 // 65,536 values, which is what lets a locator be two bytes however long the sequence is.
 
+part walks
+
 import hint
 import masks
 import ./cells { Shape, Width, best_shape, bytes_needed, fits }
@@ -8,7 +10,7 @@ import ./kinds { Kinds, with_constant }
 import ./plan { Kind, Plan }
 import ./ring { PageBits, Ring, Shift, Spot }
 import ./slab { Slab, locator_size }
-import ./tags { Common, Tags, block_size, lanes_between, no_common }
+import ./tags { Block, Common, Tags, block_size, kind_in, lanes_between, no_common }
 
 // The tags and cells are in the ring's spots, and a slab's slots are in any order. Each method has
 // to be given the plan that the page was made with.
@@ -31,7 +33,7 @@ pub fn Page.new(plan: Plan, bits: PageBits, shape: Shape, growth: Int) -> Page {
     counts: List.filled(plan.layouts.size, u32(0)),
     width: shape.width,
     tags: Tags(Kinds(plan).tag_bits(), shape.common, ring.room),
-    cells: List.filled(ring.room * shape.width, u8(0)),
+    cells: List.filled(cells_size(ring, shape.width), u8(0)),
     slabs: plan.slot_sizes.map(size => Slab(size)),
     growth,
     credit: allowance(ring),
@@ -66,23 +68,6 @@ pub inline fn Page.read<R>(self, kinds: Kinds, place: Int, f: fn(Kind, [u8]) -> 
   with_constant(other, count, kind => f(kind, @payload(kinds, spot, kind)))
 }
 
-// Visits the values of one kind in order. It compares 64 tags at a time, and reads no other kind's
-// cell.
-pub simd fn Page.each_of<E>(self, plan: Plan, kind: Kind, visit: fn(Int, [u8]) fails E) fails E {
-  kinds = Kinds(plan)
-  for stretch in @ring.stretches() {
-    for block in stretch.start / block_size..stretch.end.ceil_div(block_size) {
-      lanes = lanes_between(block, stretch.start, stretch.end)
-      var found = @tags.matches(kinds.tag_bits(), block, kind) & lanes
-      while found != 0 {
-        spot = block * block_size + masks.first_set_bit(found)
-        visit(spot + stretch.offset, @payload(kinds, spot, kind))
-        found = masks.clear_first_set_bit(found)
-      }
-    }
-  }
-}
-
 pub fn Page.count_of(self, kind: Common) -> Size {
   if kind == no_common { return 0 }
   if kind == @tags.common { @ring.size - @counts.sum(count => Int(count)) } else { @counts[kind] }
@@ -93,7 +78,7 @@ pub fn Page.held_bytes(self, plan: Plan) -> Size {
   tag_bytes + @ring.room * @width + @slabs.sum(slab => slab.held_bytes())
 }
 
-// Push, set and insert return the new value's payload. That may hold an earlier value's bytes, so
+// Push and set return the new value's payload. That may hold an earlier value's bytes, so
 // the caller has to overwrite all of it.
 
 // The page has to have room to spare, so that this needn't grow or settle it.
@@ -114,13 +99,15 @@ pub inline fn Page.set(edit self, kinds: Kinds, place: Int, kind: Kind) -> edit 
   @payload(kinds, spot, kind)
 }
 
-pub fn Page.insert(edit self, kinds: Kinds, place: Int, kind: Kind) -> edit [u8] {
+// Adds a value before the one at this place, and returns its spot. The caller then has to write its
+// payload.
+pub fn Page.insert(edit self, kinds: Kinds, place: Int, kind: Kind) -> Spot {
   if @ring.size == @ring.room { @grow(kinds.plan) }
   @shift(kinds, @ring.open(place))
   spot = @ring.spot(place)
   _ = @occupy(kinds, spot, kind)
   if @ring.is_full() { @settle(kinds.plan) }
-  @payload(kinds, spot, kind)
+  spot
 }
 
 // This frees no memory. Any page but the last is filled again at once, and frees it then.
@@ -133,7 +120,8 @@ pub fn Page.remove(edit self, kinds: Kinds, place: Int) {
 pub fn Page.hand_over(edit self, kinds: Kinds, place: Int, edit other: Page, other_place: Int) {
   spot = @ring.spot(place)
   kind = @kind(kinds, spot)
-  other.insert(kinds, other_place, kind).copy_from(@payload(kinds, spot, kind))
+  other_spot = other.insert(kinds, other_place, kind)
+  other.payload(kinds, other_spot, kind).copy_from(@payload(kinds, spot, kind))
   @remove(kinds, place)
 }
 
@@ -190,7 +178,7 @@ fn Page.grow(edit self, plan: Plan) {
   @review(plan)
   @ring.grow(@growth)
   @tags.grow(Kinds(plan).tag_bits(), @ring.room)
-  @cells.grow_to(@ring.room * @width, 0)
+  @cells.grow_to(cells_size(@ring, @width), 0)
 }
 
 // Frees what a full page has no use for. A page that's only handed a value skips this.
@@ -219,6 +207,9 @@ fn Page.review(edit self, plan: Plan) {
   }
 }
 
+// A walk takes whole blocks of cells, even from a test's tiny page.
+fn cells_size(ring: Ring, width: Width) -> Size { max(ring.room, block_size) * width }
+
 // These few bytes spare a short list a review or a repack on every change.
 fn allowance(ring: Ring) -> Int { ring.capacity() / 16 }
 
@@ -234,7 +225,7 @@ fn Page.repack(edit self, plan: Plan, shape: Shape) {
     counts: List.filled(@counts.size, u32(0)),
     width: shape.width,
     tags: Tags(Kinds(plan).tag_bits(), shape.common, @ring.room),
-    cells: List.filled(@ring.room * shape.width, u8(0)),
+    cells: List.filled(cells_size(@ring, shape.width), u8(0)),
     slabs: List.filled_by(
       @slabs.size,
       group => Slab.with_room(plan.slot_sizes[group], in_slabs[group]),

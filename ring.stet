@@ -25,7 +25,9 @@ pub type Ring {
 pub data Shift { from: Int, to: Int, count: Int }
 
 // Some neighboring spots. The place of each is its spot plus offset.
-pub data Stretch { start: Span, end: Span, offset: Int }
+pub data Stretch { start: Span, end: Span, offset: Offset }
+
+pub type Offset = Int where -(1 << 16) < it <= 1 << 16
 
 pub fn Ring.new(bits: PageBits) -> Ring {
   Ring { room: min(first_room, 1 << bits), last_spot: (1 << bits) - 1 }

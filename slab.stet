@@ -7,10 +7,10 @@ pub const locator_size = 2
 
 pub type Slab {
   pub readonly slot_size: Size,
-  bytes: List<u8> = [],        // Room for the slots that were handed out, and for some more.
-  used: Size = 0,              // How many slots were handed out.
-  vacant: List<Locator> = [],  // Those of them that were given back.
-  is_settled: Bool = false,    // Whether it has reached about the size that it will stay.
+  pub readonly bytes: List<u8> = [],  // Room for the slots that were handed out, and for some more.
+  used: Size = 0,                     // How many slots were handed out.
+  vacant: List<Locator> = [],         // Those of them that were given back.
+  is_settled: Bool = false,           // Whether it has reached about the size that it will stay.
 }
 
 pub fn Slab.new(slot_size: Size) -> Slab { Slab { slot_size } }

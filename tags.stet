@@ -6,7 +6,7 @@
 // of any one kind in a block of 64.
 
 import ./plan { Kind }
-import ./ring { Spot }
+import ./ring { Span, Spot }
 
 // How many planes it takes to tell the kinds apart.
 pub type TagBits = Int where 0 <= it <= 8
@@ -53,6 +53,13 @@ pub inline fn Tags.kind(self, bits: TagBits, spot: Spot) -> Kind {
 // The kind in a spot that has no flag.
 pub inline fn Tags.other_kind(self, bits: TagBits, spot: Spot) -> Kind {
   kind_in(@planes_of(bits, block_of(spot)), spot % block_size)
+}
+
+pub inline fn Tags.flags_of(self, block: Block) -> u64 { @flags[block] }
+
+pub inline fn Tags.prefetch(self, bits: TagBits, block: Span) {
+  @flags.prefetch(block)
+  @planes.prefetch(block * bits)
 }
 
 pub inline fn Tags.planes_of(self, bits: TagBits, block: Block) -> edit [u64] {

@@ -75,15 +75,17 @@ pub inline fn UnevenList.get(self, index: Int) -> T? {
 }
 
 // Visits every value in order, with its position. It stops at the first visit that fails.
-pub fn UnevenList.each<T: Packed, E>(self, visit: fn(Int, T) fails E) fails E {
-  @bytes.each((index, item) => visit(index, T.unpack(item.kind, item.payload)))
+pub simd fn UnevenList.each<T: Packed, E>(self, visit: fn(Int, T) fails E) fails E {
+  @bytes.walk(T.sizes, (index, kind, payload) => visit(index, T.unpack(kind, payload)))
 }
 
 // Like each, for the values of one kind. It unpacks no others.
-pub fn UnevenList.each_of<T: Packed, E>(self, kind: Kind, visit: fn(Int, T) fails E) fails E {
+pub simd fn UnevenList.each_of<T: Packed, E>(self, kind: Kind, visit: fn(Int, T) fails E) fails E {
   require kind < T.sizes.size
 
-  @bytes.each_of(kind, (index, payload) => visit(index, T.unpack(kind, payload)))
+  with_constant(kind, T.sizes.size, constant => {
+    @bytes.walk_of(T.sizes, constant, (index, payload) => visit(index, T.unpack(constant, payload)))
+  })
 }
 
 pub inline fn UnevenList.push(edit self, value: T) {
@@ -109,7 +111,7 @@ pub inline fn UnevenList.set(edit self, index: Int, value: T) {
 pub fn UnevenList.insert(edit self, index: Int, value: T) {
   require 0 <= index <= @size()
 
-  overwrite(edit @bytes.insert_slot(index, kind_of(value)), value)
+  overwrite(edit @bytes.insert_slot(T.sizes, index, kind_of(value)), value)
 }
 
 pub fn UnevenList.remove(edit self, index: Int) -> ignorable T {
