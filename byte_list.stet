@@ -49,12 +49,12 @@ pub inline fn ByteList.get(self, index: Int) -> Item? {
 }
 
 // Visits every value in order, with its position. It stops at the first visit that fails.
-pub simd fn ByteList.each<E>(self, visit: fn(Int, Item) fails E) fails E {
+pub fn ByteList.each<E>(self, visit: fn(Int, Item) fails E) fails E {
   @walk([], (index, kind, payload) => visit(index, Item { kind, payload }))
 }
 
 // Visits the payloads of one kind in order, with their positions. It skips each page that has none.
-pub simd fn ByteList.each_of<E>(self, kind: Kind, visit: fn(Int, [u8]) fails E) fails E {
+pub fn ByteList.each_of<E>(self, kind: Kind, visit: fn(Int, [u8]) fails E) fails E {
   require kind < @plan.layouts.size
 
   @walk_of([], kind, visit)

@@ -164,6 +164,33 @@ test "it reads like a plain list while the usual kind changes" (
   }
 }
 
+// A full page keeps rosters of its rare kinds, and searches its tags for those that are a little
+// less rare. The share of rare values here runs from one side of those limits to the other.
+test "it reads like a plain list when some kinds are rare" (
+  groups: Groups,
+  usual: KnownKind,
+  seed: u32,
+) {
+  var list = list_with(groups, 9), model = List<Value>(), rng = random.new(seed)
+  one_in = 10 << rng.below(5)
+  for serial in 0..1100 {
+    kind = if rng.below(one_in) == 0 { Kind(rng.below(5)) } else { usual }
+    take_step(edit list, edit model, :push(kind), serial)
+  }
+
+  for serial in 1100..1400 {
+    kind = if rng.below(10) == 0 { Kind(rng.below(5)) } else { usual }
+    first_rare = model.find_where(value => value.kind != usual) else 0
+    pick = u32(if rng.below(16) == 0 { first_rare } else { rng.below(1100) })
+    steps: [Step; 3] = [:set(pick, kind), :insert(pick, kind), :remove(pick)]
+    take_step(edit list, edit model, steps[rng.below(3)], serial)
+    if serial % 100 == 99 {
+      expect_same(list, model)
+      expect_compact(list, model)
+    }
+  }
+}
+
 test "a value that doesn't fit its kind is refused, and changes nothing" {
   var list = list_with(2, 1)
   list.push(0, "abc")

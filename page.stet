@@ -9,7 +9,8 @@ import ./cells { Shape, Width, best_shape, bytes_needed, fits }
 import ./kinds { Kinds, with_constant }
 import ./plan { Kind, Plan }
 import ./ring { PageBits, Ring, Shift, Spot }
-import ./slab { Slab, locator_size }
+import ./rosters { Entry, Roster, Rosters, most_entries }
+import ./slab { Locator, Slab, locator_size }
 import ./tags { Block, Common, Tags, block_size, kind_in, lanes_between, no_common }
 
 // The tags and cells are in the ring's spots, and a slab's slots are in any order. Each method has
@@ -21,6 +22,7 @@ pub type Page {
   tags: Tags,
   cells: List<u8>,
   slabs: List<Slab>,
+  rosters: Rosters = Rosters(),
   growth: Int,               // What its room is multiplied by when it runs out.
   credit: Int = 0,           // How many more bytes may be vacated before its next review.
   is_settled: Bool = false,  // Whether it was full at its last review.
@@ -49,7 +51,7 @@ pub inline fn Page.kind(self, kinds: Kinds, spot: Spot) -> Kind {
 pub inline fn Page.payload(self, kinds: Kinds, spot: Spot, kind: Kind) -> edit [u8] {
   size = kinds.size_of(kind)
   if size <= @width { return @cell(spot, size) }
-  @slabs[kinds.plan.groups[kind]].payload(@cell(spot, locator_size).load_le16(0), size)
+  @slabs[kinds.plan.groups[kind]].payload(@locator(spot), size)
 }
 
 // Returns f of the kind and payload at a place, or none if the page doesn't reach that far. Reads
@@ -75,7 +77,7 @@ pub fn Page.count_of(self, kind: Common) -> Size {
 
 pub fn Page.held_bytes(self, plan: Plan) -> Size {
   tag_bytes = (@ring.size * (1 + Kinds(plan).tag_bits())).ceil_div(8)
-  tag_bytes + @ring.room * @width + @slabs.sum(slab => slab.held_bytes())
+  tag_bytes + @ring.room * @width + @slabs.sum(slab => slab.held_bytes()) + @rosters.held_bytes()
 }
 
 // Push and set return the new value's payload. That may hold an earlier value's bytes, so
@@ -131,6 +133,8 @@ inline fn Page.cell(self, spot: Spot, size: Size) -> edit [u8] {
   @cells[start..start + size]
 }
 
+inline fn Page.locator(self, spot: Spot) -> Locator { @cell(spot, locator_size).load_le16(0) }
+
 // Puts a value in a spot that's not in use, and returns its payload.
 inline fn Page.occupy(edit self, kinds: Kinds, spot: Spot, kind: Kind) -> edit [u8] {
   size = kinds.size_of(kind)
@@ -139,12 +143,22 @@ inline fn Page.occupy(edit self, kinds: Kinds, spot: Spot, kind: Kind) -> edit [
   if is_common { return @cell(spot, size) }
 
   @counts[kind] += 1
-  if size <= @width { return @cell(spot, size) }
+  if size <= @width {
+    @enroll(kind, spot, 0)
+    return @cell(spot, size)
+  }
 
   group = kinds.plan.groups[kind]
   locator = @slabs[group].allocate()
+  @enroll(kind, spot, locator)
   @cell(spot, locator_size).store_le16(0, locator)
   @slabs[group].payload(locator, size)
+}
+
+inline fn Page.enroll(edit self, kind: Kind, spot: Spot, locator: Locator) {
+  if @rosters.has(kind) {
+    @rosters.add(@ring, @counts.size, kind, Entry { spot: u16(spot), locator })
+  }
 }
 
 inline fn Page.vacate(edit self, kinds: Kinds, spot: Spot) {
@@ -156,9 +170,10 @@ inline fn Page.vacate(edit self, kinds: Kinds, spot: Spot) {
 
   kind = @tags.other_kind(kinds.tag_bits(), spot)
   @counts[kind] -= 1
+  if @rosters.has(kind) { @rosters.remove(@ring, kind, spot) }
   @credit -= @width
   if kinds.size_of(kind) > @width {
-    locator = @cell(spot, locator_size).load_le16(0)
+    locator = @locator(spot)
     edit slab = @slabs[kinds.plan.groups[kind]]
     slab.release(locator)
     @credit -= slab.slot_size
@@ -166,6 +181,7 @@ inline fn Page.vacate(edit self, kinds: Kinds, spot: Spot) {
 }
 
 fn Page.shift(edit self, kinds: Kinds, shift: Shift) {
+  @rosters.shift(@ring, shift)
   @ring.each_move(shift, (from, to, count) => {
     @tags.move(kinds.tag_bits(), from, to, count)
     @cells.copy_items(from * @width, to * @width, count * @width)
@@ -204,6 +220,15 @@ fn Page.review(edit self, plan: Plan) {
   @is_settled = @ring.is_full()
   if @is_settled {
     for edit slab in @slabs { slab.settle() }
+    @list_rare_kinds(plan)
+  }
+}
+
+fn Page.list_rare_kinds(edit self, plan: Plan) {
+  for number in 0..@counts.size {
+    kind = Kind(number)
+    is_rare = kind != @tags.common and 0 < @counts[kind] <= most_entries(@ring, @counts.size)
+    if is_rare and not @rosters.has(kind) { @rosters.start(kind, @search(plan, kind)) }
   }
 }
 

@@ -52,3 +52,22 @@ test "a kind that takes over a page becomes its common one" {
   for place in 0..1024 { _ = page.set(Kinds(plan), place, 1) }
   expect page.shape() == Shape { width: 4, common: 1 }
 }
+
+test "a roster follows its values, until they're no longer rare" {
+  plan = two_groups()
+  kinds = Kinds(plan)
+  var page = page_of_small_values(plan, 4)
+  for place in [0, 500, 1023] { _ = page.set(kinds, place, 1) }
+  page.review(plan)
+  expect page.rosters.get(1)?.size == 3
+
+  // These turn the ring both ways, so that the roster's spots wrap around.
+  for (from, to) in [(1022, 1), (1022, 0), (3, 900), (400, 1023), (2, 1020), (700, 300)] {
+    page.remove(kinds, from)
+    _ = page.insert(kinds, to, Kind(to % 2))
+    expect page.rosters.get(1) is some(roster) and roster == page.search(plan, 1)
+  }
+
+  for place in 100..117 { _ = page.set(kinds, place, 1) }
+  expect not page.rosters.has(1)
+}

@@ -41,9 +41,11 @@ pub fn Ring.is_full(self) -> Bool { @size == @capacity() }
 pub inline fn Ring.has_spare_room(self) -> Bool { @size + 1 < @room }
 
 // A place wraps around too, so a position in the whole sequence can stand for its place.
-pub inline fn Ring.spot(self, place: Int) -> Spot { (place +% @start) & @last_spot }
+pub inline fn Ring.spot(self, place: Int) -> Spot { @wrap(place +% @start) }
 
-pub inline fn Ring.place(self, spot: Spot) -> Span { (spot - @start) & @last_spot }
+pub inline fn Ring.place(self, spot: Spot) -> Span { @wrap(spot - @start) }
+
+pub inline fn Ring.wrap(self, spot: Int) -> Spot { spot & @last_spot }
 
 // The spots that are in use, in order. The second stretch is empty unless they wrap around.
 pub fn Ring.stretches(self) -> [Stretch; 2] {

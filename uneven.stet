@@ -75,12 +75,12 @@ pub inline fn UnevenList.get(self, index: Int) -> T? {
 }
 
 // Visits every value in order, with its position. It stops at the first visit that fails.
-pub simd fn UnevenList.each<T: Packed, E>(self, visit: fn(Int, T) fails E) fails E {
+pub fn UnevenList.each<T: Packed, E>(self, visit: fn(Int, T) fails E) fails E {
   @bytes.walk(T.sizes, (index, kind, payload) => visit(index, T.unpack(kind, payload)))
 }
 
 // Like each, for the values of one kind. It unpacks no others.
-pub simd fn UnevenList.each_of<T: Packed, E>(self, kind: Kind, visit: fn(Int, T) fails E) fails E {
+pub fn UnevenList.each_of<T: Packed, E>(self, kind: Kind, visit: fn(Int, T) fails E) fails E {
   require kind < T.sizes.size
 
   with_constant(kind, T.sizes.size, constant => {

@@ -11,6 +11,12 @@ const line_size = 64
 // How many blocks ahead a walk fetches cells.
 const lead = 4
 
+// How many values ahead a walk over a roster fetches payloads.
+const listed_lead = 12
+
+// In a smaller page, it isn't worth listing a kind's spots before visiting them.
+const smallest_sparse_page = 512
+
 // A larger slab, if it were fetched a page ahead, would leave the cache before it was read.
 const largest_fetched_slab = 256 * 1024
 
@@ -75,6 +81,60 @@ pub inline fn Page.each_of<E>(
   next: Page,
   visit: fn(Int, [u8]) fails E,
 ) fails E {
+  // Below one value in sixteen, most lines of cells have none of the kind.
+  if @ring.size < smallest_sparse_page or @count_of(kind) >= @ring.size / 16 {
+    return @each_of_frequent(kinds, kind, first, next, visit)
+  }
+
+  var found = Roster()
+  if not @rosters.has(kind) { found = @search(kinds.plan, kind) }
+  roster = @rosters.get(kind) else found
+  for turn in -listed_lead..roster.size {
+    if roster.get(turn + listed_lead) is some(entry) { prefetch_start(@listed(kinds, kind, entry)) }
+    if roster.get(turn) is some(entry) {
+      visit(first + @ring.place(entry.spot), @listed(kinds, kind, entry))
+    }
+  }
+}
+
+// Makes a kind's roster from the tags.
+fn Page.search(self, plan: Plan, kind: Kind) -> Roster {
+  var roster = Roster()
+  roster.reserve_exact(@count_of(kind))
+  bits = Kinds(plan).tag_bits()
+  for stretch in @ring.stretches() {
+    for block in stretch.start / block_size..stretch.end.ceil_div(block_size) {
+      @tags.prefetch(bits, block + 16 * lead)
+      found = @tags.matches(bits, block, kind) & lanes_between(block, stretch.start, stretch.end)
+      each_lane(found, lane => {
+        spot = block * block_size + lane
+        @cells.prefetch(spot * @width)
+        roster.push(Entry { spot: u16(spot), locator: 0 })
+      })
+    }
+  }
+
+  if not fits(plan, kind, @width) {
+    for edit entry in roster { entry.locator = @locator(entry.spot) }
+  }
+
+  roster
+}
+
+inline fn Page.listed(self, kinds: Kinds, kind: Kind, entry: Entry) -> [u8] {
+  size = kinds.size_of(kind)
+  if size <= @width { return @cell(entry.spot, size) }
+  @slabs[kinds.plan.groups[kind]].payload(entry.locator, size)
+}
+
+inline fn Page.each_of_frequent<E>(
+  self,
+  kinds: Kinds,
+  kind: Kind,
+  first: Size,
+  next: Page,
+  visit: fn(Int, [u8]) fails E,
+) fails E {
   size = kinds.size_of(kind)
   @each_block(kinds, first, (block, in_use, base) => {
     found = in_use & @tags.matches(kinds.tag_bits(), block, kind)
@@ -126,4 +186,10 @@ inline fn prefetch_share(slab: Slab, block: Block) {
   if size > largest_fetched_slab { return }
   share = size.ceil_div(128 * line_size)
   for line in 0..share { slab.bytes.prefetch((block / 8 * share + line) * line_size) }
+}
+
+inline fn prefetch_start(payload: [u8]) {
+  size = min(payload.size, 4 * line_size)
+  for at in 0..size by line_size { payload.prefetch(at) }
+  payload.prefetch(size - 1)
 }
