@@ -41,11 +41,16 @@ pub inline fn Slab.allocate(edit self) -> Locator {
 
 pub fn Slab.release(edit self, locator: Locator) { @vacant.push(locator) }
 
-// Frees the room that was left from doubling. Only the first call does anything, so that pushing
-// and popping at the end of a page doesn't copy the slab each time.
+// Frees most of the room that was left from doubling. Random changes make a count wander by about
+// its square root, so it keeps room for that. Otherwise every page's slabs would soon be copied,
+// and leave holes in the heap. Only the first call does anything, so that pushing and popping at
+// the end of a page doesn't copy the slab each time.
 pub fn Slab.settle(edit self) {
   if @is_settled { return }
-  @bytes.truncate(@used * @slot_size)
+  spare = min(2 * @used.isqrt(), @used / 8)
+  size = (@used + spare) * @slot_size
+  @bytes.truncate(size)
+  @bytes.grow_to(size, 0)
   @bytes.shrink_to_fit()
   @is_settled = true
 }
