@@ -228,7 +228,7 @@ fn Page.list_rare_kinds(edit self, plan: Plan) {
   for number in 0..@counts.size {
     kind = Kind(number)
     is_rare = kind != @tags.common and 0 < @counts[kind] <= most_entries(@ring, @counts.size)
-    if is_rare and not @rosters.has(kind) { @rosters.start(kind, @search(plan, kind)) }
+    if is_rare and not @rosters.has(kind) { @rosters.start(kind, @search(Kinds(plan), kind)) }
   }
 }
 

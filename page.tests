@@ -65,7 +65,7 @@ test "a roster follows its values, until they're no longer rare" {
   for (from, to) in [(1022, 1), (1022, 0), (3, 900), (400, 1023), (2, 1020), (700, 300)] {
     page.remove(kinds, from)
     _ = page.insert(kinds, to, Kind(to % 2))
-    expect page.rosters.get(1) is some(roster) and roster == page.search(plan, 1)
+    expect page.rosters.get(1) is some(roster) and roster == page.search(kinds, 1)
   }
 
   for place in 100..117 { _ = page.set(kinds, place, 1) }

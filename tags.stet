@@ -112,8 +112,21 @@ pub fn Tags.move(edit self, bits: TagBits, from: Spot, to: Spot, count: Int) {
     return @put(bits, to, kind)
   }
 
-  slide(edit @flags, 1, 0, from, to, count)
-  for plane in 0..bits { slide(edit @planes, bits, plane, from, to, count) }
+  first = to / block_size
+  last = (to + count - 1) / block_size
+  ends = Ends {
+    first: lanes_between(first, to, to + count),
+    last: lanes_between(last, to, to + count),
+  }
+
+  if to > from {
+    slide_up(edit @flags, 1, first, last, ends)
+    slide_up(edit @planes, bits, first, last, ends)
+  } else {
+    slide_down(edit @flags, 1, first, last, ends)
+    slide_down(edit @planes, bits, first, last, ends)
+  }
+
   @clear(if to > from { from } else { from + count - 1 })
 }
 
@@ -126,25 +139,41 @@ inline fn lanes_below(lane: Int) -> u64 {
   if lane >= block_size { ~u64(0) } else { (u64(1) << max(lane, 0)) - 1 }
 }
 
-// Moves count bits by one spot, in a plane whose word for a block is at block * stride + plane.
-fn slide(edit words: [u64], stride: Int, plane: Int, from: Int, to: Int, count: Int) {
-  first = to / block_size
-  last = (to + count - 1) / block_size
-  for step in 0..=last - first {
-    block = if to > from { last - step } else { first + step }
-    at = block * stride + plane
+// The lanes that a slide writes in its first block and in its last. It writes all of any between.
+data Ends { first: u64, last: u64 }
 
-    // At either end of the page, the bit that would come from a neighbor isn't among those moved.
-    moved = if to > from {
-      (words[at] <<% 1) | ((words.get(at - stride) else 0) >> 63)
-    } else {
-      (words[at] >> 1) | ((words.get(at + stride) else 0) <<% 63)
+// These move bits by one spot, in planes that have stride words for each block. At either end of
+// the page, the bit that would come from a neighbor isn't among those that are written.
+
+inline fn slide_up(edit words: [u64], stride: Size, first: Block, last: Block, ends: Ends) {
+  for block in [last, first] {
+    for at in block * stride..(block + 1) * stride {
+      moved = (words[at] <<% 1) | ((words.get(at - stride) else 0) >> 63)
+      words[at] = blend(words[at], moved, if block == last { ends.last } else { ends.first })
     }
 
-    lanes = lanes_between(block, to, to + count)
-    words[at] = (words[at] & ~lanes) | (moved & lanes)
+    if block == first { return }
+    for at in reverse (first + 1) * stride..last * stride {
+      words[at] = (words[at] <<% 1) | (words[at - stride] >> 63)
+    }
   }
 }
+
+inline fn slide_down(edit words: [u64], stride: Size, first: Block, last: Block, ends: Ends) {
+  for block in [first, last] {
+    for at in block * stride..(block + 1) * stride {
+      moved = (words[at] >> 1) | ((words.get(at + stride) else 0) <<% 63)
+      words[at] = blend(words[at], moved, if block == last { ends.last } else { ends.first })
+    }
+
+    if block == last { return }
+    for at in (first + 1) * stride..last * stride {
+      words[at] = (words[at] >> 1) | (words[at + stride] <<% 63)
+    }
+  }
+}
+
+inline fn blend(kept: u64, moved: u64, lanes: u64) -> u64 { (kept & ~lanes) | (moved & lanes) }
 
 inline fn block_of(spot: Spot) -> Block { spot / block_size }
 

@@ -87,7 +87,7 @@ pub inline fn Page.each_of<E>(
   }
 
   var found = Roster()
-  if not @rosters.has(kind) { found = @search(kinds.plan, kind) }
+  if not @rosters.has(kind) { found = @search(kinds, kind) }
   roster = @rosters.get(kind) else found
   for turn in -listed_lead..roster.size {
     if roster.get(turn + listed_lead) is some(entry) { prefetch_start(@listed(kinds, kind, entry)) }
@@ -98,15 +98,16 @@ pub inline fn Page.each_of<E>(
 }
 
 // Makes a kind's roster from the tags.
-fn Page.search(self, plan: Plan, kind: Kind) -> Roster {
+inline fn Page.search(self, kinds: Kinds, kind: Kind) -> Roster {
   var roster = Roster()
   roster.reserve_exact(@count_of(kind))
-  bits = Kinds(plan).tag_bits()
+  bits = kinds.tag_bits()
   for stretch in @ring.stretches() {
     for block in stretch.start / block_size..stretch.end.ceil_div(block_size) {
       @tags.prefetch(bits, block + 16 * lead)
-      found = @tags.matches(bits, block, kind) & lanes_between(block, stretch.start, stretch.end)
-      each_lane(found, lane => {
+      found = @tags.matches(bits, block, kind)
+      if found == 0 { continue }
+      each_lane(found & lanes_between(block, stretch.start, stretch.end), lane => {
         spot = block * block_size + lane
         @cells.prefetch(spot * @width)
         roster.push(Entry { spot: u16(spot), locator: 0 })
@@ -114,7 +115,7 @@ fn Page.search(self, plan: Plan, kind: Kind) -> Roster {
     }
   }
 
-  if not fits(plan, kind, @width) {
+  if kinds.size_of(kind) > @width {
     for edit entry in roster { entry.locator = @locator(entry.spot) }
   }
 
