@@ -269,6 +269,31 @@ test "a walk stops at its closure's first failure" {
   expect list.each((index, _) => if index >= 5 { fail Found { index } }) fails Found { index: 5 }
 }
 
+test "a walk over a rare kind stops at its closure's first failure" {
+  var list = list_with(2, each(9, 16))
+  for index in 0..1000 {
+    if index % 200 == 0 { list.push(1, "") } else { list.push(0, "abc") }
+  }
+
+  expect list.each_of(1, (index, _) => if index > 0 { fail Found { index } }) fails Found {
+    index: 200,
+  }
+}
+
+test "a plan may have just one kind, which needs no tag" {
+  size = each(0, 1, 8, 100)
+  var list = ByteList.with_pages(Plan([Layout { size, count: 1 }], 1), 7), model = List<Value>()
+  for serial in 0..300 {
+    model.insert(serial / 3, Value { kind: 0, payload: List.filled(size, u8.wrap(serial)) })
+    list.insert(serial / 3, 0, model[serial / 3].payload)
+  }
+
+  var walked = List<Value>()
+  list.each((_, item) => walked.push(owned(item)))
+  list.each_of(0, (_, payload) => walked.push(Value { kind: 0, payload: copy payload }))
+  expect walked == model + model
+}
+
 test "all 256 kinds can be stored" {
   var list = ByteList(Plan(List.filled_by(256, size => Layout { size, count: 1 }), 4))
   for kind in 0..256 { list.push(Kind(kind), List.filled(kind, u8(kind))) }

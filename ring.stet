@@ -91,6 +91,8 @@ pub fn Ring.close(edit self, place: Int) -> Shift {
 pub inline fn Ring.each_move(self, shift: Shift, move: fn(Int, Int, Int)) {
   var left = shift.count
   while left > 0 {
+    decreases left
+
     if shift.to > shift.from {
       from_end = @spot(shift.from + left - 1) + 1
       to_end = @spot(shift.to + left - 1) + 1

@@ -118,3 +118,52 @@ test "an earlier value never shows through the one that takes its slot" {
 
   expect_same(list, [short])
 }
+
+// More kinds than get a copy of the code each. A reading's kind is also its size.
+data Reading { kind: ReadingKind, byte: u8 }
+
+type ReadingKind = u8 where it < 11
+
+Reading is Packed {
+  sizes = [0, 1, 2, 3, 4, 5, 6, 7, 8, 9, 10]
+
+  fn kind(self) -> Kind { @kind }
+
+  fn pack(self, edit payload: [u8]) { payload.fill(@byte) }
+
+  fn unpack(kind: Kind, payload: [u8]) -> Reading {
+    expect payload.size == kind and payload.all(byte => byte == payload[0])
+    Reading { kind, byte: payload.first() else 0 }
+  }
+}
+
+fn reading(kind: Int, serial: Int) -> Reading {
+  Reading { kind: Kind(kind), byte: if kind == 0 { 0 } else { u8.wrap(serial) } }
+}
+
+test "any of many kinds can be the usual one" {
+  usual = each(0..11)
+  var model = List.filled_by(700, at => reading(if at % 7 == 0 { at % 11 } else { usual }, at))
+  var list = UnevenList.of(model, each(2, 11))
+  for at in 0..700 by 31 {
+    model[at] = reading(at % 11, at + 1)
+    list.set(at, model[at])
+  }
+
+  for index in [-1, 700, 1024, 65_536, Int.min_value(), Int.max_value()] {
+    expect list.get(index) is none
+  }
+
+  for index, value in model { expect list.get(index) == value }
+
+  numbered = List.filled_by(model.size, index => (index, model[index]))
+  var visited = List<(Int, Reading)>()
+  list.each((index, value) => visited.push((index, value)))
+  expect visited == numbered
+
+  for kind in 0..11 {
+    visited.clear()
+    list.each_of(Kind(kind), (index, value) => visited.push((index, value)))
+    expect visited == numbered.filter(((_, value)) => value.kind == kind)
+  }
+}

@@ -43,6 +43,8 @@ pub inline fn Page.each<E>(
     var others = in_use & ~@tags.flags_of(block), run_start: Size = in_use.trailing_zeros()
     odd_kinds = others & (planes.first() else 0)
     loop {
+      decreases others
+
       run_end = min(masks.first_set_bit(others), end)
       if @tags.common != no_common {
         with_constant(@tags.common, count, kind => {
@@ -175,6 +177,8 @@ inline fn with_width<E>(width: Size, size: Size, f: fn(Size) fails E) fails E {
 inline fn each_lane<E>(lanes: u64, visit: fn(masks.Lane64) fails E) fails E {
   var left = lanes
   while left != 0 {
+    decreases left
+
     visit(masks.first_set_bit(left))
     left = masks.clear_first_set_bit(left)
   }

@@ -17,6 +17,14 @@ fn check_same(list: UnevenList<Event>, model: [u32]) {
     check(list.get(index) == sample(number), "each event reads back")
   }
 
+  var visited = 0
+  list.each((index, event) => {
+    check(index == visited and event == sample(model[index]), "a walk gives every event in order")
+    visited += 1
+  })
+
+  check(visited == model.size, "a walk reaches the end")
+
   var walked = 0, needed = 0
   for kind, group in list.plan().groups {
     var previous = -1, count = 0
