@@ -2,7 +2,7 @@
 
 A package that stores a sequence of differently sized variants in a few size groups, so that rare large values don't inflate all the small ones. You give it each kind's size and expected count, and it chooses the slot sizes that waste the fewest bytes. The sequence then reads like a plain list.
 
-In the demo, order events are mostly 8-byte scans, with a rare 124-byte address change. Ten million of them take 120 MB, where a plain List takes about 1.3 GB.
+In the demo, order events are mostly 8-byte scans, with a rare 124-byte address change. Ten million of them take 103 MB, where a plain List takes about 1.3 GB.
 
 ## Using it
 Add it to your program with `stet add PATH/TO/THIS/FOLDER shop/uneven`, and say how your type is packed.
@@ -53,28 +53,39 @@ demo/ is a fuller program, which `stet build demo/main.stet -o tmp/demo && tmp/d
 | `get(index)` | Returns a value, or none if the index is out of range. |
 | `set(index, value)` | Replaces a value with one of any kind, in the same position. |
 | `push(value)`, `pop()`, `truncate(size)` | Work at the end, as on a List. |
-| `insert(index, value)`, `remove(index)` | Work anywhere, as on a List, but shift about 3 bytes for each later value. |
+| `insert(index, value)`, `remove(index)` | Work anywhere, as on a List, but shift at most half a page, and then one value for each later page. |
 | `each(visit)`, `each_of(kind, visit)` | Visit all the values, or those of one kind, in order and with their positions. They stop if `visit` fails. |
 | `size()`, `is_empty()`, `count_of(kind)` | Count the values. |
-| `plan()`, `held_bytes()` | Give the slot sizes and their waste, and the memory in slots, tags and locators. |
+| `plan()`, `held_bytes()` | Give the slot sizes and their waste, and the memory in slots, cells, tags and rosters. |
 
 `get` takes constant time, as do `set`, `push` and `pop` (amortized).
 
 If your layouts are only known as the program runs, make a `ByteList(Plan(layouts, max_groups))`, where each layout is a `Layout { size, count }`. It stores a kind and its bytes, as in `push(kind, payload)`, and `get` borrows them without a copy. It has the same methods apart from `pop`, though `size` and `plan` are fields and `remove` returns nothing. It refuses an unknown kind, or a payload of the wrong size.
 
 ## How it works
-plan.stet sorts the kinds by size, and finds where to cut them into groups by dynamic programming. The sequence is kept in pages of 65,536 values. A page has a one-byte tag and a two-byte locator for each value, in the sequence's order, and a slab of slots for each group. A change of kind moves the payload to another slab, and rewrites just that tag and locator. A page reuses its vacant slots, and repacks itself when it has too many. A walk over one kind compares 64 tags at a time.
+plan.stet sorts the kinds by size, and finds where to cut them into groups by dynamic programming. The sequence is kept in pages of 65,536 values (page.stet).
 
-These times are for ten million of the demo's events in three groups, from bench/main.stet on one x86-64 core. Random access is the price of the saving, since it has to fetch a tag and a locator before the payload.
+- **Cells** (cells.stet). A page has a cell for each value, in the sequence's order, as wide as the slot size that suits its values best. A payload that fits is stored in its cell. Any other is in its group's slab, and its cell holds a two-byte locator. If no small slot size is usual, a cell is just the locator.
+- **Tags** (tags.stet). One bit says that a value is of the page's common kind, and a few planes of bits give any other kind. The demo's tags take four bits each.
+- **Changes.** A change of kind rewrites just that value's tag, cell and slot. A page reuses its vacant slots, and repacks itself when it has too many, or when its values call for other cells.
+- **Inserts and removals** (ring.stet). A page is a ring, so it can pass a value to its neighbor without moving the rest.
+- **Walks** (walks.stet). They test 64 tags at a time, and fetch their memory ahead. A full page keeps a roster of each rare kind (rosters.stet), so a walk over one needn't search at all.
+- **Your type's code** (kinds.stet). An UnevenList compiles a copy of each call for each of its first eight kinds, so that your `pack` and `unpack` shrink to a few loads and stores. If you have more kinds than that, number the frequent ones first.
+
+## Speed
+These times are for ten million of the demo's events in three groups, from bench/main.stet on one x86-64 core. Random access is the price of the saving, since it also has to fetch a tag, and sometimes a locator.
 
 | | UnevenList | List |
 |-|-:|-:|
-| Push | 12 ns | 10 to 80 ns |
-| Read at random | 50 ns | 13 ns |
-| Change at random | 80 ns | 21 ns |
-| Walk all | 43 ms | 63 ms |
-| Walk the address changes | 1.3 ms | 47 ms |
-| Insert or remove at random | 0.3 ms | 20 ms |
+| Push | 14 ns | 25 to 130 ns |
+| Read at random | 34 ns | 21 ns |
+| Change at random | 36 ns | 26 ns |
+| Walk all | 23 ms | 100 ms |
+| Walk the scans | 9 ms | 90 ms |
+| Walk the address changes | 0.35 ms | 100 ms |
+| Insert or remove at random | 0.025 ms | 45 ms |
+
+bench/load.stet times a whole day's mix of those on twenty million events, which takes about 1.7 s and peaks at 205 MB. The package is tuned for sequences in which one small kind is the usual one. With an even mix of kinds, a read at random takes about three times as long.
 
 ## What's proved
 - No other choice of slot sizes wastes fewer bytes than a Plan's, for the same layouts, counts and number of groups. Waste is the padding in the slots, and the Plan reports it exactly.
@@ -87,6 +98,6 @@ The storage is compared with a plain list, on generated edits with tiny pages an
 - that the sequence reads like a plain list given the same edits, and that changing one value leaves the others where they were
 - that walks and counts of one kind are complete and in order
 - that an UnevenList passes the right sizes and counts to its Plan
-- that a full page holds under 1.5 times the bytes that its slots, tags and locators need, whatever it held before.
+- that a full page holds under 1.5 times what its values would need with a slot and three more bytes each, whatever it held before.
 
 An edit's index, and the kind that's given to `each_of` or `count_of` or returned by your `kind`, are checked at run time, and one that's out of range panics. Nothing checks that your `unpack` undoes your `pack`, so test that, as demo/events.tests does.

@@ -66,8 +66,8 @@ pub fn ByteList.count_of(self, kind: Kind) -> Size {
   @pages.sum(page => page.count_of(kind))
 }
 
-// The memory in its slots, tags and locators, including vacant slots and room for more. It leaves
-// out each page's header, and the spare room in the lists of tags and locators.
+// The memory in its slots, cells, tags and rosters, including vacant slots and room for more. It
+// leaves out each page's header, and the spare room in its tags and rosters.
 pub fn ByteList.held_bytes(self) -> Size { @pages.sum(page => page.held_bytes(@plan)) }
 
 pub fn ByteList.push(edit self, kind: Kind, payload: [u8]) fails Misfit {

@@ -67,7 +67,7 @@ pub fn UnevenList.count_of(self, kind: Kind) -> Size {
   @bytes.count_of(kind)
 }
 
-// The memory in its slots, tags and locators, as ByteList.held_bytes counts it.
+// The memory in its slots, cells, tags and rosters, as ByteList.held_bytes counts it.
 pub fn UnevenList.held_bytes(self) -> Size { @bytes.held_bytes() }
 
 pub inline fn UnevenList.get(self, index: Int) -> T? {

@@ -114,6 +114,8 @@ proof fn no_rival_does_better(
 
   // The search tries the rival's last cut.
   prove can_start(sorted, best, start)
+
+  // The table's entry for that cut is the best for the kinds before it.
   prove is_best(best[start], sorted[..start], groups)
 
   // Before that cut, the previous round does at least as well as the rival.
