@@ -1,6 +1,5 @@
 // A sequence of values that are each a kind and a payload of that kind's size.
 
-import hint
 import ./cells { Shape, best_shape }
 import ./kinds { Kinds }
 import ./page { Page }
@@ -182,7 +181,6 @@ internal inline fn ByteList.insert_slot(
 
 // Returns the new value's spot. A method that returned its payload would always be inlined.
 fn ByteList.add_value(edit self, index: Size, kind: Kind) -> Spot {
-  hint.no_inline()
   if @place_in_page(@size) == 0 { @add_page() }
 
   // This starts from the end, so that each page has made room before it's handed a value.

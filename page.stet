@@ -3,7 +3,6 @@
 
 part walks
 
-import hint
 import masks
 import ./cells { Shape, Width, best_shape, bytes_needed, fits }
 import ./kinds { Kinds, with_constant }
@@ -190,7 +189,6 @@ fn Page.shift(edit self, kinds: Kinds, shift: Shift) {
 
 // The review comes first, so that cells of the wrong width aren't multiplied.
 fn Page.grow(edit self, plan: Plan) {
-  hint.no_inline()
   @review(plan)
   @ring.grow(@growth)
   @tags.grow(Kinds(plan).tag_bits(), @ring.room)
@@ -207,7 +205,6 @@ inline fn Page.settle(edit self, plan: Plan) {
 // go unchecked until a sixteenth of it has been vacated. With a slab's spare eighth, that keeps it
 // under one and a half times what it needs.
 fn Page.review(edit self, plan: Plan) {
-  hint.no_inline()
   counts = List.filled_by(@counts.size, kind => @count_of(kind))
   best = best_shape(plan, counts)
   needed = bytes_needed(plan, counts, best.width)

@@ -1,6 +1,5 @@
 // Lists of where a page's rare kinds are, so that a walk over one needn't search the tags.
 
-import hint
 import ./plan { Kind }
 import ./ring { Ring, Shift, Spot }
 import ./slab { Locator }
@@ -42,7 +41,6 @@ pub fn Rosters.start(edit self, kind: Kind, take roster: Roster) {
 
 // Lists a new value of a kind that has a roster, or drops the roster if it would be too long.
 pub fn Rosters.add(edit self, ring: Ring, kind_count: Size, kind: Kind, entry: Entry) {
-  hint.no_inline()
   edit roster = @by_kind[kind]
   if roster.size < most_entries(ring, kind_count) {
     roster.insert(position_in(roster, ring, entry.spot), entry)
@@ -54,7 +52,6 @@ pub fn Rosters.add(edit self, ring: Ring, kind_count: Size, kind: Kind, entry: E
 
 // Removes a value of a kind that has a roster.
 pub fn Rosters.remove(edit self, ring: Ring, kind: Kind, spot: Spot) {
-  hint.no_inline()
   edit roster = @by_kind[kind]
   roster.remove(position_in(roster, ring, spot))
 }
