@@ -1,18 +1,24 @@
 import random
 import ./plan { Layout }
 
-// Kinds 0 to 4. One has no payload, and two have the same size.
+// Kinds 0 to 4. One has no payload, and two have the same size. Any later kinds repeat these sizes.
 const sizes: List<Size> = [3, 0, 40, 8, 3]
 
-fn list_with(max_groups: Int, page_bits: PageBits) -> ByteList {
-  ByteList.with_pages(Plan(sizes.map(size => Layout { size, count: 1 }), max_groups), page_bits)
+fn size_of(kind: Int) -> Size { sizes[kind % sizes.size] }
+
+fn list_with(max_groups: Int, page_bits: PageBits, kind_count: Int = 5) -> ByteList {
+  layouts = List.filled_by(kind_count, kind => Layout { size: size_of(kind), count: 1 })
+  ByteList.with_pages(Plan(layouts, max_groups), page_bits)
 }
 
 data Value { kind: Kind, payload: List<u8> }
 
 // Values with different serial numbers differ in their payloads, if they have any.
 fn value_of(kind: Kind, serial: Int) -> Value {
-  Value { kind, payload: List.filled_by(sizes[kind], at => u8.wrap((serial >> (at % 3 * 8)) + at)) }
+  Value {
+    kind,
+    payload: List.filled_by(size_of(kind), at => u8.wrap((serial >> (at % 3 * 8)) + at)),
+  }
 }
 
 fn owned(item: Item) -> Value { Value { kind: item.kind, payload: copy item.payload } }
@@ -30,12 +36,10 @@ fn expect_same(list: ByteList, model: [Value]) {
 
   expect visited == model
 
-  for kind in 0..sizes.size {
-    var expected = List<(Int, List<u8>)>(), walked = List<(Int, List<u8>)>()
-    for index, value in model {
-      if value.kind == kind { expected.push((index, value.payload)) }
-    }
-
+  var by_kind = List.filled(list.plan.layouts.size, List<(Int, List<u8>)>())
+  for index, value in model { by_kind[value.kind].push((index, value.payload)) }
+  for kind, expected in by_kind {
+    var walked = List<(Int, List<u8>)>()
     list.each_of(Kind(kind), (index, payload) => walked.push((index, copy payload)))
     expect walked == expected and list.count_of(Kind(kind)) == expected.size
   }
@@ -55,30 +59,27 @@ type KnownKind = u8 where it < 5
 type Groups = Int where 1 <= it <= 4
 type FewBits = Int where 0 <= it <= 3
 
-// A step's number picks a position, modulo the number of those that it could use.
-type Step =
-  | push(KnownKind)
-  | set(u32, KnownKind)
-  | insert(u32, KnownKind)
-  | remove(u32)
-  | cut_off(u8)
+// A step's number picks a position, modulo the number of those that it could use, and its kind is
+// modulo the number of kinds.
+type Step = push(Kind) | set(u32, Kind) | insert(u32, Kind) | remove(u32) | cut_off(u8)
 
 fn take_step(edit list: ByteList, edit model: List<Value>, step: Step, serial: Int) {
+  kind_count = list.plan.layouts.size
   match step {
     :push(kind) => {
-      value = value_of(kind, serial)
-      list.push(kind, value.payload)
+      value = value_of(Kind(kind % kind_count), serial)
+      list.push(value.kind, value.payload)
       model.push(value)
     }
     :set(pick, kind) => if not model.is_empty() {
       index = Int(pick) % model.size
-      model[index] = value_of(kind, serial)
-      list.set(index, kind, model[index].payload)
+      model[index] = value_of(Kind(kind % kind_count), serial)
+      list.set(index, model[index].kind, model[index].payload)
     }
     :insert(pick, kind) => {
       index = Int(pick) % (model.size + 1)
-      model.insert(index, value_of(kind, serial))
-      list.insert(index, kind, model[index].payload)
+      model.insert(index, value_of(Kind(kind % kind_count), serial))
+      list.insert(index, model[index].kind, model[index].payload)
     }
     :remove(pick) => if not model.is_empty() {
       index = Int(pick) % model.size
@@ -189,6 +190,36 @@ test "it reads like a plain list when some kinds are rare" (
       expect_compact(list, model)
     }
   }
+}
+
+// With 256 kinds, these are the smallest pages whose rosters can hold two values. The edits keep to
+// a few rare kinds, 64 apart, so that their rosters are started, changed and dropped side by side.
+test "it reads like a plain list when a full page has many kinds" {
+  set_time_limit(120s)
+  (kind_count, usual, rare) = each((256, 0, 6), (256, 255, 63), (129, 70, 0))
+  var list = list_with(3, 14, kind_count), model = List<Value>(), rng = random.new(rare)
+  for serial in 0..16_400 {
+    kind = if serial % 64 == 0 { serial / 64 } else { usual }
+    take_step(edit list, edit model, :push(u8.wrap(kind)), serial)
+  }
+
+  for serial in 20_000..20_060 {
+    kind = Kind(rare + 64 * rng.below((kind_count - rare).ceil_div(64)))
+    holder = model.find_where(value => value.kind == kind) else 0
+    pick = u32(rng.below(model.size))
+    steps: [Step; 5] = [
+      :set(pick, kind),
+      :insert(pick, kind),
+      :insert(0, kind),
+      :set(u32(holder), Kind(usual)),
+      :remove(u32(holder)),
+    ]
+
+    take_step(edit list, edit model, steps[rng.below(5)], serial)
+    if serial % 10 == 9 { expect_same(list, model) }
+  }
+
+  expect_compact(list, model)
 }
 
 test "a value that doesn't fit its kind is refused, and changes nothing" {
