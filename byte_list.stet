@@ -66,7 +66,7 @@ pub fn ByteList.count_of(self, kind: Kind) -> Size {
 }
 
 // The memory in its slots, cells, tags and rosters, including vacant slots and room for more. It
-// leaves out each page's header, and the spare room in its tags and rosters.
+// leaves out each page's header, and the spare room in its tags, rosters and lists of vacant slots.
 pub fn ByteList.held_bytes(self) -> Size { @pages.sum(page => page.held_bytes(@plan)) }
 
 pub fn ByteList.push(edit self, kind: Kind, payload: [u8]) fails Misfit {

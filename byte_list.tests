@@ -1,4 +1,7 @@
 import random
+import sim
+import ./heap { bytes_in_lists }
+import ./page { spare_in_page }
 import ./plan { Layout }
 
 // Kinds 0 to 4. One has no payload, and two have the same size. Any later kinds repeat these sizes.
@@ -45,12 +48,16 @@ fn expect_same(list: ByteList, model: [Value]) {
   }
 }
 
+// A slot for each value, and three bytes for its tag and locator.
+fn bytes_needed(plan: Plan, values: [Value]) -> Int {
+  values.sum(value => plan.slot_sizes[plan.groups[value.kind]] + 3)
+}
+
 // However the list was edited, its full pages hold under one and a half times what their values
 // need.
 fn expect_compact(list: ByteList, model: [Value]) {
   for number in 0..model.size / list.page_size() {
-    values = model.chunk(number, list.page_size())
-    needed = values.sum(value => list.plan.slot_sizes[list.plan.groups[value.kind]] + 3)
+    needed = bytes_needed(list.plan, model.chunk(number, list.page_size()))
     expect 2 * list.pages[number].held_bytes(list.plan) < 3 * needed
   }
 }
@@ -367,4 +374,81 @@ test "large values that pass through a page leave little behind" {
   for _ in 0..64 { take_step(edit list, edit model, :remove(0), 0) }
   expect_compact(list, model)
   expect_same(list, model)
+}
+
+// Which of a page's values were large before it got the ones that it has.
+type History = none_before | all_changed | some_changed | all_removed
+
+// Just over a quarter of these are large, which is where a slab's doubling leaves the most room
+// unused. Two kinds are just rare enough to have long rosters.
+table kind_at(turn: Int, usual: Kind) -> Kind {
+  0      | _ => 3
+  1      | _ => 4
+  2..=52 | _ => 2
+  _      | _ => usual
+}
+
+fn full_page_after(history: History, groups: Int, model: [Value]) -> ByteList {
+  var list = list_with(groups, 16)
+  large = value_of(2, 0)
+  if history is :all_removed {
+    for _ in model { list.push(large.kind, large.payload) }
+  }
+
+  for value in model {
+    list.push(value.kind, value.payload)
+    if history is :all_removed { list.remove(0) }
+  }
+
+  if history is :all_changed | :some_changed {
+    step = if history is :all_changed { 1 } else { 16 }
+    for index in 0..model.size by step { list.set(index, large.kind, large.payload) }
+    for index, value in model { list.set(index, value.kind, value.payload) }
+  }
+
+  list
+}
+
+test "a full page really has the memory that held_bytes says, whatever it held before" {
+  set_time_limit(120s)
+  history = each(History.all)
+  usual = each(Kind(0), 1)
+  model = List.filled_by(65_536, index => value_of(kind_at(index % 200, usual), index))
+  var list = full_page_after(history, each(2, 4), model)
+  held = list.held_bytes()
+  in_lists = bytes_in_lists(list)
+  spare = spare_in_page(edit list.pages[0])
+
+  // What it leaves out is the plan, the page's header, and room that edits have left in its lists.
+  expect held <= in_lists < held + 1024
+  expect spare <= if history is :none_before { 0 } else { held / 100 }
+  expect 2 * (in_lists + spare) < 3 * bytes_needed(list.plan, model)
+}
+
+test "a page that isn't full really has the memory that held_bytes says" {
+  var list = list_with(4, 16)
+  for index in 0..each(1, 65, 20_000, 65_537, 67_000) {
+    kind = kind_at(index % 200, 0)
+    list.push(kind, value_of(kind, index).payload)
+  }
+
+  // It leaves out the tags for the last page's room, which take half a byte each.
+  last = list.pages.size - 1
+  left_out = (list.pages[last].ring.room - list.pages[last].ring.size) / 2
+  expect 0 <= bytes_in_lists(list) - list.held_bytes() - left_out < 1024 * list.pages.size
+
+  // A list's first allocation has room for four items, which a small page's tags don't all use.
+  expect spare_in_page(edit list.pages[last]) <= 3 * 8
+}
+
+test "a walk allocates at most 16 KB, and only to find a sparse kind" {
+  var list = list_with(4, 16)
+  sparse_count = each(4095, 4096)
+  for index in 0..65_536 {
+    if index < sparse_count { list.push(1, "") } else { list.push(0, "abc") }
+  }
+
+  expect sim.bytes_allocated(() => list.each_of(1, (_, _) => {})) <= 16 * 1024
+  expect sim.bytes_allocated(() => list.each_of(0, (_, _) => {})) == 0
+  expect sim.bytes_allocated(() => list.each((_, _) => {})) == 0
 }

@@ -1,4 +1,16 @@
 import ./plan { Layout }
+import ./heap { spare_items }
+import ./rosters { spare_in_rosters }
+import ./slab { spare_in_slab }
+import ./tags { spare_in_tags }
+
+// The spare room in the lists that grow with a page's values.
+pub fn spare_in_page(edit page: Page) -> Int {
+  var spare = spare_items(edit page.cells)
+  spare += spare_in_tags(edit page.tags) + spare_in_rosters(edit page.rosters)
+  for edit slab in page.slabs { spare += spare_in_slab(edit slab) }
+  spare
+}
 
 fn page_of_small_values(plan: Plan, width: Width) -> Page {
   var page = Page(plan, 10, Shape { width, common: if width < 4 { no_common } else { 0 } }, 2)

@@ -1,3 +1,11 @@
+import ./heap { spare_items }
+
+pub fn spare_in_rosters(edit rosters: Rosters) -> Int {
+  var spare = 0
+  for edit roster in rosters.by_kind { spare += spare_items(edit roster) * entry_size }
+  spare
+}
+
 test "each kind's roster is started and dropped without disturbing another's" {
   ring = Ring(13)
   dropped = Kind(each(0..256))

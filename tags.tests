@@ -1,4 +1,9 @@
 import random
+import ./heap { spare_items }
+
+pub fn spare_in_tags(edit tags: Tags) -> Int {
+  8 * (spare_items(edit tags.flags) + spare_items(edit tags.planes))
+}
 
 const room = 192
 
