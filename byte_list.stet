@@ -30,7 +30,11 @@ pub type ByteList {
   first_shape: Shape,  // What the plan's counts suggest for the first page.
 }
 
-pub fn ByteList.new(take plan: Plan) -> ByteList { ByteList.with_pages(plan, 16) }
+pub fn ByteList.new(take plan: Plan) -> ByteList {
+  claim identical(result.plan, plan) and result.size == 0
+
+  ByteList.with_pages(plan, 16)
+}
 
 fn ByteList.with_pages(take plan: Plan, page_bits: PageBits) -> ByteList {
   first_shape = best_shape(plan, plan.layouts.map(layout => layout.count))

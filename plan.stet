@@ -43,24 +43,7 @@ pub fn Plan.new(layouts: [Layout], max_groups: Int) -> Plan fails PlanError {
   claim never panics
   claim terminates
   claim fails == (layouts.size > max_kinds or max_groups < 1)
-  claim if succeeds {
-    result.layouts == layouts and result.slot_sizes.size <= max_groups
-  }
-
-  claim if succeeds {
-    every kind, layout in layouts {
-      result.slot_sizes[result.groups[kind]] == tightest(result.slot_sizes, layout.size)
-    }
-  }
-
-  claim if succeeds { result.wasted_bytes == waste(layouts, result.slot_sizes) }
-  claim if succeeds {
-    every rival: [Size] {
-      if rival.size <= max_groups and holds_all(rival, layouts) {
-        result.wasted_bytes <= waste(layouts, rival)
-      }
-    }
-  }
+  claim if succeeds { result.layouts == layouts and result.is_optimal(max_groups) }
 
   if layouts.size > max_kinds { fail :too_many_kinds }
   if max_groups < 1 { fail :no_groups }
@@ -159,6 +142,21 @@ fn with_one_more_group(sorted: [Layout], best: [Choice], groups: Size) -> Choice
 }
 
 // The claims above are written in terms of these definitions, which are never compiled.
+
+// Each kind is in the smallest of at most max_groups slots, the waste is reported exactly, and no
+// other choice of slot sizes wastes less on the plan's layouts.
+pub spec fn Plan.is_optimal(self, max_groups: Int) -> Bool {
+  @slot_sizes.size <= max_groups
+    and (every kind, layout in @layouts {
+      @slot_sizes[@groups[kind]] == tightest(@slot_sizes, layout.size)
+    })
+    and @wasted_bytes == waste(@layouts, @slot_sizes)
+    and every rival: [Size] {
+      if rival.size <= max_groups and holds_all(rival, @layouts) {
+        @wasted_bytes <= waste(@layouts, rival)
+      }
+    }
+}
 
 pub spec fn is_ascending(slots: [Size]) -> Bool {
   every j in 0..slots.size {

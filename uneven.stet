@@ -35,11 +35,17 @@ pub trait Packed: Owned {
 }
 
 pub type UnevenList<T: Packed> { bytes: ByteList }
+  // A list keeps its plan for life.
+  claim every method { identical(@plan(), (old self).plan()) }
 
 // An empty list, with the best slot sizes for these counts, of which there's one for each kind.
 // Only their proportions matter, and the list takes any number of any kind.
 pub fn UnevenList.new(counts: [Size], max_groups: Int) -> UnevenList<T> fails PlanError {
   require counts.size == T.sizes.size
+  claim fails == (counts.size > plan.max_kinds or max_groups < 1)
+  claim if succeeds {
+    result.is_empty() and result.is_planned_for(counts, max_groups)
+  }
 
   layouts = List.filled_by(counts.size, kind => Layout { size: T.sizes[kind], count: counts[kind] })
   UnevenList { bytes: ByteList(Plan(layouts, max_groups)) }
@@ -47,6 +53,9 @@ pub fn UnevenList.new(counts: [Size], max_groups: Int) -> UnevenList<T> fails Pl
 
 // A list of these values, with the best slot sizes for them.
 pub fn UnevenList.of(values: [T], max_groups: Int) -> UnevenList<T> fails PlanError {
+  claim fails == (T.sizes.size > plan.max_kinds or max_groups < 1)
+  claim if succeeds { result.is_planned_for(counts_in(values), max_groups) }
+
   var counts = List.filled(T.sizes.size, Size(0))
   for value in values { counts[value.kind()] += 1 }
 
@@ -146,4 +155,22 @@ inline fn kind_of<T: Packed>(value: T) -> Kind {
 inline fn overwrite<T: Packed>(edit payload: [u8], value: T) {
   payload.fill(0)
   value.pack(edit payload)
+}
+
+// The claims above are written in terms of these definitions, which are never compiled.
+
+// The plan has T's sizes and these counts, and no other choice of slot sizes wastes less on them.
+pub spec fn UnevenList.is_planned_for(self, counts: [Int], max_groups: Int) -> Bool {
+  layouts = @plan().layouts
+  layouts.size == T.sizes.size
+    and layouts.size == counts.size
+    and (every kind, layout in layouts {
+      layout.size == T.sizes[kind] and layout.count == counts[kind]
+    })
+    and @plan().is_optimal(max_groups)
+}
+
+// How many of the values are of each kind.
+pub spec fn counts_in<T: Packed>(values: [T]) -> [Int] {
+  range_list(0, T.sizes.size).map(kind => values.count(value => value.kind() == kind))
 }
