@@ -7,7 +7,7 @@ import masks
 import ./cells { Shape, Width, best_shape, bytes_needed, fits }
 import ./kinds { Kinds, with_constant }
 import ./plan { Kind, Plan }
-import ./ring { PageBits, Ring, Shift, Spot }
+import ./ring { Move, PageBits, Ring, Shift, Spot }
 import ./rosters { Entry, Roster, Rosters, most_entries }
 import ./slab { Locator, Slab, locator_size }
 import ./tags { Block, Common, Tags, block_size, kind_in, lanes_between, no_common }
@@ -181,10 +181,15 @@ inline fn Page.vacate(edit self, kinds: Kinds, spot: Spot) {
 
 fn Page.shift(edit self, kinds: Kinds, shift: Shift) {
   @rosters.shift(@ring, shift)
-  @ring.each_move(shift, (from, to, count) => {
+  var left = shift.count
+  while left > 0 {
+    decreases left
+
+    Move { from, to, count } = @ring.next_move(shift, left)
     @tags.move(kinds.tag_bits(), from, to, count)
     @cells.copy_items(from * @width, to * @width, count * @width)
-  })
+    left -= count
+  }
 }
 
 // The review comes first, so that cells of the wrong width aren't multiplied.

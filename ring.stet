@@ -20,9 +20,15 @@ pub type Ring {
   start: Spot = 0,
   last_spot: Spot,
 }
+  claim @last_spot & (@last_spot + 1) == 0  // The capacity is a power of two.
+  claim @size <= @room <= @last_spot + 1 and @start <= @last_spot
+  claim @start == 0 or @room == @last_spot + 1
 
 // The values at count places, starting at from, have to move one place, to start at to.
 pub data Shift { from: Int, to: Int, count: Int }
+
+// The values in count neighboring spots have to move to as many others.
+pub data Move { from: Spot, to: Spot, count: Span }
 
 // Some neighboring spots. The place of each is its spot plus offset.
 pub data Stretch { start: Span, end: Span, offset: Offset }
@@ -30,6 +36,8 @@ pub data Stretch { start: Span, end: Span, offset: Offset }
 pub type Offset = Int where -(1 << 16) < it <= 1 << 16
 
 pub fn Ring.new(bits: PageBits) -> Ring {
+  claim result.size == 0 and result.room > 0 and result.capacity() == 1 << bits
+
   Ring { room: min(first_room, 1 << bits), last_spot: (1 << bits) - 1 }
 }
 
@@ -41,14 +49,35 @@ pub fn Ring.is_full(self) -> Bool { @size == @capacity() }
 pub inline fn Ring.has_spare_room(self) -> Bool { @size + 1 < @room }
 
 // A place wraps around too, so a position in the whole sequence can stand for its place.
-pub inline fn Ring.spot(self, place: Int) -> Spot { @wrap(place +% @start) }
+pub inline fn Ring.spot(self, place: Int) -> Spot {
+  claim if -1 <= place <= @capacity() { result == @spot_at(place) }
+  claim result == @spot_at(place & (@capacity() - 1))
 
-pub inline fn Ring.place(self, spot: Spot) -> Span { @wrap(spot - @start) }
+  @wrap(place +% @start)
+}
 
-pub inline fn Ring.wrap(self, spot: Int) -> Spot { spot & @last_spot }
+pub inline fn Ring.place(self, spot: Spot) -> Span {
+  claim if spot < @capacity() { result == @place_of(spot) }
+
+  @wrap(spot - @start)
+}
+
+pub inline fn Ring.wrap(self, spot: Int) -> Spot {
+  claim if -@capacity() <= spot < 2 * @capacity() { result == wrapped(spot, @capacity()) }
+
+  spot & @last_spot
+}
 
 // The spots that are in use, in order. The second stretch is empty unless they wrap around.
 pub fn Ring.stretches(self) -> [Stretch; 2] {
+  claim result[0].start + result[0].offset == 0
+  claim result[1].start + result[1].offset == result[0].end + result[0].offset
+  claim result[1].end + result[1].offset == @size
+  claim every stretch in result {
+    stretch.start <= stretch.end <= @room
+      and every spot in stretch.start..stretch.end { @spot_at(spot + stretch.offset) == spot }
+  }
+
   start = @start
   end = min(start + @size, @capacity())
   [
@@ -57,10 +86,20 @@ pub fn Ring.stretches(self) -> [Stretch; 2] {
   ]
 }
 
-pub fn Ring.grow(edit self, factor: Int) { @room = min(@room * factor, @capacity()) }
+pub fn Ring.grow(edit self, factor: Int) {
+  proved require factor >= 2
+  claim @is_turned_like(old self) and @size == old @size
+  claim @room >= min(2 * old @room, @capacity())
+
+  @room = min(@room * factor, @capacity())
+}
 
 // Adds a place at the end, and returns its spot.
 pub inline fn Ring.push(edit self) -> Spot {
+  proved require @size < @room
+  claim @is_turned_like(old self) and @room == old @room
+  claim @size == old @size + 1 and result == @spot_at(old @size)
+
   @size += 1
   @spot(@size - 1)
 }
@@ -68,6 +107,18 @@ pub inline fn Ring.push(edit self) -> Spot {
 // Adds a place, and says which values have to make way for it. Those are the ones on its shorter
 // side, if the ring can turn.
 pub fn Ring.open(edit self, place: Int) -> Shift {
+  proved require 0 <= place <= @size < @room
+  claim @size == old @size + 1 and @room == old @room and @capacity() == (old self).capacity()
+  claim (@is_turned_like(old self)
+      and result.from == place
+      and result.to == place + 1
+      and result.count == old @size - place)
+    or (@spot_at(1) == (old self).spot_at(0)
+      and result.from == 1
+      and result.to == 0
+      and result.count == place
+      and place < old @size)
+
   after = @size - place
   @size += 1
   if not @can_turn() or place >= after { return Shift { from: place, to: place + 1, count: after } }
@@ -78,6 +129,18 @@ pub fn Ring.open(edit self, place: Int) -> Shift {
 
 // Removes a place, and says which values have to close the gap.
 pub fn Ring.close(edit self, place: Int) -> Shift {
+  proved require 0 <= place < @size
+  claim @size == old @size - 1 and @room == old @room and @capacity() == (old self).capacity()
+  claim (@is_turned_like(old self)
+      and result.from == place + 1
+      and result.to == place
+      and result.count == @size - place)
+    or (@spot_at(0) == (old self).spot_at(1)
+      and result.from == -1
+      and result.to == 0
+      and result.count == place
+      and place < @size)
+
   @size -= 1
   after = @size - place
   if not @can_turn() or place >= after { return Shift { from: place + 1, to: place, count: after } }
@@ -86,27 +149,50 @@ pub fn Ring.close(edit self, place: Int) -> Shift {
   Shift { from: -1, to: 0, count: place }
 }
 
-// Cuts a shift into moves of spots that don't wrap around, in an order that overwrites no value
-// before it has moved. Each is given the spot to move from, the one to move to, and a count.
-pub inline fn Ring.each_move(self, shift: Shift, move: fn(Int, Int, Int)) {
-  var left = shift.count
-  while left > 0 {
-    decreases left
+// The next part of a shift that has this many values left to move. It doesn't wrap around, and it
+// starts from the end that the values move toward, so it overwrites none before it has moved.
+pub inline fn Ring.next_move(self, shift: Shift, left: Int) -> Move {
+  proved require @can_shift(shift), 0 < left <= shift.count
+  spec first = if shift.to > shift.from { left - result.count } else { shift.count - left }
+  claim 0 < result.count <= left
+  claim result.from == @spot_at(shift.from + first) and result.to == @spot_at(shift.to + first)
+  claim max(result.from, result.to) + result.count <= @capacity()
 
-    if shift.to > shift.from {
-      from_end = @spot(shift.from + left - 1) + 1
-      to_end = @spot(shift.to + left - 1) + 1
-      count = min(left, min(from_end, to_end))
-      move(from_end - count, to_end - count, count)
-      left -= count
-    } else {
-      from = @spot(shift.from + shift.count - left)
-      to = @spot(shift.to + shift.count - left)
-      count = min(left, @capacity() - max(from, to))
-      move(from, to, count)
-      left -= count
-    }
+  if shift.to > shift.from {
+    from_end = @spot(shift.from + left - 1) + 1
+    to_end = @spot(shift.to + left - 1) + 1
+    count = min(left, min(from_end, to_end))
+    Move { from: from_end - count, to: to_end - count, count }
+  } else {
+    from = @spot(shift.from + shift.count - left)
+    to = @spot(shift.to + shift.count - left)
+    Move { from, to, count: min(left, @capacity() - max(from, to)) }
   }
 }
 
 fn Ring.can_turn(self) -> Bool { @room == @capacity() }
+
+// The claims above are written in terms of these definitions, which are never compiled.
+
+pub spec fn Ring.spot_at(self, place: Int) -> Int { wrapped(place + @start, @last_spot + 1) }
+
+pub spec fn Ring.place_of(self, spot: Int) -> Int { wrapped(spot - @start, @last_spot + 1) }
+
+// A number that's less than one turn outside the ring, brought back inside.
+spec fn wrapped(spot: Int, capacity: Int) -> Int {
+  if spot < 0 { spot + capacity } else if spot >= capacity { spot - capacity } else { spot }
+}
+
+// Each place has the same spot in both rings.
+pub spec fn Ring.is_turned_like(self, other: Ring) -> Bool {
+  @start == other.start and @last_spot == other.last_spot
+}
+
+// The shift is by one place, and doesn't go all the way around.
+pub spec fn Ring.can_shift(self, shift: Shift) -> Bool {
+  (shift.to == shift.from + 1 or shift.to == shift.from - 1)
+    and shift.to >= 0
+    and shift.count >= 0
+    and max(shift.from, shift.to) + shift.count <= @capacity()
+    and shift.count < @capacity()
+}

@@ -20,12 +20,21 @@ fn in_order(ring: Ring, spots: [Int]) -> List<Int> {
   values
 }
 
+fn apply(ring: Ring, shift: Shift, edit spots: List<Int>) {
+  var left = shift.count
+  while left > 0 {
+    move = ring.next_move(shift, left)
+    spots.copy_items(move.from, move.to, move.count)
+    left -= move.count
+  }
+}
+
 test "opening a place moves the values on its shorter side" {
   size = each(0..8)
   place = each(0..=size)
   var ring = ring_at(each(0..8), size), spots = numbered(ring), model = in_order(ring, spots)
   shift = ring.open(place)
-  ring.each_move(shift, (from, to, count) => spots.copy_items(from, to, count))
+  apply(ring, shift, edit spots)
   spots[ring.spot(place)] = 99
   model.insert(place, 99)
   expect in_order(ring, spots) == model and shift.count == min(place, size - place)
@@ -36,7 +45,7 @@ test "closing a place moves the values on its shorter side" {
   place = each(0..size)
   var ring = ring_at(each(0..8), size), spots = numbered(ring), model = in_order(ring, spots)
   shift = ring.close(place)
-  ring.each_move(shift, (from, to, count) => spots.copy_items(from, to, count))
+  apply(ring, shift, edit spots)
   model.remove(place)
   expect in_order(ring, spots) == model and shift.count == min(place, size - 1 - place)
 }
