@@ -5,6 +5,8 @@
 // other kinds are written in binary, across several planes of bits. So a few words give the spots
 // of any one kind in a block of 64.
 
+part proofs/tags
+
 import ./plan { Kind }
 import ./ring { Span, Spot }
 
@@ -28,30 +30,46 @@ pub type Tags {
   planes: List<u64> = [],  // Each block's planes are together. They mean nothing under a flag.
 }
 
-pub inline fn bits_for(kind_count: Size) -> TagBits { max(kind_count - 1, 0).bit_width() }
+pub inline fn bits_for(kind_count: Size) -> TagBits {
+  claim kind_count <= 1 << result
+
+  max(kind_count - 1, 0).bit_width()
+}
 
 pub fn Tags.new(bits: TagBits, common: Common, room: Size) -> Tags {
+  claim result.common == common and result.has_room(bits, room)
+  claim every spot: Int { result.tag(bits, spot) != flagged }
+
   var tags = Tags { common }
   tags.grow(bits, room)
   tags
 }
 
 pub fn Tags.grow(edit self, bits: TagBits, room: Size) {
+  claim @common == old @common and @has_room(bits, room)
+  claim every spot: Int { @tag(bits, spot) == (old self).tag(bits, spot) }
+
   @flags.grow_to(room.ceil_div(block_size), 0)
   @planes.grow_to(@flags.size * bits, 0)
 }
 
 // Whether the spot is in use, and holds the common kind. It may be beyond the room.
 pub inline fn Tags.is_common(self, spot: Spot) -> Bool {
+  claim every bits: TagBits { result == (@tag(bits, spot) == flagged) }
+
   @flags.get(block_of(spot)) is some(flags) and flags & bit_of(spot) != 0
 }
 
 pub inline fn Tags.kind(self, bits: TagBits, spot: Spot) -> Kind {
+  claim result == if @tag(bits, spot) == flagged { @common } else { @tag(bits, spot) }
+
   if @is_common(spot) { Kind(@common) } else { @other_kind(bits, spot) }
 }
 
 // The kind in a spot that has no flag.
 pub inline fn Tags.other_kind(self, bits: TagBits, spot: Spot) -> Kind {
+  claim @tag(bits, spot) == flagged or result == @tag(bits, spot)
+
   kind_in(@planes_of(bits, block_of(spot)), spot % block_size)
 }
 
@@ -71,40 +89,104 @@ pub inline fn Tags.prefetch_planes(self, bits: TagBits, spot: Spot) {
 }
 
 pub inline fn kind_in(planes: [u64], lane: Int) -> Kind {
+  proved require planes.size <= 8, 0 <= lane < block_size
+  claim every bit in 0..8 {
+    has_bit(result, bit) == (bit < planes.size and has_bit(planes[bit], lane))
+  }
+
   var kind: u64 = 0
-  for bit, plane in planes { kind |= ((plane >> lane) & 1) << bit }
+  for bit, plane in planes {
+    invariant every k in 0..64 { has_bit(kind, k) == (k < bit and has_bit(planes[k], lane)) }
+
+    kind |= ((plane >> lane) & 1) << bit
+  }
+
   Kind(kind)
 }
 
 // A bit for each spot in the block that holds this kind. Those of unused spots mean nothing.
 pub inline fn Tags.matches(self, bits: TagBits, block: Block, kind: Kind) -> u64 {
+  proved require kind < 1 << bits
+  claim every lane in 0..block_size {
+    has_bit(result, lane) == (@tag(bits, block * block_size + lane) == @tag_for(kind))
+  }
+
   if kind == @common { return @flags[block] }
 
   var found = ~@flags[block]
   for bit, plane in @planes_of(bits, block) {
+    invariant every lane in 0..block_size {
+      has_bit(found, lane)
+        == (not has_bit(@flags[block], lane) and every k in 0..bit {
+          bit_at(@planes, bits, k, block * block_size + lane) == has_bit(kind, k)
+        })
+    }
+
     found &= if (kind >> bit) & 1 == 1 { plane } else { ~plane }
   }
 
+  proof planes_spell_kind(@planes, bits, kind)
   found
 }
 
 // Tags a spot that has no flag.
 pub inline fn Tags.put(edit self, bits: TagBits, spot: Spot, kind: Kind) {
+  proved require kind < 1 << bits, @tag(bits, spot) != flagged
+  claim @is_like(old self) and @tag(bits, spot) == @tag_for(kind)
+  claim every other: Int {
+    other == spot or @tag(bits, other) == (old self).tag(bits, other)
+  }
+
   if kind == @common {
     @flags[block_of(spot)] |= bit_of(spot)
     return
   }
 
+  spec before = @planes
+  spec start = block_of(spot) * bits
   for bit, edit plane in @planes_of(bits, block_of(spot)) {
+    invariant @planes.size == before.size and every at in 0..before.size {
+      @planes[at]
+        == if start <= at < start + bit {
+          with_bit(before[at], spot % block_size, has_bit(kind, at - start))
+        } else {
+          before[at]
+        }
+    }
+
     plane = (plane & ~bit_of(spot)) | (u64((kind >> bit) & 1) << (spot % block_size))
   }
+
+  proof kind_was_put(before, @planes, bits, spot, kind)
 }
 
-pub inline fn Tags.clear(edit self, spot: Spot) { @flags[block_of(spot)] &= ~bit_of(spot) }
+pub inline fn Tags.clear(edit self, spot: Spot) {
+  claim @is_like(old self)
+  claim every bits: TagBits { @tag(bits, spot) != flagged }
+  claim every bits: TagBits {
+    every other: Int {
+      other == spot or @tag(bits, other) == (old self).tag(bits, other)
+    }
+  }
+
+  @flags[block_of(spot)] &= ~bit_of(spot)
+}
 
 // Moves one tag anywhere, or several by one spot. The spot that they leave has no flag.
 pub fn Tags.move(edit self, bits: TagBits, from: Spot, to: Spot, count: Int) {
   require count == 1 or (count > 1 and (to - from).abs() == 1)
+  spec entered = if to > from { to + count - 1 } else { to }
+  spec vacated = if to > from { from } else { from + count - 1 }
+  proved require from != to, @has_room(bits, to + count), @tag(bits, entered) != flagged
+  proved require @tag(bits, from) != @common, @common < 1 << bits or @common == no_common
+  claim @is_like(old self) and @tag(bits, vacated) != flagged
+  claim every spot: Int {
+    if to <= spot < to + count {
+      @tag(bits, spot) == (old self).tag(bits, spot - to + from)
+    } else {
+      spot == vacated or @tag(bits, spot) == (old self).tag(bits, spot)
+    }
+  }
 
   if count == 1 {
     kind = @kind(bits, from)
@@ -127,15 +209,22 @@ pub fn Tags.move(edit self, bits: TagBits, from: Spot, to: Spot, count: Int) {
     slide_down(edit @planes, bits, first, last, ends)
   }
 
+  proof tags_slid(old self, self, bits, from, to, count, first, last, ends)
   @clear(if to > from { from } else { from + count - 1 })
 }
 
 // The bits of a block's spots that are from start up to end.
 pub inline fn lanes_between(block: Block, start: Int, end: Int) -> u64 {
+  claim every lane in 0..block_size {
+    has_bit(result, lane) == (start <= block * block_size + lane < end)
+  }
+
   lanes_below(end - block * block_size) & ~lanes_below(start - block * block_size)
 }
 
 inline fn lanes_below(lane: Int) -> u64 {
+  claim every k in 0..block_size { has_bit(result, k) == (k < lane) }
+
   if lane >= block_size { ~u64(0) } else { (u64(1) << max(lane, 0)) - 1 }
 }
 
@@ -146,28 +235,58 @@ data Ends { first: u64, last: u64 }
 // the page, the bit that would come from a neighbor isn't among those that are written.
 
 inline fn slide_up(edit words: [u64], stride: Size, first: Block, last: Block, ends: Ends) {
-  for block in [last, first] {
+  proved require first <= last
+  spec slide = Slide { before: old words, stride, first, last, ends, is_up: true }
+  claim slide.is_done(words, 0, words.size, 0, 0)
+
+  for turn, block in [last, first] {
+    invariant turn < 2
+      and slide.is_done(
+        words,
+        (if turn == 0 { last + 1 } else { first + 1 }) * stride,
+        words.size,
+        0,
+        0,
+      )
+    invariant turn == 0 or first < last
+
     for at in block * stride..(block + 1) * stride {
+      invariant slide.is_done(words, (block + 1) * stride, words.size, block * stride, at)
+
       moved = (words[at] <<% 1) | ((words.get(at - stride) else 0) >> 63)
       words[at] = blend(words[at], moved, if block == last { ends.last } else { ends.first })
     }
 
     if block == first { return }
     for at in reverse (first + 1) * stride..last * stride {
+      invariant slide.is_done(words, at, words.size, 0, 0)
+
       words[at] = (words[at] <<% 1) | (words[at - stride] >> 63)
     }
   }
 }
 
 inline fn slide_down(edit words: [u64], stride: Size, first: Block, last: Block, ends: Ends) {
-  for block in [first, last] {
+  proved require first <= last
+  spec slide = Slide { before: old words, stride, first, last, ends, is_up: false }
+  claim slide.is_done(words, 0, words.size, 0, 0)
+
+  for turn, block in [first, last] {
+    invariant turn < 2
+      and slide.is_done(words, 0, (if turn == 0 { first } else { last }) * stride, 0, 0)
+    invariant turn == 0 or first < last
+
     for at in block * stride..(block + 1) * stride {
+      invariant slide.is_done(words, 0, at, 0, 0)
+
       moved = (words[at] >> 1) | ((words.get(at + stride) else 0) <<% 63)
       words[at] = blend(words[at], moved, if block == last { ends.last } else { ends.first })
     }
 
     if block == last { return }
     for at in (first + 1) * stride..last * stride {
+      invariant slide.is_done(words, 0, at, 0, 0)
+
       words[at] = (words[at] >> 1) | (words[at + stride] <<% 63)
     }
   }
@@ -178,3 +297,55 @@ inline fn blend(kept: u64, moved: u64, lanes: u64) -> u64 { (kept & ~lanes) | (m
 inline fn block_of(spot: Spot) -> Block { spot / block_size }
 
 inline fn bit_of(spot: Spot) -> u64 { u64(1) << (spot % block_size) }
+
+// The claims above are written in terms of these definitions, which are never compiled.
+
+// The tag of a spot that has a flag.
+pub const flagged = -1
+
+// What a spot's tag says, which is flagged or else the kind in its planes.
+pub spec fn Tags.tag(self, bits: TagBits, spot: Int) -> Int {
+  opaque
+
+  claim flagged <= result < 1 << bits
+
+  if bit_at(@flags, 1, 0, spot) { flagged } else { code_at(@planes, bits, spot) }
+}
+
+pub spec fn Tags.tag_for(self, kind: Int) -> Int {
+  if kind == @common { flagged } else { kind }
+}
+
+pub spec fn Tags.has_room(self, bits: TagBits, room: Int) -> Bool {
+  room <= @flags.size * block_size and @flags.size * bits <= @planes.size
+}
+
+// They differ only in what their tags say.
+pub spec fn Tags.is_like(self, other: Tags) -> Bool {
+  @common == other.common and @flags.size == other.flags.size and @planes.size == other.planes.size
+}
+
+// A spot's bit in one plane, where each block has stride words.
+spec fn bit_at(words: [u64], stride: Int, plane: Int, spot: Int) -> Bool {
+  spot >= 0
+    and 0 <= plane < stride
+    and has_bit(words.get(spot / block_size * stride + plane) else 0, spot % block_size)
+}
+
+spec fn code_at(planes: [u64], bits: TagBits, spot: Int) -> u8 {
+  opaque
+
+  claim result < 1 << bits
+  claim every plane in 0..8 { has_bit(result, plane) == bit_at(planes, bits, plane, spot) }
+
+  u8(
+    (if bit_at(planes, bits, 0, spot) { 1 } else { 0 })
+      + (if bit_at(planes, bits, 1, spot) { 2 } else { 0 })
+      + (if bit_at(planes, bits, 2, spot) { 4 } else { 0 })
+      + (if bit_at(planes, bits, 3, spot) { 8 } else { 0 })
+      + (if bit_at(planes, bits, 4, spot) { 16 } else { 0 })
+      + (if bit_at(planes, bits, 5, spot) { 32 } else { 0 })
+      + (if bit_at(planes, bits, 6, spot) { 64 } else { 0 })
+      + (if bit_at(planes, bits, 7, spot) { 128 } else { 0 })
+  )
+}
