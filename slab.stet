@@ -1,5 +1,7 @@
 // Slots of one size, side by side in one block of memory.
 
+import ./chunks { chunk_at, chunks_are_kept }
+
 // A slot's position in its slab.
 pub type Locator = u16
 
@@ -12,11 +14,23 @@ pub type Slab {
   vacant: List<Locator> = [],         // Those of them that were given back.
   is_settled: Bool = false,           // Whether it has reached about the size that it will stay.
 }
+  claim @used * @slot_size <= @bytes.size
+  // Only slots that were handed out are vacant, and none is listed twice.
+  claim every locator in @vacant { locator < @used }
+  claim every j in 0..@vacant.size {
+    every i in 0..j { @vacant[i] != @vacant[j] }
+  }
 
-pub fn Slab.new(slot_size: Size) -> Slab { Slab { slot_size } }
+pub fn Slab.new(slot_size: Size) -> Slab {
+  claim result.slot_size == slot_size
+
+  Slab { slot_size }
+}
 
 // An empty slab with just enough room for this many slots.
 pub fn Slab.with_room(slot_size: Size, count: Int) -> Slab {
+  claim result.slot_size == slot_size
+
   Slab { slot_size, bytes: List.filled(count * slot_size, u8(0)), is_settled: true }
 }
 
@@ -33,19 +47,30 @@ pub fn Slab.held_bytes(self) -> Size { @bytes.size + @vacant.size * locator_size
 
 // Returns a slot that nothing else uses. It may hold any bytes.
 pub inline fn Slab.allocate(edit self) -> Locator {
+  claim @is_taken(result) and not (old self).is_taken(result)
+  claim @keeps_slots_of(old self, -1)
+
   if @vacant.pop() is some(locator) { return locator }
   if (@used + 1) * @slot_size > @bytes.size { @grow() }
+  proof chunks_are_kept(old @bytes, @bytes, @used, @slot_size)
   @used += 1
   Locator(@used - 1)
 }
 
-pub fn Slab.release(edit self, locator: Locator) { @vacant.push(locator) }
+pub fn Slab.release(edit self, locator: Locator) {
+  proved require @is_taken(locator)
+  claim @keeps_slots_of(old self, locator)
+
+  @vacant.push(locator)
+}
 
 // Frees most of the room that was left from doubling. Random changes make a count wander by about
 // its square root, so it keeps room for that. Otherwise every page's slabs would soon be copied,
 // and leave holes in the heap. Only the first call does anything, so that pushing and popping at
 // the end of a page doesn't copy the slab each time.
 pub fn Slab.settle(edit self) {
+  claim @keeps_slots_of(old self, -1)
+
   if @is_settled { return }
   spare = min(2 * @used.isqrt(), @used / 8)
   size = (@used + spare) * @slot_size
@@ -53,10 +78,32 @@ pub fn Slab.settle(edit self) {
   @bytes.grow_to(size, 0)
   @bytes.shrink_to_fit()
   @is_settled = true
+  proof chunks_are_kept(old @bytes, @bytes, @used, @slot_size)
 }
 
 fn Slab.grow(edit self) {
+  claim @slot_size == old @slot_size and @used == old @used and @vacant == old @vacant
+  claim (old @bytes).is_prefix_of(@bytes) and @bytes.size >= old @bytes.size + @slot_size
+
   extra = max(if @is_settled { @bytes.size / 8 } else { @bytes.size }, @slot_size)
   @bytes.reserve_exact(extra)
   @bytes.grow_by(extra, 0)
+}
+
+// The claims above are written in terms of these definitions, which are never compiled.
+
+// The slot was handed out, and hasn't been given back.
+pub spec fn Slab.is_taken(self, locator: Int) -> Bool {
+  0 <= locator < @used and every vacant in @vacant { vacant != locator }
+}
+
+pub spec fn Slab.slot(self, locator: Int) -> [u8] { chunk_at(@bytes, locator, @slot_size) }
+
+// Every slot that was taken still is, with the same bytes, apart from the one that's left out.
+pub spec fn Slab.keeps_slots_of(self, before: Slab, left_out: Int) -> Bool {
+  @slot_size == before.slot_size and every locator: Int {
+    if before.is_taken(locator) and locator != left_out {
+      @is_taken(locator) and @slot(locator) == before.slot(locator)
+    }
+  }
 }

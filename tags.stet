@@ -7,6 +7,7 @@
 
 part proofs/tags
 
+import ./chunks { chunks_are_apart }
 import ./plan { Kind }
 import ./ring { Span, Spot }
 

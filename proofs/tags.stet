@@ -43,13 +43,6 @@ proof fn same_bits_same_code(a: [u64], b: [u64], bits: TagBits, spot: Int, other
   bits_decide_byte(code_at(a, bits, spot), code_at(b, bits, other))
 }
 
-// One block's words end before a later block's begin.
-proof fn blocks_are_apart(a: Int, b: Int, stride: Int) {
-  require stride >= 0
-  claim if a < b { a * stride + stride <= b * stride }
-  claim if b < a { b * stride + stride <= a * stride }
-}
-
 proof fn kind_was_put(before: [u64], after: [u64], bits: TagBits, spot: Spot, kind: Kind) {
   spec start = spot / block_size * bits
 
@@ -72,7 +65,7 @@ proof fn kind_was_put(before: [u64], after: [u64], bits: TagBits, spot: Spot, ki
   prove every other: Int {
     if other != spot { code_at(after, bits, other) == code_at(before, bits, other) }
   } by {
-    blocks_are_apart(spot / block_size, other / block_size, bits)
+    chunks_are_apart(spot / block_size, other / block_size, bits)
     same_bits_same_code(after, before, bits, other, other)
   }
 }
@@ -148,8 +141,8 @@ proof fn bit_slid(slide: Slide, after: [u64], to: Int, count: Int, plane: Int, s
   block = spot / block_size
   lane = spot % block_size
   at = block * slide.stride + plane
-  blocks_are_apart(block, slide.first, slide.stride)
-  blocks_are_apart(block, slide.last, slide.stride)
+  chunks_are_apart(block, slide.first, slide.stride)
+  chunks_are_apart(block, slide.last, slide.stride)
   prove (after.get(at) else 0) == slide.word(at)
   if block < slide.first or block > slide.last { return }
   neighbor =
@@ -191,7 +184,7 @@ proof fn tags_slid(
       == before.tag(bits, if to <= spot < to + count { spot - to + from } else { spot })
   } by {
     source = if to <= spot < to + count { spot - to + from } else { spot }
-    blocks_are_apart(last, before.flags.size, bits)
+    chunks_are_apart(last, before.flags.size, bits)
     bit_slid(flags, after.flags, to, count, 0, spot)
     prove every plane in 0..bits {
       bit_at(after.planes, bits, plane, spot) == bit_at(before.planes, bits, plane, source)
