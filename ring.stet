@@ -196,3 +196,9 @@ pub spec fn Ring.can_shift(self, shift: Shift) -> Bool {
     and max(shift.from, shift.to) + shift.count <= @capacity()
     and shift.count < @capacity()
 }
+
+// Where a shift takes the value in this spot.
+pub spec fn Ring.after_shift(self, shift: Shift, spot: Int) -> Int {
+  offset = wrapped(spot - @spot_at(shift.from), @last_spot + 1)
+  if offset < shift.count { @spot_at(shift.to + offset) } else { spot }
+}

@@ -19,21 +19,37 @@ pub type Rosters {
   by_kind: List<Roster> = [],
 }
 
-pub fn Rosters.new() -> Rosters { Rosters {} }
+pub fn Rosters.new() -> Rosters {
+  claim every kind: Kind { not result.lists(kind) }
+
+  Rosters {}
+}
 
 // The most entries that a roster may have. All of a page's together then take at most an eighth of
 // a byte for each of its values.
 pub fn most_entries(ring: Ring, kind_count: Size) -> Size { ring.capacity() / 32 / kind_count }
 
-pub inline fn Rosters.has(self, kind: Kind) -> Bool { (@listed[kind / 64] >> (kind % 64)) & 1 == 1 }
+pub inline fn Rosters.has(self, kind: Kind) -> Bool {
+  claim result == @lists(kind)
+
+  (@listed[kind / 64] >> (kind % 64)) & 1 == 1
+}
 
 pub inline fn Rosters.get(self, kind: Kind) -> [Entry]? {
+  claim if result is some(roster) {
+    @lists(kind) and roster == @entries(kind)
+  } else {
+    not @lists(kind)
+  }
+
   if @has(kind) { @by_kind[kind] } else { none }
 }
 
 pub fn Rosters.held_bytes(self) -> Size { @by_kind.sum(roster => roster.size * entry_size) }
 
 pub fn Rosters.start(edit self, kind: Kind, take roster: Roster) {
+  claim @lists(kind) and @entries(kind) == roster and @keeps_others_of(old self, kind)
+
   @by_kind.grow_to(Int(kind) + 1, [])
   @by_kind[kind] = roster
   @listed[kind / 64] |= u64(1) << (kind % 64)
@@ -41,6 +57,17 @@ pub fn Rosters.start(edit self, kind: Kind, take roster: Roster) {
 
 // Lists a new value of a kind that has a roster, or drops the roster if it would be too long.
 pub fn Rosters.add(edit self, ring: Ring, kind_count: Size, kind: Kind, entry: Entry) {
+  spec before = (old self).entries(kind)
+  proved require is_in_order(before, ring), entry.spot < ring.capacity()
+  proved require locator_in(before, entry.spot) == unlisted
+  claim @keeps_others_of(old self, kind)
+  claim if @lists(kind) {
+    is_in_order(@entries(kind), ring) and every spot: Int {
+      locator_in(@entries(kind), spot)
+        == if spot == entry.spot { entry.locator } else { locator_in(before, spot) }
+    }
+  }
+
   edit roster = @by_kind[kind]
   if roster.size < most_entries(ring, kind_count) {
     roster.insert(position_in(roster, ring, entry.spot), entry)
@@ -52,16 +79,48 @@ pub fn Rosters.add(edit self, ring: Ring, kind_count: Size, kind: Kind, entry: E
 
 // Removes a value of a kind that has a roster.
 pub fn Rosters.remove(edit self, ring: Ring, kind: Kind, spot: Spot) {
+  spec before = (old self).entries(kind)
+  proved require is_in_order(before, ring), locator_in(before, spot) != unlisted
+  claim @keeps_others_of(old self, kind) and @lists(kind) == (old self).lists(kind)
+  claim is_in_order(@entries(kind), ring)
+  claim every other: Int {
+    locator_in(@entries(kind), other)
+      == if other == spot { unlisted } else { locator_in(before, other) }
+  }
+
   edit roster = @by_kind[kind]
   roster.remove(position_in(roster, ring, spot))
 }
 
 // Follows the values that a shift moves. The ring has already turned, if it had to.
 pub fn Rosters.shift(edit self, ring: Ring, shift: Shift) {
+  proved require ring.can_shift(shift)
+  claim every kind: Kind {
+    @lists(kind) == (old self).lists(kind)
+      and follows(@entries(kind), (old self).entries(kind), ring, shift)
+  }
+
   if shift.count == 0 { return }
   first = ring.spot(shift.from)
-  for edit roster in @by_kind {
-    for edit entry in roster {
+  for done, edit roster in @by_kind {
+    invariant @by_kind.size == old @by_kind.size and every kind in 0..@by_kind.size {
+      if kind < done {
+        follows(@by_kind[kind], (old @by_kind)[kind], ring, shift)
+      } else {
+        @by_kind[kind] == (old @by_kind)[kind]
+      }
+    }
+
+    spec before = roster
+    for at, edit entry in roster {
+      invariant roster.size == before.size and every i in 0..roster.size {
+        if i < at {
+          entry_follows(roster[i], before[i], ring, shift)
+        } else {
+          roster[i] == before[i]
+        }
+      }
+
       if ring.wrap(Int(entry.spot) - first) < shift.count {
         entry.spot = u16(ring.wrap(Int(entry.spot) + shift.to - shift.from))
       }
@@ -70,5 +129,63 @@ pub fn Rosters.shift(edit self, ring: Ring, shift: Shift) {
 }
 
 fn position_in(roster: [Entry], ring: Ring, spot: Spot) -> Int {
+  proved require is_in_order(roster, ring), spot < ring.capacity()
+  claim 0 <= result <= roster.size
+  claim every at, entry in roster {
+    (at < result) == (ring.place_of(entry.spot) < ring.place_of(spot))
+  }
+
   roster.partition_point(entry => ring.place(entry.spot) < ring.place(spot))
+}
+
+// The claims above are written in terms of these definitions, which are never compiled.
+
+pub const unlisted = -1
+
+pub spec fn Rosters.lists(self, kind: Kind) -> Bool { has_bit(@listed[kind / 64], kind % 64) }
+
+pub spec fn Rosters.entries(self, kind: Kind) -> [Entry] { @by_kind.get(kind) else [] }
+
+// Nothing has changed for any kind but this one.
+pub spec fn Rosters.keeps_others_of(self, before: Rosters, kind: Kind) -> Bool {
+  every other: Kind {
+    other == kind
+      or (@lists(other) == before.lists(other) and @entries(other) == before.entries(other))
+  }
+}
+
+pub spec fn is_in_order(roster: [Entry], ring: Ring) -> Bool {
+  every j in 0..roster.size {
+    roster[j].spot < ring.capacity() and every i in 0..j {
+      ring.place_of(roster[i].spot) < ring.place_of(roster[j].spot)
+    }
+  }
+}
+
+// The locator in a spot's entry, or unlisted if it has none.
+pub spec fn locator_in(roster: [Entry], spot: Int) -> Int {
+  opaque
+
+  claim if result == unlisted {
+    every entry in roster { entry.spot != spot }
+  } else {
+    any entry in roster { entry.spot == spot and entry.locator == result }
+  }
+
+  if roster.first_where(entry => entry.spot == spot) is some(found) {
+    found.locator
+  } else {
+    unlisted
+  }
+}
+
+// Each entry has gone where the shift takes its value.
+pub spec fn follows(after: [Entry], before: [Entry], ring: Ring, shift: Shift) -> Bool {
+  after.size == before.size
+    and every i in 0..after.size { entry_follows(after[i], before[i], ring, shift) }
+}
+
+spec fn entry_follows(after: Entry, before: Entry, ring: Ring, shift: Shift) -> Bool {
+  after.locator == before.locator
+    and (before.spot >= ring.capacity() or after.spot == ring.after_shift(shift, before.spot))
 }
