@@ -1,6 +1,7 @@
 // A sequence of values that are each a kind and a payload of that kind's size.
 
 import ./cells { Shape, best_shape }
+import ./content { Content, Copied }
 import ./kinds { Kinds }
 import ./page { Page }
 import ./plan { Kind, Plan }
@@ -78,7 +79,7 @@ pub fn ByteList.push(edit self, kind: Kind, payload: [u8]) fails Misfit {
   claim if fails { identical(self, old self) }
 
   @check_fit(kind, payload)
-  @push_slot([], kind).copy_from(payload)
+  @push_content([], kind, Copied { source: payload })
 }
 
 // Replaces a value with one of any kind. No other value's position changes.
@@ -88,7 +89,7 @@ pub fn ByteList.set(edit self, index: Int, kind: Kind, payload: [u8]) fails Misf
   claim if fails { identical(self, old self) }
 
   @check_fit(kind, payload)
-  @set_slot([], index, kind).copy_from(payload)
+  @set_content([], index, kind, Copied { source: payload })
 }
 
 // Adds a value before the one at index, or at the end. It shifts up to half of that page, and hands
@@ -99,7 +100,7 @@ pub fn ByteList.insert(edit self, index: Int, kind: Kind, payload: [u8]) fails M
   claim if fails { identical(self, old self) }
 
   @check_fit(kind, payload)
-  @insert_slot([], index, kind).copy_from(payload)
+  @insert_content([], index, kind, Copied { source: payload })
 }
 
 // Removes a value and closes the gap, which costs as much as inserting it there.
@@ -153,37 +154,45 @@ internal inline fn ByteList.walk_of<E>(
   }
 }
 
-// Each method that ends in _slot takes a known kind, and returns the new value's payload. That may
-// hold an earlier value's bytes, so the caller has to overwrite all of it.
+// Each method that ends in _content takes a known kind.
 
-internal inline fn ByteList.push_slot(edit self, sizes: [Size], kind: Kind) -> edit [u8] {
+internal inline fn ByteList.push_content<C: Content>(
+  edit self,
+  sizes: [Size],
+  kind: Kind,
+  content: C,
+) {
   last = @pages.size - 1
-  if last < 0 or not @pages[last].ring.has_spare_room() { return @insert_slot(sizes, @size, kind) }
+  if last < 0 or not @pages[last].ring.has_spare_room() {
+    return @insert_content(sizes, @size, kind, content)
+  }
 
   @size += 1
-  @pages[last].push(Kinds(@plan, sizes), kind)
+  @pages[last].push(Kinds(@plan, sizes), kind, content)
 }
 
-internal inline fn ByteList.set_slot(
+internal inline fn ByteList.set_content<C: Content>(
   edit self,
   sizes: [Size],
   index: Size,
   kind: Kind,
-) -> edit [u8] {
-  @pages[@page_of(index)].set(Kinds(@plan, sizes), index, kind)
+  content: C,
+) {
+  @pages[@page_of(index)].set(Kinds(@plan, sizes), index, kind, content)
 }
 
-internal inline fn ByteList.insert_slot(
+internal inline fn ByteList.insert_content<C: Content>(
   edit self,
   sizes: [Size],
   index: Size,
   kind: Kind,
-) -> edit [u8] {
+  content: C,
+) {
   spot = @add_value(index, kind)
-  @pages[@page_of(index)].payload(Kinds(@plan, sizes), spot, kind)
+  @pages[@page_of(index)].write(Kinds(@plan, sizes), spot, kind, content)
 }
 
-// Returns the new value's spot. A method that returned its payload would always be inlined.
+// Returns the new value's spot. Its payload may hold any bytes.
 fn ByteList.add_value(edit self, index: Size, kind: Kind) -> Spot {
   if @place_in_page(@size) == 0 { @add_page() }
 

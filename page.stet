@@ -5,6 +5,7 @@ part walks
 
 import masks
 import ./cells { Shape, Width, best_shape, bytes_needed, fits }
+import ./content { Content, Copied }
 import ./kinds { Kinds, with_constant }
 import ./plan { Kind, Plan }
 import ./ring { Move, PageBits, Ring, Shift, Spot }
@@ -47,7 +48,7 @@ pub inline fn Page.kind(self, kinds: Kinds, spot: Spot) -> Kind {
   @tags.kind(kinds.tag_bits(), spot)
 }
 
-pub inline fn Page.payload(self, kinds: Kinds, spot: Spot, kind: Kind) -> edit [u8] {
+pub inline fn Page.payload(self, kinds: Kinds, spot: Spot, kind: Kind) -> [u8] {
   size = kinds.size_of(kind)
   if size <= @width { return @cell(spot, size) }
   @slabs[kinds.plan.groups[kind]].payload(@locator(spot), size)
@@ -79,25 +80,31 @@ pub fn Page.held_bytes(self, plan: Plan) -> Size {
   tag_bytes + @ring.room * @width + @slabs.sum(slab => slab.held_bytes()) + @rosters.held_bytes()
 }
 
-// Push and set return the new value's payload. That may hold an earlier value's bytes, so
-// the caller has to overwrite all of it.
-
-// The page has to have room to spare, so that this needn't grow or settle it.
-pub inline fn Page.push(edit self, kinds: Kinds, kind: Kind) -> edit [u8] {
-  @occupy(kinds, @ring.push(), kind)
+// The page has to have room, since this doesn't grow or settle it.
+pub inline fn Page.push<C: Content>(edit self, kinds: Kinds, kind: Kind, content: C) {
+  spot = @ring.push()
+  @occupy(kinds, spot, kind)
+  @write(kinds, spot, kind, content)
 }
 
-pub inline fn Page.set(edit self, kinds: Kinds, place: Int, kind: Kind) -> edit [u8] {
+pub inline fn Page.set<C: Content>(edit self, kinds: Kinds, place: Int, kind: Kind, content: C) {
   // The flag says whether the planes are needed, but waiting for it would mean two waits in a row.
   spot = @ring.spot(place)
   @cells.prefetch(spot * @width)
   @tags.prefetch_planes(kinds.tag_bits(), spot)
-  if kind == @tags.common and @tags.is_common(spot) { return @cell(spot, kinds.size_of(kind)) }
+  if kind == @tags.common and @tags.is_common(spot) { return @write(kinds, spot, kind, content) }
 
   @vacate(kinds, spot)
-  _ = @occupy(kinds, spot, kind)
+  @occupy(kinds, spot, kind)
   if @credit < 0 { @review(kinds.plan) }
-  @payload(kinds, spot, kind)
+  @write(kinds, spot, kind, content)
+}
+
+// Overwrites the payload in a spot that already has this kind.
+pub inline fn Page.write<C: Content>(edit self, kinds: Kinds, spot: Spot, kind: Kind, content: C) {
+  size = kinds.size_of(kind)
+  if kind == @tags.common or size <= @width { return content.write(edit @cell(spot, size)) }
+  content.write(edit @slabs[kinds.plan.groups[kind]].payload(@locator(spot), size))
 }
 
 // Adds a value before the one at this place, and returns its spot. The caller then has to write its
@@ -106,7 +113,7 @@ pub fn Page.insert(edit self, kinds: Kinds, place: Int, kind: Kind) -> Spot {
   if @ring.size == @ring.room { @grow(kinds.plan) }
   @shift(kinds, @ring.open(place))
   spot = @ring.spot(place)
-  _ = @occupy(kinds, spot, kind)
+  @occupy(kinds, spot, kind)
   if @ring.is_full() { @settle(kinds.plan) }
   spot
 }
@@ -122,7 +129,7 @@ pub fn Page.hand_over(edit self, kinds: Kinds, place: Int, edit other: Page, oth
   spot = @ring.spot(place)
   kind = @kind(kinds, spot)
   other_spot = other.insert(kinds, other_place, kind)
-  other.payload(kinds, other_spot, kind).copy_from(@payload(kinds, spot, kind))
+  other.write(kinds, other_spot, kind, Copied { source: @payload(kinds, spot, kind) })
   @remove(kinds, place)
 }
 
@@ -134,24 +141,19 @@ inline fn Page.cell(self, spot: Spot, size: Size) -> edit [u8] {
 
 inline fn Page.locator(self, spot: Spot) -> Locator { @cell(spot, locator_size).load_le16(0) }
 
-// Puts a value in a spot that's not in use, and returns its payload.
-inline fn Page.occupy(edit self, kinds: Kinds, spot: Spot, kind: Kind) -> edit [u8] {
+// Puts a value in a spot that's not in use. Its payload may hold any bytes.
+inline fn Page.occupy(edit self, kinds: Kinds, spot: Spot, kind: Kind) {
   size = kinds.size_of(kind)
   is_common = kind == @tags.common
   @tags.put(kinds.tag_bits(), spot, kind)
-  if is_common { return @cell(spot, size) }
+  if is_common { return }
 
   @counts[kind] += 1
-  if size <= @width {
-    @enroll(kind, spot, 0)
-    return @cell(spot, size)
-  }
+  if size <= @width { return @enroll(kind, spot, 0) }
 
-  group = kinds.plan.groups[kind]
-  locator = @slabs[group].allocate()
+  locator = @slabs[kinds.plan.groups[kind]].allocate()
   @enroll(kind, spot, locator)
   @cell(spot, locator_size).store_le16(0, locator)
-  @slabs[group].payload(locator, size)
 }
 
 inline fn Page.enroll(edit self, kind: Kind, spot: Spot, locator: Locator) {
@@ -248,7 +250,7 @@ fn Page.repack(edit self, plan: Plan, shape: Shape) {
   }
 
   var packed = Page {
-    ring: @ring,
+    ring: @ring.emptied(),
     counts: List.filled(@counts.size, u32(0)),
     width: shape.width,
     tags: Tags(Kinds(plan).tag_bits(), shape.common, @ring.room),
@@ -264,7 +266,7 @@ fn Page.repack(edit self, plan: Plan, shape: Shape) {
   for place in 0..@ring.size {
     spot = @ring.spot(place)
     kind = @kind(kinds, spot)
-    packed.occupy(kinds, spot, kind).copy_from(@payload(kinds, spot, kind))
+    packed.push(kinds, kind, Copied { source: @payload(kinds, spot, kind) })
   }
 
   self = packed

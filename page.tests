@@ -18,6 +18,11 @@ fn page_of_small_values(plan: Plan, width: Width) -> Page {
   page
 }
 
+fn set_kind(edit page: Page, plan: Plan, place: Int, kind: Kind) {
+  payload = List.filled(plan.layouts[kind].size, u8(0))
+  page.set(Kinds(plan), place, kind, Copied { source: payload })
+}
+
 fn two_groups() -> Plan {
   Plan([Layout { size: 4, count: 1 }, Layout { size: 30, count: 1 }], 2)
 }
@@ -28,9 +33,9 @@ test "a slot that's reused no longer counts as vacant" {
   plan = two_groups()
   var page = page_of_small_values(plan, 4)
   for _ in 0..100 {
-    _ = page.set(Kinds(plan), 9, 1)
+    set_kind(edit page, plan, 9, 1)
     expect page.slabs.map(slab => slab.spent_bytes()) == [0, 30]
-    _ = page.set(Kinds(plan), 9, 0)
+    set_kind(edit page, plan, 9, 0)
     expect page.slabs.map(slab => slab.spent_bytes()) == [0, 30 + 2]
   }
 }
@@ -39,7 +44,7 @@ test "a repack leaves nothing vacant" {
   plan = two_groups()
   var page = page_of_small_values(plan, 4)
   for kind in [Kind(1), 0] {
-    for place in 0..3 { _ = page.set(Kinds(plan), place, kind) }
+    for place in 0..3 { set_kind(edit page, plan, place, kind) }
   }
 
   expect page.slabs[1].spent_bytes() == 3 * (30 + 2)
@@ -52,16 +57,16 @@ test "a page's cells come to suit its values, whatever width they start with" {
   plan = Plan([Layout { size: 4, count: 1 }, Layout { size: 12, count: 1 }], 2)
   var page = page_of_small_values(plan, each(2, 4, 12))
   expect page.width == 4
-  for place in 0..1024 { _ = page.set(Kinds(plan), place, 1) }
+  for place in 0..1024 { set_kind(edit page, plan, place, 1) }
   expect page.width != 4
-  for place in 0..1024 { _ = page.set(Kinds(plan), place, 0) }
+  for place in 0..1024 { set_kind(edit page, plan, place, 0) }
   expect page.width == 4
 }
 
 test "a kind that takes over a page becomes its common one" {
   plan = Plan([Layout { size: 4, count: 1 }, Layout { size: 4, count: 1 }], 2)
   var page = page_of_small_values(plan, 4)
-  for place in 0..1024 { _ = page.set(Kinds(plan), place, 1) }
+  for place in 0..1024 { set_kind(edit page, plan, place, 1) }
   expect page.shape() == Shape { width: 4, common: 1 }
 }
 
@@ -69,7 +74,7 @@ test "a roster follows its values, until they're no longer rare" {
   plan = two_groups()
   kinds = Kinds(plan)
   var page = page_of_small_values(plan, 4)
-  for place in [0, 500, 1023] { _ = page.set(kinds, place, 1) }
+  for place in [0, 500, 1023] { set_kind(edit page, plan, place, 1) }
   page.review(plan)
   expect page.rosters.get(1)?.size == 3
 
@@ -80,6 +85,6 @@ test "a roster follows its values, until they're no longer rare" {
     expect page.rosters.get(1) is some(roster) and roster == page.search(kinds, 1)
   }
 
-  for place in 100..117 { _ = page.set(kinds, place, 1) }
+  for place in 100..117 { set_kind(edit page, plan, place, 1) }
   expect not page.rosters.has(1)
 }

@@ -41,6 +41,13 @@ pub fn Ring.new(bits: PageBits) -> Ring {
   Ring { room: min(first_room, 1 << bits), last_spot: (1 << bits) - 1 }
 }
 
+// The same ring with no values, so that pushing gives each place the spot that it has now.
+pub fn Ring.emptied(self) -> Ring {
+  claim result.size == 0 and result.room == @room and result.is_turned_like(self)
+
+  Ring { ..self, size: 0 }
+}
+
 pub fn Ring.capacity(self) -> Span { @last_spot + 1 }
 
 pub fn Ring.is_full(self) -> Bool { @size == @capacity() }

@@ -7,6 +7,7 @@
 pub module
 
 import ./byte_list
+import ./content { Content }
 import ./kinds { with_constant }
 import ./plan
 
@@ -98,11 +99,9 @@ pub fn UnevenList.each_of<T: Packed, E>(self, kind: Kind, visit: fn(Int, T) fail
 }
 
 pub inline fn UnevenList.push(edit self, value: T) {
-  with_constant(
-    kind_of(value),
-    T.sizes.size,
-    kind => overwrite(edit @bytes.push_slot(T.sizes, kind), value),
-  )
+  with_constant(kind_of(value), T.sizes.size, kind => @bytes.push_content(T.sizes, kind, Packing {
+    value,
+  }))
 }
 
 // Replaces a value with one of any kind. No other value's position changes.
@@ -112,7 +111,7 @@ pub inline fn UnevenList.set(edit self, index: Int, value: T) {
   with_constant(
     kind_of(value),
     T.sizes.size,
-    kind => overwrite(edit @bytes.set_slot(T.sizes, index, kind), value),
+    kind => @bytes.set_content(T.sizes, index, kind, Packing { value }),
   )
 }
 
@@ -120,7 +119,7 @@ pub inline fn UnevenList.set(edit self, index: Int, value: T) {
 pub fn UnevenList.insert(edit self, index: Int, value: T) {
   require 0 <= index <= @size()
 
-  overwrite(edit @bytes.insert_slot(T.sizes, index, kind_of(value)), value)
+  @bytes.insert_content(T.sizes, index, kind_of(value), Packing { value })
 }
 
 pub fn UnevenList.remove(edit self, index: Int) -> ignorable T {
@@ -151,10 +150,16 @@ inline fn kind_of<T: Packed>(value: T) -> Kind {
   kind
 }
 
-// The slot may hold an earlier value, which would show through wherever pack writes nothing.
-inline fn overwrite<T: Packed>(edit payload: [u8], value: T) {
-  payload.fill(0)
-  value.pack(edit payload)
+data Packing<T: Packed> { value: read T }
+
+Packing<T: Packed> is Content {
+  spec fn bytes(self, size: Size) -> [u8] { packed(@value, size) }
+
+  // The slot may hold an earlier value, which would show through wherever pack writes nothing.
+  inline fn write(self, edit payload: [u8]) {
+    payload.fill(0)
+    @value.pack(edit payload)
+  }
 }
 
 // The claims above are written in terms of these definitions, which are never compiled.
@@ -173,4 +178,11 @@ pub spec fn UnevenList.is_planned_for(self, counts: [Int], max_groups: Int) -> B
 // How many of the values are of each kind.
 pub spec fn counts_in<T: Packed>(values: [T]) -> [Int] {
   range_list(0, T.sizes.size).map(kind => values.count(value => value.kind() == kind))
+}
+
+// What pack makes of this many zeros.
+pub spec fn packed<T: Packed>(value: T, size: Size) -> [u8] {
+  var payload = List.filled(size, u8(0))
+  value.pack(edit payload)
+  payload
 }
