@@ -1,9 +1,12 @@
 // A sequence of values that are each a kind and a payload of that kind's size.
 
+part proofs/byte_list
+
+import ./chunks { chunks_are_apart }
 import ./cells { Shape, best_shape }
-import ./content { Content, Copied }
-import ./kinds { Kinds }
-import ./page { Page }
+import ./content { Content, Copied, Value, is_read_from }
+import ./kinds { Kinds, are_constants_for }
+import ./page { Page, around, stored }
 import ./plan { Kind, Plan }
 import ./ring { PageBits, Spot }
 
@@ -22,7 +25,6 @@ Misfit is Shown {
   }
 }
 
-// Every page but the last is full, and none is empty, so a position's high bits are its page.
 pub type ByteList {
   pub readonly plan: Plan,
   pub readonly size: Size = 0,
@@ -30,6 +32,17 @@ pub type ByteList {
   page_bits: PageBits,
   first_shape: Shape,  // What the plan's counts suggest for the first page.
 }
+  claim @first_shape.suits(@plan)
+  claim every page in @pages {
+    page.is_sound(@plan) and page.ring.capacity() == 1 << @page_bits
+  }
+  // Every page but the last is full, and none is empty, so a position's high bits are its page.
+  claim @size <= start_of(@pages.size, @page_bits) < @size + (1 << @page_bits)
+  claim every number, page in @pages {
+    page.ring.size == min(1 << @page_bits, @size - start_of(number, @page_bits))
+  }
+  // A list keeps its plan for life.
+  claim every method { identical(@plan, old @plan) and @page_bits == old @page_bits }
 
 pub fn ByteList.new(take plan: Plan) -> ByteList {
   claim identical(result.plan, plan) and result.size == 0
@@ -45,7 +58,13 @@ fn ByteList.with_pages(take plan: Plan, page_bits: PageBits) -> ByteList {
 pub fn ByteList.is_empty(self) -> Bool { @size == 0 }
 
 pub inline fn ByteList.get(self, index: Int) -> Item? {
+  claim (result is not none) == (0 <= index < @size)
+  claim if result is some(item) {
+    item.kind == @at(index).kind and item.payload == @at(index).payload
+  }
+
   if not (0 <= index < @size) { return none }
+  proof index_is_in_a_page(self, index)
   page = @pages[@page_of(index)]
   spot = page.ring.spot(index)
   kind = page.kind(Kinds(@plan), spot)
@@ -77,6 +96,7 @@ pub fn ByteList.held_bytes(self) -> Size { @pages.sum(page => page.held_bytes(@p
 pub fn ByteList.push(edit self, kind: Kind, payload: [u8]) fails Misfit {
   claim fails == not (old self).fits(kind, payload)
   claim if fails { identical(self, old self) }
+  claim if succeeds { @is_inserted(old self, old @size, Value { kind, payload }) }
 
   @check_fit(kind, payload)
   @push_content([], kind, Copied { source: payload })
@@ -87,6 +107,7 @@ pub fn ByteList.set(edit self, index: Int, kind: Kind, payload: [u8]) fails Misf
   require 0 <= index < @size
   claim fails == not (old self).fits(kind, payload)
   claim if fails { identical(self, old self) }
+  claim if succeeds { @is_replaced(old self, index, Value { kind, payload }) }
 
   @check_fit(kind, payload)
   @set_content([], index, kind, Copied { source: payload })
@@ -98,6 +119,7 @@ pub fn ByteList.insert(edit self, index: Int, kind: Kind, payload: [u8]) fails M
   require 0 <= index <= @size
   claim fails == not (old self).fits(kind, payload)
   claim if fails { identical(self, old self) }
+  claim if succeeds { @is_inserted(old self, index, Value { kind, payload }) }
 
   @check_fit(kind, payload)
   @insert_content([], index, kind, Copied { source: payload })
@@ -106,37 +128,68 @@ pub fn ByteList.insert(edit self, index: Int, kind: Kind, payload: [u8]) fails M
 // Removes a value and closes the gap, which costs as much as inserting it there.
 pub fn ByteList.remove(edit self, index: Int) {
   require 0 <= index < @size
+  claim @is_removed(old self, index)
 
   first = @page_of(index)
+  last_place = @page_size() - 1
+  empties_a_page = @place_in_page(@size - 1) == 0
+  proof index_is_in_a_page(self, index)
+  proof index_is_in_a_page(self, @size - 1)
   @pages[first].remove(Kinds(@plan), @place_in_page(index))
+  proof removal_begins(old self, @pages, index)
   for number in first + 1..@pages.size {
-    @pages[number].hand_over(Kinds(@plan), 0, edit @pages[number - 1], @page_size() - 1)
+    invariant (old self).is_removing(@pages, index, number)
+
+    spec before = @pages
+    @pages[number].hand_over(Kinds(@plan), 0, edit @pages[number - 1], last_place)
+    proof removal_goes_on(old self, before, @pages, index, number)
   }
 
+  proof removal_ends(old self, @pages, index)
   @size -= 1
-  if @place_in_page(@size) == 0 { @pages.pop() }
+  if empties_a_page { @pages.pop() }
 }
 
 // Keeps at most the first size values.
 pub fn ByteList.truncate(edit self, size: Int) {
   require size >= 0
+  claim @is_start_of(old self, min(size, old @size))
 
   if size >= @size { return }
-  @pages.truncate(size.ceil_div(@page_size()))
+  page_count = size.ceil_div(@page_size())
+  proof pages_cover(size, @page_bits)
+  @pages.truncate(page_count)
   @size = min(@size, @pages.size << @page_bits)
-  for index in reverse size..@size { @remove(index) }
+  proof whole_pages_were_dropped(old self, @pages, @size)
+  for index in reverse size..@size {
+    invariant @is_start_of(old self, index)
+      and identical(@plan, old @plan)
+      and @page_bits == old @page_bits
+
+    @remove(index)
+  }
 }
 
 // The internal methods are for an UnevenList, which passes its constant sizes (see kinds.stet).
 
 // Returns f of a value's kind and payload, or none if the index is out of range.
 internal inline fn ByteList.read<R>(self, sizes: [Size], index: Int, f: fn(Kind, [u8]) -> R) -> R? {
+  proved require are_constants_for(@plan, sizes)
+  claim if 0 <= index < @size {
+    result is some(found) and is_read_from(found, @at(index), f)
+  } else {
+    result is none
+  }
+
+  proof index_is_in_a_page(self, index)
   page = try @pages.get(index >> @page_bits)
   page.read(Kinds(@plan, sizes), index, f)
 }
 
 internal inline fn ByteList.walk<E>(self, sizes: [Size], visit: fn(Int, Kind, [u8]) fails E)
     fails E {
+  proved require are_constants_for(@plan, sizes)
+
   for number, page in @pages {
     page.each(Kinds(@plan, sizes), number << @page_bits, @page_after(number), visit)
   }
@@ -148,6 +201,8 @@ internal inline fn ByteList.walk_of<E>(
   kind: Kind,
   visit: fn(Int, [u8]) fails E,
 ) fails E {
+  proved require are_constants_for(@plan, sizes), kind < @plan.layouts.size
+
   for number, page in @pages {
     if page.count_of(kind) == 0 { continue }
     page.each_of(Kinds(@plan, sizes), kind, number << @page_bits, @page_after(number), visit)
@@ -162,6 +217,9 @@ internal inline fn ByteList.push_content<C: Content>(
   kind: Kind,
   content: C,
 ) {
+  proved require are_constants_for(@plan, sizes), kind < @plan.layouts.size
+  claim @is_inserted(old self, old @size, stored(@plan, kind, content))
+
   last = @pages.size - 1
   if last < 0 or not @pages[last].ring.has_spare_room() {
     return @insert_content(sizes, @size, kind, content)
@@ -169,6 +227,7 @@ internal inline fn ByteList.push_content<C: Content>(
 
   @size += 1
   @pages[last].push(Kinds(@plan, sizes), kind, content)
+  proof value_was_pushed(old self, @pages, stored(@plan, kind, content))
 }
 
 internal inline fn ByteList.set_content<C: Content>(
@@ -178,7 +237,12 @@ internal inline fn ByteList.set_content<C: Content>(
   kind: Kind,
   content: C,
 ) {
+  proved require are_constants_for(@plan, sizes), kind < @plan.layouts.size, index < @size
+  claim @is_replaced(old self, index, stored(@plan, kind, content))
+
+  proof index_is_in_a_page(self, index)
   @pages[@page_of(index)].set(Kinds(@plan, sizes), index, kind, content)
+  proof value_was_replaced(old self, @pages, index, stored(@plan, kind, content))
 }
 
 internal inline fn ByteList.insert_content<C: Content>(
@@ -188,34 +252,58 @@ internal inline fn ByteList.insert_content<C: Content>(
   kind: Kind,
   content: C,
 ) {
+  proved require are_constants_for(@plan, sizes), kind < @plan.layouts.size, index <= @size
+  claim @is_inserted(old self, index, stored(@plan, kind, content))
+
   spot = @add_value(index, kind)
+  spec added = self
+  proof index_is_in_a_page(self, index)
   @pages[@page_of(index)].write(Kinds(@plan, sizes), spot, kind, content)
+  proof value_was_replaced(added, @pages, index, stored(@plan, kind, content))
 }
 
 // Returns the new value's spot. Its payload may hold any bytes.
 fn ByteList.add_value(edit self, index: Size, kind: Kind) -> Spot {
-  if @place_in_page(@size) == 0 { @add_page() }
+  proved require index <= @size, kind < @plan.layouts.size
+  claim @is_inserted(old self, index, @at(index)) and @at(index).kind == kind
+  claim @pages.get(page_number(index, @page_bits)) is some(page)
+    and result == page.ring.spot_at(place_in(index, @page_bits))
+
+  first = @page_of(index)
+  place = @place_in_page(index)
+  last_place = @page_size() - 1
+  proof index_is_in_a_page(self, index)
+  proof index_is_in_a_page(self, @size)
+  if @place_in_page(@size) == 0 { @pages.push(@next_page()) }
+  proof insertion_begins(old self, @pages)
 
   // This starts from the end, so that each page has made room before it's handed a value.
-  first = @page_of(index)
   for number in reverse first + 1..@pages.size {
-    @pages[number - 1].hand_over(Kinds(@plan), @page_size() - 1, edit @pages[number], 0)
+    invariant (old self).is_inserting(@pages, number - 1)
+
+    spec before = @pages
+    @pages[number - 1].hand_over(Kinds(@plan), last_place, edit @pages[number], 0)
+    proof insertion_goes_on(old self, before, @pages, number)
   }
 
-  place = @place_in_page(index)
+  spec before = @pages
   @size += 1
-  @pages[first].insert(Kinds(@plan), place, kind)
+  spot = @pages[first].insert(Kinds(@plan), place, kind)
+  proof insertion_ends(old self, before, @pages, index)
+  spot
 }
 
 // A list that has filled a page will probably fill the next, and with similar values.
-fn ByteList.add_page(edit self) {
-  page = if @pages.last() is some(last) {
+fn ByteList.next_page(self) -> Page {
+  claim result.is_sound(@plan)
+    and result.ring.size == 0
+    and result.ring.capacity() == 1 << @page_bits
+
+  if @pages.last() is some(last) {
     Page(@plan, @page_bits, last.shape(), growth: 16)
   } else {
     Page(@plan, @page_bits, @first_shape, growth: 2)
   }
-
-  @pages.push(page)
 }
 
 fn ByteList.check_fit(self, kind: Kind, payload: [u8]) fails Misfit {
@@ -233,6 +321,35 @@ fn ByteList.page_size(self) -> Size { 1 << @page_bits }
 fn ByteList.page_of(self, index: Size) -> Size { index >> @page_bits }
 
 fn ByteList.place_in_page(self, index: Size) -> Size { index & (@page_size() - 1) }
+
+// The claims above are written in terms of these definitions, which are never compiled.
+
+// The value at a position, which is what get returns.
+pub spec fn ByteList.at(self, index: Int) -> Value { value_among(@pages, @plan, @page_bits, index) }
+
+// These four say what a plain list would be after each kind of edit.
+
+pub spec fn ByteList.is_replaced(self, before: ByteList, index: Int, value: Value) -> Bool {
+  @size == before.size and every i in 0..@size {
+    @at(i) == if i == index { value } else { before.at(i) }
+  }
+}
+
+pub spec fn ByteList.is_inserted(self, before: ByteList, index: Int, value: Value) -> Bool {
+  @size == before.size + 1 and every i in 0..@size {
+    @at(i) == if i < index { before.at(i) } else if i == index { value } else { before.at(i - 1) }
+  }
+}
+
+pub spec fn ByteList.is_removed(self, before: ByteList, index: Int) -> Bool {
+  @size == before.size - 1 and every i in 0..@size {
+    @at(i) == before.at(if i < index { i } else { i + 1 })
+  }
+}
+
+pub spec fn ByteList.is_start_of(self, before: ByteList, size: Int) -> Bool {
+  @size == size and every i in 0..@size { @at(i) == before.at(i) }
+}
 
 pub spec fn ByteList.fits(self, kind: Kind, payload: [u8]) -> Bool {
   kind < @plan.layouts.size and payload.size == @plan.layouts[kind].size

@@ -14,24 +14,24 @@ fn list_with(max_groups: Int, page_bits: PageBits, kind_count: Int = 5) -> ByteL
   ByteList.with_pages(Plan(layouts, max_groups), page_bits)
 }
 
-data Value { kind: Kind, payload: List<u8> }
+data Modeled { kind: Kind, payload: List<u8> }
 
 // Values with different serial numbers differ in their payloads, if they have any.
-fn value_of(kind: Kind, serial: Int) -> Value {
-  Value {
+fn value_of(kind: Kind, serial: Int) -> Modeled {
+  Modeled {
     kind,
     payload: List.filled_by(size_of(kind), at => u8.wrap((serial >> (at % 3 * 8)) + at)),
   }
 }
 
-fn owned(item: Item) -> Value { Value { kind: item.kind, payload: copy item.payload } }
+fn owned(item: Item) -> Modeled { Modeled { kind: item.kind, payload: copy item.payload } }
 
-fn expect_same(list: ByteList, model: [Value]) {
+fn expect_same(list: ByteList, model: [Modeled]) {
   expect list.size == model.size and list.is_empty() == model.is_empty()
   for index, value in model { expect list.get(index).map(item => owned(item)) == value }
   expect list.get(-1) is none and list.get(model.size) is none
 
-  var visited = List<Value>()
+  var visited = List<Modeled>()
   list.each((index, item) => {
     expect index == visited.size
     visited.push(owned(item))
@@ -49,13 +49,13 @@ fn expect_same(list: ByteList, model: [Value]) {
 }
 
 // A slot for each value, and three bytes for its tag and locator.
-fn bytes_needed(plan: Plan, values: [Value]) -> Int {
+fn bytes_needed(plan: Plan, values: [Modeled]) -> Int {
   values.sum(value => plan.slot_sizes[plan.groups[value.kind]] + 3)
 }
 
 // However the list was edited, its full pages hold under one and a half times what their values
 // need.
-fn expect_compact(list: ByteList, model: [Value]) {
+fn expect_compact(list: ByteList, model: [Modeled]) {
   for number in 0..model.size / list.page_size() {
     needed = bytes_needed(list.plan, model.chunk(number, list.page_size()))
     expect 2 * list.pages[number].held_bytes(list.plan) < 3 * needed
@@ -70,7 +70,7 @@ type FewBits = Int where 0 <= it <= 3
 // modulo the number of kinds.
 type Step = push(Kind) | set(u32, Kind) | insert(u32, Kind) | remove(u32) | cut_off(u8)
 
-fn take_step(edit list: ByteList, edit model: List<Value>, step: Step, serial: Int) {
+fn take_step(edit list: ByteList, edit model: List<Modeled>, step: Step, serial: Int) {
   kind_count = list.plan.layouts.size
   match step {
     :push(kind) => {
@@ -107,7 +107,7 @@ test "it reads like a plain list given the same edits" (
   bits: FewBits,
   steps: List<Step>,
 ) {
-  var list = list_with(groups, bits), model = List<Value>()
+  var list = list_with(groups, bits), model = List<Modeled>()
   for serial, step in steps {
     take_step(edit list, edit model, step, serial)
     expect_same(list, model)
@@ -121,7 +121,7 @@ test "it reads like a plain list through a long run of edits" (
   bits: FewBits,
   seed: u32,
 ) {
-  var list = list_with(groups, 2 * bits + 1), model = List<Value>(), rng = random.new(seed)
+  var list = list_with(groups, 2 * bits + 1), model = List<Modeled>(), rng = random.new(seed)
   for serial in 0..600 {
     pick = u32(rng.below(1000))
     kind = Kind(rng.below(5))
@@ -153,7 +153,7 @@ test "it reads like a plain list while the usual kind changes" (
   favorites: [KnownKind; 3],
   seed: u32,
 ) {
-  var list = list_with(groups, bits + 5), model = List<Value>(), rng = random.new(seed)
+  var list = list_with(groups, bits + 5), model = List<Modeled>(), rng = random.new(seed)
   for phase, favorite in favorites {
     for turn in 0..400 {
       pick = u32(rng.below(1000))
@@ -179,7 +179,7 @@ test "it reads like a plain list when some kinds are rare" (
   usual: KnownKind,
   seed: u32,
 ) {
-  var list = list_with(groups, 9), model = List<Value>(), rng = random.new(seed)
+  var list = list_with(groups, 9), model = List<Modeled>(), rng = random.new(seed)
   one_in = 10 << rng.below(5)
   for serial in 0..1100 {
     kind = if rng.below(one_in) == 0 { Kind(rng.below(5)) } else { usual }
@@ -204,7 +204,7 @@ test "it reads like a plain list when some kinds are rare" (
 test "it reads like a plain list when a full page has many kinds" {
   set_time_limit(120s)
   (kind_count, usual, rare) = each((256, 0, 6), (256, 255, 63), (129, 70, 0))
-  var list = list_with(3, 14, kind_count), model = List<Value>(), rng = random.new(rare)
+  var list = list_with(3, 14, kind_count), model = List<Modeled>(), rng = random.new(rare)
   for serial in 0..16_400 {
     kind = if serial % 64 == 0 { serial / 64 } else { usual }
     take_step(edit list, edit model, :push(u8.wrap(kind)), serial)
@@ -244,7 +244,7 @@ test "a value that doesn't fit its kind is refused, and changes nothing" {
 }
 
 test "a full page can have all of its values in one group" {
-  var list = ByteList(list_with(1, 0).plan), model = List<Value>()
+  var list = ByteList(list_with(1, 0).plan), model = List<Modeled>()
   for serial in 0..65_540 { take_step(edit list, edit model, :push(0), serial) }
   expect list.pages.size == 2
 
@@ -260,7 +260,7 @@ test "a full page can have all of its values in one group" {
 }
 
 test "a change of kind leaves every other value where it was" {
-  var list = list_with(each(1, 2, 4), 2), model = List<Value>()
+  var list = list_with(each(1, 2, 4), 2), model = List<Modeled>()
   for serial in 0..10 {
     take_step(edit list, edit model, :push(Kind(serial % 5)), serial)
   }
@@ -272,7 +272,7 @@ test "a change of kind leaves every other value where it was" {
 }
 
 test "a value can change kind more often than a page has locators" {
-  var list = ByteList(list_with(4, 0).plan), model = List<Value>()
+  var list = ByteList(list_with(4, 0).plan), model = List<Modeled>()
   for serial in 0..2 { take_step(edit list, edit model, :push(0), serial) }
   for serial in 0..140_000 {
     take_step(edit list, edit model, :set(0, Kind(serial % 2)), serial)
@@ -282,7 +282,7 @@ test "a value can change kind more often than a page has locators" {
 }
 
 test "a walk finds a lone value at either edge of a block of tags or a page" {
-  var list = list_with(1, 7), model = List<Value>()
+  var list = list_with(1, 7), model = List<Modeled>()
   lone = each(0, 63, 64, 127, 128, 191, 192, 199)
   for index in 0..200 {
     take_step(edit list, edit model, :push(if index == lone { 2 } else { 0 }), index)
@@ -320,15 +320,15 @@ test "a walk over a rare kind stops at its closure's first failure" {
 
 test "a plan may have just one kind, which needs no tag" {
   size = each(0, 1, 8, 100)
-  var list = ByteList.with_pages(Plan([Layout { size, count: 1 }], 1), 7), model = List<Value>()
+  var list = ByteList.with_pages(Plan([Layout { size, count: 1 }], 1), 7), model = List<Modeled>()
   for serial in 0..300 {
-    model.insert(serial / 3, Value { kind: 0, payload: List.filled(size, u8.wrap(serial)) })
+    model.insert(serial / 3, Modeled { kind: 0, payload: List.filled(size, u8.wrap(serial)) })
     list.insert(serial / 3, 0, model[serial / 3].payload)
   }
 
-  var walked = List<Value>()
+  var walked = List<Modeled>()
   list.each((_, item) => walked.push(owned(item)))
-  list.each_of(0, (_, payload) => walked.push(Value { kind: 0, payload: copy payload }))
+  list.each_of(0, (_, payload) => walked.push(Modeled { kind: 0, payload: copy payload }))
   expect walked == model + model
 }
 
@@ -343,7 +343,7 @@ test "all 256 kinds can be stored" {
 }
 
 test "full pages that were only pushed to hold four bits and a cell for each value, and the larger slots" {
-  var list = list_with(4, 7), model = List<Value>()
+  var list = list_with(4, 7), model = List<Modeled>()
   for serial in 0..1024 {
     take_step(edit list, edit model, :push(if serial % 64 == 0 { 2 } else { 0 }), serial)
   }
@@ -352,7 +352,7 @@ test "full pages that were only pushed to hold four bits and a cell for each val
 }
 
 test "large values that have come and gone leave little behind" {
-  var list = list_with(4, 7), model = List<Value>()
+  var list = list_with(4, 7), model = List<Modeled>()
   for serial in 0..1000 { take_step(edit list, edit model, :push(0), serial) }
   for kind in [Kind(2), 0] {
     for index in 0..1000 {
@@ -365,7 +365,7 @@ test "large values that have come and gone leave little behind" {
 }
 
 test "large values that pass through a page leave little behind" {
-  var list = list_with(4, 5), model = List<Value>()
+  var list = list_with(4, 5), model = List<Modeled>()
   for serial in 0..32 { take_step(edit list, edit model, :push(2), serial) }
   for serial in 0..128 { take_step(edit list, edit model, :insert(0, 0), serial) }
   expect_compact(list, model)
@@ -388,7 +388,7 @@ table kind_at(turn: Int, usual: Kind) -> Kind {
   _      | _ => usual
 }
 
-fn full_page_after(history: History, groups: Int, model: [Value]) -> ByteList {
+fn full_page_after(history: History, groups: Int, model: [Modeled]) -> ByteList {
   var list = list_with(groups, 16)
   large = value_of(2, 0)
   if history is :all_removed {

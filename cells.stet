@@ -18,9 +18,13 @@ pub data Shape { width: Width, common: Common }
 
 // The shape for this many values of each kind.
 pub fn best_shape(plan: Plan, counts: [Size]) -> Shape {
+  claim result.suits(plan)
+
   width = best_width(plan, counts)
   var common: Common = no_common
   for kind, count in counts {
+    invariant Shape { width, common }.suits(plan)
+
     if fits(plan, kind, width) and (common == no_common or count > counts[common]) { common = kind }
   }
 
@@ -63,4 +67,8 @@ fn bytes_saved(plan: Plan, counts: [Size], width: Width) -> i128 {
   }
 
   saved
+}
+
+pub spec fn Shape.suits(self, plan: Plan) -> Bool {
+  @common == no_common or (@common < plan.layouts.size and plan.layouts[@common].size <= @width)
 }

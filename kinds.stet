@@ -8,17 +8,25 @@ import ./plan { Kind, Plan }
 import ./tags { TagBits, bits_for }
 
 // constant_sizes has the sizes in the plan, or is empty if they're only known as the program runs.
-pub data Kinds { plan: read Plan, constant_sizes: [Size] }
+pub type Kinds { pub readonly plan: read Plan, pub readonly constant_sizes: [Size] }
+  claim are_constants_for(@plan, @constant_sizes)
 
 pub inline fn Kinds.new(plan: Plan, constant_sizes: [Size] = []) -> Kinds {
+  proved require are_constants_for(plan, constant_sizes)
+  claim identical(result.plan, plan) and result.constant_sizes == constant_sizes
+
   Kinds { plan, constant_sizes }
 }
 
 pub inline fn Kinds.size_of(self, kind: Kind) -> Size {
+  claim kind < @plan.layouts.size and result == @plan.size_of(kind)
+
   if @constant_sizes.is_empty() { @plan.layouts[kind].size } else { @constant_sizes[kind] }
 }
 
 pub inline fn Kinds.tag_bits(self) -> TagBits {
+  claim result == bits_of(@plan)
+
   bits_for(if @constant_sizes.is_empty() { @plan.layouts.size } else { @constant_sizes.size })
 }
 
@@ -36,4 +44,26 @@ pub inline fn with_constant<R, E>(kind: Int, count: Size, f: fn(Kind) -> R fails
   if count == 7 or kind < 7 { return f(6) }
   if count == 8 or kind < 8 { return f(7) }
   f(Kind(kind))
+}
+
+// The claims of the storage are written in terms of these definitions, which are never compiled.
+
+pub spec fn are_constants_for(plan: Plan, sizes: [Size]) -> Bool {
+  sizes.is_empty()
+    or (sizes.size == plan.layouts.size
+      and every kind, size in sizes { size == plan.layouts[kind].size })
+}
+
+// The fewest bits that can tell the plan's kinds apart.
+pub spec fn bits_of(plan: Plan) -> TagBits {
+  opaque
+
+  claim plan.layouts.size <= 1 << result
+  claim result == 0 or plan.layouts.size > 1 << (result - 1)
+
+  for bits in 0..8 {
+    if plan.layouts.size <= 1 << bits { return bits }
+  }
+
+  8
 }

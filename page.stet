@@ -1,17 +1,24 @@
 // A stretch of the sequence, with a slab of its own for each size group. A page holds at most
 // 65,536 values, which is what lets a locator be two bytes however long the sequence is.
 
-part walks
+part walks, proofs/page
 
 import masks
 import ./cells { Shape, Width, best_shape, bytes_needed, fits }
-import ./content { Content, Copied }
-import ./kinds { Kinds, with_constant }
+import ./chunks {
+  chunk_at, chunks_are_apart, chunks_are_kept, chunks_were_copied, one_chunk_was_written,
+}
+import ./content { Content, Copied, Value, is_read_from }
+import ./kinds { Kinds, bits_of, with_constant }
 import ./plan { Kind, Plan }
-import ./ring { Move, PageBits, Ring, Shift, Spot }
-import ./rosters { Entry, Roster, Rosters, most_entries }
-import ./slab { Locator, Slab, locator_size }
-import ./tags { Block, Common, Tags, block_size, kind_in, lanes_between, no_common }
+import ./ring { Move, PageBits, Ring, Shift, Spot, Stretch }
+import ./rosters {
+  Entry, Roster, Rosters, follows, is_in_order, locator_in, most_entries, unlisted,
+}
+import ./slab { Locator, Slab, locator_size, taken_slot_is_there }
+import ./tags { Block, Common, Tags, block_size, flagged, kind_in, lanes_between, no_common }
+
+type Growth = Int where 2 <= it <= 16
 
 // The tags and cells are in the ring's spots, and a slab's slots are in any order. Each method has
 // to be given the plan that the page was made with.
@@ -23,12 +30,15 @@ pub type Page {
   cells: List<u8>,
   slabs: List<Slab>,
   rosters: Rosters = Rosters(),
-  growth: Int,               // What its room is multiplied by when it runs out.
+  growth: Growth,            // What its room is multiplied by when it runs out.
   credit: Int = 0,           // How many more bytes may be vacated before its next review.
   is_settled: Bool = false,  // Whether it was full at its last review.
 }
 
-pub fn Page.new(plan: Plan, bits: PageBits, shape: Shape, growth: Int) -> Page {
+pub fn Page.new(plan: Plan, bits: PageBits, shape: Shape, growth: Growth) -> Page {
+  proved require shape.suits(plan)
+  claim result.is_sound(plan) and result.ring.size == 0 and result.ring.capacity() == 1 << bits
+
   ring = Ring(bits)
   Page {
     ring,
@@ -45,10 +55,18 @@ pub fn Page.new(plan: Plan, bits: PageBits, shape: Shape, growth: Int) -> Page {
 pub fn Page.shape(self) -> Shape { Shape { width: @width, common: @tags.common } }
 
 pub inline fn Page.kind(self, kinds: Kinds, spot: Spot) -> Kind {
+  claim result == @kind_in(kinds.plan, spot)
+
   @tags.kind(kinds.tag_bits(), spot)
 }
 
 pub inline fn Page.payload(self, kinds: Kinds, spot: Spot, kind: Kind) -> [u8] {
+  spec plan = kinds.plan
+  claim if @is_sound(plan) and @uses(spot) and kind == @kind_in(plan, spot) {
+    result == @value_in(plan, spot).payload
+  }
+
+  proof if @is_sound(plan) and @uses(spot) { payload_is_there(self, plan, spot) }
   size = kinds.size_of(kind)
   if size <= @width { return @cell(spot, size) }
   @slabs[kinds.plan.groups[kind]].payload(@locator(spot), size)
@@ -58,7 +76,17 @@ pub inline fn Page.payload(self, kinds: Kinds, spot: Spot, kind: Kind) -> [u8] {
 // at random overlap their waits for memory, and the fewer instructions each takes, the more of them
 // do.
 pub inline fn Page.read<R>(self, kinds: Kinds, place: Int, f: fn(Kind, [u8]) -> R) -> R? {
+  spec plan = kinds.plan
+  spec at = place & (@ring.capacity() - 1)
+  proved require @is_sound(plan)
+  claim if at < @ring.size {
+    result is some(found) and is_read_from(found, @value_at(plan, at), f)
+  } else {
+    result is none
+  }
+
   spot = @ring.spot(place)
+  proof if @uses(spot) { payload_is_there(self, plan, spot) }
   count = kinds.constant_sizes.size
   if @tags.is_common(spot) {
     return with_constant(@tags.common, count, kind => f(kind, @cell(spot, kinds.size_of(kind))))
@@ -82,12 +110,31 @@ pub fn Page.held_bytes(self, plan: Plan) -> Size {
 
 // The page has to have room, since this doesn't grow or settle it.
 pub inline fn Page.push<C: Content>(edit self, kinds: Kinds, kind: Kind, content: C) {
+  spec plan = kinds.plan
+  proved require @is_sound(plan), @ring.size < @ring.room, kind < plan.layouts.size
+  claim @is_sound(plan) and @ring.is_turned_like(old @ring) and @ring.room == old @ring.room
+  claim @ring.size == old @ring.size + 1
+  claim @value_at(plan, old @ring.size) == stored(plan, kind, content)
+  claim every place in 0..old @ring.size {
+    @value_at(plan, place) == (old self).value_at(plan, place)
+  }
+
   spot = @ring.push()
+  proof pushing_opens_a_gap(old self, self, plan)
   @occupy(kinds, spot, kind)
   @write(kinds, spot, kind, content)
 }
 
 pub inline fn Page.set<C: Content>(edit self, kinds: Kinds, place: Int, kind: Kind, content: C) {
+  spec plan = kinds.plan
+  spec changed = place & (old @ring.capacity() - 1)
+  proved require @is_sound(plan), changed < @ring.size, kind < plan.layouts.size
+  claim @is_sound(plan) and @ring == old @ring
+  claim every at in 0..@ring.size {
+    @value_at(plan, at)
+      == if at == changed { stored(plan, kind, content) } else { (old self).value_at(plan, at) }
+  }
+
   // The flag says whether the planes are needed, but waiting for it would mean two waits in a row.
   spot = @ring.spot(place)
   @cells.prefetch(spot * @width)
@@ -102,16 +149,36 @@ pub inline fn Page.set<C: Content>(edit self, kinds: Kinds, place: Int, kind: Ki
 
 // Overwrites the payload in a spot that already has this kind.
 pub inline fn Page.write<C: Content>(edit self, kinds: Kinds, spot: Spot, kind: Kind, content: C) {
+  spec plan = kinds.plan
+  proved require @is_sound(plan), @uses(spot), kind == @kind_in(plan, spot)
+  claim @is_sound(plan) and @ring == old @ring
+  claim @value_in(plan, spot) == stored(plan, kind, content)
+  claim @keeps_values_of(old self, plan, spot)
+
   size = kinds.size_of(kind)
-  if kind == @tags.common or size <= @width { return content.write(edit @cell(spot, size)) }
-  content.write(edit @slabs[kinds.plan.groups[kind]].payload(@locator(spot), size))
+  if kind == @tags.common or size <= @width {
+    content.write(edit @cell(spot, size))
+    proof cell_was_written(old self, self, plan, spot, content.bytes(size))
+  } else {
+    content.write(edit @slabs[kinds.plan.groups[kind]].payload(@locator(spot), size))
+    proof slot_was_written(old self, self, plan, spot, content.bytes(size))
+  }
 }
 
 // Adds a value before the one at this place, and returns its spot. The caller then has to write its
 // payload.
 pub fn Page.insert(edit self, kinds: Kinds, place: Int, kind: Kind) -> Spot {
+  spec plan = kinds.plan
+  proved require @is_sound(plan),
+    0 <= place <= @ring.size < @ring.capacity(),
+    kind < plan.layouts.size
+  claim @is_sound(plan) and @ring.capacity() == old @ring.capacity()
+
+  claim result == @ring.spot_at(place) and @kind_in(plan, result) == kind
+  claim @has_inserted(old self, plan, place, @value_at(plan, place))
+
   if @ring.size == @ring.room { @grow(kinds.plan) }
-  @shift(kinds, @ring.open(place))
+  @open_gap(kinds, place)
   spot = @ring.spot(place)
   @occupy(kinds, spot, kind)
   if @ring.is_full() { @settle(kinds.plan) }
@@ -120,12 +187,35 @@ pub fn Page.insert(edit self, kinds: Kinds, place: Int, kind: Kind) -> Spot {
 
 // This frees no memory. Any page but the last is filled again at once, and frees it then.
 pub fn Page.remove(edit self, kinds: Kinds, place: Int) {
+  spec plan = kinds.plan
+  proved require @is_sound(plan), 0 <= place < @ring.size
+  claim @is_sound(plan)
+    and @ring.capacity() == old @ring.capacity()
+    and @ring.size == old @ring.size - 1
+  claim every at in 0..@ring.size {
+    @value_at(plan, at) == (old self).value_at(plan, around(place, at))
+  }
+
   @vacate(kinds, @ring.spot(place))
-  @shift(kinds, @ring.close(place))
+  @close_gap(kinds, place)
 }
 
 // Moves one of this page's values to a place in another page, which mustn't be full.
 pub fn Page.hand_over(edit self, kinds: Kinds, place: Int, edit other: Page, other_place: Int) {
+  spec plan = kinds.plan
+  proved require @is_sound(plan), 0 <= place < @ring.size
+  proved require other.is_sound(plan), 0 <= other_place <= other.ring.size < other.ring.capacity()
+  claim @is_sound(plan)
+    and @ring.capacity() == old @ring.capacity()
+    and @ring.size == old @ring.size - 1
+  claim every at in 0..@ring.size {
+    @value_at(plan, at) == (old self).value_at(plan, around(place, at))
+  }
+
+  claim other.is_sound(plan) and other.ring.capacity() == old other.ring.capacity()
+
+  claim other.has_inserted(old other, plan, other_place, (old self).value_at(plan, place))
+
   spot = @ring.spot(place)
   kind = @kind(kinds, spot)
   other_spot = other.insert(kinds, other_place, kind)
@@ -139,21 +229,40 @@ inline fn Page.cell(self, spot: Spot, size: Size) -> edit [u8] {
   @cells[start..start + size]
 }
 
-inline fn Page.locator(self, spot: Spot) -> Locator { @cell(spot, locator_size).load_le16(0) }
+inline fn Page.locator(self, spot: Spot) -> Locator {
+  claim if spot < @ring.room and @ring.room * @width <= @cells.size { result == @locator_of(spot) }
+
+  proof chunks_are_apart(spot, @ring.room, @width)
+  @cell(spot, locator_size).load_le16(0)
+}
 
 // Puts a value in a spot that's not in use. Its payload may hold any bytes.
 inline fn Page.occupy(edit self, kinds: Kinds, spot: Spot, kind: Kind) {
+  spec plan = kinds.plan
+  proved require @uses(spot), @is_sound_but_for(plan, spot), kind < plan.layouts.size
+  claim @is_sound(plan) and @ring == old @ring and @kind_in(plan, spot) == kind
+  claim @keeps_values_of(old self, plan, spot)
+
   size = kinds.size_of(kind)
   is_common = kind == @tags.common
   @tags.put(kinds.tag_bits(), spot, kind)
+  proof spot_is_counted(self, old self, plan, spot)
   if is_common { return }
 
   @counts[kind] += 1
-  if size <= @width { return @enroll(kind, spot, 0) }
+  if size <= @width {
+    @enroll(kind, spot, 0)
+    proof spot_is_counted(self, old self, plan, spot)
+    return
+  }
 
   locator = @slabs[kinds.plan.groups[kind]].allocate()
   @enroll(kind, spot, locator)
   @cell(spot, locator_size).store_le16(0, locator)
+  proof chunks_are_apart(spot, @ring.room, @width)
+  proof one_chunk_was_written(old @cells, @cells, spot, @width)
+  prove @locator_of(spot) == locator
+  proof spot_is_counted(self, old self, plan, spot)
 }
 
 inline fn Page.enroll(edit self, kind: Kind, spot: Spot, locator: Locator) {
@@ -163,9 +272,15 @@ inline fn Page.enroll(edit self, kind: Kind, spot: Spot, locator: Locator) {
 }
 
 inline fn Page.vacate(edit self, kinds: Kinds, spot: Spot) {
+  spec plan = kinds.plan
+  proved require @is_sound(plan), @uses(spot)
+  claim @is_sound_but_for(plan, spot) and @ring == old @ring
+  claim @keeps_values_of(old self, plan, spot)
+
   if @tags.is_common(spot) {
     @tags.clear(spot)
     @credit -= @width
+    proof spot_is_counted(old self, self, plan, spot)
     return
   }
 
@@ -179,31 +294,82 @@ inline fn Page.vacate(edit self, kinds: Kinds, spot: Spot) {
     slab.release(locator)
     @credit -= slab.slot_size
   }
+
+  proof spot_is_counted(old self, self, plan, spot)
+}
+
+// Adds a place whose spot isn't in use.
+inline fn Page.open_gap(edit self, kinds: Kinds, place: Int) {
+  spec plan = kinds.plan
+  proved require @is_sound(plan), 0 <= place <= @ring.size < @ring.room
+  claim @is_sound_but_for(plan, @ring.spot_at(place))
+  claim @ring.capacity() == old @ring.capacity()
+  claim @has_inserted(old self, plan, place, @value_at(plan, place))
+
+  shift = @ring.open(place)
+  spec turned = self
+  @shift(kinds, shift)
+  proof gap_was_opened(old self, turned, self, plan, place, shift)
+}
+
+// Removes a place whose spot isn't in use.
+inline fn Page.close_gap(edit self, kinds: Kinds, place: Int) {
+  spec plan = kinds.plan
+  proved require 0 <= place < @ring.size, @is_sound_but_for(plan, @ring.spot_at(place))
+  claim @is_sound(plan)
+  claim @ring.capacity() == old @ring.capacity() and @ring.size == old @ring.size - 1
+  claim every at in 0..@ring.size {
+    @value_at(plan, at) == (old self).value_at(plan, around(place, at))
+  }
+
+  shift = @ring.close(place)
+  spec turned = self
+  @shift(kinds, shift)
+  proof gap_was_closed(old self, turned, self, plan, place, shift)
 }
 
 fn Page.shift(edit self, kinds: Kinds, shift: Shift) {
+  spec plan = kinds.plan
+  proved require @has_shape(plan), @can_shift(plan, shift)
+  claim @has_shifted(old self, plan, shift) and @has_rosters_shifted(old self, shift)
+
   @rosters.shift(@ring, shift)
   var left = shift.count
   while left > 0 {
     decreases left
+    invariant 0 <= left <= shift.count and @has_rosters_shifted(old self, shift)
+    invariant @has_shifted(old self, plan, done_part(shift, left))
 
     Move { from, to, count } = @ring.next_move(shift, left)
+    spec before = self
     @tags.move(kinds.tag_bits(), from, to, count)
     @cells.copy_items(from * @width, to * @width, count * @width)
+    proof chunks_were_copied(before.cells, @cells, from, to, count, @width)
+    proof shift_goes_on(old self, before, self, plan, shift, left, Move { from, to, count })
     left -= count
   }
 }
 
 // The review comes first, so that cells of the wrong width aren't multiplied.
 fn Page.grow(edit self, plan: Plan) {
+  proved require @is_sound(plan), @ring.size < @ring.capacity()
+  claim @is_sound(plan) and @keeps_values_of(old self, plan, no_gap)
+  claim @ring.is_turned_like(old @ring) and @ring.size == old @ring.size and @ring.size < @ring.room
+
   @review(plan)
+  spec before = self
   @ring.grow(@growth)
   @tags.grow(Kinds(plan).tag_bits(), @ring.room)
   @cells.grow_to(cells_size(@ring, @width), 0)
+  proof chunks_are_kept(before.cells, @cells, before.ring.room, @width)
+  prove @tags_in_order(plan, no_gap) == before.tags_in_order(plan, no_gap)
 }
 
 // Frees what a full page has no use for. A page that's only handed a value skips this.
 inline fn Page.settle(edit self, plan: Plan) {
+  proved require @is_sound(plan)
+  claim @is_sound(plan) and @ring == old @ring and @keeps_values_of(old self, plan, no_gap)
+
   if @credit < 0 or not @is_settled { @review(plan) }
 }
 
@@ -212,6 +378,9 @@ inline fn Page.settle(edit self, plan: Plan) {
 // go unchecked until a sixteenth of it has been vacated. With a slab's spare eighth, that keeps it
 // under one and a half times what it needs.
 fn Page.review(edit self, plan: Plan) {
+  proved require @is_sound(plan)
+  claim @is_sound(plan) and @ring == old @ring and @keeps_values_of(old self, plan, no_gap)
+
   counts = List.filled_by(@counts.size, kind => @count_of(kind))
   best = best_shape(plan, counts)
   needed = bytes_needed(plan, counts, best.width)
@@ -223,13 +392,30 @@ fn Page.review(edit self, plan: Plan) {
   @credit = needed / 16 + allowance(@ring)
   @is_settled = @ring.is_full()
   if @is_settled {
-    for edit slab in @slabs { slab.settle() }
+    spec before = self
+    for done, edit slab in @slabs {
+      invariant @slabs.size == before.slabs.size and every group in 0..@slabs.size {
+        if group < done {
+          @slabs[group].keeps_slots_of(before.slabs[group], -1)
+        } else {
+          identical(@slabs[group], before.slabs[group])
+        }
+      }
+
+      slab.settle()
+    }
+
     @list_rare_kinds(plan)
   }
 }
 
 fn Page.list_rare_kinds(edit self, plan: Plan) {
+  proved require @is_sound(plan)
+  claim @is_sound(plan) and @ring == old @ring and @keeps_values_of(old self, plan, no_gap)
+
   for number in 0..@counts.size {
+    invariant identical(self, Page { ..old self, rosters: @rosters }) and @is_sound(plan)
+
     kind = Kind(number)
     is_rare = kind != @tags.common and 0 < @counts[kind] <= most_entries(@ring, @counts.size)
     if is_rare and not @rosters.has(kind) { @rosters.start(kind, @search(Kinds(plan), kind)) }
@@ -244,6 +430,9 @@ fn allowance(ring: Ring) -> Int { ring.capacity() / 16 }
 
 // Moves the values to new cells, and to new slabs with no vacant slots. Their spots don't change.
 fn Page.repack(edit self, plan: Plan, shape: Shape) {
+  proved require @is_sound(plan), shape.suits(plan)
+  claim @is_sound(plan) and @ring == old @ring and @keeps_values_of(old self, plan, no_gap)
+
   var in_slabs = List.filled(@slabs.size, 0)
   for kind in 0..@counts.size {
     if not fits(plan, kind, shape.width) { in_slabs[plan.groups[kind]] += @count_of(kind) }
@@ -264,10 +453,53 @@ fn Page.repack(edit self, plan: Plan, shape: Shape) {
 
   kinds = Kinds(plan)
   for place in 0..@ring.size {
+    invariant packed.is_sound(plan) and packed.ring.is_turned_like(@ring)
+    invariant packed.ring.size == place and packed.ring.room == @ring.room
+    invariant every at in 0..place { packed.value_at(plan, at) == @value_at(plan, at) }
+
     spot = @ring.spot(place)
     kind = @kind(kinds, spot)
     packed.push(kinds, kind, Copied { source: @payload(kinds, spot, kind) })
   }
 
+  prove every spot: Int {
+    if @uses(spot) {
+      packed.value_at(plan, @ring.place_of(spot)) == @value_in(plan, spot)
+    }
+  }
+
   self = packed
+}
+
+// The claims above are written in terms of these definitions, and of those in proofs/page.stet.
+
+pub spec fn Page.is_sound(self, plan: Plan) -> Bool {
+  opaque
+
+  @is_sound_but_for(plan, no_gap)
+}
+
+pub spec fn Page.value_at(self, plan: Plan, place: Int) -> Value {
+  @value_in(plan, @ring.spot_at(place))
+}
+
+pub spec fn Page.has_inserted(self, before: Page, plan: Plan, place: Int, value: Value) -> Bool {
+  @ring.size == before.ring.size + 1 and every at in 0..@ring.size {
+    @value_at(plan, at)
+      == if at == place {
+        value
+      } else {
+        before.value_at(plan, if at < place { at } else { at - 1 })
+      }
+  }
+}
+
+// The value that an edit stores.
+pub spec fn stored<C: Content>(plan: Plan, kind: Int, content: C) -> Value {
+  Value { kind, payload: content.bytes(plan.size_of(kind)) }
+}
+
+// The position of an item once there's a gap among them.
+pub spec fn around(gap: Int, at: Int) -> Int {
+  if at < gap { at } else { at + 1 }
 }

@@ -158,6 +158,10 @@ pub spec fn Plan.is_optimal(self, max_groups: Int) -> Bool {
     }
 }
 
+pub spec fn Plan.size_of(self, kind: Int) -> Size { @layouts.get(kind)?.size else 0 }
+
+pub spec fn Plan.group_of(self, kind: Int) -> Size { @groups.get(kind) else 0 }
+
 pub spec fn is_ascending(slots: [Size]) -> Bool {
   every j in 0..slots.size {
     every i in 0..j { slots[i] < slots[j] }

@@ -80,10 +80,7 @@ pub fn Ring.stretches(self) -> [Stretch; 2] {
   claim result[0].start + result[0].offset == 0
   claim result[1].start + result[1].offset == result[0].end + result[0].offset
   claim result[1].end + result[1].offset == @size
-  claim every stretch in result {
-    stretch.start <= stretch.end <= @room
-      and every spot in stretch.start..stretch.end { @spot_at(spot + stretch.offset) == spot }
-  }
+  claim @has_stretch(result[0]) and @has_stretch(result[1])
 
   start = @start
   end = min(start + @size, @capacity())
@@ -115,16 +112,7 @@ pub inline fn Ring.push(edit self) -> Spot {
 // side, if the ring can turn.
 pub fn Ring.open(edit self, place: Int) -> Shift {
   proved require 0 <= place <= @size < @room
-  claim @size == old @size + 1 and @room == old @room and @capacity() == (old self).capacity()
-  claim (@is_turned_like(old self)
-      and result.from == place
-      and result.to == place + 1
-      and result.count == old @size - place)
-    or (@spot_at(1) == (old self).spot_at(0)
-      and result.from == 1
-      and result.to == 0
-      and result.count == place
-      and place < old @size)
+  claim @was_opened(old self, place, result)
 
   after = @size - place
   @size += 1
@@ -137,16 +125,7 @@ pub fn Ring.open(edit self, place: Int) -> Shift {
 // Removes a place, and says which values have to close the gap.
 pub fn Ring.close(edit self, place: Int) -> Shift {
   proved require 0 <= place < @size
-  claim @size == old @size - 1 and @room == old @room and @capacity() == (old self).capacity()
-  claim (@is_turned_like(old self)
-      and result.from == place + 1
-      and result.to == place
-      and result.count == @size - place)
-    or (@spot_at(0) == (old self).spot_at(1)
-      and result.from == -1
-      and result.to == 0
-      and result.count == place
-      and place < @size)
+  claim @was_closed(old self, place, result)
 
   @size -= 1
   after = @size - place
@@ -163,7 +142,7 @@ pub inline fn Ring.next_move(self, shift: Shift, left: Int) -> Move {
   spec first = if shift.to > shift.from { left - result.count } else { shift.count - left }
   claim 0 < result.count <= left
   claim result.from == @spot_at(shift.from + first) and result.to == @spot_at(shift.to + first)
-  claim max(result.from, result.to) + result.count <= @capacity()
+  claim max(result.from, result.to) + result.count <= @room
 
   if shift.to > shift.from {
     from_end = @spot(shift.from + left - 1) + 1
@@ -195,17 +174,90 @@ pub spec fn Ring.is_turned_like(self, other: Ring) -> Bool {
   @start == other.start and @last_spot == other.last_spot
 }
 
+// Either the values from this place on have to move up, or the ring has turned and those before it
+// have to move down.
+pub spec fn Ring.was_opened(self, before: Ring, place: Int, shift: Shift) -> Bool {
+  @size == before.size + 1
+    and @room == before.room
+    and @last_spot == before.last_spot
+    and if shift.to > shift.from {
+      @start == before.start
+        and shift.from == place
+        and shift.to == place + 1
+        and shift.count == before.size - place
+    } else {
+      @start == before.spot_at(-1)
+        and shift.from == 1
+        and shift.to == 0
+        and shift.count == place
+        and @room == @capacity()
+    }
+}
+
+// Either the values after this place have to move down, or the ring has turned and those before it
+// have to move up.
+pub spec fn Ring.was_closed(self, before: Ring, place: Int, shift: Shift) -> Bool {
+  @size == before.size - 1
+    and @room == before.room
+    and @last_spot == before.last_spot
+    and if shift.to < shift.from {
+      @start == before.start
+        and shift.from == place + 1
+        and shift.to == place
+        and shift.count == @size - place
+    } else {
+      @start == before.spot_at(1)
+        and shift.from == -1
+        and shift.to == 0
+        and shift.count == place
+        and @room == @capacity()
+    }
+}
+
 // The shift is by one place, and doesn't go all the way around.
 pub spec fn Ring.can_shift(self, shift: Shift) -> Bool {
   (shift.to == shift.from + 1 or shift.to == shift.from - 1)
     and shift.to >= 0
     and shift.count >= 0
-    and max(shift.from, shift.to) + shift.count <= @capacity()
+    and max(shift.from, shift.to) + shift.count <= @room
+    and (shift.from >= 0 or shift.count == 0 or @room == @capacity())
     and shift.count < @capacity()
 }
 
 // Where a shift takes the value in this spot.
 pub spec fn Ring.after_shift(self, shift: Shift, spot: Int) -> Int {
+  opaque
+
   offset = wrapped(spot - @spot_at(shift.from), @last_spot + 1)
   if offset < shift.count { @spot_at(shift.to + offset) } else { spot }
+}
+
+// The place that a shift moves into, which had no value, and the one that it leaves without.
+pub spec fn Shift.entered(self) -> Int {
+  if @to > @from { @to + @count - 1 } else { @to }
+}
+
+pub spec fn Shift.vacated(self) -> Int {
+  if @to > @from { @from } else { @from + @count - 1 }
+}
+
+// Where the value in this spot was before a shift.
+pub spec fn Ring.before_shift(self, shift: Shift, spot: Int) -> Int {
+  opaque
+
+  place = @place_of(spot)
+  if shift.to <= place < shift.to + shift.count {
+    @spot_at(place - shift.to + shift.from)
+  } else {
+    spot
+  }
+}
+
+// The stretch's spots are all in use, and its offset gives their places.
+pub spec fn Ring.has_stretch(self, stretch: Stretch) -> Bool {
+  stretch.start <= stretch.end <= @room
+    and 0 <= stretch.start + stretch.offset
+    and stretch.end + stretch.offset <= @size
+    and (stretch.start == stretch.end or stretch.offset == @place_of(stretch.start) - stretch.start)
+    and (stretch.start == stretch.end or stretch.start >= @start or stretch.end <= @start)
 }

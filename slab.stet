@@ -1,6 +1,6 @@
 // Slots of one size, side by side in one block of memory.
 
-import ./chunks { chunk_at, chunks_are_kept }
+import ./chunks { chunk_at, chunks_are_apart, chunks_are_kept, has_chunk }
 
 // A slot's position in its slab.
 pub type Locator = u16
@@ -106,4 +106,16 @@ pub spec fn Slab.keeps_slots_of(self, before: Slab, left_out: Int) -> Bool {
       @is_taken(locator) and @slot(locator) == before.slot(locator)
     }
   }
+}
+
+// They differ only in their bytes.
+pub spec fn Slab.takes_slots_like(self, other: Slab) -> Bool {
+  @slot_size == other.slot_size and @used == other.used and @vacant == other.vacant
+}
+
+pub proof fn taken_slot_is_there(slab: Slab, locator: Int) {
+  require slab.is_taken(locator)
+  claim has_chunk(slab.bytes, locator, slab.slot_size)
+
+  chunks_are_apart(locator, slab.used, slab.slot_size)
 }

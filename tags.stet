@@ -32,7 +32,7 @@ pub type Tags {
 }
 
 pub inline fn bits_for(kind_count: Size) -> TagBits {
-  claim kind_count <= 1 << result
+  claim kind_count <= 1 << result and (result == 0 or kind_count > 1 << (result - 1))
 
   max(kind_count - 1, 0).bit_width()
 }

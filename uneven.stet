@@ -7,9 +7,11 @@
 pub module
 
 import ./byte_list
-import ./content { Content }
+import ./content { Content, is_read_from }
 import ./kinds { with_constant }
 import ./plan
+
+pub type Value = content.Value
 
 pub type Kind = plan.Kind
 pub type Layout = plan.Layout
@@ -36,6 +38,8 @@ pub trait Packed: Owned {
 }
 
 pub type UnevenList<T: Packed> { bytes: ByteList }
+  claim @bytes.plan.layouts.size == T.sizes.size
+  claim every kind, layout in @bytes.plan.layouts { layout.size == T.sizes[kind] }
   // A list keeps its plan for life.
   claim every method { identical(@plan(), (old self).plan()) }
 
@@ -56,12 +60,23 @@ pub fn UnevenList.new(counts: [Size], max_groups: Int) -> UnevenList<T> fails Pl
 pub fn UnevenList.of(values: [T], max_groups: Int) -> UnevenList<T> fails PlanError {
   claim fails == (T.sizes.size > plan.max_kinds or max_groups < 1)
   claim if succeeds { result.is_planned_for(counts_in(values), max_groups) }
+  claim if succeeds {
+    result.size() == values.size
+      and every index, value in values { result.bytes.at(index) == packed(value) }
+  }
 
   var counts = List.filled(T.sizes.size, Size(0))
   for value in values { counts[value.kind()] += 1 }
 
   var list = UnevenList<T>.new(counts, max_groups)
-  for value in values { list.push(value) }
+  spec planned = list.plan()
+  for done, value in values {
+    invariant identical(list.plan(), planned) and list.size() == done
+    invariant every index in 0..done { list.bytes.at(index) == packed(values[index]) }
+
+    list.push(value)
+  }
+
   list
 }
 
@@ -81,6 +96,12 @@ pub fn UnevenList.count_of(self, kind: Kind) -> Size {
 pub fn UnevenList.held_bytes(self) -> Size { @bytes.held_bytes() }
 
 pub inline fn UnevenList.get(self, index: Int) -> T? {
+  claim if 0 <= index < @size() {
+    result is some(value) and is_unpacked(value, @bytes.at(index))
+  } else {
+    result is none
+  }
+
   @bytes.read(T.sizes, index, (kind, payload) => T.unpack(kind, payload))
 }
 
@@ -99,6 +120,8 @@ pub fn UnevenList.each_of<T: Packed, E>(self, kind: Kind, visit: fn(Int, T) fail
 }
 
 pub inline fn UnevenList.push(edit self, value: T) {
+  claim @bytes.is_inserted(old @bytes, old @size(), packed(value))
+
   with_constant(kind_of(value), T.sizes.size, kind => @bytes.push_content(T.sizes, kind, Packing {
     value,
   }))
@@ -107,6 +130,7 @@ pub inline fn UnevenList.push(edit self, value: T) {
 // Replaces a value with one of any kind. No other value's position changes.
 pub inline fn UnevenList.set(edit self, index: Int, value: T) {
   require 0 <= index < @size()
+  claim @bytes.is_replaced(old @bytes, index, packed(value))
 
   with_constant(
     kind_of(value),
@@ -118,12 +142,14 @@ pub inline fn UnevenList.set(edit self, index: Int, value: T) {
 // Adds a value before the one at index, or at the end.
 pub fn UnevenList.insert(edit self, index: Int, value: T) {
   require 0 <= index <= @size()
+  claim @bytes.is_inserted(old @bytes, index, packed(value))
 
   @bytes.insert_content(T.sizes, index, kind_of(value), Packing { value })
 }
 
 pub fn UnevenList.remove(edit self, index: Int) -> ignorable T {
   require 0 <= index < @size()
+  claim @bytes.is_removed(old @bytes, index) and is_unpacked(result, (old @bytes).at(index))
 
   value = @get(index) else panic("the index is in range")
   @bytes.remove(index)
@@ -131,12 +157,21 @@ pub fn UnevenList.remove(edit self, index: Int) -> ignorable T {
 }
 
 pub fn UnevenList.pop(edit self) -> ignorable T? {
+  spec last = old @size() - 1
+  claim @bytes.is_start_of(old @bytes, max(last, 0))
+  claim if last >= 0 {
+    result is some(value) and is_unpacked(value, (old @bytes).at(last))
+  } else {
+    result is none
+  }
+
   if @is_empty() { none } else { @remove(@size() - 1) }
 }
 
 // Keeps at most the first size values.
 pub fn UnevenList.truncate(edit self, size: Int) {
   require size >= 0
+  claim @bytes.is_start_of(old @bytes, min(size, old @size()))
 
   @bytes.truncate(size)
 }
@@ -153,7 +188,7 @@ inline fn kind_of<T: Packed>(value: T) -> Kind {
 data Packing<T: Packed> { value: read T }
 
 Packing<T: Packed> is Content {
-  spec fn bytes(self, size: Size) -> [u8] { packed(@value, size) }
+  spec fn bytes(self, size: Size) -> [u8] { packed_in(@value, size) }
 
   // The slot may hold an earlier value, which would show through wherever pack writes nothing.
   inline fn write(self, edit payload: [u8]) {
@@ -181,8 +216,19 @@ pub spec fn counts_in<T: Packed>(values: [T]) -> [Int] {
 }
 
 // What pack makes of this many zeros.
-pub spec fn packed<T: Packed>(value: T, size: Size) -> [u8] {
+spec fn packed_in<T: Packed>(value: T, size: Size) -> [u8] {
+  if size > Size.max_items() { return [] }
   var payload = List.filled(size, u8(0))
   value.pack(edit payload)
   payload
+}
+
+// A value's kind, and what its pack makes of that kind's size in zeros.
+pub spec fn packed<T: Packed>(value: T) -> Value {
+  Value { kind: value.kind(), payload: packed_in(value, T.sizes.get(value.kind()) else 0) }
+}
+
+// Whether unpack makes this value of what's stored.
+pub spec fn is_unpacked<T: Packed>(value: T, stored: Value) -> Bool {
+  is_read_from(value, stored, (kind, payload) => T.unpack(kind, payload))
 }

@@ -83,6 +83,8 @@ pub inline fn Page.each_of<E>(
   next: Page,
   visit: fn(Int, [u8]) fails E,
 ) fails E {
+  proved require @is_sound(kinds.plan), kind < kinds.plan.layouts.size
+
   // Below one value in sixteen, most lines of cells have none of the kind.
   if @ring.size < smallest_sparse_page or @count_of(kind) >= @ring.size / 16 {
     return @each_of_frequent(kinds, kind, first, next, visit)
@@ -101,15 +103,32 @@ pub inline fn Page.each_of<E>(
 
 // Makes a kind's roster from the tags.
 inline fn Page.search(self, kinds: Kinds, kind: Kind) -> Roster {
+  spec plan = kinds.plan
+  proved require @is_sound(plan), kind < plan.layouts.size
+  claim @is_roster(plan, no_gap, kind, result)
+
   var roster = Roster()
   roster.reserve_exact(@count_of(kind))
   bits = kinds.tag_bits()
-  for stretch in @ring.stretches() {
+  stretches = @ring.stretches()
+  for turn, stretch in stretches {
+    invariant @has_found(
+      plan,
+      kind,
+      roster,
+      if turn == 0 { 0 } else { stretches[turn - 1].end + stretches[turn - 1].offset },
+    )
+
     for block in stretch.start / block_size..stretch.end.ceil_div(block_size) {
+      invariant @has_found(plan, kind, roster, places_before(stretch, block * block_size))
+
       @tags.prefetch(bits, block + 16 * lead)
       found = @tags.matches(bits, block, kind)
+      proof block_matches(self, plan, kind, stretch, block, found)
       if found == 0 { continue }
       each_lane(found & lanes_between(block, stretch.start, stretch.end), lane => {
+        invariant @has_found(plan, kind, roster, places_before(stretch, block * block_size + lane))
+
         spot = block * block_size + lane
         @cells.prefetch(spot * @width)
         roster.push(Entry { spot: u16(spot), locator: 0 })
@@ -118,7 +137,15 @@ inline fn Page.search(self, kinds: Kinds, kind: Kind) -> Roster {
   }
 
   if kinds.size_of(kind) > @width {
-    for edit entry in roster { entry.locator = @locator(entry.spot) }
+    spec spots = roster
+    for done, edit entry in roster {
+      invariant roster.size == spots.size and every at in 0..spots.size {
+        roster[at].spot == spots[at].spot
+          and (at >= done or roster[at].locator == @locator_of(spots[at].spot))
+      }
+
+      entry.locator = @locator(entry.spot)
+    }
   }
 
   roster
@@ -174,10 +201,13 @@ inline fn with_width<E>(width: Size, size: Size, f: fn(Size) fails E) fails E {
   if width == size { f(size) } else { f(width) }
 }
 
-inline fn each_lane<E>(lanes: u64, visit: fn(masks.Lane64) fails E) fails E {
+inline fn each_lane<E>(lanes: u64, visit: fn(Int) fails E) fails E {
   var left = lanes
   while left != 0 {
     decreases left
+    invariant every lane in 0..block_size {
+      has_bit(left, lane) == (has_bit(lanes, lane) and lane >= masks.first_set_bit(left))
+    }
 
     visit(masks.first_set_bit(left))
     left = masks.clear_first_set_bit(left)

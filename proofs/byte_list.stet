@@ -1,0 +1,332 @@
+// Why edits to the pages add up to a plain list's edits. Partway through one, the pages aren't yet
+// a ByteList's, so they're passed by themselves, along with the list as it was.
+
+part of byte_list
+
+// The position of a page's first value.
+spec fn start_of(number: Int, bits: PageBits) -> Int { number * (1 << bits) }
+
+spec fn page_number(index: Int, bits: PageBits) -> Int { index >> bits }
+
+spec fn place_in(index: Int, bits: PageBits) -> Int { index & ((1 << bits) - 1) }
+
+spec fn value_among(pages: [Page], plan: Plan, bits: PageBits, index: Int) -> Value {
+  opaque
+
+  page = pages.get(page_number(index, bits)) else return Value { kind: 0, payload: [] }
+  page.value_at(plan, place_in(index, bits))
+}
+
+proof fn index_splits(index: Int, bits: PageBits) {
+  claim 0 <= place_in(index, bits) < 1 << bits
+  claim index == start_of(page_number(index, bits), bits) + place_in(index, bits)
+  claim (index < 0) == (page_number(index, bits) < 0)
+
+  cases bits
+}
+
+proof fn index_joins(number: Int, place: Int, bits: PageBits) {
+  spec index = start_of(number, bits) + place
+
+  require 0 <= place < 1 << bits
+
+  claim page_number(index, bits) == number and place_in(index, bits) == place
+
+  index_splits(index, bits)
+  chunks_are_apart(number, page_number(index, bits), 1 << bits)
+}
+
+proof fn pages_cover(size: Int, bits: PageBits) {
+  require size >= 0
+  claim size <= start_of(size.ceil_div(1 << bits), bits) < size + (1 << bits)
+
+  cases bits
+}
+
+proof fn index_is_in_a_page(list: ByteList, index: Int) {
+  spec number = page_number(index, list.page_bits)
+  spec place = place_in(index, list.page_bits)
+  claim 0 <= place < 1 << list.page_bits and index == start_of(number, list.page_bits) + place
+  claim (0 <= index < list.size)
+    == (list.pages.get(number) is some(page) and place < page.ring.size)
+  claim if list.pages.get(number) is some(page) {
+    list.at(index) == page.value_at(list.plan, place)
+  }
+
+  claim if 0 <= index <= list.size { 0 <= number <= list.pages.size }
+  claim if 0 <= index <= list.size {
+    (number == list.pages.size) == (index == list.size and place == 0)
+  }
+
+  claim if index == list.size - 1 { number == list.pages.size - 1 }
+
+  index_splits(index, list.page_bits)
+  chunks_are_apart(number, list.pages.size, 1 << list.page_bits)
+  chunks_are_apart(number, list.pages.size - 1, 1 << list.page_bits)
+}
+
+proof fn page_is_in_list(list: ByteList, number: Int) {
+  require 0 <= number < list.pages.size
+  claim list.pages[number].ring.size > 0
+  claim (number == list.pages.size - 1) == (start_of(number + 1, list.page_bits) >= list.size)
+  claim every place in 0..list.pages[number].ring.size {
+    list.pages[number].value_at(list.plan, place)
+      == list.at(start_of(number, list.page_bits) + place)
+  } by {
+    index_joins(number, place, list.page_bits)
+  }
+
+  chunks_are_apart(number, list.pages.size - 1, 1 << list.page_bits)
+}
+
+spec fn ByteList.can_have(self, page: Page) -> Bool {
+  page.is_sound(@plan) and page.ring.capacity() == 1 << @page_bits
+}
+
+// How many values a page has in a list of this size.
+spec fn ByteList.share_of(self, number: Int, size: Int) -> Int {
+  min(1 << @page_bits, size - start_of(number, @page_bits))
+}
+
+// The value that's at a position once the pages have changed.
+spec fn ByteList.value_with(self, pages: [Page], index: Int) -> Value {
+  value_among(pages, @plan, @page_bits, index)
+}
+
+// The pages are as they were, apart from those from start up to end.
+spec fn differ_only_in(after: [Page], before: [Page], start: Int, end: Int) -> Bool {
+  after.size == before.size and every number in 0..after.size {
+    start <= number < end or identical(after[number], before[number])
+  }
+}
+
+proof fn value_was_replaced(list: ByteList, pages: [Page], index: Int, value: Value) {
+  spec number = page_number(index, list.page_bits)
+
+  require 0 <= index < list.size,
+    0 <= number < pages.size,
+    differ_only_in(pages, list.pages, number, number + 1)
+  require every place in 0..list.pages[number].ring.size {
+    pages[number].value_at(list.plan, place)
+      == if place == place_in(index, list.page_bits) {
+        value
+      } else {
+        list.pages[number].value_at(list.plan, place)
+      }
+  }
+
+  claim every i in 0..list.size {
+    list.value_with(pages, i) == if i == index { value } else { list.at(i) }
+  } by {
+    index_is_in_a_page(list, i)
+    index_is_in_a_page(list, index)
+  }
+}
+
+proof fn value_was_pushed(list: ByteList, pages: [Page], value: Value) {
+  spec last = list.pages.size - 1
+
+  require last >= 0,
+    differ_only_in(pages, list.pages, last, last + 1),
+    list.pages[last].ring.size < 1 << list.page_bits
+  require pages[last].value_at(list.plan, list.pages[last].ring.size) == value
+  require every place in 0..list.pages[last].ring.size {
+    pages[last].value_at(list.plan, place) == list.pages[last].value_at(list.plan, place)
+  }
+
+  claim list.value_with(pages, list.size) == value
+  claim every i in 0..list.size { list.value_with(pages, i) == list.at(i) } by {
+    index_is_in_a_page(list, i)
+  }
+
+  claim every number in 0..last {
+    list.share_of(number, list.size + 1) == list.share_of(number, list.size)
+  } by {
+    page_is_in_list(list, number)
+  }
+
+  index_joins(last, list.pages[last].ring.size, list.page_bits)
+}
+
+proof fn whole_pages_were_dropped(list: ByteList, pages: [Page], size: Int) {
+  require pages.size <= list.pages.size, identical(pages, list.pages[..pages.size])
+  require size == min(list.size, start_of(pages.size, list.page_bits))
+  claim start_of(pages.size, list.page_bits) < size + (1 << list.page_bits)
+  claim every number, page in pages { page.ring.size == list.share_of(number, size) } by {
+    chunks_are_apart(number, pages.size, 1 << list.page_bits)
+  }
+
+  claim every i in 0..size { list.value_with(pages, i) == list.at(i) } by {
+    index_is_in_a_page(list, i)
+    chunks_are_apart(page_number(i, list.page_bits), pages.size, 1 << list.page_bits)
+  }
+
+  chunks_are_apart(pages.size, list.pages.size, 1 << list.page_bits)
+}
+
+// The pages before next have closed the gap, and the last of them is a value short.
+spec fn ByteList.is_removing(self, pages: [Page], index: Int, next: Int) -> Bool {
+  first = page_number(index, @page_bits)
+  0 <= first < next <= pages.size
+    and differ_only_in(pages, @pages, first, next)
+    and every number in first..next {
+      page = pages[number]
+      @can_have(page)
+        and page.ring.size == @pages[number].ring.size - (if number == next - 1 { 1 } else { 0 })
+        and every place in 0..page.ring.size {
+          page.value_at(@plan, place) == @at(around(index, start_of(number, @page_bits) + place))
+        }
+    }
+}
+
+proof fn removal_begins(list: ByteList, pages: [Page], index: Int) {
+  spec first = page_number(index, list.page_bits)
+
+  require 0 <= index < list.size,
+    0 <= first < pages.size,
+    differ_only_in(pages, list.pages, first, first + 1)
+  require list.can_have(pages[first]), pages[first].ring.size == list.pages[first].ring.size - 1
+  require every place in 0..pages[first].ring.size {
+    pages[first].value_at(list.plan, place)
+      == list.pages[first].value_at(list.plan, around(place_in(index, list.page_bits), place))
+  }
+
+  claim list.is_removing(pages, index, first + 1)
+
+  index_is_in_a_page(list, index)
+  page_is_in_list(list, first)
+}
+
+// The giver has lost the value at one place, and the taker has gained it at another.
+spec fn ByteList.was_handed_over(
+  self,
+  before: [Page],
+  after: [Page],
+  giver: Int,
+  from: Int,
+  taker: Int,
+  to: Int,
+) -> Bool {
+  0 <= giver < before.size
+    and 0 <= taker < before.size
+    and after.size == before.size
+    and @can_have(after[giver])
+    and @can_have(after[taker])
+    and after[giver].ring.size == before[giver].ring.size - 1
+    and after[taker].ring.size == before[taker].ring.size + 1
+    and (every place in 0..after[giver].ring.size {
+      after[giver].value_at(@plan, place) == before[giver].value_at(@plan, around(from, place))
+    })
+    and after[taker].has_inserted(before[taker], @plan, to, before[giver].value_at(@plan, from))
+}
+
+proof fn removal_goes_on(list: ByteList, before: [Page], after: [Page], index: Int, number: Int) {
+  require list.is_removing(before, index, number), number < before.size
+  require differ_only_in(after, before, number - 1, number + 1)
+  require list.was_handed_over(before, after, number, 0, number - 1, (1 << list.page_bits) - 1)
+  claim list.is_removing(after, index, number + 1)
+
+  index_is_in_a_page(list, index)
+  page_is_in_list(list, number - 1)
+  page_is_in_list(list, number)
+  chunks_are_apart(page_number(index, list.page_bits), number, 1 << list.page_bits)
+}
+
+proof fn removal_ends(list: ByteList, pages: [Page], index: Int) {
+  spec kept =
+    pages[..pages.size - (if place_in(list.size - 1, list.page_bits) == 0 { 1 } else { 0 })]
+
+  require 0 <= index < list.size, list.is_removing(pages, index, pages.size)
+
+  claim every number, page in pages {
+    list.can_have(page) and page.ring.size == list.share_of(number, list.size - 1)
+  } by {
+    page_is_in_list(list, number)
+  }
+
+  claim every i in 0..list.size - 1 { list.value_with(kept, i) == list.at(around(index, i)) } by {
+    index_is_in_a_page(list, i)
+    index_is_in_a_page(list, index)
+    index_is_in_a_page(list, list.size - 1)
+    chunks_are_apart(
+      page_number(i, list.page_bits),
+      page_number(index, list.page_bits),
+      1 << list.page_bits,
+    )
+  }
+}
+
+// The pages after this one have each been handed a value, and it has room for one more.
+spec fn ByteList.is_inserting(self, pages: [Page], open: Int) -> Bool {
+  0 <= open < pages.size
+    and @size < start_of(pages.size, @page_bits) <= @size + (1 << @page_bits)
+    and every number, page in pages {
+      @can_have(page)
+        and page.ring.size == @share_of(number, @size + 1) - (if number == open { 1 } else { 0 })
+        and every place in 0..page.ring.size {
+          page.value_at(@plan, place)
+            == @at(start_of(number, @page_bits) + place - (if number > open { 1 } else { 0 }))
+        }
+    }
+}
+
+proof fn insertion_begins(list: ByteList, pages: [Page]) {
+  require pages.size
+    == list.pages.size + (if place_in(list.size, list.page_bits) == 0 { 1 } else { 0 })
+  require every number, page in pages {
+    if number < list.pages.size {
+      identical(page, list.pages[number])
+    } else {
+      list.can_have(page) and page.ring.size == 0
+    }
+  }
+
+  claim list.is_inserting(pages, pages.size - 1)
+
+  index_is_in_a_page(list, list.size)
+  chunks_are_apart(page_number(list.size, list.page_bits), list.pages.size - 1, 1 << list.page_bits)
+  prove page_number(list.size, list.page_bits) == pages.size - 1
+  prove every number, page in list.pages {
+    page.ring.size
+        == list.share_of(number, list.size + 1) - (if number == pages.size - 1 { 1 } else { 0 })
+      and every place in 0..page.ring.size {
+        page.value_at(list.plan, place) == list.at(start_of(number, list.page_bits) + place)
+      }
+  } by {
+    page_is_in_list(list, number)
+    chunks_are_apart(number, pages.size - 1, 1 << list.page_bits)
+  }
+}
+
+proof fn insertion_goes_on(list: ByteList, before: [Page], after: [Page], number: Int) {
+  require list.is_inserting(before, number), differ_only_in(after, before, number - 1, number + 1)
+  require list.was_handed_over(before, after, number - 1, (1 << list.page_bits) - 1, number, 0)
+  claim list.is_inserting(after, number - 1)
+
+  chunks_are_apart(number, before.size, 1 << list.page_bits)
+}
+
+proof fn insertion_ends(list: ByteList, before: [Page], after: [Page], index: Int) {
+  spec first = page_number(index, list.page_bits)
+  spec place = place_in(index, list.page_bits)
+
+  require 0 <= index <= list.size,
+    list.is_inserting(before, first),
+    differ_only_in(after, before, first, first + 1)
+  require after[first].has_inserted(
+    before[first],
+    list.plan,
+    place,
+    after[first].value_at(list.plan, place),
+  )
+
+  claim list.value_with(after, index) == after[first].value_at(list.plan, place)
+  claim every i in 0..list.size + 1 {
+    i == index or list.value_with(after, i) == list.at(if i < index { i } else { i - 1 })
+  } by {
+    index_splits(i, list.page_bits)
+    index_splits(index, list.page_bits)
+    chunks_are_apart(page_number(i, list.page_bits), first, 1 << list.page_bits)
+    chunks_are_apart(page_number(i, list.page_bits), after.size, 1 << list.page_bits)
+  }
+}

@@ -1,0 +1,491 @@
+// What a page's tags, cells, slabs, counts and rosters have to agree on, and why each edit keeps
+// that true. Partway through an edit, one spot may be a gap, which has a place but holds no value.
+
+part of page
+
+const no_gap = -1
+
+spec fn Page.is_sound_but_for(self, plan: Plan, gap: Int) -> Bool {
+  @has_shape(plan)
+    and @has_tags(plan, gap)
+    and @has_slots(plan, gap)
+    and @has_counts(plan, gap)
+    and @has_rosters(plan, gap)
+}
+
+spec fn Page.has_shape(self, plan: Plan) -> Bool {
+  @counts.size == plan.layouts.size
+    and @slabs.size == plan.slot_sizes.size
+    and (every group, slab in @slabs { slab.slot_size == plan.slot_sizes[group] })
+    and @ring.room > 0
+    and @ring.room * @width <= @cells.size
+    and @tags.has_room(bits_of(plan), @ring.room)
+    and Shape { width: @width, common: @tags.common }.suits(plan)
+}
+
+// Each value has a known kind, and a spot has a flag just when it holds the common one.
+spec fn Page.has_tags(self, plan: Plan, gap: Int) -> Bool {
+  every spot in 0..@ring.capacity() {
+    if @holds(spot, gap) {
+      @tag(plan, spot) != @tags.common and @kind_in(plan, spot) < plan.layouts.size
+    } else {
+      @tag(plan, spot) != flagged
+    }
+  }
+}
+
+// Each value that's too large for its cell has a slot, which it shares with no other.
+spec fn Page.has_slots(self, plan: Plan, gap: Int) -> Bool {
+  (every spot: Int {
+    if @holds(spot, gap) and @is_large(plan, spot) {
+      @slabs.get(@group_in(plan, spot)) is some(slab) and slab.is_taken(@locator_of(spot))
+    }
+  })
+    and every a: Int {
+      every b: Int {
+        if a != b
+            and @holds(a, gap)
+            and @holds(b, gap)
+            and @is_large(plan, a)
+            and @is_large(plan, b) {
+          @group_in(plan, a) != @group_in(plan, b) or @locator_of(a) != @locator_of(b)
+        }
+      }
+    }
+}
+
+spec fn Page.has_counts(self, plan: Plan, gap: Int) -> Bool {
+  every kind, count in @counts { count == @tags_in_order(plan, gap).count_of(kind) }
+}
+
+// A roster lists every value of its kind, in order, and no others.
+spec fn Page.has_rosters(self, plan: Plan, gap: Int) -> Bool {
+  every kind: Kind {
+    if @rosters.lists(kind) {
+      kind != @tags.common and @is_roster(plan, gap, kind, @rosters.entries(kind))
+    }
+  }
+}
+
+spec fn Page.is_roster(self, plan: Plan, gap: Int, kind: Kind, roster: [Entry]) -> Bool {
+  is_in_order(roster, @ring) and every spot: Int {
+    locator_in(roster, spot)
+      == if not @holds(spot, gap) or @kind_in(plan, spot) != kind {
+        unlisted
+      } else if @is_large(plan, spot) {
+        @locator_of(spot)
+      } else {
+        0
+      }
+  }
+}
+
+spec fn Page.uses(self, spot: Int) -> Bool {
+  0 <= spot < @ring.capacity() and @ring.place_of(spot) < @ring.size
+}
+
+spec fn Page.holds(self, spot: Int, gap: Int) -> Bool { spot != gap and @uses(spot) }
+
+spec fn Page.tag(self, plan: Plan, spot: Int) -> Int { @tags.tag(bits_of(plan), spot) }
+
+spec fn Page.kind_in(self, plan: Plan, spot: Int) -> Int {
+  if @tag(plan, spot) == flagged { @tags.common } else { @tag(plan, spot) }
+}
+
+spec fn Page.is_large(self, plan: Plan, spot: Int) -> Bool {
+  plan.size_of(@kind_in(plan, spot)) > @width
+}
+
+spec fn Page.group_in(self, plan: Plan, spot: Int) -> Int { plan.group_of(@kind_in(plan, spot)) }
+
+spec fn Page.cell_in(self, spot: Int) -> [u8] { chunk_at(@cells, spot, @width) }
+
+spec fn Page.locator_of(self, spot: Int) -> Int { locator_from(@cell_in(spot)) }
+
+spec fn locator_from(cell: [u8]) -> Locator {
+  opaque
+
+  if cell.size < locator_size { 0 } else { cell.load_le16(0) }
+}
+
+spec fn Page.value_in(self, plan: Plan, spot: Int) -> Value {
+  opaque
+
+  claim result.kind == @kind_in(plan, spot)
+
+  kind = @kind_in(plan, spot)
+  bytes = if not @is_large(plan, spot) {
+    @cell_in(spot)
+  } else if @slabs.get(plan.group_of(kind)) is some(slab) {
+    slab.slot(@locator_of(spot))
+  } else {
+    []
+  }
+
+  Value { kind, payload: bytes[..min(plan.size_of(kind), bytes.size)] }
+}
+
+// Each spot but one has the value that it had.
+spec fn Page.keeps_values_of(self, before: Page, plan: Plan, left_out: Int) -> Bool {
+  every spot: Int {
+    if before.holds(spot, left_out) { @value_in(plan, spot) == before.value_in(plan, spot) }
+  }
+}
+
+// The tag at each place. A gap counts as flagged, so that it's no kind's.
+spec fn Page.tags_in_order(self, plan: Plan, gap: Int) -> [Int] {
+  opaque
+
+  claim result.size == @ring.size
+  claim every place, tag in result {
+    tag == if @ring.spot_at(place) == gap { flagged } else { @tag(plan, @ring.spot_at(place)) }
+  }
+
+  range_list(0, @ring.size).map(place => if @ring.spot_at(place) == gap {
+    flagged
+  } else {
+    @tag(plan, @ring.spot_at(place))
+  })
+}
+
+// The counts of two pages that differ only in whether one spot is a gap.
+proof fn spot_is_counted(filled: Page, gapped: Page, plan: Plan, spot: Int) {
+  require filled.ring == gapped.ring, filled.uses(spot)
+  require every other: Int {
+    other == spot or filled.tag(plan, other) == gapped.tag(plan, other)
+  }
+
+  claim every kind in 0..plan.layouts.size {
+    filled.tags_in_order(plan, no_gap).count_of(kind)
+      == gapped.tags_in_order(plan, spot).count_of(kind)
+        + (if filled.tag(plan, spot) == kind { 1 } else { 0 })
+  }
+
+  prove filled.tags_in_order(plan, no_gap) == gapped.tags_in_order(plan, spot)
+    .with_item_at(filled.ring.place_of(spot), filled.tag(plan, spot))
+}
+
+proof fn pushing_opens_a_gap(before: Page, after: Page, plan: Plan) {
+  spec gap = before.ring.spot_at(before.ring.size)
+
+  require before.is_sound(plan), identical(after, Page { ..before, ring: after.ring })
+  require after.ring.is_turned_like(before.ring),
+    after.ring.room == before.ring.room,
+    after.ring.size == before.ring.size + 1
+
+  claim after.is_sound_but_for(plan, gap)
+
+  prove after.tags_in_order(plan, gap) == before.tags_in_order(plan, no_gap) + [flagged]
+}
+
+// The bytes have this part at start, and are otherwise as they were.
+spec fn is_patched(after: [u8], before: [u8], start: Int, part: [u8]) -> Bool {
+  after.size == before.size
+    and 0 <= start <= before.size - part.size
+    and every at in 0..after.size {
+      after[at] == if start <= at < start + part.size { part[at - start] } else { before[at] }
+    }
+}
+
+proof fn cell_was_written(before: Page, after: Page, plan: Plan, spot: Int, payload: [u8]) {
+  spec kind = before.kind_in(plan, spot)
+
+  require before.is_sound(plan), before.uses(spot), not before.is_large(plan, spot)
+  require identical(after, Page { ..before, cells: after.cells }),
+    payload.size == plan.size_of(kind)
+  require is_patched(after.cells, before.cells, spot * before.width, payload)
+
+  claim after.is_sound(plan) and after.keeps_values_of(before, plan, spot)
+  claim after.value_in(plan, spot) == Value { kind, payload }
+
+  chunks_are_apart(spot, before.ring.room, before.width)
+  one_chunk_was_written(before.cells, after.cells, spot, before.width)
+  prove after.tags_in_order(plan, no_gap) == before.tags_in_order(plan, no_gap)
+}
+
+proof fn slot_was_written(before: Page, after: Page, plan: Plan, spot: Int, payload: [u8]) {
+  spec kind = before.kind_in(plan, spot)
+  spec group = plan.group_of(kind)
+
+  require before.is_sound(plan), before.uses(spot), before.is_large(plan, spot)
+  require identical(after, Page { ..before, slabs: after.slabs }),
+    payload.size == plan.size_of(kind)
+  require group < before.slabs.size, after.slabs.size == before.slabs.size
+  require every other, slab in after.slabs {
+    other == group or identical(slab, before.slabs[other])
+  }
+
+  require after.slabs[group].takes_slots_like(before.slabs[group])
+  require is_patched(
+    after.slabs[group].bytes,
+    before.slabs[group].bytes,
+    before.locator_of(spot) * before.slabs[group].slot_size,
+    payload,
+  )
+
+  claim after.is_sound(plan) and after.keeps_values_of(before, plan, spot)
+  claim after.value_in(plan, spot) == Value { kind, payload }
+
+  slab = before.slabs[group]
+  taken_slot_is_there(slab, before.locator_of(spot))
+  one_chunk_was_written(
+    slab.bytes,
+    after.slabs[group].bytes,
+    before.locator_of(spot),
+    slab.slot_size,
+  )
+  prove after.tags_in_order(plan, no_gap) == before.tags_in_order(plan, no_gap)
+}
+
+// This spot has the tag and the cell that another had.
+spec fn Page.has_copy(self, plan: Plan, spot: Int, before: Page, source: Int) -> Bool {
+  @tag(plan, spot) == before.tag(plan, source) and @cell_in(spot) == before.cell_in(source)
+}
+
+spec fn Page.can_shift(self, plan: Plan, shift: Shift) -> Bool {
+  @ring.can_shift(shift)
+    and @tag(plan, @ring.spot_at(shift.entered())) != flagged
+    and every spot in 0..@ring.capacity() {
+      @ring.after_shift(shift, spot) == spot or @tag(plan, spot) != @tags.common
+    }
+}
+
+// The tags and cells have moved as the shift says, and the spot that they've left has no flag.
+spec fn Page.has_shifted(self, before: Page, plan: Plan, shift: Shift) -> Bool {
+  identical(self, Page { ..before, tags: @tags, cells: @cells, rosters: @rosters })
+    and @tags.is_like(before.tags)
+    and @cells.size == before.cells.size
+    and @tag(plan, @ring.spot_at(shift.vacated())) != flagged
+    and every spot in 0..@ring.capacity() {
+      spot == @ring.spot_at(shift.vacated())
+        or @has_copy(plan, spot, before, @ring.before_shift(shift, spot))
+    }
+}
+
+spec fn Page.has_rosters_shifted(self, before: Page, shift: Shift) -> Bool {
+  every kind: Kind {
+    @rosters.lists(kind) == before.rosters.lists(kind)
+      and follows(@rosters.entries(kind), before.rosters.entries(kind), before.ring, shift)
+  }
+}
+
+// The part of a shift that's done when this many values are left to move.
+spec fn done_part(shift: Shift, left: Int) -> Shift {
+  require 0 <= left <= shift.count <= 1 << 16, -1 <= shift.from <= 1 << 16, 0 <= shift.to <= 1 << 16
+
+  skipped = if shift.to > shift.from { left } else { 0 }
+  Shift { from: shift.from + skipped, to: shift.to + skipped, count: shift.count - left }
+}
+
+proof fn shift_goes_on(
+  start: Page,
+  before: Page,
+  after: Page,
+  plan: Plan,
+  shift: Shift,
+  left: Int,
+  move: Move,
+) {
+  spec first = if shift.to > shift.from { left - move.count } else { shift.count - left }
+  spec vacated = if shift.to > shift.from { move.from } else { move.from + move.count - 1 }
+
+  require start.ring.can_shift(shift), 0 < move.count <= left <= shift.count
+  require move.from == start.ring.spot_at(shift.from + first),
+    move.to == start.ring.spot_at(shift.to + first)
+  require max(move.from, move.to) + move.count <= start.ring.room
+  require before.has_shifted(start, plan, done_part(shift, left))
+  require identical(after, Page { ..before, tags: after.tags, cells: after.cells })
+  require after.tags.is_like(before.tags), after.cells.size == before.cells.size
+  require after.tag(plan, vacated) != flagged
+  require every spot: Int {
+    if move.to <= spot < move.to + move.count {
+      after.has_copy(plan, spot, before, spot - move.to + move.from)
+    } else {
+      spot == vacated or after.has_copy(plan, spot, before, spot)
+    }
+  }
+
+  claim after.has_shifted(start, plan, done_part(shift, left - move.count))
+}
+
+// The shift has taken each value to a spot of the new ring, and kept them in order.
+spec fn carries(before: Page, old_gap: Int, after: Page, new_gap: Int, shift: Shift) -> Bool {
+  ring = after.ring
+  (every spot: Int {
+    if before.holds(spot, old_gap) {
+      after.holds(ring.after_shift(shift, spot), new_gap)
+        and ring.before_shift(shift, ring.after_shift(shift, spot)) == spot
+    }
+  })
+    and (every spot: Int {
+      if after.holds(spot, new_gap) {
+        before.holds(ring.before_shift(shift, spot), old_gap)
+          and ring.after_shift(shift, ring.before_shift(shift, spot)) == spot
+      }
+    })
+    and every a: Int {
+      every b: Int {
+        if before.holds(a, old_gap)
+            and before.holds(b, old_gap)
+            and before.ring.place_of(a) < before.ring.place_of(b) {
+          ring.place_of(ring.after_shift(shift, a)) < ring.place_of(ring.after_shift(shift, b))
+        }
+      }
+    }
+}
+
+proof fn gap_was_opened(
+  before: Page,
+  turned: Page,
+  after: Page,
+  plan: Plan,
+  place: Int,
+  shift: Shift,
+) {
+  spec gap = after.ring.spot_at(place)
+
+  require before.is_sound(plan), 0 <= place <= before.ring.size
+  require identical(turned, Page { ..before, ring: turned.ring }),
+    turned.ring.was_opened(before.ring, place, shift)
+  require after.has_shifted(turned, plan, shift), after.has_rosters_shifted(turned, shift)
+
+  claim after.is_sound_but_for(plan, gap)
+  claim after.has_inserted(before, plan, place, after.value_at(plan, place))
+
+  prove every at in 0..after.ring.size {
+    at == place
+      or after.has_copy(
+        plan,
+        after.ring.spot_at(at),
+        before,
+        before.ring.spot_at(if at < place { at } else { at - 1 }),
+      )
+  }
+
+  prove after.has_tags(plan, gap)
+  prove carries(before, no_gap, after, gap, shift)
+  values_were_carried(before, no_gap, after, gap, plan, shift)
+  tags = before.tags_in_order(plan, no_gap)
+  prove after.tags_in_order(plan, gap) == tags[..place] + [flagged] + tags[place..]
+}
+
+proof fn gap_was_closed(
+  before: Page,
+  turned: Page,
+  after: Page,
+  plan: Plan,
+  place: Int,
+  shift: Shift,
+) {
+  spec gap = before.ring.spot_at(place)
+
+  require before.is_sound_but_for(plan, gap), 0 <= place < before.ring.size
+  require identical(turned, Page { ..before, ring: turned.ring }),
+    turned.ring.was_closed(before.ring, place, shift)
+  require after.has_shifted(turned, plan, shift), after.has_rosters_shifted(turned, shift)
+
+  claim after.is_sound(plan)
+  claim every at in 0..after.ring.size {
+    after.value_at(plan, at) == before.value_at(plan, around(place, at))
+  }
+
+  prove every at in 0..after.ring.size {
+    after.has_copy(plan, after.ring.spot_at(at), before, before.ring.spot_at(around(place, at)))
+  }
+
+  prove after.has_tags(plan, no_gap)
+  prove carries(before, gap, after, no_gap, shift)
+  values_were_carried(before, gap, after, no_gap, plan, shift)
+  prove after.tags_in_order(plan, no_gap) == before.tags_in_order(plan, gap).without(place)
+}
+
+proof fn values_were_carried(
+  before: Page,
+  old_gap: Int,
+  after: Page,
+  new_gap: Int,
+  plan: Plan,
+  shift: Shift,
+) {
+  require before.has_slots(plan, old_gap),
+    before.has_rosters(plan, old_gap),
+    carries(before, old_gap, after, new_gap, shift)
+  require identical(after.slabs, before.slabs),
+    after.width == before.width,
+    after.tags.common == before.tags.common
+  require after.ring.capacity() == before.ring.capacity()
+  require every spot: Int {
+    if after.holds(spot, new_gap) {
+      after.has_copy(plan, spot, before, after.ring.before_shift(shift, spot))
+    }
+  }
+
+  require every kind: Kind {
+    after.rosters.lists(kind) == before.rosters.lists(kind)
+      and follows(after.rosters.entries(kind), before.rosters.entries(kind), after.ring, shift)
+  }
+
+  claim after.has_slots(plan, new_gap) and after.has_rosters(plan, new_gap)
+}
+
+// What a search has found among the places before this one. It fills in the locators afterward.
+spec fn Page.has_found(self, plan: Plan, kind: Kind, roster: [Entry], end: Int) -> Bool {
+  is_in_order(roster, @ring)
+    and (every entry in roster {
+      entry.locator == 0
+        and @uses(entry.spot)
+        and @ring.place_of(entry.spot) < end
+        and @kind_in(plan, entry.spot) == kind
+    })
+    and every spot: Int {
+      if @uses(spot) and @ring.place_of(spot) < end and @kind_in(plan, spot) == kind {
+        locator_in(roster, spot) != unlisted
+      }
+    }
+}
+
+// How many places come before this spot, or before the end of the stretch that's nearest to it.
+spec fn places_before(stretch: Stretch, spot: Int) -> Int {
+  max(stretch.start, min(spot, stretch.end)) + stretch.offset
+}
+
+proof fn block_matches(
+  page: Page,
+  plan: Plan,
+  kind: Kind,
+  stretch: Stretch,
+  block: Int,
+  found: u64,
+) {
+  require page.has_tags(plan, no_gap), page.ring.has_stretch(stretch)
+  require every lane in 0..block_size {
+    has_bit(found, lane) == (page.tag(plan, block * block_size + lane) == page.tags.tag_for(kind))
+  }
+
+  claim every spot in stretch.start..stretch.end {
+    if spot / block_size == block {
+      has_bit(found, spot % block_size) == (page.kind_in(plan, spot) == kind)
+    }
+  }
+}
+
+proof fn payload_is_there(page: Page, plan: Plan, spot: Int) {
+  spec size = plan.size_of(page.kind_in(plan, spot))
+  spec payload = page.value_in(plan, spot).payload
+
+  require page.is_sound(plan), page.uses(spot)
+
+  claim spot < page.ring.room and payload.size == size
+  claim if page.is_large(plan, spot) {
+    slab = page.slabs[page.group_in(plan, spot)]
+    start = page.locator_of(spot) * slab.slot_size
+    payload == slab.bytes[start..start + size]
+  } else {
+    payload == page.cells[spot * page.width..spot * page.width + size]
+  }
+
+  chunks_are_apart(spot, page.ring.room, page.width)
+  if page.is_large(plan, spot) {
+    taken_slot_is_there(page.slabs[page.group_in(plan, spot)], page.locator_of(spot))
+  }
+}
