@@ -17,7 +17,7 @@ pub type Width = Int where locator_size <= it <= max_width
 pub data Shape { width: Width, common: Common }
 
 // The shape for this many values of each kind.
-pub fn best_shape(plan: Plan, counts: [Size]) -> Shape {
+internal fn best_shape(plan: Plan, counts: [Size]) -> Shape {
   claim result.suits(plan)
 
   width = best_width(plan, counts)
@@ -44,7 +44,7 @@ fn best_width(plan: Plan, counts: [Size]) -> Width {
 }
 
 // The bytes that these values take in cells and slabs, with no slot vacant.
-pub fn bytes_needed(plan: Plan, counts: [Size], width: Width) -> Int {
+internal fn bytes_needed(plan: Plan, counts: [Size], width: Width) -> Int {
   var needed = 0
   for kind, count in counts {
     needed += count * (width + if fits(plan, kind, width) { 0 } else { slot_size(plan, kind) })
@@ -53,7 +53,7 @@ pub fn bytes_needed(plan: Plan, counts: [Size], width: Width) -> Int {
   needed
 }
 
-pub fn fits(plan: Plan, kind: Int, width: Width) -> Bool { plan.layouts[kind].size <= width }
+internal fn fits(plan: Plan, kind: Int, width: Width) -> Bool { plan.layouts[kind].size <= width }
 
 fn slot_size(plan: Plan, kind: Int) -> Size { plan.slot_sizes[plan.groups[kind]] }
 
@@ -69,6 +69,6 @@ fn bytes_saved(plan: Plan, counts: [Size], width: Width) -> i128 {
   saved
 }
 
-pub spec fn Shape.suits(self, plan: Plan) -> Bool {
+internal spec fn Shape.suits(self, plan: Plan) -> Bool {
   @common == no_common or (@common < plan.layouts.size and plan.layouts[@common].size <= @width)
 }

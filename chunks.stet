@@ -2,24 +2,24 @@
 // is compiled.
 
 // A chunk's bytes, or none if it isn't all there.
-pub spec fn chunk_at(bytes: [u8], number: Int, size: Int) -> [u8] {
+internal spec fn chunk_at(bytes: [u8], number: Int, size: Int) -> [u8] {
   opaque
 
   if has_chunk(bytes, number, size) { bytes[number * size..number * size + size] } else { [] }
 }
 
-pub spec fn has_chunk(bytes: [u8], number: Int, size: Int) -> Bool {
+internal spec fn has_chunk(bytes: [u8], number: Int, size: Int) -> Bool {
   number >= 0 and size >= 0 and 0 <= number * size <= bytes.size - size
 }
 
-pub proof fn chunks_are_apart(a: Int, b: Int, size: Int) {
+internal proof fn chunks_are_apart(a: Int, b: Int, size: Int) {
   require size >= 0
   claim if a < b { a * size + size <= b * size }
   claim if b < a { b * size + size <= a * size }
 }
 
 // Whatever happens after the first count chunks leaves those alone.
-pub proof fn chunks_are_kept(before: [u8], after: [u8], count: Int, size: Int) {
+internal proof fn chunks_are_kept(before: [u8], after: [u8], count: Int, size: Int) {
   require count >= 0, size >= 0, 0 <= count * size <= min(before.size, after.size)
   require after[..count * size] == before[..count * size]
   claim every number in 0..count {
@@ -30,7 +30,7 @@ pub proof fn chunks_are_kept(before: [u8], after: [u8], count: Int, size: Int) {
 }
 
 // Writing inside one chunk leaves the others alone.
-pub proof fn one_chunk_was_written(before: [u8], after: [u8], number: Int, size: Int) {
+internal proof fn one_chunk_was_written(before: [u8], after: [u8], number: Int, size: Int) {
   require has_chunk(before, number, size), after.size == before.size
   require every at in 0..before.size {
     number * size <= at < number * size + size or after[at] == before[at]
@@ -44,7 +44,7 @@ pub proof fn one_chunk_was_written(before: [u8], after: [u8], number: Int, size:
 }
 
 // What copy_items does to whole chunks.
-pub proof fn chunks_were_copied(
+internal proof fn chunks_were_copied(
   before: [u8],
   after: [u8],
   from: Int,

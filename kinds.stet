@@ -11,20 +11,20 @@ import ./tags { TagBits, bits_for }
 pub type Kinds { pub readonly plan: read Plan, pub readonly constant_sizes: [Size] }
   claim are_constants_for(@plan, @constant_sizes)
 
-pub inline fn Kinds.new(plan: Plan, constant_sizes: [Size] = []) -> Kinds {
+internal inline fn Kinds.new(plan: Plan, constant_sizes: [Size] = []) -> Kinds {
   proved require are_constants_for(plan, constant_sizes)
   claim identical(result.plan, plan) and result.constant_sizes == constant_sizes
 
   Kinds { plan, constant_sizes }
 }
 
-pub inline fn Kinds.size_of(self, kind: Kind) -> Size {
+internal inline fn Kinds.size_of(self, kind: Kind) -> Size {
   claim kind < @plan.layouts.size and result == @plan.size_of(kind)
 
   if @constant_sizes.is_empty() { @plan.layouts[kind].size } else { @constant_sizes[kind] }
 }
 
-pub inline fn Kinds.tag_bits(self) -> TagBits {
+internal inline fn Kinds.tag_bits(self) -> TagBits {
   claim result == bits_of(@plan)
 
   bits_for(if @constant_sizes.is_empty() { @plan.layouts.size } else { @constant_sizes.size })
@@ -33,7 +33,8 @@ pub inline fn Kinds.tag_bits(self) -> TagBits {
 // Returns f(kind), with a separate copy of f for each of the first eight of count kinds. The kind
 // has to be below the count, unless that's 0. Tests for equality would become a table of jumps,
 // which is slower when one kind is the usual one.
-pub inline fn with_constant<R, E>(kind: Int, count: Size, f: fn(Kind) -> R fails E) -> R fails E {
+internal inline fn with_constant<R, E>(kind: Int, count: Size, f: fn(Kind) -> R fails E) -> R
+    fails E {
   if count == 0 { return f(Kind(kind)) }
   if count == 1 or kind < 1 { return f(0) }
   if count == 2 or kind < 2 { return f(1) }
@@ -48,14 +49,14 @@ pub inline fn with_constant<R, E>(kind: Int, count: Size, f: fn(Kind) -> R fails
 
 // The claims of the storage are written in terms of these definitions, which are never compiled.
 
-pub spec fn are_constants_for(plan: Plan, sizes: [Size]) -> Bool {
+internal spec fn are_constants_for(plan: Plan, sizes: [Size]) -> Bool {
   sizes.is_empty()
     or (sizes.size == plan.layouts.size
       and every kind, size in sizes { size == plan.layouts[kind].size })
 }
 
 // The fewest bits that can tell the plan's kinds apart.
-pub spec fn bits_of(plan: Plan) -> TagBits {
+internal spec fn bits_of(plan: Plan) -> TagBits {
   opaque
 
   claim plan.layouts.size <= 1 << result

@@ -35,7 +35,7 @@ pub type Page {
   is_settled: Bool = false,  // Whether it was full at its last review.
 }
 
-pub fn Page.new(plan: Plan, bits: PageBits, shape: Shape, growth: Growth) -> Page {
+internal fn Page.new(plan: Plan, bits: PageBits, shape: Shape, growth: Growth) -> Page {
   proved require shape.suits(plan)
   claim result.is_sound(plan) and result.ring.size == 0 and result.ring.capacity() == 1 << bits
 
@@ -52,15 +52,15 @@ pub fn Page.new(plan: Plan, bits: PageBits, shape: Shape, growth: Growth) -> Pag
   }
 }
 
-pub fn Page.shape(self) -> Shape { Shape { width: @width, common: @tags.common } }
+internal fn Page.shape(self) -> Shape { Shape { width: @width, common: @tags.common } }
 
-pub inline fn Page.kind(self, kinds: Kinds, spot: Spot) -> Kind {
+internal inline fn Page.kind(self, kinds: Kinds, spot: Spot) -> Kind {
   claim result == @kind_in(kinds.plan, spot)
 
   @tags.kind(kinds.tag_bits(), spot)
 }
 
-pub inline fn Page.payload(self, kinds: Kinds, spot: Spot, kind: Kind) -> [u8] {
+internal inline fn Page.payload(self, kinds: Kinds, spot: Spot, kind: Kind) -> [u8] {
   spec plan = kinds.plan
   claim if @is_sound(plan) and @uses(spot) and kind == @kind_in(plan, spot) {
     result == @value_in(plan, spot).payload
@@ -75,7 +75,7 @@ pub inline fn Page.payload(self, kinds: Kinds, spot: Spot, kind: Kind) -> [u8] {
 // Returns f of the kind and payload at a place, or none if the page doesn't reach that far. Reads
 // at random overlap their waits for memory, and the fewer instructions each takes, the more of them
 // do.
-pub inline fn Page.read<R>(self, kinds: Kinds, place: Int, f: fn(Kind, [u8]) -> R) -> R? {
+internal inline fn Page.read<R>(self, kinds: Kinds, place: Int, f: fn(Kind, [u8]) -> R) -> R? {
   spec plan = kinds.plan
   spec at = place & (@ring.capacity() - 1)
   proved require @is_sound(plan)
@@ -98,18 +98,18 @@ pub inline fn Page.read<R>(self, kinds: Kinds, place: Int, f: fn(Kind, [u8]) -> 
   with_constant(other, count, kind => f(kind, @payload(kinds, spot, kind)))
 }
 
-pub fn Page.count_of(self, kind: Common) -> Size {
+internal fn Page.count_of(self, kind: Common) -> Size {
   if kind == no_common { return 0 }
   if kind == @tags.common { @ring.size - @counts.sum(count => Int(count)) } else { @counts[kind] }
 }
 
-pub fn Page.held_bytes(self, plan: Plan) -> Size {
+internal fn Page.held_bytes(self, plan: Plan) -> Size {
   tag_bytes = (@ring.size * (1 + Kinds(plan).tag_bits())).ceil_div(8)
   tag_bytes + @ring.room * @width + @slabs.sum(slab => slab.held_bytes()) + @rosters.held_bytes()
 }
 
 // The page has to have room, since this doesn't grow or settle it.
-pub inline fn Page.push<C: Content>(edit self, kinds: Kinds, kind: Kind, content: C) {
+internal inline fn Page.push<C: Content>(edit self, kinds: Kinds, kind: Kind, content: C) {
   spec plan = kinds.plan
   proved require @is_sound(plan), @ring.size < @ring.room, kind < plan.layouts.size
   claim @is_sound(plan) and @ring.is_turned_like(old @ring) and @ring.room == old @ring.room
@@ -125,7 +125,13 @@ pub inline fn Page.push<C: Content>(edit self, kinds: Kinds, kind: Kind, content
   @write(kinds, spot, kind, content)
 }
 
-pub inline fn Page.set<C: Content>(edit self, kinds: Kinds, place: Int, kind: Kind, content: C) {
+internal inline fn Page.set<C: Content>(
+  edit self,
+  kinds: Kinds,
+  place: Int,
+  kind: Kind,
+  content: C,
+) {
   spec plan = kinds.plan
   spec changed = place & (old @ring.capacity() - 1)
   proved require @is_sound(plan), changed < @ring.size, kind < plan.layouts.size
@@ -148,7 +154,13 @@ pub inline fn Page.set<C: Content>(edit self, kinds: Kinds, place: Int, kind: Ki
 }
 
 // Overwrites the payload in a spot that already has this kind.
-pub inline fn Page.write<C: Content>(edit self, kinds: Kinds, spot: Spot, kind: Kind, content: C) {
+internal inline fn Page.write<C: Content>(
+  edit self,
+  kinds: Kinds,
+  spot: Spot,
+  kind: Kind,
+  content: C,
+) {
   spec plan = kinds.plan
   proved require @is_sound(plan), @uses(spot), kind == @kind_in(plan, spot)
   claim @is_sound(plan) and @ring == old @ring
@@ -167,7 +179,7 @@ pub inline fn Page.write<C: Content>(edit self, kinds: Kinds, spot: Spot, kind: 
 
 // Adds a value before the one at this place, and returns its spot. The caller then has to write its
 // payload.
-pub fn Page.insert(edit self, kinds: Kinds, place: Int, kind: Kind) -> Spot {
+internal fn Page.insert(edit self, kinds: Kinds, place: Int, kind: Kind) -> Spot {
   spec plan = kinds.plan
   proved require @is_sound(plan),
     0 <= place <= @ring.size < @ring.capacity(),
@@ -186,7 +198,7 @@ pub fn Page.insert(edit self, kinds: Kinds, place: Int, kind: Kind) -> Spot {
 }
 
 // This frees no memory. Any page but the last is filled again at once, and frees it then.
-pub fn Page.remove(edit self, kinds: Kinds, place: Int) {
+internal fn Page.remove(edit self, kinds: Kinds, place: Int) {
   spec plan = kinds.plan
   proved require @is_sound(plan), 0 <= place < @ring.size
   claim @is_sound(plan)
@@ -201,7 +213,13 @@ pub fn Page.remove(edit self, kinds: Kinds, place: Int) {
 }
 
 // Moves one of this page's values to a place in another page, which mustn't be full.
-pub fn Page.hand_over(edit self, kinds: Kinds, place: Int, edit other: Page, other_place: Int) {
+internal fn Page.hand_over(
+  edit self,
+  kinds: Kinds,
+  place: Int,
+  edit other: Page,
+  other_place: Int,
+) {
   spec plan = kinds.plan
   proved require @is_sound(plan), 0 <= place < @ring.size
   proved require other.is_sound(plan), 0 <= other_place <= other.ring.size < other.ring.capacity()
@@ -473,17 +491,23 @@ fn Page.repack(edit self, plan: Plan, shape: Shape) {
 
 // The claims above are written in terms of these definitions, and of those in proofs/page.stet.
 
-pub spec fn Page.is_sound(self, plan: Plan) -> Bool {
+internal spec fn Page.is_sound(self, plan: Plan) -> Bool {
   opaque
 
   @is_sound_but_for(plan, no_gap)
 }
 
-pub spec fn Page.value_at(self, plan: Plan, place: Int) -> Value {
+internal spec fn Page.value_at(self, plan: Plan, place: Int) -> Value {
   @value_in(plan, @ring.spot_at(place))
 }
 
-pub spec fn Page.has_inserted(self, before: Page, plan: Plan, place: Int, value: Value) -> Bool {
+internal spec fn Page.has_inserted(
+  self,
+  before: Page,
+  plan: Plan,
+  place: Int,
+  value: Value,
+) -> Bool {
   @ring.size == before.ring.size + 1 and every at in 0..@ring.size {
     @value_at(plan, at)
       == if at == place {
@@ -495,11 +519,11 @@ pub spec fn Page.has_inserted(self, before: Page, plan: Plan, place: Int, value:
 }
 
 // The value that an edit stores.
-pub spec fn stored<C: Content>(plan: Plan, kind: Int, content: C) -> Value {
+internal spec fn stored<C: Content>(plan: Plan, kind: Int, content: C) -> Value {
   Value { kind, payload: content.bytes(plan.size_of(kind)) }
 }
 
 // The position of an item once there's a gap among them.
-pub spec fn around(gap: Int, at: Int) -> Int {
+internal spec fn around(gap: Int, at: Int) -> Int {
   if at < gap { at } else { at + 1 }
 }

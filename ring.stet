@@ -35,48 +35,48 @@ pub data Stretch { start: Span, end: Span, offset: Offset }
 
 pub type Offset = Int where -(1 << 16) < it <= 1 << 16
 
-pub fn Ring.new(bits: PageBits) -> Ring {
+internal fn Ring.new(bits: PageBits) -> Ring {
   claim result.size == 0 and result.room > 0 and result.capacity() == 1 << bits
 
   Ring { room: min(first_room, 1 << bits), last_spot: (1 << bits) - 1 }
 }
 
 // The same ring with no values, so that pushing gives each place the spot that it has now.
-pub fn Ring.emptied(self) -> Ring {
+internal fn Ring.emptied(self) -> Ring {
   claim result.size == 0 and result.room == @room and result.is_turned_like(self)
 
   Ring { ..self, size: 0 }
 }
 
-pub fn Ring.capacity(self) -> Span { @last_spot + 1 }
+internal fn Ring.capacity(self) -> Span { @last_spot + 1 }
 
-pub fn Ring.is_full(self) -> Bool { @size == @capacity() }
+internal fn Ring.is_full(self) -> Bool { @size == @capacity() }
 
 // Whether a value can be added and still leave room.
-pub inline fn Ring.has_spare_room(self) -> Bool { @size + 1 < @room }
+internal inline fn Ring.has_spare_room(self) -> Bool { @size + 1 < @room }
 
 // A place wraps around too, so a position in the whole sequence can stand for its place.
-pub inline fn Ring.spot(self, place: Int) -> Spot {
+internal inline fn Ring.spot(self, place: Int) -> Spot {
   claim if -1 <= place <= @capacity() { result == @spot_at(place) }
   claim result == @spot_at(place & (@capacity() - 1))
 
   @wrap(place +% @start)
 }
 
-pub inline fn Ring.place(self, spot: Spot) -> Span {
+internal inline fn Ring.place(self, spot: Spot) -> Span {
   claim if spot < @capacity() { result == @place_of(spot) }
 
   @wrap(spot - @start)
 }
 
-pub inline fn Ring.wrap(self, spot: Int) -> Spot {
+internal inline fn Ring.wrap(self, spot: Int) -> Spot {
   claim if -@capacity() <= spot < 2 * @capacity() { result == wrapped(spot, @capacity()) }
 
   spot & @last_spot
 }
 
 // The spots that are in use, in order. The second stretch is empty unless they wrap around.
-pub fn Ring.stretches(self) -> [Stretch; 2] {
+internal fn Ring.stretches(self) -> [Stretch; 2] {
   claim result[0].start + result[0].offset == 0
   claim result[1].start + result[1].offset == result[0].end + result[0].offset
   claim result[1].end + result[1].offset == @size
@@ -90,7 +90,7 @@ pub fn Ring.stretches(self) -> [Stretch; 2] {
   ]
 }
 
-pub fn Ring.grow(edit self, factor: Int) {
+internal fn Ring.grow(edit self, factor: Int) {
   proved require factor >= 2
   claim @is_turned_like(old self) and @size == old @size
   claim @room >= min(2 * old @room, @capacity())
@@ -99,7 +99,7 @@ pub fn Ring.grow(edit self, factor: Int) {
 }
 
 // Adds a place at the end, and returns its spot.
-pub inline fn Ring.push(edit self) -> Spot {
+internal inline fn Ring.push(edit self) -> Spot {
   proved require @size < @room
   claim @is_turned_like(old self) and @room == old @room
   claim @size == old @size + 1 and result == @spot_at(old @size)
@@ -110,7 +110,7 @@ pub inline fn Ring.push(edit self) -> Spot {
 
 // Adds a place, and says which values have to make way for it. Those are the ones on its shorter
 // side, if the ring can turn.
-pub fn Ring.open(edit self, place: Int) -> Shift {
+internal fn Ring.open(edit self, place: Int) -> Shift {
   proved require 0 <= place <= @size < @room
   claim @was_opened(old self, place, result)
 
@@ -123,7 +123,7 @@ pub fn Ring.open(edit self, place: Int) -> Shift {
 }
 
 // Removes a place, and says which values have to close the gap.
-pub fn Ring.close(edit self, place: Int) -> Shift {
+internal fn Ring.close(edit self, place: Int) -> Shift {
   proved require 0 <= place < @size
   claim @was_closed(old self, place, result)
 
@@ -137,7 +137,7 @@ pub fn Ring.close(edit self, place: Int) -> Shift {
 
 // The next part of a shift that has this many values left to move. It doesn't wrap around, and it
 // starts from the end that the values move toward, so it overwrites none before it has moved.
-pub inline fn Ring.next_move(self, shift: Shift, left: Int) -> Move {
+internal inline fn Ring.next_move(self, shift: Shift, left: Int) -> Move {
   proved require @can_shift(shift), 0 < left <= shift.count
   spec first = if shift.to > shift.from { left - result.count } else { shift.count - left }
   claim 0 < result.count <= left
@@ -160,9 +160,9 @@ fn Ring.can_turn(self) -> Bool { @room == @capacity() }
 
 // The claims above are written in terms of these definitions, which are never compiled.
 
-pub spec fn Ring.spot_at(self, place: Int) -> Int { wrapped(place + @start, @last_spot + 1) }
+internal spec fn Ring.spot_at(self, place: Int) -> Int { wrapped(place + @start, @last_spot + 1) }
 
-pub spec fn Ring.place_of(self, spot: Int) -> Int { wrapped(spot - @start, @last_spot + 1) }
+internal spec fn Ring.place_of(self, spot: Int) -> Int { wrapped(spot - @start, @last_spot + 1) }
 
 // A number that's less than one turn outside the ring, brought back inside.
 spec fn wrapped(spot: Int, capacity: Int) -> Int {
@@ -170,13 +170,13 @@ spec fn wrapped(spot: Int, capacity: Int) -> Int {
 }
 
 // Each place has the same spot in both rings.
-pub spec fn Ring.is_turned_like(self, other: Ring) -> Bool {
+internal spec fn Ring.is_turned_like(self, other: Ring) -> Bool {
   @start == other.start and @last_spot == other.last_spot
 }
 
 // Either the values from this place on have to move up, or the ring has turned and those before it
 // have to move down.
-pub spec fn Ring.was_opened(self, before: Ring, place: Int, shift: Shift) -> Bool {
+internal spec fn Ring.was_opened(self, before: Ring, place: Int, shift: Shift) -> Bool {
   @size == before.size + 1
     and @room == before.room
     and @last_spot == before.last_spot
@@ -196,7 +196,7 @@ pub spec fn Ring.was_opened(self, before: Ring, place: Int, shift: Shift) -> Boo
 
 // Either the values after this place have to move down, or the ring has turned and those before it
 // have to move up.
-pub spec fn Ring.was_closed(self, before: Ring, place: Int, shift: Shift) -> Bool {
+internal spec fn Ring.was_closed(self, before: Ring, place: Int, shift: Shift) -> Bool {
   @size == before.size - 1
     and @room == before.room
     and @last_spot == before.last_spot
@@ -215,7 +215,7 @@ pub spec fn Ring.was_closed(self, before: Ring, place: Int, shift: Shift) -> Boo
 }
 
 // The shift is by one place, and doesn't go all the way around.
-pub spec fn Ring.can_shift(self, shift: Shift) -> Bool {
+internal spec fn Ring.can_shift(self, shift: Shift) -> Bool {
   (shift.to == shift.from + 1 or shift.to == shift.from - 1)
     and shift.to >= 0
     and shift.count >= 0
@@ -225,7 +225,7 @@ pub spec fn Ring.can_shift(self, shift: Shift) -> Bool {
 }
 
 // Where a shift takes the value in this spot.
-pub spec fn Ring.after_shift(self, shift: Shift, spot: Int) -> Int {
+internal spec fn Ring.after_shift(self, shift: Shift, spot: Int) -> Int {
   opaque
 
   offset = wrapped(spot - @spot_at(shift.from), @last_spot + 1)
@@ -233,16 +233,16 @@ pub spec fn Ring.after_shift(self, shift: Shift, spot: Int) -> Int {
 }
 
 // The place that a shift moves into, which had no value, and the one that it leaves without.
-pub spec fn Shift.entered(self) -> Int {
+internal spec fn Shift.entered(self) -> Int {
   if @to > @from { @to + @count - 1 } else { @to }
 }
 
-pub spec fn Shift.vacated(self) -> Int {
+internal spec fn Shift.vacated(self) -> Int {
   if @to > @from { @from } else { @from + @count - 1 }
 }
 
 // Where the value in this spot was before a shift.
-pub spec fn Ring.before_shift(self, shift: Shift, spot: Int) -> Int {
+internal spec fn Ring.before_shift(self, shift: Shift, spot: Int) -> Int {
   opaque
 
   place = @place_of(spot)
@@ -254,7 +254,7 @@ pub spec fn Ring.before_shift(self, shift: Shift, spot: Int) -> Int {
 }
 
 // The stretch's spots are all in use, and its offset gives their places.
-pub spec fn Ring.has_stretch(self, stretch: Stretch) -> Bool {
+internal spec fn Ring.has_stretch(self, stretch: Stretch) -> Bool {
   stretch.start <= stretch.end <= @room
     and 0 <= stretch.start + stretch.offset
     and stretch.end + stretch.offset <= @size

@@ -19,7 +19,7 @@ pub type Rosters {
   by_kind: List<Roster> = [],
 }
 
-pub fn Rosters.new() -> Rosters {
+internal fn Rosters.new() -> Rosters {
   claim every kind: Kind { not result.lists(kind) }
 
   Rosters {}
@@ -27,15 +27,15 @@ pub fn Rosters.new() -> Rosters {
 
 // The most entries that a roster may have. All of a page's together then take at most an eighth of
 // a byte for each of its values.
-pub fn most_entries(ring: Ring, kind_count: Size) -> Size { ring.capacity() / 32 / kind_count }
+internal fn most_entries(ring: Ring, kind_count: Size) -> Size { ring.capacity() / 32 / kind_count }
 
-pub inline fn Rosters.has(self, kind: Kind) -> Bool {
+internal inline fn Rosters.has(self, kind: Kind) -> Bool {
   claim result == @lists(kind)
 
   (@listed[kind / 64] >> (kind % 64)) & 1 == 1
 }
 
-pub inline fn Rosters.get(self, kind: Kind) -> [Entry]? {
+internal inline fn Rosters.get(self, kind: Kind) -> [Entry]? {
   claim if result is some(roster) {
     @lists(kind) and roster == @entries(kind)
   } else {
@@ -45,9 +45,9 @@ pub inline fn Rosters.get(self, kind: Kind) -> [Entry]? {
   if @has(kind) { @by_kind[kind] } else { none }
 }
 
-pub fn Rosters.held_bytes(self) -> Size { @by_kind.sum(roster => roster.size * entry_size) }
+internal fn Rosters.held_bytes(self) -> Size { @by_kind.sum(roster => roster.size * entry_size) }
 
-pub fn Rosters.start(edit self, kind: Kind, take roster: Roster) {
+internal fn Rosters.start(edit self, kind: Kind, take roster: Roster) {
   claim @lists(kind) and @entries(kind) == roster and @keeps_others_of(old self, kind)
 
   @by_kind.grow_to(Int(kind) + 1, [])
@@ -56,7 +56,7 @@ pub fn Rosters.start(edit self, kind: Kind, take roster: Roster) {
 }
 
 // Lists a new value of a kind that has a roster, or drops the roster if it would be too long.
-pub fn Rosters.add(edit self, ring: Ring, kind_count: Size, kind: Kind, entry: Entry) {
+internal fn Rosters.add(edit self, ring: Ring, kind_count: Size, kind: Kind, entry: Entry) {
   spec before = (old self).entries(kind)
   proved require is_in_order(before, ring), entry.spot < ring.capacity()
   proved require locator_in(before, entry.spot) == unlisted
@@ -78,7 +78,7 @@ pub fn Rosters.add(edit self, ring: Ring, kind_count: Size, kind: Kind, entry: E
 }
 
 // Removes a value of a kind that has a roster.
-pub fn Rosters.remove(edit self, ring: Ring, kind: Kind, spot: Spot) {
+internal fn Rosters.remove(edit self, ring: Ring, kind: Kind, spot: Spot) {
   spec before = (old self).entries(kind)
   proved require is_in_order(before, ring), locator_in(before, spot) != unlisted
   claim @keeps_others_of(old self, kind) and @lists(kind) == (old self).lists(kind)
@@ -93,7 +93,7 @@ pub fn Rosters.remove(edit self, ring: Ring, kind: Kind, spot: Spot) {
 }
 
 // Follows the values that a shift moves. The ring has already turned, if it had to.
-pub fn Rosters.shift(edit self, ring: Ring, shift: Shift) {
+internal fn Rosters.shift(edit self, ring: Ring, shift: Shift) {
   proved require ring.can_shift(shift)
   claim every kind: Kind {
     @lists(kind) == (old self).lists(kind)
@@ -142,19 +142,19 @@ fn position_in(roster: [Entry], ring: Ring, spot: Spot) -> Int {
 
 pub const unlisted = -1
 
-pub spec fn Rosters.lists(self, kind: Kind) -> Bool { has_bit(@listed[kind / 64], kind % 64) }
+internal spec fn Rosters.lists(self, kind: Kind) -> Bool { has_bit(@listed[kind / 64], kind % 64) }
 
-pub spec fn Rosters.entries(self, kind: Kind) -> [Entry] { @by_kind.get(kind) else [] }
+internal spec fn Rosters.entries(self, kind: Kind) -> [Entry] { @by_kind.get(kind) else [] }
 
 // Nothing has changed for any kind but this one.
-pub spec fn Rosters.keeps_others_of(self, before: Rosters, kind: Kind) -> Bool {
+internal spec fn Rosters.keeps_others_of(self, before: Rosters, kind: Kind) -> Bool {
   every other: Kind {
     other == kind
       or (@lists(other) == before.lists(other) and @entries(other) == before.entries(other))
   }
 }
 
-pub spec fn is_in_order(roster: [Entry], ring: Ring) -> Bool {
+internal spec fn is_in_order(roster: [Entry], ring: Ring) -> Bool {
   every j in 0..roster.size {
     roster[j].spot < ring.capacity() and every i in 0..j {
       ring.place_of(roster[i].spot) < ring.place_of(roster[j].spot)
@@ -163,7 +163,7 @@ pub spec fn is_in_order(roster: [Entry], ring: Ring) -> Bool {
 }
 
 // The locator in a spot's entry, or unlisted if it has none.
-pub spec fn locator_in(roster: [Entry], spot: Int) -> Int {
+internal spec fn locator_in(roster: [Entry], spot: Int) -> Int {
   opaque
 
   claim if result == unlisted {
@@ -180,7 +180,7 @@ pub spec fn locator_in(roster: [Entry], spot: Int) -> Int {
 }
 
 // Each entry has gone where the shift takes its value.
-pub spec fn follows(after: [Entry], before: [Entry], ring: Ring, shift: Shift) -> Bool {
+internal spec fn follows(after: [Entry], before: [Entry], ring: Ring, shift: Shift) -> Bool {
   after.size == before.size
     and every i in 0..after.size { entry_follows(after[i], before[i], ring, shift) }
 }

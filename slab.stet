@@ -21,32 +21,32 @@ pub type Slab {
     every i in 0..j { @vacant[i] != @vacant[j] }
   }
 
-pub fn Slab.new(slot_size: Size) -> Slab {
+internal fn Slab.new(slot_size: Size) -> Slab {
   claim result.slot_size == slot_size
 
   Slab { slot_size }
 }
 
 // An empty slab with just enough room for this many slots.
-pub fn Slab.with_room(slot_size: Size, count: Int) -> Slab {
+internal fn Slab.with_room(slot_size: Size, count: Int) -> Slab {
   claim result.slot_size == slot_size
 
   Slab { slot_size, bytes: List.filled(count * slot_size, u8(0)), is_settled: true }
 }
 
 // The first size bytes of a slot.
-pub inline fn Slab.payload(self, locator: Locator, size: Size) -> edit [u8] {
+internal inline fn Slab.payload(self, locator: Locator, size: Size) -> edit [u8] {
   start = Int(locator) * @slot_size
   @bytes[start..start + size]
 }
 
 // The slots that were handed out, and the locators of the vacant ones.
-pub fn Slab.spent_bytes(self) -> Size { @used * @slot_size + @vacant.size * locator_size }
+internal fn Slab.spent_bytes(self) -> Size { @used * @slot_size + @vacant.size * locator_size }
 
-pub fn Slab.held_bytes(self) -> Size { @bytes.size + @vacant.size * locator_size }
+internal fn Slab.held_bytes(self) -> Size { @bytes.size + @vacant.size * locator_size }
 
 // Returns a slot that nothing else uses. It may hold any bytes.
-pub inline fn Slab.allocate(edit self) -> Locator {
+internal inline fn Slab.allocate(edit self) -> Locator {
   claim @is_taken(result) and not (old self).is_taken(result)
   claim @keeps_slots_of(old self, -1)
 
@@ -57,7 +57,7 @@ pub inline fn Slab.allocate(edit self) -> Locator {
   Locator(@used - 1)
 }
 
-pub fn Slab.release(edit self, locator: Locator) {
+internal fn Slab.release(edit self, locator: Locator) {
   proved require @is_taken(locator)
   claim @keeps_slots_of(old self, locator)
 
@@ -68,7 +68,7 @@ pub fn Slab.release(edit self, locator: Locator) {
 // its square root, so it keeps room for that. Otherwise every page's slabs would soon be copied,
 // and leave holes in the heap. Only the first call does anything, so that pushing and popping at
 // the end of a page doesn't copy the slab each time.
-pub fn Slab.settle(edit self) {
+internal fn Slab.settle(edit self) {
   claim @keeps_slots_of(old self, -1)
 
   if @is_settled { return }
@@ -93,14 +93,14 @@ fn Slab.grow(edit self) {
 // The claims above are written in terms of these definitions, which are never compiled.
 
 // The slot was handed out, and hasn't been given back.
-pub spec fn Slab.is_taken(self, locator: Int) -> Bool {
+internal spec fn Slab.is_taken(self, locator: Int) -> Bool {
   0 <= locator < @used and every vacant in @vacant { vacant != locator }
 }
 
-pub spec fn Slab.slot(self, locator: Int) -> [u8] { chunk_at(@bytes, locator, @slot_size) }
+internal spec fn Slab.slot(self, locator: Int) -> [u8] { chunk_at(@bytes, locator, @slot_size) }
 
 // Every slot that was taken still is, with the same bytes, apart from the one that's left out.
-pub spec fn Slab.keeps_slots_of(self, before: Slab, left_out: Int) -> Bool {
+internal spec fn Slab.keeps_slots_of(self, before: Slab, left_out: Int) -> Bool {
   @slot_size == before.slot_size and every locator: Int {
     if before.is_taken(locator) and locator != left_out {
       @is_taken(locator) and @slot(locator) == before.slot(locator)
@@ -109,11 +109,11 @@ pub spec fn Slab.keeps_slots_of(self, before: Slab, left_out: Int) -> Bool {
 }
 
 // They differ only in their bytes.
-pub spec fn Slab.takes_slots_like(self, other: Slab) -> Bool {
+internal spec fn Slab.takes_slots_like(self, other: Slab) -> Bool {
   @slot_size == other.slot_size and @used == other.used and @vacant == other.vacant
 }
 
-pub proof fn taken_slot_is_there(slab: Slab, locator: Int) {
+internal proof fn taken_slot_is_there(slab: Slab, locator: Int) {
   require slab.is_taken(locator)
   claim has_chunk(slab.bytes, locator, slab.slot_size)
 

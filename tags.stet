@@ -31,13 +31,13 @@ pub type Tags {
   planes: List<u64> = [],  // Each block's planes are together. They mean nothing under a flag.
 }
 
-pub inline fn bits_for(kind_count: Size) -> TagBits {
+internal inline fn bits_for(kind_count: Size) -> TagBits {
   claim kind_count <= 1 << result and (result == 0 or kind_count > 1 << (result - 1))
 
   max(kind_count - 1, 0).bit_width()
 }
 
-pub fn Tags.new(bits: TagBits, common: Common, room: Size) -> Tags {
+internal fn Tags.new(bits: TagBits, common: Common, room: Size) -> Tags {
   claim result.common == common and result.has_room(bits, room)
   claim every spot: Int { result.tag(bits, spot) != flagged }
 
@@ -46,7 +46,7 @@ pub fn Tags.new(bits: TagBits, common: Common, room: Size) -> Tags {
   tags
 }
 
-pub fn Tags.grow(edit self, bits: TagBits, room: Size) {
+internal fn Tags.grow(edit self, bits: TagBits, room: Size) {
   claim @common == old @common and @has_room(bits, room)
   claim every spot: Int { @tag(bits, spot) == (old self).tag(bits, spot) }
 
@@ -55,41 +55,41 @@ pub fn Tags.grow(edit self, bits: TagBits, room: Size) {
 }
 
 // Whether the spot is in use, and holds the common kind. It may be beyond the room.
-pub inline fn Tags.is_common(self, spot: Spot) -> Bool {
+internal inline fn Tags.is_common(self, spot: Spot) -> Bool {
   claim every bits: TagBits { result == (@tag(bits, spot) == flagged) }
 
   @flags.get(block_of(spot)) is some(flags) and flags & bit_of(spot) != 0
 }
 
-pub inline fn Tags.kind(self, bits: TagBits, spot: Spot) -> Kind {
+internal inline fn Tags.kind(self, bits: TagBits, spot: Spot) -> Kind {
   claim result == if @tag(bits, spot) == flagged { @common } else { @tag(bits, spot) }
 
   if @is_common(spot) { Kind(@common) } else { @other_kind(bits, spot) }
 }
 
 // The kind in a spot that has no flag.
-pub inline fn Tags.other_kind(self, bits: TagBits, spot: Spot) -> Kind {
+internal inline fn Tags.other_kind(self, bits: TagBits, spot: Spot) -> Kind {
   claim @tag(bits, spot) == flagged or result == @tag(bits, spot)
 
   kind_in(@planes_of(bits, block_of(spot)), spot % block_size)
 }
 
-pub inline fn Tags.flags_of(self, block: Block) -> u64 { @flags[block] }
+internal inline fn Tags.flags_of(self, block: Block) -> u64 { @flags[block] }
 
-pub inline fn Tags.prefetch(self, bits: TagBits, block: Span) {
+internal inline fn Tags.prefetch(self, bits: TagBits, block: Span) {
   @flags.prefetch(block)
   @planes.prefetch(block * bits)
 }
 
-pub inline fn Tags.planes_of(self, bits: TagBits, block: Block) -> edit [u64] {
+internal inline fn Tags.planes_of(self, bits: TagBits, block: Block) -> edit [u64] {
   @planes[block * bits..block * bits + bits]
 }
 
-pub inline fn Tags.prefetch_planes(self, bits: TagBits, spot: Spot) {
+internal inline fn Tags.prefetch_planes(self, bits: TagBits, spot: Spot) {
   @planes.prefetch(block_of(spot) * bits)
 }
 
-pub inline fn kind_in(planes: [u64], lane: Int) -> Kind {
+internal inline fn kind_in(planes: [u64], lane: Int) -> Kind {
   proved require planes.size <= 8, 0 <= lane < block_size
   claim every bit in 0..8 {
     has_bit(result, bit) == (bit < planes.size and has_bit(planes[bit], lane))
@@ -106,7 +106,7 @@ pub inline fn kind_in(planes: [u64], lane: Int) -> Kind {
 }
 
 // A bit for each spot in the block that holds this kind. Those of unused spots mean nothing.
-pub inline fn Tags.matches(self, bits: TagBits, block: Block, kind: Kind) -> u64 {
+internal inline fn Tags.matches(self, bits: TagBits, block: Block, kind: Kind) -> u64 {
   proved require kind < 1 << bits
   claim every lane in 0..block_size {
     has_bit(result, lane) == (@tag(bits, block * block_size + lane) == @tag_for(kind))
@@ -131,7 +131,7 @@ pub inline fn Tags.matches(self, bits: TagBits, block: Block, kind: Kind) -> u64
 }
 
 // Tags a spot that has no flag.
-pub inline fn Tags.put(edit self, bits: TagBits, spot: Spot, kind: Kind) {
+internal inline fn Tags.put(edit self, bits: TagBits, spot: Spot, kind: Kind) {
   proved require kind < 1 << bits, @tag(bits, spot) != flagged
   claim @is_like(old self) and @tag(bits, spot) == @tag_for(kind)
   claim every other: Int {
@@ -161,7 +161,7 @@ pub inline fn Tags.put(edit self, bits: TagBits, spot: Spot, kind: Kind) {
   proof kind_was_put(before, @planes, bits, spot, kind)
 }
 
-pub inline fn Tags.clear(edit self, spot: Spot) {
+internal inline fn Tags.clear(edit self, spot: Spot) {
   claim @is_like(old self)
   claim every bits: TagBits { @tag(bits, spot) != flagged }
   claim every bits: TagBits {
@@ -174,7 +174,7 @@ pub inline fn Tags.clear(edit self, spot: Spot) {
 }
 
 // Moves one tag anywhere, or several by one spot. The spot that they leave has no flag.
-pub fn Tags.move(edit self, bits: TagBits, from: Spot, to: Spot, count: Int) {
+internal fn Tags.move(edit self, bits: TagBits, from: Spot, to: Spot, count: Int) {
   require count == 1 or (count > 1 and (to - from).abs() == 1)
   spec entered = if to > from { to + count - 1 } else { to }
   spec vacated = if to > from { from } else { from + count - 1 }
@@ -215,7 +215,7 @@ pub fn Tags.move(edit self, bits: TagBits, from: Spot, to: Spot, count: Int) {
 }
 
 // The bits of a block's spots that are from start up to end.
-pub inline fn lanes_between(block: Block, start: Int, end: Int) -> u64 {
+internal inline fn lanes_between(block: Block, start: Int, end: Int) -> u64 {
   claim every lane in 0..block_size {
     has_bit(result, lane) == (start <= block * block_size + lane < end)
   }
@@ -305,7 +305,7 @@ inline fn bit_of(spot: Spot) -> u64 { u64(1) << (spot % block_size) }
 pub const flagged = -1
 
 // What a spot's tag says, which is flagged or else the kind in its planes.
-pub spec fn Tags.tag(self, bits: TagBits, spot: Int) -> Int {
+internal spec fn Tags.tag(self, bits: TagBits, spot: Int) -> Int {
   opaque
 
   claim flagged <= result < 1 << bits
@@ -313,16 +313,16 @@ pub spec fn Tags.tag(self, bits: TagBits, spot: Int) -> Int {
   if bit_at(@flags, 1, 0, spot) { flagged } else { code_at(@planes, bits, spot) }
 }
 
-pub spec fn Tags.tag_for(self, kind: Int) -> Int {
+internal spec fn Tags.tag_for(self, kind: Int) -> Int {
   if kind == @common { flagged } else { kind }
 }
 
-pub spec fn Tags.has_room(self, bits: TagBits, room: Int) -> Bool {
+internal spec fn Tags.has_room(self, bits: TagBits, room: Int) -> Bool {
   room <= @flags.size * block_size and @flags.size * bits <= @planes.size
 }
 
 // They differ only in what their tags say.
-pub spec fn Tags.is_like(self, other: Tags) -> Bool {
+internal spec fn Tags.is_like(self, other: Tags) -> Bool {
   @common == other.common and @flags.size == other.flags.size and @planes.size == other.planes.size
 }
 

@@ -24,7 +24,7 @@ const largest_fetched_slab = 256 * 1024
 type Base = Int where -block_size < it < 1 << 57
 
 // It goes through each run of the common kind, and then visits the value that ends the run.
-pub inline fn Page.each<E>(
+internal inline fn Page.each<E>(
   self,
   kinds: Kinds,
   first: Size,
@@ -75,7 +75,7 @@ pub inline fn Page.each<E>(
   })
 }
 
-pub inline fn Page.each_of<E>(
+internal inline fn Page.each_of<E>(
   self,
   kinds: Kinds,
   kind: Kind,
