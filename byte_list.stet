@@ -85,7 +85,9 @@ pub fn ByteList.each_of<E>(self, kind: Kind, visit: fn(Int, [u8]) fails E) fails
 
 pub fn ByteList.count_of(self, kind: Kind) -> Size {
   require kind < @plan.layouts.size
+  claim result == @count_before(@size, kind)
 
+  proof pages_add_up(self, kind, @pages.size)
   @pages.sum(page => page.count_of(kind))
 }
 
@@ -326,6 +328,11 @@ fn ByteList.place_in_page(self, index: Size) -> Size { index & (@page_size() - 1
 
 // The value at a position, which is what get returns.
 pub spec fn ByteList.at(self, index: Int) -> Value { value_among(@pages, @plan, @page_bits, index) }
+
+// How many of the values before a position are of this kind.
+pub spec fn ByteList.count_before(self, end: Int, kind: Int) -> Int {
+  range_list(0, end).count(index => @at(index).kind == kind)
+}
 
 // These four say what a plain list would be after each kind of edit.
 

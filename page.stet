@@ -99,6 +99,12 @@ internal inline fn Page.read<R>(self, kinds: Kinds, place: Int, f: fn(Kind, [u8]
 }
 
 internal fn Page.count_of(self, kind: Common) -> Size {
+  claim every plan: Plan {
+    if @is_sound(plan) { result == @kinds_in_order(plan).count_of(kind) }
+  } by {
+    if @is_sound(plan) { counts_add_up(self, plan) }
+  }
+
   if kind == no_common { return 0 }
   if kind == @tags.common { @ring.size - @counts.sum(count => Int(count)) } else { @counts[kind] }
 }
@@ -499,6 +505,15 @@ internal spec fn Page.is_sound(self, plan: Plan) -> Bool {
 
 internal spec fn Page.value_at(self, plan: Plan, place: Int) -> Value {
   @value_in(plan, @ring.spot_at(place))
+}
+
+internal spec fn Page.kinds_in_order(self, plan: Plan) -> [Int] {
+  opaque
+
+  claim result.size == @ring.size
+  claim every place, kind in result { kind == @value_at(plan, place).kind }
+
+  range_list(0, @ring.size).map(place => @value_at(plan, place).kind)
 }
 
 internal spec fn Page.has_inserted(

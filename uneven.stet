@@ -88,6 +88,7 @@ pub fn UnevenList.is_empty(self) -> Bool { @bytes.is_empty() }
 
 pub fn UnevenList.count_of(self, kind: Kind) -> Size {
   require kind < T.sizes.size
+  claim result == @bytes.count_before(@size(), kind)
 
   @bytes.count_of(kind)
 }

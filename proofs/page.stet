@@ -165,6 +165,49 @@ proof fn spot_is_counted(filled: Page, gapped: Page, plan: Plan, spot: Int) {
     .with_item_at(filled.ring.place_of(spot), filled.tag(plan, spot))
 }
 
+// The common kind's count is what the others' leave over.
+proof fn counts_add_up(page: Page, plan: Plan) {
+  spec kinds = page.kinds_in_order(plan)
+
+  require page.is_sound(plan)
+
+  claim kinds.count_of(no_common) == 0
+  claim every kind, count in page.counts {
+    kind == page.tags.common or kinds.count_of(kind) == count
+  }
+
+  claim kinds.count_of(page.tags.common) == page.ring.size - page.counts.sum()
+
+  tags = page.tags_in_order(plan, no_gap)
+  prove every place, tag in tags {
+    flagged <= tag < page.counts.size
+      and tag != page.tags.common
+      and kinds[place] < page.counts.size
+      and kinds[place] == if tag == flagged { page.tags.common } else { tag }
+  }
+
+  prove every kind in 0..=no_common {
+    kinds.count_of(kind) == tags.count_of(page.tags.tag_for(kind))
+  } by {
+    same_places_same_count(kinds, kind, tags, page.tags.tag_for(kind))
+  }
+
+  tallies_add_up(tags, page.counts, page.counts.size)
+}
+
+proof fn same_places_same_count(a: [Int], in_a: Int, b: [Int], in_b: Int) {
+  require a.size == b.size, every at in 0..a.size { (a[at] == in_a) == (b[at] == in_b) }
+  claim a.count_of(in_a) == b.count_of(in_b)
+}
+
+proof fn tallies_add_up(tags: [Int], counts: [u32], end: Int) {
+  require 0 <= end <= counts.size, every kind, count in counts { count == tags.count_of(kind) }
+  decreases end
+  claim tags.count_of(flagged) + counts[..end].sum() == tags.count(tag => flagged <= tag < end)
+
+  if end > 0 { tallies_add_up(tags, counts, end - 1) }
+}
+
 proof fn pushing_opens_a_gap(before: Page, after: Page, plan: Plan) {
   spec gap = before.ring.spot_at(before.ring.size)
 
