@@ -9,6 +9,7 @@ import ./kinds { Kinds, are_constants_for }
 import ./page { Page, around, stored }
 import ./plan { Kind, Plan }
 import ./ring { PageBits, Spot }
+import ./visits { Progress, Walk, any_kind, finish }
 
 // A value in a ByteList. The payload is borrowed from the list.
 pub data Item { kind: Kind, payload: [u8] }
@@ -80,7 +81,7 @@ pub fn ByteList.each<E>(self, visit: fn(Int, Item) fails E) fails E {
 pub fn ByteList.each_of<E>(self, kind: Kind, visit: fn(Int, [u8]) fails E) fails E {
   require kind < @plan.layouts.size
 
-  @walk_of([], kind, visit)
+  @walk_of([], kind, (index, _, payload) => visit(index, payload))
 }
 
 pub fn ByteList.count_of(self, kind: Kind) -> Size {
@@ -188,27 +189,52 @@ internal inline fn ByteList.read<R>(self, sizes: [Size], index: Int, f: fn(Kind,
   page.read(Kinds(@plan, sizes), index, f)
 }
 
+// These two are proved to visit each value that they should, once and in order (see visits.stet).
+
 internal inline fn ByteList.walk<E>(self, sizes: [Size], visit: fn(Int, Kind, [u8]) fails E)
     fails E {
   proved require are_constants_for(@plan, sizes)
+  claim if succeeds { finish called }
 
+  spec start = Progress { values: @values(), kind: any_kind, next: 0 }
+  var walk: Walk = proof_only(start)
   for number, page in @pages {
-    page.each(Kinds(@plan, sizes), number << @page_bits, @page_after(number), visit)
+    invariant walk.has_reached(start, min(start_of(number, @page_bits), @size))
+
+    proof page_is_part(self, number)
+    page.each(Kinds(@plan, sizes), number << @page_bits, @page_after(number), edit walk, visit)
   }
+
+  finish(walk)
 }
 
 internal inline fn ByteList.walk_of<E>(
   self,
   sizes: [Size],
   kind: Kind,
-  visit: fn(Int, [u8]) fails E,
+  visit: fn(Int, Kind, [u8]) fails E,
 ) fails E {
   proved require are_constants_for(@plan, sizes), kind < @plan.layouts.size
+  claim if succeeds { finish called }
 
+  spec start = Progress { values: @values(), kind, next: 0 }
+  var walk: Walk = proof_only(start)
   for number, page in @pages {
+    invariant walk.has_reached(start, min(start_of(number, @page_bits), @size))
+
+    proof page_is_part(self, number)
     if page.count_of(kind) == 0 { continue }
-    page.each_of(Kinds(@plan, sizes), kind, number << @page_bits, @page_after(number), visit)
+    page.each_of(
+      Kinds(@plan, sizes),
+      kind,
+      number << @page_bits,
+      @page_after(number),
+      edit walk,
+      visit,
+    )
   }
+
+  finish(walk)
 }
 
 // Each method that ends in _content takes a known kind.
@@ -328,6 +354,14 @@ fn ByteList.place_in_page(self, index: Size) -> Size { index & (@page_size() - 1
 
 // The value at a position, which is what get returns.
 pub spec fn ByteList.at(self, index: Int) -> Value { value_among(@pages, @plan, @page_bits, index) }
+
+spec fn ByteList.values(self) -> [Value] {
+  opaque
+
+  claim result.size == @size and every index, value in result { value == @at(index) }
+
+  range_list(0, @size).map(index => @at(index))
+}
 
 // How many of the values before a position are of this kind.
 pub spec fn ByteList.count_before(self, end: Int, kind: Int) -> Int {

@@ -1,7 +1,7 @@
 // A stretch of the sequence, with a slab of its own for each size group. A page holds at most
 // 65,536 values, which is what lets a locator be two bytes however long the sequence is.
 
-part walks, proofs/page
+part walks, proofs/page, proofs/walks
 
 import masks
 import ./cells { Shape, Width, best_shape, bytes_needed, fits }
@@ -16,7 +16,10 @@ import ./rosters {
   Entry, Roster, Rosters, follows, is_in_order, locator_in, most_entries, unlisted,
 }
 import ./slab { Locator, Slab, locator_size, taken_slot_is_there }
-import ./tags { Block, Common, Tags, block_size, flagged, kind_in, lanes_between, no_common }
+import ./tags {
+  Block, Common, Tags, block_size, flagged, kind_in, lanes_between, no_common, planes_give_tag,
+}
+import ./visits { Progress, Walk, any_kind, visit_next }
 
 type Growth = Int where 2 <= it <= 16
 

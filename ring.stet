@@ -256,6 +256,7 @@ internal spec fn Ring.before_shift(self, shift: Shift, spot: Int) -> Int {
 // The stretch's spots are all in use, and its offset gives their places.
 internal spec fn Ring.has_stretch(self, stretch: Stretch) -> Bool {
   stretch.start <= stretch.end <= @room
+    and (stretch.start < stretch.end or stretch.start == 0 or @size == 0)
     and 0 <= stretch.start + stretch.offset
     and stretch.end + stretch.offset <= @size
     and (stretch.start == stretch.end or stretch.offset == @place_of(stretch.start) - stretch.start)

@@ -74,7 +74,15 @@ internal inline fn Tags.other_kind(self, bits: TagBits, spot: Spot) -> Kind {
   kind_in(@planes_of(bits, block_of(spot)), spot % block_size)
 }
 
-internal inline fn Tags.flags_of(self, block: Block) -> u64 { @flags[block] }
+internal inline fn Tags.flags_of(self, block: Block) -> u64 {
+  claim every bits: TagBits {
+    every lane in 0..block_size {
+      has_bit(result, lane) == (@tag(bits, block * block_size + lane) == flagged)
+    }
+  }
+
+  @flags[block]
+}
 
 internal inline fn Tags.prefetch(self, bits: TagBits, block: Span) {
   @flags.prefetch(block)

@@ -116,7 +116,11 @@ pub fn UnevenList.each_of<T: Packed, E>(self, kind: Kind, visit: fn(Int, T) fail
   require kind < T.sizes.size
 
   with_constant(kind, T.sizes.size, constant => {
-    @bytes.walk_of(T.sizes, constant, (index, payload) => visit(index, T.unpack(constant, payload)))
+    @bytes.walk_of(
+      T.sizes,
+      constant,
+      (index, _, payload) => visit(index, T.unpack(constant, payload)),
+    )
   })
 }
 

@@ -79,6 +79,20 @@ proof fn page_is_in_list(list: ByteList, number: Int) {
   chunks_are_apart(number, list.pages.size - 1, 1 << list.page_bits)
 }
 
+proof fn page_is_part(list: ByteList, number: Int) {
+  spec page = list.pages[number]
+  spec first = start_of(number, list.page_bits)
+
+  require 0 <= number < list.pages.size
+
+  claim page.is_part_of(list.plan, list.values(), first)
+  claim every index in first..first + page.ring.size {
+    list.values()[index].kind == page.kinds_in_order(list.plan)[index - first]
+  }
+
+  page_is_in_list(list, number)
+}
+
 proof fn page_adds_its_count(list: ByteList, kind: Int, number: Int, end: Int) {
   spec start = start_of(number, list.page_bits)
 

@@ -471,47 +471,6 @@ proof fn values_were_carried(
   claim after.has_slots(plan, new_gap) and after.has_rosters(plan, new_gap)
 }
 
-// What a search has found among the places before this one. It fills in the locators afterward.
-spec fn Page.has_found(self, plan: Plan, kind: Kind, roster: [Entry], end: Int) -> Bool {
-  is_in_order(roster, @ring)
-    and (every entry in roster {
-      entry.locator == 0
-        and @uses(entry.spot)
-        and @ring.place_of(entry.spot) < end
-        and @kind_in(plan, entry.spot) == kind
-    })
-    and every spot: Int {
-      if @uses(spot) and @ring.place_of(spot) < end and @kind_in(plan, spot) == kind {
-        locator_in(roster, spot) != unlisted
-      }
-    }
-}
-
-// How many places come before this spot, or before the end of the stretch that's nearest to it.
-spec fn places_before(stretch: Stretch, spot: Int) -> Int {
-  max(stretch.start, min(spot, stretch.end)) + stretch.offset
-}
-
-proof fn block_matches(
-  page: Page,
-  plan: Plan,
-  kind: Kind,
-  stretch: Stretch,
-  block: Int,
-  found: u64,
-) {
-  require page.has_tags(plan, no_gap), page.ring.has_stretch(stretch)
-  require every lane in 0..block_size {
-    has_bit(found, lane) == (page.tag(plan, block * block_size + lane) == page.tags.tag_for(kind))
-  }
-
-  claim every spot in stretch.start..stretch.end {
-    if spot / block_size == block {
-      has_bit(found, spot % block_size) == (page.kind_in(plan, spot) == kind)
-    }
-  }
-}
-
 proof fn payload_is_there(page: Page, plan: Plan, spot: Int) {
   spec size = plan.size_of(page.kind_in(plan, spot))
   spec payload = page.value_in(plan, spot).payload

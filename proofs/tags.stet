@@ -33,6 +33,20 @@ proof fn planes_spell_kind(planes: [u64], bits: TagBits, kind: Kind) {
   }
 }
 
+// What kind_in finds in a block's planes is the tag, if there's no flag.
+internal proof fn planes_give_tag(tags: Tags, bits: TagBits, block: Int, lane: Int, kind: Kind) {
+  spec spot = block * block_size + lane
+
+  require block >= 0, 0 <= lane < block_size, tags.tag(bits, spot) != flagged
+  require every plane in 0..8 {
+    has_bit(kind, plane) == bit_at(tags.planes, bits, plane, spot)
+  }
+
+  claim tags.tag(bits, spot) == kind
+
+  bits_decide_byte(code_at(tags.planes, bits, spot), kind)
+}
+
 proof fn same_bits_same_code(a: [u64], b: [u64], bits: TagBits, spot: Int, other: Int) {
   require every plane in 0..bits {
     bit_at(a, bits, plane, spot) == bit_at(b, bits, plane, other)
