@@ -43,9 +43,11 @@ internal fn Page.new(plan: Plan, bits: PageBits, shape: Shape, growth: Growth) -
   claim result.is_sound(plan) and result.ring.size == 0 and result.ring.capacity() == 1 << bits
 
   ring = Ring(bits)
+  counts = List.filled(plan.layouts.size, u32(0))
+  proof no_values_need_no_slots(plan, counts, shape.width)
   Page {
     ring,
-    counts: List.filled(plan.layouts.size, u32(0)),
+    counts,
     width: shape.width,
     tags: Tags(Kinds(plan).tag_bits(), shape.common, ring.room),
     cells: List.filled(cells_size(ring, shape.width), u8(0)),
@@ -277,6 +279,7 @@ inline fn Page.occupy(edit self, kinds: Kinds, spot: Spot, kind: Kind) {
   if is_common { return }
 
   @counts[kind] += 1
+  proof one_count_changed(plan, old @counts, @counts, @width, kind)
   if size <= @width {
     @enroll(kind, spot, 0)
     proof spot_is_counted(self, old self, plan, spot)
@@ -313,6 +316,7 @@ inline fn Page.vacate(edit self, kinds: Kinds, spot: Spot) {
 
   kind = @tags.other_kind(kinds.tag_bits(), spot)
   @counts[kind] -= 1
+  proof one_count_changed(plan, old @counts, @counts, @width, kind)
   if @rosters.has(kind) { @rosters.remove(@ring, kind, spot) }
   @credit -= @width
   if kinds.size_of(kind) > @width {
@@ -424,6 +428,7 @@ fn Page.review(edit self, plan: Plan) {
       invariant @slabs.size == before.slabs.size and every group in 0..@slabs.size {
         if group < done {
           @slabs[group].keeps_slots_of(before.slabs[group], -1)
+            and @slabs[group].taken_count() == before.slabs[group].taken_count()
         } else {
           identical(@slabs[group], before.slabs[group])
         }
@@ -478,6 +483,7 @@ fn Page.repack(edit self, plan: Plan, shape: Shape) {
     growth: @growth,
   }
 
+  proof no_values_need_no_slots(plan, packed.counts, shape.width)
   kinds = Kinds(plan)
   for place in 0..@ring.size {
     invariant packed.is_sound(plan) and packed.ring.is_turned_like(@ring)

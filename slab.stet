@@ -22,14 +22,14 @@ pub type Slab {
   }
 
 internal fn Slab.new(slot_size: Size) -> Slab {
-  claim result.slot_size == slot_size
+  claim result.slot_size == slot_size and result.taken_count() == 0
 
   Slab { slot_size }
 }
 
 // An empty slab with just enough room for this many slots.
 internal fn Slab.with_room(slot_size: Size, count: Int) -> Slab {
-  claim result.slot_size == slot_size
+  claim result.slot_size == slot_size and result.taken_count() == 0
 
   Slab { slot_size, bytes: List.filled(count * slot_size, u8(0)), is_settled: true }
 }
@@ -48,7 +48,10 @@ internal fn Slab.held_bytes(self) -> Size { @bytes.size + @vacant.size * locator
 // Returns a slot that nothing else uses. It may hold any bytes.
 internal inline fn Slab.allocate(edit self) -> Locator {
   claim @is_taken(result) and not (old self).is_taken(result)
-  claim @keeps_slots_of(old self, -1)
+  claim @keeps_slots_of(old self, -1) and @taken_count() == (old self).taken_count() + 1
+
+  // It takes no more memory while any slot is vacant.
+  claim if old @vacant.size > 0 { @used == old @used and @bytes.size == old @bytes.size }
 
   if @vacant.pop() is some(locator) { return locator }
   if (@used + 1) * @slot_size > @bytes.size { @grow() }
@@ -59,7 +62,8 @@ internal inline fn Slab.allocate(edit self) -> Locator {
 
 internal fn Slab.release(edit self, locator: Locator) {
   proved require @is_taken(locator)
-  claim @keeps_slots_of(old self, locator)
+  claim @keeps_slots_of(old self, locator) and @taken_count() == (old self).taken_count() - 1
+  claim not @is_taken(locator)
 
   @vacant.push(locator)
 }
@@ -69,7 +73,8 @@ internal fn Slab.release(edit self, locator: Locator) {
 // and leave holes in the heap. Only the first call does anything, so that pushing and popping at
 // the end of a page doesn't copy the slab each time.
 internal fn Slab.settle(edit self) {
-  claim @keeps_slots_of(old self, -1)
+  claim @keeps_slots_of(old self, -1) and @taken_count() == (old self).taken_count()
+  claim old @is_settled or @bytes.size <= (@used + @used / 8) * @slot_size
 
   if @is_settled { return }
   spare = min(2 * @used.isqrt(), @used / 8)
@@ -96,6 +101,8 @@ fn Slab.grow(edit self) {
 internal spec fn Slab.is_taken(self, locator: Int) -> Bool {
   0 <= locator < @used and every vacant in @vacant { vacant != locator }
 }
+
+internal spec fn Slab.taken_count(self) -> Int { @used - @vacant.size }
 
 internal spec fn Slab.slot(self, locator: Int) -> [u8] { chunk_at(@bytes, locator, @slot_size) }
 

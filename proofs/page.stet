@@ -10,6 +10,7 @@ spec fn Page.is_sound_but_for(self, plan: Plan, gap: Int) -> Bool {
     and @has_tags(plan, gap)
     and @has_slots(plan, gap)
     and @has_counts(plan, gap)
+    and @has_no_leaks(plan)
     and @has_rosters(plan, gap)
 }
 
@@ -56,6 +57,52 @@ spec fn Page.has_slots(self, plan: Plan, gap: Int) -> Bool {
 
 spec fn Page.has_counts(self, plan: Plan, gap: Int) -> Bool {
   every kind, count in @counts { count == @tags_in_order(plan, gap).count_of(kind) }
+}
+
+// A slab has no more slots taken than there are values for it, so none is lost when a value goes.
+spec fn Page.has_no_leaks(self, plan: Plan) -> Bool {
+  every group, slab in @slabs {
+    slab.taken_count() == count_in_slab(plan, @counts, @width, group)
+  }
+}
+
+spec fn count_in_slab(plan: Plan, counts: [u32], width: Int, group: Int) -> Int {
+  opaque
+
+  last = counts.last() else return 0
+  kind = counts.size - 1
+  count_in_slab(plan, counts[..kind], width, group)
+    + (if plan.size_of(kind) > width and plan.group_of(kind) == group { Int(last) } else { 0 })
+}
+
+proof fn no_values_need_no_slots(plan: Plan, counts: [u32], width: Int) {
+  require every count in counts { count == 0 }
+  claim every group: Int { count_in_slab(plan, counts, width, group) == 0 }
+
+  if counts.size > 0 {
+    no_values_need_no_slots(plan, counts[..counts.size - 1], width)
+  }
+}
+
+proof fn one_count_changed(plan: Plan, before: [u32], after: [u32], width: Int, kind: Int) {
+  require after.size == before.size, 0 <= kind < before.size
+  require every other, count in after { other == kind or count == before[other] }
+  claim every group: Int {
+    count_in_slab(plan, after, width, group)
+      == count_in_slab(plan, before, width, group)
+        + (if plan.size_of(kind) > width and plan.group_of(kind) == group {
+          Int(after[kind]) - before[kind]
+        } else {
+          0
+        })
+  }
+
+  last = before.size - 1
+  if kind < last {
+    one_count_changed(plan, before[..last], after[..last], width, kind)
+  } else {
+    prove after[..last] == before[..last]
+  }
 }
 
 // A roster lists every value of its kind, in order, and no others.
