@@ -137,6 +137,17 @@ pub inline fn UnevenList.set(edit self, index: Int, value: T) {
   require 0 <= index < @size()
   claim @bytes.is_replaced(old @bytes, index, packed(value))
 
+  // What a caller sees. The value reads back, if unpack undoes pack, and no other one has changed.
+  claim if is_unpacked(value, packed(value)) and @get(index) returns found {
+    identical(found, some(value))
+  }
+
+  claim every other: Int {
+    if other != index and @get(other) returns now and (old self).get(other) returns was {
+      identical(now, was)
+    }
+  }
+
   with_constant(
     kind_of(value),
     T.sizes.size,
