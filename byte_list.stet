@@ -59,6 +59,7 @@ fn ByteList.with_pages(take plan: Plan, page_bits: PageBits) -> ByteList {
 pub fn ByteList.is_empty(self) -> Bool { @size == 0 }
 
 pub inline fn ByteList.get(self, index: Int) -> Item? {
+  claim never panics
   claim (result is not none) == (0 <= index < @size)
   claim if result is some(item) {
     item.kind == @at(index).kind and item.payload == @at(index).payload
@@ -74,22 +75,34 @@ pub inline fn ByteList.get(self, index: Int) -> Item? {
 
 // Visits every value in order, with its position. It stops at the first visit that fails.
 pub fn ByteList.each<E>(self, visit: fn(Int, Item) fails E) fails E {
+  claim never panics
+
   @walk([], (index, kind, payload) => visit(index, Item { kind, payload }))
 }
 
 // Visits the payloads of one kind in order, with their positions. It skips each page that has none.
 pub fn ByteList.each_of<E>(self, kind: Kind, visit: fn(Int, [u8]) fails E) fails E {
   require kind < @plan.layouts.size
+  claim never panics
 
   @walk_of([], kind, (index, _, payload) => visit(index, payload))
 }
 
 pub fn ByteList.count_of(self, kind: Kind) -> Size {
   require kind < @plan.layouts.size
+  claim never panics
   claim result == @count_before(@size, kind)
 
-  proof pages_add_up(self, kind, @pages.size)
-  @pages.sum(page => page.count_of(kind))
+  var count: Size = 0
+  for number, page in @pages {
+    invariant count == @count_before(min(start_of(number, @page_bits), @size), kind)
+
+    proof page_is_in_list(self, number)
+    proof page_adds_its_count(self, kind, number, page.ring.size)
+    count += page.count_of(@plan, kind)
+  }
+
+  count
 }
 
 // The memory in its slots, cells, tags and rosters, including vacant slots and room for more. It
@@ -223,7 +236,7 @@ internal inline fn ByteList.walk_of<E>(
     invariant walk.has_reached(start, min(start_of(number, @page_bits), @size))
 
     proof page_is_part(self, number)
-    if page.count_of(kind) == 0 { continue }
+    if page.count_of(@plan, kind) == 0 { continue }
     page.each_of(
       Kinds(@plan, sizes),
       kind,

@@ -19,7 +19,8 @@ internal inline fn Kinds.new(plan: Plan, constant_sizes: [Size] = []) -> Kinds {
 }
 
 internal inline fn Kinds.size_of(self, kind: Kind) -> Size {
-  claim kind < @plan.layouts.size and result == @plan.size_of(kind)
+  proved require kind < @plan.layouts.size
+  claim result == @plan.size_of(kind)
 
   if @constant_sizes.is_empty() { @plan.layouts[kind].size } else { @constant_sizes[kind] }
 }

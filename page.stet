@@ -17,7 +17,8 @@ import ./rosters {
 }
 import ./slab { Locator, Slab, locator_size, taken_slot_is_there }
 import ./tags {
-  Block, Common, Tags, block_size, flagged, kind_in, lanes_between, no_common, planes_give_tag,
+  Block, Common, Tags, block_size, flagged, kind_in, lanes_between, no_common, planes_are_there,
+  planes_give_tag,
 }
 import ./visits { Progress, Walk, any_kind, visit_next }
 
@@ -60,6 +61,7 @@ internal fn Page.new(plan: Plan, bits: PageBits, shape: Shape, growth: Growth) -
 internal fn Page.shape(self) -> Shape { Shape { width: @width, common: @tags.common } }
 
 internal inline fn Page.kind(self, kinds: Kinds, spot: Spot) -> Kind {
+  proved require @is_sound(kinds.plan), @uses(spot)
   claim result == @kind_in(kinds.plan, spot)
 
   @tags.kind(kinds.tag_bits(), spot)
@@ -67,11 +69,10 @@ internal inline fn Page.kind(self, kinds: Kinds, spot: Spot) -> Kind {
 
 internal inline fn Page.payload(self, kinds: Kinds, spot: Spot, kind: Kind) -> [u8] {
   spec plan = kinds.plan
-  claim if @is_sound(plan) and @uses(spot) and kind == @kind_in(plan, spot) {
-    result == @value_in(plan, spot).payload
-  }
+  proved require @is_sound(plan), @uses(spot), kind == @kind_in(plan, spot)
+  claim result == @value_in(plan, spot).payload
 
-  proof if @is_sound(plan) and @uses(spot) { payload_is_there(self, plan, spot) }
+  proof payload_is_there(self, plan, spot)
   size = kinds.size_of(kind)
   if size <= @width { return @cell(spot, size) }
   @slabs[kinds.plan.groups[kind]].payload(@locator(spot), size)
@@ -103,13 +104,12 @@ internal inline fn Page.read<R>(self, kinds: Kinds, place: Int, f: fn(Kind, [u8]
   with_constant(other, count, kind => f(kind, @payload(kinds, spot, kind)))
 }
 
-internal fn Page.count_of(self, kind: Common) -> Size {
-  claim every plan: Plan {
-    if @is_sound(plan) { result == @kinds_in_order(plan).count_of(kind) }
-  } by {
-    if @is_sound(plan) { counts_add_up(self, plan) }
-  }
+// Only the proof needs the plan.
+internal fn Page.count_of(self, _plan: Plan, kind: Common) -> Size {
+  proved require @is_sound(_plan), kind == no_common or kind < _plan.layouts.size
+  claim result == @kinds_in_order(_plan).count_of(kind)
 
+  proof counts_add_up(self, _plan)
   if kind == no_common { return 0 }
   if kind == @tags.common { @ring.size - @counts.sum(count => Int(count)) } else { @counts[kind] }
 }
@@ -259,7 +259,8 @@ inline fn Page.cell(self, spot: Spot, size: Size) -> edit [u8] {
 }
 
 inline fn Page.locator(self, spot: Spot) -> Locator {
-  claim if spot < @ring.room and @ring.room * @width <= @cells.size { result == @locator_of(spot) }
+  proved require spot < @ring.room, @ring.room * @width <= @cells.size
+  claim result == @locator_of(spot)
 
   proof chunks_are_apart(spot, @ring.room, @width)
   @cell(spot, locator_size).load_le16(0)
@@ -412,16 +413,17 @@ fn Page.review(edit self, plan: Plan) {
   proved require @is_sound(plan)
   claim @is_sound(plan) and @ring == old @ring and @keeps_values_of(old self, plan, no_gap)
 
-  counts = List.filled_by(@counts.size, kind => @count_of(kind))
+  counts = List.filled_by(@counts.size, kind => @count_of(plan, kind))
   best = best_shape(plan, counts)
   needed = bytes_needed(plan, counts, best.width)
   spent = @ring.size * @width + @slabs.sum(slab => slab.spent_bytes())
   is_loose = spent > needed + needed / 6 + allowance(@ring)
-  is_outnumbered = @count_of(best.common) > @count_of(@tags.common) + @ring.size / 2
+  is_outnumbered = @count_of(plan, best.common) > @count_of(plan, @tags.common) + @ring.size / 2
   if is_loose or is_outnumbered { @repack(plan, best) }
 
   @credit = needed / 16 + allowance(@ring)
   @is_settled = @ring.is_full()
+  prove @is_sound(plan) and @keeps_values_of(old self, plan, no_gap)
   if @is_settled {
     spec before = self
     for done, edit slab in @slabs {
@@ -437,6 +439,7 @@ fn Page.review(edit self, plan: Plan) {
       slab.settle()
     }
 
+    proof slabs_were_settled(before, self, plan)
     @list_rare_kinds(plan)
   }
 }
@@ -467,7 +470,7 @@ fn Page.repack(edit self, plan: Plan, shape: Shape) {
 
   var in_slabs = List.filled(@slabs.size, 0)
   for kind in 0..@counts.size {
-    if not fits(plan, kind, shape.width) { in_slabs[plan.groups[kind]] += @count_of(kind) }
+    if not fits(plan, kind, shape.width) { in_slabs[plan.groups[kind]] += @count_of(plan, kind) }
   }
 
   var packed = Page {

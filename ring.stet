@@ -23,6 +23,7 @@ pub type Ring {
   claim @last_spot & (@last_spot + 1) == 0  // The capacity is a power of two.
   claim @size <= @room <= @last_spot + 1 and @start <= @last_spot
   claim @start == 0 or @room == @last_spot + 1
+  claim @room % first_room == 0 or @room == @last_spot + 1 < first_room
 
 // The values at count places, starting at from, have to move one place, to start at to.
 pub data Shift { from: Int, to: Int, count: Int }

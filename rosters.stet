@@ -1,6 +1,6 @@
 // Lists of where a page's rare kinds are, so that a walk over one needn't search the tags.
 
-import ./plan { Kind }
+import ./plan { Kind, max_kinds }
 import ./ring { Ring, Shift, Spot }
 import ./slab { Locator }
 
@@ -18,6 +18,7 @@ pub type Rosters {
   listed: [u64; 4] = [0; 4],  // A bit for each kind that has one, which every edit has to ask.
   by_kind: List<Roster> = [],
 }
+  claim every kind in @by_kind.size..max_kinds { not has_bit(@listed[kind / 64], kind % 64) }
 
 internal fn Rosters.new() -> Rosters {
   claim every kind: Kind { not result.lists(kind) }

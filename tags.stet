@@ -62,6 +62,7 @@ internal inline fn Tags.is_common(self, spot: Spot) -> Bool {
 }
 
 internal inline fn Tags.kind(self, bits: TagBits, spot: Spot) -> Kind {
+  proved require @has_room(bits, spot + 1), @tag(bits, spot) != flagged or @common != no_common
   claim result == if @tag(bits, spot) == flagged { @common } else { @tag(bits, spot) }
 
   if @is_common(spot) { Kind(@common) } else { @other_kind(bits, spot) }
@@ -69,12 +70,15 @@ internal inline fn Tags.kind(self, bits: TagBits, spot: Spot) -> Kind {
 
 // The kind in a spot that has no flag.
 internal inline fn Tags.other_kind(self, bits: TagBits, spot: Spot) -> Kind {
+  proved require @has_room(bits, spot + 1)
   claim @tag(bits, spot) == flagged or result == @tag(bits, spot)
 
+  proof chunks_are_apart(block_of(spot), @flags.size, bits)
   kind_in(@planes_of(bits, block_of(spot)), spot % block_size)
 }
 
 internal inline fn Tags.flags_of(self, block: Block) -> u64 {
+  proved require @has_room(0, block * block_size + 1)
   claim every bits: TagBits {
     every lane in 0..block_size {
       has_bit(result, lane) == (@tag(bits, block * block_size + lane) == flagged)
@@ -115,13 +119,14 @@ internal inline fn kind_in(planes: [u64], lane: Int) -> Kind {
 
 // A bit for each spot in the block that holds this kind. Those of unused spots mean nothing.
 internal inline fn Tags.matches(self, bits: TagBits, block: Block, kind: Kind) -> u64 {
-  proved require kind < 1 << bits
+  proved require kind < 1 << bits, @has_room(bits, block * block_size + 1)
   claim every lane in 0..block_size {
     has_bit(result, lane) == (@tag(bits, block * block_size + lane) == @tag_for(kind))
   }
 
   if kind == @common { return @flags[block] }
 
+  proof chunks_are_apart(block, @flags.size, bits)
   var found = ~@flags[block]
   for bit, plane in @planes_of(bits, block) {
     invariant every lane in 0..block_size {
@@ -186,7 +191,8 @@ internal fn Tags.move(edit self, bits: TagBits, from: Spot, to: Spot, count: Int
   require count == 1 or (count > 1 and (to - from).abs() == 1)
   spec entered = if to > from { to + count - 1 } else { to }
   spec vacated = if to > from { from } else { from + count - 1 }
-  proved require from != to, @has_room(bits, to + count), @tag(bits, entered) != flagged
+  proved require from != to, @has_room(bits, max(from, to) + count), @tag(bits, entered) != flagged
+  proved require @tag(bits, from) != flagged or @common != no_common
   proved require @tag(bits, from) != @common, @common < 1 << bits or @common == no_common
   claim @is_like(old self) and @tag(bits, vacated) != flagged
   claim every spot: Int {
@@ -224,6 +230,7 @@ internal fn Tags.move(edit self, bits: TagBits, from: Spot, to: Spot, count: Int
 
 // The bits of a block's spots that are from start up to end.
 internal inline fn lanes_between(block: Block, start: Int, end: Int) -> u64 {
+  proved require 0 <= start, 0 <= end
   claim every lane in 0..block_size {
     has_bit(result, lane) == (start <= block * block_size + lane < end)
   }

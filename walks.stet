@@ -78,6 +78,8 @@ inline fn Page.each_in_block<E>(
   proved require walk.kind == any_kind, walk.is_at(base + low)
   claim if succeeds { walk.has_reached(old walk, base + high) }
 
+  proof block_is_there(self, plan, block, low)
+  proof planes_are_there(@tags, bits_of(plan), block)
   count = kinds.constant_sizes.size
   in_use = lanes_between(block, stretch.start, stretch.end)
   cells = @cells.chunk(block, block_size * @width)
@@ -129,12 +131,17 @@ inline fn Page.each_in_block<E>(
     prove walk.has_reached(old walk, base + run_end)
     if others == 0 { break }
     lane = masks.first_set_bit(others)
-    spot = block * block_size + lane
     proof planes_give_tag(@tags, bits_of(plan), block, lane, kind_in(planes, lane))
     with_constant(
       kind_in(planes, lane),
       count,
-      kind => visit_next(edit walk, base + lane, kind, @payload(kinds, spot, kind), visit),
+      kind => visit_next(
+        edit walk,
+        base + lane,
+        kind,
+        @payload(kinds, block * block_size + lane, kind),
+        visit,
+      ),
     )
     run_start = lane + 1
     others = masks.clear_first_set_bit(others)
@@ -157,6 +164,7 @@ inline fn each_in_run<E>(
 ) fails E {
   proved require start <= end <= block_size,
     every lane in start..end { not has_bit(odd_kinds, lane) }
+  proved require cells.size == block_size * width, size <= width
   proved require is_run(walk.values, base, start, end, kind, cells, width, size)
   proved require walk.kind == any_kind, walk.is_at(base + start)
   claim if succeeds { walk.has_reached(old walk, base + end) }
@@ -182,11 +190,12 @@ internal inline fn Page.each_of<E>(
 ) fails E {
   spec plan = kinds.plan
   proved require @is_part_of(plan, walk.values, first), kind < plan.layouts.size
+  proved require next.is_sound(plan)
   proved require walk.kind == kind, walk.is_at(first)
   claim if succeeds { walk.has_reached(old walk, first + @ring.size) }
 
   // Below one value in sixteen, most lines of cells have none of the kind.
-  if @ring.size < smallest_sparse_page or @count_of(kind) >= @ring.size / 16 {
+  if @ring.size < smallest_sparse_page or @count_of(kinds.plan, kind) >= @ring.size / 16 {
     return @each_of_frequent(kinds, kind, first, next, edit walk, visit)
   }
 
@@ -199,7 +208,11 @@ internal inline fn Page.each_of<E>(
       roster_skips_none(self, plan, walk.values, first, kind, roster, max(turn, 0))
     }
 
-    if roster.get(turn + listed_lead) is some(entry) { prefetch_start(@listed(kinds, kind, entry)) }
+    if roster.get(turn + listed_lead) is some(entry) {
+      proof entry_is_right(self, plan, kind, roster, turn + listed_lead)
+      prefetch_start(@listed(kinds, kind, entry))
+    }
+
     if roster.get(turn) is some(entry) {
       proof entry_is_right(self, plan, kind, roster, turn)
       visit_next(
@@ -220,7 +233,7 @@ inline fn Page.search(self, kinds: Kinds, kind: Kind) -> Roster {
   claim @is_roster(plan, no_gap, kind, result)
 
   var roster = Roster()
-  roster.reserve_exact(@count_of(kind))
+  roster.reserve_exact(@count_of(kinds.plan, kind))
   bits = kinds.tag_bits()
   stretches = @ring.stretches()
   for turn, stretch in stretches {
@@ -268,9 +281,10 @@ inline fn Page.search(self, kinds: Kinds, kind: Kind) -> Roster {
 
 inline fn Page.listed(self, kinds: Kinds, kind: Kind, entry: Entry) -> [u8] {
   spec plan = kinds.plan
-  claim if @is_entry(plan, kind, entry) { result == @value_in(plan, entry.spot).payload }
+  proved require @is_entry(plan, kind, entry)
+  claim result == @value_in(plan, entry.spot).payload
 
-  proof if @is_entry(plan, kind, entry) { payload_is_there(self, plan, entry.spot) }
+  proof payload_is_there(self, plan, entry.spot)
   size = kinds.size_of(kind)
   if size <= @width { return @cell(entry.spot, size) }
   @slabs[kinds.plan.groups[kind]].payload(entry.locator, size)
@@ -287,6 +301,7 @@ inline fn Page.each_of_frequent<E>(
 ) fails E {
   spec plan = kinds.plan
   proved require @is_part_of(plan, walk.values, first), kind < plan.layouts.size
+  proved require next.is_sound(plan)
   proved require walk.kind == kind, walk.is_at(first)
   claim if succeeds { walk.has_reached(old walk, first + @ring.size) }
 
@@ -334,6 +349,7 @@ inline fn Page.each_of_in_block<E>(
   proved require walk.kind == kind, walk.is_at(base + low)
   claim if succeeds { walk.has_reached(old walk, base + high) }
 
+  proof block_is_there(self, plan, block, low)
   size = kinds.size_of(kind)
   found =
     lanes_between(block, stretch.start, stretch.end) & @tags.matches(kinds.tag_bits(), block, kind)

@@ -107,18 +107,6 @@ proof fn page_adds_its_count(list: ByteList, kind: Int, number: Int, end: Int) {
   if end > 0 { page_adds_its_count(list, kind, number, end - 1) }
 }
 
-proof fn pages_add_up(list: ByteList, kind: Int, end: Int) {
-  require 0 <= end <= list.pages.size
-  decreases end
-  claim list.pages[..end].sum(page => page.kinds_in_order(list.plan).count_of(kind))
-    == list.count_before(min(start_of(end, list.page_bits), list.size), kind)
-
-  if end == 0 { return }
-  pages_add_up(list, kind, end - 1)
-  page_is_in_list(list, end - 1)
-  page_adds_its_count(list, kind, end - 1, list.pages[end - 1].ring.size)
-}
-
 spec fn ByteList.can_have(self, page: Page) -> Bool {
   page.is_sound(@plan) and page.ring.capacity() == 1 << @page_bits
 }

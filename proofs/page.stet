@@ -20,6 +20,7 @@ spec fn Page.has_shape(self, plan: Plan) -> Bool {
     and (every group, slab in @slabs { slab.slot_size == plan.slot_sizes[group] })
     and @ring.room > 0
     and @ring.room * @width <= @cells.size
+    and block_size * @width <= @cells.size
     and @tags.has_room(bits_of(plan), @ring.room)
     and Shape { width: @width, common: @tags.common }.suits(plan)
 }
@@ -218,7 +219,7 @@ proof fn counts_add_up(page: Page, plan: Plan) {
 
   require page.is_sound(plan)
 
-  claim kinds.count_of(no_common) == 0
+  claim kinds.count_of(no_common) == 0 and page.counts.sum() <= page.ring.size
   claim every kind, count in page.counts {
     kind == page.tags.common or kinds.count_of(kind) == count
   }
@@ -266,6 +267,17 @@ proof fn pushing_opens_a_gap(before: Page, after: Page, plan: Plan) {
   claim after.is_sound_but_for(plan, gap)
 
   prove after.tags_in_order(plan, gap) == before.tags_in_order(plan, no_gap) + [flagged]
+}
+
+proof fn slabs_were_settled(before: Page, after: Page, plan: Plan) {
+  require before.is_sound(plan), identical(after, Page { ..before, slabs: after.slabs })
+  require after.slabs.size == before.slabs.size,
+    every group, slab in after.slabs {
+      slab.keeps_slots_of(before.slabs[group], -1)
+        and slab.taken_count() == before.slabs[group].taken_count()
+    }
+
+  claim after.is_sound(plan) and after.keeps_values_of(before, plan, no_gap)
 }
 
 // The bytes have this part at start, and are otherwise as they were.
@@ -336,7 +348,8 @@ spec fn Page.can_shift(self, plan: Plan, shift: Shift) -> Bool {
   @ring.can_shift(shift)
     and @tag(plan, @ring.spot_at(shift.entered())) != flagged
     and every spot in 0..@ring.capacity() {
-      @ring.after_shift(shift, spot) == spot or @tag(plan, spot) != @tags.common
+      @ring.after_shift(shift, spot) == spot
+        or (@tag(plan, spot) != @tags.common and @kind_in(plan, spot) != no_common)
     }
 }
 

@@ -33,6 +33,13 @@ proof fn planes_spell_kind(planes: [u64], bits: TagBits, kind: Kind) {
   }
 }
 
+internal proof fn planes_are_there(tags: Tags, bits: TagBits, block: Int) {
+  require block >= 0, tags.has_room(bits, block * block_size + 1)
+  claim 0 <= block * bits <= tags.planes.size - bits
+
+  chunks_are_apart(block, tags.flags.size, bits)
+}
+
 // What kind_in finds in a block's planes is the tag, if there's no flag.
 internal proof fn planes_give_tag(tags: Tags, bits: TagBits, block: Int, lane: Int, kind: Kind) {
   spec spot = block * block_size + lane

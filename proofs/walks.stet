@@ -102,6 +102,20 @@ proof fn block_is_in_order(
   )
 }
 
+// A block that has any value has all of its cells.
+proof fn block_is_there(page: Page, plan: Plan, block: Int, lane: Int) {
+  require page.is_sound(plan),
+    block >= 0,
+    0 <= lane < block_size,
+    page.uses(block * block_size + lane)
+  claim block * block_size < page.ring.room
+  claim 0 <= block * (block_size * page.width) <= page.cells.size - block_size * page.width
+
+  if block > 0 {
+    mul_monotonic(block * block_size + block_size, page.ring.room, page.width)
+  }
+}
+
 // What's left of some lanes once the lowest of them have been cleared.
 spec fn is_rest_of(left: u64, lanes: u64) -> Bool {
   every lane in 0..block_size {
