@@ -259,6 +259,27 @@ test "a full page can have all of its values in one group" {
   expect_same(list, model)
 }
 
+// These are too large for any cell, so the page's slab uses every locator that there is.
+test "a full page can have all of its values in one slab" {
+  var list = ByteList(Plan([Layout { size: 65, count: 1 }], 1))
+  var model = List.filled_by(65_540, serial => large_value(serial))
+  for value in model { list.push(0, value.payload) }
+  for index in [0, 65_535, 65_536] {
+    model[index] = large_value(100_000 + index)
+    list.set(index, 0, model[index].payload)
+    model.insert(index, large_value(200_000 + index))
+    list.insert(index, 0, model[index].payload)
+    model.remove(7)
+    list.remove(7)
+  }
+
+  expect_same(list, model)
+}
+
+fn large_value(serial: Int) -> Modeled {
+  Modeled { kind: 0, payload: List.filled_by(65, at => u8.wrap(serial >> (at % 3 * 8))) }
+}
+
 test "a change of kind leaves every other value where it was" {
   var list = list_with(each(1, 2, 4), 2), model = List<Modeled>()
   for serial in 0..10 {
