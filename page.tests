@@ -13,6 +13,8 @@ pub fn spare_in_page(edit page: Page) -> Int {
 }
 
 fn page_of_small_values(plan: Plan, width: Width) -> Page {
+  require plan.layouts.first()?.size == 4
+
   var page = Page(plan, 10, Shape { width, common: if width < 4 { no_common } else { 0 } }, 2)
   for place in 0..1024 { _ = page.insert(Kinds(plan), place, 0) }
   page

@@ -1,5 +1,9 @@
 // A ring of eight spots that holds size values, starting at this spot.
-fn ring_at(start: Int, size: Int) -> Ring { Ring { ..Ring(3), start: start, size } }
+fn ring_at(start: Int, size: Int) -> Ring {
+  require 0 <= start < 8, 0 <= size <= 8
+
+  Ring { ..Ring(3), start: start, size }
+}
 
 // Each spot holds its value's place.
 fn numbered(ring: Ring) -> List<Int> {
