@@ -97,7 +97,6 @@ pub fn ByteList.count_of(self, kind: Kind) -> Size {
   for number, page in @pages {
     invariant count == @count_before(min(start_of(number, @page_bits), @size), kind)
 
-    proof page_is_in_list(self, number)
     proof page_adds_its_count(self, kind, number, page.ring.size)
     count += page.count_of(@plan, kind)
   }
@@ -173,17 +172,10 @@ pub fn ByteList.truncate(edit self, size: Int) {
 
   if size >= @size { return }
   page_count = size.ceil_div(@page_size())
-  proof pages_cover(size, @page_bits)
   @pages.truncate(page_count)
   @size = min(@size, @pages.size << @page_bits)
   proof whole_pages_were_dropped(old self, @pages, @size)
-  for index in reverse size..@size {
-    invariant @is_start_of(old self, index)
-      and identical(@plan, old @plan)
-      and @page_bits == old @page_bits
-
-    @remove(index)
-  }
+  for index in reverse size..@size { @remove(index) }
 }
 
 // The internal methods are for an UnevenList, which passes its constant sizes (see kinds.stet).
@@ -212,8 +204,6 @@ internal inline fn ByteList.walk<E>(self, sizes: [Size], visit: fn(Int, Kind, [u
   spec start = Progress { values: @values(), kind: any_kind, next: 0 }
   var walk: Walk = proof_only(start)
   for number, page in @pages {
-    invariant walk.has_reached(start, min(start_of(number, @page_bits), @size))
-
     proof page_is_part(self, number)
     page.each(Kinds(@plan, sizes), number << @page_bits, @page_after(number), edit walk, visit)
   }
@@ -314,7 +304,6 @@ fn ByteList.add_value(edit self, index: Size, kind: Kind) -> Spot {
   place = @place_in_page(index)
   last_place = @page_size() - 1
   proof index_is_in_a_page(self, index)
-  proof index_is_in_a_page(self, @size)
   if @place_in_page(@size) == 0 { @pages.push(@next_page()) }
   proof insertion_begins(old self, @pages)
 

@@ -23,8 +23,6 @@ internal fn best_shape(plan: Plan, counts: [Size]) -> Shape {
   width = best_width(plan, counts)
   var common: Common = no_common
   for kind, count in counts {
-    invariant Shape { width, common }.suits(plan)
-
     if fits(plan, kind, width) and (common == no_common or count > counts[common]) { common = kind }
   }
 

@@ -24,8 +24,6 @@ internal proof fn chunks_are_kept(before: [u8], after: [u8], count: Int, size: I
   require after[..count * size] == before[..count * size]
   claim every number in 0..count {
     chunk_at(after, number, size) == chunk_at(before, number, size)
-  } by {
-    chunks_are_apart(number, count, size)
   }
 }
 
@@ -38,8 +36,6 @@ internal proof fn one_chunk_was_written(before: [u8], after: [u8], number: Int, 
 
   claim every other: Int {
     other == number or chunk_at(after, other, size) == chunk_at(before, other, size)
-  } by {
-    chunks_are_apart(number, other, size)
   }
 }
 
@@ -67,8 +63,5 @@ internal proof fn chunks_were_copied(
   claim every number: Int {
     chunk_at(after, number, size)
       == chunk_at(before, if to <= number < to + count { number - to + from } else { number }, size)
-  } by {
-    chunks_are_apart(number, to, size)
-    chunks_are_apart(number, to + count, size)
   }
 }

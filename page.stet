@@ -262,7 +262,6 @@ inline fn Page.locator(self, spot: Spot) -> Locator {
   proved require spot < @ring.room, @ring.room * @width <= @cells.size
   claim result == @locator_of(spot)
 
-  proof chunks_are_apart(spot, @ring.room, @width)
   @cell(spot, locator_size).load_le16(0)
 }
 
@@ -423,21 +422,9 @@ fn Page.review(edit self, plan: Plan) {
 
   @credit = needed / 16 + allowance(@ring)
   @is_settled = @ring.is_full()
-  prove @is_sound(plan) and @keeps_values_of(old self, plan, no_gap)
   if @is_settled {
     spec before = self
-    for done, edit slab in @slabs {
-      invariant @slabs.size == before.slabs.size and every group in 0..@slabs.size {
-        if group < done {
-          @slabs[group].keeps_slots_of(before.slabs[group], -1)
-            and @slabs[group].taken_count() == before.slabs[group].taken_count()
-        } else {
-          identical(@slabs[group], before.slabs[group])
-        }
-      }
-
-      slab.settle()
-    }
+    for edit slab in @slabs { slab.settle() }
 
     proof slabs_were_settled(before, self, plan)
     @list_rare_kinds(plan)
@@ -491,7 +478,6 @@ fn Page.repack(edit self, plan: Plan, shape: Shape) {
   for place in 0..@ring.size {
     invariant packed.is_sound(plan) and packed.ring.is_turned_like(@ring)
     invariant packed.ring.size == place and packed.ring.room == @ring.room
-    invariant every at in 0..place { packed.value_at(plan, at) == @value_at(plan, at) }
 
     spot = @ring.spot(place)
     kind = @kind(kinds, spot)

@@ -55,7 +55,6 @@ internal inline fn Slab.allocate(edit self) -> Locator {
 
   if @vacant.pop() is some(locator) { return locator }
   if (@used + 1) * @slot_size > @bytes.size { @grow() }
-  proof chunks_are_kept(old @bytes, @bytes, @used, @slot_size)
   @used += 1
   Locator(@used - 1)
 }
@@ -83,7 +82,6 @@ internal fn Slab.settle(edit self) {
   @bytes.grow_to(size, 0)
   @bytes.shrink_to_fit()
   @is_settled = true
-  proof chunks_are_kept(old @bytes, @bytes, @used, @slot_size)
 }
 
 fn Slab.grow(edit self) {
@@ -123,6 +121,4 @@ internal spec fn Slab.takes_slots_like(self, other: Slab) -> Bool {
 internal proof fn taken_slot_is_there(slab: Slab, locator: Int) {
   require slab.is_taken(locator)
   claim has_chunk(slab.bytes, locator, slab.slot_size)
-
-  chunks_are_apart(locator, slab.used, slab.slot_size)
 }

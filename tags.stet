@@ -73,7 +73,6 @@ internal inline fn Tags.other_kind(self, bits: TagBits, spot: Spot) -> Kind {
   proved require @has_room(bits, spot + 1)
   claim @tag(bits, spot) == flagged or result == @tag(bits, spot)
 
-  proof chunks_are_apart(block_of(spot), @flags.size, bits)
   kind_in(@planes_of(bits, block_of(spot)), spot % block_size)
 }
 
@@ -108,11 +107,7 @@ internal inline fn kind_in(planes: [u64], lane: Int) -> Kind {
   }
 
   var kind: u64 = 0
-  for bit, plane in planes {
-    invariant every k in 0..64 { has_bit(kind, k) == (k < bit and has_bit(planes[k], lane)) }
-
-    kind |= ((plane >> lane) & 1) << bit
-  }
+  for bit, plane in planes { kind |= ((plane >> lane) & 1) << bit }
 
   Kind(kind)
 }
@@ -126,7 +121,6 @@ internal inline fn Tags.matches(self, bits: TagBits, block: Block, kind: Kind) -
 
   if kind == @common { return @flags[block] }
 
-  proof chunks_are_apart(block, @flags.size, bits)
   var found = ~@flags[block]
   for bit, plane in @planes_of(bits, block) {
     invariant every lane in 0..block_size {
@@ -157,17 +151,7 @@ internal inline fn Tags.put(edit self, bits: TagBits, spot: Spot, kind: Kind) {
   }
 
   spec before = @planes
-  spec start = block_of(spot) * bits
   for bit, edit plane in @planes_of(bits, block_of(spot)) {
-    invariant @planes.size == before.size and every at in 0..before.size {
-      @planes[at]
-        == if start <= at < start + bit {
-          with_bit(before[at], spot % block_size, has_bit(kind, at - start))
-        } else {
-          before[at]
-        }
-    }
-
     plane = (plane & ~bit_of(spot)) | (u64((kind >> bit) & 1) << (spot % block_size))
   }
 
@@ -264,19 +248,14 @@ inline fn slide_up(edit words: [u64], stride: Size, first: Block, last: Block, e
         0,
         0,
       )
-    invariant turn == 0 or first < last
 
     for at in block * stride..(block + 1) * stride {
-      invariant slide.is_done(words, (block + 1) * stride, words.size, block * stride, at)
-
       moved = (words[at] <<% 1) | ((words.get(at - stride) else 0) >> 63)
       words[at] = blend(words[at], moved, if block == last { ends.last } else { ends.first })
     }
 
     if block == first { return }
     for at in reverse (first + 1) * stride..last * stride {
-      invariant slide.is_done(words, at, words.size, 0, 0)
-
       words[at] = (words[at] <<% 1) | (words[at - stride] >> 63)
     }
   }
@@ -290,7 +269,6 @@ inline fn slide_down(edit words: [u64], stride: Size, first: Block, last: Block,
   for turn, block in [first, last] {
     invariant turn < 2
       and slide.is_done(words, 0, (if turn == 0 { first } else { last }) * stride, 0, 0)
-    invariant turn == 0 or first < last
 
     for at in block * stride..(block + 1) * stride {
       invariant slide.is_done(words, 0, at, 0, 0)

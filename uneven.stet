@@ -72,7 +72,6 @@ pub fn UnevenList.of(values: [T], max_groups: Int) -> UnevenList<T> fails PlanEr
   spec planned = list.plan()
   for done, value in values {
     invariant identical(list.plan(), planned) and list.size() == done
-    invariant every index in 0..done { list.bytes.at(index) == packed(values[index]) }
 
     list.push(value)
   }

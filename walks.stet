@@ -172,8 +172,6 @@ inline fn each_in_run<E>(
   run_cells = cells[..block_size * width]
   var lane = start
   while (odd_kinds >> (lane % block_size)) & 1 == 0 and lane < end {
-    invariant start <= lane <= end and walk.has_reached(old walk, base + lane)
-
     visit_next(edit walk, base + lane, kind, run_cells[lane * width..lane * width + size], visit)
     lane += 1
   }
@@ -202,7 +200,6 @@ internal inline fn Page.each_of<E>(
   var found = Roster()
   if not @rosters.has(kind) { found = @search(kinds, kind) }
   roster = @rosters.get(kind) else found
-  prove @is_roster(plan, no_gap, kind, roster)
   for turn in -listed_lead..roster.size {
     invariant walk.has_reached(old walk, first + @place_of_entry(roster, max(turn, 0))) by {
       roster_skips_none(self, plan, walk.values, first, kind, roster, max(turn, 0))
@@ -214,7 +211,6 @@ internal inline fn Page.each_of<E>(
     }
 
     if roster.get(turn) is some(entry) {
-      proof entry_is_right(self, plan, kind, roster, turn)
       visit_next(
         edit walk,
         first + @ring.place(entry.spot),

@@ -21,26 +21,6 @@ proof fn index_splits(index: Int, bits: PageBits) {
   claim 0 <= place_in(index, bits) < 1 << bits
   claim index == start_of(page_number(index, bits), bits) + place_in(index, bits)
   claim (index < 0) == (page_number(index, bits) < 0)
-
-  cases bits
-}
-
-proof fn index_joins(number: Int, place: Int, bits: PageBits) {
-  spec index = start_of(number, bits) + place
-
-  require 0 <= place < 1 << bits
-
-  claim page_number(index, bits) == number and place_in(index, bits) == place
-
-  index_splits(index, bits)
-  chunks_are_apart(number, page_number(index, bits), 1 << bits)
-}
-
-proof fn pages_cover(size: Int, bits: PageBits) {
-  require size >= 0
-  claim size <= start_of(size.ceil_div(1 << bits), bits) < size + (1 << bits)
-
-  cases bits
 }
 
 proof fn index_is_in_a_page(list: ByteList, index: Int) {
@@ -59,10 +39,6 @@ proof fn index_is_in_a_page(list: ByteList, index: Int) {
   }
 
   claim if index == list.size - 1 { number == list.pages.size - 1 }
-
-  index_splits(index, list.page_bits)
-  chunks_are_apart(number, list.pages.size, 1 << list.page_bits)
-  chunks_are_apart(number, list.pages.size - 1, 1 << list.page_bits)
 }
 
 proof fn page_is_in_list(list: ByteList, number: Int) {
@@ -72,11 +48,7 @@ proof fn page_is_in_list(list: ByteList, number: Int) {
   claim every place in 0..list.pages[number].ring.size {
     list.pages[number].value_at(list.plan, place)
       == list.at(start_of(number, list.page_bits) + place)
-  } by {
-    index_joins(number, place, list.page_bits)
   }
-
-  chunks_are_apart(number, list.pages.size - 1, 1 << list.page_bits)
 }
 
 proof fn page_is_part(list: ByteList, number: Int) {
@@ -146,7 +118,6 @@ proof fn value_was_replaced(list: ByteList, pages: [Page], index: Int, value: Va
   claim every i in 0..list.size {
     list.value_with(pages, i) == if i == index { value } else { list.at(i) }
   } by {
-    index_is_in_a_page(list, i)
     index_is_in_a_page(list, index)
   }
 }
@@ -169,27 +140,16 @@ proof fn value_was_pushed(list: ByteList, pages: [Page], value: Value) {
 
   claim every number in 0..last {
     list.share_of(number, list.size + 1) == list.share_of(number, list.size)
-  } by {
-    page_is_in_list(list, number)
   }
-
-  index_joins(last, list.pages[last].ring.size, list.page_bits)
 }
 
 proof fn whole_pages_were_dropped(list: ByteList, pages: [Page], size: Int) {
   require pages.size <= list.pages.size, identical(pages, list.pages[..pages.size])
   require size == min(list.size, start_of(pages.size, list.page_bits))
   claim start_of(pages.size, list.page_bits) < size + (1 << list.page_bits)
-  claim every number, page in pages { page.ring.size == list.share_of(number, size) } by {
-    chunks_are_apart(number, pages.size, 1 << list.page_bits)
-  }
+  claim every number, page in pages { page.ring.size == list.share_of(number, size) }
 
-  claim every i in 0..size { list.value_with(pages, i) == list.at(i) } by {
-    index_is_in_a_page(list, i)
-    chunks_are_apart(page_number(i, list.page_bits), pages.size, 1 << list.page_bits)
-  }
-
-  chunks_are_apart(pages.size, list.pages.size, 1 << list.page_bits)
+  claim every i in 0..size { list.value_with(pages, i) == list.at(i) }
 }
 
 // The pages before next have closed the gap, and the last of them is a value short.
@@ -221,7 +181,6 @@ proof fn removal_begins(list: ByteList, pages: [Page], index: Int) {
 
   claim list.is_removing(pages, index, first + 1)
 
-  index_is_in_a_page(list, index)
   page_is_in_list(list, first)
 }
 
@@ -254,10 +213,8 @@ proof fn removal_goes_on(list: ByteList, before: [Page], after: [Page], index: I
   require list.was_handed_over(before, after, number, 0, number - 1, (1 << list.page_bits) - 1)
   claim list.is_removing(after, index, number + 1)
 
-  index_is_in_a_page(list, index)
   page_is_in_list(list, number - 1)
   page_is_in_list(list, number)
-  chunks_are_apart(page_number(index, list.page_bits), number, 1 << list.page_bits)
 }
 
 proof fn removal_ends(list: ByteList, pages: [Page], index: Int) {
@@ -274,13 +231,7 @@ proof fn removal_ends(list: ByteList, pages: [Page], index: Int) {
 
   claim every i in 0..list.size - 1 { list.value_with(kept, i) == list.at(around(index, i)) } by {
     index_is_in_a_page(list, i)
-    index_is_in_a_page(list, index)
     index_is_in_a_page(list, list.size - 1)
-    chunks_are_apart(
-      page_number(i, list.page_bits),
-      page_number(index, list.page_bits),
-      1 << list.page_bits,
-    )
   }
 }
 
@@ -312,8 +263,6 @@ proof fn insertion_begins(list: ByteList, pages: [Page]) {
   claim list.is_inserting(pages, pages.size - 1)
 
   index_is_in_a_page(list, list.size)
-  chunks_are_apart(page_number(list.size, list.page_bits), list.pages.size - 1, 1 << list.page_bits)
-  prove page_number(list.size, list.page_bits) == pages.size - 1
   prove every number, page in list.pages {
     page.ring.size
         == list.share_of(number, list.size + 1) - (if number == pages.size - 1 { 1 } else { 0 })
@@ -322,7 +271,6 @@ proof fn insertion_begins(list: ByteList, pages: [Page]) {
       }
   } by {
     page_is_in_list(list, number)
-    chunks_are_apart(number, pages.size - 1, 1 << list.page_bits)
   }
 }
 
@@ -330,8 +278,6 @@ proof fn insertion_goes_on(list: ByteList, before: [Page], after: [Page], number
   require list.is_inserting(before, number), differ_only_in(after, before, number - 1, number + 1)
   require list.was_handed_over(before, after, number - 1, (1 << list.page_bits) - 1, number, 0)
   claim list.is_inserting(after, number - 1)
-
-  chunks_are_apart(number, before.size, 1 << list.page_bits)
 }
 
 proof fn insertion_ends(list: ByteList, before: [Page], after: [Page], index: Int) {
@@ -354,7 +300,5 @@ proof fn insertion_ends(list: ByteList, before: [Page], after: [Page], index: In
   } by {
     index_splits(i, list.page_bits)
     index_splits(index, list.page_bits)
-    chunks_are_apart(page_number(i, list.page_bits), first, 1 << list.page_bits)
-    chunks_are_apart(page_number(i, list.page_bits), after.size, 1 << list.page_bits)
   }
 }

@@ -101,8 +101,6 @@ proof fn one_count_changed(plan: Plan, before: [u32], after: [u32], width: Int, 
   last = before.size - 1
   if kind < last {
     one_count_changed(plan, before[..last], after[..last], width, kind)
-  } else {
-    prove after[..last] == before[..last]
   }
 }
 
@@ -236,16 +234,9 @@ proof fn counts_add_up(page: Page, plan: Plan) {
 
   prove every kind in 0..=no_common {
     kinds.count_of(kind) == tags.count_of(page.tags.tag_for(kind))
-  } by {
-    same_places_same_count(kinds, kind, tags, page.tags.tag_for(kind))
   }
 
   tallies_add_up(tags, page.counts, page.counts.size)
-}
-
-proof fn same_places_same_count(a: [Int], in_a: Int, b: [Int], in_b: Int) {
-  require a.size == b.size, every at in 0..a.size { (a[at] == in_a) == (b[at] == in_b) }
-  claim a.count_of(in_a) == b.count_of(in_b)
 }
 
 proof fn tallies_add_up(tags: [Int], counts: [u32], end: Int) {
@@ -546,7 +537,6 @@ proof fn payload_is_there(page: Page, plan: Plan, spot: Int) {
     payload == page.cells[spot * page.width..spot * page.width + size]
   }
 
-  chunks_are_apart(spot, page.ring.room, page.width)
   if page.is_large(plan, spot) {
     taken_slot_is_there(page.slabs[page.group_in(plan, spot)], page.locator_of(spot))
   }

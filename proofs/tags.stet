@@ -22,22 +22,11 @@ proof fn planes_spell_kind(planes: [u64], bits: TagBits, kind: Kind) {
     (code_at(planes, bits, spot) == kind)
       == every plane in 0..bits { bit_at(planes, bits, plane, spot) == has_bit(kind, plane) }
   }
-
-  prove every plane in bits..8 { not has_bit(kind, plane) }
-  prove every spot: Int {
-    if every plane in 0..bits { bit_at(planes, bits, plane, spot) == has_bit(kind, plane) } {
-      code_at(planes, bits, spot) == kind
-    }
-  } by {
-    bits_decide_byte(code_at(planes, bits, spot), kind)
-  }
 }
 
 internal proof fn planes_are_there(tags: Tags, bits: TagBits, block: Int) {
   require block >= 0, tags.has_room(bits, block * block_size + 1)
   claim 0 <= block * bits <= tags.planes.size - bits
-
-  chunks_are_apart(block, tags.flags.size, bits)
 }
 
 // What kind_in finds in a block's planes is the tag, if there's no flag.
@@ -60,8 +49,6 @@ proof fn same_bits_same_code(a: [u64], b: [u64], bits: TagBits, spot: Int, other
   }
 
   claim code_at(a, bits, spot) == code_at(b, bits, other)
-
-  bits_decide_byte(code_at(a, bits, spot), code_at(b, bits, other))
 }
 
 proof fn kind_was_put(before: [u64], after: [u64], bits: TagBits, spot: Spot, kind: Kind) {
@@ -86,7 +73,6 @@ proof fn kind_was_put(before: [u64], after: [u64], bits: TagBits, spot: Spot, ki
   prove every other: Int {
     if other != spot { code_at(after, bits, other) == code_at(before, bits, other) }
   } by {
-    chunks_are_apart(spot / block_size, other / block_size, bits)
     same_bits_same_code(after, before, bits, other, other)
   }
 }
@@ -162,7 +148,6 @@ proof fn bit_slid(slide: Slide, after: [u64], to: Int, count: Int, plane: Int, s
   block = spot / block_size
   lane = spot % block_size
   at = block * slide.stride + plane
-  chunks_are_apart(block, slide.first, slide.stride)
   chunks_are_apart(block, slide.last, slide.stride)
   prove (after.get(at) else 0) == slide.word(at)
   if block < slide.first or block > slide.last { return }
@@ -205,14 +190,11 @@ proof fn tags_slid(
       == before.tag(bits, if to <= spot < to + count { spot - to + from } else { spot })
   } by {
     source = if to <= spot < to + count { spot - to + from } else { spot }
-    chunks_are_apart(last, before.flags.size, bits)
     bit_slid(flags, after.flags, to, count, 0, spot)
     prove every plane in 0..bits {
       bit_at(after.planes, bits, plane, spot) == bit_at(before.planes, bits, plane, source)
     } by {
       bit_slid(planes, after.planes, to, count, plane, spot)
     }
-
-    same_bits_same_code(after.planes, before.planes, bits, spot, source)
   }
 }

@@ -110,10 +110,6 @@ proof fn block_is_there(page: Page, plan: Plan, block: Int, lane: Int) {
     page.uses(block * block_size + lane)
   claim block * block_size < page.ring.room
   claim 0 <= block * (block_size * page.width) <= page.cells.size - block_size * page.width
-
-  if block > 0 {
-    mul_monotonic(block * block_size + block_size, page.ring.room, page.width)
-  }
 }
 
 // What's left of some lanes once the lowest of them have been cleared.
@@ -162,10 +158,6 @@ proof fn cell_is_in_block(page: Page, plan: Plan, block: Int, lane: Int, cells: 
   require page.uses(spot), not page.is_large(plan, spot)
 
   claim 0 <= start <= end <= cells.size and cells[start..end] == page.value_in(plan, spot).payload
-
-  payload_is_there(page, plan, spot)
-  chunks_are_apart(lane, block_size, page.width)
-  prove spot * page.width == block * (block_size * page.width) + start
 }
 
 proof fn run_is_in_cells(
@@ -185,14 +177,6 @@ proof fn run_is_in_cells(
   require every lane in start..end { page.is_flagged(plan, block, lane) }
 
   claim is_run(values, base, start, end, kind, cells, page.width, plan.size_of(kind))
-
-  prove every lane in start..end {
-    0 <= lane * page.width <= lane * page.width + plan.size_of(kind) <= cells.size
-      and values[base + lane]
-        == Value { kind, payload: cells[lane * page.width..lane * page.width + plan.size_of(kind)] }
-  } by {
-    cell_is_in_block(page, plan, block, lane, cells)
-  }
 }
 
 spec fn Page.is_entry(self, plan: Plan, kind: Int, entry: Entry) -> Bool {
@@ -210,8 +194,6 @@ spec fn Page.place_of_entry(self, roster: [Entry], at: Int) -> Int {
 proof fn entry_is_right(page: Page, plan: Plan, kind: Kind, roster: [Entry], at: Int) {
   require page.is_sound(plan), page.is_roster(plan, no_gap, kind, roster), 0 <= at < roster.size
   claim page.is_entry(plan, kind, roster[at])
-
-  prove locator_in(roster, roster[at].spot) == roster[at].locator
 }
 
 // No value of the kind comes between an entry and the one before it.
