@@ -2,8 +2,8 @@
 
 part proofs/byte_list
 
-import ./chunks { chunks_are_apart }
 import ./cells { Shape, best_shape }
+import ./chunks { chunks_are_apart }
 import ./content { Content, Copied, Value, is_read_from }
 import ./kinds { Kinds, are_constants_for }
 import ./page { Page, around, stored }

@@ -196,7 +196,6 @@ internal fn Page.insert(edit self, kinds: Kinds, place: Int, kind: Kind) -> Spot
     0 <= place <= @ring.size < @ring.capacity(),
     kind < plan.layouts.size
   claim @is_sound(plan) and @ring.capacity() == old @ring.capacity()
-
   claim result == @ring.spot_at(place) and @kind_in(plan, result) == kind
   claim @has_inserted(old self, plan, place, @value_at(plan, place))
 
@@ -242,7 +241,6 @@ internal fn Page.hand_over(
   }
 
   claim other.is_sound(plan) and other.ring.capacity() == old other.ring.capacity()
-
   claim other.has_inserted(old other, plan, other_place, (old self).value_at(plan, place))
 
   spot = @ring.spot(place)
@@ -425,7 +423,6 @@ fn Page.review(edit self, plan: Plan) {
   if @is_settled {
     spec before = self
     for edit slab in @slabs { slab.settle() }
-
     proof slabs_were_settled(before, self, plan)
     @list_rare_kinds(plan)
   }

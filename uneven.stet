@@ -11,8 +11,6 @@ import ./content { Content, is_read_from }
 import ./kinds { with_constant }
 import ./plan
 
-pub type Value = content.Value
-
 pub type Kind = plan.Kind
 pub type Layout = plan.Layout
 pub type Plan = plan.Plan
@@ -21,6 +19,9 @@ pub type PlanError = plan.PlanError
 pub type ByteList = byte_list.ByteList
 pub type Item = byte_list.Item
 pub type Misfit = byte_list.Misfit
+
+// A kind and its payload, for claims about a list.
+pub type Value = content.Value
 
 // A variant whose cases can each be written in a fixed number of bytes.
 pub trait Packed: Owned {
@@ -126,9 +127,8 @@ pub fn UnevenList.each_of<T: Packed, E>(self, kind: Kind, visit: fn(Int, T) fail
 pub inline fn UnevenList.push(edit self, value: T) {
   claim @bytes.is_inserted(old @bytes, old @size(), packed(value))
 
-  with_constant(kind_of(value), T.sizes.size, kind => @bytes.push_content(T.sizes, kind, Packing {
-    value,
-  }))
+  packing = Packing { value }
+  with_constant(kind_of(value), T.sizes.size, kind => @bytes.push_content(T.sizes, kind, packing))
 }
 
 // Replaces a value with one of any kind. No other value's position changes.

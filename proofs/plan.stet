@@ -99,7 +99,7 @@ proof fn no_rival_does_better(
     if can_start(sorted, best, start) { least <= waste_from(sorted, best, start) }
   }
 
-  require is_rival(rival, sorted, groups + 1)
+  require is_rival(rival, sorted, groups + 1), rival.size <= Size.max_items()
   claim least <= waste(sorted, rival)
 
   largest = sorted[sorted.size - 1].size
@@ -110,7 +110,8 @@ proof fn no_rival_does_better(
     tightest(rival, layout.size) == tightest(lower, layout.size)
   }
 
-  prove is_rival(lower, sorted[..start], groups)
+  // An `every` only covers the lists that code could hold.
+  prove lower.size <= Size.max_items() and is_rival(lower, sorted[..start], groups)
 
   // The search tries the rival's last cut.
   prove can_start(sorted, best, start)
