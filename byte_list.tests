@@ -462,6 +462,21 @@ test "a page that isn't full really has the memory that held_bytes says" {
   expect spare_in_page(edit list.pages[last]) <= 3 * 8
 }
 
+// Most lists never fill a page, and so are never settled.
+test "large values that were changed back leave little behind in a page that isn't full" {
+  var list = list_with(4, 16)
+  count = each(2000, 20_000)
+  for _ in 0..count { list.push(0, "abc") }
+  before = bytes_in_lists(list)
+  for kind in [Kind(2), 0] {
+    for index in 0..count { list.set(index, kind, value_of(kind, index).payload) }
+  }
+
+  // A short list is allowed 4 KB of vacant slots, and may vacate 4 KB more before it's reviewed.
+  after = bytes_in_lists(list) + spare_in_page(edit list.pages[0])
+  expect after < before * 3 / 2 + 2 * 4096
+}
+
 test "a walk allocates at most 16 KB, and only to find a sparse kind" {
   var list = list_with(4, 16)
   sparse_count = each(4095, 4096)
