@@ -72,6 +72,8 @@ plan.stet sorts the kinds by size, and finds where to cut them into groups by dy
 - **Walks** (walks.stet). They test 64 tags at a time, and fetch their memory ahead. A full page keeps a roster of each rare kind (rosters.stet), so a walk over one needn't search at all.
 - **Your type's code** (kinds.stet). An UnevenList compiles a copy of each call for each of its first eight kinds, so that your `pack` and `unpack` shrink to a few loads and stores. If you have more kinds than that, number the frequent ones first.
 
+What a page's parts have to agree on is at the top of proofs/page.stet, and every edit is proved to keep it. Mark the storage's functions `internal` and not `pub`, or each user's release would prove the package again (test/user.sh checks that).
+
 ## Speed
 These times are for ten million of the demo's events in three groups, from bench/main.stet on one x86-64 core. Random access is the price of the saving, since it also has to fetch a tag, and sometimes a locator.
 
@@ -88,16 +90,29 @@ These times are for ten million of the demo's events in three groups, from bench
 bench/load.stet times a whole day's mix of those on twenty million events, which takes about 1.7 s and peaks at 205 MB. The package is tuned for sequences in which one small kind is the usual one. With an even mix of kinds, a read at random takes about three times as long.
 
 ## What's proved
+**Planning**
 - No other choice of slot sizes wastes fewer bytes than a Plan's, for the same layouts, counts and number of groups. Waste is the padding in the slots, and the Plan reports it exactly.
 - A Plan puts every kind in the smallest of its slots that holds it, and has no more groups than were allowed.
 - Planning always ends, never panics, and fails only with no groups or more than 256 kinds.
+- An UnevenList's plan is such a plan for your type's sizes, and for the counts that you gave to `new` or that `of` found in your values. A list keeps its plan for life.
+
+**The sequence,** for both an UnevenList and a ByteList
+- It reads like a plain list given the same edits. `get` returns the kind and bytes that were stored at a position, and `of`, `push`, `set`, `insert`, `remove`, `pop` and `truncate` each leave what a List would. An UnevenList stores what your `pack` writes over zeros, and returns what your `unpack` makes of that.
+- Changing one value never moves or alters another.
+- `count_of` is exact.
+- A walk visits every value, or every value of its kind, once, in order, with its own position and bytes, and visits no others.
 - A ByteList refuses a value only if its kind is unknown or its size is wrong, and a refusal changes nothing.
+- A slab has just one slot in use for each of its values, so none is lost when a value goes. It reuses its vacant slots before it grows.
+
+**Where the proofs stop**
+- A ByteList's `get`, `count_of`, `each` and `each_of` are proved never to panic, given a known kind and a `visit` that doesn't. Everything else about the sequence is proved of the calls that return. That an edit or an UnevenList's call doesn't panic, and that any of these calls ends, is only tested.
+- The walks are proved of each visit that goes through `visit_next` (visits.stet), as they all do. The last step, in which `each` or `each_of` hands that visit to your closure as an Item, a payload or an unpacked value, is only tested. So is stopping at a failure.
+- An UnevenList is proved for a stand-in type, about which only `Packed` is known, and for the demo's events. Your release doesn't prove it again, unless your own claims rely on it.
 
 ## What's only tested
-The storage is compared with a plain list, on generated edits with tiny pages and on three million events with real ones. That covers:
-- that the sequence reads like a plain list given the same edits, and that changing one value leaves the others where they were
-- that walks and counts of one kind are complete and in order
-- that an UnevenList passes the right sizes and counts to its Plan
-- that a full page holds under 1.5 times what its values would need with a slot and three more bytes each, whatever it held before.
+- **How much memory a list takes.** A full page holds under 1.5 times what its values would need with a slot and three more bytes each, whatever it held before. That's tested by `held_bytes` on generated edits.
+- **That `held_bytes` is true.** It's compared with what the heap is asked for, on full-sized pages that large values have come and gone from, and with the peak memory of a process that holds eight million events. It leaves out each page's header and the spare room in its tags, rosters and lists of vacant slots, which come to about 1% of those pages.
+- **That a walk allocates at most 16 KB** for a page.
+- **That nothing panics.** The storage is compared with a plain list, on generated edits with tiny pages, on full pages of up to 256 kinds, and on three million events.
 
 An edit's index, and the kind that's given to `each_of` or `count_of` or returned by your `kind`, are checked at run time, and one that's out of range panics. Nothing checks that your `unpack` undoes your `pack`, so test that, as demo/events.tests does.
