@@ -205,10 +205,7 @@ internal inline fn Page.each_of<E>(
       roster_skips_none(self, plan, walk.values, first, kind, roster, max(turn, 0))
     }
 
-    if roster.get(turn + listed_lead) is some(entry) {
-      proof entry_is_right(self, plan, kind, roster, turn + listed_lead)
-      prefetch_start(@listed(kinds, kind, entry))
-    }
+    if roster.get(turn + listed_lead) is some(entry) { prefetch_start(@listed(kinds, kind, entry)) }
 
     if roster.get(turn) is some(entry) {
       visit_next(

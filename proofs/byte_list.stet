@@ -117,8 +117,6 @@ proof fn value_was_replaced(list: ByteList, pages: [Page], index: Int, value: Va
 
   claim every i in 0..list.size {
     list.value_with(pages, i) == if i == index { value } else { list.at(i) }
-  } by {
-    index_is_in_a_page(list, index)
   }
 }
 
@@ -180,8 +178,6 @@ proof fn removal_begins(list: ByteList, pages: [Page], index: Int) {
   }
 
   claim list.is_removing(pages, index, first + 1)
-
-  page_is_in_list(list, first)
 }
 
 // The giver has lost the value at one place, and the taker has gained it at another.
@@ -269,8 +265,6 @@ proof fn insertion_begins(list: ByteList, pages: [Page]) {
       and every place in 0..page.ring.size {
         page.value_at(list.plan, place) == list.at(start_of(number, list.page_bits) + place)
       }
-  } by {
-    page_is_in_list(list, number)
   }
 }
 
