@@ -488,3 +488,17 @@ test "a walk allocates at most 16 KB, and only to find a sparse kind" {
   expect sim.bytes_allocated(() => list.each_of(0, (_, _) => {})) == 0
   expect sim.bytes_allocated(() => list.each((_, _) => {})) == 0
 }
+
+test "changing one bulky value back and forth doesn't copy the small ones each time" {
+  var list = ByteList(Plan([Layout { size: 8, count: 1 }, Layout { size: 100_000, count: 0 }], 2))
+  for _ in 0..60_000 { list.push(0, "a scan..") }
+  bulky = List.filled(100_000, u8(1))
+  for _ in 0..3 {
+    allocated = sim.bytes_allocated(() => {
+      list.set(7, 1, bulky)
+      list.set(7, 0, "a scan..")
+    })
+
+    expect allocated < 2 * bulky.size
+  }
+}
