@@ -502,3 +502,39 @@ test "changing one bulky value back and forth doesn't copy the small ones each t
     expect allocated < 2 * bulky.size
   }
 }
+
+type Visit = changed | inserted | pushed
+type Few = Int where 0 <= it <= 3
+
+// A page may have to repack itself once, to put the slot that comes and goes after the others.
+test "a large value that keeps coming and going costs no copies of the small ones" (
+  visit: Visit,
+  other_count: Few,
+  seed: u32,
+) {
+  var rng = random.new(seed)
+  small = List.filled(rng.below(13), u8(1))
+  large = List.filled(100 + rng.below(64 << rng.below(9)), u8(2))
+  layouts = [Layout { size: small.size, count: 1000 }, Layout { size: large.size, count: 1 }]
+  var list = ByteList.with_pages(Plan(layouts, 2), 10)
+  for _ in 0..min(1 + rng.below(1200), 1024) { list.push(0, small) }
+  for _ in 0..other_count { list.set(rng.below(list.size), 1, large) }
+
+  // A round may copy the large values twice, and start a page.
+  most = (2 * other_count + 2) * large.size + 1500
+  index = if visit is :pushed { list.size } else { rng.below(list.size) }
+  var costly_rounds = 0
+  for _ in 0..12 {
+    allocated = sim.bytes_allocated(() => if visit is :changed {
+      list.set(index, 1, large)
+      list.set(index, 0, small)
+    } else {
+      list.insert(index, 1, large)
+      list.remove(index)
+    })
+
+    if allocated > most { costly_rounds += 1 }
+  }
+
+  expect costly_rounds <= 1
+}
