@@ -58,7 +58,7 @@ demo/ is a fuller program, which `stet build demo/main.stet -o tmp/demo && tmp/d
 | `size()`, `is_empty()`, `count_of(kind)` | Count the values. |
 | `plan()`, `held_bytes()` | Give the slot sizes and their waste, and the memory in slots, cells, tags and rosters. |
 
-`get` takes constant time, as do `set`, `push` and `pop` (amortized).
+`get` takes constant time, as do `set`, `push` and `pop` (amortized). That constant grows with the slots that an edit frees, since a page copies its values once about a sixth of its memory is vacant. So if several values each take that much of one page, which is 87 KB among 8-byte scans, edits that take turns among them can copy it every time. One such value can come and go cheaply.
 
 If your layouts are only known as the program runs, make a `ByteList(Plan(layouts, max_groups))`, where each layout is a `Layout { size, count }`. It stores a kind and its bytes, as in `push(kind, payload)`, and `get` borrows them without a copy. It has the same methods apart from `pop`, though `size` and `plan` are fields and `remove` returns nothing. It refuses an unknown kind, or a payload of the wrong size.
 

@@ -413,19 +413,33 @@ fn Page.review(edit self, plan: Plan) {
   counts = List.filled_by(@counts.size, kind => @count_of(plan, kind))
   best = best_shape(plan, counts)
   needed = bytes_needed(plan, counts, best.width)
-  spent = @ring.size * @width + @slabs.sum(slab => slab.spent_bytes())
-  is_loose = spent > needed + needed / 6 + allowance(@ring)
+  if @is_loose(needed) { @drop_last_slots(plan) }
   is_outnumbered = @count_of(plan, best.common) > @count_of(plan, @tags.common) + @ring.size / 2
-  if is_loose or is_outnumbered { @repack(plan, best) }
+  if @is_loose(needed) or is_outnumbered { @repack(plan, best) }
 
   @credit = needed / 16 + allowance(@ring)
   @is_settled = @ring.is_full()
   if @is_settled {
     spec before = self
     for edit slab in @slabs { slab.settle() }
-    proof slabs_were_settled(before, self, plan)
+    proof slabs_were_trimmed(before, self, plan)
     @list_rare_kinds(plan)
   }
+}
+
+fn Page.is_loose(self, needed: Int) -> Bool {
+  spent = @ring.size * @width + @slabs.sum(slab => slab.spent_bytes())
+  spent > needed + needed / 6 + allowance(@ring)
+}
+
+// One vacant slot can be large enough to make a page loose. A value that keeps coming and going has
+// the last slot in its slab, so freeing that spares the page a repack each time.
+fn Page.drop_last_slots(edit self, _plan: Plan) {
+  proved require @is_sound(_plan)
+  claim @is_sound(_plan) and @ring == old @ring and @keeps_values_of(old self, _plan, no_gap)
+
+  for edit slab in @slabs { slab.drop_last_slot() }
+  proof slabs_were_trimmed(old self, self, _plan)
 }
 
 fn Page.list_rare_kinds(edit self, plan: Plan) {

@@ -84,6 +84,19 @@ internal fn Slab.settle(edit self) {
   @is_settled = true
 }
 
+// Frees the last slot and any spare room, if that slot was the latest to be given back.
+internal fn Slab.drop_last_slot(edit self) {
+  claim @keeps_slots_of(old self, -1) and @taken_count() == (old self).taken_count()
+
+  latest = @vacant.last() else return
+  if latest != @used - 1 { return }
+  @vacant.pop()
+  @used -= 1
+  @bytes.truncate(@used * @slot_size)
+  @bytes.shrink_to_fit()
+  @is_settled = true
+}
+
 fn Slab.grow(edit self) {
   claim @slot_size == old @slot_size and @used == old @used and @vacant == old @vacant
   claim (old @bytes).is_prefix_of(@bytes) and @bytes.size >= old @bytes.size + @slot_size

@@ -260,7 +260,7 @@ proof fn pushing_opens_a_gap(before: Page, after: Page, plan: Plan) {
   prove after.tags_in_order(plan, gap) == before.tags_in_order(plan, no_gap) + [flagged]
 }
 
-proof fn slabs_were_settled(before: Page, after: Page, plan: Plan) {
+proof fn slabs_were_trimmed(before: Page, after: Page, plan: Plan) {
   require before.is_sound(plan), identical(after, Page { ..before, slabs: after.slabs })
   require after.slabs.size == before.slabs.size,
     every group, slab in after.slabs {
