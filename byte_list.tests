@@ -538,3 +538,45 @@ test "a large value that keeps coming and going costs no copies of the small one
 
   expect costly_rounds <= 1
 }
+
+fn two_kinds(small: Size, large: Size) -> ByteList {
+  ByteList(Plan([Layout { size: small, count: 1 }, Layout { size: large, count: 1 }], 2))
+}
+
+fn push_many(edit list: ByteList, kind: Kind, count: Int) {
+  payload = List.filled(list.plan.layouts[kind].size, u8(1))
+  for _ in 0..count { list.push(kind, payload) }
+}
+
+test "large values that were removed leave little behind" {
+  var list = two_kinds(8, 1000)
+  push_many(edit list, 0, 100)
+  push_many(edit list, 1, 5000)
+  if each(false, true) {
+    list.truncate(100)
+  } else {
+    while list.size > 100 { list.remove(list.size - 1) }
+  }
+
+  expect bytes_in_lists(list) < 20_000
+}
+
+test "small values don't keep the cells of the large ones that went through a queue before them" {
+  var list = two_kinds(2, 64)
+  push_many(edit list, 1, 1000)
+  for _ in 0..2000 {
+    list.remove(0)
+    list.push(0, "ab")
+  }
+
+  expect bytes_in_lists(list) < 20_000
+}
+
+test "one large value doesn't get a large cell for every value that the list once had" {
+  var list = two_kinds(2, 64)
+  push_many(edit list, 0, 40_000)
+  list.truncate(1)
+  for _ in 0..1000 { list.set(0, 1, [u8(1); 64]) }
+  list.insert(0, 1, [u8(1); 64])
+  expect bytes_in_lists(list) < 20_000
+}
