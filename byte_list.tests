@@ -54,11 +54,19 @@ fn bytes_needed(plan: Plan, values: [Modeled]) -> Int {
 }
 
 // However the list was edited, its full pages hold under one and a half times what their values
-// need.
+// need. Any other holds under five times that, and 40 KB if it's of the real size. After the first
+// page, it may also have a 64-byte cell for 32 times as many values as it has.
 fn expect_compact(list: ByteList, model: [Modeled]) {
-  for number in 0..model.size / list.page_size() {
-    needed = bytes_needed(list.plan, model.chunk(number, list.page_size()))
-    expect 2 * list.pages[number].held_bytes(list.plan) < 3 * needed
+  page_size = list.page_size()
+  for number, values in model.chunks(page_size).list() {
+    held = list.pages[number].held_bytes(list.plan)
+    needed = bytes_needed(list.plan, values)
+    if values.size == page_size {
+      expect 2 * held < 3 * needed
+    } else {
+      spare_cells = if number == 0 { 0 } else { min(32 * values.size, page_size) }
+      expect held < 5 * needed + 4096 + page_size * 9 / 16 + 64 * spare_cells
+    }
   }
 }
 
@@ -395,6 +403,71 @@ test "large values that pass through a page leave little behind" {
   for _ in 0..64 { take_step(edit list, edit model, :remove(0), 0) }
   expect_compact(list, model)
   expect_same(list, model)
+}
+
+// Each wave takes the list to another length by one kind of edit, with another usual kind.
+type Wave = pushed | inserted | queued | changed | popped | removed | truncated
+
+// These are on each side of a locator's size, and of the widest cell's.
+const edge_sizes: List<Size> = [0, 1, 2, 3, 8, 12, 63, 64, 65, 700]
+
+test "a list's memory follows the values that it has, whatever it had before" (
+  groups: Groups,
+  waves: [Wave; 5],
+  seed: u32,
+) {
+  var rng = random.new(seed)
+  layouts = List.filled_by(3, _ => Layout { size: edge_sizes[rng.below(10)], count: rng.below(3) })
+  var list = ByteList.with_pages(Plan(layouts, groups), 9), model = List<Modeled>()
+  for wave in [Wave.pushed] + waves[..] {
+    usual = rng.below(3)
+    length = rng.below(2 << rng.below(10))
+    turns = match wave {
+      :pushed | :inserted => 600 - length - model.size
+      :queued | :changed => model.size
+      :popped | :removed => model.size - length
+      :truncated => 1
+    }
+
+    for turn in 0..max(turns, 0) {
+      kind = Kind(if rng.below(50) == 0 { rng.below(3) } else { usual })
+      value = Modeled { kind, payload: List.filled(layouts[kind].size, u8.wrap(turn)) }
+      match wave {
+        :pushed | :queued => {
+          list.push(kind, value.payload)
+          model.push(value)
+        }
+        :inserted => {
+          index = rng.below(model.size + 1)
+          list.insert(index, kind, value.payload)
+          model.insert(index, value)
+        }
+        :changed => {
+          list.set(turn, kind, value.payload)
+          model[turn] = value
+        }
+        :popped | :removed => {
+          index = if wave is :popped { model.size - 1 } else { rng.below(model.size) }
+          list.remove(index)
+          model.remove(index)
+        }
+        :truncated => {
+          list.truncate(length)
+          model.truncate(length)
+        }
+      }
+
+      if wave is :queued {
+        list.remove(0)
+        model.remove(0)
+      }
+
+      if turn % 32 == 0 { expect_compact(list, model) }
+    }
+
+    expect_compact(list, model)
+    expect_same(list, model)
+  }
 }
 
 // Which of a page's values were large before it got the ones that it has.
