@@ -19,7 +19,7 @@
 - A list keeps its slot sizes for life, however far its contents drift from the counts. To plan again, make a new list from `count_of`.
 - A kind whose count is 0 still gets a slot that fits it, so it can enlarge the slot of the kinds that share its group.
 - A kind may have a size of 0, and a plan may have no kinds.
-- The last page, like a List, may keep its memory when values are removed from it. An empty page is freed.
-- A single edit may repack a page, which copies up to 65,536 values. An insert or a removal may do that for each later page.
+- The last page gives memory back as values are removed from it, and an empty page is freed.
+- A single edit may repack a page, which copies up to 65,536 values, and holds both copies until it's done. An insert or a removal may do that for each later page.
 - A page has room for at least 64 values, and each page after the first grows 16 times at a step. `held_bytes` counts that room.
 - A walk over one kind may allocate a list for the page that it's in, of at most 16 KB.

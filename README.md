@@ -67,7 +67,7 @@ plan.stet sorts the kinds by size, and finds where to cut them into groups by dy
 
 - **Cells** (cells.stet). A page has a cell for each value, in the sequence's order, as wide as the slot size that suits its values best. A payload that fits is stored in its cell. Any other is in its group's slab, and its cell holds a two-byte locator. If no small slot size is usual, a cell is just the locator.
 - **Tags** (tags.stet). One bit says that a value is of the page's common kind, and a few planes of bits give any other kind. The demo's tags take four bits each.
-- **Changes.** A change of kind rewrites just that value's tag, cell and slot. A page reuses its vacant slots, and repacks itself when it has too many, or when its values call for other cells.
+- **Changes.** A change of kind rewrites just that value's tag, cell and slot. A page reuses its vacant slots, and repacks itself when it has too many, when its values call for other cells, or when removals have left most of its room empty.
 - **Inserts and removals** (ring.stet). A page is a ring, so it can pass a value to its neighbor without moving the rest.
 - **Walks** (walks.stet). They test 64 tags at a time, and fetch their memory ahead. A full page keeps a roster of each rare kind (rosters.stet), so a walk over one needn't search at all.
 - **Your type's code** (kinds.stet). An UnevenList compiles a copy of each call for each of its first eight kinds, so that your `pack` and `unpack` shrink to a few loads and stores. If you have more kinds than that, number the frequent ones first.
@@ -110,7 +110,7 @@ bench/load.stet times a whole day's mix of those on twenty million events, which
 - An UnevenList is proved for a stand-in type, about which only `Packed` is known, and for the demo's events. Your release doesn't prove it again, unless your own claims rely on it.
 
 ## What's only tested
-- **How much memory a list takes.** A full page holds under 1.5 times what its values would need with a slot and three more bytes each, whatever it held before. That's tested by `held_bytes` on generated edits.
+- **How much memory a list takes.** A full page holds under 1.5 times what its values would need with a slot and three more bytes each, whatever it held before. A list too short to fill a page leaves room to grow, and holds under 5 times that, plus 40 KB. So does the last page of a longer list, apart from up to 4 MB of cells, since it grows in larger steps. That's all tested by `held_bytes` on generated edits.
 - **That `held_bytes` is true.** It's compared with what the heap is asked for, on full-sized pages that large values have come and gone from, and with the peak memory of a process that holds eight million events. It leaves out each page's header and the spare room in its tags, rosters and lists of vacant slots, which come to about 1% of those pages.
 - **That a walk allocates at most 16 KB** for a page.
 - **That nothing panics.** The storage is compared with a plain list, on generated edits with tiny pages, on full pages of up to 256 kinds, and on three million events.

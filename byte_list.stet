@@ -145,24 +145,8 @@ pub fn ByteList.remove(edit self, index: Int) {
   require 0 <= index < @size
   claim @is_removed(old self, index)
 
-  first = @page_of(index)
-  last_place = @page_size() - 1
-  empties_a_page = @place_in_page(@size - 1) == 0
-  proof index_is_in_a_page(self, index)
-  proof index_is_in_a_page(self, @size - 1)
-  @pages[first].remove(Kinds(@plan), @place_in_page(index))
-  proof removal_begins(old self, @pages, index)
-  for number in first + 1..@pages.size {
-    invariant (old self).is_removing(@pages, index, number)
-
-    spec before = @pages
-    @pages[number].hand_over(Kinds(@plan), 0, edit @pages[number - 1], last_place)
-    proof removal_goes_on(old self, before, @pages, index, number)
-  }
-
-  proof removal_ends(old self, @pages, index)
-  @size -= 1
-  if empties_a_page { @pages.pop() }
+  @remove_value(index)
+  @trim()
 }
 
 // Keeps at most the first size values.
@@ -175,7 +159,8 @@ pub fn ByteList.truncate(edit self, size: Int) {
   @pages.truncate(page_count)
   @size = min(@size, @pages.size << @page_bits)
   proof whole_pages_were_dropped(old self, @pages, @size)
-  for index in reverse size..@size { @remove(index) }
+  for index in reverse size..@size { @remove_value(index) }
+  @trim()
 }
 
 // The internal methods are for an UnevenList, which passes its constant sizes (see kinds.stet).
@@ -321,6 +306,37 @@ fn ByteList.add_value(edit self, index: Size, kind: Kind) -> Spot {
   spot = @pages[first].insert(Kinds(@plan), place, kind)
   proof insertion_ends(old self, before, @pages, index)
   spot
+}
+
+// The list then has to be trimmed, which truncate does just once for all its removals.
+fn ByteList.remove_value(edit self, index: Size) {
+  proved require index < @size
+  claim @is_removed(old self, index)
+
+  first = @page_of(index)
+  last_place = @page_size() - 1
+  empties_a_page = @place_in_page(@size - 1) == 0
+  proof index_is_in_a_page(self, index)
+  proof index_is_in_a_page(self, @size - 1)
+  @pages[first].remove(Kinds(@plan), @place_in_page(index))
+  proof removal_begins(old self, @pages, index)
+  for number in first + 1..@pages.size {
+    invariant (old self).is_removing(@pages, index, number)
+
+    spec before = @pages
+    @pages[number].hand_over(Kinds(@plan), 0, edit @pages[number - 1], last_place)
+    proof removal_goes_on(old self, before, @pages, index, number)
+  }
+
+  proof removal_ends(old self, @pages, index)
+  @size -= 1
+  if empties_a_page { @pages.pop() }
+}
+
+inline fn ByteList.trim(edit self) {
+  claim @is_start_of(old self, old @size)
+
+  if edit @pages.last() is some(page) { page.trim(@plan) }
 }
 
 // A list that has filled a page will probably fill the next, and with similar values.

@@ -207,7 +207,8 @@ internal fn Page.insert(edit self, kinds: Kinds, place: Int, kind: Kind) -> Spot
   spot
 }
 
-// This frees no memory. Any page but the last is filled again at once, and frees it then.
+// This frees no memory. Any page but the last is filled again at once, and frees it then. The last
+// has to be trimmed.
 internal fn Page.remove(edit self, kinds: Kinds, place: Int) {
   spec plan = kinds.plan
   proved require @is_sound(plan), 0 <= place < @ring.size
@@ -220,6 +221,16 @@ internal fn Page.remove(edit self, kinds: Kinds, place: Int) {
 
   @vacate(kinds, @ring.spot(place))
   @close_gap(kinds, place)
+}
+
+// Frees what the values that were removed have left behind, if that's enough to matter.
+internal inline fn Page.trim(edit self, plan: Plan) {
+  proved require @is_sound(plan)
+  claim @is_sound(plan) and @has_values_of(old self, plan)
+
+  is_oversized = @ring.is_oversized(@growth)
+  if is_oversized { @repack(plan, @shape(), @ring.shrunk(@growth)) }
+  if is_oversized or @credit < 0 { @review(plan) }
 }
 
 // Moves one of this page's values to a place in another page, which mustn't be full.
@@ -415,7 +426,7 @@ fn Page.review(edit self, plan: Plan) {
   needed = bytes_needed(plan, counts, best.width)
   if @is_loose(needed) { @drop_last_slots(plan) }
   is_outnumbered = @count_of(plan, best.common) > @count_of(plan, @tags.common) + @ring.size / 2
-  if @is_loose(needed) or is_outnumbered { @repack(plan, best) }
+  if @is_loose(needed) or is_outnumbered { @repack(plan, best, @ring.emptied()) }
 
   @credit = needed / 16 + allowance(@ring)
   @is_settled = @ring.is_full()
@@ -461,10 +472,15 @@ fn cells_size(ring: Ring, width: Width) -> Size { max(ring.room, block_size) * w
 // These few bytes spare a short list a review or a repack on every change.
 fn allowance(ring: Ring) -> Int { ring.capacity() / 16 }
 
-// Moves the values to new cells, and to new slabs with no vacant slots. Their spots don't change.
-fn Page.repack(edit self, plan: Plan, shape: Shape) {
+// Moves the values to new cells in this empty ring, and to new slabs with no vacant slots.
+fn Page.repack(edit self, plan: Plan, shape: Shape, ring: Ring) {
   proved require @is_sound(plan), shape.suits(plan)
-  claim @is_sound(plan) and @ring == old @ring and @keeps_values_of(old self, plan, no_gap)
+  proved require ring.size == 0,
+    ring.room >= max(@ring.size, 1),
+    ring.capacity() == @ring.capacity()
+  claim @is_sound(plan) and @has_values_of(old self, plan)
+  claim @ring.is_turned_like(ring) and @ring.room == ring.room
+  claim if ring.is_turned_like(old @ring) { @keeps_values_of(old self, plan, no_gap) }
 
   var in_slabs = List.filled(@slabs.size, 0)
   for kind in 0..@counts.size {
@@ -472,11 +488,11 @@ fn Page.repack(edit self, plan: Plan, shape: Shape) {
   }
 
   var packed = Page {
-    ring: @ring.emptied(),
+    ring,
     counts: List.filled(@counts.size, u32(0)),
     width: shape.width,
-    tags: Tags(Kinds(plan).tag_bits(), shape.common, @ring.room),
-    cells: List.filled(cells_size(@ring, shape.width), u8(0)),
+    tags: Tags(Kinds(plan).tag_bits(), shape.common, ring.room),
+    cells: List.filled(cells_size(ring, shape.width), u8(0)),
     slabs: List.filled_by(
       @slabs.size,
       group => Slab.with_room(plan.slot_sizes[group], in_slabs[group]),
@@ -487,8 +503,8 @@ fn Page.repack(edit self, plan: Plan, shape: Shape) {
   proof no_values_need_no_slots(plan, packed.counts, shape.width)
   kinds = Kinds(plan)
   for place in 0..@ring.size {
-    invariant packed.is_sound(plan) and packed.ring.is_turned_like(@ring)
-    invariant packed.ring.size == place and packed.ring.room == @ring.room
+    invariant packed.is_sound(plan) and packed.ring.is_turned_like(ring)
+    invariant packed.ring.size == place and packed.ring.room == ring.room
 
     spot = @ring.spot(place)
     kind = @kind(kinds, spot)
@@ -496,7 +512,7 @@ fn Page.repack(edit self, plan: Plan, shape: Shape) {
   }
 
   prove every spot: Int {
-    if @uses(spot) {
+    if ring.is_turned_like(@ring) and @uses(spot) {
       packed.value_at(plan, @ring.place_of(spot)) == @value_in(plan, spot)
     }
   }
@@ -523,6 +539,13 @@ internal spec fn Page.kinds_in_order(self, plan: Plan) -> [Int] {
   claim every place, kind in result { kind == @value_at(plan, place).kind }
 
   range_list(0, @ring.size).map(place => @value_at(plan, place).kind)
+}
+
+// Each place has the same value in both pages, though maybe not in the same spot.
+internal spec fn Page.has_values_of(self, before: Page, plan: Plan) -> Bool {
+  @ring.size == before.ring.size
+    and @ring.capacity() == before.ring.capacity()
+    and every place in 0..@ring.size { @value_at(plan, place) == before.value_at(plan, place) }
 }
 
 internal spec fn Page.has_inserted(

@@ -50,7 +50,7 @@ test "a repack leaves nothing vacant" {
   }
 
   expect page.slabs[1].spent_bytes() == 3 * (30 + 2)
-  page.repack(plan, page.shape())
+  page.repack(plan, page.shape(), page.ring.emptied())
   expect page.slabs[1].spent_bytes() == 0 and page.held_bytes(plan) == 1024 * 4 + 1024 / 4
 }
 

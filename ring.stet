@@ -49,6 +49,21 @@ internal fn Ring.emptied(self) -> Ring {
   Ring { ..self, size: 0 }
 }
 
+// An empty ring with the room that pushing this one's values would have grown it to.
+internal fn Ring.shrunk(self, factor: Int) -> Ring {
+  proved require factor >= 2
+  claim result.size == 0 and result.room >= max(@size, 1) and result.capacity() == @capacity()
+
+  var ring = Ring { room: min(first_room, @capacity()), last_spot: @last_spot }
+  while ring.room < @size { ring.grow(factor) }
+  ring
+}
+
+// Whether it uses less than half of the room that it had before it last grew by this factor.
+internal fn Ring.is_oversized(self, factor: Int) -> Bool {
+  @room > first_room and 2 * @size * factor < @room
+}
+
 internal fn Ring.capacity(self) -> Span { @last_spot + 1 }
 
 internal fn Ring.is_full(self) -> Bool { @size == @capacity() }
