@@ -76,6 +76,8 @@ pub inline fn ByteList.get(self, index: Int) -> Item? {
 // Visits every value in order, with its position. It stops at the first visit that fails.
 pub fn ByteList.each<E>(self, visit: fn(Int, Item) fails E) fails E {
   claim never panics
+  claim if succeeds { ByteList.walk(self) returned _ }
+  claim ByteList.walk.calls.size <= 1 except [visit]
 
   @walk([], (index, kind, payload) => visit(index, Item { kind, payload }))
 }
@@ -84,6 +86,8 @@ pub fn ByteList.each<E>(self, visit: fn(Int, Item) fails E) fails E {
 pub fn ByteList.each_of<E>(self, kind: Kind, visit: fn(Int, [u8]) fails E) fails E {
   require kind < @plan.layouts.size
   claim never panics
+  claim if succeeds { ByteList.walk_of(self, _, kind) returned _ }
+  claim ByteList.walk_of.calls.size <= 1 except [visit]
 
   @walk_of([], kind, (index, _, payload) => visit(index, payload))
 }

@@ -167,3 +167,58 @@ test "any of many kinds can be the usual one" {
     expect visited == numbered.filter(((_, value)) => value.kind == kind)
   }
 }
+
+data Stopped { index: Int }
+
+test "a walk stops at its closure's first failure" {
+  // Kind 0 is the usual one, 1 is frequent, and 2 is rare enough to be listed first.
+  model = List.filled_by(700, at => reading(if at % 100 == 50 { 2 } else { at % 4 / 3 }, at))
+  list = UnevenList.of(model, 3)
+  wanted = each(none, some(Kind(0)), some(Kind(1)), some(Kind(2)))
+  due = List.filled_by(700, at => at).filter(at => wanted is none or model[at].kind == wanted)
+  count = each(1, 4, due.size)
+  var visited = List<Int>()
+  expect walk(list, wanted, index => {
+    visited.push(index)
+    if visited.size == count { fail Stopped { index } }
+  }) fails Stopped { .. }
+
+  expect visited == due[..count]
+}
+
+fn walk(list: UnevenList<Reading>, wanted: Kind?, visit: fn(Int) fails Stopped) {
+  if wanted is some(kind) {
+    list.each_of(kind, (index, _) => visit(index))
+  } else {
+    list.each((index, _) => visit(index))
+  }
+}
+
+// As many kinds as there can be.
+data Signal { kind: Kind, level: u8 }
+
+Signal is Packed {
+  sizes = List.filled_by(256, kind => Size(1 + kind % 7))
+
+  fn kind(self) -> Kind { @kind }
+
+  fn pack(self, edit payload: [u8]) { payload[payload.size - 1] = @level }
+
+  fn unpack(kind: Kind, payload: [u8]) -> Signal { Signal { kind, level: payload[kind % 7] } }
+}
+
+test "each of 256 kinds is walked and counted by itself" {
+  model = List.filled_by(600, at => Signal { kind: u8.wrap(at * 5), level: u8.wrap(at / 3) })
+  list = UnevenList.of(model, 3)
+  numbered = List.filled_by(model.size, index => (index, model[index]))
+  var visited = List<(Int, Signal)>()
+  list.each((index, signal) => visited.push((index, signal)))
+  expect visited == numbered
+
+  for kind in 0..256 {
+    visited.clear()
+    list.each_of(Kind(kind), (index, signal) => visited.push((index, signal)))
+    expect visited == numbered.filter(((_, signal)) => signal.kind == kind)
+    expect list.count_of(Kind(kind)) == visited.size
+  }
+}
