@@ -105,7 +105,7 @@ bench/load.stet times a whole day's mix of those on twenty million events, which
 - A slab has just one slot in use for each of its values, so none is lost when a value goes. It reuses its vacant slots before it grows.
 
 **Where the proofs stop**
-- A ByteList's `get`, `count_of`, `each` and `each_of` are proved never to panic, given a known kind and a `visit` that doesn't. Everything else about the sequence is proved of the calls that return. That an edit or an UnevenList's call doesn't panic, and that any of these calls ends, is only tested.
+- A ByteList's `get`, `count_of`, `each` and `each_of` are proved never to panic, given a known kind and a `visit` that doesn't. Making a list, `get`, `count_of` and every edit are proved to end, if your type's `kind`, `pack` and `unpack` do. Everything else about the sequence is proved of the calls that return. That an edit or an UnevenList's call doesn't panic, and that a walk ends, is only tested.
 - The walks are proved of each visit that goes through `visit_next` (visits.stet), as they all do. A ByteList's `each` and `each_of` are proved to make just one such walk, of the kind that you asked for. That an UnevenList's do is only tested. So is the last step, in which a visit is handed to your closure as an Item, a payload or an unpacked value, and so is stopping at a failure.
 - An UnevenList is proved for a stand-in type, about which only `Packed` is known, and for the demo's events. Your release doesn't prove it again, unless your own claims rely on it.
 

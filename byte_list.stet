@@ -46,6 +46,7 @@ pub type ByteList {
   claim every method { identical(@plan, old @plan) and @page_bits == old @page_bits }
 
 pub fn ByteList.new(take plan: Plan) -> ByteList {
+  claim terminates
   claim identical(result.plan, plan) and result.size == 0
 
   ByteList.with_pages(plan, 16)
@@ -60,6 +61,7 @@ pub fn ByteList.is_empty(self) -> Bool { @size == 0 }
 
 pub inline fn ByteList.get(self, index: Int) -> Item? {
   claim never panics
+  claim terminates
   claim (result is not none) == (0 <= index < @size)
   claim if result is some(item) {
     item.kind == @at(index).kind and item.payload == @at(index).payload
@@ -95,6 +97,7 @@ pub fn ByteList.each_of<E>(self, kind: Kind, visit: fn(Int, [u8]) fails E) fails
 pub fn ByteList.count_of(self, kind: Kind) -> Size {
   require kind < @plan.layouts.size
   claim never panics
+  claim terminates
   claim result == @count_before(@size, kind)
 
   var count: Size = 0
@@ -113,6 +116,7 @@ pub fn ByteList.count_of(self, kind: Kind) -> Size {
 pub fn ByteList.held_bytes(self) -> Size { @pages.sum(page => page.held_bytes(@plan)) }
 
 pub fn ByteList.push(edit self, kind: Kind, payload: [u8]) fails Misfit {
+  claim terminates
   claim fails == not (old self).fits(kind, payload)
   claim if fails { identical(self, old self) }
   claim if succeeds { @is_inserted(old self, old @size, Value { kind, payload }) }
@@ -124,6 +128,7 @@ pub fn ByteList.push(edit self, kind: Kind, payload: [u8]) fails Misfit {
 // Replaces a value with one of any kind. No other value's position changes.
 pub fn ByteList.set(edit self, index: Int, kind: Kind, payload: [u8]) fails Misfit {
   require 0 <= index < @size
+  claim terminates
   claim fails == not (old self).fits(kind, payload)
   claim if fails { identical(self, old self) }
   claim if succeeds { @is_replaced(old self, index, Value { kind, payload }) }
@@ -136,6 +141,7 @@ pub fn ByteList.set(edit self, index: Int, kind: Kind, payload: [u8]) fails Misf
 // one value on from each page to the next.
 pub fn ByteList.insert(edit self, index: Int, kind: Kind, payload: [u8]) fails Misfit {
   require 0 <= index <= @size
+  claim terminates
   claim fails == not (old self).fits(kind, payload)
   claim if fails { identical(self, old self) }
   claim if succeeds { @is_inserted(old self, index, Value { kind, payload }) }
@@ -147,6 +153,7 @@ pub fn ByteList.insert(edit self, index: Int, kind: Kind, payload: [u8]) fails M
 // Removes a value and closes the gap, which costs as much as inserting it there.
 pub fn ByteList.remove(edit self, index: Int) {
   require 0 <= index < @size
+  claim terminates
   claim @is_removed(old self, index)
 
   @remove_value(index)
@@ -156,6 +163,7 @@ pub fn ByteList.remove(edit self, index: Int) {
 // Keeps at most the first size values.
 pub fn ByteList.truncate(edit self, size: Int) {
   require size >= 0
+  claim terminates
   claim @is_start_of(old self, min(size, old @size))
 
   if size >= @size { return }

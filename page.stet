@@ -11,7 +11,7 @@ import ./chunks {
 import ./content { Content, Copied, Value, is_read_from }
 import ./kinds { Kinds, bits_of, with_constant }
 import ./plan { Kind, Plan }
-import ./ring { Move, PageBits, Ring, Shift, Spot, Stretch }
+import ./ring { Growth, Move, PageBits, Ring, Shift, Spot, Stretch }
 import ./rosters {
   Entry, Roster, Rosters, follows, is_in_order, locator_in, most_entries, unlisted,
 }
@@ -21,8 +21,6 @@ import ./tags {
   planes_give_tag,
 }
 import ./visits { Progress, Walk, any_kind, visit_next }
-
-type Growth = Int where 2 <= it <= 16
 
 // The tags and cells are in the ring's spots, and a slab's slots are in any order. Each method has
 // to be given the plan that the page was made with.
@@ -34,7 +32,7 @@ pub type Page {
   cells: List<u8>,
   slabs: List<Slab>,
   rosters: Rosters = Rosters(),
-  growth: Growth,            // What its room is multiplied by when it runs out.
+  growth: Growth,
   credit: Int = 0,           // How many more bytes may be vacated before its next review.
   is_settled: Bool = false,  // Whether it was full at its last review.
 }

@@ -10,6 +10,9 @@ pub type PageBits = Int where 0 <= it <= 16
 // A count of spots.
 pub type Span = Int where 0 <= it <= 1 << 16
 
+// What a ring's room is multiplied by when it runs out.
+pub type Growth = Int where 2 <= it <= 16
+
 // What a page starts with room for.
 const first_room = 64
 
@@ -50,17 +53,16 @@ internal fn Ring.emptied(self) -> Ring {
 }
 
 // An empty ring with the room that pushing this one's values would have grown it to.
-internal fn Ring.shrunk(self, factor: Int) -> Ring {
-  proved require factor >= 2
+internal fn Ring.shrunk(self, factor: Growth) -> Ring {
   claim result.size == 0 and result.room >= max(@size, 1) and result.capacity() == @capacity()
 
-  var ring = Ring { room: min(first_room, @capacity()), last_spot: @last_spot }
-  while ring.room < @size { ring.grow(factor) }
-  ring
+  var room = first_room
+  while room < @size { room *= factor }
+  Ring { room: min(room, @capacity()), last_spot: @last_spot }
 }
 
 // Whether it uses less than half of the room that it had before it last grew by this factor.
-internal fn Ring.is_oversized(self, factor: Int) -> Bool {
+internal fn Ring.is_oversized(self, factor: Growth) -> Bool {
   @room > first_room and 2 * @size * factor < @room
 }
 
@@ -106,8 +108,7 @@ internal fn Ring.stretches(self) -> [Stretch; 2] {
   ]
 }
 
-internal fn Ring.grow(edit self, factor: Int) {
-  proved require factor >= 2
+internal fn Ring.grow(edit self, factor: Growth) {
   claim @is_turned_like(old self) and @size == old @size
   claim @room >= min(2 * old @room, @capacity())
 

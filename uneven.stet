@@ -48,6 +48,7 @@ pub type UnevenList<T: Packed> { bytes: ByteList }
 // Only their proportions matter, and the list takes any number of any kind.
 pub fn UnevenList.new(counts: [Size], max_groups: Int) -> UnevenList<T> fails PlanError {
   require counts.size == T.sizes.size
+  claim terminates
   claim fails == (counts.size > plan.max_kinds or max_groups < 1)
   claim if succeeds {
     result.is_empty() and result.is_planned_for(counts, max_groups)
@@ -59,6 +60,7 @@ pub fn UnevenList.new(counts: [Size], max_groups: Int) -> UnevenList<T> fails Pl
 
 // A list of these values, with the best slot sizes for them.
 pub fn UnevenList.of(values: [T], max_groups: Int) -> UnevenList<T> fails PlanError {
+  claim terminates
   claim fails == (T.sizes.size > plan.max_kinds or max_groups < 1)
   claim if succeeds { result.is_planned_for(counts_in(values), max_groups) }
   claim if succeeds {
@@ -88,6 +90,7 @@ pub fn UnevenList.is_empty(self) -> Bool { @bytes.is_empty() }
 
 pub fn UnevenList.count_of(self, kind: Kind) -> Size {
   require kind < T.sizes.size
+  claim terminates
   claim result == @bytes.count_before(@size(), kind)
 
   @bytes.count_of(kind)
@@ -97,6 +100,7 @@ pub fn UnevenList.count_of(self, kind: Kind) -> Size {
 pub fn UnevenList.held_bytes(self) -> Size { @bytes.held_bytes() }
 
 pub inline fn UnevenList.get(self, index: Int) -> T? {
+  claim terminates
   claim if 0 <= index < @size() {
     result is some(value) and is_unpacked(value, @bytes.at(index))
   } else {
@@ -125,6 +129,7 @@ pub fn UnevenList.each_of<T: Packed, E>(self, kind: Kind, visit: fn(Int, T) fail
 }
 
 pub inline fn UnevenList.push(edit self, value: T) {
+  claim terminates
   claim @bytes.is_inserted(old @bytes, old @size(), packed(value))
 
   packing = Packing { value }
@@ -134,6 +139,7 @@ pub inline fn UnevenList.push(edit self, value: T) {
 // Replaces a value with one of any kind. No other value's position changes.
 pub inline fn UnevenList.set(edit self, index: Int, value: T) {
   require 0 <= index < @size()
+  claim terminates
   claim @bytes.is_replaced(old @bytes, index, packed(value))
 
   // What a caller sees. The value reads back, if unpack undoes pack, and no other one has changed.
@@ -157,6 +163,7 @@ pub inline fn UnevenList.set(edit self, index: Int, value: T) {
 // Adds a value before the one at index, or at the end.
 pub fn UnevenList.insert(edit self, index: Int, value: T) {
   require 0 <= index <= @size()
+  claim terminates
   claim @bytes.is_inserted(old @bytes, index, packed(value))
 
   @bytes.insert_content(T.sizes, index, kind_of(value), Packing { value })
@@ -164,6 +171,7 @@ pub fn UnevenList.insert(edit self, index: Int, value: T) {
 
 pub fn UnevenList.remove(edit self, index: Int) -> ignorable T {
   require 0 <= index < @size()
+  claim terminates
   claim @bytes.is_removed(old @bytes, index) and is_unpacked(result, (old @bytes).at(index))
 
   value = @get(index) else panic("the index is in range")
@@ -173,6 +181,7 @@ pub fn UnevenList.remove(edit self, index: Int) -> ignorable T {
 
 pub fn UnevenList.pop(edit self) -> ignorable T? {
   spec last = old @size() - 1
+  claim terminates
   claim @bytes.is_start_of(old @bytes, max(last, 0))
   claim if last >= 0 {
     result is some(value) and is_unpacked(value, (old @bytes).at(last))
@@ -186,6 +195,7 @@ pub fn UnevenList.pop(edit self) -> ignorable T? {
 // Keeps at most the first size values.
 pub fn UnevenList.truncate(edit self, size: Int) {
   require size >= 0
+  claim terminates
   claim @bytes.is_start_of(old @bytes, min(size, old @size()))
 
   @bytes.truncate(size)
