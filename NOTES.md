@@ -5,6 +5,7 @@
 - **Is "a limited number of slot sizes" a maximum?** We take it to be. A plan has fewer groups than were allowed only when the kinds have fewer different sizes.
 - **Are 256 kinds enough?** The spec asks for compact tags, so a kind is one byte (and is stored in fewer bits if there are few), and a plan for more kinds is refused.
 - **May a locator take the room of a small slot?** We take it that it may, since the usual values then need no locator at all. A page does that only where it saves memory overall, and a smaller payload may then be in such a cell too. A Plan's `wasted_bytes` counts just the padding in the plan's own slots, and `held_bytes` counts what's really held.
+- **How much room may a list keep for more values?** The spec gives no figure. We let a page that isn't full keep enough to make pushes cheap, within the bounds in README.md, and have removals pay for giving back the rest. Tighter bounds would mean more copying.
 
 ## Rules that must always hold
 1. My sequence reads like a plain list that was given the same edits.

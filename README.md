@@ -115,4 +115,4 @@ bench/load.stet times a whole day's mix of those on twenty million events, which
 - **That a walk allocates at most 16 KB** for a page.
 - **That nothing panics.** The storage is compared with a plain list, on generated edits with tiny pages, on full pages of up to 256 kinds, and on three million events.
 
-An edit's index, and the kind that's given to `each_of` or `count_of` or returned by your `kind`, are checked at run time, and one that's out of range panics. Nothing checks that your `unpack` undoes your `pack`, so test that, as demo/events.tests does.
+An edit's index, and the kind that's given to `each_of` or `count_of` or returned by your `kind`, are checked at run time, and one that's out of range panics. So does a negative size for `truncate`, or a `new` that isn't given one count for each kind. Nothing checks that your `unpack` undoes your `pack`, so test that, as demo/events.tests does.

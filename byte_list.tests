@@ -562,9 +562,18 @@ test "a walk allocates at most 16 KB, and only to find a sparse kind" {
   expect sim.bytes_allocated(() => list.each((_, _) => {})) == 0
 }
 
+fn two_kinds(small: Size, large: Size) -> ByteList {
+  ByteList(Plan([Layout { size: small, count: 1 }, Layout { size: large, count: 1 }], 2))
+}
+
+fn push_many(edit list: ByteList, kind: Kind, count: Int) {
+  payload = List.filled(list.plan.layouts[kind].size, u8(1))
+  for _ in 0..count { list.push(kind, payload) }
+}
+
 test "changing one bulky value back and forth doesn't copy the small ones each time" {
-  var list = ByteList(Plan([Layout { size: 8, count: 1 }, Layout { size: 100_000, count: 0 }], 2))
-  for _ in 0..60_000 { list.push(0, "a scan..") }
+  var list = two_kinds(8, 100_000)
+  push_many(edit list, 0, 60_000)
   bulky = List.filled(100_000, u8(1))
   for _ in 0..3 {
     allocated = sim.bytes_allocated(() => {
@@ -576,12 +585,12 @@ test "changing one bulky value back and forth doesn't copy the small ones each t
   }
 }
 
-type Visit = changed | inserted | pushed
+type Arrival = changed | inserted | pushed
 type Few = Int where 0 <= it <= 3
 
 // A page may have to repack itself once, to put the slot that comes and goes after the others.
 test "a large value that keeps coming and going costs no copies of the small ones" (
-  visit: Visit,
+  arrival: Arrival,
   other_count: Few,
   seed: u32,
 ) {
@@ -595,10 +604,10 @@ test "a large value that keeps coming and going costs no copies of the small one
 
   // A round may copy the large values twice, and start a page.
   most = (2 * other_count + 2) * large.size + 1500
-  index = if visit is :pushed { list.size } else { rng.below(list.size) }
+  index = if arrival is :pushed { list.size } else { rng.below(list.size) }
   var costly_rounds = 0
   for _ in 0..12 {
-    allocated = sim.bytes_allocated(() => if visit is :changed {
+    allocated = sim.bytes_allocated(() => if arrival is :changed {
       list.set(index, 1, large)
       list.set(index, 0, small)
     } else {
@@ -610,15 +619,6 @@ test "a large value that keeps coming and going costs no copies of the small one
   }
 
   expect costly_rounds <= 1
-}
-
-fn two_kinds(small: Size, large: Size) -> ByteList {
-  ByteList(Plan([Layout { size: small, count: 1 }, Layout { size: large, count: 1 }], 2))
-}
-
-fn push_many(edit list: ByteList, kind: Kind, count: Int) {
-  payload = List.filled(list.plan.layouts[kind].size, u8(1))
-  for _ in 0..count { list.push(kind, payload) }
 }
 
 test "large values that were removed leave little behind" {
