@@ -1,11 +1,7 @@
 # Notes
 
 ## Open questions
-- **Is a variant's layout just its size?** We take it to be. Stet reads a number from any byte offset, so a slot needs no alignment, and padding would only add waste. A caller who wants 8-byte steps can round the sizes up.
-- **Is "a limited number of slot sizes" a maximum?** We take it to be. A plan has fewer groups than were allowed only when the kinds have fewer different sizes.
-- **Are 256 kinds enough?** The spec asks for compact tags, so a kind is one byte (and is stored in fewer bits if there are few), and a plan for more kinds is refused.
-- **May a locator take the room of a small slot?** We take it that it may, since the usual values then need no locator at all. A page does that only where it saves memory overall, and a smaller payload may then be in such a cell too. A Plan's `wasted_bytes` counts just the padding in the plan's own slots, and `held_bytes` counts what's really held.
-- **How much room may a list keep for more values?** The spec gives no figure. We let a page that isn't full keep enough to make pushes cheap, within the bounds in README.md, and have removals pay for giving back the rest. Tighter bounds would mean more copying.
+None.
 
 ## Rules that must always hold
 1. My sequence reads like a plain list that was given the same edits.
@@ -14,10 +10,21 @@
 4. Every kind fits its slot, and there are never more groups than I allowed.
 5. A walk over one kind gives me every event of that kind, once, in order, and no others.
 6. Large events don't inflate the small ones, even after they've come and gone.
-7. An edit that's refused changes nothing.
+7. A call that fails or is refused changes nothing.
+8. Clearing out removes exactly the events that I chose. The rest keep their order, kinds and bytes, for reads, counts and walks alike.
+9. Planning again never changes what I read at any position, and no other slot sizes within my limit then waste less on the events that I hold.
 
 ## Other rules
-- A list keeps its slot sizes for life, however far its contents drift from the counts. To plan again, make a new list from `count_of`.
+- A layout is just a size. A slot has no alignment, so a caller who wants 8-byte steps rounds the sizes up.
+- The number of groups is a maximum. A new plan has fewer only when the kinds have fewer different sizes.
+- 256 kinds are enough, and a plan for more is refused.
+- A locator may take the room of a small slot, where that saves a page memory overall. Waste counts just the padding in the plan's own slots, and `held_bytes` counts what's really held.
+- A page that isn't full keeps room for more values, within the bounds in README.md. Those hold after every call, for the slot sizes then in use.
+- Only planning again changes a list's plan, however far its contents drift from the counts.
+- Planning again keeps the present slot sizes if they're within the limit and waste no more than the best, even if more groups are allowed. It then copies no event. Asking which plan it would give follows the same rule.
+- Asking what's wasted now, or which plan I would get, reads no event.
+- A test for what to keep sees the list as it was when the call began, and nothing is removed until it has seen its last event. If it rejects nothing, nothing moves.
+- On ten million of the demo's events, clearing out or planning again takes well under a second, and under 10 MB beyond the larger of what the list holds before and after. A short range costs little more than removing its events one by one.
 - A kind whose count is 0 still gets a slot that fits it, so it can enlarge the slot of the kinds that share its group.
 - A kind may have a size of 0, and a plan may have no kinds.
 - The last page gives memory back as values are removed from it, and an empty page is freed.
