@@ -7,7 +7,7 @@ import ./chunks { chunks_are_apart }
 import ./content { Content, Copied, Value, is_read_from }
 import ./kinds { Kinds, are_constants_for }
 import ./page { Page, around, stored }
-import ./plan { Kind, Plan }
+import ./plan { Kind, Plan, PlanError, waste }
 import ./ring { PageBits, Spot }
 import ./visits { Progress, Walk, any_kind, finish }
 
@@ -114,6 +114,23 @@ pub fn ByteList.count_of(self, kind: Kind) -> Size {
 // The memory in its slots, cells, tags and rosters, including vacant slots and room for more. It
 // leaves out each page's header, and the spare room in its tags, rosters and lists of vacant slots.
 pub fn ByteList.held_bytes(self) -> Size { @pages.sum(page => page.held_bytes(@plan)) }
+
+// The padding that its slot sizes waste on the values that it has now. It reads none of them.
+pub fn ByteList.wasted_bytes(self) -> i128 {
+  claim terminates
+  claim result == waste(@plan.layouts_with(@kind_counts()), @plan.slot_sizes)
+
+  @plan.with_counts(@counts()).wasted_bytes
+}
+
+// The plan that replan would give it. It reads none of the values.
+pub fn ByteList.best_plan(self, max_groups: Int) -> Plan fails PlanError {
+  claim terminates
+  claim fails == (max_groups < 1)
+  claim if succeeds { result.is_revision_of(@plan, @kind_counts(), max_groups) }
+
+  @plan.revised(@counts(), max_groups)
+}
 
 pub fn ByteList.push(edit self, kind: Kind, payload: [u8]) fails Misfit {
   claim terminates
@@ -364,6 +381,12 @@ fn ByteList.next_page(self) -> Page {
   }
 }
 
+fn ByteList.counts(self) -> List<Size> {
+  claim result == @kind_counts()
+
+  List.filled_by(@plan.layouts.size, kind => @count_of(Kind(kind)))
+}
+
 fn ByteList.check_fit(self, kind: Kind, payload: [u8]) fails Misfit {
   layout = @plan.layouts.get(kind) else fail :unknown_kind
   if payload.size != layout.size { fail :wrong_size }
@@ -396,6 +419,11 @@ spec fn ByteList.values(self) -> [Value] {
 // How many of the values before a position are of this kind.
 pub spec fn ByteList.count_before(self, end: Int, kind: Int) -> Int {
   range_list(0, end).count(index => @at(index).kind == kind)
+}
+
+// How many values it has of each kind.
+pub spec fn ByteList.kind_counts(self) -> [Size] {
+  range_list(0, @plan.layouts.size).map(kind => Size(@count_before(@size, kind)))
 }
 
 // These four say what a plain list would be after each kind of edit.

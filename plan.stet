@@ -37,6 +37,9 @@ pub type Plan {
   claim every kind, group in @groups {
     group < @slot_sizes.size and @layouts[kind].size <= @slot_sizes[group]
   }
+  claim every kind, group in @groups {
+    @slot_sizes[group] == tightest(@slot_sizes, @layouts[kind].size)
+  }
 
 // Plans at most max_groups slot sizes. It takes time in proportion to groups × kinds².
 pub fn Plan.new(layouts: [Layout], max_groups: Int) -> Plan fails PlanError {
@@ -57,6 +60,40 @@ pub fn Plan.new(layouts: [Layout], max_groups: Int) -> Plan fails PlanError {
 
   groups = layouts.map(layout => first_fit(best.slot_sizes, layout.size))
   Plan { layouts, slot_sizes: best.slot_sizes, groups, wasted_bytes: best.waste }
+}
+
+// The best plan for the same kinds with other counts. It keeps these slot sizes if they're as good
+// as any, since changing them would mean copying every value.
+internal fn Plan.revised(self, counts: [Size], max_groups: Int) -> Plan fails PlanError {
+  proved require counts.size == @layouts.size
+  claim fails == (max_groups < 1)
+  claim if succeeds { result.is_revision_of(self, counts, max_groups) }
+
+  kept = @with_counts(counts)
+  best = Plan(kept.layouts, max_groups)
+  if @slot_sizes.size <= max_groups and kept.wasted_bytes <= best.wasted_bytes {
+    kept
+  } else {
+    best
+  }
+}
+
+// The same slot sizes, and what they waste on other counts.
+internal fn Plan.with_counts(self, counts: [Size]) -> Plan {
+  proved require counts.size == @layouts.size
+  claim result.layouts == @layouts_with(counts)
+  claim result.slot_sizes == @slot_sizes and result.groups == @groups
+  claim result.wasted_bytes == waste(result.layouts, @slot_sizes)
+
+  layouts = List.filled_by(counts.size, kind => Layout { ..@layouts[kind], count: counts[kind] })
+  var wasted_bytes: i128 = 0
+  for kind, layout in layouts {
+    invariant wasted_bytes == waste(layouts[..kind], @slot_sizes)
+
+    wasted_bytes += i128(layout.count) * i128(@slot_sizes[@groups[kind]] - layout.size)
+  }
+
+  Plan { ..self, layouts, wasted_bytes }
 }
 
 fn first_fit(slot_sizes: [Size], size: Size) -> Size {
@@ -156,6 +193,21 @@ pub spec fn Plan.is_optimal(self, max_groups: Int) -> Bool {
         @wasted_bytes <= waste(@layouts, rival)
       }
     }
+}
+
+// It's an optimal plan for the same kinds with these counts. It has the slot sizes from before,
+// unless those are too many or waste more.
+pub spec fn Plan.is_revision_of(self, before: Plan, counts: [Size], max_groups: Int) -> Bool {
+  @layouts == before.layouts_with(counts)
+    and @is_optimal(max_groups)
+    and (@slot_sizes == before.slot_sizes
+      or before.slot_sizes.size > max_groups
+      or waste(@layouts, before.slot_sizes) > @wasted_bytes)
+}
+
+// The plan's kinds, with other counts.
+pub spec fn Plan.layouts_with(self, counts: [Size]) -> [Layout] {
+  range_list(0, counts.size).map(kind => Layout { size: @size_of(kind), count: counts[kind] })
 }
 
 pub spec fn Plan.size_of(self, kind: Int) -> Size { @layouts.get(kind)?.size else 0 }

@@ -82,3 +82,33 @@ test "no set of slot sizes wastes less" (kinds: FewKinds, extra_groups: Small) {
   expect least_waste_by_trying_all(layouts, extra_groups + 1) == padding
   expect plan.slot_sizes.size == min(extra_groups + 1, Set.of(kinds.map(kind => kind.0)).size)
 }
+
+test "a revised plan is the best for its new counts, and keeps slot sizes that are as good" (
+  kinds: FewKinds,
+  new_counts: [Small; 10],
+  extra_groups_before: Small,
+  extra_groups: Small,
+) {
+  before = Plan(kinds.map(((size, count)) => Layout { size, count }), extra_groups_before + 1)
+  counts = List.filled_by(kinds.size, kind => Size(new_counts[kind] / 2))
+  layouts = List.filled_by(kinds.size, kind => Layout { size: kinds[kind].0, count: counts[kind] })
+  max_groups = extra_groups + 1
+  plan = before.revised(counts, max_groups)
+
+  expect plan.layouts == layouts and plan.slot_sizes.size <= max_groups
+  expect plan.wasted_bytes == padding_in(plan, counts)
+  expect least_waste_by_trying_all(layouts, max_groups) == padding_in(plan, counts)
+  expect before.with_counts(counts).wasted_bytes == padding_in(before, counts)
+  if before.slot_sizes.size <= max_groups and padding_in(before, counts) == plan.wasted_bytes {
+    expect plan.slot_sizes == before.slot_sizes
+  }
+}
+
+fn padding_in(plan: Plan, counts: [Size]) -> Int {
+  var padding = 0
+  for kind, layout in plan.layouts {
+    padding += (plan.slot_sizes[plan.groups[kind]] - layout.size) * counts[kind]
+  }
+
+  padding
+}

@@ -99,6 +99,25 @@ pub fn UnevenList.count_of(self, kind: Kind) -> Size {
 // The memory in its slots, cells, tags and rosters, as ByteList.held_bytes counts it.
 pub fn UnevenList.held_bytes(self) -> Size { @bytes.held_bytes() }
 
+// The padding that its slot sizes waste on the values that it has now. It reads none of them.
+pub fn UnevenList.wasted_bytes(self) -> i128 {
+  claim terminates
+  claim result == plan.waste(@plan().layouts_with(@bytes.kind_counts()), @plan().slot_sizes)
+
+  @bytes.wasted_bytes()
+}
+
+// The plan that replan would give it. It reads none of the values.
+pub fn UnevenList.best_plan(self, max_groups: Int) -> Plan fails PlanError {
+  claim terminates
+  claim fails == (max_groups < 1)
+  claim if succeeds {
+    result.is_revision_of(@plan(), @bytes.kind_counts(), max_groups)
+  }
+
+  @bytes.best_plan(max_groups)
+}
+
 pub inline fn UnevenList.get(self, index: Int) -> T? {
   claim terminates
   claim if 0 <= index < @size() {
