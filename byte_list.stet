@@ -42,8 +42,9 @@ pub type ByteList {
   claim every number, page in @pages {
     page.ring.size == min(1 << @page_bits, @size - start_of(number, @page_bits))
   }
-  // A list keeps its plan for life.
-  claim every method { identical(@plan, old @plan) and @page_bits == old @page_bits }
+  // Only planning again changes its plan.
+  claim every method except [replan] { identical(@plan, old @plan) }
+  claim every method { @page_bits == old @page_bits }
 
 pub fn ByteList.new(take plan: Plan) -> ByteList {
   claim terminates
@@ -53,8 +54,12 @@ pub fn ByteList.new(take plan: Plan) -> ByteList {
 }
 
 fn ByteList.with_pages(take plan: Plan, page_bits: PageBits) -> ByteList {
-  first_shape = best_shape(plan, plan.layouts.map(layout => layout.count))
+  first_shape = first_shape_for(plan)
   ByteList { plan, page_bits, first_shape }
+}
+
+fn first_shape_for(plan: Plan) -> Shape {
+  best_shape(plan, plan.layouts.map(layout => layout.count))
 }
 
 pub fn ByteList.is_empty(self) -> Bool { @size == 0 }
@@ -190,6 +195,41 @@ pub fn ByteList.truncate(edit self, size: Int) {
   proof whole_pages_were_dropped(old self, @pages, @size)
   for index in reverse size..@size { @remove_value(index) }
   @trim()
+}
+
+// Takes the slot sizes that waste least on the values that it has now. If its own are as good, it
+// keeps them, and copies nothing.
+pub fn ByteList.replan(edit self, max_groups: Int) fails PlanError {
+  claim terminates
+  claim fails == (max_groups < 1)
+  claim if fails { identical(self, old self) }
+  claim @is_start_of(old self, old @size)
+  claim if succeeds {
+    @plan.is_revision_of(old @plan, (old self).kind_counts(), max_groups)
+  }
+
+  plan = @best_plan(max_groups)
+  if plan.slot_sizes != @plan.slot_sizes { replan_pages(edit @pages, @plan, plan) }
+  @first_shape = first_shape_for(plan)
+  @plan = plan
+}
+
+// The pages that shrink go first, so that those that grow can use their memory. Otherwise the list
+// could hold far more partway than it does at either end.
+fn replan_pages(edit pages: [Page], plan: Plan, new_plan: Plan) {
+  proved require new_plan.has_kinds_of(plan), every page in pages { page.is_sound(plan) }
+  claim every number, page in pages {
+    page.is_sound(new_plan) and page.reads_like(new_plan, (old pages)[number], plan)
+  }
+
+  grows = pages.map(page => page.would_grow(plan, new_plan))
+  for number, edit page in pages {
+    if not grows[number] { page.replan(plan, new_plan) }
+  }
+
+  for number, edit page in pages {
+    if grows[number] { page.replan(plan, new_plan) }
+  }
 }
 
 // The internal methods are for an UnevenList, which passes its constant sizes (see kinds.stet).

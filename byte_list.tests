@@ -30,6 +30,8 @@ fn expect_same(list: ByteList, model: [Modeled]) {
   expect list.size == model.size and list.is_empty() == model.is_empty()
   for index, value in model { expect list.get(index).map(item => owned(item)) == value }
   expect list.get(-1) is none and list.get(model.size) is none
+  expect list.wasted_bytes()
+    == model.sum(value => list.plan.slot_sizes[list.plan.groups[value.kind]] - value.payload.size)
 
   var visited = List<Modeled>()
   list.each((index, item) => {
@@ -76,7 +78,13 @@ type FewBits = Int where 0 <= it <= 3
 
 // A step's number picks a position, modulo the number of those that it could use, and its kind is
 // modulo the number of kinds.
-type Step = push(Kind) | set(u32, Kind) | insert(u32, Kind) | remove(u32) | cut_off(u8)
+type Step =
+  | push(Kind)
+  | set(u32, Kind)
+  | insert(u32, Kind)
+  | remove(u32)
+  | cut_off(u8)
+  | replan(Groups)
 
 fn take_step(edit list: ByteList, edit model: List<Modeled>, step: Step, serial: Int) {
   kind_count = list.plan.layouts.size
@@ -106,6 +114,18 @@ fn take_step(edit list: ByteList, edit model: List<Modeled>, step: Step, serial:
       size = max(model.size + 1 - Int(count) % 12, 0)
       model.truncate(size)
       list.truncate(size)
+    }
+    :replan(groups) => {
+      layouts = List.filled_by(kind_count, kind => Layout {
+        size: list.plan.layouts[kind].size,
+        count: model.count(value => value.kind == kind),
+      })
+
+      foreseen = list.best_plan(groups)
+      list.replan(groups)
+      expect list.plan == foreseen and list.plan.layouts == layouts
+      expect list.plan.slot_sizes.size <= groups
+      expect list.plan.wasted_bytes == Plan(layouts, groups).wasted_bytes
     }
   }
 }
@@ -249,6 +269,24 @@ test "a value that doesn't fit its kind is refused, and changes nothing" {
   expect list.insert(1, 5, "abc") fails :unknown_kind
   expect list.insert(1, 1, "abc") fails :wrong_size
   expect list == before
+}
+
+test "planning again with no groups is refused, and changes nothing" {
+  var list = list_with(2, 1)
+  for _ in 0..3 { list.push(0, "abc") }
+  before = copy list
+  expect list.replan(each(0, -1)) fails :no_groups
+  expect list == before
+}
+
+test "planning again copies no value if the slot sizes stay" {
+  var list = two_kinds(8, 124)
+  push_many(edit list, 0, 70_000)
+  push_many(edit list, 1, 100)
+  pages = copy list.pages
+  groups = each(2, 3)
+  expect sim.bytes_allocated(() => list.replan(groups)) < 4096
+  expect list.pages == pages and list.plan.layouts.map(layout => layout.count) == [70_000, 100]
 }
 
 test "a full page can have all of its values in one group" {
@@ -406,7 +444,7 @@ test "large values that pass through a page leave little behind" {
 }
 
 // Each wave takes the list to another length by one kind of edit, with another usual kind.
-type Wave = pushed | inserted | queued | changed | popped | removed | truncated
+type Wave = pushed | inserted | queued | changed | popped | removed | truncated | replanned
 
 // These are on each side of a locator's size, and of the widest cell's.
 const edge_sizes: List<Size> = [0, 1, 2, 3, 8, 12, 63, 64, 65, 700]
@@ -426,7 +464,7 @@ test "a list's memory follows the values that it has, whatever it had before" (
       :pushed | :inserted => 600 - length - model.size
       :queued | :changed => model.size
       :popped | :removed => model.size - length
-      :truncated => 1
+      :truncated | :replanned => 1
     }
 
     for turn in 0..max(turns, 0) {
@@ -455,6 +493,7 @@ test "a list's memory follows the values that it has, whatever it had before" (
           list.truncate(length)
           model.truncate(length)
         }
+        :replanned => take_step(edit list, edit model, :replan(1 + rng.below(3)), 0)
       }
 
       if wave is :queued {

@@ -23,7 +23,7 @@ import ./tags {
 import ./visits { Progress, Walk, any_kind, visit_next }
 
 // The tags and cells are in the ring's spots, and a slab's slots are in any order. Each method has
-// to be given the plan that the page was made with.
+// to be given a plan with the slot sizes that the page was made with.
 pub type Page {
   pub readonly ring: Ring,
   counts: List<u32>,  // How many values it has of each kind, but 0 for the common one.
@@ -110,6 +110,13 @@ internal fn Page.count_of(self, _plan: Plan, kind: Common) -> Size {
   proof counts_add_up(self, _plan)
   if kind == no_common { return 0 }
   if kind == @tags.common { @ring.size - @counts.sum(count => Int(count)) } else { @counts[kind] }
+}
+
+fn Page.kind_counts(self, plan: Plan) -> List<Size> {
+  proved require @is_sound(plan)
+  claim result.size == plan.layouts.size
+
+  List.filled_by(@counts.size, kind => @count_of(plan, kind))
 }
 
 internal fn Page.held_bytes(self, plan: Plan) -> Size {
@@ -227,8 +234,32 @@ internal inline fn Page.trim(edit self, plan: Plan) {
   claim @is_sound(plan) and @has_values_of(old self, plan)
 
   is_oversized = @ring.is_oversized(@growth)
-  if is_oversized { @repack(plan, @shape(), @ring.shrunk(@growth)) }
+  if is_oversized {
+    @repack(plan, @shape(), @ring.sized_for(@ring.size, @growth))
+  }
+
   if is_oversized or @credit < 0 { @review(plan) }
+}
+
+// Moves the values to the slots of another plan for the same kinds.
+internal fn Page.replan(edit self, plan: Plan, new_plan: Plan) {
+  proved require @is_sound(plan), new_plan.has_kinds_of(plan)
+  claim @is_sound(new_plan) and @reads_like(new_plan, old self, plan)
+
+  counts = @kind_counts(plan)
+  ring = @ring.sized_for(@ring.size, @growth)
+  shape = best_shape(new_plan, counts)
+  @move_to(plan, Page.with_room(new_plan, shape, ring, counts, @growth), new_plan)
+  @review(new_plan)
+}
+
+// Whether replan would leave its values in more memory than they have now.
+internal fn Page.would_grow(self, plan: Plan, new_plan: Plan) -> Bool {
+  proved require @is_sound(plan), new_plan.has_kinds_of(plan)
+
+  counts = @kind_counts(plan)
+  held = @ring.size * @width + @slabs.sum(slab => slab.held_bytes())
+  bytes_needed(new_plan, counts, best_shape(new_plan, counts).width) > held
 }
 
 // Moves one of this page's values to a place in another page, which mustn't be full.
@@ -419,7 +450,7 @@ fn Page.review(edit self, plan: Plan) {
   proved require @is_sound(plan)
   claim @is_sound(plan) and @ring == old @ring and @keeps_values_of(old self, plan, no_gap)
 
-  counts = List.filled_by(@counts.size, kind => @count_of(plan, kind))
+  counts = @kind_counts(plan)
   best = best_shape(plan, counts)
   needed = bytes_needed(plan, counts, best.width)
   if @is_loose(needed) { @drop_last_slots(plan) }
@@ -480,39 +511,54 @@ fn Page.repack(edit self, plan: Plan, shape: Shape, ring: Ring) {
   claim @ring.is_turned_like(ring) and @ring.room == ring.room
   claim if ring.is_turned_like(old @ring) { @keeps_values_of(old self, plan, no_gap) }
 
-  var in_slabs = List.filled(@slabs.size, 0)
-  for kind in 0..@counts.size {
-    if not fits(plan, kind, shape.width) { in_slabs[plan.groups[kind]] += @count_of(plan, kind) }
+  @move_to(plan, Page.with_room(plan, shape, ring, @kind_counts(plan), @growth), plan)
+}
+
+// An empty page whose slabs have just enough room for this many values of each kind.
+fn Page.with_room(plan: Plan, shape: Shape, ring: Ring, counts: [Size], growth: Growth) -> Page {
+  proved require shape.suits(plan), ring.size == 0, ring.room > 0, counts.size == plan.layouts.size
+  claim result.is_sound(plan) and result.ring == ring
+
+  var in_slabs = List.filled(plan.slot_sizes.size, 0)
+  for kind, count in counts {
+    if not fits(plan, kind, shape.width) { in_slabs[plan.groups[kind]] += count }
   }
 
-  var packed = Page {
+  no_counts = List.filled(counts.size, u32(0))
+  proof no_values_need_no_slots(plan, no_counts, shape.width)
+  Page {
     ring,
-    counts: List.filled(@counts.size, u32(0)),
+    counts: no_counts,
     width: shape.width,
     tags: Tags(Kinds(plan).tag_bits(), shape.common, ring.room),
     cells: List.filled(cells_size(ring, shape.width), u8(0)),
     slabs: List.filled_by(
-      @slabs.size,
+      in_slabs.size,
       group => Slab.with_room(plan.slot_sizes[group], in_slabs[group]),
     ),
-    growth: @growth,
+    growth,
   }
+}
 
-  proof no_values_need_no_slots(plan, packed.counts, shape.width)
+// Copies the values to an empty page, which may have another plan, and then becomes that page.
+fn Page.move_to(edit self, plan: Plan, take empty: Page, new_plan: Plan) {
+  spec ring = (old empty).ring
+  proved require @is_sound(plan), empty.is_sound(new_plan), new_plan.has_kinds_of(plan)
+  proved require ring.size == 0, ring.room >= @ring.size, ring.capacity() == @ring.capacity()
+  claim @is_sound(new_plan) and @reads_like(new_plan, old self, plan)
+  claim @ring.is_turned_like(ring) and @ring.room == ring.room
+
+  var packed = empty
   kinds = Kinds(plan)
+  new_kinds = Kinds(new_plan)
   for place in 0..@ring.size {
-    invariant packed.is_sound(plan) and packed.ring.is_turned_like(ring)
+    invariant packed.is_sound(new_plan) and packed.ring.is_turned_like(ring)
     invariant packed.ring.size == place and packed.ring.room == ring.room
+    invariant every at in 0..place { packed.value_at(new_plan, at) == @value_at(plan, at) }
 
     spot = @ring.spot(place)
     kind = @kind(kinds, spot)
-    packed.push(kinds, kind, Copied { source: @payload(kinds, spot, kind) })
-  }
-
-  prove every spot: Int {
-    if ring.is_turned_like(@ring) and @uses(spot) {
-      packed.value_at(plan, @ring.place_of(spot)) == @value_in(plan, spot)
-    }
+    packed.push(new_kinds, kind, Copied { source: @payload(kinds, spot, kind) })
   }
 
   self = packed
@@ -541,9 +587,14 @@ internal spec fn Page.kinds_in_order(self, plan: Plan) -> [Int] {
 
 // Each place has the same value in both pages, though maybe not in the same spot.
 internal spec fn Page.has_values_of(self, before: Page, plan: Plan) -> Bool {
+  @reads_like(plan, before, plan)
+}
+
+// The same, for pages that each have their own plan.
+internal spec fn Page.reads_like(self, plan: Plan, before: Page, old_plan: Plan) -> Bool {
   @ring.size == before.ring.size
     and @ring.capacity() == before.ring.capacity()
-    and every place in 0..@ring.size { @value_at(plan, place) == before.value_at(plan, place) }
+    and every place in 0..@ring.size { @value_at(plan, place) == before.value_at(old_plan, place) }
 }
 
 internal spec fn Page.has_inserted(

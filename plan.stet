@@ -210,6 +210,12 @@ pub spec fn Plan.layouts_with(self, counts: [Size]) -> [Layout] {
   range_list(0, counts.size).map(kind => Layout { size: @size_of(kind), count: counts[kind] })
 }
 
+// Both have the same kinds, of the same sizes.
+pub spec fn Plan.has_kinds_of(self, other: Plan) -> Bool {
+  @layouts.size == other.layouts.size
+    and every kind, layout in @layouts { layout.size == other.layouts[kind].size }
+}
+
 pub spec fn Plan.size_of(self, kind: Int) -> Size { @layouts.get(kind)?.size else 0 }
 
 pub spec fn Plan.group_of(self, kind: Int) -> Size { @groups.get(kind) else 0 }

@@ -52,12 +52,13 @@ internal fn Ring.emptied(self) -> Ring {
   Ring { ..self, size: 0 }
 }
 
-// An empty ring with the room that pushing this one's values would have grown it to.
-internal fn Ring.shrunk(self, factor: Growth) -> Ring {
-  claim result.size == 0 and result.room >= max(@size, 1) and result.capacity() == @capacity()
+// An empty ring with the room that pushing this many values would have grown it to.
+internal fn Ring.sized_for(self, count: Span, factor: Growth) -> Ring {
+  claim result.size == 0 and result.capacity() == @capacity()
+  claim result.room >= max(min(count, @capacity()), 1)
 
   var room = first_room
-  while room < @size { room *= factor }
+  while room < count { room *= factor }
   Ring { room: min(room, @capacity()), last_spot: @last_spot }
 }
 

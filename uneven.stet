@@ -41,8 +41,8 @@ pub trait Packed: Owned {
 pub type UnevenList<T: Packed> { bytes: ByteList }
   claim @bytes.plan.layouts.size == T.sizes.size
   claim every kind, layout in @bytes.plan.layouts { layout.size == T.sizes[kind] }
-  // A list keeps its plan for life.
-  claim every method { identical(@plan(), (old self).plan()) }
+  // Only planning again changes its plan.
+  claim every method except [replan] { identical(@plan(), (old self).plan()) }
 
 // An empty list, with the best slot sizes for these counts, of which there's one for each kind.
 // Only their proportions matter, and the list takes any number of any kind.
@@ -218,6 +218,20 @@ pub fn UnevenList.truncate(edit self, size: Int) {
   claim @bytes.is_start_of(old @bytes, min(size, old @size()))
 
   @bytes.truncate(size)
+}
+
+// Takes the slot sizes that waste least on the values that it has now. If its own are as good, it
+// keeps them, and copies nothing.
+pub fn UnevenList.replan(edit self, max_groups: Int) fails PlanError {
+  claim terminates
+  claim fails == (max_groups < 1)
+  claim if fails { identical(self, old self) }
+  claim @bytes.is_start_of(old @bytes, old @size())
+  claim if succeeds {
+    @plan().is_revision_of((old self).plan(), (old @bytes).kind_counts(), max_groups)
+  }
+
+  @bytes.replan(max_groups)
 }
 
 inline fn kind_of<T: Packed>(value: T) -> Kind {

@@ -51,7 +51,15 @@ fn expect_same(list: UnevenList<Event>, model: [Event]) {
 }
 
 type Groups = Int where 1 <= it <= 4
-type Step = push(Event) | set(u8, Event) | insert(u8, Event) | remove(u8) | pop | truncate(u8)
+
+type Step =
+  | push(Event)
+  | set(u8, Event)
+  | insert(u8, Event)
+  | remove(u8)
+  | pop
+  | truncate(u8)
+  | replan(Groups)
 
 test "it reads like a plain list given the same edits" (
   groups: Groups,
@@ -82,6 +90,11 @@ test "it reads like a plain list given the same edits" (
       :truncate(size) => {
         list.truncate(size)
         model.truncate(size)
+      }
+      :replan(max_groups) => {
+        list.replan(max_groups)
+        best = UnevenList.of(model, max_groups).plan()
+        expect list.plan().layouts == best.layouts and list.wasted_bytes() == best.wasted_bytes
       }
     }
 
