@@ -6,6 +6,7 @@ import ./cells { Shape, best_shape }
 import ./chunks { chunks_are_apart }
 import ./content { Content, Copied, Value, is_read_from }
 import ./kinds { Kinds, are_constants_for }
+import ./marks { Marks }
 import ./page { Page, around, stored }
 import ./plan { Kind, Plan, PlanError, waste }
 import ./ring { PageBits, Spot }
@@ -197,6 +198,31 @@ pub fn ByteList.truncate(edit self, size: Int) {
   @trim()
 }
 
+// Gives keep each value in order, with the position that it had when the call began. It then
+// removes those that were rejected, and returns how many. If keep fails, nothing is removed.
+pub fn ByteList.retain<E>(edit self, keep: fn(Int, Item) -> Bool fails E) -> ignorable Size
+    fails E {
+  claim if fails { identical(self, old self) } else { result == old @size - @size }
+
+  var rejected = Marks(@size)
+  @each((index, item) => if not keep(index, item) { rejected.add(index) })
+  @remove_marked(rejected)
+}
+
+// Like retain, for the payloads of one kind. All other values stay.
+pub fn ByteList.retain_of<E>(
+  edit self,
+  kind: Kind,
+  keep: fn(Int, [u8]) -> Bool fails E,
+) -> ignorable Size fails E {
+  require kind < @plan.layouts.size
+  claim if fails { identical(self, old self) } else { result == old @size - @size }
+
+  var rejected = Marks(@size)
+  @each_of(kind, (index, payload) => if not keep(index, payload) { rejected.add(index) })
+  @remove_marked(rejected)
+}
+
 // Takes the slot sizes that waste least on the values that it has now. If its own are as good, it
 // keeps them, and copies nothing.
 pub fn ByteList.replan(edit self, max_groups: Int) fails PlanError {
@@ -292,6 +318,66 @@ internal inline fn ByteList.walk_of<E>(
   }
 
   finish(walk)
+}
+
+// Removes the marked values, and returns how many. It takes off the pages from the first mark's on,
+// and pushes their other values back. Each is freed once it's been read, so this needs about one
+// page more than the list does.
+internal fn ByteList.remove_marked(edit self, marks: Marks) -> ignorable Size {
+  require marks.end <= @size
+  claim terminates
+  claim @is_without(old self, marks) and result == old @size - @size
+  claim if marks.is_empty() { identical(self, old self) }
+
+  if marks.is_empty() { return 0 }
+  size_before = @size
+  first = @page_of(marks.first)
+  counts = @counts_without(marks, first)
+  taken = @pages.split_off(first)
+  @size = first << @page_bits
+  for number, page in take taken {
+    @push_unmarked(page, (first + number) << @page_bits, marks, counts)
+  }
+
+  size_before - @size
+}
+
+// The page's positions count from start. counts has what each page of the list will come to hold.
+fn ByteList.push_unmarked(edit self, page: Page, start: Size, marks: Marks, counts: [List<Size>]) {
+  for place in 0..page.ring.size {
+    if marks.has(start + place) { continue }
+    spot = page.ring.spot(place)
+    kind = page.kind(Kinds(@plan), spot)
+    index = @size
+    @push_content([], kind, Copied { source: page.payload(Kinds(@plan), spot, kind) })
+    if @place_in_page(index) == 0 { @reserve(counts[@page_of(index)]) }
+  }
+}
+
+fn ByteList.reserve(edit self, counts: [Size]) {
+  require counts.size == @plan.layouts.size
+  claim @is_start_of(old self, old @size)
+
+  if edit @pages.last() is some(page) { page.reserve(@plan, counts) }
+}
+
+// For each page from first on, how many values of each kind it will have once the marked ones are
+// gone. The earlier pages get an empty list.
+fn ByteList.counts_without(self, marks: Marks, first: Size) -> List<List<Size>> {
+  proved require first <= @pages.size
+
+  var counts = List.filled(first, List<Size>()), kept = first << @page_bits
+  for number in first..@pages.size {
+    page = @pages[number]
+    for place in 0..page.ring.size {
+      if marks.has((number << @page_bits) + place) { continue }
+      if @place_in_page(kept) == 0 { counts.push(List.filled(@plan.layouts.size, Size(0))) }
+      counts[@page_of(kept)][page.kind(Kinds(@plan), page.ring.spot(place))] += 1
+      kept += 1
+    }
+  }
+
+  counts
 }
 
 // Each method that ends in _content takes a known kind.
@@ -466,7 +552,7 @@ pub spec fn ByteList.kind_counts(self) -> [Size] {
   range_list(0, @plan.layouts.size).map(kind => Size(@count_before(@size, kind)))
 }
 
-// These four say what a plain list would be after each kind of edit.
+// These say what a plain list would be after each kind of edit.
 
 pub spec fn ByteList.is_replaced(self, before: ByteList, index: Int, value: Value) -> Bool {
   @size == before.size and every i in 0..@size {
@@ -488,6 +574,11 @@ pub spec fn ByteList.is_removed(self, before: ByteList, index: Int) -> Bool {
 
 pub spec fn ByteList.is_start_of(self, before: ByteList, size: Int) -> Bool {
   @size == size and every i in 0..@size { @at(i) == before.at(i) }
+}
+
+spec fn ByteList.is_without(self, before: ByteList, marks: Marks) -> Bool {
+  @size == marks.kept_before(before.size)
+    and every i in 0..before.size { marks.has(i) or @at(marks.kept_before(i)) == before.at(i) }
 }
 
 pub spec fn ByteList.fits(self, kind: Kind, payload: [u8]) -> Bool {

@@ -84,6 +84,7 @@ type Step =
   | insert(u32, Kind)
   | remove(u32)
   | cut_off(u8)
+  | retain(Kind?, u32)
   | replan(Groups)
 
 fn take_step(edit list: ByteList, edit model: List<Modeled>, step: Step, serial: Int) {
@@ -115,6 +116,12 @@ fn take_step(edit list: ByteList, edit model: List<Modeled>, step: Step, serial:
       model.truncate(size)
       list.truncate(size)
     }
+    :retain(kind, pattern) => retain_both(
+      edit list,
+      edit model,
+      kind.map(picked => Kind(picked % kind_count)),
+      index => (pattern >> (index % 32)) & 1 == 0,
+    )
     :replan(groups) => {
       layouts = List.filled_by(kind_count, kind => Layout {
         size: list.plan.layouts[kind].size,
@@ -128,6 +135,37 @@ fn take_step(edit list: ByteList, edit model: List<Modeled>, step: Step, serial:
       expect list.plan.wasted_bytes == Plan(layouts, groups).wasted_bytes
     }
   }
+}
+
+// Tests every value, or those of one kind, and expects to be shown each of them once and in order.
+fn retain_both(
+  edit list: ByteList,
+  edit model: List<Modeled>,
+  only: Kind?,
+  keeps: fn(Int) -> Bool,
+) {
+  var due = List<(Int, Modeled)>(), kept = List<Modeled>()
+  for index, value in model {
+    is_tested = only is none or only == value.kind
+    if is_tested { due.push((index, value)) }
+    if not is_tested or keeps(index) { kept.push(value) }
+  }
+
+  var shown = List<(Int, Modeled)>()
+  removed = if only is some(kind) {
+    list.retain_of(kind, (index, payload) => {
+      shown.push((index, Modeled { kind, payload: copy payload }))
+      keeps(index)
+    })
+  } else {
+    list.retain((index, item) => {
+      shown.push((index, owned(item)))
+      keeps(index)
+    })
+  }
+
+  expect shown == due and removed == model.size - kept.size
+  model = kept
 }
 
 test "it reads like a plain list given the same edits" (
@@ -385,6 +423,40 @@ test "a walk over a rare kind stops at its closure's first failure" {
   }
 }
 
+test "a test that fails is given no more values, and changes nothing" {
+  var list = list_with(2, 7)
+  push_many(edit list, 0, 300)
+  before = copy list
+  stop = each(0, 5, 299)
+  var calls = 0
+  expect list.retain((index, _) => {
+    calls += 1
+    if index == stop { fail Found { index } }
+    false
+  }) fails Found { .. }
+
+  expect list.retain_of(0, (index, _) => {
+    calls += 1
+    if index == stop { fail Found { index } }
+    false
+  }) fails Found { .. }
+
+  expect calls == 2 * (stop + 1) and list == before
+}
+
+test "a test that rejects nothing moves nothing, and allocates nothing" {
+  var list = list_with(4, 9), model = List<Modeled>()
+  for serial in 0..1024 {
+    take_step(edit list, edit model, :insert(0, if serial % 400 == 0 { 2 } else { 0 }), serial)
+  }
+
+  before = copy list
+  var removed = 0
+  expect sim.bytes_allocated(() => { removed += list.retain((_, _) => true) }) == 0
+  expect sim.bytes_allocated(() => { removed += list.retain_of(2, (_, _) => true) }) == 0
+  expect removed == 0 and list == before
+}
+
 test "a plan may have just one kind, which needs no tag" {
   size = each(0, 1, 8, 100)
   var list = ByteList.with_pages(Plan([Layout { size, count: 1 }], 1), 7), model = List<Modeled>()
@@ -444,7 +516,16 @@ test "large values that pass through a page leave little behind" {
 }
 
 // Each wave takes the list to another length by one kind of edit, with another usual kind.
-type Wave = pushed | inserted | queued | changed | popped | removed | truncated | replanned
+type Wave =
+  | pushed
+  | inserted
+  | queued
+  | changed
+  | popped
+  | removed
+  | truncated
+  | thinned
+  | replanned
 
 // These are on each side of a locator's size, and of the widest cell's.
 const edge_sizes: List<Size> = [0, 1, 2, 3, 8, 12, 63, 64, 65, 700]
@@ -464,7 +545,7 @@ test "a list's memory follows the values that it has, whatever it had before" (
       :pushed | :inserted => 600 - length - model.size
       :queued | :changed => model.size
       :popped | :removed => model.size - length
-      :truncated | :replanned => 1
+      :truncated | :thinned | :replanned => 1
     }
 
     for turn in 0..max(turns, 0) {
@@ -492,6 +573,10 @@ test "a list's memory follows the values that it has, whatever it had before" (
         :truncated => {
           list.truncate(length)
           model.truncate(length)
+        }
+        :thinned => {
+          only = if length % 2 == 0 { some(kind) } else { none }
+          retain_both(edit list, edit model, only, index => index * 7 % 1024 < length)
         }
         :replanned => take_step(edit list, edit model, :replan(1 + rng.below(3)), 0)
       }

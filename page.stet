@@ -246,11 +246,26 @@ internal fn Page.replan(edit self, plan: Plan, new_plan: Plan) {
   proved require @is_sound(plan), new_plan.has_kinds_of(plan)
   claim @is_sound(new_plan) and @reads_like(new_plan, old self, plan)
 
-  counts = @kind_counts(plan)
-  ring = @ring.sized_for(@ring.size, @growth)
-  shape = best_shape(new_plan, counts)
-  @move_to(plan, Page.with_room(new_plan, shape, ring, counts, @growth), new_plan)
+  @move_to(plan, @fitted_to(new_plan, @kind_counts(plan)), new_plan)
   @review(new_plan)
+}
+
+// Makes room for the values that it's about to have, so that pushing them copies nothing again.
+internal fn Page.reserve(edit self, plan: Plan, counts: [Size]) {
+  proved require @is_sound(plan), counts.size == plan.layouts.size
+  claim @is_sound(plan) and @has_values_of(old self, plan)
+
+  @move_to(plan, @fitted_to(plan, counts), plan)
+}
+
+// An empty page to take this one's place, with the best shape for this many values of each kind.
+fn Page.fitted_to(self, plan: Plan, counts: [Size]) -> Page {
+  proved require counts.size == plan.layouts.size
+  claim result.is_sound(plan) and result.ring.size == 0
+  claim result.ring.room >= @ring.size and result.ring.capacity() == @ring.capacity()
+
+  ring = @ring.sized_for(max(counts.sum(), @ring.size), @growth)
+  Page.with_room(plan, best_shape(plan, counts), ring, counts, @growth)
 }
 
 // Whether replan would leave its values in more memory than they have now.

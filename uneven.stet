@@ -9,6 +9,7 @@ pub module
 import ./byte_list
 import ./content { Content, is_read_from }
 import ./kinds { with_constant }
+import ./marks { Marks }
 import ./plan
 
 pub type Kind = plan.Kind
@@ -218,6 +219,33 @@ pub fn UnevenList.truncate(edit self, size: Int) {
   claim @bytes.is_start_of(old @bytes, min(size, old @size()))
 
   @bytes.truncate(size)
+}
+
+// Gives keep each value in order, with the position that it had when the call began. It then
+// removes those that were rejected, and returns how many. If keep fails, nothing is removed.
+pub fn UnevenList.retain<T: Packed, E>(
+  edit self,
+  keep: fn(Int, T) -> Bool fails E,
+) -> ignorable Size fails E {
+  claim if fails { identical(self, old self) } else { result == old @size() - @size() }
+
+  var rejected = Marks(@size())
+  @each((index, value) => if not keep(index, value) { rejected.add(index) })
+  @bytes.remove_marked(rejected)
+}
+
+// Like retain, for the values of one kind. It unpacks no others, and they all stay.
+pub fn UnevenList.retain_of<T: Packed, E>(
+  edit self,
+  kind: Kind,
+  keep: fn(Int, T) -> Bool fails E,
+) -> ignorable Size fails E {
+  require kind < T.sizes.size
+  claim if fails { identical(self, old self) } else { result == old @size() - @size() }
+
+  var rejected = Marks(@size())
+  @each_of(kind, (index, value) => if not keep(index, value) { rejected.add(index) })
+  @bytes.remove_marked(rejected)
 }
 
 // Takes the slot sizes that waste least on the values that it has now. If its own are as good, it

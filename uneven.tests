@@ -50,6 +50,7 @@ fn expect_same(list: UnevenList<Event>, model: [Event]) {
   }
 }
 
+type KnownKind = u8 where it < 4
 type Groups = Int where 1 <= it <= 4
 
 type Step =
@@ -59,7 +60,15 @@ type Step =
   | remove(u8)
   | pop
   | truncate(u8)
+  | retain(u8)
+  | retain_of(KnownKind, u8)
   | replan(Groups)
+
+fn keeps(pattern: u8, index: Int) -> Bool { (pattern >> (index % 8)) & 1 == 0 }
+
+fn model_with(model: [Event], is_kept: fn(Int) -> Bool) -> List<Event> {
+  List.filled_by(model.size, index => index).filter(is_kept).map(index => model[index])
+}
 
 test "it reads like a plain list given the same edits" (
   groups: Groups,
@@ -90,6 +99,26 @@ test "it reads like a plain list given the same edits" (
       :truncate(size) => {
         list.truncate(size)
         model.truncate(size)
+      }
+      :retain(pattern) => {
+        kept = model_with(model, index => keeps(pattern, index))
+        removed = list.retain((index, event) => {
+          expect event == model[index]
+          keeps(pattern, index)
+        })
+
+        expect removed == model.size - kept.size
+        model = kept
+      }
+      :retain_of(kind, pattern) => {
+        kept = model_with(model, index => model[index].kind() != kind or keeps(pattern, index))
+        removed = list.retain_of(kind, (index, event) => {
+          expect event == model[index] and event.kind() == kind
+          keeps(pattern, index)
+        })
+
+        expect removed == model.size - kept.size
+        model = kept
       }
       :replan(max_groups) => {
         list.replan(max_groups)

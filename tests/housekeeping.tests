@@ -1,6 +1,8 @@
 // Clearing out and planning again, as a user sees them on pages of the real size.
 
-import uneven { Kind, Packed, Plan, UnevenList }
+import sim
+import tasks
+import uneven { ByteList, Kind, Packed, Plan, UnevenList }
 
 const a: Kind = 0
 const b: Kind = 1
@@ -45,6 +47,85 @@ fn expect_plan(plan: Plan, slot_sizes: [Size], counts: [Size], wasted_bytes: Int
   expect plan.layouts.map(layout => layout.count) == counts
 }
 
+fn list_of(kinds: [Kind]) -> UnevenList<Event> {
+  UnevenList.of(List.filled_by(kinds.size, at => Event { kind: kinds[at], serial: u32(at) }), 3)
+}
+
+fn mixed(count: Size) -> UnevenList<Event> {
+  kinds = [a, a, b, a, d, a, c]
+  list_of(List.filled_by(count, at => kinds[at % 7]))
+}
+
+// The events as in "A0 D1".
+fn shown(list: UnevenList<Event>) -> Text {
+  letters = ["A", "B", "C", "D"]
+  events_in(list).map(event => "{letters[event.kind]}{event.serial}").join(" ")
+}
+
+test "a test keeps the events that it accepts" {
+  var list = list_of([a, d, a, b, d, a]), given = List<Int>()
+  removed = list.retain((index, _) => {
+    given.push(index)
+    index % 2 == 1
+  })
+
+  expect given == [0, 1, 2, 3, 4, 5] and removed == 3 and shown(list) == "D1 B3 A5"
+
+  var walked = List<(Int, Event)>()
+  list.each_of(d, (index, event) => walked.push((index, event)))
+  expect walked == [(0, Event { kind: d, serial: 1 })]
+}
+
+test "a test of one kind is given only that kind, and all others stay" {
+  var list = list_of([a, d, a, b, d, a]), given = List<Int>()
+  removed = list.retain_of(d, (index, _) => {
+    given.push(index)
+    index == 4
+  })
+
+  expect given == [1, 4] and removed == 1 and shown(list) == "A0 A2 B3 D4 A5"
+  expect list.retain_of(c, (_, _) => panic("there's no C")) == 0
+}
+
+data Stopped { index: Int }
+
+test "a test that fails leaves the list as it was" {
+  set_time_limit(120s)
+  var list = mixed(200_000), calls = 0
+  before = events_in(list)
+  expect list.retain((index, _) => {
+    calls += 1
+    if index == 150_000 { fail Stopped { index } }
+    false
+  }) fails Stopped { index: 150_000 }
+
+  expect calls == 150_001 and events_in(list) == before
+  expect list.retain_of(d, (index, _) => {
+    if index > 150_000 { fail Stopped { index } }
+    false
+  }) fails Stopped { index: 150_007 }
+
+  expect events_in(list) == before
+}
+
+// Runs a call that's meant to panic.
+fn expect_panic(call: concurrent fn()) {
+  sim.allow_panics(1)
+  expect tasks.isolated(f: call) fails tasks.StopReport { reason: :panic, .. }
+}
+
+test "a test of an unknown kind panics" {
+  expect_panic(() => {
+    var list = mixed(7)
+    list.retain_of(4, (_, _) => true)
+  })
+
+  expect_panic(() => {
+    var list = ByteList(mixed(7).plan())
+    list.retain_of(4, (_, _) => true)
+  })
+}
+
 // It was planned for mostly A, and has mostly C.
 fn drifted() -> UnevenList<Event> {
   var list = UnevenList<Event>.new([900, 90, 1, 9], 3)
@@ -69,6 +150,13 @@ test "planning again takes the slot sizes that suit the events that are there" {
   list.replan(3)
   expect_plan(list.plan(), [8, 40, 124], [100, 10, 880, 10], 240)
   expect list.wasted_bytes() == 240 and events_in(list) == before
+
+  // A kind with no events still gets a slot.
+  expect list.retain_of(d, (_, _) => false) == 10
+  list.replan(2)
+  expect_plan(list.plan(), [40, 124], [100, 10, 880, 0], 3440)
+  list.push(Event { kind: d, serial: 1000 })
+  expect events_in(list) == before[..990] + [Event { kind: d, serial: 1000 }]
 }
 
 test "slot sizes that are as good as the best stay" {
