@@ -183,6 +183,25 @@ pub fn ByteList.remove(edit self, index: Int) {
   @trim()
 }
 
+// Removes the values from start up to, but not including, end.
+pub fn ByteList.remove_range(edit self, start: Int, end: Int) {
+  require 0 <= start <= end <= @size
+  claim terminates
+  claim @is_range_removed(old self, start, end)
+  claim if start == end { identical(self, old self) }
+
+  if start == end { return }
+  if end == @size { return @truncate(start) }
+  if @is_short_range(start, end) {
+    for index in reverse start..end { @remove_value(index) }
+    return @trim()
+  }
+
+  var marks = Marks(end)
+  for index in start..end { marks.add(index) }
+  @remove_marked(marks)
+}
+
 // Keeps at most the first size values.
 pub fn ByteList.truncate(edit self, size: Int) {
   require size >= 0
@@ -248,13 +267,34 @@ fn replan_pages(edit pages: [Page], plan: Plan, new_plan: Plan) {
     page.is_sound(new_plan) and page.reads_like(new_plan, (old pages)[number], plan)
   }
 
-  grows = pages.map(page => page.would_grow(plan, new_plan))
+  extras = pages.map(page => page.extra_bytes(plan, new_plan))
   for number, edit page in pages {
-    if not grows[number] { page.replan(plan, new_plan) }
+    if extras[number] <= 0 { page = page.replanned(plan, new_plan) }
   }
 
+  var retired = Retired { allowance: extras.sum(extra => max(extra, 0)) + least_allowance }
   for number, edit page in pages {
-    if grows[number] { page.replan(plan, new_plan) }
+    if extras[number] <= 0 { continue }
+    retired.make_room(page.held_bytes(plan), extras[number])
+    replanned = page.replanned(plan, new_plan)
+    retired.pages.push(replace(edit page, replanned))
+  }
+}
+
+// Old pages that are kept to be freed together. Freed one by one, they'd leave gaps in the heap
+// that are too small for the larger pages that replace them. The allowance is what the list has yet
+// to grow by, and a little more, so keeping them adds only that little to its peak.
+type Retired { pages: List<Page> = [], bytes: Int = 0, allowance: Int }
+
+const least_allowance = 2_000_000
+
+// Prepares for a page that holds this much, and whose replacement will hold extra_bytes more.
+fn Retired.make_room(edit self, held_bytes: Int, extra_bytes: Int) {
+  @allowance -= extra_bytes
+  @bytes += held_bytes
+  if @bytes > @allowance {
+    @pages.clear()
+    @bytes = held_bytes
   }
 }
 
@@ -488,6 +528,23 @@ fn ByteList.remove_value(edit self, index: Size) {
   if empties_a_page { @pages.pop() }
 }
 
+// Whether removing a range's values one by one is quicker than copying the pages from its start on.
+// The times are rough, and in nanoseconds. A removal shifts some cells, and then each page hands a
+// value on, which takes about three times as long as copying one.
+fn ByteList.is_short_range(self, start: Size, end: Size) -> Bool {
+  proved require start < end < @size
+
+  // For so few, working it out would take a fair share of the time.
+  if end - start <= 16 { return true }
+
+  first = @page_of(start)
+  page = @pages[first]
+  shifted_bytes = page.ring.closing_count(@place_in_page(start)) * page.shape().width
+  copying_time = @pages[first..].sum(later => 16 * later.ring.size + later.held_bytes(@plan) / 2)
+  removal_time = 32 + shifted_bytes / 64 + 3 * copying_time / @page_size()
+  end - start <= copying_time / removal_time
+}
+
 inline fn ByteList.trim(edit self) {
   claim @is_start_of(old self, old @size)
 
@@ -569,6 +626,12 @@ pub spec fn ByteList.is_inserted(self, before: ByteList, index: Int, value: Valu
 pub spec fn ByteList.is_removed(self, before: ByteList, index: Int) -> Bool {
   @size == before.size - 1 and every i in 0..@size {
     @at(i) == before.at(if i < index { i } else { i + 1 })
+  }
+}
+
+pub spec fn ByteList.is_range_removed(self, before: ByteList, start: Int, end: Int) -> Bool {
+  @size == before.size - (end - start) and every i in 0..@size {
+    @at(i) == before.at(if i < start { i } else { i + end - start })
   }
 }
 

@@ -84,6 +84,7 @@ type Step =
   | insert(u32, Kind)
   | remove(u32)
   | cut_off(u8)
+  | remove_range(u32, u32)
   | retain(Kind?, u32)
   | replan(Groups)
 
@@ -115,6 +116,12 @@ fn take_step(edit list: ByteList, edit model: List<Modeled>, step: Step, serial:
       size = max(model.size + 1 - Int(count) % 12, 0)
       model.truncate(size)
       list.truncate(size)
+    }
+    :remove_range(pick, length) => {
+      start = Int(pick) % (model.size + 1)
+      end = start + Int(length) % (model.size - start + 1)
+      model.remove_range(start, end)
+      list.remove_range(start, end)
     }
     :retain(kind, pattern) => retain_both(
       edit list,
@@ -209,6 +216,44 @@ test "it reads like a plain list through a long run of edits" (
     if serial % 10 == 9 { expect_compact(list, model) }
     if serial % 50 == 49 { expect_same(list, model) }
   }
+}
+
+// Inserts turn the pages' rings, and the ranges are on both sides of being short. A list that was
+// cleared out or planned again is then edited further.
+test "it reads like a plain list through rounds of housekeeping" (
+  groups: Groups,
+  bits: FewBits,
+  seed: u32,
+) {
+  var list = list_with(groups, 2 * bits + 2), model = List<Modeled>(), rng = random.new(seed)
+  for round in 0..6 {
+    usual = Kind(rng.below(5))
+    for serial in round * 200..round * 200 + 200 {
+      pick = u32(rng.below(1000))
+      kind = if rng.below(40) == 0 { Kind(rng.below(5)) } else { usual }
+      edits: [Step; 4] = [:push(kind), :push(kind), :insert(pick, kind), :set(pick, kind)]
+      take_step(edit list, edit model, edits[rng.below(4)], serial)
+    }
+
+    chores: [Step; 4] = [
+      :remove_range(u32(rng.below(1000)), u32(rng.below(8 << rng.below(7)))),
+      :retain(none, u32(1) << rng.below(32)),
+      :retain(Kind(rng.below(5)), u32(rng.below(1 << 32))),
+      :replan(1 + rng.below(4)),
+    ]
+
+    take_step(edit list, edit model, chores[rng.below(4)], 0)
+    expect_same(list, model)
+    expect_compact(list, model)
+  }
+}
+
+test "a short range copies no page" {
+  var list = two_kinds(8, 124)
+  push_many(edit list, 0, 140_000)
+  start = each(0, 30_000, 65_500, 139_000)
+  count = each(1, 100)
+  expect sim.bytes_allocated(() => list.remove_range(start, start + count)) == 0
 }
 
 // A page stores its values differently when most are of one kind. Here that kind keeps changing, so
@@ -524,6 +569,7 @@ type Wave =
   | popped
   | removed
   | truncated
+  | cut_out
   | thinned
   | replanned
 
@@ -545,7 +591,7 @@ test "a list's memory follows the values that it has, whatever it had before" (
       :pushed | :inserted => 600 - length - model.size
       :queued | :changed => model.size
       :popped | :removed => model.size - length
-      :truncated | :thinned | :replanned => 1
+      :truncated | :cut_out | :thinned | :replanned => 1
     }
 
     for turn in 0..max(turns, 0) {
@@ -573,6 +619,12 @@ test "a list's memory follows the values that it has, whatever it had before" (
         :truncated => {
           list.truncate(length)
           model.truncate(length)
+        }
+        :cut_out => {
+          count = max(model.size - length, 0)
+          start = rng.below(model.size - count + 1)
+          list.remove_range(start, start + count)
+          model.remove_range(start, start + count)
         }
         :thinned => {
           only = if length % 2 == 0 { some(kind) } else { none }

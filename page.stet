@@ -241,13 +241,23 @@ internal inline fn Page.trim(edit self, plan: Plan) {
   if is_oversized or @credit < 0 { @review(plan) }
 }
 
-// Moves the values to the slots of another plan for the same kinds.
-internal fn Page.replan(edit self, plan: Plan, new_plan: Plan) {
+// The same values, in the slots of another plan for the same kinds.
+internal fn Page.replanned(self, plan: Plan, new_plan: Plan) -> Page {
   proved require @is_sound(plan), new_plan.has_kinds_of(plan)
-  claim @is_sound(new_plan) and @reads_like(new_plan, old self, plan)
+  claim result.is_sound(new_plan) and result.reads_like(new_plan, self, plan)
 
-  @move_to(plan, @fitted_to(new_plan, @kind_counts(plan)), new_plan)
-  @review(new_plan)
+  var page = @copied_to(plan, @fitted_to(new_plan, @kind_counts(plan)), new_plan)
+  page.review(new_plan)
+  page
+}
+
+// About how many more bytes it would hold with another plan, which may be negative.
+internal fn Page.extra_bytes(self, plan: Plan, new_plan: Plan) -> Int {
+  proved require @is_sound(plan), new_plan.has_kinds_of(plan)
+
+  counts = @kind_counts(plan)
+  held = @ring.size * @width + @slabs.sum(slab => slab.held_bytes())
+  bytes_needed(new_plan, counts, best_shape(new_plan, counts).width) - held
 }
 
 // Makes room for the values that it's about to have, so that pushing them copies nothing again.
@@ -255,7 +265,7 @@ internal fn Page.reserve(edit self, plan: Plan, counts: [Size]) {
   proved require @is_sound(plan), counts.size == plan.layouts.size
   claim @is_sound(plan) and @has_values_of(old self, plan)
 
-  @move_to(plan, @fitted_to(plan, counts), plan)
+  self = @copied_to(plan, @fitted_to(plan, counts), plan)
 }
 
 // An empty page to take this one's place, with the best shape for this many values of each kind.
@@ -266,15 +276,6 @@ fn Page.fitted_to(self, plan: Plan, counts: [Size]) -> Page {
 
   ring = @ring.sized_for(max(counts.sum(), @ring.size), @growth)
   Page.with_room(plan, best_shape(plan, counts), ring, counts, @growth)
-}
-
-// Whether replan would leave its values in more memory than they have now.
-internal fn Page.would_grow(self, plan: Plan, new_plan: Plan) -> Bool {
-  proved require @is_sound(plan), new_plan.has_kinds_of(plan)
-
-  counts = @kind_counts(plan)
-  held = @ring.size * @width + @slabs.sum(slab => slab.held_bytes())
-  bytes_needed(new_plan, counts, best_shape(new_plan, counts).width) > held
 }
 
 // Moves one of this page's values to a place in another page, which mustn't be full.
@@ -526,7 +527,7 @@ fn Page.repack(edit self, plan: Plan, shape: Shape, ring: Ring) {
   claim @ring.is_turned_like(ring) and @ring.room == ring.room
   claim if ring.is_turned_like(old @ring) { @keeps_values_of(old self, plan, no_gap) }
 
-  @move_to(plan, Page.with_room(plan, shape, ring, @kind_counts(plan), @growth), plan)
+  self = @copied_to(plan, Page.with_room(plan, shape, ring, @kind_counts(plan), @growth), plan)
 }
 
 // An empty page whose slabs have just enough room for this many values of each kind.
@@ -555,13 +556,13 @@ fn Page.with_room(plan: Plan, shape: Shape, ring: Ring, counts: [Size], growth: 
   }
 }
 
-// Copies the values to an empty page, which may have another plan, and then becomes that page.
-fn Page.move_to(edit self, plan: Plan, take empty: Page, new_plan: Plan) {
+// Fills an empty page, which may have another plan, with this one's values.
+fn Page.copied_to(self, plan: Plan, take empty: Page, new_plan: Plan) -> Page {
   spec ring = (old empty).ring
   proved require @is_sound(plan), empty.is_sound(new_plan), new_plan.has_kinds_of(plan)
   proved require ring.size == 0, ring.room >= @ring.size, ring.capacity() == @ring.capacity()
-  claim @is_sound(new_plan) and @reads_like(new_plan, old self, plan)
-  claim @ring.is_turned_like(ring) and @ring.room == ring.room
+  claim result.is_sound(new_plan) and result.reads_like(new_plan, self, plan)
+  claim result.ring.is_turned_like(ring) and result.ring.room == ring.room
 
   var packed = empty
   kinds = Kinds(plan)
@@ -576,7 +577,7 @@ fn Page.move_to(edit self, plan: Plan, take empty: Page, new_plan: Plan) {
     packed.push(new_kinds, kind, Copied { source: @payload(kinds, spot, kind) })
   }
 
-  self = packed
+  packed
 }
 
 // The claims above are written in terms of these definitions, and of those in proofs/page.stet.

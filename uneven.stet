@@ -212,6 +212,16 @@ pub fn UnevenList.pop(edit self) -> ignorable T? {
   if @is_empty() { none } else { @remove(@size() - 1) }
 }
 
+// Removes the values from start up to, but not including, end.
+pub fn UnevenList.remove_range(edit self, start: Int, end: Int) {
+  require 0 <= start <= end <= @size()
+  claim terminates
+  claim @bytes.is_range_removed(old @bytes, start, end)
+  claim if start == end { identical(self, old self) }
+
+  @bytes.remove_range(start, end)
+}
+
 // Keeps at most the first size values.
 pub fn UnevenList.truncate(edit self, size: Int) {
   require size >= 0

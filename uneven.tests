@@ -60,6 +60,7 @@ type Step =
   | remove(u8)
   | pop
   | truncate(u8)
+  | remove_range(u8, u8)
   | retain(u8)
   | retain_of(KnownKind, u8)
   | replan(Groups)
@@ -99,6 +100,12 @@ test "it reads like a plain list given the same edits" (
       :truncate(size) => {
         list.truncate(size)
         model.truncate(size)
+      }
+      :remove_range(pick, length) => {
+        first = Int(pick) % (model.size + 1)
+        end = first + Int(length) % (model.size - first + 1)
+        list.remove_range(first, end)
+        model.remove_range(first, end)
       }
       :retain(pattern) => {
         kept = model_with(model, index => keeps(pattern, index))

@@ -62,6 +62,37 @@ fn shown(list: UnevenList<Event>) -> Text {
   events_in(list).map(event => "{letters[event.kind]}{event.serial}").join(" ")
 }
 
+test "a range is removed from its start up to its end" {
+  set_time_limit(120s)
+  var list = mixed(200_000)
+  before = events_in(list)
+  list.remove_range(1000, 140_000)
+  expect list.size() == 61_000
+  expect list.get(999)?.serial == 999 and list.get(1000)?.serial == 140_000
+  expect list.get(60_999)?.serial == 199_999
+
+  list.remove_range(5, 5)
+  list.remove_range(61_000, 61_000)
+  expect events_in(list) == before[..1000] + before[140_000..]
+}
+
+test "a range that's backward or outside the list panics" {
+  (start, end) = each((5, 4), (0, 62), (-1, 3), (62, 62))
+  expect_panic(() => {
+    var list = mixed(61)
+    list.remove_range(start, end)
+  })
+
+  expect_panic(() => {
+    var list = ByteList(mixed(7).plan())
+    for _ in 0..61 {
+      list.push(a, "a scan..") catch _ { return }
+    }
+
+    list.remove_range(start, end)
+  })
+}
+
 test "a test keeps the events that it accepts" {
   var list = list_of([a, d, a, b, d, a]), given = List<Int>()
   removed = list.retain((index, _) => {
@@ -173,7 +204,7 @@ test "slot sizes that are as good as the best stay" {
   list.replan(3)
   expect_plan(list.plan(), slot_sizes, [3, 1, 5, 0], 24)
 
-  list.truncate(0)
+  list.remove_range(0, 9)
   list.replan(3)
   expect_plan(list.plan(), slot_sizes, [0, 0, 0, 0], 0)
 }

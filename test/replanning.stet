@@ -1,43 +1,8 @@
-// Looks after lists of millions of events, and checks what each call costs in time and in the
-// process's own memory. Only the peak of that can be measured, so each list is larger than the
-// last.
+// Plans again for lists of millions of events, and checks what each call costs.
 
 import uneven { ByteList, Kind, Layout, Plan, UnevenList }
-import unix { Process }
-import ../demo/events { Event, Scan, Weighing, usual_counts }
-
-const event_count = 10_000_000
-const megabyte = 1_000_000
-
-fn check(holds: Bool, what: Str) {
-  if not holds { panic("it isn't true that {what}") }
-}
-
-data Usage { time: Duration, peak_bytes: Int }
-
-fn usage() -> Usage {
-  :ok(user, system, peak_bytes) = Process.resource_usage() else panic("the system reports usage")
-  Usage { time: Duration.from_ms((user + system) / 1000), peak_bytes }
-}
-
-// The call returns what the list holds afterward.
-fn check_cost(job: Str, held_before: Size, call: fn() -> Size) {
-  before = usage()
-  held_after = call()
-  after = usage()
-  time = after.time - before.time
-  extra = after.peak_bytes - before.peak_bytes - max(held_after - held_before, 0)
-  Console.print("{job}: {time}, and {extra.with_commas()} more bytes")
-  check(time < 1s, "it takes under a second")
-  check(extra < 10 * megabyte, "it needs under 10 MB more than the list")
-}
-
-fn replan(edit list: UnevenList<Event>, max_groups: Int) {
-  check_cost("plan again with {max_groups} groups", list.held_bytes(), () => {
-    list.replan(max_groups) catch _ { panic("there's at least one group") }
-    list.held_bytes()
-  })
-}
+import ../demo/events { Event, Scan, Weighing }
+import ./costs { check, check_cost, event_count, megabyte, replan }
 
 // Of every thousand events, 100 are of kind 0, 10 of kind 1, 880 of kind 2 and 10 of kind 3.
 table drifted_kind(turn: Int) -> Kind {

@@ -1,0 +1,45 @@
+// For scripts that check what a call costs, in time and in the process's own memory. Only the peak
+// of that can be measured, so each list in a script has to be larger than the one before.
+
+import uneven { UnevenList }
+import unix { Process }
+import ../demo/events { Event, sample, usual_counts }
+
+pub const event_count = 10_000_000
+pub const megabyte = 1_000_000
+
+pub fn check(holds: Bool, what: Str) {
+  if not holds { panic("it isn't true that {what}") }
+}
+
+data Usage { time: Duration, peak_bytes: Int }
+
+fn usage() -> Usage {
+  :ok(user, system, peak_bytes) = Process.resource_usage() else panic("the system reports usage")
+  Usage { time: Duration.from_ms((user + system) / 1000), peak_bytes }
+}
+
+// The call returns what the list holds afterward.
+pub fn check_cost(job: Str, held_before: Size, call: fn() -> Size) {
+  before = usage()
+  held_after = call()
+  after = usage()
+  time = after.time - before.time
+  extra = after.peak_bytes - before.peak_bytes - max(held_after - held_before, 0)
+  Console.print("{job}: {time}, and {extra.with_commas()} more bytes")
+  check(time < 1s, "it takes under a second")
+  check(extra < 10 * megabyte, "it needs under 10 MB more than the list")
+}
+
+pub fn replan(edit list: UnevenList<Event>, max_groups: Int) {
+  check_cost("plan again with {max_groups} groups", list.held_bytes(), () => {
+    list.replan(max_groups) catch _ { panic("there's at least one group") }
+    list.held_bytes()
+  })
+}
+
+pub fn samples(max_groups: Int) -> UnevenList<Event> {
+  var list = UnevenList<Event>.new(usual_counts, max_groups)
+  for order in 0..event_count { list.push(sample(u32(order))) }
+  list
+}
