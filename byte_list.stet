@@ -6,8 +6,8 @@ import ./cells { Shape, best_shape }
 import ./chunks { chunks_are_apart }
 import ./content { Content, Copied, Value, is_read_from }
 import ./kinds { Kinds, are_constants_for }
-import ./marks { Marks }
-import ./page { Page, around, stored }
+import ./marks { Marks, none_are_marked_before, range_is_marked, unmarked_keep_their_order }
+import ./page { Page, around, only_slots_matter, stored }
 import ./plan { Kind, Plan, PlanError, waste }
 import ./ring { PageBits, Spot }
 import ./visits { Progress, Walk, any_kind, finish }
@@ -193,12 +193,24 @@ pub fn ByteList.remove_range(edit self, start: Int, end: Int) {
   if start == end { return }
   if end == @size { return @truncate(start) }
   if @is_short_range(start, end) {
-    for index in reverse start..end { @remove_value(index) }
+    for index in reverse start..end {
+      invariant identical(@plan, old @plan) and @page_bits == old @page_bits
+      invariant @is_range_removed(old self, index, end)
+
+      @remove_value(index)
+    }
+
     return @trim()
   }
 
   var marks = Marks(end)
-  for index in start..end { marks.add(index) }
+  for index in start..end {
+    invariant marks.end == end and every i: Int { marks.is_marked(i) == (start <= i < index) }
+
+    marks.add(index)
+  }
+
+  proof range_is_marked(marks, start, end, @size)
   @remove_marked(marks)
 }
 
@@ -224,7 +236,10 @@ pub fn ByteList.retain<E>(edit self, keep: fn(Int, Item) -> Bool fails E) -> ign
   claim if fails { identical(self, old self) } else { result == old @size - @size }
 
   var rejected = Marks(@size)
-  @each((index, item) => if not keep(index, item) { rejected.add(index) })
+  @walk([], (index, kind, payload) => {
+    if not keep(index, Item { kind, payload }) { rejected.add(index) }
+  })
+
   @remove_marked(rejected)
 }
 
@@ -238,7 +253,7 @@ pub fn ByteList.retain_of<E>(
   claim if fails { identical(self, old self) } else { result == old @size - @size }
 
   var rejected = Marks(@size)
-  @each_of(kind, (index, payload) => if not keep(index, payload) { rejected.add(index) })
+  @walk_of([], kind, (index, _, payload) => if not keep(index, payload) { rejected.add(index) })
   @remove_marked(rejected)
 }
 
@@ -253,8 +268,12 @@ pub fn ByteList.replan(edit self, max_groups: Int) fails PlanError {
     @plan.is_revision_of(old @plan, (old self).kind_counts(), max_groups)
   }
 
+  claim if succeeds { identical(@plan, (old self).best_plan(max_groups)) }
+  claim if @plan.slot_sizes == old @plan.slot_sizes { identical(@pages, old @pages) }
+
   plan = @best_plan(max_groups)
   if plan.slot_sizes != @plan.slot_sizes { replan_pages(edit @pages, @plan, plan) }
+  proof pages_were_replanned(old self, @pages, plan)
   @first_shape = first_shape_for(plan)
   @plan = plan
 }
@@ -269,11 +288,27 @@ fn replan_pages(edit pages: [Page], plan: Plan, new_plan: Plan) {
 
   extras = pages.map(page => page.extra_bytes(plan, new_plan))
   for number, edit page in pages {
+    invariant every n, other in pages {
+      if n < number and extras[n] <= 0 {
+        other.is_sound(new_plan) and other.reads_like(new_plan, (old pages)[n], plan)
+      } else {
+        identical(other, (old pages)[n])
+      }
+    }
+
     if extras[number] <= 0 { page = page.replanned(plan, new_plan) }
   }
 
   var retired = Retired { allowance: extras.sum(extra => max(extra, 0)) + least_allowance }
   for number, edit page in pages {
+    invariant every n, other in pages {
+      if n < number or extras[n] <= 0 {
+        other.is_sound(new_plan) and other.reads_like(new_plan, (old pages)[n], plan)
+      } else {
+        identical(other, (old pages)[n])
+      }
+    }
+
     if extras[number] <= 0 { continue }
     retired.make_room(page.held_bytes(plan), extras[number])
     replanned = page.replanned(plan, new_plan)
@@ -366,16 +401,28 @@ internal inline fn ByteList.walk_of<E>(
 internal fn ByteList.remove_marked(edit self, marks: Marks) -> ignorable Size {
   require marks.end <= @size
   claim terminates
-  claim @is_without(old self, marks) and result == old @size - @size
+  claim @is_without(old self, marks, old @size) and result == old @size - @size
   claim if marks.is_empty() { identical(self, old self) }
 
+  proof none_are_marked_before(
+    marks,
+    min(@size, if marks.is_empty() { @size } else { marks.first }),
+  )
   if marks.is_empty() { return 0 }
   size_before = @size
   first = @page_of(marks.first)
+  proof index_is_in_a_page(self, marks.first)
   counts = @counts_without(marks, first)
   taken = @pages.split_off(first)
   @size = first << @page_bits
+  proof whole_pages_were_dropped(old self, @pages, @size)
+  proof none_are_marked_before(marks, @size)
   for number, page in take taken {
+    invariant identical(@plan, old @plan) and @page_bits == old @page_bits
+    invariant @is_without(old self, marks, min(start_of(first + number, @page_bits), size_before))
+
+    proof page_is_in_list(old self, first + number)
+    proof unmarked_keep_their_order(marks, start_of(first + number, @page_bits))
     @push_unmarked(page, (first + number) << @page_bits, marks, counts)
   }
 
@@ -384,7 +431,14 @@ internal fn ByteList.remove_marked(edit self, marks: Marks) -> ignorable Size {
 
 // The page's positions count from start. counts has what each page of the list will come to hold.
 fn ByteList.push_unmarked(edit self, page: Page, start: Size, marks: Marks, counts: [List<Size>]) {
+  proved require page.is_sound(@plan), @size == marks.kept_before(start)
+  claim @has_pushed_unmarked(old self, page, start, marks, page.ring.size)
+
   for place in 0..page.ring.size {
+    invariant identical(@plan, old @plan) and @page_bits == old @page_bits
+    invariant @has_pushed_unmarked(old self, page, start, marks, place)
+
+    proof unmarked_keep_their_order(marks, start + place)
     if marks.has(start + place) { continue }
     spot = page.ring.spot(place)
     kind = page.kind(Kinds(@plan), spot)
@@ -639,9 +693,11 @@ pub spec fn ByteList.is_start_of(self, before: ByteList, size: Int) -> Bool {
   @size == size and every i in 0..@size { @at(i) == before.at(i) }
 }
 
-spec fn ByteList.is_without(self, before: ByteList, marks: Marks) -> Bool {
-  @size == marks.kept_before(before.size)
-    and every i in 0..before.size { marks.has(i) or @at(marks.kept_before(i)) == before.at(i) }
+// It has the values that the other had before end, in order, apart from the marked ones.
+spec fn ByteList.is_without(self, before: ByteList, marks: Marks, end: Int) -> Bool {
+  @size == marks.kept_before(end) and every i in 0..end {
+    marks.is_marked(i) or @at(marks.kept_before(i)) == before.at(i)
+  }
 }
 
 pub spec fn ByteList.fits(self, kind: Kind, payload: [u8]) -> Bool {

@@ -528,6 +528,11 @@ fn Page.repack(edit self, plan: Plan, shape: Shape, ring: Ring) {
   claim if ring.is_turned_like(old @ring) { @keeps_values_of(old self, plan, no_gap) }
 
   self = @copied_to(plan, Page.with_room(plan, shape, ring, @kind_counts(plan), @growth), plan)
+  prove every spot: Int {
+    if ring.is_turned_like(old @ring) and (old self).uses(spot) {
+      @value_at(plan, (old @ring).place_of(spot)) == (old self).value_in(plan, spot)
+    }
+  }
 }
 
 // An empty page whose slabs have just enough room for this many values of each kind.

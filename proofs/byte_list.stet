@@ -296,3 +296,47 @@ proof fn insertion_ends(list: ByteList, before: [Page], after: [Page], index: In
     index_splits(index, list.page_bits)
   }
 }
+
+// It has the values that it had, and then the page's unmarked ones before this place.
+spec fn ByteList.has_pushed_unmarked(
+  self,
+  before: ByteList,
+  page: Page,
+  start: Int,
+  marks: Marks,
+  end: Int,
+) -> Bool {
+  before.size <= @size
+    and @size == marks.kept_before(start + end)
+    and (every i in 0..before.size { @at(i) == before.at(i) })
+    and every i in start..start + end {
+      marks.is_marked(i) or @at(marks.kept_before(i)) == page.value_at(@plan, i - start)
+    }
+}
+
+// The pages have either been copied to the new plan's slots, or already had them.
+proof fn pages_were_replanned(list: ByteList, pages: [Page], plan: Plan) {
+  spec were_moved = every number, page in pages {
+    page.is_sound(plan) and page.reads_like(plan, list.pages[number], list.plan)
+  }
+
+  require plan.has_kinds_of(list.plan), pages.size == list.pages.size
+  require if plan.slot_sizes == list.plan.slot_sizes {
+    identical(pages, list.pages[..])
+  } else {
+    were_moved
+  }
+
+  claim were_moved
+  claim every i in 0..list.size { value_among(pages, plan, list.page_bits, i) == list.at(i) } by {
+    index_is_in_a_page(list, i)
+  }
+
+  if plan.slot_sizes == list.plan.slot_sizes {
+    prove every page in pages {
+      page.is_sound(plan) and page.reads_like(plan, page, list.plan)
+    } by {
+      only_slots_matter(page, list.plan, plan)
+    }
+  }
+}

@@ -541,3 +541,28 @@ proof fn payload_is_there(page: Page, plan: Plan, spot: Int) {
     taken_slot_is_there(page.slabs[page.group_in(plan, spot)], page.locator_of(spot))
   }
 }
+
+// A page reads the same with any plan that has the same kinds and slot sizes, whatever its counts.
+internal proof fn only_slots_matter(page: Page, plan: Plan, other: Plan) {
+  require page.is_sound(plan), other.has_kinds_of(plan), other.slot_sizes == plan.slot_sizes
+  claim page.is_sound(other) and page.reads_like(other, page, plan)
+
+  prove other.groups == plan.groups
+  prove bits_of(other) == bits_of(plan)
+  prove every kind: Int { other.size_of(kind) == plan.size_of(kind) }
+  prove page.tags_in_order(other, no_gap) == page.tags_in_order(plan, no_gap)
+
+  slab_counts_agree(plan, other, page.counts, page.width)
+  prove every spot: Int { page.value_in(other, spot) == page.value_in(plan, spot) }
+}
+
+proof fn slab_counts_agree(plan: Plan, other: Plan, counts: [u32], width: Int) {
+  require other.has_kinds_of(plan), other.groups == plan.groups
+  claim every group: Int {
+    count_in_slab(other, counts, width, group) == count_in_slab(plan, counts, width, group)
+  }
+
+  if counts.size > 0 {
+    slab_counts_agree(plan, other, counts[..counts.size - 1], width)
+  }
+}
