@@ -234,6 +234,9 @@ pub fn ByteList.truncate(edit self, size: Int) {
 pub fn ByteList.retain<E>(edit self, keep: fn(Int, Item) -> Bool fails E) -> ignorable Size
     fails E {
   claim if fails { identical(self, old self) } else { result == old @size - @size }
+  claim if succeeds { @is_thinned(old self) }
+  claim if succeeds { ByteList.walk(old self) returned _ }
+  claim ByteList.walk.calls.size <= 1 except [keep]
 
   var rejected = Marks(@size)
   @walk([], (index, kind, payload) => {
@@ -251,6 +254,9 @@ pub fn ByteList.retain_of<E>(
 ) -> ignorable Size fails E {
   require kind < @plan.layouts.size
   claim if fails { identical(self, old self) } else { result == old @size - @size }
+  claim if succeeds { @is_thinned(old self) }
+  claim if succeeds { ByteList.walk_of(old self, _, kind) returned _ }
+  claim ByteList.walk_of.calls.size <= 1 except [keep]
 
   var rejected = Marks(@size)
   @walk_of([], kind, (index, _, payload) => if not keep(index, payload) { rejected.add(index) })
@@ -698,6 +704,11 @@ spec fn ByteList.is_without(self, before: ByteList, marks: Marks, end: Int) -> B
   @size == marks.kept_before(end) and every i in 0..end {
     marks.is_marked(i) or @at(marks.kept_before(i)) == before.at(i)
   }
+}
+
+// It has some of the other's values, in order, and nothing else.
+pub spec fn ByteList.is_thinned(self, before: ByteList) -> Bool {
+  any marks: Marks { @is_without(before, marks, before.size) }
 }
 
 pub spec fn ByteList.fits(self, kind: Kind, payload: [u8]) -> Bool {

@@ -829,3 +829,18 @@ test "one large value doesn't get a large cell for every value that the list onc
   list.insert(0, 1, [u8(1); 64])
   expect bytes_in_lists(list) < 20_000
 }
+
+test "housekeeping works with no kinds, and with as many as there can be" {
+  kind_count = each(0, 256)
+  var list = list_with(3, 7, kind_count), model = List<Modeled>()
+  for serial in 0..3 * kind_count {
+    take_step(edit list, edit model, :push(u8.wrap(serial * 5)), serial)
+  }
+
+  chores: List<Step> = [:retain(none, 0x111), :replan(1), :remove_range(9, 300), :replan(4)]
+  for chore in chores {
+    take_step(edit list, edit model, chore, 0)
+    expect_same(list, model)
+    expect_compact(list, model)
+  }
+}

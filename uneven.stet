@@ -238,6 +238,7 @@ pub fn UnevenList.retain<T: Packed, E>(
   keep: fn(Int, T) -> Bool fails E,
 ) -> ignorable Size fails E {
   claim if fails { identical(self, old self) } else { result == old @size() - @size() }
+  claim if succeeds { @bytes.is_thinned(old @bytes) }
 
   var rejected = Marks(@size())
   @each((index, value) => if not keep(index, value) { rejected.add(index) })
@@ -252,6 +253,7 @@ pub fn UnevenList.retain_of<T: Packed, E>(
 ) -> ignorable Size fails E {
   require kind < T.sizes.size
   claim if fails { identical(self, old self) } else { result == old @size() - @size() }
+  claim if succeeds { @bytes.is_thinned(old @bytes) }
 
   var rejected = Marks(@size())
   @each_of(kind, (index, value) => if not keep(index, value) { rejected.add(index) })
