@@ -1,7 +1,7 @@
 # Notes
 
 ## Open questions
-None.
+- **Does the 10 MB that housekeeping may need include gaps in the heap?** We keep what's allocated under it. With two groups or more, the process's peak stays under it too. With one group, a single page of the demo's events is 8 MB, and the peak has been up to 19 MB higher on a list of 1.3 GB. Curing that would take smaller pages.
 
 ## Rules that must always hold
 1. My sequence reads like a plain list that was given the same edits.
@@ -25,6 +25,7 @@ None.
 - Asking what's wasted now, or which plan I would get, reads no event.
 - A test for what to keep sees the list as it was when the call began, and nothing is removed until it has seen its last event. If it rejects nothing, nothing moves.
 - On ten million of the demo's events, clearing out or planning again takes well under a second, and under 10 MB beyond the larger of what the list holds before and after. A short range costs little more than removing its events one by one.
+- Clearing out a long range or by a test copies every event from the first removed one's page on, however few are removed. That, and planning again, need room for one more page, which is more than 10 MB if the events are larger than the demo's.
 - A kind whose count is 0 still gets a slot that fits it, so it can enlarge the slot of the kinds that share its group.
 - A kind may have a size of 0, and a plan may have no kinds.
 - The last page gives memory back as values are removed from it, and an empty page is freed.

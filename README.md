@@ -41,6 +41,24 @@ fn main() {
   Console.print("{log.plan().slot_sizes}")                        // [4, 120]
   Console.print("{log.get(2) == :scanned(2)}")                    // true
   log.each_of(0, (index, _) => Console.print("scan at {index}"))  // 0, and then 2
+
+  tidy(edit log)
+}
+```
+
+A log that runs for months can be looked after in place.
+
+```stet
+fn tidy(edit log: UnevenList<Event>) {
+  log.remove_range(0, 1)                                       // Drops the oldest event.
+  removed = log.retain((_, event) => event is :scanned(_))     // Keeps what passes a test.
+  log.retain_of(0, (_, scan) => scan != :scanned(7))           // Tests only the scans.
+  Console.print("{removed} rejected, and {log.size()} left")   // 1 rejected, and 1 left
+
+  Console.print("{log.wasted_bytes()}")             // 0, with the slot sizes that it has
+  Console.print("{log.best_plan(1).wasted_bytes}")  // 116, if it had just one
+  log.replan(1)
+  Console.print("{log.plan().slot_sizes}")          // [120]
 }
 ```
 
@@ -54,9 +72,13 @@ demo/ is a fuller program, which `stet build demo/main.stet -o tmp/demo && tmp/d
 | `set(index, value)` | Replaces a value with one of any kind, in the same position. |
 | `push(value)`, `pop()`, `truncate(size)` | Work at the end, as on a List. |
 | `insert(index, value)`, `remove(index)` | Work anywhere, as on a List, but shift at most half a page, and then one value for each later page. |
+| `remove_range(start, end)` | Removes the positions from `start` up to, but not including, `end`. |
+| `retain(keep)`, `retain_of(kind, keep)` | Give `keep` all the values, or those of one kind, in order and with the positions that they had when the call began. They then remove those that it rejected, and return how many. If `keep` fails, they pass on its failure and remove nothing. |
 | `each(visit)`, `each_of(kind, visit)` | Visit all the values, or those of one kind, in order and with their positions. They stop if `visit` fails. |
 | `size()`, `is_empty()`, `count_of(kind)` | Count the values. |
-| `plan()`, `held_bytes()` | Give the slot sizes and their waste, and the memory in slots, cells, tags and rosters. |
+| `plan()`, `held_bytes()` | Give the slot sizes and their waste on the counts that they were planned for, and the memory in slots, cells, tags and rosters. |
+| `wasted_bytes()`, `best_plan(max_groups)` | Give the waste on the values that it has now, and the plan that `replan` would give it. Neither reads the values. |
+| `replan(max_groups)` | Takes the slot sizes that waste least on its present counts. If its own are within the limit and as good, they stay, and nothing is copied. Like `best_plan`, it fails with no groups. |
 
 `get` takes constant time, as do `set`, `push` and `pop` (amortized). That constant grows with the slots that an edit frees, since a page copies its values once about a sixth of its memory is vacant. So if several values each take that much of one page, which is 87 KB among 8-byte scans, edits that take turns among them can copy it every time. One such value can come and go cheaply.
 
@@ -69,6 +91,8 @@ plan.stet sorts the kinds by size, and finds where to cut them into groups by dy
 - **Tags** (tags.stet). One bit says that a value is of the page's common kind, and a few planes of bits give any other kind. The demo's tags take four bits each.
 - **Changes.** A change of kind rewrites just that value's tag, cell and slot. A page reuses its vacant slots, and repacks itself when it has too many, when its values call for other cells, or when removals have left most of its room empty.
 - **Inserts and removals** (ring.stet). A page is a ring, so it can pass a value to its neighbor without moving the rest.
+- **Clearing out** (marks.stet). It first marks the positions that are to go, at a bit each. It then copies the other values, from the first mark's page on, and frees each old page once it's been read. A short range is just removed a value at a time.
+- **Planning again.** It copies one page at a time to the new slots. The pages that shrink go first, so that those that grow can use their memory.
 - **Walks** (walks.stet). They test 64 tags at a time, and fetch their memory ahead. A full page keeps a roster of each rare kind (rosters.stet), so a walk over one needn't search at all.
 - **Your type's code** (kinds.stet). An UnevenList compiles a copy of each call for each of its first eight kinds, so that your `pack` and `unpack` shrink to a few loads and stores. If you have more kinds than that, number the frequent ones first.
 
@@ -89,30 +113,47 @@ These times are for ten million of the demo's events in three groups, from bench
 
 bench/load.stet times a whole day's mix of those on twenty million events, which takes about 1.7 s and peaks at 205 MB. The package is tuned for sequences in which one small kind is the usual one. With an even mix of kinds, a read at random takes about three times as long.
 
+Housekeeping on the same ten million events costs this much. test/clearing.stet and bench/regroup.stet measure it.
+
+| | Time |
+|-|-:|
+| Remove the first million as a range | 110 ms |
+| Keep nine in ten by a test | 130 ms |
+| Test the address changes, and reject none | 0.2 ms |
+| Plan again, with new slot sizes | 50 to 90 ms |
+
+A call needs about one page more than the list holds before or after, and clearing out needs a bit for each value too. In two groups or more, that raised the process's peak by at most 9 MB. In one group, where a page is 8 MB and the list is 1.3 GB, a call takes up to 0.8 s, and gaps in the heap can raise the peak by up to 19 MB.
+
 ## What's proved
 **Planning**
 - No other choice of slot sizes wastes fewer bytes than a Plan's, for the same layouts, counts and number of groups. Waste is the padding in the slots, and the Plan reports it exactly.
 - A Plan puts every kind in the smallest of its slots that holds it, and has no more groups than were allowed.
 - Planning always ends, never panics, and fails only with no groups or more than 256 kinds.
-- An UnevenList's plan is such a plan for your type's sizes, and for the counts that you gave to `new` or that `of` found in your values. A list keeps its plan for life.
+- An UnevenList's plan is such a plan for your type's sizes, and for the counts that you gave to `new` or that `of` found in your values. Only `replan` changes a list's plan.
+- `wasted_bytes` is exact for the values that a list has now.
+- `best_plan` returns such a plan for the list's present counts, and `replan` gives the list that same plan. It keeps the list's slot sizes if they're within the limit and waste no more than the best. A ByteList is proved to leave its pages as they were then.
+- Both fail only with no groups, and a `replan` that fails changes nothing.
 
 **The sequence,** for both an UnevenList and a ByteList
-- It reads like a plain list given the same edits. `get` returns the kind and bytes that were stored at a position, and `of`, `push`, `set`, `insert`, `remove`, `pop` and `truncate` each leave what a List would. An UnevenList stores what your `pack` writes over zeros, and returns what your `unpack` makes of that.
+- It reads like a plain list given the same edits. `get` returns the kind and bytes that were stored at a position, and `of`, `push`, `set`, `insert`, `remove`, `remove_range`, `pop` and `truncate` each leave what a List would. An UnevenList stores what your `pack` writes over zeros, and returns what your `unpack` makes of that.
 - Changing one value never moves or alters another.
+- Planning again never changes what's read at any position.
+- `retain` and `retain_of` leave some of the list's values, in order and with their own kinds and bytes, and return how many they removed. If your test fails, the list is as it was. Their last step removes exactly the positions that it's given. That those are the ones that your test rejected is only tested.
 - `count_of` is exact.
 - A walk visits every value, or every value of its kind, once, in order, with its own position and bytes, and visits no others.
 - A ByteList refuses a value only if its kind is unknown or its size is wrong, and a refusal changes nothing.
 - A slab has just one slot in use for each of its values, so none is lost when a value goes. It reuses its vacant slots before it grows.
 
 **Where the proofs stop**
-- A ByteList's `get`, `count_of`, `each` and `each_of` are proved never to panic, given a known kind and a `visit` that doesn't. Making a list, `get`, `count_of` and every edit are proved to end, if your type's `kind`, `pack` and `unpack` do. Everything else about the sequence is proved of the calls that return. That an edit or an UnevenList's call doesn't panic, and that a walk ends, is only tested.
-- The walks are proved of each visit that goes through `visit_next` (visits.stet), as they all do. A ByteList's `each` and `each_of` are proved to make just one such walk, of the kind that you asked for. That an UnevenList's do is only tested. So is the last step, in which a visit is handed to your closure as an Item, a payload or an unpacked value, and so is stopping at a failure.
+- A ByteList's `get`, `count_of`, `each` and `each_of` are proved never to panic, given a known kind and a `visit` that doesn't. Making a list, `get`, `count_of`, `wasted_bytes`, `best_plan` and every edit but `retain` and `retain_of` are proved to end, if your type's `kind`, `pack` and `unpack` do. Everything else about the sequence is proved of the calls that return. That any other call doesn't panic, and that a walk ends, is only tested.
+- The walks are proved of each visit that goes through `visit_next` (visits.stet), as they all do. A ByteList's `each`, `each_of`, `retain` and `retain_of` are proved to make just one such walk, of the kind that you asked for. That an UnevenList's do is only tested. So is the last step, in which a visit is handed to your closure as an Item, a payload or an unpacked value, and so is stopping at a failure.
 - An UnevenList is proved for a stand-in type, about which only `Packed` is known, and for the demo's events. Your release doesn't prove it again, unless your own claims rely on it.
 
 ## What's only tested
-- **How much memory a list takes.** A full page holds under 1.5 times what its values would need with a slot and three more bytes each, whatever it held before. A list too short to fill a page leaves room to grow, and holds under 5 times that, plus 40 KB. So does the last page of a longer list, apart from up to 4 MB of cells, since it grows in larger steps. That's all tested by `held_bytes` on generated edits.
+- **How much memory a list takes.** A full page holds under 1.5 times what its values would need with a slot and three more bytes each, whatever it held before. A list too short to fill a page leaves room to grow, and holds under 5 times that, plus 40 KB. So does the last page of a longer list, apart from up to 4 MB of cells, since it grows in larger steps. That's all tested by `held_bytes` on generated edits, which include clearing out and planning again.
+- **What housekeeping costs.** Scripts check its time and peak memory on up to ten million events. Other tests check that a short range copies no page, and that a test which rejects nothing moves nothing.
 - **That `held_bytes` is true.** It's compared with what the heap is asked for, on full-sized pages that large values have come and gone from, and with the peak memory of a process that holds eight million events. It leaves out each page's header and the spare room in its tags, rosters and lists of vacant slots, which come to about 1% of those pages.
 - **That a walk allocates at most 16 KB** for a page.
 - **That nothing panics.** The storage is compared with a plain list, on generated edits with tiny pages, on full pages of up to 256 kinds, and on three million events.
 
-An edit's index, and the kind that's given to `each_of` or `count_of` or returned by your `kind`, are checked at run time, and one that's out of range panics. So does a negative size for `truncate`, or a `new` that isn't given one count for each kind. Nothing checks that your `unpack` undoes your `pack`, so test that, as demo/events.tests does.
+An edit's index, and the kind that's given to `each_of`, `retain_of` or `count_of` or returned by your `kind`, are checked at run time, and one that's out of range panics. So does a range unless 0 ≤ start ≤ end ≤ size, a negative size for `truncate`, or a `new` that isn't given one count for each kind. Nothing checks that your `unpack` undoes your `pack`, so test that, as demo/events.tests does.

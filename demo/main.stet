@@ -1,8 +1,8 @@
 // A program that uses the package. It keeps a day's order events, corrects one of them, and lists
-// the first few address changes.
+// the first few address changes. Then it clears out the old events, and plans again for the rest.
 
 import uneven { UnevenList }
-import ./events { AddressChange, Event, address_change, address_of, sample, usual_counts }
+import ./events { AddressChange, Event, address_change, address_of, sample, scan, usual_counts }
 
 const events_in_a_day = 200_000
 
@@ -28,4 +28,27 @@ fn main() {
       Console.print("  event {index}: order {change.order} now goes to {address}")
     }
   })
+
+  clear_out(edit log)
+  plan_again(edit log)
+}
+
+fn clear_out(edit log: UnevenList<Event>) {
+  log.remove_range(0, 20_000)
+  Console.print("\nRemoved the oldest 20,000 events.")
+
+  canceled = log.retain((_, event) => event is not :canceled(_))
+  Console.print("Removed {canceled.with_commas()} cancellations.")
+
+  scans = log.retain_of(scan, (_, event) => event.order() >= 199_000)
+  Console.print("Removed {scans.with_commas()} old scans, which leaves {log.size().with_commas()}.")
+}
+
+// Most of what's left is weighings and shipments, which the first plan didn't expect.
+fn plan_again(edit log: UnevenList<Event>) {
+  Console.print("The slot sizes {log.plan().slot_sizes} now waste {log.wasted_bytes()} bytes.")
+  if log.best_plan(3).wasted_bytes >= log.wasted_bytes() { return }
+
+  log.replan(3)
+  Console.print("Planned again, {log.plan().slot_sizes} waste {log.wasted_bytes()}.")
 }
