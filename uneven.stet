@@ -271,6 +271,8 @@ pub fn UnevenList.replan(edit self, max_groups: Int) fails PlanError {
     @plan().is_revision_of((old self).plan(), (old @bytes).kind_counts(), max_groups)
   }
 
+  claim if succeeds { identical(@plan(), (old self).best_plan(max_groups)) }
+
   @bytes.replan(max_groups)
 }
 
