@@ -193,13 +193,7 @@ pub fn ByteList.remove_range(edit self, start: Int, end: Int) {
   if start == end { return }
   if end == @size { return @truncate(start) }
   if @is_short_range(start, end) {
-    for index in reverse start..end {
-      invariant identical(@plan, old @plan) and @page_bits == old @page_bits
-      invariant @is_range_removed(old self, index, end)
-
-      @remove_value(index)
-    }
-
+    for index in reverse start..end { @remove_value(index) }
     return @trim()
   }
 
@@ -410,21 +404,15 @@ internal fn ByteList.remove_marked(edit self, marks: Marks) -> ignorable Size {
   claim @is_without(old self, marks, old @size) and result == old @size - @size
   claim if marks.is_empty() { identical(self, old self) }
 
-  proof none_are_marked_before(
-    marks,
-    min(@size, if marks.is_empty() { @size } else { marks.first }),
-  )
+  proof none_are_marked_before(marks, if marks.is_empty() { @size } else { marks.first })
   if marks.is_empty() { return 0 }
   size_before = @size
   first = @page_of(marks.first)
-  proof index_is_in_a_page(self, marks.first)
   counts = @counts_without(marks, first)
   taken = @pages.split_off(first)
   @size = first << @page_bits
   proof whole_pages_were_dropped(old self, @pages, @size)
-  proof none_are_marked_before(marks, @size)
   for number, page in take taken {
-    invariant identical(@plan, old @plan) and @page_bits == old @page_bits
     invariant @is_without(old self, marks, min(start_of(first + number, @page_bits), size_before))
 
     proof page_is_in_list(old self, first + number)
@@ -441,7 +429,6 @@ fn ByteList.push_unmarked(edit self, page: Page, start: Size, marks: Marks, coun
   claim @has_pushed_unmarked(old self, page, start, marks, page.ring.size)
 
   for place in 0..page.ring.size {
-    invariant identical(@plan, old @plan) and @page_bits == old @page_bits
     invariant @has_pushed_unmarked(old self, page, start, marks, place)
 
     proof unmarked_keep_their_order(marks, start + place)

@@ -573,7 +573,6 @@ fn Page.copied_to(self, plan: Plan, take empty: Page, new_plan: Plan) -> Page {
   kinds = Kinds(plan)
   new_kinds = Kinds(new_plan)
   for place in 0..@ring.size {
-    invariant packed.is_sound(new_plan) and packed.ring.is_turned_like(ring)
     invariant packed.ring.size == place and packed.ring.room == ring.room
     invariant every at in 0..place { packed.value_at(new_plan, at) == @value_at(plan, at) }
 
