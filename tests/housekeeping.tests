@@ -4,10 +4,12 @@ import sim
 import tasks
 import uneven { ByteList, Kind, Packed, Plan, UnevenList }
 
-const a: Kind = 0
-const b: Kind = 1
-const c: Kind = 2
-const d: Kind = 3
+type KnownKind = u8 where it < 4
+
+const a: KnownKind = 0
+const b: KnownKind = 1
+const c: KnownKind = 2
+const d: KnownKind = 3
 
 // An event carries the position at which it was pushed, at both ends of its payload.
 data Event { kind: Kind, serial: u32 }
@@ -47,7 +49,7 @@ fn expect_plan(plan: Plan, slot_sizes: [Size], counts: [Size], wasted_bytes: Int
   expect plan.layouts.map(layout => layout.count) == counts
 }
 
-fn list_of(kinds: [Kind]) -> UnevenList<Event> {
+fn list_of(kinds: [KnownKind]) -> UnevenList<Event> {
   UnevenList.of(List.filled_by(kinds.size, at => Event { kind: kinds[at], serial: u32(at) }), 3)
 }
 
