@@ -1,7 +1,7 @@
 # Notes
 
 ## Open questions
-- **Does the 10 MB that housekeeping may need include gaps in the heap?** We keep what's allocated under it. With two groups or more, the process's peak stays under it too. With one group, a single page of the demo's events is 8 MB, and the peak has been up to 19 MB higher on a list of 1.3 GB. Curing that would take smaller pages.
+- **Should a refused batch keep the events that came before the bad one?** The owner's own loop would keep them, but rule 7 says that a refused call changes nothing. We keep the rule, so none of that batch is pushed, and it can be mended and sent again without doubling any event. Keeping the good start would take an exception to rule 7, and a way to say how many were pushed.
 
 ## Rules that must always hold
 1. My sequence reads like a plain list that was given the same edits.
@@ -13,6 +13,8 @@
 7. A call that fails or is refused changes nothing.
 8. Clearing out removes exactly the events that I chose. The rest keep their order, kinds and bytes, for reads, counts and walks alike.
 9. Planning again never changes what I read at any position, and no other slot sizes within my limit then waste less on the events that I hold.
+10. A batch's events read back after those that I had, in the batch's order, with their own kinds and bytes.
+11. Counts, walks and waste are the same whether the events came in batches or one at a time.
 
 ## Other rules
 - A layout is just a size. A slot has no alignment, so a caller who wants 8-byte steps rounds the sizes up.
@@ -25,6 +27,7 @@
 - Asking what's wasted now, or which plan I would get, reads no event.
 - A test for what to keep sees the list as it was when the call began, and nothing is removed until it has seen its last event. If it rejects nothing, nothing moves.
 - On ten million of the demo's events, clearing out or planning again takes well under a second, and under 10 MB beyond the larger of what the list holds before and after. A short range costs little more than removing its events one by one.
+- That 10 MB counts what's allocated, and not gaps in the heap. With one group the process's peak can be higher, as README.md says.
 - Clearing out a long range or by a test copies every event from the first removed one's page on, however few are removed. That, and planning again, need room for one more page, which is more than 10 MB if the events are larger than the demo's.
 - A kind whose count is 0 still gets a slot that fits it, so it can enlarge the slot of the kinds that share its group.
 - A kind may have a size of 0, and a plan may have no kinds.
@@ -32,3 +35,5 @@
 - A single edit may repack a page, which copies up to 65,536 values, and holds both copies until it's done. An insert or a removal may do that for each later page.
 - A page has room for at least 64 values, and each page after the first grows 16 times at a step. `held_bytes` counts that room.
 - A walk over one kind may allocate a list for the page that it's in, of at most 16 KB.
+- A batch is refused for its first bad event from the front. The refusal doesn't say where that is.
+- However long the list is, a batch costs about what its single pushes do.
