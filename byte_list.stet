@@ -148,6 +148,21 @@ pub fn ByteList.push(edit self, kind: Kind, payload: [u8]) fails Misfit {
   @push_content([], kind, Copied { source: payload })
 }
 
+// Pushes each value in a batch, and returns how many. A value there is one byte for its kind, and
+// then its payload. If any of them is refused, none is pushed.
+pub fn ByteList.push_batch(edit self, batch: [u8]) -> ignorable Size fails Misfit {
+  count = @check_batch(batch)
+  var start = 0
+  while start < batch.size {
+    kind = batch[start]
+    end = start + 1 + @plan.layouts[kind].size
+    @push_content([], kind, Copied { source: batch[start + 1..end] })
+    start = end
+  }
+
+  count
+}
+
 // Replaces a value with one of any kind. No other value's position changes.
 pub fn ByteList.set(edit self, index: Int, kind: Kind, payload: [u8]) fails Misfit {
   require 0 <= index < @size
@@ -620,6 +635,19 @@ fn ByteList.counts(self) -> List<Size> {
 fn ByteList.check_fit(self, kind: Kind, payload: [u8]) fails Misfit {
   layout = @plan.layouts.get(kind) else fail :unknown_kind
   if payload.size != layout.size { fail :wrong_size }
+}
+
+// Returns how many values the batch has, or fails at the first that doesn't fit.
+fn ByteList.check_batch(self, batch: [u8]) -> Size fails Misfit {
+  var count: Size = 0, start = 0
+  while start < batch.size {
+    layout = @plan.layouts.get(batch[start]) else fail :unknown_kind
+    start += 1 + layout.size
+    if start > batch.size { fail :wrong_size }
+    count += 1
+  }
+
+  count
 }
 
 // The page for a walk to prefetch. The last page stands for itself.

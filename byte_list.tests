@@ -26,6 +26,10 @@ fn value_of(kind: Kind, serial: Int) -> Modeled {
 
 fn owned(item: Item) -> Modeled { Modeled { kind: item.kind, payload: copy item.payload } }
 
+fn batch_of(values: [Modeled]) -> List<u8> {
+  values.flat_map(value => concat([[value.kind], value.payload]))
+}
+
 fn expect_same(list: ByteList, model: [Modeled]) {
   expect list.size == model.size and list.is_empty() == model.is_empty()
   for index, value in model { expect list.get(index).map(item => owned(item)) == value }
@@ -80,6 +84,7 @@ type FewBits = Int where 0 <= it <= 3
 // modulo the number of kinds.
 type Step =
   | push(Kind)
+  | push_batch(List<Kind>)
   | set(u32, Kind)
   | insert(u32, Kind)
   | remove(u32)
@@ -95,6 +100,11 @@ fn take_step(edit list: ByteList, edit model: List<Modeled>, step: Step, serial:
       value = value_of(Kind(kind % kind_count), serial)
       list.push(value.kind, value.payload)
       model.push(value)
+    }
+    :push_batch(kinds) => {
+      values = List.filled_by(kinds.size, at => value_of(Kind(kinds[at] % kind_count), serial + at))
+      expect list.push_batch(batch_of(values)) == values.size
+      model.extend(values)
     }
     :set(pick, kind) => if not model.is_empty() {
       index = Int(pick) % model.size
@@ -352,6 +362,64 @@ test "a value that doesn't fit its kind is refused, and changes nothing" {
   expect list.insert(1, 5, "abc") fails :unknown_kind
   expect list.insert(1, 1, "abc") fails :wrong_size
   expect list == before
+}
+
+// The loop that a caller would write, which keeps what it pushed before a refusal.
+fn push_singly(edit list: ByteList, batch: [u8]) -> Size fails Misfit {
+  var rest = batch, count: Size = 0
+  while rest.first() is some(kind) {
+    payload = rest[1..].first_items(size_of(kind))
+    list.push(kind, payload)
+    rest = rest[1 + payload.size..]
+    count += 1
+  }
+
+  count
+}
+
+// The batch is made of whole values, and may then be cut short, and have any bytes added.
+test "a batch does what its single pushes do, or is refused as they are and changes nothing" (
+  groups: Groups,
+  bits: FewBits,
+  steps: List<Step>,
+  kinds: List<KnownKind>,
+  cut: Few,
+  added: List<u8>?,
+) {
+  var list = list_with(groups, bits), model = List<Modeled>()
+  for serial, step in steps { take_step(edit list, edit model, step, serial) }
+  whole = batch_of(List.filled_by(kinds.size, at => value_of(kinds[at], at)))
+  batch = concat([whole[..max(whole.size - cut, 0)], added else []])
+
+  before = copy list
+  var singly = copy list
+  count = push_singly(edit singly, batch) catch misfit {
+    _ = list.push_batch(batch) catch refusal {
+      expect refusal == misfit and list == before
+      return
+    }
+
+    panic("the batch wasn't refused")
+  }
+
+  expect list.push_batch(batch) == count and list == singly
+}
+
+test "a batch allocates only what its single pushes do, and a refused one nothing" {
+  var list = two_kinds(8, 124), singly = two_kinds(8, 124)
+  held = each(0, 65_530, 140_000)
+  push_many(edit list, 0, held)
+  push_many(edit singly, 0, held)
+  small = Modeled { kind: 0, payload: List.filled(8, u8(1)) }
+  batch = batch_of(List.filled(100, small))
+  cut_short = batch[..batch.size - 1]
+  expect sim.bytes_allocated(() => {
+    _ = list.push_batch(cut_short) catch :wrong_size {}
+  }) == 0
+
+  expect list.size == held
+  expect sim.bytes_allocated(() => { list.push_batch(batch) })
+    == sim.bytes_allocated(() => for _ in 0..100 { singly.push(0, small.payload) })
 }
 
 test "planning again with no groups is refused, and changes nothing" {
