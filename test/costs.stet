@@ -19,6 +19,12 @@ fn usage() -> Usage {
   Usage { time: Duration.from_ms((user + system) / 1000), peak_bytes }
 }
 
+pub fn time_of(call: fn()) -> Duration {
+  before = usage()
+  call()
+  usage().time - before.time
+}
+
 // The call returns what the list holds afterward.
 pub fn check_cost(job: Str, held_before: Size, call: fn() -> Size) {
   before = usage()
