@@ -42,10 +42,11 @@ fn time_to_fill(feed: Feed, fill: fn(edit ByteList)) -> Duration {
     var list = empty_list()
     shortest = min(shortest, time_of(() => fill(edit list)))
     check(list.size == event_count, "all the events arrive")
-    list.each((index, item) => {
+    for index in 0..event_count {
+      item = list.get(index) else panic("it's in range")
       event = feed.batch(index, index + 1)
       check(item.kind == event[0] and item.payload == event[1..], "each is as it was sent")
-    })
+    }
   }
 
   shortest
