@@ -2,6 +2,7 @@
 
 part proofs/byte_list
 
+import ./batches { misfit_in, values_in }
 import ./cells { Shape, best_shape }
 import ./chunks { chunks_are_apart }
 import ./content { Content, Copied, Value, is_read_from }
@@ -151,9 +152,27 @@ pub fn ByteList.push(edit self, kind: Kind, payload: [u8]) fails Misfit {
 // Pushes each value in a batch, and returns how many. A value there is one byte for its kind, and
 // then its payload. If any of them is refused, none is pushed.
 pub fn ByteList.push_batch(edit self, batch: [u8]) -> ignorable Size fails Misfit {
+  spec values = values_in(batch, old @plan.layouts)
+
+  claim terminates
+  claim match misfit_in(batch, old @plan.layouts) {
+    some(:unknown_kind) => fails :unknown_kind
+    some(:wrong_size) => fails :wrong_size
+    none => succeeds and result == values.size and @is_extended(old self, values)
+  }
+
+  claim if fails or batch.is_empty() { identical(self, old self) }
+
   count = @check_batch(batch)
   var start = 0
   while start < batch.size {
+    invariant 0 <= start <= batch.size and misfit_in(batch[start..], @plan.layouts) is none
+    invariant identical(@plan, old @plan) and 0 <= @size - old @size <= values.size
+    invariant if start == 0 { identical(self, old self) }
+    invariant values_in(batch[start..], @plan.layouts) == values[@size - old @size..]
+    invariant @is_extended(old self, values[..@size - old @size])
+    decreases batch.size - start
+
     kind = batch[start]
     end = start + 1 + @plan.layouts[kind].size
     @push_content([], kind, Copied { source: batch[start + 1..end] })
@@ -639,8 +658,19 @@ fn ByteList.check_fit(self, kind: Kind, payload: [u8]) fails Misfit {
 
 // Returns how many values the batch has, or fails at the first that doesn't fit.
 fn ByteList.check_batch(self, batch: [u8]) -> Size fails Misfit {
+  claim match misfit_in(batch, @plan.layouts) {
+    some(:unknown_kind) => fails :unknown_kind
+    some(:wrong_size) => fails :wrong_size
+    none => succeeds and result == values_in(batch, @plan.layouts).size
+  }
+
   var count: Size = 0, start = 0
   while start < batch.size {
+    invariant 0 <= start <= batch.size
+    invariant misfit_in(batch[start..], @plan.layouts) == misfit_in(batch, @plan.layouts)
+    invariant count + values_in(batch[start..], @plan.layouts).size
+      == values_in(batch, @plan.layouts).size
+
     layout = @plan.layouts.get(batch[start]) else fail :unknown_kind
     start += 1 + layout.size
     if start > batch.size { fail :wrong_size }
@@ -695,6 +725,12 @@ pub spec fn ByteList.is_replaced(self, before: ByteList, index: Int, value: Valu
 pub spec fn ByteList.is_inserted(self, before: ByteList, index: Int, value: Value) -> Bool {
   @size == before.size + 1 and every i in 0..@size {
     @at(i) == if i < index { before.at(i) } else if i == index { value } else { before.at(i - 1) }
+  }
+}
+
+pub spec fn ByteList.is_extended(self, before: ByteList, values: [Value]) -> Bool {
+  @size == before.size + values.size and every i in 0..@size {
+    @at(i) == if i < before.size { before.at(i) } else { values[i - before.size] }
   }
 }
 
