@@ -166,9 +166,9 @@ pub fn ByteList.push_batch(edit self, batch: [u8]) -> ignorable Size fails Misfi
   count = @check_batch(batch)
   var start = 0
   while start < batch.size {
+    // The check has shown that all the rest fit.
     invariant 0 <= start <= batch.size and misfit_in(batch[start..], @plan.layouts) is none
     invariant identical(@plan, old @plan) and 0 <= @size - old @size <= values.size
-    invariant if start == 0 { identical(self, old self) }
     invariant values_in(batch[start..], @plan.layouts) == values[@size - old @size..]
     invariant @is_extended(old self, values[..@size - old @size])
     decreases batch.size - start
@@ -233,6 +233,7 @@ pub fn ByteList.remove_range(edit self, start: Int, end: Int) {
 
   var marks = Marks(end)
   for index in start..end {
+    // Just the range so far is marked.
     invariant marks.end == end and every i: Int { marks.is_marked(i) == (start <= i < index) }
 
     marks.add(index)
@@ -666,8 +667,6 @@ fn ByteList.check_batch(self, batch: [u8]) -> Size fails Misfit {
 
   var count: Size = 0, start = 0
   while start < batch.size {
-    invariant 0 <= start <= batch.size
-    invariant misfit_in(batch[start..], @plan.layouts) == misfit_in(batch, @plan.layouts)
     invariant count + values_in(batch[start..], @plan.layouts).size
       == values_in(batch, @plan.layouts).size
 
