@@ -8,7 +8,7 @@ In the demo, order events are mostly 8-byte scans, with a rare 124-byte address 
 Add it to your program with `stet add PATH/TO/THIS/FOLDER shop/uneven`, and say how your type is packed.
 
 ```stet
-import shop/uneven { Kind, Packed, UnevenList }
+import shop/uneven { ByteList, Kind, Layout, Packed, Plan, UnevenList }
 
 type Event = scanned(u32) | readdressed([u8; 120])
 
@@ -43,6 +43,7 @@ fn main() {
   log.each_of(0, (index, _) => Console.print("scan at {index}"))  // 0, and then 2
 
   tidy(edit log)
+  receive()
 }
 ```
 
@@ -84,6 +85,22 @@ demo/ is a fuller program, which `stet build demo/main.stet -o tmp/demo && tmp/d
 
 If your layouts are only known as the program runs, make a `ByteList(Plan(layouts, max_groups))`, where each layout is a `Layout { size, count }`. It stores a kind and its bytes, as in `push(kind, payload)`, and `get` borrows them without a copy. It has the same methods apart from `pop`, though `size` and `plan` are fields and `remove` returns nothing. It refuses an unknown kind, or a payload of the wrong size.
 
+A ByteList also takes a whole batch, by `push_batch(batch)`. Each event in a batch is one byte for its kind and then that kind's payload, with nothing between events. The call pushes them on the end in order, and returns how many. It refuses an event of an unknown kind, and one that's cut short by the batch's end as the wrong size. **If any event is refused, none of the batch is pushed.**
+
+```stet
+fn receive() {
+  layouts = [Layout { size: 2, count: 900 }, Layout { size: 0, count: 50 }]
+  var list = ByteList(Plan(layouts, 2))
+  pushed = list.push_batch([0, 0x0a, 0x0b, 1, 0, 0x0c, 0x0d])  // Kinds 0, 1 and 0.
+  Console.print("{pushed} pushed")                             // 3 pushed
+
+  // The second event here is a byte short, so the first isn't pushed either.
+  _ = list.push_batch([1, 0, 0x0e]) catch :wrong_size {
+    Console.print("refused, and still {list.size}")  // refused, and still 3
+  }
+}
+```
+
 ## How it works
 plan.stet sorts the kinds by size, and finds where to cut them into groups by dynamic programming. The sequence is kept in pages of 65,536 values (page.stet).
 
@@ -112,6 +129,8 @@ These times are for ten million of the demo's events in three groups, from bench
 | Insert or remove at random | 0.025 ms | 45 ms |
 
 bench/load.stet times a whole day's mix of those on twenty million events, which takes about 1.7 s and peaks at 205 MB. The package is tuned for sequences in which one small kind is the usual one. With an even mix of kinds, a read at random takes about three times as long.
+
+A batch is read twice, to check it and then to push it, and isn't copied. However long the list is, it takes from about the time of its single pushes to 1.6 times that, or 8 to 15 ns an event in test/batches.stet.
 
 Housekeeping on the same ten million events costs this much. test/clearing.stet and bench/regroup.stet measure it.
 
@@ -142,6 +161,8 @@ A call needs about one page more than the list holds before or after, and cleari
 - `count_of` is exact.
 - A walk visits every value, or every value of its kind, once, in order, with its own position and bytes, and visits no others.
 - A ByteList refuses a value only if its kind is unknown or its size is wrong, and a refusal changes nothing.
+- `push_batch` leaves a ByteList's values as they were, adds the batch's after them in order, with their own kinds and bytes, and returns how many. So counts, walks and waste are what single pushes would give. It refuses a batch just when an event in it is of an unknown kind or cut short, and gives the first such event's reason. A refused or empty batch changes nothing.
+- A batch that's made of values that fit gives exactly those values, and no byte of an accepted batch is left over (batches.stet).
 - A slab has just one slot in use for each of its values, so none is lost when a value goes. It reuses its vacant slots before it grows.
 
 **Where the proofs stop**
@@ -152,6 +173,7 @@ A call needs about one page more than the list holds before or after, and cleari
 ## What's only tested
 - **How much memory a list takes.** A full page holds under 1.5 times what its values would need with a slot and three more bytes each, whatever it held before. A list too short to fill a page leaves room to grow, and holds under 5 times that, plus 40 KB. So does the last page of a longer list, apart from up to 4 MB of cells, since it grows in larger steps. That's all tested by `held_bytes` on generated edits, which include clearing out and planning again.
 - **What housekeeping costs.** Scripts check its time and peak memory on up to ten million events. Other tests check that a short range copies no page, and that a test which rejects nothing moves nothing.
+- **What a batch costs.** A script compares its time with single pushes on ten million events. Other tests check that it allocates and holds just what they do.
 - **That `held_bytes` is true.** It's compared with what the heap is asked for, on full-sized pages that large values have come and gone from, and with the peak memory of a process that holds eight million events. It leaves out each page's header and the spare room in its tags, rosters and lists of vacant slots, which come to about 1% of those pages.
 - **That a walk allocates at most 16 KB** for a page.
 - **That nothing panics.** The storage is compared with a plain list, on generated edits with tiny pages, on full pages of up to 256 kinds, and on three million events.

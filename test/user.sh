@@ -14,7 +14,10 @@ sed -n '/^```stet$/,/^```$/p' "$package/README.md" | sed '/^```/d' > src/main.st
 stet add "$package" shop/uneven
 stet release
 out/main > printed
-printf '[4, 120]\ntrue\nscan at 0\nscan at 2\n1 rejected, and 1 left\n0\n116\n[120]\n' | diff - printed
+{
+  printf '[4, 120]\ntrue\nscan at 0\nscan at 2\n1 rejected, and 1 left\n0\n116\n[120]\n'
+  printf '3 pushed\nrefused, and still 3\n'
+} | diff - printed
 
 if [ -e proofs/found ]; then
   echo "a user's release had to search for this package's proofs" >&2
