@@ -147,28 +147,29 @@ A call needs about one page more than the list holds before or after, and cleari
 **Planning**
 - No other choice of slot sizes wastes fewer bytes than a Plan's, for the same layouts, counts and number of groups. Waste is the padding in the slots, and the Plan reports it exactly.
 - A Plan puts every kind in the smallest of its slots that holds it, and has no more groups than were allowed.
-- Planning always ends, never panics, and fails only with no groups or more than 256 kinds.
-- An UnevenList's plan is such a plan for your type's sizes, and for the counts that you gave to `new` or that `of` found in your values. Only `replan` changes a list's plan.
+- Making a Plan always ends, never panics, and fails only with no groups or more than 256 kinds.
+- A new UnevenList has the best plan for your type's sizes, and for the counts that you gave to `new` or that `of` found in your values. Only `replan` changes a list's plan.
 - `wasted_bytes` is exact for the values that a list has now.
-- `best_plan` returns such a plan for the list's present counts, and `replan` gives the list that same plan. It keeps the list's slot sizes if they're within the limit and waste no more than the best. A ByteList is proved to leave its pages as they were then.
-- Both fail only with no groups, and a `replan` that fails changes nothing.
+- `best_plan` returns the best plan for the list's present counts, and `replan` gives the list that same plan. The list keeps its slot sizes if they're within the limit and waste no more than the best, and a ByteList's pages then stay as they were.
+- `best_plan` and `replan` fail only with no groups, and a `replan` that fails changes nothing.
 
 **The sequence,** for both an UnevenList and a ByteList
 - It reads like a plain list given the same edits. `get` returns the kind and bytes that were stored at a position, and `of`, `push`, `set`, `insert`, `remove`, `remove_range`, `pop` and `truncate` each leave what a List would. An UnevenList stores what your `pack` writes over zeros, and returns what your `unpack` makes of that.
 - Changing one value never moves or alters another.
 - Planning again never changes what's read at any position.
-- `retain` and `retain_of` leave some of the list's values, in order and with their own kinds and bytes, and return how many they removed. If your test fails, the list is as it was. Their last step removes exactly the positions that it's given. That those are the ones that your test rejected is only tested.
+- `retain` and `retain_of` leave some of the list's values, in order and with their own kinds and bytes, and return how many they removed. If your test fails, the list is as it was. That they remove just the values that your test rejected is only tested.
 - `count_of` is exact.
-- A walk visits every value, or every value of its kind, once, in order, with its own position and bytes, and visits no others.
+- The walk inside `each` and `each_of` finds every value, or every value of its kind, once, in order, with its own position and bytes, and finds no others. Handing them to your closure is only tested.
 - A ByteList refuses a value only if its kind is unknown or its size is wrong, and a refusal changes nothing.
 - `push_batch` leaves a ByteList's values as they were, adds the batch's after them in order, with their own kinds and bytes, and returns how many. So counts, walks and waste are what single pushes would give. It refuses a batch just when an event in it is of an unknown kind or cut short, and gives the first such event's reason. A refused or empty batch changes nothing.
-- A batch that's made of values that fit gives exactly those values, and no byte of an accepted batch is left over (batches.stet).
+- If you make a batch from values that fit, it's accepted and gives exactly those values, and no byte of an accepted batch is left over (batches.stet).
 - A slab has just one slot in use for each of its values, so none is lost when a value goes. It reuses its vacant slots before it grows.
 
 **Where the proofs stop**
-- A ByteList's `get`, `count_of`, `each` and `each_of` are proved never to panic, given a known kind and a `visit` that doesn't. Making a list, `get`, `count_of`, `wasted_bytes`, `best_plan` and every edit but `retain` and `retain_of` are proved to end, if your type's `kind`, `pack` and `unpack` do. Everything else about the sequence is proved of the calls that return. That any other call doesn't panic, and that a walk ends, is only tested.
-- The walks are proved of each visit that goes through `visit_next` (visits.stet), as they all do. A ByteList's `each`, `each_of`, `retain` and `retain_of` are proved to make just one such walk, of the kind that you asked for. That an UnevenList's do is only tested. So is the last step, in which a visit is handed to your closure as an Item, a payload or an unpacked value, and so is stopping at a failure.
-- An UnevenList is proved for a stand-in type, about which only `Packed` is known, and for the demo's events. Your release doesn't prove it again, unless your own claims rely on it.
+- **Panics.** A ByteList's `get`, `count_of`, `each` and `each_of` are proved never to panic, given a known kind and a `visit` that doesn't. That no other call on a list panics is only tested, and the rules above are proved of the calls that return.
+- **Ending.** That `each`, `each_of`, `retain` and `retain_of` end is only tested. Every other edit is proved to end, if your type's `kind`, `pack` and `unpack` do. So are making a list, `get`, `count_of`, `wasted_bytes` and `best_plan`.
+- **Walks.** Those four calls share the proved walks (visits.stet). A ByteList's are proved to make one walk, of the kind that you asked for. That an UnevenList's do is only tested. For both lists, it's only tested that your closure gets just what the walk found, and that a failure stops the walk.
+- **Your own code** isn't part of these proofs. An UnevenList is proved for a stand-in type, about which only `Packed` is known, and for the demo's events. If your program has no claims, your release doesn't prove the package again. If it has any, even about something else, your release may prove the parts that you use again, which can take half a minute.
 
 ## What's only tested
 - **How much memory a list takes.** A full page holds under 1.5 times what its values would need with a slot and three more bytes each, whatever it held before. A list too short to fill a page leaves room to grow, and holds under 5 times that, plus 40 KB. So does the last page of a longer list, apart from up to 4 MB of cells, since it grows in larger steps. That's all tested by `held_bytes` on generated edits, which include clearing out and planning again.
