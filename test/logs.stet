@@ -1,0 +1,126 @@
+// The two lists whose edits the scripts time. Each event carries the number that it was made from.
+
+import uneven { ByteList, Kind, Layout, Plan, UnevenList }
+import ../demo/events { Event, sample, usual_counts }
+import ./costs { check }
+
+pub trait EventLog: Owned + Copy {
+  empty() -> Self
+  size(self) -> Size
+  push(edit self, number: Int)
+  insert(edit self, index: Int, number: Int)
+  remove(edit self, index: Int)
+  remove_range(edit self, start: Int, end: Int)
+
+  // Checks reads, counts and walks against the number that each position should have.
+  check_events(self, size: Int, number_at: fn(Int) -> Int)
+}
+
+pub fn filled<L: EventLog>(size: Int) -> L {
+  var log = L.empty()
+  for number in 0..size { log.push(number) }
+  log
+}
+
+// The shortest of several times, since any one may be disturbed. Each is on a list of its own.
+pub fn time_on<L: EventLog>(size: Int, job: fn(edit L), check_result: fn(L)) -> Duration {
+  var shortest = 1h
+  for _ in 0..5 {
+    var log = filled<L>(size)
+    start = Clock.monotonic()
+    job(edit log)
+    shortest = min(shortest, Clock.monotonic() - start)
+    check_result(log)
+  }
+
+  shortest
+}
+
+// The demo's events, in three groups.
+pub type DemoLog { list: UnevenList<Event> }
+
+pub DemoLog is EventLog {
+  fn empty() -> DemoLog {
+    DemoLog { list: UnevenList<Event>.new(usual_counts, 3) catch _ { panic("it's a good plan") } }
+  }
+
+  fn size(self) -> Size { @list.size() }
+
+  fn push(edit self, number: Int) { @list.push(sample(u32(number))) }
+
+  fn insert(edit self, index: Int, number: Int) { @list.insert(index, sample(u32(number))) }
+
+  fn remove(edit self, index: Int) { @list.remove(index) }
+
+  fn remove_range(edit self, start: Int, end: Int) { @list.remove_range(start, end) }
+
+  fn check_events(self, size: Int, number_at: fn(Int) -> Int) {
+    check(@list.size() == size, "it has the right length")
+    var counts = List.filled(usual_counts.size, 0), visited = 0
+    @list.each((index, event) => {
+      check(index == visited and event == sample(u32(number_at(index))), "a walk is in order")
+      check(@list.get(index) == event, "each event reads back")
+      counts[event.kind()] += 1
+      visited += 1
+    })
+
+    check(visited == size, "a walk reaches the end")
+    for kind, count in counts {
+      var walked = 0, previous = -1
+      @list.each_of(Kind(kind), (index, event) => {
+        check(index > previous and @list.get(index) == event, "a kind's walk is in order")
+        previous = index
+        walked += 1
+      })
+
+      check(walked == count and @list.count_of(Kind(kind)) == count, "the counts are right")
+    }
+  }
+}
+
+// Events of 64 bytes, which take the widest cells that there are.
+pub type WideLog { list: ByteList }
+
+fn wide(number: Int) -> [u8; 64] {
+  var payload = [u8.wrap(number); 64]
+  payload.store_le32(60, u32(number))
+  payload
+}
+
+pub WideLog is EventLog {
+  fn empty() -> WideLog {
+    layouts = [Layout { size: 64, count: 1000 }, Layout { size: 124, count: 1 }]
+    WideLog { list: ByteList(Plan(layouts, 2) catch _ { panic("it's a good plan") }) }
+  }
+
+  fn size(self) -> Size { @list.size }
+
+  fn push(edit self, number: Int) {
+    @list.push(0, wide(number)) catch _ { panic("it fits") }
+  }
+
+  fn insert(edit self, index: Int, number: Int) {
+    @list.insert(index, 0, wide(number)) catch _ { panic("it fits") }
+  }
+
+  fn remove(edit self, index: Int) { @list.remove(index) }
+
+  fn remove_range(edit self, start: Int, end: Int) { @list.remove_range(start, end) }
+
+  fn check_events(self, size: Int, number_at: fn(Int) -> Int) {
+    check(@list.size == size and @list.count_of(0) == size, "it has the right length and counts")
+    var visited = 0, walked = 0
+    @list.each((index, item) => {
+      check(index == visited and item.payload == wide(number_at(index)), "a walk is in order")
+      check(@list.get(index)?.payload == item.payload, "each event reads back")
+      visited += 1
+    })
+
+    @list.each_of(0, (index, payload) => {
+      check(index == walked and payload == wide(number_at(index)), "a kind's walk is in order")
+      walked += 1
+    })
+
+    check(visited == size and walked == size, "the walks reach the end")
+  }
+}
