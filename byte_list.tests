@@ -3,6 +3,7 @@ import sim
 import ./heap { bytes_in_lists }
 import ./page { spare_in_page }
 import ./plan { Layout }
+import ./work { steps_of }
 
 // Kinds 0 to 4. One has no payload, and two have the same size. Any later kinds repeat these sizes.
 const sizes: List<Size> = [3, 0, 40, 8, 3]
@@ -911,4 +912,60 @@ test "housekeeping works with no kinds, and with as many as there can be" {
     expect_same(list, model)
     expect_compact(list, model)
   }
+}
+
+// The tests of cost use pages of this size, so that they can try many lists.
+const cost_bits = 12
+const cost_page = 1 << cost_bits
+
+// A list whose values are all of one size, and whose other kind is larger.
+fn uniform_list(payload_size: Size, size: Int) -> ByteList {
+  layouts = [Layout { size: payload_size, count: 1000 }, Layout { size: 1000, count: 1 }]
+  var list = ByteList.with_pages(Plan(layouts, 2), cost_bits)
+  push_many(edit list, 0, size)
+  list
+}
+
+// The first turn isn't counted, since it may have to make room.
+fn steps_as_queue(edit list: ByteList, is_backward: Bool) -> Int {
+  payload = List.filled(list.plan.layouts[0].size, u8(1))
+  var steps = 0
+  for turn in 0..=100 {
+    taken = steps_of(() => if is_backward {
+      list.insert(0, 0, payload)
+      list.truncate(list.size - 1)
+    } else {
+      list.push(0, payload)
+      list.remove(0)
+    })
+
+    if turn > 0 { steps += taken }
+  }
+
+  steps
+}
+
+// How a list came to its length, which decides how much room its last page has.
+type Past = grown | cut_short | cleared_out | replanned
+
+test "a queue is never much slower than a longer one" (past: Past, is_backward: Bool, seed: u32) {
+  var rng = random.new(seed)
+  payload_size = edge_sizes[rng.below(10)]
+  in_last_page = if rng.below(2) == 0 {
+    rng.below(cost_page)
+  } else {
+    (1 << rng.below(cost_bits + 1)) - rng.below(2)
+  }
+
+  size = rng.below(2) * cost_page + in_last_page
+  var list = uniform_list(payload_size, size + if past is :grown | :replanned { 0 } else { 3000 })
+  match past {
+    :grown => {}
+    :cut_short => list.truncate(size)
+    :cleared_out => { list.retain((index, _) => index >= 3000) }
+    :replanned => for groups in [1, 2] { list.replan(groups) }
+  }
+
+  var longer = uniform_list(payload_size, 2 * cost_page + cost_page / 2)
+  expect steps_as_queue(edit list, is_backward) <= 3 * steps_as_queue(edit longer, is_backward)
 }
