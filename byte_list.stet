@@ -379,9 +379,9 @@ internal inline fn ByteList.read<R>(self, sizes: [Size], index: Int, f: fn(Kind,
     result is none
   }
 
+  if not (0 <= index < @size) { return none }
   proof index_is_in_a_page(self, index)
-  page = try @pages.get(index >> @page_bits)
-  page.read(Kinds(@plan, sizes), index, f)
+  @pages[@page_of(index)].read(Kinds(@plan, sizes), index, f)
 }
 
 // These two are proved to visit each value that they should, once and in order (see visits.stet).

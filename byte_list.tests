@@ -969,3 +969,19 @@ test "a queue is never much slower than a longer one" (past: Past, is_backward: 
   var longer = uniform_list(payload_size, 2 * cost_page + cost_page / 2)
   expect steps_as_queue(edit list, is_backward) <= 3 * steps_as_queue(edit longer, is_backward)
 }
+
+// Each turn of these starts a page, and frees it again.
+test "a queue of whole pages isn't much slower than a longer one" {
+  is_backward = each(false, true)
+  var list = uniform_list(64, each(0, 1, 2) * cost_page)
+  var longer = uniform_list(64, 2 * cost_page + cost_page / 2)
+  expect steps_as_queue(edit list, is_backward) <= 3 * steps_as_queue(edit longer, is_backward)
+}
+
+// Its spots wrap around sooner than a full page's, and such a position would land on one in use.
+test "a position beyond a short page's room has no value" {
+  var list = two_kinds(8, 124)
+  push_many(edit list, 0, each(0, 65_536) + 64)
+  index = list.size + each(0, 1, 64, 65_536)
+  expect list.get(index) is none and list.read([], index, (kind, _) => kind) is none
+}

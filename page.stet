@@ -76,27 +76,21 @@ internal inline fn Page.payload(self, kinds: Kinds, spot: Spot, kind: Kind) -> [
   @slabs[kinds.plan.groups[kind]].payload(@locator(spot), size)
 }
 
-// Returns f of the kind and payload at a place, or none if the page doesn't reach that far. Reads
-// at random overlap their waits for memory, and the fewer instructions each takes, the more of them
-// do.
-internal inline fn Page.read<R>(self, kinds: Kinds, place: Int, f: fn(Kind, [u8]) -> R) -> R? {
+// Returns f of the kind and payload at a place. Reads at random overlap their waits for memory, and
+// the fewer instructions each takes, the more of them do.
+internal inline fn Page.read<R>(self, kinds: Kinds, place: Int, f: fn(Kind, [u8]) -> R) -> R {
   spec plan = kinds.plan
   spec at = place & (@ring.capacity() - 1)
-  proved require @is_sound(plan)
-  claim if at < @ring.size {
-    result is some(found) and is_read_from(found, @value_at(plan, at), f)
-  } else {
-    result is none
-  }
+  proved require @is_sound(plan), at < @ring.size
+  claim is_read_from(result, @value_at(plan, at), f)
 
   spot = @ring.spot(place)
-  proof if @uses(spot) { payload_is_there(self, plan, spot) }
+  proof payload_is_there(self, plan, spot)
   count = kinds.constant_sizes.size
   if @tags.is_common(spot) {
     return with_constant(@tags.common, count, kind => f(kind, @cell(spot, kinds.size_of(kind))))
   }
 
-  if @ring.place(spot) >= @ring.size { return none }
   @cells.prefetch(spot * @width)
   other = @tags.other_kind(kinds.tag_bits(), spot)
   with_constant(other, count, kind => f(kind, @payload(kinds, spot, kind)))
@@ -128,7 +122,7 @@ internal fn Page.held_bytes(self, plan: Plan) -> Size {
 internal inline fn Page.push<C: Content>(edit self, kinds: Kinds, kind: Kind, content: C) {
   spec plan = kinds.plan
   proved require @is_sound(plan), @ring.size < @ring.room, kind < plan.layouts.size
-  claim @is_sound(plan) and @ring.is_turned_like(old @ring) and @ring.room == old @ring.room
+  claim @is_sound(plan) and @ring.is_turned_like(old @ring)
   claim @ring.size == old @ring.size + 1
   claim @value_at(plan, old @ring.size) == stored(plan, kind, content)
   claim every place in 0..old @ring.size {
@@ -435,13 +429,17 @@ fn Page.shift(edit self, kinds: Kinds, shift: Shift) {
   }
 }
 
-// The review comes first, so that cells of the wrong width aren't multiplied.
+// The review comes first, so that cells of the wrong width aren't multiplied. If the ring has
+// turned, the new room would fall among its values, so they're copied.
 fn Page.grow(edit self, plan: Plan) {
   proved require @is_sound(plan), @ring.size < @ring.capacity()
-  claim @is_sound(plan) and @keeps_values_of(old self, plan, no_gap)
-  claim @ring.is_turned_like(old @ring) and @ring.size == old @ring.size and @ring.size < @ring.room
+  claim @is_sound(plan) and @has_values_of(old self, plan) and @ring.size < @ring.room
 
   @review(plan)
+  if @ring.has_turned() {
+    return @repack(plan, @shape(), @ring.sized_for(@ring.size + 1, @growth))
+  }
+
   spec before = self
   @ring.grow(@growth)
   @tags.grow(Kinds(plan).tag_bits(), @ring.room)
@@ -524,7 +522,7 @@ fn Page.repack(edit self, plan: Plan, shape: Shape, ring: Ring) {
     ring.room >= max(@ring.size, 1),
     ring.capacity() == @ring.capacity()
   claim @is_sound(plan) and @has_values_of(old self, plan)
-  claim @ring.is_turned_like(ring) and @ring.room == ring.room
+  claim @ring.is_turned_like(ring)
   claim if ring.is_turned_like(old @ring) { @keeps_values_of(old self, plan, no_gap) }
 
   self = @copied_to(plan, Page.with_room(plan, shape, ring, @kind_counts(plan), @growth), plan)
@@ -567,7 +565,7 @@ fn Page.copied_to(self, plan: Plan, take empty: Page, new_plan: Plan) -> Page {
   proved require @is_sound(plan), empty.is_sound(new_plan), new_plan.has_kinds_of(plan)
   proved require ring.size == 0, ring.room >= @ring.size, ring.capacity() == @ring.capacity()
   claim result.is_sound(new_plan) and result.reads_like(new_plan, self, plan)
-  claim result.ring.is_turned_like(ring) and result.ring.room == ring.room
+  claim result.ring.is_turned_like(ring)
 
   var packed = empty
   kinds = Kinds(plan)

@@ -4,19 +4,19 @@
 
 pub type Spot = Int where 0 <= it < 1 << 16
 
-// A ring has 1 << page_bits spots. Only tests use less than the most that a Spot allows.
+// A ring can grow to 1 << page_bits spots. Only tests use less than the most that a Spot allows.
 pub type PageBits = Int where 0 <= it <= 16
 
 // A count of spots.
 pub type Span = Int where 0 <= it <= 1 << 16
 
 // What a ring's room is multiplied by when it runs out.
-pub type Growth = Int where 2 <= it <= 16
+pub type Growth = Int where 2 <= it <= 16 and it & (it - 1) == 0
 
 // What a page starts with room for.
 const first_room = 64
 
-// Until there's room for every spot, the ring doesn't turn, so the values stay inside the room.
+// The spots wrap around at the end of the room that it has so far, so it can turn at any size.
 pub type Ring {
   pub readonly size: Span = 0,
   pub readonly room: Span,
@@ -24,8 +24,8 @@ pub type Ring {
   last_spot: Spot,
 }
   claim @last_spot & (@last_spot + 1) == 0  // The capacity is a power of two.
-  claim @size <= @room <= @last_spot + 1 and @start <= @last_spot
-  claim @start == 0 or @room == @last_spot + 1
+  claim @room & (@room - 1) == 0            // So is the room.
+  claim @size <= @room <= @last_spot + 1 and @start < @room
   claim @room % first_room == 0 or @room == @last_spot + 1 < first_room
 
 // The values at count places, starting at from, have to move one place, to start at to.
@@ -47,7 +47,7 @@ internal fn Ring.new(bits: PageBits) -> Ring {
 
 // The same ring with no values, so that pushing gives each place the spot that it has now.
 internal fn Ring.emptied(self) -> Ring {
-  claim result.size == 0 and result.room == @room and result.is_turned_like(self)
+  claim result.size == 0 and result.is_turned_like(self)
 
   Ring { ..self, size: 0 }
 }
@@ -71,27 +71,29 @@ internal fn Ring.capacity(self) -> Span { @last_spot + 1 }
 
 internal fn Ring.is_full(self) -> Bool { @size == @capacity() }
 
+internal fn Ring.has_turned(self) -> Bool { @start != 0 }
+
 // Whether a value can be added and still leave room.
 internal inline fn Ring.has_spare_room(self) -> Bool { @size + 1 < @room }
 
-// A place wraps around too, so a position in the whole sequence can stand for its place.
+// A place wraps around too, so a value's position in the whole sequence can stand for its place.
 internal inline fn Ring.spot(self, place: Int) -> Spot {
-  claim if -1 <= place <= @capacity() { result == @spot_at(place) }
-  claim result == @spot_at(place & (@capacity() - 1))
+  claim if -1 <= place <= @room { result == @spot_at(place) }
+  claim if place & (@capacity() - 1) < @room { result == @spot_at(place & (@capacity() - 1)) }
 
   @wrap(place +% @start)
 }
 
 internal inline fn Ring.place(self, spot: Spot) -> Span {
-  claim if spot < @capacity() { result == @place_of(spot) }
+  claim if spot < @room { result == @place_of(spot) }
 
   @wrap(spot - @start)
 }
 
 internal inline fn Ring.wrap(self, spot: Int) -> Spot {
-  claim if -@capacity() <= spot < 2 * @capacity() { result == wrapped(spot, @capacity()) }
+  claim if -@room <= spot < 2 * @room { result == wrapped(spot, @room) }
 
-  spot & @last_spot
+  spot & (@room - 1)
 }
 
 // The spots that are in use, in order. The second stretch is empty unless they wrap around.
@@ -102,15 +104,17 @@ internal fn Ring.stretches(self) -> [Stretch; 2] {
   claim @has_stretch(result[0]) and @has_stretch(result[1])
 
   start = @start
-  end = min(start + @size, @capacity())
+  end = min(start + @size, @room)
   [
     Stretch { start, end, offset: -start },
     Stretch { start: 0, end: start + @size - end, offset: end - start },
   ]
 }
 
+// Each place keeps its spot, which it couldn't if the spots wrapped around.
 internal fn Ring.grow(edit self, factor: Growth) {
-  claim @is_turned_like(old self) and @size == old @size
+  proved require not @has_turned()
+  claim not @has_turned() and @size == old @size and @capacity() == (old self).capacity()
   claim @room >= min(2 * old @room, @capacity())
 
   @room = min(@room * factor, @capacity())
@@ -119,7 +123,7 @@ internal fn Ring.grow(edit self, factor: Growth) {
 // Adds a place at the end, and returns its spot.
 internal inline fn Ring.push(edit self) -> Spot {
   proved require @size < @room
-  claim @is_turned_like(old self) and @room == old @room
+  claim @is_turned_like(old self)
   claim @size == old @size + 1 and result == @spot_at(old @size)
 
   @size += 1
@@ -127,14 +131,14 @@ internal inline fn Ring.push(edit self) -> Spot {
 }
 
 // Adds a place, and says which values have to make way for it. Those are the ones on its shorter
-// side, if the ring can turn.
+// side.
 internal fn Ring.open(edit self, place: Int) -> Shift {
   proved require 0 <= place <= @size < @room
   claim @was_opened(old self, place, result)
 
   after = @size - place
   @size += 1
-  if not @can_turn() or place >= after { return Shift { from: place, to: place + 1, count: after } }
+  if place >= after { return Shift { from: place, to: place + 1, count: after } }
 
   @start = @spot(-1)
   Shift { from: 1, to: 0, count: place }
@@ -147,17 +151,14 @@ internal fn Ring.close(edit self, place: Int) -> Shift {
 
   @size -= 1
   after = @size - place
-  if not @can_turn() or place >= after { return Shift { from: place + 1, to: place, count: after } }
+  if place >= after { return Shift { from: place + 1, to: place, count: after } }
 
   @start = @spot(1)
   Shift { from: -1, to: 0, count: place }
 }
 
 // How many values would have to move to close a place.
-internal fn Ring.closing_count(self, place: Int) -> Int {
-  after = @size - 1 - place
-  if @can_turn() { min(place, after) } else { after }
-}
+internal fn Ring.closing_count(self, place: Int) -> Int { min(place, @size - 1 - place) }
 
 // The next part of a shift that has this many values left to move. It doesn't wrap around, and it
 // starts from the end that the values move toward, so it overwrites none before it has moved.
@@ -176,26 +177,24 @@ internal inline fn Ring.next_move(self, shift: Shift, left: Int) -> Move {
   } else {
     from = @spot(shift.from + shift.count - left)
     to = @spot(shift.to + shift.count - left)
-    Move { from, to, count: min(left, @capacity() - max(from, to)) }
+    Move { from, to, count: min(left, @room - max(from, to)) }
   }
 }
 
-fn Ring.can_turn(self) -> Bool { @room == @capacity() }
-
 // The claims above are written in terms of these definitions, which are never compiled.
 
-internal spec fn Ring.spot_at(self, place: Int) -> Int { wrapped(place + @start, @last_spot + 1) }
+internal spec fn Ring.spot_at(self, place: Int) -> Int { wrapped(place + @start, @room) }
 
-internal spec fn Ring.place_of(self, spot: Int) -> Int { wrapped(spot - @start, @last_spot + 1) }
+internal spec fn Ring.place_of(self, spot: Int) -> Int { wrapped(spot - @start, @room) }
 
 // A number that's less than one turn outside the ring, brought back inside.
-spec fn wrapped(spot: Int, capacity: Int) -> Int {
-  if spot < 0 { spot + capacity } else if spot >= capacity { spot - capacity } else { spot }
+spec fn wrapped(spot: Int, room: Int) -> Int {
+  if spot < 0 { spot + room } else if spot >= room { spot - room } else { spot }
 }
 
 // Each place has the same spot in both rings.
 internal spec fn Ring.is_turned_like(self, other: Ring) -> Bool {
-  @start == other.start and @last_spot == other.last_spot
+  @start == other.start and @room == other.room and @last_spot == other.last_spot
 }
 
 // Either the values from this place on have to move up, or the ring has turned and those before it
@@ -210,11 +209,7 @@ internal spec fn Ring.was_opened(self, before: Ring, place: Int, shift: Shift) -
         and shift.to == place + 1
         and shift.count == before.size - place
     } else {
-      @start == before.spot_at(-1)
-        and shift.from == 1
-        and shift.to == 0
-        and shift.count == place
-        and @room == @capacity()
+      @start == before.spot_at(-1) and shift.from == 1 and shift.to == 0 and shift.count == place
     }
 }
 
@@ -230,11 +225,7 @@ internal spec fn Ring.was_closed(self, before: Ring, place: Int, shift: Shift) -
         and shift.to == place
         and shift.count == @size - place
     } else {
-      @start == before.spot_at(1)
-        and shift.from == -1
-        and shift.to == 0
-        and shift.count == place
-        and @room == @capacity()
+      @start == before.spot_at(1) and shift.from == -1 and shift.to == 0 and shift.count == place
     }
 }
 
@@ -244,15 +235,14 @@ internal spec fn Ring.can_shift(self, shift: Shift) -> Bool {
     and shift.to >= 0
     and shift.count >= 0
     and max(shift.from, shift.to) + shift.count <= @room
-    and (shift.from >= 0 or shift.count == 0 or @room == @capacity())
-    and shift.count < @capacity()
+    and shift.count < @room
 }
 
 // Where a shift takes the value in this spot.
 internal spec fn Ring.after_shift(self, shift: Shift, spot: Int) -> Int {
   opaque
 
-  offset = wrapped(spot - @spot_at(shift.from), @last_spot + 1)
+  offset = wrapped(spot - @spot_at(shift.from), @room)
   if offset < shift.count { @spot_at(shift.to + offset) } else { spot }
 }
 

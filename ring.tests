@@ -54,9 +54,9 @@ test "closing a place moves the values on its shorter side" {
   expect in_order(ring, spots) == model and shift.count == min(place, size - 1 - place)
 }
 
-test "a ring doesn't turn until it has room for every spot" {
+test "a ring turns inside the room that it has" {
   var ring = Ring(16)
-  for _ in 0..10 { _ = ring.open(0) }
-  _ = ring.close(0)
-  expect ring.spot(0) == 0
+  for _ in 0..10 { expect ring.open(0).count == 0 }
+  expect ring.close(0).count == 0
+  expect ring.room == 64 and ring.spot(0) == 56 and ring.spot(8) == 0
 }

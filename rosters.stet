@@ -59,7 +59,7 @@ internal fn Rosters.start(edit self, kind: Kind, take roster: Roster) {
 // Lists a new value of a kind that has a roster, or drops the roster if it would be too long.
 internal fn Rosters.add(edit self, ring: Ring, kind_count: Size, kind: Kind, entry: Entry) {
   spec before = (old self).entries(kind)
-  proved require is_in_order(before, ring), entry.spot < ring.capacity()
+  proved require is_in_order(before, ring), entry.spot < ring.room
   proved require locator_in(before, entry.spot) == unlisted
   claim @keeps_others_of(old self, kind)
   claim if @lists(kind) {
@@ -130,7 +130,7 @@ internal fn Rosters.shift(edit self, ring: Ring, shift: Shift) {
 }
 
 fn position_in(roster: [Entry], ring: Ring, spot: Spot) -> Int {
-  proved require is_in_order(roster, ring), spot < ring.capacity()
+  proved require is_in_order(roster, ring), spot < ring.room
   claim 0 <= result <= roster.size
   claim every at, entry in roster {
     (at < result) == (ring.place_of(entry.spot) < ring.place_of(spot))
@@ -157,7 +157,7 @@ internal spec fn Rosters.keeps_others_of(self, before: Rosters, kind: Kind) -> B
 
 internal spec fn is_in_order(roster: [Entry], ring: Ring) -> Bool {
   every j in 0..roster.size {
-    roster[j].spot < ring.capacity() and every i in 0..j {
+    roster[j].spot < ring.room and every i in 0..j {
       ring.place_of(roster[i].spot) < ring.place_of(roster[j].spot)
     }
   }
@@ -188,5 +188,5 @@ internal spec fn follows(after: [Entry], before: [Entry], ring: Ring, shift: Shi
 
 spec fn entry_follows(after: Entry, before: Entry, ring: Ring, shift: Shift) -> Bool {
   after.locator == before.locator
-    and (before.spot >= ring.capacity() or after.spot == ring.after_shift(shift, before.spot))
+    and (before.spot >= ring.room or after.spot == ring.after_shift(shift, before.spot))
 }

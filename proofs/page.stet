@@ -27,7 +27,7 @@ spec fn Page.has_shape(self, plan: Plan) -> Bool {
 
 // Each value has a known kind, and a spot has a flag just when it holds the common one.
 spec fn Page.has_tags(self, plan: Plan, gap: Int) -> Bool {
-  every spot in 0..@ring.capacity() {
+  every spot in 0..@ring.room {
     if @holds(spot, gap) {
       @tag(plan, spot) != @tags.common and @kind_in(plan, spot) < plan.layouts.size
     } else {
@@ -127,7 +127,7 @@ spec fn Page.is_roster(self, plan: Plan, gap: Int, kind: Kind, roster: [Entry]) 
 }
 
 spec fn Page.uses(self, spot: Int) -> Bool {
-  0 <= spot < @ring.capacity() and @ring.place_of(spot) < @ring.size
+  0 <= spot < @ring.room and @ring.place_of(spot) < @ring.size
 }
 
 spec fn Page.holds(self, spot: Int, gap: Int) -> Bool { spot != gap and @uses(spot) }
@@ -251,9 +251,7 @@ proof fn pushing_opens_a_gap(before: Page, after: Page, plan: Plan) {
   spec gap = before.ring.spot_at(before.ring.size)
 
   require before.is_sound(plan), identical(after, Page { ..before, ring: after.ring })
-  require after.ring.is_turned_like(before.ring),
-    after.ring.room == before.ring.room,
-    after.ring.size == before.ring.size + 1
+  require after.ring.is_turned_like(before.ring), after.ring.size == before.ring.size + 1
 
   claim after.is_sound_but_for(plan, gap)
 
@@ -338,7 +336,7 @@ spec fn Page.has_copy(self, plan: Plan, spot: Int, before: Page, source: Int) ->
 spec fn Page.can_shift(self, plan: Plan, shift: Shift) -> Bool {
   @ring.can_shift(shift)
     and @tag(plan, @ring.spot_at(shift.entered())) != flagged
-    and every spot in 0..@ring.capacity() {
+    and every spot in 0..@ring.room {
       @ring.after_shift(shift, spot) == spot
         or (@tag(plan, spot) != @tags.common and @kind_in(plan, spot) != no_common)
     }
@@ -350,7 +348,7 @@ spec fn Page.has_shifted(self, before: Page, plan: Plan, shift: Shift) -> Bool {
     and @tags.is_like(before.tags)
     and @cells.size == before.cells.size
     and @tag(plan, @ring.spot_at(shift.vacated())) != flagged
-    and every spot in 0..@ring.capacity() {
+    and every spot in 0..@ring.room {
       spot == @ring.spot_at(shift.vacated())
         or @has_copy(plan, spot, before, @ring.before_shift(shift, spot))
     }
@@ -507,7 +505,7 @@ proof fn values_were_carried(
   require identical(after.slabs, before.slabs),
     after.width == before.width,
     after.tags.common == before.tags.common
-  require after.ring.capacity() == before.ring.capacity()
+  require after.ring.room == before.ring.room
   require every spot: Int {
     if after.holds(spot, new_gap) {
       after.has_copy(plan, spot, before, after.ring.before_shift(shift, spot))
