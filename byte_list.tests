@@ -985,3 +985,29 @@ test "a position beyond a short page's room has no value" {
   index = list.size + each(0, 1, 64, 65_536)
   expect list.get(index) is none and list.read([], index, (kind, _) => kind) is none
 }
+
+// A position that's anywhere, or near either end of a page.
+fn position_below(edit rng: random.Rng, end: Int) -> Int {
+  if rng.below(3) == 0 { return rng.below(end) }
+  edge = rng.below(end.ceil_div(cost_page) + 1) * cost_page
+  distance = rng.below(1 << rng.below(cost_bits))
+  (if rng.below(2) == 0 { edge + distance } else { edge - distance }).floor_mod(end)
+}
+
+test "a range is never much slower than a loop in either order, or than a test" (seed: u32) {
+  set_time_limit(120s)
+  var rng = random.new(seed)
+  var list = uniform_list(edge_sizes[rng.below(10)], 2 + rng.below(cost_page << rng.below(4)))
+  for _ in 0..rng.below(2) * list.size / 100 { list.set(rng.below(list.size), 1, [u8(2); 1000]) }
+  start = position_below(edit rng, list.size)
+  end = start + 1 + rng.below(min((2 * cost_page) >> rng.below(8), list.size - start))
+
+  var forward = copy list, backward = copy list, tested = copy list
+  quickest = [
+    steps_of(() => for _ in start..end { forward.remove(start) }),
+    steps_of(() => for index in reverse start..end { backward.remove(index) }),
+    steps_of(() => { tested.retain((index, _) => not (start <= index < end)) }),
+  ].min() else panic("there are three")
+
+  expect steps_of(() => list.remove_range(start, end)) <= 3 * quickest
+}
