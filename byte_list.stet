@@ -226,10 +226,7 @@ pub fn ByteList.remove_range(edit self, start: Int, end: Int) {
 
   if start == end { return }
   if end == @size { return @truncate(start) }
-  if @is_short_range(start, end) {
-    for index in reverse start..end { @remove_value(index) }
-    return @trim()
-  }
+  if @is_short_range(start, end) { return @close_range(start, end) }
 
   var marks = Marks(end)
   for index in start..end {
@@ -610,21 +607,52 @@ fn ByteList.remove_value(edit self, index: Size) {
   if empties_a_page { @pages.pop() }
 }
 
-// Whether removing a range's values one by one is quicker than copying the pages from its start on.
-// The times are rough, and in nanoseconds. A removal shifts some cells, and then each page hands a
-// value on, which takes about three times as long as copying one.
+// Removes a range that's no longer than a page, in place. Each page in turn loses its part of the
+// range, and then refills the one before it.
+fn ByteList.close_range(edit self, start: Size, end: Size) {
+  proved require start < end <= @size, end - start <= 1 << @page_bits
+  claim @is_range_removed(old self, start, end)
+
+  first = @page_of(start)
+  for number in first..@pages.size {
+    base = number << @page_bits
+    if base < end {
+      edit page = @pages[number]
+      page.remove_range(Kinds(@plan), max(start - base, 0), min(end - base, page.ring.size))
+    }
+
+    if number > first { @pages[number].refill(Kinds(@plan), edit @pages[number - 1]) }
+  }
+
+  @size -= end - start
+  @pages.truncate(@size.ceil_div(@page_size()))
+  @trim()
+}
+
+// Whether closing a range in place is quicker than copying the pages from its start on. The times
+// are rough, and in nanoseconds. Each removal shifts the cells on one side of the range, and then
+// each later page hands a value on.
 fn ByteList.is_short_range(self, start: Size, end: Size) -> Bool {
   proved require start < end < @size
+  claim if result { end - start <= 1 << @page_bits }
+
+  count = end - start
+  if count > @page_size() { return false }
 
   // For so few, working it out would take a fair share of the time.
-  if end - start <= 16 { return true }
+  if count <= 16 { return true }
 
   first = @page_of(start)
   page = @pages[first]
-  shifted_bytes = page.ring.closing_count(@place_in_page(start)) * page.shape().width
-  copying_time = @pages[first..].sum(later => 16 * later.ring.size + later.held_bytes(@plan) / 2)
-  removal_time = 32 + shifted_bytes / 64 + 3 * copying_time / @page_size()
-  end - start <= copying_time / removal_time
+  place = @place_in_page(start)
+  shifted = min(place, max(page.ring.size - place - count, 0))
+  handed = @pages[first + 1..].sum(later => min(count, later.ring.size))
+  values = @size - (first << @page_bits)
+  value_bytes = @pages[first..].sum(later => later.held_bytes(@plan)) / values
+  shift_time = if shifted == 0 { 0 } else { 24 + shifted * (page.shape().width + 2) / 48 }
+  handing_time = handed * (32 + value_bytes / 8)
+  copying_time = 4 * count + (values - count) * (10 + value_bytes / 4)
+  count * (8 + shift_time) + handing_time <= copying_time
 }
 
 inline fn ByteList.trim(edit self) {

@@ -222,6 +222,22 @@ internal fn Page.remove(edit self, kinds: Kinds, place: Int) {
   @close_gap(kinds, place)
 }
 
+// Removes the places from start up to end. It takes each from the end of the range that has fewer
+// values beyond it, since those have to shift every time.
+internal fn Page.remove_range(edit self, kinds: Kinds, start: Int, end: Int) {
+  spec plan = kinds.plan
+  proved require @is_sound(plan), 0 <= start <= end <= @ring.size
+  claim @is_sound(plan) and @has_removed(old self, plan, start, end - start)
+
+  is_near_front = start <= @ring.size - end
+  for done in 0..end - start {
+    invariant @is_sound(plan)
+      and @has_removed(old self, plan, if is_near_front { start } else { end - done }, done)
+
+    @remove(kinds, if is_near_front { start } else { end - 1 - done })
+  }
+}
+
 // Frees what the values that were removed have left behind, if that's enough to matter.
 internal inline fn Page.trim(edit self, plan: Plan) {
   proved require @is_sound(plan)
@@ -298,6 +314,29 @@ internal fn Page.hand_over(
   other_spot = other.insert(kinds, other_place, kind)
   other.write(kinds, other_spot, kind, Copied { source: @payload(kinds, spot, kind) })
   @remove(kinds, place)
+}
+
+// Moves its first values to the end of the page before it, until that's full or this is empty.
+internal fn Page.refill(edit self, kinds: Kinds, edit earlier: Page) {
+  spec plan = kinds.plan
+  proved require @is_sound(plan), earlier.is_sound(plan)
+  proved require earlier.ring.room == earlier.ring.capacity()
+  claim @is_sound(plan) and earlier.is_sound(plan) and (earlier.ring.is_full() or @ring.size == 0)
+  claim @has_refilled(old self, plan, earlier, old earlier)
+
+  while @ring.size > 0 and not earlier.ring.is_full() {
+    invariant @is_sound(plan) and earlier.is_sound(plan)
+    invariant earlier.ring.room == earlier.ring.capacity()
+    invariant @has_refilled(old self, plan, earlier, old earlier)
+    decreases @ring.size
+
+    spot = @ring.spot(0)
+    kind = @kind(kinds, spot)
+    earlier.push(kinds, kind, Copied { source: @payload(kinds, spot, kind) })
+    @remove(kinds, 0)
+  }
+
+  if earlier.ring.is_full() { earlier.settle(kinds.plan) }
 }
 
 // The first size bytes of a cell.
@@ -630,6 +669,37 @@ internal spec fn Page.has_inserted(
         before.value_at(plan, if at < place { at } else { at - 1 })
       }
   }
+}
+
+// It has the other's values, apart from count of them from start on.
+internal spec fn Page.has_removed(self, before: Page, plan: Plan, start: Int, count: Int) -> Bool {
+  @ring.capacity() == before.ring.capacity()
+    and @ring.size == before.ring.size - count
+    and every at in 0..@ring.size {
+      @value_at(plan, at) == before.value_at(plan, if at < start { at } else { at + count })
+    }
+}
+
+// It has lost its first values, and the earlier page has gained them after its own.
+internal spec fn Page.has_refilled(
+  self,
+  before: Page,
+  plan: Plan,
+  earlier: Page,
+  earlier_before: Page,
+) -> Bool {
+  kept = earlier_before.ring.size
+  earlier.ring.size >= kept
+    and @has_removed(before, plan, 0, earlier.ring.size - kept)
+    and earlier.ring.capacity() == earlier_before.ring.capacity()
+    and every at in 0..earlier.ring.size {
+      earlier.value_at(plan, at)
+        == if at < kept {
+          earlier_before.value_at(plan, at)
+        } else {
+          before.value_at(plan, at - kept)
+        }
+    }
 }
 
 // The value that an edit stores.

@@ -157,9 +157,6 @@ internal fn Ring.close(edit self, place: Int) -> Shift {
   Shift { from: -1, to: 0, count: place }
 }
 
-// How many values would have to move to close a place.
-internal fn Ring.closing_count(self, place: Int) -> Int { min(place, @size - 1 - place) }
-
 // The next part of a shift that has this many values left to move. It doesn't wrap around, and it
 // starts from the end that the values move toward, so it overwrites none before it has moved.
 internal inline fn Ring.next_move(self, shift: Shift, left: Int) -> Move {

@@ -109,18 +109,15 @@ pub WideLog is EventLog {
 
   fn check_events(self, size: Int, number_at: fn(Int) -> Int) {
     check(@list.size == size and @list.count_of(0) == size, "it has the right length and counts")
-    var visited = 0, walked = 0
-    @list.each((index, item) => {
-      check(index == visited and item.payload == wide(number_at(index)), "a walk is in order")
-      check(@list.get(index)?.payload == item.payload, "each event reads back")
-      visited += 1
-    })
+    for index in 0..size {
+      check(@list.get(index)?.payload == wide(number_at(index)), "each event reads back")
+    }
 
-    @list.each_of(0, (index, payload) => {
-      check(index == walked and payload == wide(number_at(index)), "a kind's walk is in order")
-      walked += 1
-    })
-
-    check(visited == size and walked == size, "the walks reach the end")
+    // These walks are proved not to panic, so their closures only take notes.
+    var visited = List<(Int, u32?)>(), walked = List<(Int, u32?)>()
+    @list.each((index, item) => visited.push((index, item.payload.le32(60))))
+    @list.each_of(0, (index, payload) => walked.push((index, payload.le32(60))))
+    expected = List.filled_by(size, index => (index, some(u32(number_at(index)))))
+    check(visited == expected and walked == expected, "the walks give every event in order")
   }
 }
