@@ -1011,3 +1011,66 @@ test "a range is never much slower than a loop in either order, or than a test" 
 
   expect steps_of(() => list.remove_range(start, end)) <= 3 * quickest
 }
+
+// One value goes through these kinds, by changes or else by removals and inserts. The first rounds
+// aren't counted, since each may repack the page once.
+fn steps_to_cycle(edit list: ByteList, index: Int, kinds: [Kind], is_changed: Bool) -> Int {
+  payloads = list.plan.layouts.map(layout => List.filled(layout.size, u8(3)))
+  var steps = 0
+  for round in 0..5 {
+    taken = steps_of(
+      () => for kind in kinds {
+        if is_changed {
+          list.set(index, kind, payloads[kind])
+        } else {
+          list.remove(index)
+          list.insert(index, kind, payloads[kind])
+        }
+      }
+    )
+
+    if round >= 2 { steps += taken }
+  }
+
+  expect list.get(index)?.payload == payloads[kinds[kinds.size - 1]]
+  steps
+}
+
+// Kind 0 is small, and the others are large.
+const cycles: List<List<Kind>> = [
+  [1, 1],
+  [1, 0],
+  [1, 2],
+  [3, 2],
+  [1, 2, 3],
+  [2, 0, 3],
+  [3, 1, 3, 2],
+]
+
+test "one large value comes and goes cheaply, whatever else its page holds" (seed: u32) {
+  set_time_limit(120s)
+  var rng = random.new(seed)
+  large = 2000 << rng.below(6)
+  layouts = List.filled_by(4, kind => if kind == 0 {
+    Layout { size: rng.below(13), count: 1000 }
+  } else {
+    Layout { size: large + rng.below(large / 4), count: 1 }
+  })
+
+  var list = ByteList.with_pages(Plan(layouts, 4), cost_bits)
+  push_many(edit list, 0, cost_page / 2 + rng.below(cost_page))
+  index = rng.below(list.size >> rng.below(8))
+  kinds = cycles[each(0..cycles.size)]
+  is_changed = each(true, false)
+  steps_alone = steps_to_cycle(edit list, index, kinds, is_changed)
+
+  // The others arrive one by one. Some go again, and leave their slots vacant.
+  for _ in 0..6 {
+    other = rng.below(list.size)
+    for kind in [Kind(1 + rng.below(3)), 0].first_items(if rng.below(4) == 0 { 2 } else { 1 }) {
+      list.set(other, kind, List.filled(layouts[kind].size, u8(2)))
+    }
+
+    expect steps_to_cycle(edit list, index, kinds, is_changed) <= 10 * steps_alone
+  }
+}
