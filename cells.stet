@@ -29,6 +29,16 @@ internal fn best_shape(plan: Plan, counts: [Size]) -> Shape {
   Shape { width, common }
 }
 
+// The best shape for some values, and the bytes that they'd take in its cells and slabs.
+pub data Needs { shape: Shape, bytes: Int }
+
+internal fn needs_of(plan: Plan, counts: [Size]) -> Needs {
+  claim result.shape.suits(plan)
+
+  shape = best_shape(plan, counts)
+  Needs { shape, bytes: bytes_needed(plan, counts, shape.width) }
+}
+
 // The width that holds the values in the fewest bytes.
 fn best_width(plan: Plan, counts: [Size]) -> Width {
   var best: Width = locator_size, most_saved = bytes_saved(plan, counts, locator_size)
@@ -42,7 +52,7 @@ fn best_width(plan: Plan, counts: [Size]) -> Width {
 }
 
 // The bytes that these values take in cells and slabs, with no slot vacant.
-internal fn bytes_needed(plan: Plan, counts: [Size], width: Width) -> Int {
+fn bytes_needed(plan: Plan, counts: [Size], width: Width) -> Int {
   var needed = 0
   for kind, count in counts {
     needed += count * (width + if fits(plan, kind, width) { 0 } else { slot_size(plan, kind) })

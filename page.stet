@@ -4,7 +4,7 @@
 part walks, proofs/page, proofs/walks
 
 import masks
-import ./cells { Shape, Width, best_shape, bytes_needed, fits }
+import ./cells { Needs, Shape, Width, best_shape, fits, needs_of }
 import ./chunks {
   chunk_at, chunks_are_apart, chunks_are_kept, chunks_were_copied, one_chunk_was_written,
 }
@@ -145,7 +145,8 @@ internal inline fn Page.set<C: Content>(
   spec plan = kinds.plan
   spec changed = place & (old @ring.capacity() - 1)
   proved require @is_sound(plan), changed < @ring.size, kind < plan.layouts.size
-  claim @is_sound(plan) and @ring == old @ring
+  claim @is_sound(plan) and @ring.size == old @ring.size
+  claim @ring.capacity() == old @ring.capacity()
   claim every at in 0..@ring.size {
     @value_at(plan, at)
       == if at == changed { stored(plan, kind, content) } else { (old self).value_at(plan, at) }
@@ -159,8 +160,8 @@ internal inline fn Page.set<C: Content>(
 
   @vacate(kinds, spot)
   @occupy(kinds, spot, kind)
-  if @credit < 0 { @review(kinds.plan) }
-  @write(kinds, spot, kind, content)
+  new_spot = if @credit < 0 { @review_change(kinds.plan, spot) } else { spot }
+  @write(kinds, new_spot, kind, content)
 }
 
 // Overwrites the payload in a spot that already has this kind.
@@ -265,9 +266,8 @@ internal fn Page.replanned(self, plan: Plan, new_plan: Plan) -> Page {
 internal fn Page.extra_bytes(self, plan: Plan, new_plan: Plan) -> Int {
   proved require @is_sound(plan), new_plan.has_kinds_of(plan)
 
-  counts = @kind_counts(plan)
   held = @ring.size * @width + @slabs.sum(slab => slab.held_bytes())
-  bytes_needed(new_plan, counts, best_shape(new_plan, counts).width) - held
+  needs_of(new_plan, @kind_counts(plan)).bytes - held
 }
 
 // Makes room for the values that it's about to have, so that pushing them copies nothing again.
@@ -503,14 +503,10 @@ fn Page.review(edit self, plan: Plan) {
   proved require @is_sound(plan)
   claim @is_sound(plan) and @ring == old @ring and @keeps_values_of(old self, plan, no_gap)
 
-  counts = @kind_counts(plan)
-  best = best_shape(plan, counts)
-  needed = bytes_needed(plan, counts, best.width)
-  if @is_loose(needed) { @drop_last_slots(plan) }
-  is_outnumbered = @count_of(plan, best.common) > @count_of(plan, @tags.common) + @ring.size / 2
-  if @is_loose(needed) or is_outnumbered { @repack(plan, best, @ring.emptied()) }
+  needs = needs_of(plan, @kind_counts(plan))
+  if not @try_to_tighten(plan, needs) { @repack(plan, needs.shape, @ring.emptied()) }
 
-  @credit = needed / 16 + allowance(@ring)
+  @credit = needs.bytes / 16 + allowance(@ring)
   @is_settled = @ring.is_full()
   if @is_settled {
     spec before = self
@@ -518,6 +514,43 @@ fn Page.review(edit self, plan: Plan) {
     proof slabs_were_trimmed(before, self, plan)
     @list_rare_kinds(plan)
   }
+}
+
+// Reviews a page in which this value has changed kind, and returns the value's spot. Its payload
+// may then hold any bytes. A repack hands out slots in the values' order, so the value is left out
+// of one and added afterward. That gives it the last slot, which is cheap to free if it goes again.
+fn Page.review_change(edit self, plan: Plan, spot: Spot) -> Spot {
+  spec changed = (old @ring).place_of(spot)
+  proved require @is_sound(plan), @uses(spot)
+  claim @is_sound(plan) and @ring.size == old @ring.size
+  claim @ring.capacity() == old @ring.capacity()
+  claim result == @ring.spot_at(changed)
+    and @kind_in(plan, result) == (old self).kind_in(plan, spot)
+  claim every at in 0..@ring.size {
+    at == changed or @value_at(plan, at) == (old self).value_at(plan, at)
+  }
+
+  if @try_to_tighten(plan, needs_of(plan, @kind_counts(plan))) {
+    @review(plan)
+    return spot
+  }
+
+  kinds = Kinds(plan)
+  kind = @kind(kinds, spot)
+  place = @ring.place(spot)
+  @remove(kinds, place)
+  @review(plan)
+  @insert(kinds, place, kind)
+}
+
+// Frees what it can without a repack, if it has to. Returns false if it still needs one.
+fn Page.try_to_tighten(edit self, plan: Plan, needs: Needs) -> Bool {
+  proved require @is_sound(plan), needs.shape.suits(plan)
+  claim @is_sound(plan) and @ring == old @ring and @keeps_values_of(old self, plan, no_gap)
+
+  if @is_loose(needs.bytes) { @drop_last_slots(plan) }
+  margin = @count_of(plan, needs.shape.common) - @count_of(plan, @tags.common)
+  not @is_loose(needs.bytes) and margin <= @ring.size / 2
 }
 
 fn Page.is_loose(self, needed: Int) -> Bool {
