@@ -1074,3 +1074,16 @@ test "one large value comes and goes cheaply, whatever else its page holds" (see
     expect steps_to_cycle(edit list, index, kinds, is_changed) <= 10 * steps_alone
   }
 }
+
+// These lengths are on each side of leaving the large values' page loose enough to repack. It's
+// either the last page, or is refilled with small values.
+test "a range doesn't repack a page where a loop wouldn't" {
+  var list = uniform_list(8, 0)
+  push_many(edit list, 1, cost_page)
+  push_many(edit list, 0, each(0, 2000))
+  count = each(0..40) * 25
+  start = each(0, cost_page - count)
+  var looped = copy list
+  loop_bytes = sim.bytes_allocated(() => for _ in 0..count { looped.remove(start) })
+  expect sim.bytes_allocated(() => list.remove_range(start, start + count)) <= loop_bytes + 50_000
+}
