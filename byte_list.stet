@@ -251,8 +251,7 @@ pub fn ByteList.truncate(edit self, size: Int) {
   @pages.truncate(page_count)
   @size = min(@size, @pages.size << @page_bits)
   proof whole_pages_were_dropped(old self, @pages, @size)
-  for index in reverse size..@size { @remove_value(index) }
-  @trim()
+  if size < @size { @close_range(size, @size) }
 }
 
 // Gives keep each value in order, with the position that it had when the call began. It then
@@ -582,7 +581,7 @@ fn ByteList.add_value(edit self, index: Size, kind: Kind) -> Spot {
   spot
 }
 
-// The list then has to be trimmed, which truncate does just once for all its removals.
+// The list then has to be trimmed.
 fn ByteList.remove_value(edit self, index: Size) {
   proved require index < @size
   claim @is_removed(old self, index)
@@ -621,12 +620,14 @@ fn ByteList.close_range(edit self, start: Size, end: Size) {
       page.remove_range(Kinds(@plan), max(start - base, 0), min(end - base, page.ring.size))
     }
 
-    if number > first { @pages[number].refill(Kinds(@plan), edit @pages[number - 1]) }
+    if number == first { continue }
+    @pages[number].refill(Kinds(@plan), edit @pages[number - 1])
+    @pages[number - 1].finish_range(@plan, end - start)
   }
 
   @size -= end - start
   @pages.truncate(@size.ceil_div(@page_size()))
-  @trim()
+  if edit @pages.last() is some(page) { page.finish_range(@plan, end - start) }
 }
 
 // Whether closing a range in place is quicker than copying the pages from its start on. The times

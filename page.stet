@@ -252,6 +252,26 @@ internal inline fn Page.trim(edit self, plan: Plan) {
   if is_oversized or @credit < 0 { @review(plan) }
 }
 
+// Settles or trims a page once it has closed up after a range of this length. Single removals are
+// only reviewed now and then, so they can leave a page looser than a review allows. A range mustn't
+// cost a repack where they wouldn't, so such a page's review waits for its next edit.
+internal fn Page.finish_range(edit self, plan: Plan, count: Int) {
+  proved require @is_sound(plan)
+  claim @is_sound(plan) and @has_values_of(old self, plan)
+
+  if count > block_size {
+    for edit slab in @slabs { slab.trim_vacant_list() }
+    proof slabs_were_trimmed(old self, self, plan)
+  }
+
+  if @credit < 0 {
+    needed = needs_of(plan, @kind_counts(plan)).bytes
+    if 0 < @excess(@spent_bytes(), needed) <= @grace(needed, @credit) { @credit = 0 }
+  }
+
+  if @ring.is_full() { @settle(plan) } else { @trim(plan) }
+}
+
 // The same values, in the slots of another plan for the same kinds.
 internal fn Page.replanned(self, plan: Plan, new_plan: Plan) -> Page {
   proved require @is_sound(plan), new_plan.has_kinds_of(plan)
@@ -316,7 +336,8 @@ internal fn Page.hand_over(
   @remove(kinds, place)
 }
 
-// Moves its first values to the end of the page before it, until that's full or this is empty.
+// Moves its first values to the end of the page before it, until that's full or this is empty. Like
+// remove_range, it frees no memory, so each page then has to be finished.
 internal fn Page.refill(edit self, kinds: Kinds, edit earlier: Page) {
   spec plan = kinds.plan
   proved require @is_sound(plan), earlier.is_sound(plan)
@@ -335,8 +356,6 @@ internal fn Page.refill(edit self, kinds: Kinds, edit earlier: Page) {
     earlier.push(kinds, kind, Copied { source: @payload(kinds, spot, kind) })
     @remove(kinds, 0)
   }
-
-  if earlier.ring.is_full() { earlier.settle(kinds.plan) }
 }
 
 // The first size bytes of a cell.
@@ -553,9 +572,19 @@ fn Page.try_to_tighten(edit self, plan: Plan, needs: Needs) -> Bool {
   not @is_loose(needs.bytes) and margin <= @ring.size / 2
 }
 
-fn Page.is_loose(self, needed: Int) -> Bool {
-  spent = @ring.size * @width + @slabs.sum(slab => slab.spent_bytes())
-  spent > needed + needed / 6 + allowance(@ring)
+fn Page.is_loose(self, needed: Int) -> Bool { @excess(@spent_bytes(), needed) > 0 }
+
+fn Page.spent_bytes(self) -> Int { @ring.size * @width + @slabs.sum(slab => slab.spent_bytes()) }
+
+// How much more is spent than a review allows.
+fn Page.excess(self, spent: Int, needed: Int) -> Int {
+  spent - (needed + needed / 6 + allowance(@ring))
+}
+
+// The most excess that single removals could have left, in taking the credit this far below 0. A
+// page then spends up to a quarter more than it needs.
+fn Page.grace(self, needed: Int, credit: Int) -> Int {
+  min(-2 * credit, needed / 12 + 2 * allowance(@ring))
 }
 
 // One vacant slot can be large enough to make a page loose. A value that keeps coming and going has

@@ -97,6 +97,13 @@ internal fn Slab.drop_last_slot(edit self) {
   @is_settled = true
 }
 
+// Frees the room that was left from giving back many slots before taking any again.
+internal fn Slab.trim_vacant_list(edit self) {
+  claim identical(self, old self)
+
+  @vacant.shrink_to_fit()
+}
+
 fn Slab.grow(edit self) {
   claim @slot_size == old @slot_size and @used == old @used and @vacant == old @vacant
   claim (old @bytes).is_prefix_of(@bytes) and @bytes.size >= old @bytes.size + @slot_size
