@@ -1,6 +1,6 @@
 import random
 import sim
-import ./heap { bytes_in_lists }
+import ./heap { bytes_in_lists, needs_at_most }
 import ./page { spare_in_page }
 import ./plan { Layout }
 import ./work { steps_of }
@@ -1086,4 +1086,58 @@ test "a range doesn't repack a page where a loop wouldn't" {
   var looped = copy list
   loop_bytes = sim.bytes_allocated(() => for _ in 0..count { looped.remove(start) })
   expect sim.bytes_allocated(() => list.remove_range(start, start + count)) <= loop_bytes + 50_000
+}
+
+// Two kinds that take turns, in runs of some length, for some number of values.
+data Stretch { kinds: [Kind; 2], run: Int, offset: Int, size: Int }
+
+fn list_in_runs(stretches: [Stretch]) -> ByteList {
+  layouts = [24, 32, 64, 70].map(size => Layout { size, count: 1 })
+  var list = ByteList.with_pages(Plan(layouts, 4) catch _ { panic("it's a good plan") }, 10)
+  payload = [u8(1); 70]
+  for stretch in stretches {
+    for at in 0..stretch.size {
+      kind = stretch.kinds[(at + stretch.offset) / stretch.run % 2]
+      list.push(kind, payload[..layouts[kind].size]) catch _ { panic("it fits") }
+    }
+  }
+
+  list
+}
+
+type Clearing = by_range | by_test | by_kind
+
+test "clearing out needs only a few pages more, whatever order the kinds come in" (
+  clearing: Clearing,
+  seed: u32,
+) {
+  set_time_limit(120s)
+  var rng = random.new(seed)
+  stretches = List.filled_by(2 + rng.below(2), _ => Stretch {
+    kinds: [Kind(rng.below(2)), Kind(1 + rng.below(3))],
+    run: [1024, 1024, 512, 1 + rng.below(3000)][rng.below(4)],
+    offset: rng.below(2) * rng.below(1024),
+    size: 1024 * (30 + rng.below(20)),
+  })
+
+  size = stretches.sum(stretch => stretch.size)
+  start = rng.below(2) * rng.below(2000)
+  end = start + 1 + rng.below(400 << rng.below(3))
+  kept = size - rng.below(size / 4)
+
+  // It's three of the largest pages, and a bit for each value.
+  extra = 3 * 1024 * 73 + size / 8
+  expect needs_at_most(
+    extra,
+    () => list_in_runs(stretches),
+    (edit list) => match clearing {
+      :by_range => list.remove_range(start, end)
+      :by_test => {
+        list.retain((index, _) => index < start or end <= index < kept)
+      }
+      :by_kind => {
+        list.retain_of(stretches[0].kinds[0], (index, _) => end <= index < kept)
+      }
+    },
+  )
 }
