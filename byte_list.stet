@@ -9,6 +9,7 @@ import ./content { Content, Copied, Value, is_read_from }
 import ./kinds { Kinds, are_constants_for }
 import ./marks { Marks, none_are_marked_before, range_is_marked, unmarked_keep_their_order }
 import ./page { Page, around, only_slots_matter, stored }
+import ./peaks { NewPage, pages_without, peak_in_closing, peak_in_copying }
 import ./plan { Kind, Plan, PlanError, waste }
 import ./ring { PageBits, Spot }
 import ./visits { Progress, Walk, any_kind, finish }
@@ -226,7 +227,7 @@ pub fn ByteList.remove_range(edit self, start: Int, end: Int) {
 
   if start == end { return }
   if end == @size { return @truncate(start) }
-  if @is_short_range(start, end) { return @close_range(start, end) }
+  if @is_short_range(start, end) { return @remove_short_range(start, end) }
 
   var marks = Marks(end)
   for index in start..end {
@@ -427,8 +428,8 @@ internal inline fn ByteList.walk_of<E>(
 }
 
 // Removes the marked values, and returns how many. It takes off the pages from the first mark's on,
-// and pushes their other values back. Each is freed once it's been read, so this needs about one
-// page more than the list does.
+// and pushes their other values back. Each is freed once it's been read, and it starts partway if
+// it has to (see peaks.stet), so this needs only a few pages more than the list does.
 internal fn ByteList.remove_marked(edit self, marks: Marks) -> ignorable Size {
   require marks.end <= @size
   claim terminates
@@ -439,36 +440,44 @@ internal fn ByteList.remove_marked(edit self, marks: Marks) -> ignorable Size {
   if marks.is_empty() { return 0 }
   size_before = @size
   first = @page_of(marks.first)
-  counts = @counts_without(marks, first)
-  taken = @pages.split_off(first)
-  @size = first << @page_bits
-  proof whole_pages_were_dropped(old self, @pages, @size)
-  for number, page in take taken {
-    invariant @is_without(old self, marks, min(start_of(first + number, @page_bits), size_before))
-
-    proof page_is_in_list(old self, first + number)
-    proof unmarked_keep_their_order(marks, start_of(first + number, @page_bits))
-    @push_unmarked(page, (first + number) << @page_bits, marks, counts)
+  new_pages = pages_without(@pages, @plan, @page_bits, marks, first)
+  var tail = ByteList.with_pages(@plan, @page_bits), cut = @size
+  if peak_in_copying(@pages, @plan, @page_bits, first, new_pages) is some(peak) {
+    cut = new_pages[peak].start
+    shared = @page_of(cut)
+    later = @split_at(shared)
+    tail.push_unmarked(later, shared << @page_bits, cut, size_before, marks, new_pages[peak..])
   }
 
+  start = first << @page_bits
+  earlier = @split_off(first)
+  @push_unmarked(earlier, start, start, cut, marks, new_pages)
+  @append(tail)
   size_before - @size
 }
 
-// The page's positions count from start. counts has what each page of the list will come to hold.
-fn ByteList.push_unmarked(edit self, page: Page, start: Size, marks: Marks, counts: [List<Size>]) {
-  proved require page.is_sound(@plan), @size == marks.kept_before(start)
-  claim @has_pushed_unmarked(old self, page, start, marks, page.ring.size)
-
-  for place in 0..page.ring.size {
-    invariant @has_pushed_unmarked(old self, page, start, marks, place)
-
-    proof unmarked_keep_their_order(marks, start + place)
-    if marks.has(start + place) { continue }
-    spot = page.ring.spot(place)
-    kind = page.kind(Kinds(@plan), spot)
-    index = @size
-    @push_content([], kind, Copied { source: page.payload(Kinds(@plan), spot, kind) })
-    if @place_in_page(index) == 0 { @reserve(counts[@page_of(index)]) }
+// Pushes the source's unmarked values from start up to end, where its positions count from base.
+// They begin a page, and will make the first of the new pages.
+fn ByteList.push_unmarked(
+  edit self,
+  take source: ByteList,
+  base: Size,
+  start: Size,
+  end: Size,
+  marks: Marks,
+  new_pages: [NewPage],
+) {
+  first_new = @pages.size
+  for number, page in take source.pages {
+    page_start = base + (number << @page_bits)
+    for place in max(start - page_start, 0)..min(end - page_start, page.ring.size) {
+      if marks.has(page_start + place) { continue }
+      spot = page.ring.spot(place)
+      kind = page.kind(Kinds(@plan), spot)
+      index = @size
+      @push_content([], kind, Copied { source: page.payload(Kinds(@plan), spot, kind) })
+      if @place_in_page(index) == 0 { @reserve(new_pages[@page_of(index) - first_new].counts) }
+    }
   }
 }
 
@@ -479,23 +488,29 @@ fn ByteList.reserve(edit self, counts: [Size]) {
   if edit @pages.last() is some(page) { page.reserve(@plan, counts) }
 }
 
-// For each page from first on, how many values of each kind it will have once the marked ones are
-// gone. The earlier pages get an empty list.
-fn ByteList.counts_without(self, marks: Marks, first: Size) -> List<List<Size>> {
-  proved require first <= @pages.size
+// Takes off the pages from this one on, and returns them as a list.
+fn ByteList.split_off(edit self, number: Size) -> ByteList {
+  start = number << @page_bits
+  size = @size - start
+  pages = @pages.split_off(number)
+  @size = start
+  ByteList { plan: @plan, size, pages, page_bits: @page_bits, first_shape: @first_shape }
+}
 
-  var counts = List.filled(first, List<Size>()), kept = first << @page_bits
-  for number in first..@pages.size {
-    page = @pages[number]
-    for place in 0..page.ring.size {
-      if marks.has((number << @page_bits) + place) { continue }
-      if @place_in_page(kept) == 0 { counts.push(List.filled(@plan.layouts.size, Size(0))) }
-      counts[@page_of(kept)][page.kind(Kinds(@plan), page.ring.spot(place))] += 1
-      kept += 1
-    }
-  }
+// The same, but it keeps a copy of that page, so that each list can take its own values from it.
+fn ByteList.split_at(edit self, number: Size) -> ByteList {
+  later = @split_off(number)
+  @size += later.pages[0].ring.size
+  @pages.push(later.pages[0])
+  later
+}
 
-  counts
+// Adds the other's pages after its own, which have to be full if there are any to add.
+fn ByteList.append(edit self, take other: ByteList) {
+  require other.is_empty() or @place_in_page(@size) == 0
+
+  @size += other.size
+  @pages.append(take other.pages)
 }
 
 // Each method that ends in _content takes a known kind.
@@ -604,6 +619,20 @@ fn ByteList.remove_value(edit self, index: Size) {
   proof removal_ends(old self, @pages, index)
   @size -= 1
   if empties_a_page { @pages.pop() }
+}
+
+// Closes a range, starting partway if it has to (see peaks.stet).
+fn ByteList.remove_short_range(edit self, start: Size, end: Size) {
+  proved require start < end <= @size, end - start <= 1 << @page_bits
+  claim @is_range_removed(old self, start, end)
+
+  after = @page_of(end - 1) + 1
+  peak = peak_in_closing(@pages[after..], @plan, end - start) else return @close_range(start, end)
+  var tail = @split_at(after + peak)
+  tail.close_range(0, end - start)
+  @close_range(start, end)
+  @truncate((after + peak) << @page_bits)
+  @append(tail)
 }
 
 // Removes a range that's no longer than a page, in place. Each page in turn loses its part of the

@@ -1141,3 +1141,33 @@ test "clearing out needs only a few pages more, whatever order the kinds come in
     },
   )
 }
+
+// Clearing out chooses where to start by these forecasts, so they have to follow what pages do.
+test "a full page's size after clearing out is foreseen" (seed: u32) {
+  var rng = random.new(seed)
+  stretches = List.filled_by(4, _ => Stretch {
+    kinds: [Kind(rng.below(4)), Kind(rng.below(4))],
+    run: 1 + rng.below(4 << rng.below(9)),
+    offset: 0,
+    size: 800 + rng.below(400),
+  })
+
+  before = list_in_runs(stretches)
+  plan = before.plan
+  count = 1 + rng.below(1024 >> rng.below(5))
+  page = before.pages[1]
+
+  var closed = copy before
+  closed.close_range(0, count)
+  lost = page.first_counts(plan, count)
+  gained = before.pages[2].first_counts(plan, count)
+  foreseen = page.held_bytes(plan) + page.extra_after_range(plan, lost, gained)
+
+  // This one leaves out the rosters.
+  expect (closed.pages[1].held_bytes(plan) - foreseen).abs() <= 1024 / 8
+
+  var copied = copy before
+  copied.retain((index, _) => index >= count)
+  counts = copied.pages[1].first_counts(plan, 1024)
+  expect copied.pages[1].held_bytes(plan) == page.packed_bytes(plan, counts)
+}

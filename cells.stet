@@ -52,16 +52,30 @@ fn best_width(plan: Plan, counts: [Size]) -> Width {
 }
 
 // The bytes that these values take in cells and slabs, with no slot vacant.
-fn bytes_needed(plan: Plan, counts: [Size], width: Width) -> Int {
+internal fn bytes_needed(plan: Plan, counts: [Size], width: Width) -> Int {
   var needed = 0
-  for kind, count in counts {
-    needed += count * (width + if fits(plan, kind, width) { 0 } else { slot_size(plan, kind) })
-  }
-
+  for kind, count in counts { needed += count * value_bytes(plan, kind, width) }
   needed
 }
 
-internal fn fits(plan: Plan, kind: Int, width: Width) -> Bool { plan.layouts[kind].size <= width }
+// A value's cell, and its slot in a slab if it has one.
+internal fn value_bytes(plan: Plan, kind: Int, width: Width) -> Int {
+  width + if fits(plan, kind, width) { 0 } else { slot_size(plan, kind) }
+}
+
+// How many of these values each group's slab has.
+internal fn counts_in_slabs(plan: Plan, counts: [Size], width: Width) -> List<Int> {
+  claim result.size == plan.slot_sizes.size
+
+  var in_slabs = List.filled(plan.slot_sizes.size, 0)
+  for kind, count in counts {
+    if not fits(plan, kind, width) { in_slabs[plan.groups[kind]] += count }
+  }
+
+  in_slabs
+}
+
+fn fits(plan: Plan, kind: Int, width: Width) -> Bool { plan.layouts[kind].size <= width }
 
 fn slot_size(plan: Plan, kind: Int) -> Size { plan.slot_sizes[plan.groups[kind]] }
 

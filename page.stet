@@ -4,7 +4,9 @@
 part walks, proofs/page, proofs/walks
 
 import masks
-import ./cells { Needs, Shape, Width, best_shape, fits, needs_of }
+import ./cells {
+  Needs, Shape, Width, best_shape, bytes_needed, counts_in_slabs, needs_of, value_bytes,
+}
 import ./chunks {
   chunk_at, chunks_are_apart, chunks_are_kept, chunks_were_copied, one_chunk_was_written,
 }
@@ -13,7 +15,7 @@ import ./kinds { Kinds, bits_of, with_constant }
 import ./plan { Kind, Plan }
 import ./ring { Growth, Move, PageBits, Ring, Shift, Spot, Stretch }
 import ./rosters {
-  Entry, Roster, Rosters, follows, is_in_order, locator_in, most_entries, unlisted,
+  Entry, Roster, Rosters, entry_size, follows, is_in_order, locator_in, most_entries, unlisted,
 }
 import ./slab { Locator, Slab, locator_size, taken_slot_is_there }
 import ./tags {
@@ -114,9 +116,12 @@ fn Page.kind_counts(self, plan: Plan) -> List<Size> {
 }
 
 internal fn Page.held_bytes(self, plan: Plan) -> Size {
-  tag_bytes = (@ring.size * (1 + Kinds(plan).tag_bits())).ceil_div(8)
-  tag_bytes + @ring.room * @width + @slabs.sum(slab => slab.held_bytes()) + @rosters.held_bytes()
+  tag_bytes(plan, @ring.size) + @ring.room * @width + @slab_bytes() + @rosters.held_bytes()
 }
+
+fn Page.slab_bytes(self) -> Size { @slabs.sum(slab => slab.held_bytes()) }
+
+fn tag_bytes(plan: Plan, count: Size) -> Size { (count * (1 + Kinds(plan).tag_bits())).ceil_div(8) }
 
 // The page has to have room, since this doesn't grow or settle it.
 internal inline fn Page.push<C: Content>(edit self, kinds: Kinds, kind: Kind, content: C) {
@@ -286,8 +291,61 @@ internal fn Page.replanned(self, plan: Plan, new_plan: Plan) -> Page {
 internal fn Page.extra_bytes(self, plan: Plan, new_plan: Plan) -> Int {
   proved require @is_sound(plan), new_plan.has_kinds_of(plan)
 
-  held = @ring.size * @width + @slabs.sum(slab => slab.held_bytes())
-  needs_of(new_plan, @kind_counts(plan)).bytes - held
+  needs_of(new_plan, @kind_counts(plan)).bytes - @ring.size * @width - @slab_bytes()
+}
+
+// What a full page like this one would hold, if it were made for this many values of each kind.
+internal fn Page.packed_bytes(self, plan: Plan, counts: [Size]) -> Int {
+  listed = counts.sum(count => if count <= most_entries(@ring, counts.size) { count } else { 0 })
+  tag_bytes(plan, counts.sum()) + needs_of(plan, counts).bytes + listed * entry_size
+}
+
+// How many of its first count values are of each kind.
+internal fn Page.first_counts(self, plan: Plan, count: Size) -> List<Size> {
+  proved require @is_sound(plan)
+
+  var counts = List.filled(@counts.size, Size(0))
+  for place in 0..min(count, @ring.size) { counts[@kind(Kinds(plan), @ring.spot(place))] += 1 }
+  counts
+}
+
+// Whether removing its first count values would use up its credit.
+internal fn Page.is_due_without_first(self, plan: Plan, count: Size) -> Bool {
+  proved require @is_sound(plan)
+
+  var credit = @credit
+  for place in 0..min(count, @ring.size) {
+    credit -= value_bytes(plan, @kind(Kinds(plan), @ring.spot(place)), @width)
+    if credit < 0 { return true }
+  }
+
+  false
+}
+
+// About how many more bytes it would hold, if it lost this many values of each kind, gained these,
+// and was then finished. This has to follow finish_range and review.
+internal fn Page.extra_after_range(self, plan: Plan, lost: [Size], gained: [Size]) -> Int {
+  proved require @is_sound(plan)
+
+  var counts = @kind_counts(plan)
+  for kind, edit count in counts { count += gained[kind] - lost[kind] }
+  var spent = @ring.size * @width, held = 0
+  for group, taken in counts_in_slabs(plan, counts, @width) {
+    spent += @slabs[group].spent_with(taken)
+    held += @slabs[group].held_with(taken)
+  }
+
+  needs = needs_of(plan, counts)
+  credit = @credit - bytes_needed(plan, lost, @width)
+  excess = @excess(spent, needs.bytes)
+  is_repacked = credit < 0
+    and if excess > 0 {
+      excess > @grace(needs.bytes, credit)
+    } else {
+      @is_outnumbered(counts, needs.shape)
+    }
+
+  (if is_repacked { needs.bytes - @ring.size * @width } else { held }) - @slab_bytes()
 }
 
 // Makes room for the values that it's about to have, so that pushing them copies nothing again.
@@ -522,8 +580,9 @@ fn Page.review(edit self, plan: Plan) {
   proved require @is_sound(plan)
   claim @is_sound(plan) and @ring == old @ring and @keeps_values_of(old self, plan, no_gap)
 
-  needs = needs_of(plan, @kind_counts(plan))
-  if not @try_to_tighten(plan, needs) { @repack(plan, needs.shape, @ring.emptied()) }
+  counts = @kind_counts(plan)
+  needs = needs_of(plan, counts)
+  if not @try_to_tighten(plan, counts, needs) { @repack(plan, needs.shape, @ring.emptied()) }
 
   @credit = needs.bytes / 16 + allowance(@ring)
   @is_settled = @ring.is_full()
@@ -549,7 +608,8 @@ fn Page.review_change(edit self, plan: Plan, spot: Spot) -> Spot {
     at == changed or @value_at(plan, at) == (old self).value_at(plan, at)
   }
 
-  if @try_to_tighten(plan, needs_of(plan, @kind_counts(plan))) {
+  counts = @kind_counts(plan)
+  if @try_to_tighten(plan, counts, needs_of(plan, counts)) {
     @review(plan)
     return spot
   }
@@ -563,13 +623,17 @@ fn Page.review_change(edit self, plan: Plan, spot: Spot) -> Spot {
 }
 
 // Frees what it can without a repack, if it has to. Returns false if it still needs one.
-fn Page.try_to_tighten(edit self, plan: Plan, needs: Needs) -> Bool {
-  proved require @is_sound(plan), needs.shape.suits(plan)
+fn Page.try_to_tighten(edit self, plan: Plan, counts: [Size], needs: Needs) -> Bool {
+  proved require @is_sound(plan)
   claim @is_sound(plan) and @ring == old @ring and @keeps_values_of(old self, plan, no_gap)
 
   if @is_loose(needs.bytes) { @drop_last_slots(plan) }
-  margin = @count_of(plan, needs.shape.common) - @count_of(plan, @tags.common)
-  not @is_loose(needs.bytes) and margin <= @ring.size / 2
+  not @is_loose(needs.bytes) and not @is_outnumbered(counts, needs.shape)
+}
+
+// Whether the best shape's common kind is much more common than its own. A shape may have none.
+fn Page.is_outnumbered(self, counts: [Size], best: Shape) -> Bool {
+  (counts.get(best.common) else 0) > (counts.get(@tags.common) else 0) + @ring.size / 2
 }
 
 fn Page.is_loose(self, needed: Int) -> Bool { @excess(@spent_bytes(), needed) > 0 }
@@ -639,11 +703,7 @@ fn Page.with_room(plan: Plan, shape: Shape, ring: Ring, counts: [Size], growth: 
   proved require shape.suits(plan), ring.size == 0, ring.room > 0, counts.size == plan.layouts.size
   claim result.is_sound(plan) and result.ring == ring
 
-  var in_slabs = List.filled(plan.slot_sizes.size, 0)
-  for kind, count in counts {
-    if not fits(plan, kind, shape.width) { in_slabs[plan.groups[kind]] += count }
-  }
-
+  in_slabs = counts_in_slabs(plan, counts, shape.width)
   no_counts = List.filled(counts.size, u32(0))
   proof no_values_need_no_slots(plan, no_counts, shape.width)
   Page {

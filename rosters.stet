@@ -8,7 +8,7 @@ import ./slab { Locator }
 // 0 if the payload is in the cell.
 pub data Entry { spot: u16, locator: Locator }
 
-const entry_size = 4
+pub const entry_size = 4
 
 // A kind's values, in the order of their places.
 pub type Roster = List<Entry>

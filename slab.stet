@@ -45,6 +45,23 @@ internal fn Slab.spent_bytes(self) -> Size { @used * @slot_size + @vacant.size *
 
 internal fn Slab.held_bytes(self) -> Size { @bytes.size + @vacant.size * locator_size }
 
+// What spent_bytes would be, once it had this many slots taken.
+internal fn Slab.spent_with(self, taken: Int) -> Int {
+  max(@used, taken) * @slot_size + max(@used - taken, 0) * locator_size
+}
+
+// The same for held_bytes.
+internal fn Slab.held_with(self, taken: Int) -> Int {
+  var size = @bytes.size
+  while size < taken * @slot_size {
+    decreases taken * @slot_size - size
+
+    size += @step_from(size)
+  }
+
+  size + max(@used - taken, 0) * locator_size
+}
+
 // Returns a slot that nothing else uses. It may hold any bytes.
 internal inline fn Slab.allocate(edit self) -> Locator {
   claim @is_taken(result) and not (old self).is_taken(result)
@@ -108,9 +125,14 @@ fn Slab.grow(edit self) {
   claim @slot_size == old @slot_size and @used == old @used and @vacant == old @vacant
   claim (old @bytes).is_prefix_of(@bytes) and @bytes.size >= old @bytes.size + @slot_size
 
-  extra = max(if @is_settled { @bytes.size / 8 } else { @bytes.size }, @slot_size)
+  extra = @step_from(@bytes.size)
   @bytes.reserve_exact(extra)
   @bytes.grow_by(extra, 0)
+}
+
+// How many bytes it grows by, when it has this many.
+fn Slab.step_from(self, size: Size) -> Size {
+  max(if @is_settled { size / 8 } else { size }, @slot_size)
 }
 
 // The claims above are written in terms of these definitions, which are never compiled.

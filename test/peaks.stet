@@ -35,9 +35,10 @@ fn clear_out(
     for number in 0..size { list.push(event_at(number)) }
     before = allocated_within(limit)
     call(edit list)
+    after = allocated_within(limit)
     check(list.size() == end - start, "the rest are kept")
     list.each((index, event) => check(event == event_at(start + index), "they're in order"))
-    some(max(before, allocated_within(limit)))
+    some(max(before, after))
   }) catch tasks.StopReport(report) {
     check(report.reason is :memory, "nothing but memory stops it")
     none
