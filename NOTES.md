@@ -30,6 +30,7 @@
 - That 10 MB counts what's allocated, and not gaps in the heap. With one group the process's peak can be higher, as README.md says.
 - Clearing out a long range or by a test copies every event from the first removed one's page on, however few are removed. That, and planning again, need room for one more page, which is more than 10 MB if the events are larger than the demo's.
 - A kind whose count is 0 still gets a slot that fits it, so it can enlarge the slot of the kinds that share its group.
+- When every count is 0, a new plan's slots are the largest of the kinds' different sizes. Giving counts or planning again cures that.
 - A kind may have a size of 0, and a plan may have no kinds.
 - The last page gives memory back as values are removed from it, and an empty page is freed.
 - A single edit may repack a page, which copies up to 65,536 values, and holds both copies until it's done. An insert or a removal may do that for each later page.

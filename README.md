@@ -81,6 +81,8 @@ demo/ is a fuller program, which `stet build demo/main.stet -o tmp/demo && tmp/d
 | `wasted_bytes()`, `best_plan(max_groups)` | Give the waste on the values that it has now, and the plan that `replan` would give it. Neither reads the values. |
 | `replan(max_groups)` | Takes the slot sizes that waste least on its present counts. If its own are within the limit and as good, they stay, and nothing is copied. Like `best_plan`, it fails with no groups. |
 
+**When every count is 0, a new plan's slots are the largest of the kinds' different sizes.** Every plan wastes nothing on such counts, and they're what `of` finds in an empty list. The list can then be huge: kinds of 8, 1,000 and 2,000 bytes get the slots 1,000 and 2,000 in two groups, and 100,000 of the smallest hold 132 MB. To cure that, give counts, or call `replan` once the list has values.
+
 `get` takes constant time, as do `set`, `push` and `pop` (amortized). That constant grows with the slots that an edit frees, since a page copies its values once about a sixth of its memory is vacant. So if several values each take that much of one page, which is 87 KB among 8-byte scans, edits that take turns among them can copy it every time. One such value can come and go cheaply.
 
 If your layouts are only known as the program runs, make a `ByteList(Plan(layouts, max_groups))`, where each layout is a `Layout { size, count }`. It stores a kind and its bytes, as in `push(kind, payload)`, and `get` borrows them without a copy. It has the same methods apart from `pop`, though `size` and `plan` are fields and `remove` returns nothing. It refuses an unknown kind, or a payload of the wrong size.

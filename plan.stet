@@ -41,7 +41,8 @@ pub type Plan {
     @slot_sizes[group] == tightest(@slot_sizes, @layouts[kind].size)
   }
 
-// Plans at most max_groups slot sizes. It takes time in proportion to groups × kinds².
+// Plans at most max_groups slot sizes. It takes time in proportion to groups × kinds². If every
+// count is 0, the slots are the largest of the kinds' different sizes.
 pub fn Plan.new(layouts: [Layout], max_groups: Int) -> Plan fails PlanError {
   claim never panics
   claim terminates
@@ -156,7 +157,7 @@ fn with_one_more_group(sorted: [Layout], best: [Choice], groups: Size) -> Choice
     }
 
     // A tie goes to the later start, so that a spare group is used even for a kind whose count
-    // is 0.
+    // is 0. With every count 0, that makes the slots the largest sizes, which is a rule.
     total = best[start].waste + padding
     if least is some(so_far) and so_far <= total { continue }
     least = total

@@ -28,6 +28,12 @@ test "a kind that isn't expected still has a slot, and gets a spare group" {
   expect Plan(layouts_of([(8, 0), (16, 0), (500, 0)]), 3).slot_sizes == [8, 16, 500]
 }
 
+test "with every count 0, the slots are the largest sizes" {
+  expect Plan(layouts_of([(8, 0), (1000, 0), (2000, 0)]), 2).slot_sizes == [1000, 2000]
+  demo_kinds = layouts_of([(8, 0), (4, 0), (12, 0), (16, 0), (124, 0)])
+  expect Plan(demo_kinds, 3).slot_sizes == [12, 16, 124]
+}
+
 test "no kinds need no groups" {
   plan = Plan([], 3)
   expect plan.slot_sizes.is_empty() and plan.wasted_bytes == 0
@@ -81,6 +87,15 @@ test "no set of slot sizes wastes less" (kinds: FewKinds, extra_groups: Small) {
   expect plan.wasted_bytes == padding
   expect least_waste_by_trying_all(layouts, extra_groups + 1) == padding
   expect plan.slot_sizes.size == min(extra_groups + 1, Set.of(kinds.map(kind => kind.0)).size)
+}
+
+test "with every count 0, the slots are the largest of the different sizes" (
+  sizes: List<Small>,
+  extra_groups: Small,
+) {
+  layouts = sizes.first_items(max_kinds).map(size => Layout { size, count: 0 })
+  different = Set.of(layouts.map(layout => layout.size)).keys().sorted()
+  expect Plan(layouts, extra_groups + 1).slot_sizes == different.last_items(extra_groups + 1)
 }
 
 test "a revised plan is the best for its new counts, and keeps slot sizes that are as good" (

@@ -46,7 +46,8 @@ pub type UnevenList<T: Packed> { bytes: ByteList }
   claim every method except [replan] { identical(@plan(), (old self).plan()) }
 
 // An empty list, with the best slot sizes for these counts, of which there's one for each kind.
-// Only their proportions matter, and the list takes any number of any kind.
+// Only their proportions matter, and the list takes any number of any kind. If they're all 0, the
+// slots are the largest sizes, which may suit the values badly until it's planned again.
 pub fn UnevenList.new(counts: [Size], max_groups: Int) -> UnevenList<T> fails PlanError {
   require counts.size == T.sizes.size
   claim terminates

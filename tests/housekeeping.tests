@@ -2,7 +2,7 @@
 
 import sim
 import tasks
-import uneven { ByteList, Kind, Packed, Plan, UnevenList }
+import uneven { ByteList, Kind, Layout, Packed, Plan, UnevenList }
 
 type KnownKind = u8 where it < 4
 
@@ -209,4 +209,14 @@ test "slot sizes that are as good as the best stay" {
   list.remove_range(0, 9)
   list.replan(3)
   expect_plan(list.plan(), slot_sizes, [0, 0, 0, 0], 0)
+}
+
+test "planning again cures a list that was planned with no counts" {
+  layouts = [8, 1000, 2000].map(size => Layout { size, count: 0 })
+  var list = ByteList(Plan(layouts, 2))
+  for _ in 0..100_000 { list.push(0, "a scan..") }
+  expect list.plan.slot_sizes == [1000, 2000] and list.held_bytes() > 100_000_000
+
+  list.replan(2)
+  expect list.plan.slot_sizes == [8, 2000] and list.held_bytes() < 2_000_000
 }
