@@ -7,7 +7,9 @@ import ./cells { Shape, best_shape }
 import ./chunks { chunks_are_apart }
 import ./content { Content, Copied, Value, is_read_from }
 import ./kinds { Kinds, are_constants_for }
-import ./marks { Marks, none_are_marked_before, range_is_marked, unmarked_keep_their_order }
+import ./marks {
+  Marks, none_are_marked_before, range_is_marked, unmarked_come_later, unmarked_keep_their_order,
+}
 import ./page { Page, around, only_slots_matter, stored }
 import ./peaks { NewPage, pages_without, peak_in_closing, peak_in_copying }
 import ./plan { Kind, Plan, PlanError, waste }
@@ -441,17 +443,29 @@ internal fn ByteList.remove_marked(edit self, marks: Marks) -> ignorable Size {
   size_before = @size
   first = @page_of(marks.first)
   new_pages = pages_without(@pages, @plan, @page_bits, marks, first)
+  start = first << @page_bits
   var tail = ByteList.with_pages(@plan, @page_bits), cut = @size
   if peak_in_copying(@pages, @plan, @page_bits, first, new_pages) is some(peak) {
     cut = new_pages[peak].start
+    prove start <= cut < @size
+    proof index_is_in_a_page(self, cut)
     shared = @page_of(cut)
     later = @split_at(shared)
     tail.push_unmarked(later, shared << @page_bits, cut, size_before, marks, new_pages[peak..])
   }
 
-  start = first << @page_bits
+  prove start <= cut <= @size and @is_start_of(old self, @size)
+  prove tail.size == marks.kept_before(size_before) - marks.kept_before(cut)
+  prove every i in cut..size_before {
+    marks.is_marked(i) or tail.at(marks.kept_before(i) - marks.kept_before(cut)) == (old self).at(i)
+  }
+
   earlier = @split_off(first)
   @push_unmarked(earlier, start, start, cut, marks, new_pages)
+  prove @is_without(old self, marks, cut)
+  proof unmarked_keep_their_order(marks, cut)
+  proof unmarked_keep_their_order(marks, size_before)
+  proof unmarked_come_later(marks, cut, size_before)
   @append(tail)
   size_before - @size
 }
@@ -467,10 +481,31 @@ fn ByteList.push_unmarked(
   marks: Marks,
   new_pages: [NewPage],
 ) {
+  proved require identical(source.plan, @plan), source.page_bits == @page_bits
+  proved require base <= start <= end <= base + source.size
+  claim @has_pushed_unmarked(old self, old source, base, marks, start, end)
+
   first_new = @pages.size
   for number, page in take source.pages {
+    invariant @has_pushed_unmarked(
+      old self,
+      old source,
+      base,
+      marks,
+      start,
+      max(start, min(base + start_of(number, @page_bits), end)),
+    )
+
+    proof page_is_in_list(old source, number)
     page_start = base + (number << @page_bits)
-    for place in max(start - page_start, 0)..min(end - page_start, page.ring.size) {
+    from = max(start - page_start, 0)
+    to = min(end - page_start, page.ring.size)
+    if from >= to { continue }
+    for place in from..to {
+      invariant @has_pushed_unmarked(old self, old source, base, marks, start, page_start + place)
+
+      proof unmarked_keep_their_order(marks, page_start + place)
+      proof unmarked_come_later(marks, start, page_start + place)
       if marks.has(page_start + place) { continue }
       spot = page.ring.spot(place)
       kind = page.kind(Kinds(@plan), spot)
@@ -490,27 +525,46 @@ fn ByteList.reserve(edit self, counts: [Size]) {
 
 // Takes off the pages from this one on, and returns them as a list.
 fn ByteList.split_off(edit self, number: Size) -> ByteList {
+  spec first = start_of(number, old @page_bits)
+  proved require first < @size
+  claim @is_start_of(old self, first) and result.is_end_of(old self, first)
+  claim identical(@pages, (old @pages)[..number])
+    and identical(result.pages, (old @pages)[number..])
+
   start = number << @page_bits
   size = @size - start
   pages = @pages.split_off(number)
   @size = start
+  proof whole_pages_were_dropped(old self, @pages, @size)
+  proof whole_pages_were_taken(old self, pages, number)
   ByteList { plan: @plan, size, pages, page_bits: @page_bits, first_shape: @first_shape }
 }
 
 // The same, but it keeps a copy of that page, so that each list can take its own values from it.
 fn ByteList.split_at(edit self, number: Size) -> ByteList {
+  spec first = start_of(number, old @page_bits)
+  proved require first < @size
+  claim @is_start_of(old self, min(first + (1 << @page_bits), old @size))
+  claim result.is_end_of(old self, first)
+
   later = @split_off(number)
   @size += later.pages[0].ring.size
   @pages.push(later.pages[0])
+  proof whole_pages_were_dropped(old self, @pages, @size)
   later
 }
 
 // Adds the other's pages after its own, which have to be full if there are any to add.
 fn ByteList.append(edit self, take other: ByteList) {
   require other.is_empty() or @place_in_page(@size) == 0
+  proved require identical(other.plan, @plan), other.page_bits == @page_bits
+  claim @size == old @size + (old other).size and every i in 0..@size {
+    @at(i) == if i < old @size { (old self).at(i) } else { (old other).at(i - old @size) }
+  }
 
   @size += other.size
   @pages.append(take other.pages)
+  proof pages_were_joined(old self, old other, @pages)
 }
 
 // Each method that ends in _content takes a known kind.
@@ -626,8 +680,11 @@ fn ByteList.remove_short_range(edit self, start: Size, end: Size) {
   proved require start < end <= @size, end - start <= 1 << @page_bits
   claim @is_range_removed(old self, start, end)
 
+  proof index_is_in_a_page(self, end - 1)
   after = @page_of(end - 1) + 1
   peak = peak_in_closing(@pages[after..], @plan, end - start) else return @close_range(start, end)
+  proof page_is_in_list(self, after + peak)
+  prove end <= start_of(after + peak, @page_bits) < @size - (1 << @page_bits)
   var tail = @split_at(after + peak)
   tail.close_range(0, end - start)
   @close_range(start, end)
@@ -642,21 +699,36 @@ fn ByteList.close_range(edit self, start: Size, end: Size) {
   claim @is_range_removed(old self, start, end)
 
   first = @page_of(start)
+  proof index_is_in_a_page(self, start)
   for number in first..@pages.size {
+    invariant (old self).is_closing(@pages, start, end, number)
+
+    spec before = @pages
     base = number << @page_bits
+    proof page_is_in_list(old self, number)
     if base < end {
       edit page = @pages[number]
       page.remove_range(Kinds(@plan), max(start - base, 0), min(end - base, page.ring.size))
     }
 
-    if number == first { continue }
+    spec emptied = @pages[number]
+    prove (old self).has_lost_its_part(emptied, start, end, number)
+    if number == first {
+      proof closing_begins(old self, before, @pages, start, end)
+      continue
+    }
+
     @pages[number].refill(Kinds(@plan), edit @pages[number - 1])
+    spec refilled = @pages[number - 1]
     @pages[number - 1].finish_range(@plan, end - start)
+    proof closing_goes_on(old self, before, @pages, emptied, refilled, start, end, number)
   }
 
+  spec closed = @pages
   @size -= end - start
-  @pages.truncate(@size.ceil_div(@page_size()))
-  if edit @pages.last() is some(page) { page.finish_range(@plan, end - start) }
+  @pages.truncate(@size.ceil_div(1 << @page_bits))
+  proof closing_ends(old self, closed, @pages, start, end)
+  @finish_range(end - start)
 }
 
 // Whether closing a range in place is quicker than copying the pages from its start on. The times
@@ -683,6 +755,12 @@ fn ByteList.is_short_range(self, start: Size, end: Size) -> Bool {
   handing_time = handed * (32 + value_bytes / 8)
   copying_time = 4 * count + (values - count) * (10 + value_bytes / 4)
   count * (8 + shift_time) + handing_time <= copying_time
+}
+
+inline fn ByteList.finish_range(edit self, count: Int) {
+  claim @is_start_of(old self, old @size)
+
+  if edit @pages.last() is some(page) { page.finish_range(@plan, count) }
 }
 
 inline fn ByteList.trim(edit self) {
@@ -805,6 +883,13 @@ pub spec fn ByteList.is_range_removed(self, before: ByteList, start: Int, end: I
 
 pub spec fn ByteList.is_start_of(self, before: ByteList, size: Int) -> Bool {
   @size == size and every i in 0..@size { @at(i) == before.at(i) }
+}
+
+// It has the other's values from start on, in the same slots and size of page.
+spec fn ByteList.is_end_of(self, before: ByteList, start: Int) -> Bool {
+  identical(@plan, before.plan)
+    and @page_bits == before.page_bits
+    and @is_range_removed(before, 0, start)
 }
 
 // It has the values that the other had before end, in order, apart from the marked ones.

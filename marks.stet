@@ -69,6 +69,17 @@ internal proof fn unmarked_keep_their_order(marks: Marks, end: Int) {
   if end > 0 { unmarked_keep_their_order(marks, end - 1) }
 }
 
+internal proof fn unmarked_come_later(marks: Marks, start: Int, end: Int) {
+  require 0 <= start <= end
+  decreases end
+  claim every i in start..=end { marks.kept_before(start) <= marks.kept_before(i) }
+
+  if end > start {
+    unmarked_come_later(marks, start, end - 1)
+    unmarked_keep_their_order(marks, end - 1)
+  }
+}
+
 internal proof fn none_are_marked_before(marks: Marks, end: Int) {
   require end >= 0, marks.is_empty() or end <= marks.first
   decreases end
@@ -78,12 +89,17 @@ internal proof fn none_are_marked_before(marks: Marks, end: Int) {
 }
 
 internal proof fn range_is_marked(marks: Marks, start: Int, end: Int, size: Int) {
-  require 0 <= start <= end, size >= 0, every i: Int { marks.is_marked(i) == (start <= i < end) }
+  require 0 <= start <= end,
+    0 <= size <= 1 << 56,
+    every i: Int { marks.is_marked(i) == (start <= i < end) }
   decreases size
   claim every i in 0..=size { marks.kept_before(i) == i - max(min(i, end) - start, 0) }
 
   if size > 0 {
     range_is_marked(marks, start, end, size - 1)
     unmarked_keep_their_order(marks, size - 1)
+    prove marks.is_marked(size - 1) == (start <= size - 1 < end)
+    prove marks.kept_before(size - 1) == size - 1 - max(min(size - 1, end) - start, 0)
+    prove marks.kept_before(size) == size - max(min(size, end) - start, 0)
   }
 }

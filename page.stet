@@ -217,12 +217,7 @@ internal fn Page.insert(edit self, kinds: Kinds, place: Int, kind: Kind) -> Spot
 internal fn Page.remove(edit self, kinds: Kinds, place: Int) {
   spec plan = kinds.plan
   proved require @is_sound(plan), 0 <= place < @ring.size
-  claim @is_sound(plan)
-    and @ring.capacity() == old @ring.capacity()
-    and @ring.size == old @ring.size - 1
-  claim every at in 0..@ring.size {
-    @value_at(plan, at) == (old self).value_at(plan, around(place, at))
-  }
+  claim @is_sound(plan) and @has_removed(old self, plan, place, 1)
 
   @vacate(kinds, @ring.spot(place))
   @close_gap(kinds, place)
@@ -511,7 +506,7 @@ inline fn Page.open_gap(edit self, kinds: Kinds, place: Int) {
 inline fn Page.close_gap(edit self, kinds: Kinds, place: Int) {
   spec plan = kinds.plan
   proved require 0 <= place < @ring.size, @is_sound_but_for(plan, @ring.spot_at(place))
-  claim @is_sound(plan)
+  claim @is_sound(plan) and @ring.room == old @ring.room
   claim @ring.capacity() == old @ring.capacity() and @ring.size == old @ring.size - 1
   claim every at in 0..@ring.size {
     @value_at(plan, at) == (old self).value_at(plan, around(place, at))
@@ -561,6 +556,11 @@ fn Page.grow(edit self, plan: Plan) {
   @tags.grow(Kinds(plan).tag_bits(), @ring.room)
   @cells.grow_to(cells_size(@ring, @width), 0)
   proof chunks_are_kept(before.cells, @cells, before.ring.room, @width)
+  prove every spot: Int { @uses(spot) == before.uses(spot) }
+  prove every spot in before.ring.room..@ring.room { before.tag(plan, spot) != flagged }
+  prove @has_tags(plan, no_gap)
+  prove every spot in 0..before.ring.room { @ring.place_of(spot) == before.ring.place_of(spot) }
+  prove @has_rosters(plan, no_gap)
   prove @tags_in_order(plan, no_gap) == before.tags_in_order(plan, no_gap)
 }
 
@@ -617,8 +617,13 @@ fn Page.review_change(edit self, plan: Plan, spot: Spot) -> Spot {
   kinds = Kinds(plan)
   kind = @kind(kinds, spot)
   place = @ring.place(spot)
+  spec whole = self
+  prove whole.has_values_of(old self, plan)
   @remove(kinds, place)
+  spec without = self
   @review(plan)
+  prove @has_values_of(without, plan)
+  prove @has_removed(old self, plan, place, 1)
   @insert(kinds, place, kind)
 }
 
@@ -796,6 +801,7 @@ internal spec fn Page.has_inserted(
 // It has the other's values, apart from count of them from start on.
 internal spec fn Page.has_removed(self, before: Page, plan: Plan, start: Int, count: Int) -> Bool {
   @ring.capacity() == before.ring.capacity()
+    and @ring.room == before.ring.room
     and @ring.size == before.ring.size - count
     and every at in 0..@ring.size {
       @value_at(plan, at) == before.value_at(plan, if at < start { at } else { at + count })

@@ -21,12 +21,17 @@ internal fn pages_without(
   marks: Marks,
   first: Size,
 ) -> List<NewPage> {
-  proved require every page in pages { page.is_sound(plan) }
+  proved require every page in pages { page.is_sound(plan) and page.ring.capacity() == 1 << bits }
+  claim every new_page in result { is_among(pages, bits, first, new_page.start) }
 
   var new_pages = List<NewPage>(), kept = 0
   for number in first..pages.size {
+    invariant every new_page in new_pages { is_among(pages, bits, first, new_page.start) }
+
     page = pages[number]
     for place in 0..page.ring.size {
+      invariant every new_page in new_pages { is_among(pages, bits, first, new_page.start) }
+
       index = (number << bits) + place
       if marks.has(index) { continue }
       if kept & ((1 << bits) - 1) == 0 {
@@ -107,4 +112,10 @@ fn held_in(pages: [Page], plan: Plan) -> Int { pages.sum(page => page.held_bytes
 
 fn largest_of(pages: [Page], plan: Plan) -> Int {
   pages.map(page => page.held_bytes(plan)).max() else 0
+}
+
+// Whether this is the position of a value in one of the pages from first on.
+internal spec fn is_among(pages: [Page], bits: PageBits, first: Int, index: Int) -> Bool {
+  pages.last() is some(last)
+    and first * (1 << bits) <= index < (pages.size - 1) * (1 << bits) + last.ring.size
 }

@@ -38,7 +38,7 @@ internal inline fn bits_for(kind_count: Size) -> TagBits {
 }
 
 internal fn Tags.new(bits: TagBits, common: Common, room: Size) -> Tags {
-  claim result.common == common and result.has_room(bits, room)
+  claim result.common == common and result.has_room(bits, room) and result.ends_by(room)
   claim every spot: Int { result.tag(bits, spot) != flagged }
 
   var tags = Tags { common }
@@ -48,6 +48,7 @@ internal fn Tags.new(bits: TagBits, common: Common, room: Size) -> Tags {
 
 internal fn Tags.grow(edit self, bits: TagBits, room: Size) {
   claim @common == old @common and @has_room(bits, room)
+  claim if (old self).ends_by(room) { @ends_by(room) }
   claim every spot: Int { @tag(bits, spot) == (old self).tag(bits, spot) }
 
   @flags.grow_to(room.ceil_div(block_size), 0)
@@ -302,6 +303,7 @@ internal spec fn Tags.tag(self, bits: TagBits, spot: Int) -> Int {
   opaque
 
   claim flagged <= result < 1 << bits
+  claim result != flagged or spot < @flags.size * block_size
 
   if bit_at(@flags, 1, 0, spot) { flagged } else { code_at(@planes, bits, spot) }
 }
@@ -312,6 +314,11 @@ internal spec fn Tags.tag_for(self, kind: Int) -> Int {
 
 internal spec fn Tags.has_room(self, bits: TagBits, room: Int) -> Bool {
   room <= @flags.size * block_size and @flags.size * bits <= @planes.size
+}
+
+// It has no block that's wholly beyond the room.
+internal spec fn Tags.ends_by(self, room: Int) -> Bool {
+  @flags.size * block_size < room + block_size
 }
 
 // They differ only in what their tags say.

@@ -297,20 +297,180 @@ proof fn insertion_ends(list: ByteList, before: [Page], after: [Page], index: In
   }
 }
 
-// It has the values that it had, and then the page's unmarked ones before this place.
+// How many of the positions before this one are outside a range.
+spec fn kept_outside(start: Int, end: Int, index: Int) -> Int {
+  index - max(min(index, end) - start, 0)
+}
+
+// The page has the values that the list will have from first on, once a range is gone.
+spec fn ByteList.has_closed_values(self, page: Page, start: Int, end: Int, first: Int) -> Bool {
+  @can_have(page) and every place in 0..page.ring.size {
+    page.value_at(@plan, place)
+      == @at(if first + place < start { first + place } else { first + place + end - start })
+  }
+}
+
+// The page has what the list's page of this number has outside the range.
+spec fn ByteList.has_lost_its_part(self, page: Page, start: Int, end: Int, number: Int) -> Bool {
+  first = kept_outside(start, end, start_of(number, @page_bits))
+  last = kept_outside(start, end, min(start_of(number + 1, @page_bits), @size))
+  page.ring.size == last - first
+    and (number == @pages.size - 1 or page.ring.room == 1 << @page_bits)
+    and @has_closed_values(page, start, end, first)
+}
+
+// The pages before next have closed up over a range, and the last of them has room to be refilled.
+spec fn ByteList.is_closing(self, pages: [Page], start: Int, end: Int, next: Int) -> Bool {
+  first = page_number(start, @page_bits)
+  size = kept_outside(start, end, min(start_of(next, @page_bits), @size))
+  0 <= first <= next <= pages.size
+    and differ_only_in(pages, @pages, first, next)
+    and (next == first or next == pages.size or pages[next - 1].ring.room == 1 << @page_bits)
+    and every number in first..next {
+      pages[number].ring.size == max(@share_of(number, size), 0)
+        and @has_closed_values(pages[number], start, end, start_of(number, @page_bits))
+    }
+}
+
+proof fn closing_begins(list: ByteList, before: [Page], after: [Page], start: Int, end: Int) {
+  spec first = page_number(start, list.page_bits)
+
+  require 0 <= start < end <= list.size, list.is_closing(before, start, end, first)
+  require first < before.size, differ_only_in(after, before, first, first + 1)
+  require list.has_lost_its_part(after[first], start, end, first)
+
+  claim list.is_closing(after, start, end, first + 1)
+
+  index_is_in_a_page(list, start)
+}
+
+proof fn closing_goes_on(
+  list: ByteList,
+  before: [Page],
+  after: [Page],
+  emptied: Page,
+  refilled: Page,
+  start: Int,
+  end: Int,
+  number: Int,
+) {
+  spec page_size = 1 << list.page_bits
+  spec base = start_of(number, list.page_bits)
+  spec size_before = kept_outside(start, end, base)
+  spec size = kept_outside(start, end, min(base + page_size, list.size))
+
+  require 0 <= start < end <= list.size, end - start <= page_size
+  require page_number(start, list.page_bits) < number < before.size
+  require list.is_closing(before, start, end, number)
+  require differ_only_in(after, before, number - 1, number + 1)
+  require list.has_lost_its_part(emptied, start, end, number)
+  require after[number].is_sound(list.plan), after[number - 1].is_sound(list.plan)
+  require after[number].has_refilled(emptied, list.plan, refilled, before[number - 1])
+  require refilled.ring.is_full() or after[number].ring.size == 0
+  require after[number - 1].has_values_of(refilled, list.plan)
+
+  claim list.is_closing(after, start, end, number + 1)
+
+  index_is_in_a_page(list, start)
+  page_is_in_list(list, number)
+  page_is_in_list(list, number - 1)
+  prove start_of(number - 1, list.page_bits) == base - page_size
+    and start_of(number + 1, list.page_bits) == base + page_size
+  prove start < base < list.size
+  prove before[number - 1].ring.size == size_before - (base - page_size)
+  prove refilled.ring.size == min(page_size, size - (base - page_size))
+  prove after[number].ring.size == max(size - base, 0)
+  prove list.has_closed_values(after[number - 1], start, end, base - page_size)
+  prove list.has_closed_values(after[number], start, end, base)
+  prove every earlier in 0..number - 1 {
+    list.share_of(earlier, size) == page_size and list.share_of(earlier, size_before) == page_size
+  }
+}
+
+proof fn closing_ends(list: ByteList, closed: [Page], pages: [Page], start: Int, end: Int) {
+  spec size = list.size - (end - start)
+
+  require 0 <= start < end <= list.size, list.is_closing(closed, start, end, closed.size)
+  require pages.size <= closed.size, identical(pages, closed[..pages.size])
+  require size <= start_of(pages.size, list.page_bits) < size + (1 << list.page_bits)
+
+  claim every number, page in pages {
+    list.can_have(page) and page.ring.size == list.share_of(number, size)
+  } by {
+    index_is_in_a_page(list, start)
+    page_is_in_list(list, number)
+  }
+
+  claim every i in 0..size {
+    list.value_with(pages, i) == list.at(if i < start { i } else { i + end - start })
+  } by {
+    index_is_in_a_page(list, start)
+    index_is_in_a_page(list, i)
+  }
+}
+
+// The pages are the list's from this one on.
+proof fn whole_pages_were_taken(list: ByteList, pages: [Page], number: Int) {
+  spec first = start_of(number, list.page_bits)
+
+  require 0 <= number <= list.pages.size, identical(pages, list.pages[number..])
+
+  claim every n, page in pages {
+    list.can_have(page) and page.ring.size == list.share_of(n, list.size - first)
+  }
+
+  claim every i in 0..list.size - first { list.value_with(pages, i) == list.at(first + i) } by {
+    index_moves_by_pages(i, number, list.page_bits)
+  }
+}
+
+proof fn index_moves_by_pages(index: Int, count: Int, bits: PageBits) {
+  claim page_number(start_of(count, bits) + index, bits) == count + page_number(index, bits)
+  claim place_in(start_of(count, bits) + index, bits) == place_in(index, bits)
+}
+
+proof fn pages_were_joined(list: ByteList, other: ByteList, pages: [Page]) {
+  spec size = list.size + other.size
+
+  require identical(other.plan, list.plan), other.page_bits == list.page_bits
+  require other.size == 0 or place_in(list.size, list.page_bits) == 0
+  require identical(pages, list.pages + other.pages)
+
+  claim size <= start_of(pages.size, list.page_bits) < size + (1 << list.page_bits)
+  claim every number, page in pages {
+    list.can_have(page) and page.ring.size == list.share_of(number, size)
+  }
+
+  claim every i in 0..list.size { list.value_with(pages, i) == list.at(i) } by {
+    index_is_in_a_page(list, i)
+  }
+
+  claim every i in list.size..size { list.value_with(pages, i) == other.at(i - list.size) } by {
+    index_is_in_a_page(other, i - list.size)
+    index_moves_by_pages(i - list.size, list.pages.size, list.page_bits)
+  }
+
+  index_is_in_a_page(list, list.size)
+  prove other.pages.size == 0 or list.size == start_of(list.pages.size, list.page_bits)
+}
+
+// It has the values that it had, and then the source's unmarked ones from start up to end, where
+// the source's positions count from base.
 spec fn ByteList.has_pushed_unmarked(
   self,
   before: ByteList,
-  page: Page,
-  start: Int,
+  source: ByteList,
+  base: Int,
   marks: Marks,
+  start: Int,
   end: Int,
 ) -> Bool {
+  offset = before.size - marks.kept_before(start)
   before.size <= @size
-    and @size == marks.kept_before(start + end)
+    and @size == offset + marks.kept_before(end)
     and (every i in 0..before.size { @at(i) == before.at(i) })
-    and every i in start..start + end {
-      marks.is_marked(i) or @at(marks.kept_before(i)) == page.value_at(@plan, i - start)
+    and every i in start..end {
+      marks.is_marked(i) or @at(offset + marks.kept_before(i)) == source.at(i - base)
     }
 }
 

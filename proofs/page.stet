@@ -22,6 +22,7 @@ spec fn Page.has_shape(self, plan: Plan) -> Bool {
     and @ring.room * @width <= @cells.size
     and block_size * @width <= @cells.size
     and @tags.has_room(bits_of(plan), @ring.room)
+    and @tags.ends_by(@ring.room)
     and Shape { width: @width, common: @tags.common }.suits(plan)
 }
 
