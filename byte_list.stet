@@ -698,6 +698,7 @@ fn ByteList.close_range(edit self, start: Size, end: Size) {
   proved require start < end <= @size, end - start <= 1 << @page_bits
   claim @is_range_removed(old self, start, end)
 
+  if end - start == 1 { return @remove(start) }
   first = @page_of(start)
   proof index_is_in_a_page(self, start)
   for number in first..@pages.size {
