@@ -448,16 +448,9 @@ internal fn ByteList.remove_marked(edit self, marks: Marks) -> ignorable Size {
   if peak_in_copying(@pages, @plan, @page_bits, first, new_pages) is some(peak) {
     cut = new_pages[peak].start
     prove start <= cut < @size
-    proof index_is_in_a_page(self, cut)
     shared = @page_of(cut)
     later = @split_at(shared)
     tail.push_unmarked(later, shared << @page_bits, cut, size_before, marks, new_pages[peak..])
-  }
-
-  prove start <= cut <= @size and @is_start_of(old self, @size)
-  prove tail.size == marks.kept_before(size_before) - marks.kept_before(cut)
-  prove every i in cut..size_before {
-    marks.is_marked(i) or tail.at(marks.kept_before(i) - marks.kept_before(cut)) == (old self).at(i)
   }
 
   earlier = @split_off(first)
@@ -680,7 +673,6 @@ fn ByteList.remove_short_range(edit self, start: Size, end: Size) {
   proved require start < end <= @size, end - start <= 1 << @page_bits
   claim @is_range_removed(old self, start, end)
 
-  proof index_is_in_a_page(self, end - 1)
   after = @page_of(end - 1) + 1
   peak = peak_in_closing(@pages[after..], @plan, end - start) else return @close_range(start, end)
   proof page_is_in_list(self, after + peak)

@@ -74,10 +74,7 @@ internal proof fn unmarked_come_later(marks: Marks, start: Int, end: Int) {
   decreases end
   claim every i in start..=end { marks.kept_before(start) <= marks.kept_before(i) }
 
-  if end > start {
-    unmarked_come_later(marks, start, end - 1)
-    unmarked_keep_their_order(marks, end - 1)
-  }
+  if end > start { unmarked_come_later(marks, start, end - 1) }
 }
 
 internal proof fn none_are_marked_before(marks: Marks, end: Int) {
@@ -98,8 +95,5 @@ internal proof fn range_is_marked(marks: Marks, start: Int, end: Int, size: Int)
   if size > 0 {
     range_is_marked(marks, start, end, size - 1)
     unmarked_keep_their_order(marks, size - 1)
-    prove marks.is_marked(size - 1) == (start <= size - 1 < end)
-    prove marks.kept_before(size - 1) == size - 1 - max(min(size - 1, end) - start, 0)
-    prove marks.kept_before(size) == size - max(min(size, end) - start, 0)
   }
 }

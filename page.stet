@@ -400,8 +400,6 @@ internal fn Page.refill(edit self, kinds: Kinds, edit earlier: Page) {
 
   while @ring.size > 0 and not earlier.ring.is_full() {
     invariant @is_sound(plan) and earlier.is_sound(plan)
-    invariant earlier.ring.room == earlier.ring.capacity()
-    invariant @has_refilled(old self, plan, earlier, old earlier)
     decreases @ring.size
 
     spot = @ring.spot(0)

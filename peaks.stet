@@ -30,8 +30,6 @@ internal fn pages_without(
 
     page = pages[number]
     for place in 0..page.ring.size {
-      invariant every new_page in new_pages { is_among(pages, bits, first, new_page.start) }
-
       index = (number << bits) + place
       if marks.has(index) { continue }
       if kept & ((1 << bits) - 1) == 0 {

@@ -340,8 +340,6 @@ proof fn closing_begins(list: ByteList, before: [Page], after: [Page], start: In
   require list.has_lost_its_part(after[first], start, end, first)
 
   claim list.is_closing(after, start, end, first + 1)
-
-  index_is_in_a_page(list, start)
 }
 
 proof fn closing_goes_on(
@@ -372,14 +370,11 @@ proof fn closing_goes_on(
   claim list.is_closing(after, start, end, number + 1)
 
   index_is_in_a_page(list, start)
-  page_is_in_list(list, number)
-  page_is_in_list(list, number - 1)
   prove start_of(number - 1, list.page_bits) == base - page_size
     and start_of(number + 1, list.page_bits) == base + page_size
   prove start < base < list.size
   prove before[number - 1].ring.size == size_before - (base - page_size)
   prove refilled.ring.size == min(page_size, size - (base - page_size))
-  prove after[number].ring.size == max(size - base, 0)
   prove list.has_closed_values(after[number - 1], start, end, base - page_size)
   prove list.has_closed_values(after[number], start, end, base)
   prove every earlier in 0..number - 1 {
@@ -419,9 +414,7 @@ proof fn whole_pages_were_taken(list: ByteList, pages: [Page], number: Int) {
     list.can_have(page) and page.ring.size == list.share_of(n, list.size - first)
   }
 
-  claim every i in 0..list.size - first { list.value_with(pages, i) == list.at(first + i) } by {
-    index_moves_by_pages(i, number, list.page_bits)
-  }
+  claim every i in 0..list.size - first { list.value_with(pages, i) == list.at(first + i) }
 }
 
 proof fn index_moves_by_pages(index: Int, count: Int, bits: PageBits) {
@@ -441,17 +434,13 @@ proof fn pages_were_joined(list: ByteList, other: ByteList, pages: [Page]) {
     list.can_have(page) and page.ring.size == list.share_of(number, size)
   }
 
-  claim every i in 0..list.size { list.value_with(pages, i) == list.at(i) } by {
-    index_is_in_a_page(list, i)
-  }
+  claim every i in 0..list.size { list.value_with(pages, i) == list.at(i) }
 
   claim every i in list.size..size { list.value_with(pages, i) == other.at(i - list.size) } by {
-    index_is_in_a_page(other, i - list.size)
     index_moves_by_pages(i - list.size, list.pages.size, list.page_bits)
   }
 
   index_is_in_a_page(list, list.size)
-  prove other.pages.size == 0 or list.size == start_of(list.pages.size, list.page_bits)
 }
 
 // It has the values that it had, and then the source's unmarked ones from start up to end, where
@@ -488,9 +477,7 @@ proof fn pages_were_replanned(list: ByteList, pages: [Page], plan: Plan) {
   }
 
   claim were_moved
-  claim every i in 0..list.size { value_among(pages, plan, list.page_bits, i) == list.at(i) } by {
-    index_is_in_a_page(list, i)
-  }
+  claim every i in 0..list.size { value_among(pages, plan, list.page_bits, i) == list.at(i) }
 
   if plan.slot_sizes == list.plan.slot_sizes {
     prove every page in pages {
