@@ -1142,6 +1142,22 @@ test "clearing out needs only a few pages more, whatever order the kinds come in
   )
 }
 
+// The early pages come to mix two kinds, and the later ones to have just one. Few of the lists that
+// are drawn above do both, for a range that's short enough to be closed in place.
+test "a range of any length needs only a few pages more, when later pages shrink" {
+  count = each(0..16) * 40
+  stretches: List<Stretch> = [
+    Stretch { kinds: [1, 2], run: 1024, offset: 0, size: 100 * 1024 },
+    Stretch { kinds: [1, 2], run: 1024, offset: 1024 - count, size: 100 * 1024 },
+  ]
+
+  expect needs_at_most(
+    3 * 1024 * 73,
+    () => list_in_runs(stretches),
+    (edit list) => { list.remove_range(0, count) },
+  )
+}
+
 // Clearing out chooses where to start by these forecasts, so they have to follow what pages do.
 test "a full page's size after clearing out is foreseen" (seed: u32) {
   var rng = random.new(seed)
