@@ -72,8 +72,8 @@ demo/ is a fuller program, which `stet build demo/main.stet -o tmp/demo && tmp/d
 | `get(index)` | Returns a value, or none if the index is out of range. |
 | `set(index, value)` | Replaces a value with one of any kind, in the same position. |
 | `push(value)`, `pop()`, `truncate(size)` | Work at the end, as on a List. |
-| `insert(index, value)`, `remove(index)` | Work anywhere, as on a List, but shift at most half a page, and then one value for each later page. |
-| `remove_range(start, end)` | Removes the positions from `start` up to, but not including, `end`. |
+| `insert(index, value)`, `remove(index)` | Work anywhere, as on a List, but shift at most half a page, and then one value for each later page. At the front they shift nothing, so a list of any length can be a queue. |
+| `remove_range(start, end)` | Removes the positions from `start` up to, but not including, `end`. A short range costs little more than removing its values one by one, in either order. |
 | `retain(keep)`, `retain_of(kind, keep)` | Give `keep` all the values, or those of one kind, in order and with the positions that they had when the call began. They then remove those that it rejected, and return how many. If `keep` fails, they pass on its failure and remove nothing. |
 | `each(visit)`, `each_of(kind, visit)` | Visit all the values, or those of one kind, in order and with their positions. They stop if `visit` fails. |
 | `size()`, `is_empty()`, `count_of(kind)` | Count the values. |
@@ -83,7 +83,7 @@ demo/ is a fuller program, which `stet build demo/main.stet -o tmp/demo && tmp/d
 
 **When every count is 0, a new plan's slots are the largest of the kinds' different sizes.** Every plan wastes nothing on such counts, and they're what `of` finds in an empty list. The list can then be huge: kinds of 8, 1,000 and 2,000 bytes get the slots 1,000 and 2,000 in two groups, and 100,000 of the smallest hold 132 MB. To cure that, give counts, or call `replan` once the list has values.
 
-`get` takes constant time, as do `set`, `push` and `pop` (amortized). That constant grows with the slots that an edit frees, since a page copies its values once about a sixth of its memory is vacant. So if several values each take that much of one page, which is 87 KB among 8-byte scans, edits that take turns among them can copy it every time. One such value can come and go cheaply.
+`get` takes constant time, as do `set`, `push` and `pop` (amortized). That constant grows with the slots that an edit frees, since a page copies its values once about a sixth of its memory is vacant. So if several values each take that much of one page, which is 87 KB among 8-byte scans, edits that take turns among them can copy it every time. One such value can come and go, or change kind, cheaply, whatever else its page holds. That may copy the few others in its group, but not the small values.
 
 If your layouts are only known as the program runs, make a `ByteList(Plan(layouts, max_groups))`, where each layout is a `Layout { size, count }`. It stores a kind and its bytes, as in `push(kind, payload)`, and `get` borrows them without a copy. It has the same methods apart from `pop`, though `size` and `plan` are fields and `remove` returns nothing. It refuses an unknown kind, or a payload of the wrong size.
 
@@ -109,8 +109,9 @@ plan.stet sorts the kinds by size, and finds where to cut them into groups by dy
 - **Cells** (cells.stet). A page has a cell for each value, in the sequence's order, as wide as the slot size that suits its values best. A payload that fits is stored in its cell. Any other is in its group's slab, and its cell holds a two-byte locator. If no small slot size is usual, a cell is just the locator.
 - **Tags** (tags.stet). One bit says that a value is of the page's common kind, and a few planes of bits give any other kind. The demo's tags take four bits each.
 - **Changes.** A change of kind rewrites just that value's tag, cell and slot. A page reuses its vacant slots, and repacks itself when it has too many, when its values call for other cells, or when removals have left most of its room empty.
-- **Inserts and removals** (ring.stet). A page is a ring, so it can pass a value to its neighbor without moving the rest.
-- **Clearing out** (marks.stet). It first marks the positions that are to go, at a bit each. It then copies the other values, from the first mark's page on, and frees each old page once it's been read. A short range is just removed a value at a time.
+- **Inserts and removals** (ring.stet). A page is a ring, however full it is, so it can pass a value to its neighbor without moving the rest.
+- **Clearing out** (marks.stet). It first marks the positions that are to go, at a bit each. It then copies the other values, from the first mark's page on, and frees each old page once it's been read. A short range is closed in place, and each later page refills the one before it.
+- **Where clearing out starts** (peaks.stet). It foresees each page's size. If the early pages would grow before the later ones shrink, it does the later ones first.
 - **Planning again.** It copies one page at a time to the new slots. The pages that shrink go first, so that those that grow can use their memory.
 - **Walks** (walks.stet). They test 64 tags at a time, and fetch their memory ahead. A full page keeps a roster of each rare kind (rosters.stet), so a walk over one needn't search at all.
 - **Your type's code** (kinds.stet). An UnevenList compiles a copy of each call for each of its first eight kinds, so that your `pack` and `unpack` shrink to a few loads and stores. If you have more kinds than that, number the frequent ones first.
@@ -132,6 +133,8 @@ These times are for ten million of the demo's events in three groups, from bench
 
 bench/load.stet times a whole day's mix of those on twenty million events, which takes about 1.7 s and peaks at 205 MB. The package is tuned for sequences in which one small kind is the usual one. With an even mix of kinds, a read at random takes about three times as long.
 
+As a queue, a push and a removal at the front take about 25 ns together, and 25 ns more for each page after the first. If its length is just a multiple of 65,536, each turn also starts a page and frees it, which adds about 100 ns.
+
 A batch is read twice, to check it and then to push it, and isn't copied. However long the list is, it takes from about the time of its single pushes to 1.6 times that, or 8 to 15 ns an event in test/batches.stet.
 
 Housekeeping on the same ten million events costs this much. test/clearing.stet and bench/regroup.stet measure it.
@@ -143,7 +146,9 @@ Housekeeping on the same ten million events costs this much. test/clearing.stet 
 | Test the address changes, and reject none | 0.2 ms |
 | Plan again, with new slot sizes | 50 to 90 ms |
 
-A call needs about one page more than the list holds before or after, and clearing out needs a bit for each value too. In two groups or more, that raised the process's peak by at most 9 MB. In one group, where a page is 8 MB and the list is 1.3 GB, a call takes up to 0.8 s, and gaps in the heap can raise the peak by up to 19 MB.
+Planning again allocates about one page more than the list holds before or after. Clearing out allocates a few pages more, and a bit for each value, whatever order the kinds come in. On those ten million events, either is under 10 MB. That holds in one group too, where a page is 8 MB, the list is 1.3 GB and a call takes up to 0.8 s. A page of nothing but address changes is 8 MB in any plan, and long runs of them have needed up to 17 MB.
+
+**Gaps in the heap can raise the process's peak by more than that, with any number of groups.** In one group they added up to 19 MB. With the kinds in long runs, planning again from three groups into two added about 40 MB.
 
 ## What's proved
 **Planning**
@@ -175,7 +180,9 @@ A call needs about one page more than the list holds before or after, and cleari
 
 ## What's only tested
 - **How much memory a list takes.** A full page holds under 1.5 times what its values would need with a slot and three more bytes each, whatever it held before. A list too short to fill a page leaves room to grow, and holds under 5 times that, plus 40 KB. So does the last page of a longer list, apart from up to 4 MB of cells, since it grows in larger steps. That's all tested by `held_bytes` on generated edits, which include clearing out and planning again.
-- **What housekeeping costs.** Scripts check its time and peak memory on up to ten million events. Other tests check that a short range copies no page, and that a test which rejects nothing moves nothing.
+- **What housekeeping costs.** Scripts check its time on up to ten million events, and its peak memory on up to forty million. Generated tests check that a range keeps up with a loop in either order, and that clearing out needs at most three more pages for drawn orders of kinds. Other tests check that a short range copies no page, and that a test which rejects nothing moves nothing.
+- **What a queue costs, and a large value that comes and goes.** A script times queues of several lengths. Generated tests count the steps of a queue against a longer one's, and of a large value on a crowded page against the same value alone.
+- **That counts of 0 get the largest sizes as slots.** Every plan is as good on those counts, so the proofs don't choose among them.
 - **What a batch costs.** A script compares its time with single pushes on ten million events. Other tests check that it allocates and holds just what they do.
 - **That `held_bytes` is true.** It's compared with what the heap is asked for, on full-sized pages that large values have come and gone from, and with the peak memory of a process that holds eight million events. It leaves out each page's header and the spare room in its tags, rosters and lists of vacant slots, which come to about 1% of those pages.
 - **That a walk allocates at most 16 KB** for a page.
