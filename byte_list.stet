@@ -378,9 +378,10 @@ internal inline fn ByteList.read<R>(self, sizes: [Size], index: Int, f: fn(Kind,
     result is none
   }
 
-  if not (0 <= index < @size) { return none }
   proof index_is_in_a_page(self, index)
-  @pages[@page_of(index)].read(Kinds(@plan, sizes), index, f)
+  page = try @pages.get(index >> @page_bits)
+  if index >= @size { return none }
+  page.read(Kinds(@plan, sizes), index, f)
 }
 
 // These two are proved to visit each value that they should, once and in order (see visits.stet).

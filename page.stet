@@ -573,7 +573,7 @@ inline fn Page.settle(edit self, plan: Plan) {
 // Repacks the page if it spends a sixth more than its values need, whether on vacant slots or on
 // cells of the wrong width, or if another kind has become much more common. The credit then lets it
 // go unchecked until a sixteenth of it has been vacated. With a slab's spare eighth, that keeps it
-// under one and a half times what it needs.
+// under one and a half times what it needs. extra_after_range has to foresee what this decides.
 fn Page.review(edit self, plan: Plan) {
   proved require @is_sound(plan)
   claim @is_sound(plan) and @ring == old @ring and @keeps_values_of(old self, plan, no_gap)
