@@ -135,9 +135,9 @@ bench/load.stet times a whole day's mix of those on twenty million events, which
 
 As a queue, a push and a removal at the front take about 25 ns together, and 25 ns more for each page after the first. If its length is just a multiple of 65,536, each turn also starts a page and frees it, which adds about 100 ns.
 
-A batch is read twice, to check it and then to push it, and isn't copied. However long the list is, it takes from about the time of its single pushes to 1.6 times that, or 8 to 15 ns an event in test/batches.stet.
+A batch is read twice, to check it and then to push it, and isn't copied. However long the list is, it takes from about the time of its single pushes to 1.6 times that, or 8 to 15 ns an event in test/batch_time.stet.
 
-Housekeeping on the same ten million events costs this much. test/clearing.stet and bench/regroup.stet measure it.
+Housekeeping on the same ten million events costs this much. test/clearing_cost.stet and bench/regroup.stet measure it.
 
 | | Time |
 |-|-:|

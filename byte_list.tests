@@ -1,9 +1,9 @@
 import random
 import sim
-import ./heap { bytes_in_lists, needs_at_most }
+import ./test/helpers/heap { bytes_in_lists, needs_at_most }
 import ./page { spare_in_page }
 import ./plan { Layout }
-import ./work { steps_of }
+import ./test/helpers/work { steps_of }
 
 // Kinds 0 to 4. One has no payload, and two have the same size. Any later kinds repeat these sizes.
 const sizes: List<Size> = [3, 0, 40, 8, 3]

@@ -1,5 +1,5 @@
 import ./plan { Layout }
-import ./heap { spare_items }
+import ./test/helpers/heap { spare_items }
 import ./rosters { spare_in_rosters }
 import ./slab { spare_in_slab }
 import ./tags { spare_in_tags }

@@ -1,4 +1,4 @@
-import ./heap { spare_items }
+import ./test/helpers/heap { spare_items }
 
 pub fn spare_in_rosters(edit rosters: Rosters) -> Int {
   var spare = 0

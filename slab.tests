@@ -1,4 +1,4 @@
-import ./heap { bytes_in_lists, spare_items }
+import ./test/helpers/heap { bytes_in_lists, spare_items }
 
 pub fn spare_in_slab(edit slab: Slab) -> Int {
   spare_items(edit slab.bytes) + spare_items(edit slab.vacant) * locator_size

@@ -1,5 +1,5 @@
 import random
-import ./heap { spare_items }
+import ./test/helpers/heap { spare_items }
 
 pub fn spare_in_tags(edit tags: Tags) -> Int {
   8 * (spare_items(edit tags.flags) + spare_items(edit tags.planes))

@@ -3,7 +3,7 @@
 // heap, which isn't the one that ships.
 
 import ../demo/events { sample }
-import ../test/costs { check, replan, samples }
+import ../test/helpers/costs { check, replan, samples }
 
 fn main() {
   var list = samples(3)

@@ -1,7 +1,7 @@
 // Clears old orders out of ten million events and plans again, and checks what each call costs.
 
 import ../demo/events { address_change, sample }
-import ./costs { check, check_cost, replan, samples }
+import ./helpers/costs { check, check_cost, replan, samples }
 
 fn main() {
   var list = samples(3)

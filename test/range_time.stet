@@ -1,7 +1,7 @@
 // Removes ranges, and compares each one's time with removing its first position that many times.
 
-import ./costs { check }
-import ./logs { DemoLog, EventLog, WideLog, time_on }
+import ./helpers/costs { check }
+import ./helpers/logs { DemoLog, EventLog, WideLog, time_on }
 
 // Returns the range's time as a share of the loop's.
 fn share_of_loop<L: EventLog>(size: Int, start: Int, end: Int) -> F64 {

@@ -3,7 +3,7 @@
 
 import uneven { UnevenList }
 import unix { Process }
-import ../demo/events { Event, sample, usual_counts }
+import ../../demo/events { Event, sample, usual_counts }
 
 pub const event_count = 10_000_000
 pub const megabyte = 1_000_000

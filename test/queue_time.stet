@@ -1,8 +1,8 @@
 // Uses lists of several lengths as queues, in both directions, and checks that none is much slower
 // than a longer one.
 
-import ./costs { check }
-import ./logs { DemoLog, EventLog, WideLog, time_on }
+import ./helpers/costs { check }
+import ./helpers/logs { DemoLog, EventLog, WideLog, time_on }
 
 const turns = 100_000
 

@@ -5,7 +5,7 @@ import runtime
 import tasks
 import uneven { UnevenList }
 import ../demo/events { Event, Scan, Shipment, scan, shipment, usual_counts }
-import ./costs { check, megabyte }
+import ./helpers/costs { check, megabyte }
 
 const run_length = 65_536
 

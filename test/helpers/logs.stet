@@ -1,7 +1,7 @@
 // The two lists whose edits the scripts time. Each event carries the number that it was made from.
 
 import uneven { ByteList, Kind, Layout, Plan, UnevenList }
-import ../demo/events { Event, sample, usual_counts }
+import ../../demo/events { Event, sample, usual_counts }
 import ./costs { check }
 
 pub trait EventLog: Owned + Copy {
