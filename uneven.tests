@@ -1,3 +1,5 @@
+import ./test/helpers/checks { check_reads_like }
+
 type Note = List<u8> where it.size <= 20 and not it.has(0)
 type Event = closed | scanned(u16) | weighed(u32) | noted(Note)
 
@@ -33,21 +35,8 @@ Event is Packed {
   }
 }
 
-fn expect_same(list: UnevenList<Event>, model: [Event]) {
-  expect list.size() == model.size and list.is_empty() == model.is_empty()
-  for index in -1..=model.size { expect list.get(index) == model.get(index) }
-
-  numbered = List.filled_by(model.size, index => (index, model[index]))
-  var visited = List<(Int, Event)>()
-  list.each((index, event) => visited.push((index, event)))
-  expect visited == numbered
-
-  for kind in [Kind(0), 1, 2, 3] {
-    visited.clear()
-    list.each_of(kind, (index, event) => visited.push((index, event)))
-    expect visited == numbered.filter(((_, event)) => event.kind() == kind)
-    expect list.count_of(kind) == visited.size
-  }
+fn expect_same<T: Packed + Equal + Copy>(list: UnevenList<T>, model: [T]) {
+  expect check_reads_like(list, model.size, index => model[index]) succeeds
 }
 
 type KnownKind = u8 where it < 4
@@ -203,18 +192,7 @@ test "any of many kinds can be the usual one" {
     expect list.get(index) is none
   }
 
-  for index, value in model { expect list.get(index) == value }
-
-  numbered = List.filled_by(model.size, index => (index, model[index]))
-  var visited = List<(Int, Reading)>()
-  list.each((index, value) => visited.push((index, value)))
-  expect visited == numbered
-
-  for kind in 0..11 {
-    visited.clear()
-    list.each_of(Kind(kind), (index, value) => visited.push((index, value)))
-    expect visited == numbered.filter(((_, value)) => value.kind == kind)
-  }
+  expect_same(list, model)
 }
 
 data Stopped { index: Int }
@@ -258,16 +236,5 @@ Signal is Packed {
 
 test "each of 256 kinds is walked and counted by itself" {
   model = List.filled_by(600, at => Signal { kind: u8.wrap(at * 5), level: u8.wrap(at / 3) })
-  list = UnevenList.of(model, 3)
-  numbered = List.filled_by(model.size, index => (index, model[index]))
-  var visited = List<(Int, Signal)>()
-  list.each((index, signal) => visited.push((index, signal)))
-  expect visited == numbered
-
-  for kind in 0..256 {
-    visited.clear()
-    list.each_of(Kind(kind), (index, signal) => visited.push((index, signal)))
-    expect visited == numbered.filter(((_, signal)) => signal.kind == kind)
-    expect list.count_of(Kind(kind)) == visited.size
-  }
+  expect_same(UnevenList.of(model, 3), model)
 }

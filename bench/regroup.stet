@@ -3,7 +3,8 @@
 // heap, which isn't the one that ships.
 
 import ../demo/events { sample }
-import ../test/helpers/costs { check, replan, samples }
+import ../test/helpers/checks { check }
+import ../test/helpers/costs { replan, samples }
 
 fn main() {
   var list = samples(3)

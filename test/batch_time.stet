@@ -2,7 +2,8 @@
 // cost about what the same pushes do one at a time.
 
 import uneven { ByteList, Kind, Layout, Plan }
-import ./helpers/costs { check, event_count, time_of }
+import ./helpers/checks { check }
+import ./helpers/costs { event_count, time_of }
 
 const sizes: List<Size> = [8, 0, 12, 124]
 

@@ -1,7 +1,8 @@
 // Clears old orders out of ten million events and plans again, and checks what each call costs.
 
 import ../demo/events { address_change, sample }
-import ./helpers/costs { check, check_cost, replan, samples }
+import ./helpers/checks { check }
+import ./helpers/costs { check_cost, replan, samples }
 
 fn main() {
   var list = samples(3)

@@ -5,7 +5,8 @@ import runtime
 import tasks
 import uneven { UnevenList }
 import ../demo/events { Event, Scan, Shipment, scan, shipment, usual_counts }
-import ./helpers/costs { check, megabyte }
+import ./helpers/checks { check }
+import ./helpers/costs { megabyte }
 
 const run_length = 65_536
 

@@ -4,42 +4,19 @@
 import random
 import uneven { Kind, UnevenList }
 import ../demo/events { AddressChange, Event, address_of, sample, usual_counts }
+import ./helpers/checks { check, check_reads_like }
 
 const event_count = 3_000_000
 
-fn check(holds: Bool, what: Str) {
-  if not holds { panic("it isn't true that {what}") }
-}
+// It also has to hold under one and a half times a slot and three more bytes for each event.
+fn check_same_and_compact(list: UnevenList<Event>, model: [u32]) {
+  check_reads_like(list, model.size, index => sample(model[index]))
 
-fn check_same(list: UnevenList<Event>, model: [u32]) {
-  check(list.size() == model.size, "the sizes agree")
-  for index, number in model {
-    check(list.get(index) == sample(number), "each event reads back")
-  }
-
-  var visited = 0
-  list.each((index, event) => {
-    check(index == visited and event == sample(model[index]), "a walk gives every event in order")
-    visited += 1
-  })
-
-  check(visited == model.size, "a walk reaches the end")
-
-  var walked = 0, needed = 0
+  var needed = 0
   for kind, group in list.plan().groups {
-    var previous = -1, count = 0
-    list.each_of(Kind(kind), (index, event) => {
-      check(index > previous and event == sample(model[index]), "a walk gives its events in order")
-      previous = index
-      count += 1
-    })
-
-    check(count == list.count_of(Kind(kind)), "a walk agrees with the count")
-    walked += count
-    needed += count * (list.plan().slot_sizes[group] + 3)
+    needed += list.count_of(Kind(kind)) * (list.plan().slot_sizes[group] + 3)
   }
 
-  check(walked == model.size, "the walks miss no event")
   check(2 * list.held_bytes() < 3 * needed, "the list is compact")
 }
 
@@ -47,7 +24,7 @@ fn main() {
   var list = UnevenList<Event>.new(usual_counts, 3), rng = random.new(7)
   var model = List.filled_by(event_count, number => u32(number))
   for number in model { list.push(sample(number)) }
-  check_same(list, model)
+  check_same_and_compact(list, model)
 
   for step in 0..1_000_000 {
     index = rng.below(model.size)
@@ -65,7 +42,7 @@ fn main() {
     }
   }
 
-  check_same(list, model)
+  check_same_and_compact(list, model)
 
   // Every event becomes an address change for a while, and then changes back.
   bulky = Event.readdressed(AddressChange { order: 1, address: address_of("1 High Street") })
@@ -75,9 +52,9 @@ fn main() {
     if index >= window { list.set(index - window, sample(model[index - window])) }
   }
 
-  check_same(list, model)
+  check_same_and_compact(list, model)
 
   list.truncate(2_000_001)
   model.truncate(2_000_001)
-  check_same(list, model)
+  check_same_and_compact(list, model)
 }

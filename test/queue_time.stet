@@ -1,7 +1,7 @@
 // Uses lists of several lengths as queues, in both directions, and checks that none is much slower
 // than a longer one.
 
-import ./helpers/costs { check }
+import ./helpers/checks { check }
 import ./helpers/logs { DemoLog, EventLog, WideLog, time_on }
 
 const turns = 100_000

@@ -1,6 +1,6 @@
 // Removes ranges, and compares each one's time with removing its first position that many times.
 
-import ./helpers/costs { check }
+import ./helpers/checks { check }
 import ./helpers/logs { DemoLog, EventLog, WideLog, time_on }
 
 // Returns the range's time as a share of the loop's.

@@ -2,7 +2,8 @@
 
 import uneven { ByteList, Kind, Layout, Plan, UnevenList }
 import ../demo/events { Event, Scan, Weighing }
-import ./helpers/costs { check, check_cost, event_count, megabyte, replan }
+import ./helpers/checks { check }
+import ./helpers/costs { check_cost, event_count, megabyte, replan }
 
 // Of every thousand events, 100 are of kind 0, 10 of kind 1, 880 of kind 2 and 10 of kind 3.
 table drifted_kind(turn: Int) -> Kind {

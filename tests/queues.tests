@@ -1,7 +1,8 @@
 // A list that's used as a queue, and then grows and shrinks, on pages of the real size.
 
-import uneven { Kind, UnevenList }
+import uneven { UnevenList }
 import ../demo/events { Event, sample, usual_counts }
+import ../test/helpers/checks { check_reads_like }
 
 const page_size = 65_536
 
@@ -42,30 +43,17 @@ fn Queue.expect_bounds(self) {
   expect @list.held_bytes() < most
 }
 
-fn Queue.expect_events(self, size: Size, number_at: fn(Int) -> Int) {
-  events = List.filled_by(size, index => sample(u32(number_at(index))))
-  expect @list.size() == size and @list.get(size) is none
-  for index, event in events { expect @list.get(index) == event }
-  for kind in 0..usual_counts.size {
-    var count = 0
-    @list.each_of(Kind(kind), (index, event) => {
-      expect event == events[index]
-      count += 1
-    })
-
-    expect count == events.count(event => event.kind() == kind)
-  }
-}
-
 test "a queue can grow to several pages, and be cut back to a queue" {
   set_time_limit(120s)
   var queue = Queue { list: UnevenList<Event>.new(usual_counts, 3) }
   for number in 0..1000 { queue.push(number) }
   for number in 1000..1300 { queue.turn(number) }
   for number in 1300..200_300 { queue.push(number) }
-  queue.expect_events(200_000, index => 300 + index)
+  check_reads_like(queue.list, 200_000, index => sample(u32(300 + index)))
 
   queue.truncate(500)
   for number in 200_300..200_600 { queue.turn(number) }
-  queue.expect_events(500, index => if index < 200 { 600 + index } else { 200_100 + index })
+  check_reads_like(queue.list, 500, index => {
+    sample(u32(if index < 200 { 600 + index } else { 200_100 + index }))
+  })
 }

@@ -4,13 +4,10 @@
 import uneven { UnevenList }
 import unix { Process }
 import ../../demo/events { Event, sample, usual_counts }
+import ./checks { check }
 
 pub const event_count = 10_000_000
 pub const megabyte = 1_000_000
-
-pub fn check(holds: Bool, what: Str) {
-  if not holds { panic("it isn't true that {what}") }
-}
 
 data Usage { time: Duration, peak_bytes: Int }
 

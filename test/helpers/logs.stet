@@ -1,8 +1,8 @@
 // The two lists whose edits the scripts time. Each event carries the number that it was made from.
 
-import uneven { ByteList, Kind, Layout, Plan, UnevenList }
+import uneven { ByteList, Layout, Plan, UnevenList }
 import ../../demo/events { Event, sample, usual_counts }
-import ./costs { check }
+import ./checks { check, check_reads_like }
 
 pub trait EventLog: Owned + Copy {
   empty() -> Self
@@ -55,26 +55,7 @@ pub DemoLog is EventLog {
   fn remove_range(edit self, start: Int, end: Int) { @list.remove_range(start, end) }
 
   fn check_events(self, size: Int, number_at: fn(Int) -> Int) {
-    check(@list.size() == size, "it has the right length")
-    var counts = List.filled(usual_counts.size, 0), visited = 0
-    @list.each((index, event) => {
-      check(index == visited and event == sample(u32(number_at(index))), "a walk is in order")
-      check(@list.get(index) == event, "each event reads back")
-      counts[event.kind()] += 1
-      visited += 1
-    })
-
-    check(visited == size, "a walk reaches the end")
-    for kind, count in counts {
-      var walked = 0, previous = -1
-      @list.each_of(Kind(kind), (index, event) => {
-        check(index > previous and @list.get(index) == event, "a kind's walk is in order")
-        previous = index
-        walked += 1
-      })
-
-      check(walked == count and @list.count_of(Kind(kind)) == count, "the counts are right")
-    }
+    check_reads_like(@list, size, index => sample(u32(number_at(index))))
   }
 }
 
