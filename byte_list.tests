@@ -3,6 +3,7 @@ import sim
 import ./test/helpers/heap { bytes_in_lists, needs_at_most }
 import ./page { spare_in_page }
 import ./plan { Layout }
+import ./test/helpers/payloads { numbered_payload }
 import ./test/helpers/work { steps_of }
 
 // Kinds 0 to 4. One has no payload, and two have the same size. Any later kinds repeat these sizes.
@@ -19,10 +20,7 @@ data Modeled { kind: Kind, payload: List<u8> }
 
 // Values with different serial numbers differ in their payloads, if they have any.
 fn value_of(kind: Kind, serial: Int) -> Modeled {
-  Modeled {
-    kind,
-    payload: List.filled_by(size_of(kind), at => u8.wrap((serial >> (at % 3 * 8)) + at)),
-  }
+  Modeled { kind, payload: numbered_payload(serial, size_of(kind)) }
 }
 
 fn owned(item: Item) -> Modeled { Modeled { kind: item.kind, payload: copy item.payload } }
@@ -475,7 +473,7 @@ test "a full page can have all of its values in one slab" {
 }
 
 fn large_value(serial: Int) -> Modeled {
-  Modeled { kind: 0, payload: List.filled_by(65, at => u8.wrap(serial >> (at % 3 * 8))) }
+  Modeled { kind: 0, payload: numbered_payload(serial, 65) }
 }
 
 test "a change of kind leaves every other value where it was" {

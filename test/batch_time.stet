@@ -3,7 +3,8 @@
 
 import uneven { ByteList, Kind, Layout, Plan }
 import ./helpers/checks { check }
-import ./helpers/costs { event_count, time_of }
+import ./helpers/costs { best_of, event_count, time_of }
+import ./helpers/payloads { numbered_payload }
 
 const sizes: List<Size> = [8, 0, 12, 124]
 
@@ -23,7 +24,7 @@ fn Feed.new() -> Feed {
   for index in 0..event_count {
     kind = kind_at(index % 1000)
     feed.bytes.push(kind)
-    for at in 0..sizes[kind] { feed.bytes.push(u8.wrap((index >> (at % 3 * 8)) + at)) }
+    feed.bytes.extend(numbered_payload(index, sizes[kind]))
     feed.starts.push(feed.bytes.size)
   }
 
@@ -36,21 +37,19 @@ fn empty_list() -> ByteList {
   ByteList(Plan(sizes.map(size => Layout { size, count: if size == 8 { 900 } else { 30 } }), 3))
 }
 
-// Fills an empty list three times, and returns the shortest time, since any one may be disturbed.
 fn time_to_fill(feed: Feed, fill: fn(edit ByteList)) -> Duration {
-  var shortest = 1h
-  for _ in 0..3 {
+  best_of(3, () => {
     var list = empty_list()
-    shortest = min(shortest, time_of(() => fill(edit list)))
+    time = time_of(() => fill(edit list))
     check(list.size == event_count, "all the events arrive")
     for index in 0..event_count {
       item = list.get(index) else panic("it's in range")
       event = feed.batch(index, index + 1)
       check(item.kind == event[0] and item.payload == event[1..], "each is as it was sent")
     }
-  }
 
-  shortest
+    time
+  })
 }
 
 fn main() {

@@ -1,12 +1,11 @@
 // Clears out lists whose kinds come in long runs, so that some pages grow and others shrink, and
 // checks what's allocated partway. The runtime's limit on memory counts that, and not the gaps.
 
-import runtime
-import tasks
 import uneven { UnevenList }
 import ../demo/events { Event, Scan, Shipment, scan, shipment, usual_counts }
 import ./helpers/checks { check }
 import ./helpers/costs { megabyte }
+import ./helpers/heap { needs_at_most }
 
 const run_length = 65_536
 
@@ -18,34 +17,13 @@ fn event_at(number: Int) -> Event {
   :shipped(Shipment { order, carrier: 3, tracking: u64(order) })
 }
 
-fn allocated_within(limit: Int) -> Int {
-  limit - (runtime.read(:memory_left) else panic("there's a limit"))
+fn list_in_runs(size: Int) -> UnevenList<Event> {
+  var list = UnevenList<Event>.new(usual_counts, 3) catch _ { panic("it's a good plan") }
+  for number in 0..size { list.push(event_at(number)) }
+  list
 }
 
-// Returns the larger of what's allocated before and after the call, or none if it needs more than
-// the limit. It has to keep the events from start up to end.
-fn clear_out(
-  limit: Int,
-  size: Int,
-  start: Int,
-  end: Int,
-  call: concurrent fn(edit UnevenList<Event>),
-) -> Int? {
-  tasks.isolated(limits: tasks.Limits { memory: limit }, () => {
-    var list = UnevenList<Event>.new(usual_counts, 3) catch _ { panic("it's a good plan") }
-    for number in 0..size { list.push(event_at(number)) }
-    before = allocated_within(limit)
-    call(edit list)
-    after = allocated_within(limit)
-    check(list.size() == end - start, "the rest are kept")
-    list.each((index, event) => check(event == event_at(start + index), "they're in order"))
-    some(max(before, after))
-  }) catch tasks.StopReport(report) {
-    check(report.reason is :memory, "nothing but memory stops it")
-    none
-  }
-}
-
+// The call has to keep the events from start up to end.
 fn check_peak(
   job: Str,
   size: Int,
@@ -54,8 +32,17 @@ fn check_peak(
   call: concurrent fn(edit UnevenList<Event>),
 ) {
   Console.print(job)
-  held = clear_out(2000 * megabyte, size, start, end, call) else panic("that's plenty")
-  check(clear_out(held + 10 * megabyte, size, start, end, call) is not none, "it needs under 10 MB")
+  fits = needs_at_most(
+    10 * megabyte,
+    () => list_in_runs(size),
+    (edit list) => {
+      call(edit list)
+      check(list.size() == end - start, "the rest are kept")
+      list.each((index, event) => check(event == event_at(start + index), "they're in order"))
+    },
+  )
+
+  check(fits, "it needs under 10 MB")
 }
 
 fn main() {

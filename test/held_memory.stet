@@ -2,22 +2,18 @@
 // the lists' own accounts have left out.
 
 import uneven { UnevenList }
-import unix { Process }
 import ../demo/events { AddressChange, Event, address_of, sample, usual_counts }
+import ./helpers/checks { check }
+import ./helpers/costs { peak_bytes }
 
 const event_count = 8_000_000
 
 // The heap takes memory from the system a few megabytes at a time.
 const heap_slack = 8 << 20
 
-fn peak_bytes() -> Int {
-  :ok(_, _, peak) = Process.resource_usage() else panic("the system reports a process's memory")
-  peak
-}
-
 fn check_growth(grown: Int, held: Int) {
   Console.print("{grown.with_commas()} bytes taken, and {held.with_commas()} held")
-  if grown > held + held / 20 + heap_slack { panic("a list takes more memory than it says") }
+  check(grown <= held + held / 20 + heap_slack, "a list takes no more memory than it says")
 }
 
 fn main() {

@@ -4,6 +4,7 @@ import uneven { ByteList, Kind, Layout, Plan, UnevenList }
 import ../demo/events { Event, Scan, Weighing }
 import ./helpers/checks { check }
 import ./helpers/costs { check_cost, event_count, megabyte, replan }
+import ./helpers/payloads { numbered_payload }
 
 // Of every thousand events, 100 are of kind 0, 10 of kind 1, 880 of kind 2 and 10 of kind 3.
 table drifted_kind(turn: Int) -> Kind {
@@ -24,7 +25,7 @@ fn drifted_list_shrinks() {
   var list = ByteList(Plan(layouts, 3))
   for index in 0..2_000_000 {
     kind = drifted_kind(index % 1000)
-    list.push(kind, payload_of(index, layouts[kind].size))
+    list.push(kind, numbered_payload(index, layouts[kind].size))
   }
 
   check(list.held_bytes() > 200 * megabyte, "the old slots are too large")
@@ -37,12 +38,11 @@ fn drifted_list_shrinks() {
   for index in 0..list.size {
     kind = drifted_kind(index % 1000)
     item = list.get(index) else panic("it's in range")
-    check(item.kind == kind and item.payload == payload_of(index, layouts[kind].size), "it's kept")
+    check(
+      item.kind == kind and item.payload == numbered_payload(index, layouts[kind].size),
+      "it's kept",
+    )
   }
-}
-
-fn payload_of(index: Int, size: Size) -> List<u8> {
-  List.filled_by(size, at => u8.wrap((index >> (at % 3 * 8)) + at))
 }
 
 // The scans' slots grow from 8 bytes to 12, which takes 32 MB, and the weighings' shrink from 124.

@@ -2,6 +2,7 @@
 
 import codec
 import uneven { ByteList, Kind, Layout, Plan }
+import ../test/helpers/payloads { numbered_payload }
 
 const a: Kind = 0
 const d: Kind = 3
@@ -69,7 +70,7 @@ test "a batch is refused for its first bad event" {
 }
 
 fn payload_of(kind: Kind, serial: Int) -> List<u8> {
-  List.filled_by(if kind == d { 124 } else { 2 }, at => u8.wrap((serial >> (at % 3 * 8)) + at))
+  numbered_payload(serial, if kind == d { 124 } else { 2 })
 }
 
 test "a large batch fills the last page and goes on to new ones" {

@@ -12,14 +12,25 @@ pub const megabyte = 1_000_000
 data Usage { time: Duration, peak_bytes: Int }
 
 fn usage() -> Usage {
-  :ok(user, system, peak_bytes) = Process.resource_usage() else panic("the system reports usage")
-  Usage { time: Duration.from_ms((user + system) / 1000), peak_bytes }
+  :ok(user, system, peak) = Process.resource_usage() else panic("the system reports usage")
+  Usage { time: Duration.from_ms((user + system) / 1000), peak_bytes: peak }
 }
 
+// The most memory that the process has taken so far.
+pub fn peak_bytes() -> Int { usage().peak_bytes }
+
+// The processor's time, which other processes disturb less than the clock's.
 pub fn time_of(call: fn()) -> Duration {
   before = usage()
   call()
   usage().time - before.time
+}
+
+// The shortest of several runs, since any one may be disturbed. Each returns its own time.
+pub fn best_of<E>(runs: Int, run: fn() -> Duration fails E) -> Duration fails E {
+  var shortest = run()
+  for _ in 1..runs { shortest = min(shortest, run()) }
+  shortest
 }
 
 // The call returns what the list holds afterward.

@@ -1,8 +1,6 @@
 // Measures memory by what the heap is asked for, so that a test needn't trust held_bytes.
 
-import runtime
 import sim
-import tasks
 
 // The bytes in all of a value's lists, without their spare room. A copy allocates just those.
 pub fn bytes_in_lists<T: Copy + Owned>(value: T) -> Int {
@@ -28,38 +26,6 @@ test "the measures find a list's items, and its spare room" {
   list.shrink_to_fit()
   expect spare_items(edit list) == 0
 }
-
-// Whether a call on a new value needs at most this much beyond the larger of what's allocated
-// before and after it. The runtime's limit on memory counts live blocks, and not the gaps.
-pub fn needs_at_most<T: Owned>(
-  extra: Int,
-  make: concurrent fn() -> T,
-  call: concurrent fn(edit T),
-) -> Bool {
-  held = held_within(1 << 30, make, call) else panic("that's plenty")
-  held_within(held + extra, make, call) is not none
-}
-
-// The larger of what's allocated before and after the call, or none if it goes over the limit.
-fn held_within<T: Owned>(
-  limit: Int,
-  make: concurrent fn() -> T,
-  call: concurrent fn(edit T),
-) -> Int? {
-  tasks.isolated(limits: tasks.Limits { memory: limit }, () => {
-    var value = make()
-    before = memory_left()
-    call(edit value)
-    after = memory_left()
-    drop(value)  // Otherwise it would be freed before that's read.
-    some(limit - min(before, after))
-  }) catch tasks.StopReport(report) {
-    expect report.reason is :memory
-    none
-  }
-}
-
-fn memory_left() -> Int { runtime.read(:memory_left) else panic("there's a limit") }
 
 test "the measure of a peak sees memory that's freed before the call ends" {
   (extra, fits) = each((900_000, false), (1_100_000, true))

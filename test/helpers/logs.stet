@@ -3,6 +3,7 @@
 import uneven { ByteList, Layout, Plan, UnevenList }
 import ../../demo/events { Event, sample, usual_counts }
 import ./checks { check, check_reads_like }
+import ./costs { best_of }
 
 pub trait EventLog: Owned + Copy {
   empty() -> Self
@@ -22,18 +23,16 @@ pub fn filled<L: EventLog>(size: Int) -> L {
   log
 }
 
-// The shortest of several times, since any one may be disturbed. Each is on a list of its own.
+// Each run is on a list of its own. It goes by the clock, since time_of counts whole milliseconds.
 pub fn time_on<L: EventLog>(size: Int, job: fn(edit L), check_result: fn(L)) -> Duration {
-  var shortest = 1h
-  for _ in 0..5 {
+  best_of(5, () => {
     var log = filled<L>(size)
     start = Clock.monotonic()
     job(edit log)
-    shortest = min(shortest, Clock.monotonic() - start)
+    time = Clock.monotonic() - start
     check_result(log)
-  }
-
-  shortest
+    time
+  })
 }
 
 // The demo's events, in three groups.
