@@ -1,7 +1,7 @@
 // Events that are each a large share of a page, on pages of the real size.
 
 import uneven { ByteList, Kind, Layout, Plan }
-import ../test/helpers/work { steps_of }
+import ./helpers/work { steps_of }
 
 const sizes: List<Size> = [8, 200_000, 201_000]
 

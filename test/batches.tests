@@ -1,8 +1,8 @@
-// Pushing batches, as a user sees it on pages of the real size.
+// What a batch pushes, and when it's refused.
 
 import codec
 import uneven { ByteList, Kind, Layout, Plan }
-import ../test/helpers/payloads { numbered_payload }
+import ./helpers/payloads { numbered_payload }
 
 const a: Kind = 0
 const d: Kind = 3

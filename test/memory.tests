@@ -2,7 +2,7 @@
 
 import uneven { UnevenList }
 import ../demo/events { Event, sample, usual_counts }
-import ../test/helpers/checks { check_reads_like }
+import ./helpers/checks { check_reads_like }
 
 const page_size = 65_536
 

@@ -1,0 +1,70 @@
+// Which events a range or a test removes.
+
+import uneven { UnevenList }
+import ./helpers/events { Event, a, b, c, d, events_in, list_of, mixed }
+
+// The events as in "A0 D1".
+fn shown(list: UnevenList<Event>) -> Text {
+  letters = ["A", "B", "C", "D"]
+  events_in(list).map(event => "{letters[event.kind]}{event.serial}").join(" ")
+}
+
+test "a range is removed from its start up to its end" {
+  set_time_limit(120s)
+  var list = mixed(200_000)
+  before = events_in(list)
+  list.remove_range(1000, 140_000)
+  expect list.size() == 61_000
+  expect list.get(999)?.serial == 999 and list.get(1000)?.serial == 140_000
+  expect list.get(60_999)?.serial == 199_999
+
+  list.remove_range(5, 5)
+  list.remove_range(61_000, 61_000)
+  expect events_in(list) == before[..1000] + before[140_000..]
+}
+
+test "a test keeps the events that it accepts" {
+  var list = list_of([a, d, a, b, d, a]), given = List<Int>()
+  removed = list.retain((index, _) => {
+    given.push(index)
+    index % 2 == 1
+  })
+
+  expect given == [0, 1, 2, 3, 4, 5] and removed == 3 and shown(list) == "D1 B3 A5"
+
+  var walked = List<(Int, Event)>()
+  list.each_of(d, (index, event) => walked.push((index, event)))
+  expect walked == [(0, Event { kind: d, serial: 1 })]
+}
+
+test "a test of one kind is given only that kind, and all others stay" {
+  var list = list_of([a, d, a, b, d, a]), given = List<Int>()
+  removed = list.retain_of(d, (index, _) => {
+    given.push(index)
+    index == 4
+  })
+
+  expect given == [1, 4] and removed == 1 and shown(list) == "A0 A2 B3 D4 A5"
+  expect list.retain_of(c, (_, _) => panic("there's no C")) == 0
+}
+
+data Stopped { index: Int }
+
+test "a test that fails leaves the list as it was" {
+  set_time_limit(120s)
+  var list = mixed(200_000), calls = 0
+  before = events_in(list)
+  expect list.retain((index, _) => {
+    calls += 1
+    if index == 150_000 { fail Stopped { index } }
+    false
+  }) fails Stopped { index: 150_000 }
+
+  expect calls == 150_001 and events_in(list) == before
+  expect list.retain_of(d, (index, _) => {
+    if index > 150_000 { fail Stopped { index } }
+    false
+  }) fails Stopped { index: 150_007 }
+
+  expect events_in(list) == before
+}
