@@ -1,188 +1,32 @@
 import random
 import sim
-import ./test/helpers/heap { bytes_in_lists, needs_at_most }
 import ./page { spare_in_page }
 import ./plan { Layout }
+import ./test/helpers/heap { bytes_in_lists, needs_at_most }
+import ./test/helpers/lists { Stretch, edge_sizes, list_in_runs, push_many, two_kinds }
+import ./test/helpers/model {
+  Few, FewBits, Groups, KnownKind, Modeled, Step, batch_of, bytes_needed, expect_compact,
+  expect_same, list_with, owned, retain_both, size_of, take_step, value_of,
+}
 import ./test/helpers/payloads { numbered_payload }
 import ./test/helpers/work { steps_of }
 
-// Kinds 0 to 4. One has no payload, and two have the same size. Any later kinds repeat these sizes.
-const sizes: List<Size> = [3, 0, 40, 8, 3]
-
-fn size_of(kind: Int) -> Size { sizes[kind % sizes.size] }
-
-fn list_with(max_groups: Int, page_bits: PageBits, kind_count: Int = 5) -> ByteList {
-  layouts = List.filled_by(kind_count, kind => Layout { size: size_of(kind), count: 1 })
-  ByteList.with_pages(Plan(layouts, max_groups), page_bits)
+// A list whose pages have 1 << bits values, so that a few values can fill several.
+pub fn list_with_pages(take plan: Plan, bits: PageBits) -> ByteList {
+  ByteList.with_pages(plan, bits)
 }
 
-data Modeled { kind: Kind, payload: List<u8> }
+pub fn page_size_of(list: ByteList) -> Size { list.page_size() }
 
-// Values with different serial numbers differ in their payloads, if they have any.
-fn value_of(kind: Kind, serial: Int) -> Modeled {
-  Modeled { kind, payload: numbered_payload(serial, size_of(kind)) }
+pub fn pages_of(list: ByteList) -> [Page] { list.pages }
+
+pub fn spare_in_last_page(edit list: ByteList) -> Int {
+  last = list.pages.size - 1
+  spare_in_page(edit list.pages[last])
 }
 
-fn owned(item: Item) -> Modeled { Modeled { kind: item.kind, payload: copy item.payload } }
-
-fn batch_of(values: [Modeled]) -> List<u8> {
-  values.flat_map(value => concat([[value.kind], value.payload]))
-}
-
-fn expect_same(list: ByteList, model: [Modeled]) {
-  expect list.size == model.size and list.is_empty() == model.is_empty()
-  for index, value in model { expect list.get(index).map(item => owned(item)) == value }
-  expect list.get(-1) is none and list.get(model.size) is none
-  expect list.wasted_bytes()
-    == model.sum(value => list.plan.slot_sizes[list.plan.groups[value.kind]] - value.payload.size)
-
-  var visited = List<Modeled>()
-  list.each((index, item) => {
-    expect index == visited.size
-    visited.push(owned(item))
-  })
-
-  expect visited == model
-
-  var by_kind = List.filled(list.plan.layouts.size, List<(Int, List<u8>)>())
-  for index, value in model { by_kind[value.kind].push((index, value.payload)) }
-  for kind, expected in by_kind {
-    var walked = List<(Int, List<u8>)>()
-    list.each_of(Kind(kind), (index, payload) => walked.push((index, copy payload)))
-    expect walked == expected and list.count_of(Kind(kind)) == expected.size
-  }
-}
-
-// A slot for each value, and three bytes for its tag and locator.
-fn bytes_needed(plan: Plan, values: [Modeled]) -> Int {
-  values.sum(value => plan.slot_sizes[plan.groups[value.kind]] + 3)
-}
-
-// However the list was edited, its full pages hold under one and a half times what their values
-// need. Any other holds under five times that, and 40 KB if it's of the real size. After the first
-// page, it may also have a 64-byte cell for 32 times as many values as it has.
-fn expect_compact(list: ByteList, model: [Modeled]) {
-  page_size = list.page_size()
-  for number, values in model.chunks(page_size).list() {
-    held = list.pages[number].held_bytes(list.plan)
-    needed = bytes_needed(list.plan, values)
-    if values.size == page_size {
-      expect 2 * held < 3 * needed
-    } else {
-      spare_cells = if number == 0 { 0 } else { min(32 * values.size, page_size) }
-      expect held < 5 * needed + 4096 + page_size * 9 / 16 + 64 * spare_cells
-    }
-  }
-}
-
-type KnownKind = u8 where it < 5
-type Groups = Int where 1 <= it <= 4
-type FewBits = Int where 0 <= it <= 3
-
-// A step's number picks a position, modulo the number of those that it could use, and its kind is
-// modulo the number of kinds.
-type Step =
-  | push(Kind)
-  | push_batch(List<Kind>)
-  | set(u32, Kind)
-  | insert(u32, Kind)
-  | remove(u32)
-  | cut_off(u8)
-  | remove_range(u32, u32)
-  | retain(Kind?, u32)
-  | replan(Groups)
-
-fn take_step(edit list: ByteList, edit model: List<Modeled>, step: Step, serial: Int) {
-  kind_count = list.plan.layouts.size
-  match step {
-    :push(kind) => {
-      value = value_of(Kind(kind % kind_count), serial)
-      list.push(value.kind, value.payload)
-      model.push(value)
-    }
-    :push_batch(kinds) => {
-      values = List.filled_by(kinds.size, at => value_of(Kind(kinds[at] % kind_count), serial + at))
-      expect list.push_batch(batch_of(values)) == values.size
-      model.extend(values)
-    }
-    :set(pick, kind) => if not model.is_empty() {
-      index = Int(pick) % model.size
-      model[index] = value_of(Kind(kind % kind_count), serial)
-      list.set(index, model[index].kind, model[index].payload)
-    }
-    :insert(pick, kind) => {
-      index = Int(pick) % (model.size + 1)
-      model.insert(index, value_of(Kind(kind % kind_count), serial))
-      list.insert(index, model[index].kind, model[index].payload)
-    }
-    :remove(pick) => if not model.is_empty() {
-      index = Int(pick) % model.size
-      model.remove(index)
-      list.remove(index)
-    }
-    :cut_off(count) => {
-      // Sometimes this asks to keep more values than there are.
-      size = max(model.size + 1 - Int(count) % 12, 0)
-      model.truncate(size)
-      list.truncate(size)
-    }
-    :remove_range(pick, length) => {
-      start = Int(pick) % (model.size + 1)
-      end = start + Int(length) % (model.size - start + 1)
-      model.remove_range(start, end)
-      list.remove_range(start, end)
-    }
-    :retain(kind, pattern) => retain_both(
-      edit list,
-      edit model,
-      kind.map(picked => Kind(picked % kind_count)),
-      index => (pattern >> (index % 32)) & 1 == 0,
-    )
-    :replan(groups) => {
-      layouts = List.filled_by(kind_count, kind => Layout {
-        size: list.plan.layouts[kind].size,
-        count: model.count(value => value.kind == kind),
-      })
-
-      foreseen = list.best_plan(groups)
-      list.replan(groups)
-      expect list.plan == foreseen and list.plan.layouts == layouts
-      expect list.plan.slot_sizes.size <= groups
-      expect list.plan.wasted_bytes == Plan(layouts, groups).wasted_bytes
-    }
-  }
-}
-
-// Tests every value, or those of one kind, and expects to be shown each of them once and in order.
-fn retain_both(
-  edit list: ByteList,
-  edit model: List<Modeled>,
-  only: Kind?,
-  keeps: fn(Int) -> Bool,
-) {
-  var due = List<(Int, Modeled)>(), kept = List<Modeled>()
-  for index, value in model {
-    is_tested = only is none or only == value.kind
-    if is_tested { due.push((index, value)) }
-    if not is_tested or keeps(index) { kept.push(value) }
-  }
-
-  var shown = List<(Int, Modeled)>()
-  removed = if only is some(kind) {
-    list.retain_of(kind, (index, payload) => {
-      shown.push((index, Modeled { kind, payload: copy payload }))
-      keeps(index)
-    })
-  } else {
-    list.retain((index, item) => {
-      shown.push((index, owned(item)))
-      keeps(index)
-    })
-  }
-
-  expect shown == due and removed == model.size - kept.size
-  model = kept
-}
+// Removes a range page by page from the front, even where remove_range would go another way.
+pub fn close_in_place(edit list: ByteList, start: Size, end: Size) { list.close_range(start, end) }
 
 test "it reads like a plain list given the same edits" (
   groups: Groups,
@@ -433,16 +277,16 @@ test "planning again copies no value if the slot sizes stay" {
   var list = two_kinds(8, 124)
   push_many(edit list, 0, 70_000)
   push_many(edit list, 1, 100)
-  pages = copy list.pages
+  pages = copy pages_of(list)
   groups = each(2, 3)
   expect sim.bytes_allocated(() => list.replan(groups)) < 4096
-  expect list.pages == pages and list.plan.layouts.map(layout => layout.count) == [70_000, 100]
+  expect pages_of(list) == pages and list.plan.layouts.map(layout => layout.count) == [70_000, 100]
 }
 
 test "a full page can have all of its values in one group" {
   var list = ByteList(list_with(1, 0).plan), model = List<Modeled>()
   for serial in 0..65_540 { take_step(edit list, edit model, :push(0), serial) }
-  expect list.pages.size == 2
+  expect pages_of(list).size == 2
 
   steps: List<Step> = [
     :insert(7, 0),
@@ -571,7 +415,7 @@ test "a test that rejects nothing moves nothing, and allocates nothing" {
 
 test "a plan may have just one kind, which needs no tag" {
   size = each(0, 1, 8, 100)
-  var list = ByteList.with_pages(Plan([Layout { size, count: 1 }], 1), 7), model = List<Modeled>()
+  var list = list_with_pages(Plan([Layout { size, count: 1 }], 1), 7), model = List<Modeled>()
   for serial in 0..300 {
     model.insert(serial / 3, Modeled { kind: 0, payload: List.filled(size, u8.wrap(serial)) })
     list.insert(serial / 3, 0, model[serial / 3].payload)
@@ -640,9 +484,6 @@ type Wave =
   | thinned
   | replanned
 
-// These are on each side of a locator's size, and of the widest cell's.
-const edge_sizes: List<Size> = [0, 1, 2, 3, 8, 12, 63, 64, 65, 700]
-
 test "a list's memory follows the values that it has, whatever it had before" (
   groups: Groups,
   waves: [Wave; 5],
@@ -650,7 +491,7 @@ test "a list's memory follows the values that it has, whatever it had before" (
 ) {
   var rng = random.new(seed)
   layouts = List.filled_by(3, _ => Layout { size: edge_sizes[rng.below(10)], count: rng.below(3) })
-  var list = ByteList.with_pages(Plan(layouts, groups), 9), model = List<Modeled>()
+  var list = list_with_pages(Plan(layouts, groups), 9), model = List<Modeled>()
   for wave in [Wave.pushed] + waves[..] {
     usual = rng.below(3)
     length = rng.below(2 << rng.below(10))
@@ -754,7 +595,7 @@ test "a full page really has the memory that held_bytes says, whatever it held b
   var list = full_page_after(history, each(2, 4), model)
   held = list.held_bytes()
   in_lists = bytes_in_lists(list)
-  spare = spare_in_page(edit list.pages[0])
+  spare = spare_in_last_page(edit list)
 
   // What it leaves out is the plan, the page's header, and room that edits have left in its lists.
   expect held <= in_lists < held + 1024
@@ -770,12 +611,13 @@ test "a page that isn't full really has the memory that held_bytes says" {
   }
 
   // It leaves out the tags for the last page's room, which take half a byte each.
-  last = list.pages.size - 1
-  left_out = (list.pages[last].ring.room - list.pages[last].ring.size) / 2
-  expect 0 <= bytes_in_lists(list) - list.held_bytes() - left_out < 1024 * list.pages.size
+  page_count = pages_of(list).size
+  last = pages_of(list)[page_count - 1].ring
+  left_out = (last.room - last.size) / 2
+  expect 0 <= bytes_in_lists(list) - list.held_bytes() - left_out < 1024 * page_count
 
   // A list's first allocation has room for four items, which a small page's tags don't all use.
-  expect spare_in_page(edit list.pages[last]) <= 3 * 8
+  expect spare_in_last_page(edit list) <= 3 * 8
 }
 
 // Most lists never fill a page, and so are never settled.
@@ -789,7 +631,7 @@ test "large values that were changed back leave little behind in a page that isn
   }
 
   // A short list is allowed 4 KB of vacant slots, and may vacate 4 KB more before it's reviewed.
-  after = bytes_in_lists(list) + spare_in_page(edit list.pages[0])
+  after = bytes_in_lists(list) + spare_in_last_page(edit list)
   expect after < before * 3 / 2 + 2 * 4096
 }
 
@@ -803,15 +645,6 @@ test "a walk allocates at most 16 KB, and only to find a sparse kind" {
   expect sim.bytes_allocated(() => list.each_of(1, (_, _) => {})) <= 16 * 1024
   expect sim.bytes_allocated(() => list.each_of(0, (_, _) => {})) == 0
   expect sim.bytes_allocated(() => list.each((_, _) => {})) == 0
-}
-
-fn two_kinds(small: Size, large: Size) -> ByteList {
-  ByteList(Plan([Layout { size: small, count: 1 }, Layout { size: large, count: 1 }], 2))
-}
-
-fn push_many(edit list: ByteList, kind: Kind, count: Int) {
-  payload = List.filled(list.plan.layouts[kind].size, u8(1))
-  for _ in 0..count { list.push(kind, payload) }
 }
 
 test "changing one bulky value back and forth doesn't copy the small ones each time" {
@@ -829,7 +662,6 @@ test "changing one bulky value back and forth doesn't copy the small ones each t
 }
 
 type Arrival = changed | inserted | pushed
-type Few = Int where 0 <= it <= 3
 
 // A page may have to repack itself once, to put the slot that comes and goes after the others.
 test "a large value that keeps coming and going costs no copies of the small ones" (
@@ -841,7 +673,7 @@ test "a large value that keeps coming and going costs no copies of the small one
   small = List.filled(rng.below(13), u8(1))
   large = List.filled(100 + rng.below(64 << rng.below(9)), u8(2))
   layouts = [Layout { size: small.size, count: 1000 }, Layout { size: large.size, count: 1 }]
-  var list = ByteList.with_pages(Plan(layouts, 2), 10)
+  var list = list_with_pages(Plan(layouts, 2), 10)
   for _ in 0..min(1 + rng.below(1200), 1024) { list.push(0, small) }
   for _ in 0..other_count { list.set(rng.below(list.size), 1, large) }
 
@@ -919,7 +751,7 @@ const cost_page = 1 << cost_bits
 // A list whose values are all of one size, and whose other kind is larger.
 fn uniform_list(payload_size: Size, size: Int) -> ByteList {
   layouts = [Layout { size: payload_size, count: 1000 }, Layout { size: 1000, count: 1 }]
-  var list = ByteList.with_pages(Plan(layouts, 2), cost_bits)
+  var list = list_with_pages(Plan(layouts, 2), cost_bits)
   push_many(edit list, 0, size)
   list
 }
@@ -1055,7 +887,7 @@ test "one large value comes and goes cheaply, whatever else its page holds" (see
     Layout { size: large + rng.below(large / 4), count: 1 }
   })
 
-  var list = ByteList.with_pages(Plan(layouts, 4), cost_bits)
+  var list = list_with_pages(Plan(layouts, 4), cost_bits)
   push_many(edit list, 0, cost_page / 2 + rng.below(cost_page))
   index = rng.below(list.size >> rng.below(8))
   kinds = cycles[each(0..cycles.size)]
@@ -1084,23 +916,6 @@ test "a range doesn't repack a page where a loop wouldn't" {
   var looped = copy list
   loop_bytes = sim.bytes_allocated(() => for _ in 0..count { looped.remove(start) })
   expect sim.bytes_allocated(() => list.remove_range(start, start + count)) <= loop_bytes + 50_000
-}
-
-// Two kinds that take turns, in runs of some length, for some number of values.
-data Stretch { kinds: [Kind; 2], run: Int, offset: Int, size: Int }
-
-fn list_in_runs(stretches: [Stretch]) -> ByteList {
-  layouts = [24, 32, 64, 70].map(size => Layout { size, count: 1 })
-  var list = ByteList.with_pages(Plan(layouts, 4) catch _ { panic("it's a good plan") }, 10)
-  payload = [u8(1); 70]
-  for stretch in stretches {
-    for at in 0..stretch.size {
-      kind = stretch.kinds[(at + stretch.offset) / stretch.run % 2]
-      list.push(kind, payload[..layouts[kind].size]) catch _ { panic("it fits") }
-    }
-  }
-
-  list
 }
 
 type Clearing = by_range | by_test | by_kind
@@ -1169,19 +984,19 @@ test "a full page's size after clearing out is foreseen" (seed: u32) {
   before = list_in_runs(stretches)
   plan = before.plan
   count = 1 + rng.below(1024 >> rng.below(5))
-  page = before.pages[1]
+  page = pages_of(before)[1]
 
   var closed = copy before
-  closed.close_range(0, count)
+  close_in_place(edit closed, 0, count)
   lost = page.first_counts(plan, count)
-  gained = before.pages[2].first_counts(plan, count)
+  gained = pages_of(before)[2].first_counts(plan, count)
   foreseen = page.held_bytes(plan) + page.extra_after_range(plan, lost, gained)
 
   // This one leaves out the rosters.
-  expect (closed.pages[1].held_bytes(plan) - foreseen).abs() <= 1024 / 8
+  expect (pages_of(closed)[1].held_bytes(plan) - foreseen).abs() <= 1024 / 8
 
   var copied = copy before
   copied.retain((index, _) => index >= count)
-  counts = copied.pages[1].first_counts(plan, 1024)
-  expect copied.pages[1].held_bytes(plan) == page.packed_bytes(plan, counts)
+  counts = pages_of(copied)[1].first_counts(plan, 1024)
+  expect pages_of(copied)[1].held_bytes(plan) == page.packed_bytes(plan, counts)
 }
