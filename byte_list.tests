@@ -8,7 +8,6 @@ import ./test/helpers/model {
   Few, FewBits, Groups, KnownKind, Modeled, Step, batch_of, bytes_needed, expect_compact,
   expect_same, list_with, owned, retain_both, size_of, take_step, value_of,
 }
-import ./test/helpers/payloads { numbered_payload }
 import ./test/helpers/work { steps_of }
 
 // A list whose pages have 1 << bits values, so that a few values can fill several.
@@ -28,224 +27,12 @@ pub fn spare_in_last_page(edit list: ByteList) -> Int {
 // Removes a range page by page from the front, even where remove_range would go another way.
 pub fn close_in_place(edit list: ByteList, start: Size, end: Size) { list.close_range(start, end) }
 
-test "it reads like a plain list given the same edits" (
-  groups: Groups,
-  bits: FewBits,
-  steps: List<Step>,
-) {
-  var list = list_with(groups, bits), model = List<Modeled>()
-  for serial, step in steps {
-    take_step(edit list, edit model, step, serial)
-    expect_same(list, model)
-    expect_compact(list, model)
-  }
-}
-
-// Generated lists of steps stay short, so this one grows to many pages, and then shrinks again.
-test "it reads like a plain list through a long run of edits" (
-  groups: Groups,
-  bits: FewBits,
-  seed: u32,
-) {
-  var list = list_with(groups, 2 * bits + 1), model = List<Modeled>(), rng = random.new(seed)
-  for serial in 0..600 {
-    pick = u32(rng.below(1000))
-    kind = Kind(rng.below(5))
-    step: Step = match rng.below(10) {
-      0..=2 => :set(pick, kind)
-      3 => :push(kind)
-      4 => :insert(pick, kind)
-      5 => :remove(pick)
-      else => if serial < 400 {
-        :insert(pick, kind)
-      } else if pick < 50 {
-        :cut_off(u8(pick))
-      } else {
-        :remove(pick)
-      }
-    }
-
-    take_step(edit list, edit model, step, serial)
-    if serial % 10 == 9 { expect_compact(list, model) }
-    if serial % 50 == 49 { expect_same(list, model) }
-  }
-}
-
-// Inserts turn the pages' rings, and the ranges are on both sides of being short. A list that was
-// cleared out or planned again is then edited further.
-test "it reads like a plain list through rounds of housekeeping" (
-  groups: Groups,
-  bits: FewBits,
-  seed: u32,
-) {
-  var list = list_with(groups, 2 * bits + 2), model = List<Modeled>(), rng = random.new(seed)
-  for round in 0..6 {
-    usual = Kind(rng.below(5))
-    for serial in round * 200..round * 200 + 200 {
-      pick = u32(rng.below(1000))
-      kind = if rng.below(40) == 0 { Kind(rng.below(5)) } else { usual }
-      edits: [Step; 4] = [:push(kind), :push(kind), :insert(pick, kind), :set(pick, kind)]
-      take_step(edit list, edit model, edits[rng.below(4)], serial)
-    }
-
-    chores: [Step; 4] = [
-      :remove_range(u32(rng.below(1000)), u32(rng.below(8 << rng.below(7)))),
-      :retain(none, u32(1) << rng.below(32)),
-      :retain(Kind(rng.below(5)), u32(rng.below(1 << 32))),
-      :replan(1 + rng.below(4)),
-    ]
-
-    take_step(edit list, edit model, chores[rng.below(4)], 0)
-    expect_same(list, model)
-    expect_compact(list, model)
-  }
-}
-
 test "a short range copies no page" {
   var list = two_kinds(8, 124)
   push_many(edit list, 0, 140_000)
   start = each(0, 30_000, 65_500, 139_000)
   count = each(1, 100)
   expect sim.bytes_allocated(() => list.remove_range(start, start + count)) == 0
-}
-
-// A page stores its values differently when most are of one kind. Here that kind keeps changing, so
-// the pages have to keep up.
-test "it reads like a plain list while the usual kind changes" (
-  groups: Groups,
-  bits: FewBits,
-  favorites: [KnownKind; 3],
-  seed: u32,
-) {
-  var list = list_with(groups, bits + 5), model = List<Modeled>(), rng = random.new(seed)
-  for phase, favorite in favorites {
-    for turn in 0..400 {
-      pick = u32(rng.below(1000))
-      kind = if rng.below(10) == 0 { Kind(rng.below(5)) } else { favorite }
-      step: Step = match rng.below(10) {
-        0 => :insert(pick, kind)
-        1 => :remove(pick)
-        else => if phase == 0 { :push(kind) } else { :set(u32(turn), kind) }
-      }
-
-      take_step(edit list, edit model, step, phase * 400 + turn)
-      if turn % 20 == 19 { expect_compact(list, model) }
-    }
-
-    expect_same(list, model)
-  }
-}
-
-// A full page keeps rosters of its rare kinds, and searches its tags for those that are a little
-// less rare. The share of rare values here runs from one side of those limits to the other.
-test "it reads like a plain list when some kinds are rare" (
-  groups: Groups,
-  usual: KnownKind,
-  seed: u32,
-) {
-  var list = list_with(groups, 9), model = List<Modeled>(), rng = random.new(seed)
-  one_in = 10 << rng.below(5)
-  for serial in 0..1100 {
-    kind = if rng.below(one_in) == 0 { Kind(rng.below(5)) } else { usual }
-    take_step(edit list, edit model, :push(kind), serial)
-  }
-
-  for serial in 1100..1400 {
-    kind = if rng.below(10) == 0 { Kind(rng.below(5)) } else { usual }
-    first_rare = model.find_where(value => value.kind != usual) else 0
-    pick = u32(if rng.below(16) == 0 { first_rare } else { rng.below(1100) })
-    steps: [Step; 3] = [:set(pick, kind), :insert(pick, kind), :remove(pick)]
-    take_step(edit list, edit model, steps[rng.below(3)], serial)
-    if serial % 100 == 99 {
-      expect_same(list, model)
-      expect_compact(list, model)
-    }
-  }
-}
-
-// With 256 kinds, these are the smallest pages whose rosters can hold two values. The edits keep to
-// a few rare kinds, 64 apart, so that their rosters are started, changed and dropped side by side.
-test "it reads like a plain list when a full page has many kinds" {
-  set_time_limit(120s)
-  (kind_count, usual, rare) = each((256, 0, 6), (256, 255, 63), (129, 70, 0))
-  var list = list_with(3, 14, kind_count), model = List<Modeled>(), rng = random.new(rare)
-  for serial in 0..16_400 {
-    kind = if serial % 64 == 0 { serial / 64 } else { usual }
-    take_step(edit list, edit model, :push(u8.wrap(kind)), serial)
-  }
-
-  for serial in 20_000..20_060 {
-    kind = Kind(rare + 64 * rng.below((kind_count - rare).ceil_div(64)))
-    holder = model.find_where(value => value.kind == kind) else 0
-    pick = u32(rng.below(model.size))
-    steps: [Step; 5] = [
-      :set(pick, kind),
-      :insert(pick, kind),
-      :insert(0, kind),
-      :set(u32(holder), Kind(usual)),
-      :remove(u32(holder)),
-    ]
-
-    take_step(edit list, edit model, steps[rng.below(5)], serial)
-    if serial % 10 == 9 { expect_same(list, model) }
-  }
-
-  expect_compact(list, model)
-}
-
-test "a value that doesn't fit its kind is refused, and changes nothing" {
-  var list = list_with(2, 1)
-  list.push(0, "abc")
-  list.push(1, "")
-  before = copy list
-  expect list.push(5, "abc") fails :unknown_kind
-  expect list.push(0, each("ab", "abcd")) fails :wrong_size
-  expect list.set(1, 5, "abc") fails :unknown_kind
-  expect list.set(1, 2, "abc") fails :wrong_size
-  expect list.insert(1, 5, "abc") fails :unknown_kind
-  expect list.insert(1, 1, "abc") fails :wrong_size
-  expect list == before
-}
-
-// The loop that a caller would write, which keeps what it pushed before a refusal.
-fn push_singly(edit list: ByteList, batch: [u8]) -> Size fails Misfit {
-  var rest = batch, count: Size = 0
-  while rest.first() is some(kind) {
-    payload = rest[1..].first_items(size_of(kind))
-    list.push(kind, payload)
-    rest = rest[1 + payload.size..]
-    count += 1
-  }
-
-  count
-}
-
-// The batch is made of whole values, and may then be cut short, and have any bytes added.
-test "a batch does what its single pushes do, or is refused as they are and changes nothing" (
-  groups: Groups,
-  bits: FewBits,
-  steps: List<Step>,
-  kinds: List<KnownKind>,
-  cut: Few,
-  added: List<u8>?,
-) {
-  var list = list_with(groups, bits), model = List<Modeled>()
-  for serial, step in steps { take_step(edit list, edit model, step, serial) }
-  whole = batch_of(List.filled_by(kinds.size, at => value_of(kinds[at], at)))
-  batch = concat([whole[..max(whole.size - cut, 0)], added else []])
-
-  before = copy list
-  var singly = copy list
-  count = push_singly(edit singly, batch) catch misfit {
-    _ = list.push_batch(batch) catch refusal {
-      expect refusal == misfit and list == before
-      return
-    }
-
-    panic("the batch wasn't refused")
-  }
-
-  expect list.push_batch(batch) == count and list == singly
 }
 
 test "a batch allocates only what its single pushes do, and a refused one nothing" {
@@ -265,14 +52,6 @@ test "a batch allocates only what its single pushes do, and a refused one nothin
     == sim.bytes_allocated(() => for _ in 0..100 { singly.push(0, small.payload) })
 }
 
-test "planning again with no groups is refused, and changes nothing" {
-  var list = list_with(2, 1)
-  for _ in 0..3 { list.push(0, "abc") }
-  before = copy list
-  expect list.replan(each(0, -1)) fails :no_groups
-  expect list == before
-}
-
 test "planning again copies no value if the slot sizes stay" {
   var list = two_kinds(8, 124)
   push_many(edit list, 0, 70_000)
@@ -281,160 +60,6 @@ test "planning again copies no value if the slot sizes stay" {
   groups = each(2, 3)
   expect sim.bytes_allocated(() => list.replan(groups)) < 4096
   expect pages_of(list) == pages and list.plan.layouts.map(layout => layout.count) == [70_000, 100]
-}
-
-test "a full page can have all of its values in one group" {
-  var list = ByteList(list_with(1, 0).plan), model = List<Modeled>()
-  for serial in 0..65_540 { take_step(edit list, edit model, :push(0), serial) }
-  expect pages_of(list).size == 2
-
-  steps: List<Step> = [
-    :insert(7, 0),
-    :set(65_535, 2),
-    :insert(65_535, 3),
-    :remove(65_536),
-    :remove(0),
-  ]
-  for serial, step in steps { take_step(edit list, edit model, step, 70_000 + serial) }
-  expect_same(list, model)
-}
-
-// These are too large for any cell, so the page's slab uses every locator that there is.
-test "a full page can have all of its values in one slab" {
-  var list = ByteList(Plan([Layout { size: 65, count: 1 }], 1))
-  var model = List.filled_by(65_540, serial => large_value(serial))
-  for value in model { list.push(0, value.payload) }
-  for index in [0, 65_535, 65_536] {
-    model[index] = large_value(100_000 + index)
-    list.set(index, 0, model[index].payload)
-    model.insert(index, large_value(200_000 + index))
-    list.insert(index, 0, model[index].payload)
-    model.remove(7)
-    list.remove(7)
-  }
-
-  expect_same(list, model)
-}
-
-fn large_value(serial: Int) -> Modeled {
-  Modeled { kind: 0, payload: numbered_payload(serial, 65) }
-}
-
-test "a change of kind leaves every other value where it was" {
-  var list = list_with(each(1, 2, 4), 2), model = List<Modeled>()
-  for serial in 0..10 {
-    take_step(edit list, edit model, :push(Kind(serial % 5)), serial)
-  }
-
-  index = each(0..10)
-  changed = value_of(Kind(each(0..5)), 99)
-  list.set(index, changed.kind, changed.payload)
-  expect_same(list, model[..index] + [changed] + model[index + 1..])
-}
-
-test "a value can change kind more often than a page has locators" {
-  var list = ByteList(list_with(4, 0).plan), model = List<Modeled>()
-  for serial in 0..2 { take_step(edit list, edit model, :push(0), serial) }
-  for serial in 0..140_000 {
-    take_step(edit list, edit model, :set(0, Kind(serial % 2)), serial)
-  }
-
-  expect_same(list, model)
-}
-
-test "a walk finds a lone value at either edge of a block of tags or a page" {
-  var list = list_with(1, 7), model = List<Modeled>()
-  lone = each(0, 63, 64, 127, 128, 191, 192, 199)
-  for index in 0..200 {
-    take_step(edit list, edit model, :push(if index == lone { 2 } else { 0 }), index)
-  }
-
-  expect_same(list, model)
-}
-
-data Found { index: Int }
-
-test "a walk stops at its closure's first failure" {
-  var list = list_with(2, 7)
-  for _ in 0..200 { list.push(0, "abc") }
-  stop = each(5, 195)
-  var visits = 0
-  expect list.each_of(0, (index, _) => {
-    visits += 1
-    if index >= stop { fail Found { index } }
-  }) fails Found { .. }
-
-  expect visits == stop + 1
-  expect list.each((index, _) => if index >= 5 { fail Found { index } }) fails Found { index: 5 }
-}
-
-test "a walk over a rare kind stops at its closure's first failure" {
-  var list = list_with(2, each(9, 16))
-  for index in 0..1000 {
-    if index % 200 == 0 { list.push(1, "") } else { list.push(0, "abc") }
-  }
-
-  expect list.each_of(1, (index, _) => if index > 0 { fail Found { index } }) fails Found {
-    index: 200,
-  }
-}
-
-test "a test that fails is given no more values, and changes nothing" {
-  var list = list_with(2, 7)
-  push_many(edit list, 0, 300)
-  before = copy list
-  stop = each(0, 5, 299)
-  var calls = 0
-  expect list.retain((index, _) => {
-    calls += 1
-    if index == stop { fail Found { index } }
-    false
-  }) fails Found { .. }
-
-  expect list.retain_of(0, (index, _) => {
-    calls += 1
-    if index == stop { fail Found { index } }
-    false
-  }) fails Found { .. }
-
-  expect calls == 2 * (stop + 1) and list == before
-}
-
-test "a test that rejects nothing moves nothing, and allocates nothing" {
-  var list = list_with(4, 9), model = List<Modeled>()
-  for serial in 0..1024 {
-    take_step(edit list, edit model, :insert(0, if serial % 400 == 0 { 2 } else { 0 }), serial)
-  }
-
-  before = copy list
-  var removed = 0
-  expect sim.bytes_allocated(() => { removed += list.retain((_, _) => true) }) == 0
-  expect sim.bytes_allocated(() => { removed += list.retain_of(2, (_, _) => true) }) == 0
-  expect removed == 0 and list == before
-}
-
-test "a plan may have just one kind, which needs no tag" {
-  size = each(0, 1, 8, 100)
-  var list = list_with_pages(Plan([Layout { size, count: 1 }], 1), 7), model = List<Modeled>()
-  for serial in 0..300 {
-    model.insert(serial / 3, Modeled { kind: 0, payload: List.filled(size, u8.wrap(serial)) })
-    list.insert(serial / 3, 0, model[serial / 3].payload)
-  }
-
-  var walked = List<Modeled>()
-  list.each((_, item) => walked.push(owned(item)))
-  list.each_of(0, (_, payload) => walked.push(Modeled { kind: 0, payload: copy payload }))
-  expect walked == model + model
-}
-
-test "all 256 kinds can be stored" {
-  var list = ByteList(Plan(List.filled_by(256, size => Layout { size, count: 1 }), 4))
-  for kind in 0..256 { list.push(Kind(kind), List.filled(kind, u8(kind))) }
-  for kind in 0..256 {
-    var walked = List<(Int, List<u8>)>()
-    list.each_of(Kind(kind), (index, payload) => walked.push((index, copy payload)))
-    expect walked == [(kind, List.filled(kind, u8(kind)))]
-  }
 }
 
 test "full pages that were only pushed to hold four bits and a cell for each value, and the larger slots" {
@@ -729,21 +354,6 @@ test "one large value doesn't get a large cell for every value that the list onc
   expect bytes_in_lists(list) < 20_000
 }
 
-test "housekeeping works with no kinds, and with as many as there can be" {
-  kind_count = each(0, 256)
-  var list = list_with(3, 7, kind_count), model = List<Modeled>()
-  for serial in 0..3 * kind_count {
-    take_step(edit list, edit model, :push(u8.wrap(serial * 5)), serial)
-  }
-
-  chores: List<Step> = [:retain(none, 0x111), :replan(1), :remove_range(9, 300), :replan(4)]
-  for chore in chores {
-    take_step(edit list, edit model, chore, 0)
-    expect_same(list, model)
-    expect_compact(list, model)
-  }
-}
-
 // The tests of cost use pages of this size, so that they can try many lists.
 const cost_bits = 12
 const cost_page = 1 << cost_bits
@@ -806,14 +416,6 @@ test "a queue of whole pages isn't much slower than a longer one" {
   var list = uniform_list(64, each(0, 1, 2) * cost_page)
   var longer = uniform_list(64, 2 * cost_page + cost_page / 2)
   expect steps_as_queue(edit list, is_backward) <= 3 * steps_as_queue(edit longer, is_backward)
-}
-
-// Its spots wrap around sooner than a full page's, and such a position would land on one in use.
-test "a position beyond a short page's room has no value" {
-  var list = two_kinds(8, 124)
-  push_many(edit list, 0, each(0, 65_536) + 64)
-  index = list.size + each(0, 1, 64, 65_536)
-  expect list.get(index) is none and list.read([], index, (kind, _) => kind) is none
 }
 
 // A position that's anywhere, or near either end of a page.

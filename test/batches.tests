@@ -1,7 +1,10 @@
 // What a batch pushes, and when it's refused.
 
 import codec
-import uneven { ByteList, Kind, Layout, Plan }
+import uneven { ByteList, Kind, Layout, Misfit, Plan }
+import ./helpers/model {
+  Few, FewBits, Groups, KnownKind, Modeled, Step, batch_of, list_with, size_of, take_step, value_of,
+}
 import ./helpers/payloads { numbered_payload }
 
 const a: Kind = 0
@@ -114,4 +117,45 @@ test "a batch is refused if the plan has no kinds, or a kind that's larger than 
 
   var huge = ByteList(Plan([Layout { size: 1 << 56, count: 0 }], 1))
   expect huge.push_batch([0, 1, 2]) fails :wrong_size
+}
+
+// The loop that a caller would write, which keeps what it pushed before a refusal.
+fn push_singly(edit list: ByteList, batch: [u8]) -> Size fails Misfit {
+  var rest = batch, count: Size = 0
+  while rest.first() is some(kind) {
+    payload = rest[1..].first_items(size_of(kind))
+    list.push(kind, payload)
+    rest = rest[1 + payload.size..]
+    count += 1
+  }
+
+  count
+}
+
+// The batch is made of whole values, and may then be cut short, and have any bytes added.
+test "a batch does what its single pushes do, or is refused as they are and changes nothing" (
+  groups: Groups,
+  bits: FewBits,
+  steps: List<Step>,
+  kinds: List<KnownKind>,
+  cut: Few,
+  added: List<u8>?,
+) {
+  var list = list_with(groups, bits), model = List<Modeled>()
+  for serial, step in steps { take_step(edit list, edit model, step, serial) }
+  whole = batch_of(List.filled_by(kinds.size, at => value_of(kinds[at], at)))
+  batch = concat([whole[..max(whole.size - cut, 0)], added else []])
+
+  before = copy list
+  var singly = copy list
+  count = push_singly(edit singly, batch) catch misfit {
+    _ = list.push_batch(batch) catch refusal {
+      expect refusal == misfit and list == before
+      return
+    }
+
+    panic("the batch wasn't refused")
+  }
+
+  expect list.push_batch(batch) == count and list == singly
 }

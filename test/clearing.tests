@@ -1,7 +1,10 @@
 // Which events a range or a test removes.
 
+import sim
 import uneven { UnevenList }
 import ./helpers/events { Event, a, b, c, d, events_in, list_of, mixed }
+import ./helpers/lists { push_many }
+import ./helpers/model { Modeled, list_with, take_step }
 
 // The events as in "A0 D1".
 fn shown(list: UnevenList<Event>) -> Text {
@@ -67,4 +70,38 @@ test "a test that fails leaves the list as it was" {
   }) fails Stopped { index: 150_007 }
 
   expect events_in(list) == before
+}
+
+test "a test that fails is given no more values, and changes nothing" {
+  var list = list_with(2, 7)
+  push_many(edit list, 0, 300)
+  before = copy list
+  stop = each(0, 5, 299)
+  var calls = 0
+  expect list.retain((index, _) => {
+    calls += 1
+    if index == stop { fail Stopped { index } }
+    false
+  }) fails Stopped { .. }
+
+  expect list.retain_of(0, (index, _) => {
+    calls += 1
+    if index == stop { fail Stopped { index } }
+    false
+  }) fails Stopped { .. }
+
+  expect calls == 2 * (stop + 1) and list == before
+}
+
+test "a test that rejects nothing moves nothing, and allocates nothing" {
+  var list = list_with(4, 9), model = List<Modeled>()
+  for serial in 0..1024 {
+    take_step(edit list, edit model, :insert(0, if serial % 400 == 0 { 2 } else { 0 }), serial)
+  }
+
+  before = copy list
+  var removed = 0
+  expect sim.bytes_allocated(() => { removed += list.retain((_, _) => true) }) == 0
+  expect sim.bytes_allocated(() => { removed += list.retain_of(2, (_, _) => true) }) == 0
+  expect removed == 0 and list == before
 }

@@ -5,6 +5,29 @@ import sim
 import tasks
 import uneven { ByteList }
 import ./helpers/events { a, mixed }
+import ./helpers/model { list_with }
+
+test "a value that doesn't fit its kind is refused, and changes nothing" {
+  var list = list_with(2, 1)
+  list.push(0, "abc")
+  list.push(1, "")
+  before = copy list
+  expect list.push(5, "abc") fails :unknown_kind
+  expect list.push(0, each("ab", "abcd")) fails :wrong_size
+  expect list.set(1, 5, "abc") fails :unknown_kind
+  expect list.set(1, 2, "abc") fails :wrong_size
+  expect list.insert(1, 5, "abc") fails :unknown_kind
+  expect list.insert(1, 1, "abc") fails :wrong_size
+  expect list == before
+}
+
+test "planning again with no groups is refused, and changes nothing" {
+  var list = list_with(2, 1)
+  for _ in 0..3 { list.push(0, "abc") }
+  before = copy list
+  expect list.replan(each(0, -1)) fails :no_groups
+  expect list == before
+}
 
 // Runs a call that's meant to panic.
 fn expect_panic(call: concurrent fn()) {
