@@ -5,6 +5,9 @@ import uneven { ByteList, Kind, Layout, Misfit, Plan }
 import ./helpers/model {
   Few, FewBits, Groups, KnownKind, Modeled, Step, batch_of, list_with, size_of, take_step, value_of,
 }
+import ./helpers/numbered {
+  expect_events, largest_kind, numbered_batch, numbered_list, positions_of, push_numbered,
+}
 import ./helpers/payloads { numbered_payload }
 
 const a: Kind = 0
@@ -32,12 +35,6 @@ fn shown(list: ByteList) -> Text {
       "{item.kind}:{codec.hex(item.payload)}"
     })
     .join(" ")
-}
-
-fn positions_of(list: ByteList, kind: Kind) -> List<Int> {
-  var positions = List<Int>()
-  list.each_of(kind, (index, _) => positions.push(index))
-  positions
 }
 
 test "batches are pushed on the end, and counted" {
@@ -102,6 +99,18 @@ test "a large batch fills the last page and goes on to new ones" {
   for index, event in sent {
     expect list.get(index).map(item => (item.kind, copy item.payload)) == event
   }
+}
+
+test "a batch goes on the end of a list that has been a queue" {
+  var list = numbered_list(100)
+  for number in 100..130 {
+    push_numbered(edit list, number)
+    list.remove(0)
+  }
+
+  expect list.push_batch(numbered_batch(130, 70_130)) == 70_000
+  expect_events(list, 30, 70_130)
+  expect positions_of(list, largest_kind) == List.filled_by(70, turn => 970 + 1000 * turn)
 }
 
 test "a batch may have any of 256 kinds" {

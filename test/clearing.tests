@@ -5,6 +5,7 @@ import uneven { UnevenList }
 import ./helpers/events { Event, a, b, c, d, events_in, list_of, mixed }
 import ./helpers/lists { push_many }
 import ./helpers/model { Modeled, list_with, take_step }
+import ./helpers/numbered { expect_events, has_event, largest_kind, numbered_list, push_numbered }
 
 // The events as in "A0 D1".
 fn shown(list: UnevenList<Event>) -> Text {
@@ -49,6 +50,30 @@ test "a test of one kind is given only that kind, and all others stay" {
 
   expect given == [1, 4] and removed == 1 and shown(list) == "A0 A2 B3 D4 A5"
   expect list.retain_of(c, (_, _) => panic("there's no C")) == 0
+}
+
+test "a test removes what it rejects on any page" {
+  set_time_limit(120s)
+  var list = numbered_list(200_000)
+  expect list.retain((index, _) => index is not 65_535 | 65_536 | 199_999) == 3
+  expect has_event(list, 65_534, 65_534) and has_event(list, 65_535, 65_537)
+  expect has_event(list, 199_996, 199_998) and list.size == 199_997
+}
+
+test "a test of one kind removes what it rejects on any page" {
+  set_time_limit(120s)
+  var list = numbered_list(200_000)
+  expect list.retain_of(largest_kind, (index, _) => index < 66_000) == 134
+  expect has_event(list, 65_999, 65_999) and has_event(list, 66_000, 66_001)
+  expect has_event(list, 199_865, 199_999) and list.size == 199_866
+}
+
+test "a test that rejects everything leaves a list that holds nothing, and can be used again" {
+  set_time_limit(120s)
+  var list = numbered_list(200_000)
+  expect list.retain((_, _) => false) == 200_000 and list.held_bytes() == 0
+  push_numbered(edit list, 7)
+  expect_events(list, 7, 8)
 }
 
 data Stopped { index: Int }

@@ -11,6 +11,7 @@ import ./helpers/model {
   Groups, Modeled, bytes_needed, expect_compact, expect_same, list_with, retain_both, take_step,
   value_of,
 }
+import ./helpers/numbered { numbered_list, push_numbered }
 
 test "full pages that were only pushed to hold four bits and a cell for each value, and the larger slots" {
   var list = list_with(4, 7), model = List<Modeled>()
@@ -19,6 +20,17 @@ test "full pages that were only pushed to hold four bits and a cell for each val
   }
 
   expect list.held_bytes() == 16 * 40 + 1024 / 2 + 1024 * 3
+}
+
+test "an empty page is freed" {
+  var list = numbered_list(65_536)
+  before = list.held_bytes()
+  push_numbered(edit list, 65_536)
+  list.remove(65_536)
+  expect list.held_bytes() == before
+
+  list.remove_range(0, 65_536)
+  expect list.held_bytes() == 0
 }
 
 test "large values that have come and gone leave little behind" {

@@ -2,6 +2,7 @@
 
 import uneven { ByteList, Kind, Layout, Plan, UnevenList }
 import ./helpers/events { Event, d, events_in }
+import ./helpers/numbered { expect_events, numbered_list }
 
 // Pushes this many events of each kind.
 fn push_counts(edit list: UnevenList<Event>, counts: [Size]) {
@@ -77,4 +78,28 @@ test "planning again cures a list that was planned with no counts" {
 
   list.replan(2)
   expect list.plan.slot_sizes == [8, 2000] and list.held_bytes() < 2_000_000
+}
+
+test "a spare group is only taken once it would save something" {
+  var list = numbered_list(1000)
+  list.replan(3)
+  expect list.plan.slot_sizes == [8, 124] and list.wasted_bytes() == 0
+
+  list.push(1, [u8(1); 16])
+  expect list.wasted_bytes() == 108
+  list.replan(3)
+  expect list.plan.slot_sizes == [8, 16, 124] and list.wasted_bytes() == 0
+}
+
+test "clearing out a copy and planning it again leaves the first list as it was" {
+  set_time_limit(120s)
+  first = numbered_list(200_000)
+  var second = copy first
+  second.remove_range(0, 70_000)
+  second.replan(1)
+  expect_events(second, 70_000, 200_000)
+  expect second.plan.slot_sizes == [124]
+
+  expect_events(first, 0, 200_000)
+  expect first.plan.slot_sizes == [8, 124]
 }
