@@ -333,7 +333,7 @@ fn replan_pages(edit pages: [Page], plan: Plan, new_plan: Plan) {
     if extras[number] <= 0 { page = page.replanned(plan, new_plan) }
   }
 
-  var retired = Retired { allowance: extras.sum(extra => max(extra, 0)) + least_allowance }
+  var retired = Retired { budget: extras.sum(extra => max(extra, 0)) + least_budget }
   for number, edit page in pages {
     invariant every n, other in pages {
       if n < number or extras[n] <= 0 {
@@ -351,17 +351,17 @@ fn replan_pages(edit pages: [Page], plan: Plan, new_plan: Plan) {
 }
 
 // Old pages that are kept to be freed together. Freed one by one, they'd leave gaps in the heap
-// that are too small for the larger pages that replace them. The allowance is what the list has yet
+// that are too small for the larger pages that replace them. The budget is what the list has yet
 // to grow by, and a little more, so keeping them adds only that little to its peak.
-type Retired { pages: List<Page> = [], bytes: Int = 0, allowance: Int }
+type Retired { pages: List<Page> = [], bytes: Int = 0, budget: Int }
 
-const least_allowance = 2_000_000
+const least_budget = 2_000_000
 
 // Prepares for a page that holds this much, and whose replacement will hold extra_bytes more.
 fn Retired.make_room(edit self, held_bytes: Int, extra_bytes: Int) {
-  @allowance -= extra_bytes
+  @budget -= extra_bytes
   @bytes += held_bytes
-  if @bytes > @allowance {
+  if @bytes > @budget {
     @pages.clear()
     @bytes = held_bytes
   }

@@ -1,4 +1,4 @@
-// A stretch of the sequence, with a slab of its own for each size group. A page holds at most
+// A part of the sequence, with a slab of its own for each size group. A page holds at most
 // 65,536 values, which is what lets a locator be two bytes however long the sequence is.
 
 part walks, proofs/page, proofs/walks
@@ -35,15 +35,51 @@ pub type Page {
   slabs: List<Slab>,
   rosters: Rosters = Rosters(),
   growth: Growth,
-  credit: Int = 0,           // How many more bytes may be vacated before its next review.
-  is_settled: Bool = false,  // Whether it was full at its last review.
+  credit: Int,             // How many more bytes may be vacated before its next review.
+  was_full: Bool = false,  // Whether it was full at its last review.
 }
 
+// A page for values that aren't known yet. So its slabs start empty, and double until it's full.
+// Nothing in it is vacant, so it has the credit that a review would give it.
 internal fn Page.new(plan: Plan, bits: PageBits, shape: Shape, growth: Growth) -> Page {
   proved require shape.suits(plan)
   claim result.is_sound(plan) and result.ring.size == 0 and result.ring.capacity() == 1 << bits
 
   ring = Ring(bits)
+  Page.empty(plan, shape, ring, plan.slot_sizes.map(size => Slab(size)), growth, slack(ring))
+}
+
+// A page to copy this many values of each kind to. So its slabs have just enough room, and are
+// already settled. It has no credit, since its values may be due for a review. Unless its caller
+// reviews it, the first edit that vacates anything does.
+fn Page.with_room(plan: Plan, shape: Shape, ring: Ring, counts: [Size], growth: Growth) -> Page {
+  proved require shape.suits(plan), ring.size == 0, ring.room > 0, counts.size == plan.layouts.size
+  claim result.is_sound(plan) and result.ring == ring
+
+  in_slabs = counts_in_slabs(plan, counts, shape.width)
+  slabs =
+    List.filled_by(in_slabs.size, group => Slab.with_room(plan.slot_sizes[group], in_slabs[group]))
+  Page.empty(plan, shape, ring, slabs, growth, credit: 0)
+}
+
+inline fn Page.empty(
+  plan: Plan,
+  shape: Shape,
+  ring: Ring,
+  take slabs: List<Slab>,
+  growth: Growth,
+  credit: Int,
+) -> Page {
+  proved require shape.suits(plan),
+    ring.size == 0,
+    ring.room > 0,
+    slabs.size == plan.slot_sizes.size
+  proved require every group, slab in slabs {
+    slab.slot_size == plan.slot_sizes[group] and slab.taken_count() == 0
+  }
+
+  claim result.is_sound(plan) and result.ring == ring
+
   counts = List.filled(plan.layouts.size, u32(0))
   proof no_values_need_no_slots(plan, counts, shape.width)
   Page {
@@ -52,9 +88,9 @@ internal fn Page.new(plan: Plan, bits: PageBits, shape: Shape, growth: Growth) -
     width: shape.width,
     tags: Tags(Kinds(plan).tag_bits(), shape.common, ring.room),
     cells: List.filled(cells_size(ring, shape.width), u8(0)),
-    slabs: plan.slot_sizes.map(size => Slab(size)),
+    slabs,
     growth,
-    credit: allowance(ring),
+    credit,
   }
 }
 
@@ -123,7 +159,7 @@ fn Page.slab_bytes(self) -> Size { @slabs.sum(slab => slab.held_bytes()) }
 
 fn tag_bytes(plan: Plan, count: Size) -> Size { (count * (1 + Kinds(plan).tag_bits())).ceil_div(8) }
 
-// The page has to have room, since this doesn't grow or settle it.
+// The page has to have room, since this doesn't grow or review it.
 internal inline fn Page.push<C: Content>(edit self, kinds: Kinds, kind: Kind, content: C) {
   spec plan = kinds.plan
   proved require @is_sound(plan), @ring.size < @ring.room, kind < plan.layouts.size
@@ -208,7 +244,7 @@ internal fn Page.insert(edit self, kinds: Kinds, place: Int, kind: Kind) -> Spot
   @open_gap(kinds, place)
   spot = @ring.spot(place)
   @occupy(kinds, spot, kind)
-  if @ring.is_full() { @settle(kinds.plan) }
+  if @ring.is_full() { @review_once_full(kinds.plan) }
   spot
 }
 
@@ -252,7 +288,7 @@ internal inline fn Page.trim(edit self, plan: Plan) {
   if is_oversized or @credit < 0 { @review(plan) }
 }
 
-// Settles or trims a page once it has closed up after a range of this length. Single removals are
+// Reviews or trims a page once it has closed up after a range of this length. Single removals are
 // only reviewed now and then, so they can leave a page looser than a review allows. A range mustn't
 // cost a repack where they wouldn't, so such a page's review waits for its next edit.
 internal fn Page.finish_range(edit self, plan: Plan, count: Int) {
@@ -269,7 +305,7 @@ internal fn Page.finish_range(edit self, plan: Plan, count: Int) {
     if 0 < @excess(@spent_bytes(), needed) <= @grace(needed, @credit) { @credit = 0 }
   }
 
-  if @ring.is_full() { @settle(plan) } else { @trim(plan) }
+  if @ring.is_full() { @review_once_full(plan) } else { @trim(plan) }
 }
 
 // The same values, in the slots of another plan for the same kinds.
@@ -563,11 +599,11 @@ fn Page.grow(edit self, plan: Plan) {
 }
 
 // Frees what a full page has no use for. A page that's only handed a value skips this.
-inline fn Page.settle(edit self, plan: Plan) {
+inline fn Page.review_once_full(edit self, plan: Plan) {
   proved require @is_sound(plan)
   claim @is_sound(plan) and @ring == old @ring and @keeps_values_of(old self, plan, no_gap)
 
-  if @credit < 0 or not @is_settled { @review(plan) }
+  if @credit < 0 or not @was_full { @review(plan) }
 }
 
 // Repacks the page if it spends a sixth more than its values need, whether on vacant slots or on
@@ -582,9 +618,9 @@ fn Page.review(edit self, plan: Plan) {
   needs = needs_of(plan, counts)
   if not @try_to_tighten(plan, counts, needs) { @repack(plan, needs.shape, @ring.emptied()) }
 
-  @credit = needs.bytes / 16 + allowance(@ring)
-  @is_settled = @ring.is_full()
-  if @is_settled {
+  @credit = needs.bytes / 16 + slack(@ring)
+  @was_full = @ring.is_full()
+  if @was_full {
     spec before = self
     for edit slab in @slabs { slab.settle() }
     proof slabs_were_trimmed(before, self, plan)
@@ -645,13 +681,13 @@ fn Page.spent_bytes(self) -> Int { @ring.size * @width + @slabs.sum(slab => slab
 
 // How much more is spent than a review allows.
 fn Page.excess(self, spent: Int, needed: Int) -> Int {
-  spent - (needed + needed / 6 + allowance(@ring))
+  spent - (needed + needed / 6 + slack(@ring))
 }
 
 // The most excess that single removals could have left, in taking the credit this far below 0. A
 // page then spends up to a quarter more than it needs.
 fn Page.grace(self, needed: Int, credit: Int) -> Int {
-  min(-2 * credit, needed / 12 + 2 * allowance(@ring))
+  min(-2 * credit, needed / 12 + 2 * slack(@ring))
 }
 
 // One vacant slot can be large enough to make a page loose. A value that keeps coming and going has
@@ -681,7 +717,7 @@ fn Page.list_rare_kinds(edit self, plan: Plan) {
 fn cells_size(ring: Ring, width: Width) -> Size { max(ring.room, block_size) * width }
 
 // These few bytes spare a short list a review or a repack on every change.
-fn allowance(ring: Ring) -> Int { ring.capacity() / 16 }
+fn slack(ring: Ring) -> Int { ring.capacity() / 16 }
 
 // Moves the values to new cells in this empty ring, and to new slabs with no vacant slots.
 fn Page.repack(edit self, plan: Plan, shape: Shape, ring: Ring) {
@@ -698,28 +734,6 @@ fn Page.repack(edit self, plan: Plan, shape: Shape, ring: Ring) {
     if ring.is_turned_like(old @ring) and (old self).uses(spot) {
       @value_at(plan, (old @ring).place_of(spot)) == (old self).value_in(plan, spot)
     }
-  }
-}
-
-// An empty page whose slabs have just enough room for this many values of each kind.
-fn Page.with_room(plan: Plan, shape: Shape, ring: Ring, counts: [Size], growth: Growth) -> Page {
-  proved require shape.suits(plan), ring.size == 0, ring.room > 0, counts.size == plan.layouts.size
-  claim result.is_sound(plan) and result.ring == ring
-
-  in_slabs = counts_in_slabs(plan, counts, shape.width)
-  no_counts = List.filled(counts.size, u32(0))
-  proof no_values_need_no_slots(plan, no_counts, shape.width)
-  Page {
-    ring,
-    counts: no_counts,
-    width: shape.width,
-    tags: Tags(Kinds(plan).tag_bits(), shape.common, ring.room),
-    cells: List.filled(cells_size(ring, shape.width), u8(0)),
-    slabs: List.filled_by(
-      in_slabs.size,
-      group => Slab.with_room(plan.slot_sizes[group], in_slabs[group]),
-    ),
-    growth,
   }
 }
 

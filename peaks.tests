@@ -1,19 +1,19 @@
 import random
 import ./byte_list { close_in_place, pages_of }
 import ./plan { Kind }
-import ./test/helpers/lists { Stretch, list_in_runs }
+import ./test/helpers/lists { Phase, list_in_runs }
 
 // Clearing out chooses where to start by these forecasts, so they have to follow what pages do.
 test "a full page's size after clearing out is foreseen" (seed: u32) {
   var rng = random.new(seed)
-  stretches = List.filled_by(4, _ => Stretch {
+  phases = List.filled_by(4, _ => Phase {
     kinds: [Kind(rng.below(4)), Kind(rng.below(4))],
     run: 1 + rng.below(4 << rng.below(9)),
     offset: 0,
     size: 800 + rng.below(400),
   })
 
-  before = list_in_runs(stretches)
+  before = list_in_runs(phases)
   plan = before.plan
   count = 1 + rng.below(1024 >> rng.below(5))
   page = pages_of(before)[1]

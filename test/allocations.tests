@@ -5,7 +5,7 @@ import sim
 import uneven { Kind }
 import ../byte_list { pages_of }
 import ./helpers/heap { needs_at_most }
-import ./helpers/lists { Stretch, list_in_runs, push_many, two_kinds }
+import ./helpers/lists { Phase, list_in_runs, push_many, two_kinds }
 import ./helpers/model { Modeled, batch_of, list_with }
 
 test "a walk allocates at most 16 KB, and only to find a sparse kind" {
@@ -63,14 +63,14 @@ test "clearing out needs only a few pages more, whatever order the kinds come in
 ) {
   set_time_limit(120s)
   var rng = random.new(seed)
-  stretches = List.filled_by(2 + rng.below(2), _ => Stretch {
+  phases = List.filled_by(2 + rng.below(2), _ => Phase {
     kinds: [Kind(rng.below(2)), Kind(1 + rng.below(3))],
     run: [1024, 1024, 512, 1 + rng.below(3000)][rng.below(4)],
     offset: rng.below(2) * rng.below(1024),
     size: 1024 * (30 + rng.below(20)),
   })
 
-  size = stretches.sum(stretch => stretch.size)
+  size = phases.sum(phase => phase.size)
   start = rng.below(2) * rng.below(2000)
   end = start + 1 + rng.below(400 << rng.below(3))
   kept = size - rng.below(size / 4)
@@ -79,14 +79,14 @@ test "clearing out needs only a few pages more, whatever order the kinds come in
   extra = 3 * 1024 * 73 + size / 8
   expect needs_at_most(
     extra,
-    () => list_in_runs(stretches),
+    () => list_in_runs(phases),
     (edit list) => match clearing {
       :by_range => list.remove_range(start, end)
       :by_test => {
         list.retain((index, _) => index < start or end <= index < kept)
       }
       :by_kind => {
-        list.retain_of(stretches[0].kinds[0], (index, _) => end <= index < kept)
+        list.retain_of(phases[0].kinds[0], (index, _) => end <= index < kept)
       }
     },
   )
@@ -96,14 +96,14 @@ test "clearing out needs only a few pages more, whatever order the kinds come in
 // are drawn above do both, for a range that's short enough to be closed in place.
 test "a range of any length needs only a few pages more, when later pages shrink" {
   count = each(0..16) * 40
-  stretches: List<Stretch> = [
-    Stretch { kinds: [1, 2], run: 1024, offset: 0, size: 100 * 1024 },
-    Stretch { kinds: [1, 2], run: 1024, offset: 1024 - count, size: 100 * 1024 },
+  phases: List<Phase> = [
+    Phase { kinds: [1, 2], run: 1024, offset: 0, size: 100 * 1024 },
+    Phase { kinds: [1, 2], run: 1024, offset: 1024 - count, size: 100 * 1024 },
   ]
 
   expect needs_at_most(
     3 * 1024 * 73,
-    () => list_in_runs(stretches),
+    () => list_in_runs(phases),
     (edit list) => { list.remove_range(0, count) },
   )
 }

@@ -58,7 +58,7 @@ test "large values that pass through a page leave little behind" {
   expect_same(list, model)
 }
 
-// Most lists never fill a page, and so are never settled.
+// Most lists never fill a page, and so their slabs never settle.
 test "large values that were changed back leave little behind in a page that isn't full" {
   var list = list_with(4, 16)
   count = each(2000, 20_000)

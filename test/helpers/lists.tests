@@ -16,15 +16,15 @@ pub fn two_kinds(small: Size, large: Size) -> ByteList {
 }
 
 // Two kinds that take turns, in runs of some length, for some number of values.
-pub data Stretch { kinds: [Kind; 2], run: Int, offset: Int, size: Int }
+pub data Phase { kinds: [Kind; 2], run: Int, offset: Int, size: Int }
 
-pub fn list_in_runs(stretches: [Stretch]) -> ByteList {
+pub fn list_in_runs(phases: [Phase]) -> ByteList {
   layouts = [24, 32, 64, 70].map(size => Layout { size, count: 1 })
   var list = list_with_pages(Plan(layouts, 4) catch _ { panic("it's a good plan") }, 10)
   payload = [u8(1); 70]
-  for stretch in stretches {
-    for at in 0..stretch.size {
-      kind = stretch.kinds[(at + stretch.offset) / stretch.run % 2]
+  for phase in phases {
+    for at in 0..phase.size {
+      kind = phase.kinds[(at + phase.offset) / phase.run % 2]
       list.push(kind, payload[..layouts[kind].size]) catch _ { panic("it fits") }
     }
   }
