@@ -35,7 +35,7 @@ pub type Page {
   slabs: List<Slab>,
   rosters: Rosters = Rosters(),
   growth: Growth,
-  credit: Int,             // How many more bytes may be vacated before its next review.
+  credit: Int,  // How many more bytes may be vacated before a review (see repacking.stet).
   was_full: Bool = false,  // Whether it was full at its last review.
 }
 
@@ -46,7 +46,14 @@ internal fn Page.new(plan: Plan, bits: PageBits, shape: Shape, growth: Growth) -
   claim result.is_sound(plan) and result.ring.size == 0 and result.ring.capacity() == 1 << bits
 
   ring = Ring(bits)
-  Page.empty(plan, shape, ring, plan.slot_sizes.map(size => Slab(size)), growth, slack(ring))
+  Page.empty(
+    plan,
+    shape,
+    ring,
+    plan.slot_sizes.map(size => Slab(size)),
+    growth,
+    fresh_credit(0, ring),
+  )
 }
 
 // A page to copy this many values of each kind to. So its slabs have just enough room, and are
@@ -201,7 +208,7 @@ internal inline fn Page.set<C: Content>(
 
   @vacate(kinds, spot)
   @occupy(kinds, spot, kind)
-  new_spot = if @credit < 0 { @review_change(kinds.plan, spot) } else { spot }
+  new_spot = if is_due(@credit) { @review_change(kinds.plan, spot) } else { spot }
   @write(kinds, new_spot, kind, content)
 }
 

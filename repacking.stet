@@ -1,6 +1,71 @@
 // When a page is repacked, which copies its values to cells and slabs that just fit them.
+//
+// Edits leave slots vacant, and change which cells would suit a page. So a page *spends* more bytes
+// on its values than they *need*. Measuring that on every edit would be slow, so it's only done at
+// a *review*, which repacks the page if it spends too much. Each review gives the page *credit*,
+// which edits use up by the bytes that they vacate, and the next is due when that runs out. A page
+// is also reviewed when it first fills, and when its room or its plan changes.
+//
+// This file has the policy, then the reviews that carry it out, and then forecasts of what they'll
+// do.
 
 part of page
+
+// The policy
+//
+// A page may spend a sixth more than it needs at a review, and about a twelfth more by the next.
+// That's a quarter in all. With a slab's spare eighth, it holds under one and a half times its
+// needs.
+
+// The bytes that a page may spend, whatever it needs. They come to 4 KB for a page of the real
+// size, and spare a short list a review or a repack on every change.
+fn slack(ring: Ring) -> Int { ring.capacity() / 16 }
+
+// How much more a page spends than a review allows, on vacant slots or cells of the wrong width.
+fn excess(spent: Int, needed: Int, ring: Ring) -> Int {
+  spent - (needed + needed / 6 + slack(ring))
+}
+
+// A review lets a page go unchecked until a sixteenth of it has been vacated.
+fn fresh_credit(needed: Int, ring: Ring) -> Int { needed / 16 + slack(ring) }
+
+inline fn is_due(credit: Int) -> Bool { credit < 0 }
+
+// The excess that's put up with after a range, which has taken the credit this far below 0. Single
+// removals may stop just short of their next review, and a range mustn't cost a repack where they
+// wouldn't. So this is the most that they could have left. A vacated byte adds a little over one to
+// the excess, and a whole credit of a sixteenth adds about a twelfth.
+fn grace(overdraft: Int, needed: Int, ring: Ring) -> Int {
+  min(2 * overdraft, needed / 12 + 2 * slack(ring))
+}
+
+table Verdict  | calls_for_repack: Bool {
+  fine         | false
+  within_grace | false
+  loose        | true
+  outnumbered  | true
+}
+
+// Judges the page as if it had this many values of each kind, and spent this much on them. Only a
+// range has an overdraft, so nothing else is given any grace.
+fn Page.verdict(self, counts: [Size], needs: Needs, spent: Int, overdraft: Int = 0) -> Verdict {
+  over = excess(spent, needs.bytes, @ring)
+  if over > grace(overdraft, needs.bytes, @ring) { return :loose }
+  if over > 0 { return :within_grace }
+  if @is_outnumbered(counts, needs.shape) { :outnumbered } else { :fine }
+}
+
+// Whether the best shape's common kind is much more common than its own. A shape may have none.
+fn Page.is_outnumbered(self, counts: [Size], best: Shape) -> Bool {
+  (counts.get(best.common) else 0) > (counts.get(@tags.common) else 0) + @ring.size / 2
+}
+
+fn Page.spent_bytes(self) -> Int { @ring.size * @width + @slabs.sum(slab => slab.spent_bytes()) }
+
+// Whether a kind with this many values is worth a roster, once the page is full.
+fn Page.is_rare(self, count: Int) -> Bool { 0 < count <= most_entries(@ring, @counts.size) }
+
+// Reviews
 
 // Frees what the values that were removed have left behind, if that's enough to matter.
 internal inline fn Page.trim(edit self, plan: Plan) {
@@ -12,7 +77,7 @@ internal inline fn Page.trim(edit self, plan: Plan) {
     @repack(plan, @shape(), @ring.sized_for(@ring.size, @growth))
   }
 
-  if is_oversized or @credit < 0 { @review(plan) }
+  if is_oversized or is_due(@credit) { @review(plan) }
 }
 
 // Frees what a full page has no use for. A page that's only handed a value skips this.
@@ -20,12 +85,11 @@ inline fn Page.review_once_full(edit self, plan: Plan) {
   proved require @is_sound(plan)
   claim @is_sound(plan) and @ring == old @ring and @keeps_values_of(old self, plan, no_gap)
 
-  if @credit < 0 or not @was_full { @review(plan) }
+  if is_due(@credit) or not @was_full { @review(plan) }
 }
 
-// Reviews or trims a page once it has closed up after a range of this length. Single removals are
-// only reviewed now and then, so they can leave a page looser than a review allows. A range mustn't
-// cost a repack where they wouldn't, so such a page's review waits for its next edit.
+// Reviews or trims a page once it has closed up after a range of this length. If it's within its
+// grace, its review waits for its next edit.
 internal fn Page.finish_range(edit self, plan: Plan, count: Int) {
   proved require @is_sound(plan)
   claim @is_sound(plan) and @has_values_of(old self, plan)
@@ -35,34 +99,23 @@ internal fn Page.finish_range(edit self, plan: Plan, count: Int) {
     proof slabs_were_trimmed(old self, self, plan)
   }
 
-  if @credit < 0 {
-    needed = needs_of(plan, @kind_counts(plan)).bytes
-    if 0 < @excess(@spent_bytes(), needed) <= @grace(needed, @credit) { @credit = 0 }
+  if is_due(@credit) {
+    counts = @kind_counts(plan)
+    verdict = @verdict(counts, needs_of(plan, counts), @spent_bytes(), overdraft: -@credit)
+    if verdict is :within_grace { @credit = 0 }
   }
 
   if @ring.is_full() { @review_once_full(plan) } else { @trim(plan) }
 }
 
-// Repacks the page if it spends a sixth more than its values need, whether on vacant slots or on
-// cells of the wrong width, or if another kind has become much more common. The credit then lets it
-// go unchecked until a sixteenth of it has been vacated. With a slab's spare eighth, that keeps it
-// under one and a half times what it needs. extra_after_range has to foresee what this decides.
 fn Page.review(edit self, plan: Plan) {
   proved require @is_sound(plan)
   claim @is_sound(plan) and @ring == old @ring and @keeps_values_of(old self, plan, no_gap)
 
   counts = @kind_counts(plan)
   needs = needs_of(plan, counts)
-  if not @try_to_tighten(plan, counts, needs) { @repack(plan, needs.shape, @ring.emptied()) }
-
-  @credit = needs.bytes / 16 + slack(@ring)
-  @was_full = @ring.is_full()
-  if @was_full {
-    spec before = self
-    for edit slab in @slabs { slab.settle() }
-    proof slabs_were_trimmed(before, self, plan)
-    @list_rare_kinds(plan)
-  }
+  if @tighten(plan, counts, needs).calls_for_repack { @repack(plan, needs.shape, @ring.emptied()) }
+  @end_review(plan, needs)
 }
 
 // Reviews a page in which this value has changed kind, and returns the value's spot. Its payload
@@ -80,8 +133,9 @@ fn Page.review_change(edit self, plan: Plan, spot: Spot) -> Spot {
   }
 
   counts = @kind_counts(plan)
-  if @try_to_tighten(plan, counts, needs_of(plan, counts)) {
-    @review(plan)
+  needs = needs_of(plan, counts)
+  if not @tighten(plan, counts, needs).calls_for_repack {
+    @end_review(plan, needs)
     return spot
   }
 
@@ -92,43 +146,24 @@ fn Page.review_change(edit self, plan: Plan, spot: Spot) -> Spot {
   prove whole.has_values_of(old self, plan)
   @remove(kinds, place)
   spec without = self
+
+  // The other values have needs of their own, so they get a review of their own.
   @review(plan)
   prove @has_values_of(without, plan)
   prove @has_removed(old self, plan, place, 1)
   @insert(kinds, place, kind)
 }
 
-// Frees what it can without a repack, if it has to. Returns false if it still needs one.
-fn Page.try_to_tighten(edit self, plan: Plan, counts: [Size], needs: Needs) -> Bool {
+// Frees what it can without a repack, if the page is loose, and returns the verdict on what's left.
+fn Page.tighten(edit self, plan: Plan, counts: [Size], needs: Needs) -> Verdict {
   proved require @is_sound(plan)
   claim @is_sound(plan) and @ring == old @ring and @keeps_values_of(old self, plan, no_gap)
 
-  if @is_loose(needs.bytes) { @drop_last_slots(plan) }
-  not @is_loose(needs.bytes) and not @is_outnumbered(counts, needs.shape)
+  verdict = @verdict(counts, needs, @spent_bytes())
+  if verdict is not :loose { return verdict }
+  @drop_last_slots(plan)
+  @verdict(counts, needs, @spent_bytes())
 }
-
-// Whether the best shape's common kind is much more common than its own. A shape may have none.
-fn Page.is_outnumbered(self, counts: [Size], best: Shape) -> Bool {
-  (counts.get(best.common) else 0) > (counts.get(@tags.common) else 0) + @ring.size / 2
-}
-
-fn Page.is_loose(self, needed: Int) -> Bool { @excess(@spent_bytes(), needed) > 0 }
-
-fn Page.spent_bytes(self) -> Int { @ring.size * @width + @slabs.sum(slab => slab.spent_bytes()) }
-
-// How much more is spent than a review allows.
-fn Page.excess(self, spent: Int, needed: Int) -> Int {
-  spent - (needed + needed / 6 + slack(@ring))
-}
-
-// The most excess that single removals could have left, in taking the credit this far below 0. A
-// page then spends up to a quarter more than it needs.
-fn Page.grace(self, needed: Int, credit: Int) -> Int {
-  min(-2 * credit, needed / 12 + 2 * slack(@ring))
-}
-
-// These few bytes spare a short list a review or a repack on every change.
-fn slack(ring: Ring) -> Int { ring.capacity() / 16 }
 
 // One vacant slot can be large enough to make a page loose. A value that keeps coming and going has
 // the last slot in its slab, so freeing that spares the page a repack each time.
@@ -140,6 +175,21 @@ fn Page.drop_last_slots(edit self, _plan: Plan) {
   proof slabs_were_trimmed(old self, self, _plan)
 }
 
+// Renews the credit. A full page also gives up its slabs' spare room, and lists its rare kinds.
+fn Page.end_review(edit self, plan: Plan, needs: Needs) {
+  proved require @is_sound(plan)
+  claim @is_sound(plan) and @ring == old @ring and @keeps_values_of(old self, plan, no_gap)
+
+  @credit = fresh_credit(needs.bytes, @ring)
+  @was_full = @ring.is_full()
+  if @was_full {
+    spec before = self
+    for edit slab in @slabs { slab.settle() }
+    proof slabs_were_trimmed(before, self, plan)
+    @list_rare_kinds(plan)
+  }
+}
+
 fn Page.list_rare_kinds(edit self, plan: Plan) {
   proved require @is_sound(plan)
   claim @is_sound(plan) and @ring == old @ring and @keeps_values_of(old self, plan, no_gap)
@@ -148,10 +198,13 @@ fn Page.list_rare_kinds(edit self, plan: Plan) {
     invariant identical(self, Page { ..old self, rosters: @rosters }) and @is_sound(plan)
 
     kind = Kind(number)
-    is_rare = kind != @tags.common and 0 < @counts[kind] <= most_entries(@ring, @counts.size)
-    if is_rare and not @rosters.has(kind) { @rosters.start(kind, @search(Kinds(plan), kind)) }
+    if kind != @tags.common and @is_rare(@counts[kind]) and not @rosters.has(kind) {
+      @rosters.start(kind, @search(Kinds(plan), kind))
+    }
   }
 }
+
+// Forecasts
 
 // About how many more bytes it would hold with another plan, which may be negative.
 internal fn Page.extra_bytes(self, plan: Plan, new_plan: Plan) -> Int {
@@ -162,7 +215,7 @@ internal fn Page.extra_bytes(self, plan: Plan, new_plan: Plan) -> Int {
 
 // What a full page like this one would hold, if it were made for this many values of each kind.
 internal fn Page.packed_bytes(self, plan: Plan, counts: [Size]) -> Int {
-  listed = counts.sum(count => if count <= most_entries(@ring, counts.size) { count } else { 0 })
+  listed = counts.sum(count => if @is_rare(count) { count } else { 0 })
   tag_bytes(plan, counts.sum()) + needs_of(plan, counts).bytes + listed * entry_size
 }
 
@@ -182,14 +235,14 @@ internal fn Page.is_due_without_first(self, plan: Plan, count: Size) -> Bool {
   var credit = @credit
   for place in 0..min(count, @ring.size) {
     credit -= value_bytes(plan, @kind(Kinds(plan), @ring.spot(place)), @width)
-    if credit < 0 { return true }
+    if is_due(credit) { return true }
   }
 
   false
 }
 
 // About how many more bytes it would hold, if it lost this many values of each kind, gained these,
-// and was then finished. This has to follow finish_range and review.
+// and was then finished.
 internal fn Page.extra_after_range(self, plan: Plan, lost: [Size], gained: [Size]) -> Int {
   proved require @is_sound(plan)
 
@@ -203,13 +256,7 @@ internal fn Page.extra_after_range(self, plan: Plan, lost: [Size], gained: [Size
 
   needs = needs_of(plan, counts)
   credit = @credit - bytes_needed(plan, lost, @width)
-  excess = @excess(spent, needs.bytes)
-  is_repacked = credit < 0
-    and if excess > 0 {
-      excess > @grace(needs.bytes, credit)
-    } else {
-      @is_outnumbered(counts, needs.shape)
-    }
-
+  is_repacked =
+    is_due(credit) and @verdict(counts, needs, spent, overdraft: -credit).calls_for_repack
   (if is_repacked { needs.bytes - @ring.size * @width } else { held }) - @slab_bytes()
 }
