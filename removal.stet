@@ -1,0 +1,253 @@
+// The ways to remove values from a list.
+
+part of byte_list
+
+// The list then has to be trimmed.
+fn ByteList.remove_value(edit self, index: Size) {
+  proved require index < @size
+  claim @is_removed(old self, index)
+
+  first = @page_of(index)
+  last_place = @page_size() - 1
+  empties_a_page = @place_in_page(@size - 1) == 0
+  proof index_is_in_a_page(self, index)
+  proof index_is_in_a_page(self, @size - 1)
+  @pages[first].remove(Kinds(@plan), @place_in_page(index))
+  proof removal_begins(old self, @pages, index)
+  for number in first + 1..@pages.size {
+    invariant (old self).is_removing(@pages, index, number)
+
+    spec before = @pages
+    @pages[number].hand_over(Kinds(@plan), 0, edit @pages[number - 1], last_place)
+    proof removal_goes_on(old self, before, @pages, index, number)
+  }
+
+  proof removal_ends(old self, @pages, index)
+  @size -= 1
+  if empties_a_page { @pages.pop() }
+}
+
+inline fn ByteList.trim(edit self) {
+  claim @is_start_of(old self, old @size)
+
+  if edit @pages.last() is some(page) { page.trim(@plan) }
+}
+
+// Closes a range, starting partway if it has to (see peaks.stet).
+fn ByteList.remove_short_range(edit self, start: Size, end: Size) {
+  proved require start < end <= @size, end - start <= 1 << @page_bits
+  claim @is_range_removed(old self, start, end)
+
+  after = @page_of(end - 1) + 1
+  peak = peak_in_closing(@pages[after..], @plan, end - start) else return @close_range(start, end)
+  proof page_is_in_list(self, after + peak)
+  prove end <= start_of(after + peak, @page_bits) < @size - (1 << @page_bits)
+  var tail = @split_at(after + peak)
+  tail.close_range(0, end - start)
+  @close_range(start, end)
+  @truncate((after + peak) << @page_bits)
+  @append(tail)
+}
+
+// Removes a range that's no longer than a page, in place. Each page in turn loses its part of the
+// range, and then refills the one before it.
+fn ByteList.close_range(edit self, start: Size, end: Size) {
+  proved require start < end <= @size, end - start <= 1 << @page_bits
+  claim @is_range_removed(old self, start, end)
+
+  if end - start == 1 { return @remove(start) }
+  first = @page_of(start)
+  proof index_is_in_a_page(self, start)
+  for number in first..@pages.size {
+    invariant (old self).is_closing(@pages, start, end, number)
+
+    spec before = @pages
+    base = number << @page_bits
+    proof page_is_in_list(old self, number)
+    if base < end {
+      edit page = @pages[number]
+      page.remove_range(Kinds(@plan), max(start - base, 0), min(end - base, page.ring.size))
+    }
+
+    spec emptied = @pages[number]
+    prove (old self).has_lost_its_part(emptied, start, end, number)
+    if number == first {
+      proof closing_begins(old self, before, @pages, start, end)
+      continue
+    }
+
+    @pages[number].refill(Kinds(@plan), edit @pages[number - 1])
+    spec refilled = @pages[number - 1]
+    @pages[number - 1].finish_range(@plan, end - start)
+    proof closing_goes_on(old self, before, @pages, emptied, refilled, start, end, number)
+  }
+
+  spec closed = @pages
+  @size -= end - start
+  @pages.truncate(@size.ceil_div(1 << @page_bits))
+  proof closing_ends(old self, closed, @pages, start, end)
+  @finish_range(end - start)
+}
+
+inline fn ByteList.finish_range(edit self, count: Int) {
+  claim @is_start_of(old self, old @size)
+
+  if edit @pages.last() is some(page) { page.finish_range(@plan, count) }
+}
+
+// Removes the marked values, and returns how many. It takes off the pages from the first mark's on,
+// and pushes their other values back. Each is freed once it's been read, and it starts partway if
+// it has to (see peaks.stet), so this needs only a few pages more than the list does.
+internal fn ByteList.remove_marked(edit self, marks: Marks) -> ignorable Size {
+  require marks.end <= @size
+  claim terminates
+  claim @is_without(old self, marks, old @size) and result == old @size - @size
+  claim if marks.is_empty() { identical(self, old self) }
+
+  proof none_are_marked_before(marks, if marks.is_empty() { @size } else { marks.first })
+  if marks.is_empty() { return 0 }
+  size_before = @size
+  first = @page_of(marks.first)
+  new_pages = pages_without(@pages, @plan, @page_bits, marks, first)
+  start = first << @page_bits
+  var tail = ByteList.with_pages(@plan, @page_bits), cut = @size
+  if peak_in_copying(@pages, @plan, @page_bits, first, new_pages) is some(peak) {
+    cut = new_pages[peak].start
+    prove start <= cut < @size
+    shared = @page_of(cut)
+    later = @split_at(shared)
+    tail.push_unmarked(later, shared << @page_bits, cut, size_before, marks, new_pages[peak..])
+  }
+
+  earlier = @split_off(first)
+  @push_unmarked(earlier, start, start, cut, marks, new_pages)
+  prove @is_without(old self, marks, cut)
+  proof unmarked_keep_their_order(marks, cut)
+  proof unmarked_keep_their_order(marks, size_before)
+  proof unmarked_come_later(marks, cut, size_before)
+  @append(tail)
+  size_before - @size
+}
+
+// Pushes the source's unmarked values from start up to end, where its positions count from base.
+// They begin a page, and will make the first of the new pages.
+fn ByteList.push_unmarked(
+  edit self,
+  take source: ByteList,
+  base: Size,
+  start: Size,
+  end: Size,
+  marks: Marks,
+  new_pages: [NewPage],
+) {
+  proved require identical(source.plan, @plan), source.page_bits == @page_bits
+  proved require base <= start <= end <= base + source.size
+  claim @has_pushed_unmarked(old self, old source, base, marks, start, end)
+
+  first_new = @pages.size
+  for number, page in take source.pages {
+    invariant @has_pushed_unmarked(
+      old self,
+      old source,
+      base,
+      marks,
+      start,
+      max(start, min(base + start_of(number, @page_bits), end)),
+    )
+
+    proof page_is_in_list(old source, number)
+    page_start = base + (number << @page_bits)
+    from = max(start - page_start, 0)
+    to = min(end - page_start, page.ring.size)
+    if from >= to { continue }
+    for place in from..to {
+      invariant @has_pushed_unmarked(old self, old source, base, marks, start, page_start + place)
+
+      proof unmarked_keep_their_order(marks, page_start + place)
+      proof unmarked_come_later(marks, start, page_start + place)
+      if marks.has(page_start + place) { continue }
+      spot = page.ring.spot(place)
+      kind = page.kind(Kinds(@plan), spot)
+      index = @size
+      @push_content([], kind, Copied { source: page.payload(Kinds(@plan), spot, kind) })
+      if @place_in_page(index) == 0 { @reserve(new_pages[@page_of(index) - first_new].counts) }
+    }
+  }
+}
+
+fn ByteList.reserve(edit self, counts: [Size]) {
+  require counts.size == @plan.layouts.size
+  claim @is_start_of(old self, old @size)
+
+  if edit @pages.last() is some(page) { page.reserve(@plan, counts) }
+}
+
+// Whether closing a range in place is quicker than copying the pages from its start on. The times
+// are rough, and in nanoseconds. Each removal shifts the cells on one side of the range, and then
+// each later page hands a value on.
+fn ByteList.is_short_range(self, start: Size, end: Size) -> Bool {
+  proved require start < end < @size
+  claim if result { end - start <= 1 << @page_bits }
+
+  count = end - start
+  if count > @page_size() { return false }
+
+  // For so few, working it out would take a fair share of the time.
+  if count <= 16 { return true }
+
+  first = @page_of(start)
+  page = @pages[first]
+  place = @place_in_page(start)
+  shifted = min(place, max(page.ring.size - place - count, 0))
+  handed = @pages[first + 1..].sum(later => min(count, later.ring.size))
+  values = @size - (first << @page_bits)
+  value_bytes = @pages[first..].sum(later => later.held_bytes(@plan)) / values
+  shift_time = if shifted == 0 { 0 } else { 24 + shifted * (page.shape().width + 2) / 48 }
+  handing_time = handed * (32 + value_bytes / 8)
+  copying_time = 4 * count + (values - count) * (10 + value_bytes / 4)
+  count * (8 + shift_time) + handing_time <= copying_time
+}
+
+// Takes off the pages from this one on, and returns them as a list.
+fn ByteList.split_off(edit self, number: Size) -> ByteList {
+  spec first = start_of(number, old @page_bits)
+  proved require first < @size
+  claim @is_start_of(old self, first) and result.is_end_of(old self, first)
+  claim identical(@pages, (old @pages)[..number])
+    and identical(result.pages, (old @pages)[number..])
+
+  start = number << @page_bits
+  size = @size - start
+  pages = @pages.split_off(number)
+  @size = start
+  proof whole_pages_were_dropped(old self, @pages, @size)
+  proof whole_pages_were_taken(old self, pages, number)
+  ByteList { plan: @plan, size, pages, page_bits: @page_bits, first_shape: @first_shape }
+}
+
+// The same, but it keeps a copy of that page, so that each list can take its own values from it.
+fn ByteList.split_at(edit self, number: Size) -> ByteList {
+  spec first = start_of(number, old @page_bits)
+  proved require first < @size
+  claim @is_start_of(old self, min(first + (1 << @page_bits), old @size))
+  claim result.is_end_of(old self, first)
+
+  later = @split_off(number)
+  @size += later.pages[0].ring.size
+  @pages.push(later.pages[0])
+  proof whole_pages_were_dropped(old self, @pages, @size)
+  later
+}
+
+// Adds the other's pages after its own, which have to be full if there are any to add.
+fn ByteList.append(edit self, take other: ByteList) {
+  require other.is_empty() or @place_in_page(@size) == 0
+  proved require identical(other.plan, @plan), other.page_bits == @page_bits
+  claim @size == old @size + (old other).size and every i in 0..@size {
+    @at(i) == if i < old @size { (old self).at(i) } else { (old other).at(i - old @size) }
+  }
+
+  @size += other.size
+  @pages.append(take other.pages)
+  proof pages_were_joined(old self, old other, @pages)
+}
