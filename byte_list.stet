@@ -230,19 +230,15 @@ pub fn ByteList.remove_range(edit self, start: Int, end: Int) {
   claim if start == end { identical(self, old self) }
 
   if start == end { return }
-  if end == @size { return @truncate(start) }
-  if @is_short_range(start, end) { return @remove_short_range(start, end) }
 
-  var marks = Marks(end)
-  for index in start..end {
-    // Just the range so far is marked.
-    invariant marks.end == end and every i: Int { marks.is_marked(i) == (start <= i < index) }
-
-    marks.add(index)
+  // removal.stet describes each of these ways.
+  if end == @size {
+    @remove_end(start)
+  } else if @is_short_range(start, end) {
+    @remove_short_range(start, end)
+  } else {
+    @remove_long_range(start, end)
   }
-
-  proof range_is_marked(marks, start, end, @size)
-  @remove_marked(marks)
 }
 
 // Keeps at most the first size values.
@@ -251,12 +247,7 @@ pub fn ByteList.truncate(edit self, size: Int) {
   claim terminates
   claim @is_start_of(old self, min(size, old @size))
 
-  if size >= @size { return }
-  page_count = size.ceil_div(@page_size())
-  @pages.truncate(page_count)
-  @size = min(@size, @pages.size << @page_bits)
-  proof whole_pages_were_dropped(old self, @pages, @size)
-  if size < @size { @close_range(size, @size) }
+  if size < @size { @remove_end(size) }
 }
 
 // Gives keep each value in order, with the position that it had when the call began. It then
@@ -350,6 +341,8 @@ fn ByteList.check_batch(self, batch: [u8]) -> Size fails Misfit {
 fn ByteList.page_size(self) -> Size { 1 << @page_bits }
 
 fn ByteList.page_of(self, index: Size) -> Size { index >> @page_bits }
+
+fn ByteList.page_start(self, number: Size) -> Size { number << @page_bits }
 
 fn ByteList.place_in_page(self, index: Size) -> Size { index & (@page_size() - 1) }
 

@@ -443,23 +443,23 @@ proof fn pages_were_joined(list: ByteList, other: ByteList, pages: [Page]) {
   index_is_in_a_page(list, list.size)
 }
 
-// It has the values that it had, and then the source's unmarked ones from start up to end, where
-// the source's positions count from base.
+// It has the values that it had, and then the source's unmarked ones from start up to end. The
+// source begins with the page that start is in.
 spec fn ByteList.has_pushed_unmarked(
   self,
   before: ByteList,
   source: ByteList,
-  base: Int,
   marks: Marks,
   start: Int,
   end: Int,
 ) -> Bool {
+  source_start = start - place_in(start, before.page_bits)
   offset = before.size - marks.kept_before(start)
   before.size <= @size
     and @size == offset + marks.kept_before(end)
     and (every i in 0..before.size { @at(i) == before.at(i) })
     and every i in start..end {
-      marks.is_marked(i) or @at(offset + marks.kept_before(i)) == source.at(i - base)
+      marks.is_marked(i) or @at(offset + marks.kept_before(i)) == source.at(i - source_start)
     }
 }
 
