@@ -2,7 +2,7 @@
 //
 // This file has the public calls, and what they claim. Its parts do the work on the pages.
 
-part access, removal, replanning, proofs/byte_list
+part access, range_times, removal, replanning, proofs/byte_list
 
 import ./batches { misfit_in, values_in }
 import ./cells { Shape, best_shape }

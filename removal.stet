@@ -4,7 +4,8 @@
 // 2. The end, for truncate and a range that goes to the end. Whole pages are dropped, and what's
 //    left of the range is closed in place.
 // 3. A short range is closed in place. Its pages lose their parts of it, and each later page
-//    refills the one before it. A range is short if that's quicker than copying.
+//    refills the one before it. A range is short if that's quicker than copying (see
+//    range_times.stet).
 // 4. Marked values, for a long range and for a test. All the others are copied to new pages, from
 //    the first mark's page on.
 //
@@ -239,32 +240,6 @@ fn ByteList.reserve(edit self, counts: [Size]) {
   claim @is_start_of(old self, old @size)
 
   if edit @pages.last() is some(page) { page.reserve(@plan, counts) }
-}
-
-// Whether closing a range in place is quicker than copying the pages from its start on. The times
-// are rough, and in nanoseconds. Each removal shifts the cells on one side of the range, and then
-// each later page hands a value on.
-fn ByteList.is_short_range(self, start: Size, end: Size) -> Bool {
-  proved require start < end < @size
-  claim if result { end - start <= 1 << @page_bits }
-
-  count = end - start
-  if count > @page_size() { return false }
-
-  // For so few, working it out would take a fair share of the time.
-  if count <= 16 { return true }
-
-  first = @page_of(start)
-  page = @pages[first]
-  place = @place_in_page(start)
-  shifted = min(place, max(page.ring.size - place - count, 0))
-  handed = @pages[first + 1..].sum(later => min(count, later.ring.size))
-  values = @size - (first << @page_bits)
-  value_bytes = @pages[first..].sum(later => later.held_bytes(@plan)) / values
-  shift_time = if shifted == 0 { 0 } else { 24 + shifted * (page.shape().width + 2) / 48 }
-  handing_time = handed * (32 + value_bytes / 8)
-  copying_time = 4 * count + (values - count) * (10 + value_bytes / 4)
-  count * (8 + shift_time) + handing_time <= copying_time
 }
 
 // Whole pages
