@@ -12,6 +12,8 @@ internal inline fn ByteList.read<R>(self, sizes: [Size], index: Int, f: fn(Kind,
     result is none
   }
 
+  // Looking up the page rules out a negative index, and the size rules out the rest of the last
+  // page. Testing the whole range first would leave a guard on the lookup, and be about 5% slower.
   proof index_is_in_a_page(self, index)
   page = try @pages.get(index >> @page_bits)
   if index >= @size { return none }

@@ -6,7 +6,6 @@ part access, range_times, removal, replanning, proofs/byte_list
 
 import ./batches { misfit_in, values_in }
 import ./cells { Shape, best_shape }
-import ./chunks { chunks_are_apart }
 import ./content { Content, Copied, Value, is_read_from }
 import ./kinds { Kinds, are_constants_for }
 import ./marks {

@@ -22,7 +22,7 @@ import ./tags {
   Block, Common, Tags, block_size, flagged, kind_in, lanes_between, no_common, planes_are_there,
   planes_give_tag,
 }
-import ./visits { Progress, Walk, any_kind, visit_next }
+import ./visits { Walk, any_kind, visit_next }
 
 // The tags and cells are in the ring's spots, and a slab's slots are in any order. Each method has
 // to be given a plan with the slot sizes that the page was made with.

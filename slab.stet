@@ -1,6 +1,6 @@
 // Slots of one size, side by side in one block of memory.
 
-import ./chunks { chunk_at, chunks_are_apart, chunks_are_kept, has_chunk }
+import ./chunks { chunk_at, has_chunk }
 
 // A slot's position in its slab.
 pub type Locator = u16

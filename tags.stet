@@ -55,11 +55,12 @@ internal fn Tags.grow(edit self, bits: TagBits, room: Size) {
   @planes.grow_to(@flags.size * bits, 0)
 }
 
-// Whether the spot is in use, and holds the common kind. It may be beyond the room.
+// Whether the spot is in use, and holds the common kind.
 internal inline fn Tags.is_common(self, spot: Spot) -> Bool {
+  proved require @has_room(0, spot + 1)
   claim every bits: TagBits { result == (@tag(bits, spot) == flagged) }
 
-  @flags.get(block_of(spot)) is some(flags) and flags & bit_of(spot) != 0
+  @flags[block_of(spot)] & bit_of(spot) != 0
 }
 
 internal inline fn Tags.kind(self, bits: TagBits, spot: Spot) -> Kind {
