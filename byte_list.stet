@@ -341,7 +341,7 @@ fn ByteList.page_size(self) -> Size { 1 << @page_bits }
 
 fn ByteList.page_of(self, index: Size) -> Size { index >> @page_bits }
 
-fn ByteList.page_start(self, number: Size) -> Size { number << @page_bits }
+inline fn ByteList.page_start(self, number: Size) -> Int { number << @page_bits }
 
 fn ByteList.place_in_page(self, index: Size) -> Size { index & (@page_size() - 1) }
 

@@ -1,5 +1,7 @@
 // A part of the sequence, with a slab of its own for each size group. A page holds at most
 // 65,536 values, which is what lets a locator be two bytes however long the sequence is.
+//
+// repacking.stet says when a page is reviewed and repacked, and walks.stet how it's walked.
 
 part repacking, walks, proofs/page, proofs/walks
 
@@ -35,7 +37,7 @@ pub type Page {
   slabs: List<Slab>,
   rosters: Rosters = Rosters(),
   growth: Growth,
-  credit: Int,  // How many more bytes may be vacated before a review (see repacking.stet).
+  credit: Int,             // How many more bytes may be vacated before its next review.
   was_full: Bool = false,  // Whether it was full at its last review.
 }
 
@@ -46,14 +48,8 @@ internal fn Page.new(plan: Plan, bits: PageBits, shape: Shape, growth: Growth) -
   claim result.is_sound(plan) and result.ring.size == 0 and result.ring.capacity() == 1 << bits
 
   ring = Ring(bits)
-  Page.empty(
-    plan,
-    shape,
-    ring,
-    plan.slot_sizes.map(size => Slab(size)),
-    growth,
-    fresh_credit(0, ring),
-  )
+  slabs = plan.slot_sizes.map(size => Slab(size))
+  Page.empty(plan, shape, ring, slabs, growth, fresh_credit(0, ring))
 }
 
 // A page to copy this many values of each kind to. So its slabs have just enough room, and are

@@ -39,7 +39,7 @@ fn ByteList.is_short_range(self, start: Size, end: Size) -> Bool {
 
 // The range starts at this place in the first of the pages. Each removal shifts the cells on its
 // shorter side, and each later page hands as many values back.
-fn time_to_close(pages: [Page], place: Size, count: Size, mean_bytes: Int) -> Int {
+inline fn time_to_close(pages: [Page], place: Int, count: Int, mean_bytes: Int) -> Int {
   shifted = min(place, max(pages[0].ring.size - place - count, 0))
   shifted_bytes = shifted * (pages[0].shape().width + tag_weight)
   one_shift = if shifted == 0 { 0 } else { shifting_time + shifted_bytes / shifting_rate }
@@ -48,6 +48,6 @@ fn time_to_close(pages: [Page], place: Size, count: Size, mean_bytes: Int) -> In
 }
 
 // Of the values in those pages, count are marked, and the rest are copied.
-fn time_to_copy(values: Size, count: Size, mean_bytes: Int) -> Int {
+inline fn time_to_copy(values: Int, count: Int, mean_bytes: Int) -> Int {
   count * marking_time + (values - count) * (copying_time + mean_bytes / copying_rate)
 }

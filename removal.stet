@@ -52,7 +52,7 @@ inline fn ByteList.trim(edit self) {
 
 // 2. The end
 
-fn ByteList.remove_end(edit self, start: Size) {
+inline fn ByteList.remove_end(edit self, start: Size) {
   proved require start < @size
   claim @is_start_of(old self, start)
 

@@ -4,7 +4,7 @@
 // on its values than they *need*. Measuring that on every edit would be slow, so it's only done at
 // a *review*, which repacks the page if it spends too much. Each review gives the page *credit*,
 // which edits use up by the bytes that they vacate, and the next is due when that runs out. A page
-// is also reviewed when it first fills, and when its room or its plan changes.
+// is also reviewed when it first fills, grows, shrinks or takes another plan.
 //
 // This file has the policy, then the reviews that carry it out, and then forecasts of what they'll
 // do.

@@ -60,7 +60,9 @@ internal inline fn Tags.is_common(self, spot: Spot) -> Bool {
   proved require @has_room(0, spot + 1)
   claim every bits: TagBits { result == (@tag(bits, spot) == flagged) }
 
-  @flags[block_of(spot)] & bit_of(spot) != 0
+  // The block is always there. But an index would keep a guard, with which the compiler lays out
+  // reads and changes differently, and bench/load.stet takes about 4% longer.
+  @flags.get(block_of(spot)) is some(flags) and flags & bit_of(spot) != 0
 }
 
 internal inline fn Tags.kind(self, bits: TagBits, spot: Spot) -> Kind {
