@@ -98,7 +98,7 @@ fn ByteList.close_range(edit self, start: Size, end: Size) {
     invariant (old self).is_closing(@pages, start, end, number)
 
     spec before = @pages
-    page_start = @page_start(number)
+    page_start = number << @page_bits
     proof page_is_in_list(old self, number)
     if page_start < end {
       edit page = @pages[number]
@@ -249,7 +249,7 @@ inline fn ByteList.keep_pages(edit self, count: Size) {
   claim @is_start_of(old self, min(old @size, start_of(count, @page_bits)))
 
   @pages.truncate(count)
-  @size = min(@size, @page_start(@pages.size))
+  @size = min(@size, @pages.size << @page_bits)
   proof whole_pages_were_dropped(old self, @pages, @size)
 }
 
