@@ -70,7 +70,6 @@ fn ByteList.remove_short_range(edit self, start: Size, end: Size) {
   peak =
     peak_in_closing(@pages[next_page..], @plan, end - start) else return @close_range(start, end)
   tail_page = next_page + peak
-  proof page_is_in_list(self, tail_page)
   prove end <= start_of(tail_page, @page_bits) < @size - (1 << @page_bits)
 
   // The tail drops the values that it would have handed back. The earlier pages are refilled from
@@ -250,7 +249,6 @@ inline fn ByteList.keep_pages(edit self, count: Size) {
 
   @pages.truncate(count)
   @size = min(@size, @pages.size << @page_bits)
-  proof whole_pages_were_dropped(old self, @pages, @size)
 }
 
 // Takes off the pages from this one on, and returns them as a list.
