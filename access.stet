@@ -131,7 +131,7 @@ fn ByteList.add_value(edit self, index: Size, kind: Kind) -> Spot {
   claim @pages.get(page_number(index, @page_bits)) is some(page)
     and result == page.ring.spot_at(place_in(index, @page_bits))
 
-  first = @page_of(index)
+  first_page = @page_of(index)
   place = @place_in_page(index)
   last_place = @page_size() - 1
   proof index_is_in_a_page(self, index)
@@ -139,7 +139,7 @@ fn ByteList.add_value(edit self, index: Size, kind: Kind) -> Spot {
   proof insertion_begins(old self, @pages)
 
   // This starts from the end, so that each page has made room before it's handed a value.
-  for number in reverse first + 1..@pages.size {
+  for number in reverse first_page + 1..@pages.size {
     invariant (old self).is_inserting(@pages, number - 1)
 
     spec before = @pages
@@ -149,7 +149,7 @@ fn ByteList.add_value(edit self, index: Size, kind: Kind) -> Spot {
 
   spec before = @pages
   @size += 1
-  spot = @pages[first].insert(Kinds(@plan), place, kind)
+  spot = @pages[first_page].insert(Kinds(@plan), place, kind)
   proof insertion_ends(old self, before, @pages, index)
   spot
 }

@@ -12,8 +12,8 @@
 // The last two can make some pages grow and others shrink. If the memory would then peak partway,
 // they split off the pages from there on as a tail, and do those first (see peaks.stet).
 //
-// A name that ends in _page is a page's number. A start, an end or an index is a position in the
-// list, and a place is a position in a page.
+// A number, or a name that ends in _page, says which page. A start, an end or an index is a
+// position in the list, and a place is a position in a page.
 
 part of byte_list
 
@@ -253,9 +253,9 @@ inline fn ByteList.keep_pages(edit self, count: Size) {
 
 // Takes off the pages from this one on, and returns them as a list.
 fn ByteList.split_off(edit self, from_page: Size) -> ByteList {
-  spec first = start_of(from_page, old @page_bits)
-  proved require first < @size
-  claim @is_start_of(old self, first) and result.is_end_of(old self, first)
+  spec split_index = start_of(from_page, old @page_bits)
+  proved require split_index < @size
+  claim @is_start_of(old self, split_index) and result.is_end_of(old self, split_index)
   claim identical(@pages, (old @pages)[..from_page])
     and identical(result.pages, (old @pages)[from_page..])
 
@@ -270,10 +270,10 @@ fn ByteList.split_off(edit self, from_page: Size) -> ByteList {
 
 // The same, but it keeps a copy of that page, so that each list can take its own values from it.
 fn ByteList.split_off_keeping_copy(edit self, from_page: Size) -> ByteList {
-  spec first = start_of(from_page, old @page_bits)
-  proved require first < @size
-  claim @is_start_of(old self, min(first + (1 << @page_bits), old @size))
-  claim result.is_end_of(old self, first)
+  spec split_index = start_of(from_page, old @page_bits)
+  proved require split_index < @size
+  claim @is_start_of(old self, min(split_index + (1 << @page_bits), old @size))
+  claim result.is_end_of(old self, split_index)
 
   later = @split_off(from_page)
   @size += later.pages[0].ring.size

@@ -39,6 +39,8 @@ fn grace(overdraft: Int, needed: Int, ring: Ring) -> Int {
   min(2 * overdraft, needed / 12 + 2 * slack(ring))
 }
 
+// A page is loose if its excess is more than its grace. It's outnumbered if it isn't spending too
+// much, but another kind should be its common one.
 table Verdict  | calls_for_repack: Bool {
   fine         | false
   within_grace | false
